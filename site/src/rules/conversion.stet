@@ -1,0 +1,68 @@
+// A conversion, and what it does to each quality of the file that it's given.
+import json { Json }
+import ./quality { ByQuality, Level, Levels, Quality, by_quality, machine_made }
+
+pub type Id = Int where 1 <= it <= 1_000_000_000
+
+pub type Effect =
+  | keep
+  | reduce(Level)
+  | discard
+  // Works the quality out by machine, in place of any that the file had.
+  | add
+  // Writes the file as if it had this level, as upscaling does.
+  | pad(Level)
+
+pub Effect is Json
+
+// One that `reads` no format in particular reads any, and one that `writes` none leaves the format
+// as it was. It isn't worth running on a file whose resolution is under `least_resolution`.
+pub data Conversion {
+  name: Text,
+  reads: List<Id> = [],
+  writes: Id? = none,
+  effects: ByQuality<Effect>,
+  least_resolution: Level = 0,
+  is_available: Bool = true,
+}
+
+pub Conversion is Json
+
+pub fn Conversion.can_read(self, format: Id) -> Bool { @reads.is_empty() or @reads.has(format) }
+
+// A file with no resolution has no image, and so has no color, detail or margins either.
+pub fn Conversion.effect_on(self, quality: Quality) -> Effect {
+  if quality.is_of_image and @effects.resolution == :discard { return :discard }
+  @effects.of(quality)
+}
+
+// Returns what a file truly holds after this conversion.
+pub fn Conversion.holds_after(self, before: Levels) -> Levels {
+  claim every quality: Quality {
+    result.of(quality) <= before.of(quality)
+      or (not quality.is_of_image
+        and @effect_on(quality) == :add
+        and result.of(quality) == machine_made)
+  }
+
+  by_quality(quality => true_level(@effect_on(quality), quality, before.of(quality)))
+}
+
+// Returns what the file's own properties say after this conversion.
+pub fn Conversion.looks_after(self, before: Levels) -> Levels {
+  by_quality(quality => apparent_level(@effect_on(quality), quality, before.of(quality)))
+}
+
+fn true_level(effect: Effect, quality: Quality, before: Level) -> Level {
+  match effect {
+    :keep | :pad(_) => before
+    :reduce(limit) => min(before, limit)
+    :discard => 0
+    :add => if quality.is_of_image { before } else { machine_made }
+  }
+}
+
+fn apparent_level(effect: Effect, quality: Quality, before: Level) -> Level {
+  if effect is :pad(level) and before > 0 { return max(before, level) }
+  true_level(effect, quality, before)
+}
