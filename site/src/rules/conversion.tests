@@ -1,4 +1,4 @@
-const scan = Levels { resolution: 5, color: 4, detail: 3, margins: 3, text: 0, contents: 0 }
+import ./fixtures { scan }
 
 fn doing(quality: Quality, effect: Effect) -> Conversion {
   Conversion { name: "Test", effects: by_quality(it => if it == quality { effect } else { :keep }) }

@@ -1,0 +1,35 @@
+// What a file truly holds, which is all that decides what can be made from it.
+import json { Json }
+import ./conversion { Conversion, Id }
+import ./quality { Levels }
+
+pub type Part = image | text | contents
+pub Part is Json
+
+// Work that a person did on one part of one file. It's known by that file, so the same work done
+// again elsewhere is another correction.
+pub data Correction { file: Id, part: Part }
+
+pub data Content { format: Id, holds: Levels, corrections: List<Correction> = [] }
+
+// Retouching still shows in a smaller image, but corrected words have to be kept as they are.
+pub fn carries(conversion: Conversion, part: Part) -> Bool {
+  match part {
+    :image => conversion.effect_on(:resolution) != :discard
+    :text => conversion.effect_on(:text) == :keep
+    :contents => conversion.effect_on(:contents) == :keep
+  }
+}
+
+pub fn Content.after(self, conversion: Conversion) -> Content {
+  claim result.holds == conversion.holds_after(@holds)
+
+  // No conversion makes a hand correction. It can only pass one on.
+  claim every correction in result.corrections { @corrections.has(correction) }
+
+  Content {
+    format: conversion.writes else @format,
+    holds: conversion.holds_after(@holds),
+    corrections: @corrections.filter(correction => carries(conversion, correction.part)),
+  }
+}

@@ -1,0 +1,52 @@
+// The formats and conversions that the library has, and which of them can be used today.
+import json { Json }
+import ./content { Content }
+import ./conversion { Conversion, Id }
+
+// Nothing new is written in an obsolete format, but its files can still be converted.
+pub table Standing | label: Str {
+  current          | "Current"
+  obsolete         | "Obsolete"
+  unreadable       | "Unreadable"
+}
+
+pub Standing is Json
+
+// `successor` is where its files should go once it's no longer current.
+pub data Format { name: Text, standing: Standing = :current, successor: Id? = none }
+pub Format is Json
+
+pub data Workshop { formats: Map<Id, Format> = Map(), conversions: Map<Id, Conversion> = Map() }
+pub Workshop is Json
+
+pub fn Workshop.standing(self, format: Id) -> Standing {
+  @formats.get(format)?.standing else :unreadable
+}
+
+// Returns what running a conversion today would make, or none if it can't be run on this file.
+pub fn Workshop.convert(self, input: Content, id: Id) -> Content? {
+  claim if result is some(output) {
+    @conversions.get(id) is some(used)
+      and used.is_available
+      and used.can_read(input.format)
+      and input.holds.resolution >= used.least_resolution
+      and output == input.after(used)
+      and @standing(input.format) != :unreadable
+      and @standing(output.format) == :current
+  }
+
+  conversion = try @conversions.get(id)
+  if not conversion.is_available or not conversion.can_read(input.format) { return none }
+  if input.holds.resolution < conversion.least_resolution { return none }
+  if @standing(input.format) == :unreadable { return none }
+  if @standing(conversion.writes else input.format) != :current { return none }
+  input.after(conversion)
+}
+
+// Returns the format that a new copy of a file in this one should have, or none if any current
+// format will do.
+pub fn Workshop.format_for_remake(self, format: Id) -> Id? {
+  if @standing(format) == :current { return format }
+  successor = try @formats.get(format)?.successor
+  if @standing(successor) == :current { successor } else { none }
+}
