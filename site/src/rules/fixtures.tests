@@ -1,4 +1,6 @@
-// A small workshop that the rules' tests share.
+// A small workshop, and ways to write files, that the rules' tests share.
+import ./archive { Archive }
+import ./holding { Capture, Holding, Making }
 import ./conversion { Conversion, Effect, Id }
 import ./quality { ByQuality, Levels, by_quality }
 import ./workshop { Format, Workshop }
@@ -62,4 +64,17 @@ pub fn small_workshop() -> Workshop {
   }
 
   workshop
+}
+
+pub fn original(id: Id) -> Holding {
+  origin = holding.Origin.captured(Capture { format: tiff, levels: scan })
+  Holding { id, name: "File {id}", origin, is_master: true }
+}
+
+pub fn made(id: Id, source: Id, conversion: Id) -> Holding {
+  Holding { id, name: "File {id}", origin: :made(Making { source, conversion }) }
+}
+
+pub fn archive_of(holdings: List<Holding>, workshop: Workshop = small_workshop()) -> Archive {
+  Archive.of(workshop, holdings) else panic("the test's records don't fit together")
 }

@@ -1,0 +1,75 @@
+// All that the officer has recorded. An Archive can only be made from records that fit together.
+import json { Json }
+import ./conversion { Conversion, Id }
+import ./holding { Holding }
+import ./quality { Quality }
+import ./workshop { Workshop }
+
+pub type Archive { pub readonly workshop: Workshop, pub readonly holdings: List<Holding> }
+  // Every copy comes after its source, so no file descends from itself.
+  claim every at in 0..@holdings.size { has_origin(@workshop, @holdings, at) },
+    "has a copy whose source or conversion is missing"
+  claim has_distinct_ids(@holdings), "has two files with the same id"
+  claim is_well_formed(@workshop, @holdings), "names a format or a quality that doesn't exist"
+
+pub Archive is Json
+
+// Returns none if the records don't fit together.
+pub fn Archive.of(take workshop: Workshop, take holdings: List<Holding>) -> Archive? {
+  for at in 0..holdings.size {
+    if not has_origin(workshop, holdings, at) { return none }
+  }
+
+  if not has_distinct_ids(holdings) or not is_well_formed(workshop, holdings) { return none }
+  Archive { workshop, holdings }
+}
+
+pub fn Archive.position_of(self, id: Id) -> Int? { position_in(@holdings, id) }
+
+pub fn Archive.find(self, id: Id) -> read Holding? { @holdings.first_where(it => it.id == id) }
+
+pub fn position_in(holdings: [Holding], id: Id) -> Int? { holdings.find_where(it => it.id == id) }
+
+pub fn has_origin(workshop: Workshop, holdings: [Holding], at: Int) -> Bool {
+  require 0 <= at < holdings.size
+  claim never panics
+
+  match holdings[at].origin {
+    :captured(capture) => workshop.formats.has(capture.format)
+    :made(making) => workshop.conversions.has(making.conversion)
+      and position_in(holdings, making.source) is some(source)
+      and source < at
+  }
+}
+
+fn has_distinct_ids(holdings: [Holding]) -> Bool {
+  every at in 0..holdings.size { position_in(holdings, holdings[at].id) == at }
+}
+
+fn is_well_formed(workshop: Workshop, holdings: [Holding]) -> Bool {
+  workshop.formats.all((_, format) => is_known(workshop, format.successor))
+    and workshop.conversions.all((_, conversion) => is_sound_conversion(workshop, conversion))
+    and holdings.all(is_sound_holding)
+}
+
+fn is_known(workshop: Workshop, format: Id?) -> Bool {
+  workshop.formats.has(format else return true)
+}
+
+fn is_sound_conversion(workshop: Workshop, conversion: Conversion) -> Bool {
+  is_known(workshop, conversion.writes)
+    and conversion.reads.all(format => workshop.formats.has(format))
+    and Quality.all.all(quality => match conversion.effects.of(quality) {
+      :reduce(level) | :pad(level) => 0 < level <= quality.top
+      else => true
+    })
+}
+
+// A replacement is newer than the file that it replaces, so two files can't replace each other.
+fn is_sound_holding(holding: Holding) -> Bool {
+  if holding.replaces is some(earlier) and earlier >= holding.id { return false }
+  Quality.all.all(quality => {
+    captured = if holding.origin is :captured(capture) { capture.levels.of(quality) } else { 0 }
+    max(captured, holding.requirements.levels.of(quality) else 0) <= quality.top
+  })
+}

@@ -1,0 +1,43 @@
+// One file in the library, as the preservation officer records it.
+import json { Json }
+import ./content { Part }
+import ./conversion { Id }
+import ./quality { ByQuality, Level, Levels, by_quality }
+
+pub data Capture is Json { format: Id, levels: Levels }
+pub data Making is Json { source: Id, conversion: Id }
+
+pub type Origin = captured(Capture) | made(Making)
+pub Origin is Json
+
+// A file that wasn't kept stays in the outline, since its losses are still in its copies.
+pub table Condition | label: Str {
+  intact            | "Intact"
+  damaged           | "Damaged"
+  not_kept          | "Not kept"
+}
+
+pub Condition is Json
+
+pub data HandWork is Json { part: Part, note: Text }
+
+// What a new copy of the file has to have. Where there's no level, it's all that the file holds.
+pub data Requirements is Json {
+  levels: ByQuality<Level?> = by_quality(_ => none),
+  needs_corrections: Bool = true,
+}
+
+pub data Holding is Json {
+  key id: Id,
+  name: Text,
+  origin: Origin,
+  is_master: Bool = false,
+  condition: Condition = :intact,
+  hand_work: HandWork? = none,
+  requirements: Requirements = Requirements {},
+  replaces: Id? = none,
+}
+
+pub fn Holding.source(self) -> Id? {
+  if @origin is :made(making) { making.source } else { none }
+}
