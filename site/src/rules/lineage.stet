@@ -1,0 +1,80 @@
+// What a file has come to hold, and what its line has lost on the way.
+import ./content { Content, Correction, carries }
+import ./conversion { Conversion, Id }
+import ./holding { Capture, Holding }
+import ./quality { Level, Levels, Quality, machine_made }
+
+// `at` is the first file that was without it.
+pub data Loss { quality: Quality, from: Level, to: Level, at: Id }
+pub data DroppedCorrection { correction: Correction, at: Id }
+
+// `looks` is what the file's own properties say, which may be more than it holds.
+pub data Lineage {
+  content: Content,
+  looks: Levels,
+  losses: List<Loss> = [],
+  dropped: List<DroppedCorrection> = [],
+}
+
+pub fn of_original(holding: Holding, capture: Capture) -> Lineage {
+  content = Content { format: capture.format, holds: capture.levels }
+  Lineage { content: with_hand_work(content, holding), looks: capture.levels }
+}
+
+pub fn Lineage.of_copy(self, holding: Holding, conversion: Conversion) -> Lineage {
+  claim restores_nothing(self, result)
+
+  // Every fall in a quality is put on record.
+  claim every quality: Quality {
+    if result.content.holds.of(quality) < @content.holds.of(quality) { result.has_lost(quality) }
+  }
+
+  converted = @content.after(conversion)
+  left_behind = @content.corrections.filter(it => not carries(conversion, it.part))
+  Lineage {
+    content: with_hand_work(converted, holding),
+    looks: conversion.looks_after(@looks),
+    losses: @losses + losses_between(@content.holds, converted.holds, holding.id),
+    dropped: @dropped
+      + left_behind.map(correction => DroppedCorrection { correction, at: holding.id }),
+  }
+}
+
+// The later file has every loss that the earlier one had, and no more of any quality, unless that's
+// text or contents which a machine has newly worked out.
+pub spec fn restores_nothing(earlier: Lineage, later: Lineage) -> Bool {
+  (every loss in earlier.losses { later.losses.has(loss) }) and every quality: Quality {
+    later.content.holds.of(quality) <= earlier.content.holds.of(quality)
+      or (not quality.is_of_image and later.content.holds.of(quality) == machine_made)
+  }
+}
+
+pub fn Lineage.has_lost(self, quality: Quality) -> Bool { @losses.any(it => it.quality == quality) }
+
+pub fn Lineage.overstates(self, quality: Quality) -> Bool {
+  @looks.of(quality) > @content.holds.of(quality)
+}
+
+// Returns the most of a quality that the line has ever held.
+pub fn Lineage.peak(self, quality: Quality) -> Level {
+  var highest = @content.holds.of(quality)
+  for loss in @losses {
+    if loss.quality == quality { highest = max(highest, loss.from) }
+  }
+
+  highest
+}
+
+fn losses_between(before: Levels, after: Levels, at: Id) -> List<Loss> {
+  Quality.all
+    .filter(quality => after.of(quality) < before.of(quality))
+    .map(quality => Loss { quality, from: before.of(quality), to: after.of(quality), at })
+}
+
+fn with_hand_work(take content: Content, holding: Holding) -> Content {
+  work = holding.hand_work else return content
+  Content {
+    ..content,
+    corrections: content.corrections + [Correction { file: holding.id, part: work.part }],
+  }
+}

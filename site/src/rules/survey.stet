@@ -1,0 +1,79 @@
+// Carries every loss down the outline.
+import ./archive { Archive, position_in }
+import ./conversion { Id }
+import ./holding { Holding }
+import ./lineage { Lineage, restores_nothing }
+import ./quality { Quality }
+import ./workshop { Workshop }
+
+// `ancestors` has the positions of the files that it descends from, with the original first. Files
+// are of the same `work` if they descend from the same original, whose id that is.
+pub data Entry { holding: Holding, lineage: Lineage, ancestors: List<Size>, work: Id }
+
+pub type Survey { pub readonly workshop: Workshop, pub readonly entries: List<Entry> }
+  // However long its line is, no file gets back what one of its ancestors was without.
+  claim every entry in @entries { follows_its_line(@entries, entry) }
+
+spec fn follows_its_line(entries: [Entry], entry: Entry) -> Bool {
+  every at in entry.ancestors {
+    at < entries.size and restores_nothing(entries[at].lineage, entry.lineage)
+  }
+}
+
+// A copy is what its conversion makes of its source, and descends from all that the source does.
+spec fn is_traced(archive: Archive, entries: [Entry], entry: Entry) -> Bool {
+  match entry.holding.origin {
+    :captured(capture) =>
+      entry.work == entry.holding.id and entry.lineage.content.holds == capture.levels
+    :made(making) => position_in(archive.holdings, making.source) is some(at)
+      and at < entries.size
+      and archive.workshop.conversions.get(making.conversion) is some(used)
+      and entry.lineage == entries[at].lineage.of_copy(entry.holding, used)
+      and entry.ancestors == entries[at].ancestors + [at]
+      and entry.work == entries[at].work
+  }
+}
+
+pub fn Survey.of(archive: Archive) -> Survey {
+  claim result.entries.size == archive.holdings.size
+  claim every at, entry in result.entries { entry.holding == archive.holdings[at] }
+
+  claim every entry in result.entries { is_traced(archive, result.entries, entry) }
+
+  var entries = List<Entry>()
+  for holding in archive.holdings { entries.push(entry_for(archive, entries, holding)) }
+  Survey { workshop: archive.workshop, entries }
+}
+
+fn entry_for(archive: Archive, earlier: [Entry], holding: Holding) -> Entry {
+  match holding.origin {
+    :captured(capture) => Entry {
+      holding,
+      lineage: lineage.of_original(holding, capture),
+      ancestors: [],
+      work: holding.id,
+    }
+    :made(making) => {
+      at = archive.position_of(making.source) else panic("an archive has every copy's source")
+      source = earlier[at]
+      Entry {
+        holding,
+        lineage: source.lineage.of_copy(holding, archive.workshop.conversions[making.conversion]),
+        ancestors: source.ancestors + [Size(at)],
+        work: source.work,
+      }
+    }
+  }
+}
+
+pub fn Survey.position_of(self, id: Id) -> Int? { @entries.find_where(it => it.holding.id == id) }
+
+// To call a file a master is to say that it has all that its line ever had.
+pub fn Entry.is_false_master(self) -> Bool {
+  claim result
+    == (@holding.is_master and any quality: Quality {
+      @lineage.looks.of(quality) > @lineage.content.holds.of(quality) or @lineage.has_lost(quality)
+    })
+
+  @holding.is_master and Quality.all.any(it => @lineage.overstates(it) or @lineage.has_lost(it))
+}

@@ -1,0 +1,50 @@
+import ./content { Correction }
+import ./conversion { Conversion }
+import ./fixtures {
+  archive_of, duplicate, keeps, made, original, read_text, scan, shrink, small_workshop, upscale,
+}
+import ./holding { HandWork }
+import ./lineage { DroppedCorrection, Loss }
+import ./quality { ByQuality, Levels }
+
+fn as_master(holding: Holding) -> Holding { Holding { ..holding, is_master: true } }
+
+test "a loss is carried down through an upscale and a faithful copy" {
+  files = [original(1), made(2, 1, shrink), made(3, 2, upscale), made(4, 3, duplicate)]
+  last = Survey.of(archive_of(files)).entries[3]
+  expect last.ancestors == [0, 1, 2] and last.work == 1
+  expect last.lineage.looks == scan
+  expect last.lineage.content.holds == Levels { ..scan, resolution: 2, detail: 2 }
+  expect last.lineage.losses == [
+    Loss { quality: :resolution, from: 5, to: 2, at: 2 },
+    Loss { quality: :detail, from: 3, to: 2, at: 2 },
+  ]
+}
+
+test "only a master with a loss behind it is flagged" {
+  files = [
+    original(1),
+    as_master(made(2, 1, duplicate)),
+    as_master(made(3, 1, shrink)),
+    as_master(made(4, 3, upscale)),
+    made(5, 3, upscale),
+  ]
+  flags = Survey.of(archive_of(files)).entries.map(it => it.is_false_master())
+  expect flags == [false, false, true, true, false]
+}
+
+test "text that's read again is new, and the loss of the old text and its proofreading stands" {
+  var workshop = small_workshop()
+  workshop.conversions[7] = Conversion {
+    name: "Strip",
+    effects: ByQuality { ..keeps, text: :discard },
+  }
+
+  proofread = Holding { ..made(2, 1, read_text), hand_work: HandWork { part: :text, note: "" } }
+  files = [original(1), proofread, made(3, 2, 7), made(4, 3, read_text)]
+  last = Survey.of(archive_of(files, workshop: workshop)).entries[3].lineage
+  expect last.content.holds.text == 1 and last.has_lost(:text)
+  expect last.content.corrections.is_empty()
+  expect last.dropped
+    == [DroppedCorrection { correction: Correction { file: 2, part: :text }, at: 3 }]
+}
