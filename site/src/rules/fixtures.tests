@@ -1,6 +1,7 @@
 // A small workshop, and ways to write files, that the rules' tests share.
 import ./archive { Archive }
-import ./holding { Capture, Holding, Making }
+import ./content { Part }
+import ./holding { Capture, HandWork, Holding, Making }
 import ./conversion { Conversion, Effect, Id }
 import ./quality { ByQuality, Levels, by_quality }
 import ./workshop { Format, Workshop }
@@ -77,4 +78,10 @@ pub fn made(id: Id, source: Id, conversion: Id) -> Holding {
 
 pub fn archive_of(holdings: List<Holding>, workshop: Workshop = small_workshop()) -> Archive {
   Archive.of(workshop, holdings) else panic("the test's records don't fit together")
+}
+
+pub fn damaged(file: Holding) -> Holding { Holding { ..file, condition: :damaged } }
+
+pub fn corrected(file: Holding, part: Part) -> Holding {
+  Holding { ..file, hand_work: HandWork { part, note: "" } }
 }

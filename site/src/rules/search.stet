@@ -11,15 +11,17 @@ pub spec fn run(workshop: Workshop, start: Content, steps: [Id]) -> Content? {
   workshop.convert(try run(workshop, start, steps[..steps.size - 1]), last)
 }
 
+// Each outcome can really be made, and no sequence of conversions makes anything else.
+pub spec fn are_all_outcomes(workshop: Workshop, start: Content, outcomes: [Outcome]) -> Bool {
+  (every outcome in outcomes { is_real(workshop, start, outcome) }) and every steps: List<Id> {
+    if not steps.is_empty() and run(workshop, start, steps) is some(made) { lists(outcomes, made) }
+  }
+}
+
 // The search is breadth first, so the shorter ways come earlier. It ends because there are only so
 // many contents, and it goes on from each of them once.
 pub fn outcomes_from(workshop: Workshop, start: Content) -> List<Outcome> {
-  claim every outcome in result { is_real(workshop, start, outcome) }
-
-  // No sequence of conversions makes anything that isn't listed.
-  claim every steps: List<Id> {
-    if not steps.is_empty() and run(workshop, start, steps) is some(made) { lists(result, made) }
-  }
+  claim are_all_outcomes(workshop, start, result)
 
   var outcomes = one_step_on(workshop, Outcome { steps: [], content: start })
   var explored = Set.of([start])
@@ -64,11 +66,11 @@ fn one_step_on(workshop: Workshop, from: Outcome) -> List<Outcome> {
   outcomes
 }
 
-pub spec fn is_real(workshop: Workshop, start: Content, outcome: Outcome) -> Bool {
+spec fn is_real(workshop: Workshop, start: Content, outcome: Outcome) -> Bool {
   not outcome.steps.is_empty() and run(workshop, start, outcome.steps) == outcome.content
 }
 
-pub spec fn lists(outcomes: [Outcome], made: Content) -> Bool {
+spec fn lists(outcomes: [Outcome], made: Content) -> Bool {
   any outcome in outcomes { outcome.content == made }
 }
 

@@ -1,0 +1,71 @@
+// What a new copy of a file has to have, and which files it may be made from.
+import ./content { Content, Correction }
+import ./conversion { Id }
+import ./quality { Levels, Quality, by_quality, reaches }
+import ./survey { Entry, Survey }
+
+// With no `format`, any current one will do.
+pub data Needs { format: Id?, levels: Levels, corrections: List<Correction> }
+
+pub fn needs_of(survey: Survey, file: Entry) -> Needs {
+  claim every quality: Quality {
+    result.levels.of(quality)
+      == (file.holding.requirements.levels.of(quality) else file.lineage.content.holds.of(quality))
+  }
+
+  claim if file.holding.requirements.needs_corrections {
+    result.corrections == file.lineage.content.corrections
+  }
+
+  (content, required) = (file.lineage.content, file.holding.requirements)
+  Needs {
+    format: survey.workshop.format_for_remake(content.format),
+    levels: by_quality(quality => required.levels.of(quality) else content.holds.of(quality)),
+    corrections: if required.needs_corrections { content.corrections } else { [] },
+  }
+}
+
+pub fn Needs.accepts_format(self, format: Id) -> Bool { @format is none or @format == format }
+
+pub fn Needs.are_met_by(self, content: Content) -> Bool {
+  claim result
+    == ((@format is none or @format == content.format)
+      and (every quality: Quality { content.holds.of(quality) >= @levels.of(quality) })
+      and every correction in @corrections { content.corrections.has(correction) })
+
+  @accepts_format(content.format)
+    and reaches(content.holds, @levels)
+    and @corrections.all(correction => content.corrections.has(correction))
+}
+
+pub fn is_replaced(survey: Survey, file: Entry) -> Bool {
+  survey.entries.any(other => other.holding.replaces == file.holding.id)
+}
+
+// Says whether the plan has to deal with this file.
+pub fn must_be_remade(survey: Survey, file: Entry) -> Bool {
+  is_stranded = survey.workshop.standing(file.lineage.content.format) != :current
+  is_at_risk = match file.holding.condition {
+    :intact => is_stranded
+    :damaged => true
+    :not_kept => false
+  }
+
+  is_at_risk and not is_replaced(survey, file)
+}
+
+pub fn survives(survey: Survey, file: Entry) -> Bool {
+  file.holding.condition == :intact
+    and survey.workshop.standing(file.lineage.content.format) != :unreadable
+}
+
+// A file is its own source only when it has to be moved out of an obsolete format.
+pub fn may_be_source(survey: Survey, source: Entry, target: Entry) -> Bool {
+  claim if result {
+    source.work == target.work and source.holding.condition == :intact
+  }
+
+  source.work == target.work
+    and survives(survey, source)
+    and (source.holding.id != target.holding.id or must_be_remade(survey, target))
+}

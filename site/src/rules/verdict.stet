@@ -1,0 +1,136 @@
+// Decides whether each file could be made again, and how.
+import ./content { Content }
+import ./conversion { Id }
+import ./needs { Needs, may_be_source, needs_of }
+import ./quality { shortfall, total }
+import ./search { Outcome, are_all_outcomes, outcomes_from, run }
+import ./survey { Entry, Survey }
+
+// `source` is a position in the survey, and `content` is what the steps make of that file.
+pub data Route { source: Size, steps: List<Id>, content: Content }
+
+pub type Verdict =
+  | replaceable(Route)
+  // This is the nearest that any route comes.
+  | falls_short(Route)
+  // Other files survive, but no conversions lead from them to the right format.
+  | no_route
+  | no_source
+
+// Returns a verdict for each of the survey's entries.
+pub fn verdicts_of(survey: Survey) -> List<Verdict> {
+  claim result.size == survey.entries.size
+  claim every at, verdict in result { is_right(survey, survey.entries[at], verdict) }
+
+  outcomes = survey.entries.map(it => outcomes_from(survey.workshop, it.lineage.content))
+  survey.entries.map(file => verdict_on(survey, file, outcomes))
+}
+
+// A file is replaceable just when some route meets its needs, and then no such route gives a copy
+// that's nearer to what the file appears to be.
+pub spec fn is_right(survey: Survey, file: Entry, verdict: Verdict) -> Bool {
+  needs = needs_of(survey, file)
+  (if verdict is :replaceable(route) {
+    works(survey, file, route) and needs.are_met_by(route.content)
+  })
+    and every route: Route {
+      if works(survey, file, route) and needs.are_met_by(route.content) {
+        verdict is :replaceable(chosen)
+          and shortfall(chosen.content.holds, file.lineage.looks)
+            <= shortfall(route.content.holds, file.lineage.looks)
+      }
+    }
+}
+
+// The route starts at a file that may be used, and each of its steps can be run today.
+pub spec fn works(survey: Survey, file: Entry, route: Route) -> Bool {
+  survey.entries.get(route.source) is some(source)
+    and may_be_source(survey, source, file)
+    and not route.steps.is_empty()
+    and run(survey.workshop, source.lineage.content, route.steps) == route.content
+}
+
+spec fn are_searched(survey: Survey, outcomes: [List<Outcome>]) -> Bool {
+  outcomes.size == survey.entries.size and every at, entry in survey.entries {
+    are_all_outcomes(survey.workshop, entry.lineage.content, outcomes[at])
+  }
+}
+
+fn verdict_on(survey: Survey, file: Entry, outcomes: [List<Outcome>]) -> Verdict {
+  proved require are_searched(survey, outcomes)
+  claim is_right(survey, file, result)
+
+  needs = needs_of(survey, file)
+  routes = routes_to(survey, file, needs, outcomes)
+  enough = routes.filter(route => needs.are_met_by(route.content))
+  if enough.min_by(route => rank(survey, file, route)) is some(best) { return :replaceable(best) }
+  if routes.min_by(route => (gap(needs, route.content), rank(survey, file, route)))
+      is some(nearest) {
+    return :falls_short(nearest)
+  }
+
+  if survey.entries.any(source => may_be_source(survey, source, file)) {
+    :no_route
+  } else {
+    :no_source
+  }
+}
+
+// Returns the routes that end in a format which would do.
+fn routes_to(survey: Survey, file: Entry, needs: Needs, outcomes: [List<Outcome>]) -> List<Route> {
+  proved require are_searched(survey, outcomes)
+  claim every route in result { works(survey, file, route) }
+  claim every route: Route {
+    if works(survey, file, route) and needs.accepts_format(route.content.format) {
+      any found in result { found.content == route.content }
+    }
+  }
+
+  var routes = List<Route>()
+  for source, entry in survey.entries {
+    invariant every at in 0..source {
+      if may_be_source(survey, survey.entries[at], file) { covers(routes, needs, outcomes[at]) }
+    }
+
+    if not may_be_source(survey, entry, file) { continue }
+    for done, outcome in outcomes[source] {
+      invariant every at in 0..source {
+        if may_be_source(survey, survey.entries[at], file) { covers(routes, needs, outcomes[at]) }
+      }
+
+      invariant covers(routes, needs, outcomes[source][..done])
+
+      if needs.accepts_format(outcome.content.format) {
+        routes.push(Route { source, steps: outcome.steps, content: outcome.content })
+      }
+    }
+  }
+
+  routes
+}
+
+spec fn covers(routes: [Route], needs: Needs, outcomes: [Outcome]) -> Bool {
+  every outcome in outcomes {
+    if needs.accepts_format(outcome.content.format) {
+      any found in routes { found.content == outcome.content }
+    }
+  }
+}
+
+// The best route gives the best copy. Among equals, it ends as the file was first made, so that a
+// thumbnail is remade as a thumbnail. Then it's the shortest, and then it has the richest source.
+fn rank(survey: Survey, file: Entry, route: Route) -> (Int, Bool, Int, Int) {
+  is_as_before = file.holding.origin is :made(making) and route.steps.last() == making.conversion
+  (
+    shortfall(route.content.holds, file.lineage.looks),
+    not is_as_before,
+    route.steps.size,
+    -total(survey.entries[route.source].lineage.content.holds),
+  )
+}
+
+// A missing correction counts as one rung of a quality.
+fn gap(needs: Needs, content: Content) -> Int {
+  shortfall(content.holds, needs.levels)
+    + needs.corrections.count(it => not content.corrections.has(it))
+}
