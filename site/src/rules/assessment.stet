@@ -1,0 +1,41 @@
+// A survey together with the verdict on each of its files.
+import ./archive { Archive }
+import ./needs { is_replaced, must_be_remade }
+import ./survey { Survey }
+import ./verdict { Verdict, is_right, verdicts_of }
+
+pub type Assessment { pub readonly survey: Survey, pub readonly verdicts: List<Verdict> }
+  claim @verdicts.size == @survey.entries.size
+  claim every at, verdict in @verdicts { is_right(@survey, @survey.entries[at], verdict) }
+
+pub fn Assessment.of(archive: Archive) -> Assessment {
+  survey = Survey.of(archive)
+  Assessment { verdicts: verdicts_of(survey), survey }
+}
+
+pub table Status | label: Str {
+  replaceable    | "Replaceable"
+  irreplaceable  | "Irreplaceable"
+  to_remake      | "To remake"
+  beyond_reach   | "Can’t be remade"
+  replaced       | "Replaced"
+  not_kept       | "Not kept"
+}
+
+pub fn Assessment.status(self, at: Size) -> Status {
+  require at < @verdicts.size
+  claim if result is :replaceable | :to_remake { @verdicts[at] is :replaceable(_) }
+  claim if result is :irreplaceable | :beyond_reach { @verdicts[at] is not :replaceable(_) }
+
+  file = @survey.entries[at]
+  if is_replaced(@survey, file) { return :replaced }
+  if file.holding.condition == :not_kept { return :not_kept }
+  status_for(must_be_remade(@survey, file), @verdicts[at] is :replaceable(_))
+}
+
+table status_for(is_needed_now: Bool, has_route: Bool) -> Status {
+  false | true  => :replaceable
+  false | false => :irreplaceable
+  true  | true  => :to_remake
+  true  | false => :beyond_reach
+}

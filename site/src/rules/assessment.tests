@@ -1,0 +1,16 @@
+import ./fixtures { archive_of, corrected, damaged, made, original, read_text, shrink }
+import ./holding { Holding }
+
+test "a file's status depends on whether it's needed now, and whether it has a route" {
+  files = [
+    original(1),
+    made(2, 1, shrink),
+    damaged(made(3, 1, shrink)),
+    damaged(corrected(made(4, 1, read_text), :text)),
+    damaged(made(5, 1, read_text)),
+    Holding { ..made(6, 1, read_text), replaces: 5, condition: :not_kept },
+  ]
+  assessment = Assessment.of(archive_of(files))
+  expect List.filled_by(6, at => assessment.status(at))
+    == [:irreplaceable, :replaceable, :to_remake, :beyond_reach, :replaced, :not_kept]
+}

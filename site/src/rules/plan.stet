@@ -1,0 +1,92 @@
+// Puts the work of remaking files in order.
+import ./assessment { Assessment }
+import ./conversion { Id }
+import ./needs { must_be_remade, needs_of }
+import ./survey { Survey }
+import ./verdict { Route, works }
+
+// The most pressing comes first. An obsolete format may not be readable for long.
+pub type Urgency = reads_obsolete | master | routine
+
+// `file` is a position in the survey.
+pub data Job { file: Size, route: Route, urgency: Urgency }
+
+pub data Plan { jobs: List<Job>, beyond_reach: List<Size> }
+
+pub fn plan_for(assessment: Assessment) -> Plan {
+  claim is_complete(assessment, result, assessment.verdicts.size)
+  claim every place in 1..result.jobs.size {
+    Int(result.jobs[place - 1].urgency) <= Int(result.jobs[place].urgency)
+  }
+
+  var plan = gather(assessment)
+
+  // Shorter routes go first, so that a longer one can go on from where they end.
+  plan.jobs.sort_by(job => (Int(job.urgency), job.route.steps.size))
+  plan
+}
+
+// Among the first `count` files, each that's damaged or obsolete is listed once, and no other is.
+// Every job can be done, and a file is only given up if it has no route.
+spec fn is_complete(assessment: Assessment, plan: Plan, count: Int) -> Bool {
+  (every at, file in assessment.survey.entries {
+    plan.jobs.count(job => job.file == at) + plan.beyond_reach.count(it => it == at)
+      == if at < count and must_be_remade(assessment.survey, file) { 1 } else { 0 }
+  })
+    and (every job in plan.jobs { can_be_done(assessment.survey, job) })
+    and every at in plan.beyond_reach { assessment.verdicts.get(at) is not some(:replaceable(_)) }
+}
+
+spec fn can_be_done(survey: Survey, job: Job) -> Bool {
+  survey.entries.get(job.file) is some(file)
+    and works(survey, file, job.route)
+    and needs_of(survey, file).are_met_by(job.route.content)
+}
+
+fn gather(assessment: Assessment) -> Plan {
+  claim is_complete(assessment, result, assessment.verdicts.size)
+
+  survey = assessment.survey
+  var plan = Plan { jobs: [], beyond_reach: [] }
+  for file, entry in survey.entries {
+    invariant is_complete(assessment, plan, file)
+
+    if not must_be_remade(survey, entry) { continue }
+    if assessment.verdicts[file] is :replaceable(route) {
+      plan.jobs.push(Job { file, route, urgency: urgency_of(survey, file, route) })
+    } else {
+      plan.beyond_reach.push(file)
+    }
+  }
+
+  plan
+}
+
+fn urgency_of(survey: Survey, file: Size, route: Route) -> Urgency {
+  format = survey.entries[route.source].lineage.content.format
+  if survey.workshop.standing(format) == :obsolete { return :reads_obsolete }
+  if survey.entries[file].holding.is_master { :master } else { :routine }
+}
+
+// If an earlier job does the first part of this one's route, this one starts from the file that it
+// makes. Returns that job's place.
+pub fn Plan.waits_for(self, place: Size) -> Int? {
+  require place < @jobs.size
+  claim if result is some(earlier) {
+    0 <= earlier < place and continues(@jobs[place].route, @jobs[earlier].route)
+  }
+
+  @jobs[..place].find_last_where(earlier => continues(@jobs[place].route, earlier.route))
+}
+
+fn continues(route: Route, earlier: Route) -> Bool {
+  route.source == earlier.source
+    and earlier.steps.size < route.steps.size
+    and route.steps[..earlier.steps.size] == earlier.steps
+}
+
+// Returns the conversions that a job runs itself.
+pub fn Plan.own_steps(self, place: Size) -> List<Id> {
+  done = if @waits_for(place) is some(earlier) { @jobs[earlier].route.steps.size } else { 0 }
+  @jobs[place].route.steps[done..].list()
+}
