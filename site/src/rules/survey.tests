@@ -48,3 +48,36 @@ test "text that's read again is new, and the loss of the old text and its proofr
   expect last.dropped
     == [DroppedCorrection { correction: Correction { file: 2, part: :text }, at: 3 }]
 }
+
+type Rung = Int where 1 <= it <= 5
+type Resize = down_to(Rung) | up_to(Rung)
+
+test "however a line is resized, it holds the least that it was ever reduced to" (
+  line: List<Resize>,
+) {
+  var workshop = small_workshop(), files: List<Holding> = [original(1)]
+  var least = 5, apparent = 5
+  for at, resize in line {
+    match resize {
+      :down_to(rung) => (least, apparent) = (min(least, rung), min(apparent, rung))
+      :up_to(rung) => apparent = max(apparent, rung)
+    }
+
+    resolution: conversion.Effect = match resize {
+      :down_to(rung) => :reduce(rung)
+      :up_to(rung) => :pad(rung)
+    }
+
+    workshop.conversions[at + 10] = Conversion {
+      name: "Resize",
+      effects: ByQuality { ..keeps, resolution },
+    }
+
+    files.push(as_master(made(at + 2, at + 1, at + 10)))
+  }
+
+  last = Survey.of(archive_of(files, workshop: workshop)).entries[line.size]
+  expect last.lineage.content.holds.resolution == least
+    and last.lineage.looks.resolution == apparent
+  expect last.lineage.peak(:resolution) == 5 and last.is_false_master() == (least < 5)
+}

@@ -1,0 +1,48 @@
+// What must never happen to a library that trusts this page, said without the rules' own helpers.
+import ./assessment { Assessment }
+import ./content { Content }
+import ./conversion { Id }
+import ./quality { Quality }
+import ./search { run }
+import ./workshop { Workshop }
+
+// An officer who reads "replaceable" may let a file go. So there has to be an intact file of the
+// same work that already has the hand corrections and the image that this one needs.
+pub proof fn nothing_unique_is_called_replaceable(assessment: Assessment, at: Size) {
+  require at < assessment.verdicts.size
+
+  spec file = assessment.survey.entries[at]
+  spec required = file.holding.requirements
+  claim if assessment.verdicts[at] is :replaceable(route) {
+    assessment.survey.entries.get(route.source) is some(source)
+      and source.holding.condition == :intact
+      and source.work == file.work
+      and (every correction in file.lineage.content.corrections {
+        source.lineage.content.corrections.has(correction) or not required.needs_corrections
+      })
+      and every quality: Quality {
+        not quality.is_of_image
+          or source.lineage.content.holds.of(quality)
+            >= (required.levels.of(quality) else file.lineage.content.holds.of(quality))
+      }
+  }
+
+  if assessment.verdicts[at] is :replaceable(route) {
+    source = assessment.survey.entries[route.source]
+    nothing_is_invented(assessment.survey.workshop, source.lineage.content, route.steps)
+  }
+}
+
+// No sequence of conversions improves an image or repeats a person's work.
+pub proof fn nothing_is_invented(workshop: Workshop, start: Content, steps: [Id]) {
+  claim if run(workshop, start, steps) is some(made) {
+    (every correction in made.corrections { start.corrections.has(correction) })
+      and every quality: Quality {
+        not quality.is_of_image or made.holds.of(quality) <= start.holds.of(quality)
+      }
+  }
+
+  if not steps.is_empty() {
+    nothing_is_invented(workshop, start, steps[..steps.size - 1])
+  }
+}
