@@ -2,18 +2,20 @@
 import ./content { Content, Correction, carries }
 import ./conversion { Conversion, Id }
 import ./holding { Capture, Holding }
-import ./quality { Level, Levels, Quality, machine_made }
+import ./quality { ByQuality, Level, Levels, Quality, by_quality, machine_made }
 
 // `at` is the first file that was without it.
 pub data Loss { quality: Quality, from: Level, to: Level, at: Id }
 pub data DroppedCorrection { correction: Correction, at: Id }
 
-// `looks` is what the file's own properties say, which may be more than it holds.
+// `looks` is what the file's own properties say, which may be more than it holds. For a quality
+// that a machine worked out, `added_at` has the file where it last did.
 pub data Lineage {
   content: Content,
   looks: Levels,
   losses: List<Loss> = [],
   dropped: List<DroppedCorrection> = [],
+  added_at: ByQuality<Id?> = by_quality(_ => none),
 }
 
 pub fn of_original(holding: Holding, capture: Capture) -> Lineage {
@@ -37,6 +39,11 @@ pub fn Lineage.of_copy(self, holding: Holding, conversion: Conversion) -> Lineag
     losses: @losses + losses_between(@content.holds, converted.holds, holding.id),
     dropped: @dropped
       + left_behind.map(correction => DroppedCorrection { correction, at: holding.id }),
+    added_at: by_quality(quality => match conversion.effect_on(quality) {
+      :add if not quality.is_of_image => some(holding.id)
+      :discard => none
+      else => @added_at.of(quality)
+    }),
   }
 }
 

@@ -1,0 +1,39 @@
+// The small labels that a file has wherever it's shown.
+import icons { Icon }
+import ../collection
+import ../rules/assessment { Status }
+import ../rules/survey { Entry }
+import ../words
+
+pub view StatusBadge(status: Status) {
+  <span class="verdict" data-status={status}>
+    match status {
+      :replaceable => <Icon name={icons.refresh_cw}/>
+      :irreplaceable => <Icon name={icons.gem}/>
+      :to_remake => <Icon name={icons.wrench}/>
+      :beyond_reach => <Icon name={icons.octagon_x}/>
+      :replaced => <Icon name={icons.check}/>
+      :not_kept => <Icon name={icons.circle_dashed}/>
+    }
+    {status.label}
+  </span>
+}
+
+pub view Tags(file: Entry) {
+  standing = collection.workshop.standing(file.lineage.content.format)
+
+  if file.is_false_master() {
+    <span class="tag caution"><Icon name={icons.triangle_alert}/>"False master"</span>
+  } else if file.holding.is_master {
+    <span class="tag">"Master"</span>
+  }
+  if file.holding.condition == :damaged { <span class="tag alarm">"Damaged"</span> }
+  if standing != :current { <span class="tag alarm">{standing.label}</span> }
+  if file.holding.hand_work is not none {
+    <span class="tag handmade"><Icon name={icons.pen_tool}/>"By hand"</span>
+  }
+}
+
+pub view FormatChip(id: Int) {
+  <span class="format">{words.format_name(collection.workshop, id)}</span>
+}

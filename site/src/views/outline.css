@@ -1,0 +1,51 @@
+.outline { display: flex; flex-direction: column; height: 100%; min-height: 0; container-type: inline-size; }
+.files { flex: 1; min-height: 0; --indent: 1.25rem; }
+
+.files :global([role="treeitem"]) {
+  position: relative;
+  height: auto;
+  /* The tree itself indents each level by 1rem. */
+  padding-inline: calc(0.5rem + var(--depth) * (var(--indent) - 1rem)) 1rem;
+  border-radius: 0;
+}
+.files :global([role="treeitem"][aria-level="1"]) { border-top: 1px solid var(--border); }
+.files :global([role="treeitem"][aria-selected="true"]) {
+  background: color-mix(in srgb, var(--held) 13%, transparent);
+  box-shadow: inset 3px 0 0 var(--held);
+}
+
+.rail {
+  position: absolute;
+  inset-block: 0;
+  left: calc(var(--column) * var(--indent) + 1px);
+  border-left: 1.5px solid var(--rail);
+  pointer-events: none;
+}
+.rail.elbow { bottom: 50%; width: 0.75rem; border-bottom: 1.5px solid var(--rail); border-bottom-left-radius: 6px; }
+:global([role="treeitem"]:not([aria-expanded])) .rail.elbow { width: 1.8rem; }
+
+.file {
+  display: grid;
+  grid-template-columns: minmax(0, 1fr) repeat(6, var(--gauge-width, 4.6rem)) 8.6rem;
+  align-items: center;
+  flex: 1;
+  min-width: 0;
+  padding-block: 0.3rem;
+}
+
+.headings {
+  flex: none;
+  padding: 0.6rem 1rem;
+  font-size: 0.72rem;
+  font-weight: 600;
+  color: var(--muted-foreground);
+}
+
+.about { display: grid; min-width: 0; padding-right: 0.75rem; line-height: 1.3; }
+.about small { overflow: hidden; text-overflow: ellipsis; font-size: 0.75rem; color: var(--muted-foreground); }
+.title { display: flex; align-items: center; gap: 0.4rem; overflow: hidden; }
+.name { overflow: hidden; text-overflow: ellipsis; font-weight: 500; }
+.original .name { font: 700 1.05rem var(--font-heading); }
+.faded .name { color: var(--muted-foreground); font-style: italic; }
+
+footer { padding: 0.6rem 1rem; border-top: 1px solid var(--border); }

@@ -1,0 +1,74 @@
+// The names that the page gives to levels, formats and conversions.
+import ./rules/conversion { Id }
+import ./rules/quality { Level, Quality }
+import ./rules/survey { Entry, Survey }
+import ./rules/workshop { Workshop }
+
+// These read well in the middle of a sentence.
+pub table level_name(quality: Quality, level: Level) -> Str {
+  :resolution | 0 => "no image"
+  :resolution | 1 => "72 ppi"
+  :resolution | 2 => "150 ppi"
+  :resolution | 3 => "300 ppi"
+  :resolution | 4 => "400 ppi"
+  :resolution | _ => "600 ppi"
+  :color      | 0 => "no color"
+  :color      | 1 => "black and white"
+  :color      | 2 => "grayscale"
+  :color      | 3 => "24-bit color"
+  :color      | _ => "48-bit color"
+  :detail     | 0 => "no detail"
+  :detail     | 1 => "heavy compression"
+  :detail     | 2 => "light compression"
+  :detail     | _ => "lossless detail"
+  :margins    | 0 => "no margins"
+  :margins    | 1 => "the printed area"
+  :margins    | 2 => "the whole page"
+  :margins    | _ => "page and color bar"
+  :text       | 0 => "no text"
+  :text       | 1 => "machine-read text"
+  :text       | _ => "publisher’s text"
+  :contents   | 0 => "no contents list"
+  :contents   | 1 => "detected contents"
+  :contents   | _ => "publisher’s contents"
+}
+
+// These fit under a gauge, whose column says what the quality is.
+pub table short_level_name(quality: Quality, level: Level) -> Str {
+  _                  | 0 => "None"
+  :resolution        | _ => level_name(quality, level)
+  :color             | 1 => "B&W"
+  :color             | 2 => "Gray"
+  :color             | 3 => "24-bit"
+  :color             | _ => "48-bit"
+  :detail            | 1 => "Coarse"
+  :detail            | 2 => "Lossy"
+  :detail            | _ => "Lossless"
+  :margins           | 1 => "Cropped"
+  :margins           | 2 => "Page"
+  :margins           | _ => "Full"
+  :text or :contents | 1 => "Machine"
+  :text or :contents | _ => "Original"
+}
+
+pub table short_label(quality: Quality) -> Str {
+  :detail   => "Detail"
+  :text     => "Text"
+  :contents => "Contents"
+  else      => quality.label
+}
+
+pub fn format_name(workshop: Workshop, id: Id) -> Str { workshop.formats[id].name }
+
+pub fn conversion_name(workshop: Workshop, id: Id) -> Str { workshop.conversions[id].name }
+
+pub fn file_name(survey: Survey, id: Id) -> Str {
+  survey.entries[survey.position_of(id) else panic("a file's line is in its survey")].holding.name
+}
+
+pub fn how_made(workshop: Workshop, file: Entry) -> Str {
+  match file.holding.origin {
+    :captured(_) => "Original"
+    :made(making) => conversion_name(workshop, making.conversion)
+  }
+}
