@@ -1,5 +1,5 @@
 import widgets/tooltips
-import ./views/outline { Outline }
+import ./views/workbench { Workbench }
 
 view Page() {
   <div class="app">
@@ -9,7 +9,7 @@ view Page() {
         <p>"What each file has lost, and which could never be made again"</p>
       </hgroup>
     </header>
-    <main><Outline/></main>
+    <main><Workbench/></main>
     <tooltips.Tooltips/>
   </div>
 }

@@ -29,6 +29,9 @@ const djvu_to_pdf: Id = 12
 const rasterize: Id = 13
 const to_webp: Id = 14
 
+// The page opens on a false master, which shows best what it is for.
+pub const first_shown: Id = 6
+
 pub fn collection() -> Archive {
   workshop = Workshop { formats: formats(), conversions: conversions() }
   Archive.of(workshop, herbal() + gazette() + chart() + tide_tables())

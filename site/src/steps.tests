@@ -16,3 +16,9 @@ pub fn names(tab: BrowserTab) -> List<Text> { tab.texts(css(".file .name")) }
 pub fn status(tab: BrowserTab, id: Int) -> Text { tab.texts(in_file(id, ".verdict")).join("") }
 
 pub fn readings(tab: BrowserTab, id: Int) -> Text { tab.texts(in_file(id, ".reading")).join(", ") }
+
+pub fn select(tab: BrowserTab, id: Int) { tab.click(in_file(id, ".name")) }
+
+pub fn inspected(tab: BrowserTab, selector: Str) -> List<Text> {
+  tab.texts(css(".inspector {selector}"))
+}

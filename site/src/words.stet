@@ -72,3 +72,6 @@ pub fn how_made(workshop: Workshop, file: Entry) -> Str {
     :made(making) => conversion_name(workshop, making.conversion)
   }
 }
+
+// This is only for the page's own words, which begin with an ASCII character.
+pub fn capitalized(text: Str) -> Text { text.first_bytes(1).upper_ascii() + text[1..] }

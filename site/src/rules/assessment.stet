@@ -39,3 +39,10 @@ table status_for(is_needed_now: Bool, has_route: Bool) -> Status {
   true  | true  => :to_remake
   true  | false => :beyond_reach
 }
+
+// Assesses the archive as if every conversion were available, to show what reviving one would save.
+pub fn with_every_conversion(archive: Archive) -> Assessment {
+  var workshop = archive.workshop
+  for _, edit conversion in workshop.conversions { conversion.is_available = true }
+  Assessment.of(Archive.of(workshop, archive.holdings) else panic("availability breaks no record"))
+}

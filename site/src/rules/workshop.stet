@@ -50,3 +50,7 @@ pub fn Workshop.format_for_remake(self, format: Id) -> Id? {
   successor = try @formats.get(format)?.successor
   if @standing(successor) == :current { successor } else { none }
 }
+
+pub fn Workshop.format_after(self, start: Id, steps: [Id]) -> Id {
+  steps.filter_map(step => @conversions[step].writes).last() else start
+}

@@ -1,6 +1,7 @@
 // The small labels that a file has wherever it's shown.
 import icons { Icon }
 import ../collection
+import ../navigation
 import ../rules/assessment { Status }
 import ../rules/survey { Entry }
 import ../words
@@ -36,4 +37,10 @@ pub view Tags(file: Entry) {
 
 pub view FormatChip(id: Int) {
   <span class="format">{words.format_name(collection.workshop, id)}</span>
+}
+
+pub view FileLink(file: Entry) {
+  <button type="button" class="link" on.click={navigation.show_file(file.holding.id)}>
+    {file.holding.name}
+  </button>
 }

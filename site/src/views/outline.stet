@@ -2,6 +2,8 @@
 import extra/tree_view
 import extra/viewers/trees
 import ../collection
+import ../navigation
+import ../rules/conversion { Id }
 import ../rules/quality { Quality }
 import ../rules/survey { Entry }
 import ../words
@@ -12,13 +14,21 @@ fn item_of(file: Entry) -> trees.Item {
   trees.Item { id: "{file.holding.id}", label: file.holding.name, starts_open: true }
 }
 
+fn id_of(row: Str) -> Id { row.to_int() else panic("a row has its file's id") }
+
 pub view Outline() {
   live content = trees.from_records(
     collection.survey.entries,
     item_of,
     it => it.holding.source().map(id => "{id}"),
   )
-  live tree = tree_view.tree(@content, selects_branches: true)
+  live selected_row = navigation.selected.map(id => "{id}")
+  live tree = tree_view.tree(
+    @content,
+    selected: @selected_row,
+    selects_branches: true,
+    on.select: navigation.show_file(id_of(value)),
+  )
 
   <section class="outline" aria-label="Outline">
     <div class="file headings" aria-hidden="true">
@@ -29,7 +39,7 @@ pub view Outline() {
     <tree_view.Rows tree={@tree} label="Files" class="files">
       view row(it) {
         <tree_view.TreeRow tree={@tree} row={it}>
-          <FileRow id={it.id.to_int() else 0}/>
+          <FileRow id={id_of(it.id)}/>
         </tree_view.TreeRow>
       }
     </tree_view.Rows>
@@ -37,7 +47,7 @@ pub view Outline() {
   </section>
 }
 
-view FileRow(id: Int) {
+view FileRow(id: Id) {
   at = collection.survey.position_of(id) else return
   file = collection.survey.entries[at]
   status = collection.assessment.status(at)

@@ -1,0 +1,88 @@
+// The sentences that say what a file has lost, and how a new copy would compare with it.
+import ./rules/content { Content, Correction }
+import ./rules/lineage { Lineage }
+import ./rules/needs { needs_of }
+import ./rules/quality { Levels, Quality }
+import ./rules/survey { Entry, Survey }
+import ./words { file_name, level_name }
+
+pub fn in_a_list(items: [Text]) -> Text {
+  last = items.last() else return ""
+  if items.size == 1 { last } else { "{items[..items.size - 1].join(", ")} and {last}" }
+}
+
+fn named(levels: Levels, qualities: [Quality]) -> Text {
+  in_a_list(qualities.map(quality => Text(level_name(quality, levels.of(quality)))))
+}
+
+pub fn why_false_master(lineage: Lineage) -> Text {
+  padded = Quality.all.filter(quality => lineage.overstates(quality))
+  if not padded.is_empty() {
+    return "It’s saved as {named(lineage.looks, padded)}, but really holds {named(lineage.content.holds, padded)}."
+  }
+
+  lost = Quality.all.filter(quality => lineage.has_lost(quality))
+  peaks = quality.by_quality(it => lineage.peak(it))
+  "It’s called a master, but its line has lost {named(peaks, lost)}."
+}
+
+// Returns a line for each thing that happened to one quality in the file's line.
+pub fn history(survey: Survey, lineage: Lineage, quality: Quality) -> List<Text> {
+  var lines = lineage.losses
+    .filter(loss => loss.quality == quality)
+    .map(loss => "Lost {level_name(quality, loss.from)} at {file_name(survey, loss.at)}")
+  if lineage.added_at.of(quality) is some(at) {
+    lines.push(
+      if lineage.has_lost(quality) {
+        "Made anew at {file_name(survey, at)}, which doesn’t bring back what was lost"
+      } else {
+        "Added at {file_name(survey, at)}"
+      }
+    )
+  }
+
+  if lineage.overstates(quality) {
+    lines.push("Only saved as {level_name(quality, lineage.looks.of(quality))}")
+  }
+
+  lines
+}
+
+pub fn correction_name(survey: Survey, correction: Correction) -> Text {
+  "the hand corrections made in {file_name(survey, correction.file)}"
+}
+
+// Returns a sentence for each requirement that a new copy wouldn't meet.
+pub fn unmet(survey: Survey, file: Entry, made: Content) -> List<Text> {
+  needs = needs_of(survey, file)
+  lower = Quality.all.filter(it => made.holds.of(it) < needs.levels.of(it))
+  missing = needs.corrections.filter(it => not made.corrections.has(it))
+  lower.map(it => "It needs {named(needs.levels, [it])}, and this gives {named(made.holds, [it])}.")
+    + missing.map(it => "It needs {correction_name(survey, it)}, which no conversion can repeat.")
+}
+
+// Says how a copy that meets the file's requirements would differ from the file.
+pub fn comparison(survey: Survey, file: Entry, made: Content) -> Text {
+  now = file.lineage.content
+  higher = Quality.all.filter(it => made.holds.of(it) > now.holds.of(it))
+  lower = Quality.all.filter(it => made.holds.of(it) < now.holds.of(it))
+  given_up = lower.map(it => named(now.holds, [it]))
+    + now.corrections
+      .filter(it => not made.corrections.has(it))
+      .map(it => correction_name(survey, it))
+
+  var sentences = List<Text>()
+  if not higher.is_empty() {
+    sentences.push("The new copy would be better, with {named(made.holds, higher)}.")
+  }
+
+  if not given_up.is_empty() {
+    sentences.push("Its requirements let it give up {in_a_list(given_up)}.")
+  }
+
+  if sentences.is_empty() {
+    "The new copy would hold all that this one does."
+  } else {
+    sentences.join(" ")
+  }
+}

@@ -1,0 +1,68 @@
+// All that's known of the selected file.
+import icons { Icon }
+import ../collection
+import ../explain
+import ../navigation
+import ../rules/assessment { Status }
+import ../rules/survey { Entry }
+import ../words
+import ./badges { FileLink, FormatChip, StatusBadge, Tags }
+import ./ledger { Ledger }
+import ./route { Reasons }
+
+pub view Inspector() {
+  <aside class="inspector" aria-label="Selected file">
+    if navigation.selected is some(id) and collection.survey.position_of(id) is some(at) {
+      <Details at={at} key={id}/>
+    } else {
+      <p class="empty">"Choose a file to see what it has lost, and how it could be made again."</p>
+    }
+  </aside>
+}
+
+view Details(at: Size) {
+  file = collection.survey.entries.get(at) else return
+
+  <header>
+    <h2>{file.holding.name}</h2>
+    <Provenance file={file}/>
+    <div class="row tags"><Tags file={file}/></div>
+  </header>
+  if file.is_false_master() {
+    <p class="caution">
+      <Icon name={icons.triangle_alert}/>
+      <span><strong>"Poorer than it looks. "</strong>{explain.why_false_master(file.lineage)}</span>
+    </p>
+  }
+  <Outlook at={at} status={collection.assessment.status(at)}/>
+  <section>
+    <h3>"What it really holds"</h3>
+    <Ledger file={file}/>
+  </section>
+}
+
+view Provenance(file: Entry) {
+  <p class="provenance">
+    <FormatChip id={file.lineage.content.format}/>
+    if file.ancestors.last() is some(source) {
+      " made from " <FileLink file={collection.survey.entries[source]}/>
+      " by “{words.how_made(collection.workshop, file)}”"
+    } else {
+      " original"
+    }
+  </p>
+}
+
+table outlook_title(status: Status) -> Str {
+  :replaceable or :irreplaceable => "If this file were lost"
+  :to_remake                     => "How to remake it"
+  :beyond_reach                  => "Why it can’t be remade"
+  :replaced or :not_kept         => "If it were wanted again"
+}
+
+view Outlook(at: Size, status: Status) {
+  <section class="outlook">
+    <h3>{outlook_title(status)}<StatusBadge status={status}/></h3>
+    <Reasons at={at}/>
+  </section>
+}

@@ -1,0 +1,51 @@
+import test_tabs { css }
+import ../steps { inspected, open_page, select }
+
+with test_tabs
+
+test "a false master is explained, and its better route is listed" {
+  tab = open_page()
+  expect inspected(tab, "h2") == ["Exhibition master"]
+  expect inspected(tab, "p.caution") == [
+    "Poorer than it looks. It’s saved as 600 ppi, 48-bit color and lossless detail, but really holds 150 ppi, 24-bit color and light compression.",
+  ]
+  expect inspected(tab, ".steps li > span")
+    == ["Ashcombe Herbal, 1597", "TIFF", "Verified copy", "TIFF"]
+  expect inspected(tab, ".reasons p") == [
+    "The new copy would be better, with 600 ppi, 48-bit color, lossless detail and page and color bar.",
+  ]
+}
+
+test "the ledger names the file at which each loss happened" {
+  tab = open_page()
+  select(tab, 5)
+  expect inspected(tab, "[data-quality=resolution] dd > *")
+    == ["72 ppi", "Lost 600 ppi at Web images", "Lost 150 ppi at Thumbnails"]
+  select(tab, 18)
+  expect inspected(tab, "[data-quality=text] dd > *") == [
+    "Machine-read text",
+    "Lost publisher’s text at Page images",
+    "Made anew at Reading copy, which doesn’t bring back what was lost",
+  ]
+}
+
+test "hand corrections are traced to their file, and make it irreplaceable" {
+  tab = open_page()
+  select(tab, 8)
+  expect inspected(tab, ".corrections dd > *")
+    == ["Black-letter type proofread by volunteers", "Made in Proofread text"]
+  tab.click(css(".provenance button"))
+  expect inspected(tab, "h2") == ["Proofread text"]
+  expect inspected(tab, ".unmet li")
+    == ["It needs the hand corrections made in Proofread text, which no conversion can repeat."]
+  expect inspected(tab, ".hope").is_empty()
+}
+
+test "a file that only lacks a conversion says which" {
+  tab = open_page()
+  select(tab, 17)
+  expect inspected(tab, ".reasons p") == [
+    "No available conversions lead from a surviving file of this work to TIFF.",
+    "It could be remade with “Rasterize pages” available again.",
+  ]
+}
