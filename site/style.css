@@ -21,6 +21,8 @@
   --paper: light-dark(#f7f3ea, #1f1d19);
 }
 
+h2, h3 { font-family: var(--font-heading); }
+
 .app { display: flex; flex-direction: column; height: 100dvh; }
 .app > main { flex: 1; min-height: 0; }
 

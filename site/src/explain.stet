@@ -1,6 +1,6 @@
 // The sentences that say what a file has lost, and how a new copy would compare with it.
 import ./rules/content { Content, Correction }
-import ./rules/lineage { Lineage }
+import ./rules/lineage { Lineage, Loss }
 import ./rules/needs { needs_of }
 import ./rules/quality { Levels, Quality }
 import ./rules/survey { Entry, Survey }
@@ -28,9 +28,8 @@ pub fn why_false_master(lineage: Lineage) -> Text {
 
 // Returns a line for each thing that happened to one quality in the file's line.
 pub fn history(survey: Survey, lineage: Lineage, quality: Quality) -> List<Text> {
-  var lines = lineage.losses
-    .filter(loss => loss.quality == quality)
-    .map(loss => "Lost {level_name(quality, loss.from)} at {file_name(survey, loss.at)}")
+  var lines =
+    lineage.losses.filter(loss => loss.quality == quality).map(loss => loss_line(survey, loss))
   if lineage.added_at.of(quality) is some(at) {
     lines.push(
       if lineage.has_lost(quality) {
@@ -42,10 +41,15 @@ pub fn history(survey: Survey, lineage: Lineage, quality: Quality) -> List<Text>
   }
 
   if lineage.overstates(quality) {
-    lines.push("Only saved as {level_name(quality, lineage.looks.of(quality))}")
+    lines.push("Saved as {level_name(quality, lineage.looks.of(quality))}, which restores nothing")
   }
 
   lines
+}
+
+fn loss_line(survey: Survey, loss: Loss) -> Text {
+  verb = if loss.to == 0 { "Lost" } else { "Down from" }
+  "{verb} {level_name(loss.quality, loss.from)} at {file_name(survey, loss.at)}"
 }
 
 pub fn correction_name(survey: Survey, correction: Correction) -> Text {

@@ -24,7 +24,7 @@ pub table level_name(quality: Quality, level: Level) -> Str {
   :margins    | 0 => "no margins"
   :margins    | 1 => "the printed area"
   :margins    | 2 => "the whole page"
-  :margins    | _ => "page and color bar"
+  :margins    | _ => "full margins"
   :text       | 0 => "no text"
   :text       | 1 => "machine-read text"
   :text       | _ => "publisher’s text"

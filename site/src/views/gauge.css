@@ -6,7 +6,7 @@
 .pip { flex: none; width: var(--pip-width, 10px); height: 11px; border-radius: 2px; print-color-adjust: exact; }
 .pip[data-pip="held"] { background: var(--held); }
 .pip[data-pip="added"] { background: var(--added); border-radius: 6px; }
-.pip[data-pip="never_held"] { box-shadow: inset 0 0 0 1px var(--border); }
+.pip[data-pip="never_held"] { box-shadow: inset 0 0 0 1px color-mix(in srgb, var(--rail) 70%, transparent); }
 .pip[data-pip="lost_here"] {
   background: repeating-linear-gradient(135deg, var(--lost) 0 2.5px, var(--lost-pale) 2.5px 4px);
 }

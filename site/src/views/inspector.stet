@@ -9,6 +9,7 @@ import ../words
 import ./badges { FileLink, FormatChip, StatusBadge, Tags }
 import ./ledger { Ledger }
 import ./route { Reasons }
+import ./specimen { Comparison }
 
 pub view Inspector() {
   <aside class="inspector" aria-label="Selected file">
@@ -34,6 +35,14 @@ view Details(at: Size) {
       <span><strong>"Poorer than it looks. "</strong>{explain.why_false_master(file.lineage)}</span>
     </p>
   }
+
+  original = collection.survey.entries[file.ancestors.first() else at]
+
+  <Comparison
+    original={original.lineage.content.holds}
+    holds={file.lineage.content.holds}
+    is_original={file.ancestors.is_empty()}
+  />
   <Outlook at={at} status={collection.assessment.status(at)}/>
   <section>
     <h3>"What it really holds"</h3>

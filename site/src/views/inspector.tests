@@ -1,4 +1,4 @@
-import test_tabs { css }
+import test_tabs { BrowserTab, css }
 import ../steps { inspected, open_page, select }
 
 with test_tabs
@@ -12,7 +12,7 @@ test "a false master is explained, and its better route is listed" {
   expect inspected(tab, ".steps li > span")
     == ["Ashcombe Herbal, 1597", "TIFF", "Verified copy", "TIFF"]
   expect inspected(tab, ".reasons p") == [
-    "The new copy would be better, with 600 ppi, 48-bit color, lossless detail and page and color bar.",
+    "The new copy would be better, with 600 ppi, 48-bit color, lossless detail and full margins.",
   ]
 }
 
@@ -20,7 +20,7 @@ test "the ledger names the file at which each loss happened" {
   tab = open_page()
   select(tab, 5)
   expect inspected(tab, "[data-quality=resolution] dd > *")
-    == ["72 ppi", "Lost 600 ppi at Web images", "Lost 150 ppi at Thumbnails"]
+    == ["72 ppi", "Down from 600 ppi at Web images", "Down from 150 ppi at Thumbnails"]
   select(tab, 18)
   expect inspected(tab, "[data-quality=text] dd > *") == [
     "Machine-read text",
@@ -48,4 +48,21 @@ test "a file that only lacks a conversion says which" {
     "No available conversions lead from a surviving file of this work to TIFF.",
     "It could be remade with “Rasterize pages” available again.",
   ]
+}
+
+// Returns the resolution, color, detail and margins that a specimen is drawn with.
+fn drawn(tab: BrowserTab, place: Str) -> List<Text?> {
+  ["resolution", "color", "detail", "margins"].map(
+    name => tab.attribute(css(".specimen:{place}-of-type"), "data-{name}")
+  )
+}
+
+test "the test page is drawn from what a file holds, beside its own work's original" {
+  tab = open_page()
+  select(tab, 12)
+  expect drawn(tab, "first") == ["4", "2", "3", "2"]
+  expect drawn(tab, "last") == ["2", "2", "2", "2"]
+  expect tab.count(css(".specimen .found")) == 0
+  select(tab, 10)
+  expect tab.count(css(".specimen .found")) == 1
 }

@@ -34,7 +34,7 @@ pub view Outline() {
     <div class="file headings" aria-hidden="true">
       <span>"File"</span>
       for quality in Quality.all { <span class="quality">{words.short_label(quality)}</span> }
-      <span class="outlook">"If it were lost"</span>
+      <span class="outlook">"Can it be remade?"</span>
     </div>
     <tree_view.Rows tree={@tree} label="Files" class="files">
       view row(it) {
