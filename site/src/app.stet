@@ -1,15 +1,19 @@
+import widgets/toasts
 import widgets/tooltips
+import ./collection
+import ./views/masthead { Masthead }
 import ./views/workbench { Workbench }
 
 view Page() {
   <div class="app">
-    <header class="masthead">
-      <hgroup>
-        <h1>"Copies Made From Copies"</h1>
-        <p>"What each file has lost, and which could never be made again"</p>
-      </hgroup>
-    </header>
+    <Masthead/>
+    if collection.is_unreadable {
+      <p class="alert danger" role="alert">
+        "The collection that was saved in this browser couldn’t be read, so this is the sample."
+      </p>
+    }
     <main><Workbench/></main>
+    <toasts.ToastList/>
     <tooltips.Tooltips/>
   </div>
 }

@@ -1,9 +1,63 @@
-// The open collection, and all that follows from it.
+// The open collection, and all that follows from it. It's saved in the browser at every change.
+import storage
+import extra/undo { History }
+import widgets/toasts
+import ./rules/archive { Archive }
 import ./rules/assessment { Assessment, with_every_conversion }
+import ./rules/conversion { Id }
+import ./rules/edits
+import ./rules/holding { Holding }
 import ./sample
 
-pub var archive = sample.collection()
+var history = History<Archive>.new(max_steps: 200)
+
+// Undoing after another tab's change would erase that change.
+live saved = storage.slot("collection", sample.collection(), on.outside_change: @history.clear())
+
+pub live archive = @saved.value
+pub live workshop = @archive.workshop
 pub live assessment = Assessment.of(@archive)
 pub live survey = @assessment.survey
-pub live workshop = @archive.workshop
 pub live hopes = with_every_conversion(@archive)
+
+pub live is_unreadable = @saved.is_unreadable
+pub live can_undo = @history.can_undo()
+pub live can_redo = @history.can_redo()
+
+// Makes an edit's result the open collection, as one step that can be undone.
+pub fn commit(edited: Archive?) -> ignorable Bool {
+  before = copy @archive
+  if edited == before { return true }
+  if edited is some(next) and save(before, next) {
+    @history.record(before)
+    return true
+  }
+
+  toasts.show("That change no longer fits the collection, so it wasn’t made.", kind: :error)
+  false
+}
+
+pub fn change_file(id: Id, change: fn(edit Holding)) {
+  var file = copy @archive.find(id) else return
+  change(edit file)
+  commit(edits.with_file(@archive, file))
+}
+
+pub fn step_back() {
+  var restored = copy @archive
+  if @history.undo(edit restored) { _ = save(copy @archive, restored) }
+}
+
+pub fn step_forward() {
+  var restored = copy @archive
+  if @history.redo(edit restored) { _ = save(copy @archive, restored) }
+}
+
+// Returns false if another tab has saved something that this one hasn't yet heard of.
+fn save(before: Archive, next: Archive) -> Bool {
+  @saved.change(stored => {
+    if stored != before { return false }
+    stored = copy next
+    true
+  })
+}

@@ -22,3 +22,8 @@ pub fn select(tab: BrowserTab, id: Int) { tab.click(in_file(id, ".name")) }
 pub fn inspected(tab: BrowserTab, selector: Str) -> List<Text> {
   tab.texts(css(".inspector {selector}"))
 }
+
+pub fn mark(tab: BrowserTab, id: Int, condition: Str) {
+  select(tab, id)
+  tab.click(css(".inspector .segmented button", text: condition))
+}

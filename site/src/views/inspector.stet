@@ -4,6 +4,7 @@ import ../collection
 import ../explain
 import ../navigation
 import ../rules/assessment { Status }
+import ../rules/holding { Condition, Holding }
 import ../rules/survey { Entry }
 import ../words
 import ./badges { FileLink, FormatChip, StatusBadge, Tags }
@@ -29,6 +30,7 @@ view Details(at: Size) {
     <Provenance file={file}/>
     <div class="row tags"><Tags file={file}/></div>
   </header>
+  <Controls file={file.holding}/>
   if file.is_false_master() {
     <p class="caution">
       <Icon name={icons.triangle_alert}/>
@@ -48,6 +50,22 @@ view Details(at: Size) {
     <h3>"What it really holds"</h3>
     <Ledger file={file}/>
   </section>
+}
+
+view Controls(file: Holding) {
+  <div class="row controls">
+    <div class="segmented" role="group" aria-label="Condition">
+      for condition in Condition.all {
+        <button
+          class="small"
+          aria-pressed={file.condition == condition}
+          on.click={collection.change_file(file.id, it => it.condition = condition)}
+        >
+          {condition.label}
+        </button>
+      }
+    </div>
+  </div>
 }
 
 view Provenance(file: Entry) {

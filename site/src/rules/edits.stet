@@ -1,0 +1,41 @@
+// The changes that an officer can make. Each returns none if the records would no longer fit.
+import extra/viewers/nesting
+import ./archive { Archive }
+import ./conversion { Id }
+import ./holding { Holding }
+
+pub fn new_id(taken: [Id]) -> Id { (taken.max() else 0) + 1 }
+
+pub fn new_file_id(archive: Archive) -> Id { new_id(archive.holdings.map(it => it.id)) }
+
+// Adds the file, or puts it in place of the one with its id.
+pub fn with_file(archive: Archive, file: Holding) -> Archive? {
+  var holdings = archive.holdings
+  if archive.position_of(file.id) is some(at) { holdings[at] = file } else { holdings.push(file) }
+  Archive.of(archive.workshop, in_outline_order(holdings))
+}
+
+// Returns the ids of a file and of all that descend from it.
+pub fn branch_of(archive: Archive, id: Id) -> Set<Id> {
+  var branch = Set.of([id])
+  for file in archive.holdings {
+    if file.source() is some(source) and branch.has(source) { branch.add(file.id) }
+  }
+
+  branch
+}
+
+pub fn without_branch(archive: Archive, id: Id) -> Archive? {
+  branch = branch_of(archive, id)
+  var holdings = archive.holdings.filter(file => not branch.has(file.id))
+  for edit file in holdings {
+    if file.replaces is some(earlier) and branch.has(earlier) { file.replaces = none }
+  }
+
+  Archive.of(archive.workshop, holdings)
+}
+
+fn in_outline_order(holdings: [Holding]) -> List<Holding> {
+  parents = nesting.parents_of(holdings, it => "{it.id}", it => it.source().map(id => "{id}"))
+  nesting.nest(parents).order.map(at => holdings[at])
+}
