@@ -1,7 +1,10 @@
+import widgets/tabs
 import widgets/toasts
 import widgets/tooltips
 import ./collection
+import ./navigation
 import ./views/masthead { Masthead }
+import ./views/plan_screen { PlanScreen }
 import ./views/workbench { Workbench }
 
 view Page() {
@@ -12,7 +15,14 @@ view Page() {
         "The collection that was saved in this browser couldn’t be read, so this is the sample."
       </p>
     }
-    <main><Workbench/></main>
+    <main>
+      <tabs.Panel id="screens" class="screen">
+        match navigation.screen {
+          :outline => <Workbench/>
+          :plan => <PlanScreen/>
+        }
+      </tabs.Panel>
+    </main>
     <toasts.ToastList/>
     <tooltips.Tooltips/>
   </div>

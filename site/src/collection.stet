@@ -7,6 +7,7 @@ import ./rules/assessment { Assessment, with_every_conversion }
 import ./rules/conversion { Id }
 import ./rules/edits
 import ./rules/holding { Holding }
+import ./rules/plan { plan_for }
 import ./sample
 
 var history = History<Archive>.new(max_steps: 200)
@@ -18,6 +19,7 @@ pub live archive = @saved.value
 pub live workshop = @archive.workshop
 pub live assessment = Assessment.of(@archive)
 pub live survey = @assessment.survey
+pub live plan = plan_for(@assessment)
 pub live hopes = with_every_conversion(@archive)
 
 pub live is_unreadable = @saved.is_unreadable

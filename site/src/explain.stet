@@ -4,7 +4,8 @@ import ./rules/lineage { Lineage, Loss }
 import ./rules/needs { needs_of }
 import ./rules/quality { Levels, Quality }
 import ./rules/survey { Entry, Survey }
-import ./words { file_name, level_name }
+import ./rules/verdict { Verdict }
+import ./words { file_name, format_name, level_name }
 
 pub fn in_a_list(items: [Text]) -> Text {
   last = items.last() else return ""
@@ -56,13 +57,32 @@ pub fn correction_name(survey: Survey, correction: Correction) -> Text {
   "the hand corrections made in {file_name(survey, correction.file)}"
 }
 
-// Returns a sentence for each requirement that a new copy wouldn't meet.
-pub fn unmet(survey: Survey, file: Entry, made: Content) -> List<Text> {
+// Returns a sentence for each thing that stops the file from being made again.
+pub fn obstacles(survey: Survey, file: Entry, verdict: Verdict) -> List<Text> {
+  match verdict {
+    :replaceable(_) => []
+    :falls_short(route) => unmet(survey, file, route.content)
+    :no_route => {
+      format = needs_of(survey, file).format
+      wanted = if format is some(id) {
+        format_name(survey.workshop, id)
+      } else {
+        "a current format"
+      }
+
+      ["No available conversions lead from a surviving file of this work to {wanted}."]
+    }
+    :no_source => ["No other file of this work is intact and readable."]
+  }
+}
+
+fn unmet(survey: Survey, file: Entry, made: Content) -> List<Text> {
   needs = needs_of(survey, file)
   lower = Quality.all.filter(it => made.holds.of(it) < needs.levels.of(it))
   missing = needs.corrections.filter(it => not made.corrections.has(it))
-  lower.map(it => "It needs {named(needs.levels, [it])}, and this gives {named(made.holds, [it])}.")
-    + missing.map(it => "It needs {correction_name(survey, it)}, which no conversion can repeat.")
+  lower.map(
+    it => "It needs {named(needs.levels, [it])}, and the nearest route gives {named(made.holds, [it])}."
+  ) + missing.map(it => "It needs {correction_name(survey, it)}, which no conversion can repeat.")
 }
 
 // Says how a copy that meets the file's requirements would differ from the file.

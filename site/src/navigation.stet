@@ -2,6 +2,14 @@
 import ./rules/conversion { Id }
 import ./sample
 
+pub table Screen | label: Str {
+  outline        | "Outline"
+  plan           | "Plan"
+}
+
+pub var screen = Screen.outline
 pub var selected: Id? = sample.first_shown
 
-pub fn show_file(id: Id) { @selected = id }
+pub fn go_to(next: Screen) { @screen = next }
+
+pub fn show_file(id: Id) { (@screen, @selected) = (:outline, id) }

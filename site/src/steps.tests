@@ -27,3 +27,18 @@ pub fn mark(tab: BrowserTab, id: Int, condition: Str) {
   select(tab, id)
   tab.click(css(".inspector .segmented button", text: condition))
 }
+
+pub fn go_to(tab: BrowserTab, screen: Str) {
+  place =
+    ["Outline", "Plan", "Conversions", "Formats"].find(screen) else panic("there's no such screen")
+  tab.click(css("[role=tab]:nth-of-type({place + 1})"))
+}
+
+// Returns each job of the plan as its file, its source and its conversions.
+pub fn jobs(tab: BrowserTab) -> List<Text> {
+  List.filled_by(tab.count(css(".job")), at => {
+    job = ".job:nth-of-type({at + 1})"
+    steps = tab.texts(css("{job} .steps li > span:first-child"))
+    "{tab.texts(css("{job} h4")).join("")}: {steps.join(" > ")}"
+  })
+}

@@ -73,5 +73,7 @@ pub fn how_made(workshop: Workshop, file: Entry) -> Str {
   }
 }
 
-// This is only for the page's own words, which begin with an ASCII character.
-pub fn capitalized(text: Str) -> Text { text.first_bytes(1).upper_ascii() + text[1..] }
+pub fn capitalized(text: Str) -> Text {
+  first = text.first_bytes(1)
+  first.upper_ascii() + text[first.size..]
+}

@@ -33,6 +33,11 @@ pub fn Assessment.status(self, at: Size) -> Status {
   status_for(must_be_remade(@survey, file), @verdicts[at] is :replaceable(_))
 }
 
+// Returns the positions of the files that have this status.
+pub fn Assessment.with_status(self, status: Status) -> List<Size> {
+  List.filled_by(@verdicts.size, at => Size(at)).filter(at => @status(at) == status)
+}
+
 table status_for(is_needed_now: Bool, has_route: Bool) -> Status {
   false | true  => :replaceable
   false | false => :irreplaceable

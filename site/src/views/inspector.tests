@@ -36,7 +36,7 @@ test "hand corrections are traced to their file, and make it irreplaceable" {
     == ["Black-letter type proofread by volunteers", "Made in Proofread text"]
   tab.click(css(".provenance button"))
   expect inspected(tab, "h2") == ["Proofread text"]
-  expect inspected(tab, ".unmet li")
+  expect inspected(tab, ".obstacles p")
     == ["It needs the hand corrections made in Proofread text, which no conversion can repeat."]
   expect inspected(tab, ".hope").is_empty()
 }

@@ -1,6 +1,8 @@
 // The top of the page.
 import icons { Icon }
+import widgets/tabs
 import ../collection
+import ../navigation { Screen }
 
 pub view Masthead() {
   <header class="masthead">
@@ -8,6 +10,19 @@ pub view Masthead() {
       <h1>"Copies Made From Copies"</h1>
       <p>"What each file has lost, and which can’t be made again"</p>
     </hgroup>
+    <tabs.Tabs
+      id="screens"
+      aria-label="Screens"
+      items={Screen.all}
+      selected={navigation.screen}
+      on.select={navigation.go_to(value)}
+    >
+      view label(screen) {
+        {screen.label}
+        waiting = collection.plan.jobs.size + collection.plan.beyond_reach.size
+        if screen == :plan and waiting > 0 { <span class="count">"{waiting}"</span> }
+      }
+    </tabs.Tabs>
     <div class="tools">
       <button
         class="ghost icon"

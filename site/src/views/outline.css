@@ -49,3 +49,17 @@
 .faded .name { color: var(--muted-foreground); font-style: italic; }
 
 footer { padding: 0.6rem 1rem; border-top: 1px solid var(--border); }
+
+header {
+  display: flex;
+  flex-wrap: wrap;
+  align-items: center;
+  gap: 0.3rem 1rem;
+  min-height: 3rem;
+  padding: 0.4rem 1rem;
+  border-bottom: 1px solid var(--border);
+  font-size: 0.86rem;
+}
+.summary { display: flex; flex-wrap: wrap; gap: 0 1rem; margin: 0; }
+.summary .padded { color: var(--padded-text); }
+.summary .lost { color: var(--lost-text); }

@@ -31,6 +31,7 @@ pub view Outline() {
   )
 
   <section class="outline" aria-label="Outline">
+    <header><Summary/></header>
     <div class="file headings" aria-hidden="true">
       <span>"File"</span>
       for quality in Quality.all { <span class="quality">{words.short_label(quality)}</span> }
@@ -45,6 +46,23 @@ pub view Outline() {
     </tree_view.Rows>
     <footer><Legend/></footer>
   </section>
+}
+
+view Summary() {
+  (remade, lost) = (collection.plan.jobs.size, collection.plan.beyond_reach.size)
+  false_masters = collection.survey.entries.count(it => it.is_false_master())
+
+  <p class="summary" role="status">
+    <span><b>"{collection.survey.entries.size.with_noun("file", "files")}"</b></span>
+    if false_masters > 0 {
+      <span class="padded">{false_masters.with_noun("false master", "false masters")}</span>
+    }
+    if remade > 0 { <span>"{remade} to remake"</span> }
+    if lost > 0 { <span class="lost">"{lost} that can’t be remade"</span> }
+  </p>
+  if remade + lost > 0 {
+    <button class="link" on.click={navigation.go_to(:plan)}>"See the plan"</button>
+  }
 }
 
 view FileRow(id: Id) {

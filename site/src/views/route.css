@@ -1,6 +1,7 @@
 .reasons { display: grid; gap: 0.5rem; font-size: 0.88rem; }
-.reasons p, .reasons ul { margin: 0; }
-.unmet { padding-left: 1.1rem; color: var(--lost-text); }
+.reasons p { margin: 0; }
+.reasons small { margin-bottom: -0.3rem; color: var(--muted-foreground); }
+.obstacles { display: grid; gap: 0.2rem; color: var(--lost-text); }
 .hope { font-weight: 600; }
 
 .steps { display: flex; flex-wrap: wrap; gap: 0.35rem 0; margin: 0; padding: 0; list-style: none; font-size: 0.85rem; }

@@ -2,9 +2,8 @@
 import ../collection
 import ../explain
 import ../rules/conversion { Id }
-import ../rules/needs { needs_of }
 import ../rules/verdict { Route }
-import ../words { conversion_name, format_name }
+import ../words { conversion_name }
 import ./badges { FileLink, FormatChip }
 
 // `children` names the file that the steps start from.
@@ -32,31 +31,24 @@ pub view WholeRoute(route: Route) {
 pub view Reasons(at: Size) {
   file = collection.survey.entries.get(at) else return
 
+  verdict = collection.assessment.verdicts[at]
+
   <div class="reasons">
-    match collection.assessment.verdicts[at] {
-      :replaceable(route) => {
-        <WholeRoute route={route}/>
-        <p>{explain.comparison(collection.survey, file, route.content)}</p>
-      }
-      :falls_short(route) => {
-        <p>"The nearest that any route comes is this:"</p>
-        <WholeRoute route={route}/>
-        <ul class="unmet">
-          for line in explain.unmet(collection.survey, file, route.content) { <li>{line}</li> }
-        </ul>
-      }
-      :no_route => {
-        format = needs_of(collection.survey, file).format
-        wanted = if format is some(id) {
-          format_name(collection.workshop, id)
-        } else {
-          "a current format"
+    if verdict is :replaceable(route) {
+      <WholeRoute route={route}/>
+      <p>{explain.comparison(collection.survey, file, route.content)}</p>
+    } else {
+      <div class="obstacles">
+        for number, line in explain.obstacles(collection.survey, file, verdict) key number {
+          <p>{line}</p>
         }
-        <p>"No available conversions lead from a surviving file of this work to {wanted}."</p>
+      </div>
+      if verdict is :falls_short(nearest) {
+        <small>"The nearest route"</small>
+        <WholeRoute route={nearest}/>
       }
-      :no_source => <p>"No other file of this work is intact and readable."</p>
+      <Hope at={at}/>
     }
-    if collection.assessment.verdicts[at] is not :replaceable(_) { <Hope at={at}/> }
   </div>
 }
 

@@ -1,0 +1,115 @@
+// What to remake and in which order, what's beyond saving, and what has no second chance.
+import browser
+import icons { Icon }
+import ../collection
+import ../explain
+import ../plan_words { cause, urgency_note }
+import ../rules/survey { Entry }
+import ../words { capitalized, file_name }
+import ./badges { FileLink }
+import ./route { Reasons, Steps, WholeRoute }
+
+fn download() {
+  Files.download(File([plan_words.as_text(collection.assessment, collection.plan)], "plan.txt"))
+}
+
+pub view PlanScreen() {
+  <div class="reading-room">
+    <header>
+      <hgroup>
+        <h2>"The plan"</h2>
+        <p>"Every damaged or obsolete file, remade from the best source that survives."</p>
+      </hgroup>
+      <button on.click={download()}><Icon name={icons.download}/>"Download the plan"</button>
+    </header>
+    <div class="lists">
+      <Jobs/>
+      <div class="stack"><BeyondReach/><Irreplaceable/></div>
+    </div>
+  </div>
+}
+
+view Jobs() {
+  <section>
+    <h3>"Remake, in this order"</h3>
+    if collection.plan.jobs.is_empty() {
+      <p class="nothing">
+        "There’s nothing to remake. Mark a file damaged or a format obsolete, and its steps will appear here."
+      </p>
+    }
+    <ol class="jobs" tabindex="-1">
+      for place, job in collection.plan.jobs key collection.survey.entries[job.file].holding.id {
+        <JobCard place={place}/>
+      }
+    </ol>
+  </section>
+}
+
+view JobCard(place: Size) {
+  job = collection.plan.jobs.get(place) else return
+  file = collection.survey.entries[job.file]
+
+  <li class="job">
+    <span class="place">"{place + 1}"</span>
+    <div class="body">
+      <Heading file={file}/>
+      if collection.plan.waits_for(place) is some(earlier) {
+        <Steps
+          format={collection.plan.jobs[earlier].route.content.format}
+          steps={collection.plan.own_steps(place)}
+        >
+          "The file from step {earlier + 1}"
+        </Steps>
+      } else {
+        <WholeRoute route={job.route}/>
+      }
+      <p class="outcome">
+        {explain.comparison(collection.survey, file, job.route.content)}
+        if urgency_note(job.urgency) is some(note) { " " <strong>{note}</strong> }
+      </p>
+    </div>
+  </li>
+}
+
+view BeyondReach() {
+  if collection.plan.beyond_reach.is_empty() { return }
+  <section>
+    <h3>"Can’t be remade"</h3>
+    <ul class="losses" tabindex="-1">
+      for at in collection.plan.beyond_reach key collection.survey.entries[at].holding.id {
+        <li class="body"><Heading file={collection.survey.entries[at]}/><Reasons at={at}/></li>
+      }
+    </ul>
+  </section>
+}
+
+view Heading(file: Entry) {
+  <hgroup>
+    <h4><FileLink file={file}/></h4>
+    <p class="cause">
+      if not file.ancestors.is_empty() { "{file_name(collection.survey, file.work)} · " }
+      {capitalized(cause(collection.survey, file))}
+    </p>
+  </hgroup>
+}
+
+view Irreplaceable() {
+  files = collection.assessment.with_status(:irreplaceable).map(at => collection.survey.entries[at])
+
+  if files.is_empty() { return }
+  <section>
+    <h3>"Intact, but irreplaceable"</h3>
+    <p class="cause">"No route could make these again, so guard them well."</p>
+    <ul class="unique">
+      for file in files key file.holding.id {
+        <li>
+          <Icon name={icons.gem}/>
+          <FileLink file={file}/>
+          if not file.ancestors.is_empty() {
+            <small>{file_name(collection.survey, file.work)}</small>
+          }
+        </li>
+      }
+    </ul>
+  </section>
+}

@@ -1,0 +1,61 @@
+import test_tabs { css }
+import ../steps { go_to, jobs, mark, open_page }
+
+with test_tabs
+
+test "the sample's plan, and the counts that lead to it" {
+  tab = open_page()
+  expect tab.texts(css(".summary > span"))
+    == ["18 files", "2 false masters", "3 to remake", "1 that can’t be remade"]
+  expect tab.texts(css(".count")) == ["4"]
+  tab.click("See the plan")
+  expect jobs(tab) == [
+    "Reading room edition: Reading room edition > Move DjVu to PDF",
+    "Web images: Ashcombe Herbal, 1597 > Shrink for the web",
+    "Thumbnails: The file from step 2 > Make thumbnails",
+  ]
+  expect tab.texts(css(".losses h4")) == ["Restored chart"]
+  expect tab.texts(css(".unique button")) == [
+    "Proofread text",
+    "Chart of the Sound, 1788",
+    "Catalog image",
+    "Tide Tables, 2004",
+    "Page images",
+  ]
+}
+
+test "a damaged master joins the plan early, and is no longer anyone's source" {
+  tab = open_page()
+  mark(tab, 1, "Damaged")
+  go_to(tab, "Plan")
+  expect jobs(tab)[1..] == [
+    "Ashcombe Herbal, 1597: Vault copy > Unpack to TIFF",
+    "Web images: Vault copy > Shrink for the web",
+    "Thumbnails: The file from step 3 > Make thumbnails",
+  ]
+  tab.click(css(".job h4 button", text: "Thumbnails"))
+  expect tab.texts(css(".inspector h2")) == ["Thumbnails"]
+}
+
+test "the downloaded plan says what the page does" {
+  tab = open_page()
+  go_to(tab, "Plan")
+  tab.click("Download the plan")
+  expect tab.downloads()[0].text() == """
+    TO REMAKE, IN THIS ORDER
+    1. Reading room edition (Harbour Gazette, 1851): DjVu is obsolete.
+       From Reading room edition: Move DjVu to PDF.
+       The new copy would hold all that this one does.
+    2. Web images (Ashcombe Herbal, 1597): it’s damaged.
+       From Ashcombe Herbal, 1597: Shrink for the web.
+       The new copy would hold all that this one does.
+    3. Thumbnails (Ashcombe Herbal, 1597): it’s damaged.
+       From the file from step 2: Make thumbnails.
+       The new copy would hold all that this one does.
+
+    CAN’T BE REMADE
+    - Restored chart (Chart of the Sound, 1788): it’s damaged.
+      It needs the hand corrections made in Restored chart, which no conversion can repeat.
+
+    """
+}
