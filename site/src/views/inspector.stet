@@ -9,6 +9,7 @@ import ../rules/survey { Entry }
 import ../words
 import ./badges { FileLink, FormatChip, StatusBadge, Tags }
 import ./ledger { Ledger }
+import ./requirements { Requirements }
 import ./route { Reasons }
 import ./specimen { Comparison }
 
@@ -50,6 +51,10 @@ view Details(at: Size) {
     <h3>"What it really holds"</h3>
     <Ledger file={file}/>
   </section>
+  <section>
+    <h3>"A new copy must have at least"</h3>
+    <Requirements file={file}/>
+  </section>
 }
 
 view Controls(file: Holding) {
@@ -76,6 +81,10 @@ view Provenance(file: Entry) {
       " by “{words.how_made(collection.workshop, file)}”"
     } else {
       " original"
+    }
+    if collection.survey.entries.first_where(it => it.holding.replaces == file.holding.id)
+        is some(newer) {
+      ", and replaced by " <FileLink file={newer}/>
     }
   </p>
 }

@@ -1,5 +1,5 @@
 import test_tabs { BrowserTab, css }
-import ../steps { inspected, open_page, select }
+import ../steps { inspected, open_page, select, status }
 
 with test_tabs
 
@@ -65,4 +65,27 @@ test "the test page is drawn from what a file holds, beside its own work's origi
   expect tab.count(css(".specimen .found")) == 0
   select(tab, 10)
   expect tab.count(css(".specimen .found")) == 1
+}
+
+test "a requirement can be raised beyond reach, and put back" {
+  tab = open_page()
+  select(tab, 12)
+  tab.type("Required resolution", "400 ppi")
+  expect status(tab, 12) == "Irreplaceable"
+  expect inspected(tab, ".obstacles p")
+    == ["It needs 400 ppi, and the nearest route gives 150 ppi."]
+  select(tab, 11)
+  expect tab.value("Required resolution") == ""
+  select(tab, 12)
+  tab.type("Required resolution", "All that it holds")
+  expect status(tab, 12) == "Replaceable"
+}
+
+test "hand corrections count until the officer waives them" {
+  tab = open_page()
+  select(tab, 7)
+  tab.click("Its hand corrections")
+  expect status(tab, 7) == "Replaceable"
+  expect inspected(tab, ".reasons p")
+    == ["Its requirements let it give up the hand corrections made in Proofread text."]
 }

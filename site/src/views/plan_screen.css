@@ -8,6 +8,7 @@ p { margin: 0; }
 ol, ul { display: grid; gap: 0.75rem; margin: 0; padding: 0; list-style: none; outline: none; }
 li { margin: 0; }
 
+.heading { display: flex; flex-wrap: wrap; align-items: start; justify-content: space-between; gap: 0.4rem 1rem; }
 .cause { font-size: 0.82rem; color: var(--muted-foreground); }
 .outcome { font-size: 0.88rem; }
 .outcome strong { color: var(--padded-text); }

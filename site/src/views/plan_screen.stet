@@ -1,9 +1,11 @@
 // What to remake and in which order, what's beyond saving, and what has no second chance.
 import browser
 import icons { Icon }
+import widgets/toasts
 import ../collection
 import ../explain
 import ../plan_words { cause, urgency_note }
+import ../rules/remaking
 import ../rules/survey { Entry }
 import ../words { capitalized, file_name }
 import ./badges { FileLink }
@@ -11,6 +13,21 @@ import ./route { Reasons, Steps, WholeRoute }
 
 fn download() {
   Files.download(File([plan_words.as_text(collection.assessment, collection.plan)], "plan.txt"))
+}
+
+fn record_as_done(place: Size) {
+  job = copy collection.plan.jobs.get(place) else return
+  name = copy collection.survey.entries[job.file].holding.name
+  if collection.commit(remaking.with_job_done(collection.archive, job)) {
+    toasts.show("A new copy of “{name}” is in the outline.", kind: :success)
+  }
+}
+
+fn settle(at: Size) {
+  some(:falls_short(nearest)) = collection.assessment.verdicts.get(at) else return
+  file = copy collection.survey.entries[at]
+  lowered = remaking.settling_for(collection.survey, file, nearest.content)
+  collection.change_file(file.holding.id, it => it.requirements = copy lowered)
 }
 
 pub view PlanScreen() {
@@ -52,7 +69,13 @@ view JobCard(place: Size) {
   <li class="job">
     <span class="place">"{place + 1}"</span>
     <div class="body">
-      <Heading file={file}/>
+      <Heading file={file}>
+        if collection.plan.waits_for(place) is some(earlier) {
+          <small class="cause">"Waits for step {earlier + 1}"</small>
+        } else {
+          <CardButton label="Record as done" file={file} on.press={record_as_done(place)}/>
+        }
+      </Heading>
       if collection.plan.waits_for(place) is some(earlier) {
         <Steps
           format={collection.plan.jobs[earlier].route.content.format}
@@ -77,20 +100,37 @@ view BeyondReach() {
     <h3>"Can’t be remade"</h3>
     <ul class="losses" tabindex="-1">
       for at in collection.plan.beyond_reach key collection.survey.entries[at].holding.id {
-        <li class="body"><Heading file={collection.survey.entries[at]}/><Reasons at={at}/></li>
+        file = collection.survey.entries[at]
+        <li class="body">
+          <Heading file={file}>
+            if collection.assessment.verdicts[at] is :falls_short(_) {
+              <CardButton label="Settle for the nearest" file={file} on.press={settle(at)}/>
+            }
+          </Heading>
+          <Reasons at={at}/>
+        </li>
       }
     </ul>
   </section>
 }
 
-view Heading(file: Entry) {
-  <hgroup>
-    <h4><FileLink file={file}/></h4>
-    <p class="cause">
-      if not file.ancestors.is_empty() { "{file_name(collection.survey, file.work)} · " }
-      {capitalized(cause(collection.survey, file))}
-    </p>
-  </hgroup>
+view Heading(file: Entry, children: view()) {
+  <div class="heading">
+    <hgroup>
+      <h4><FileLink file={file}/></h4>
+      <p class="cause">
+        if not file.ancestors.is_empty() { "{file_name(collection.survey, file.work)} · " }
+        {capitalized(cause(collection.survey, file))}
+      </p>
+    </hgroup>
+    children()
+  </div>
+}
+
+view CardButton(label: Str, file: Entry, on.press) {
+  <button class="small" aria-label="{label}: {file.holding.name}" on.click={on.press()}>
+    {label}
+  </button>
 }
 
 view Irreplaceable() {

@@ -1,5 +1,5 @@
 import test_tabs { css }
-import ../steps { go_to, jobs, mark, open_page }
+import ../steps { go_to, inspected, jobs, mark, names, open_page, select, status }
 
 with test_tabs
 
@@ -58,4 +58,41 @@ test "the downloaded plan says what the page does" {
       It needs the hand corrections made in Restored chart, which no conversion can repeat.
 
     """
+}
+
+test "a job that's done joins the outline, and frees the job that waited for it" {
+  tab = open_page()
+  go_to(tab, "Plan")
+  expect tab.count("Record as done: Thumbnails") == 0
+  tab.click("Record as done: Web images")
+  expect jobs(tab)[1..] == ["Thumbnails: Web images (remade) > Make thumbnails"]
+  tab.click("Record as done: Thumbnails")
+  tab.click("Record as done: Reading room edition")
+  expect jobs(tab).is_empty() and tab.has_text(css(".nothing"), "nothing to remake")
+
+  go_to(tab, "Outline")
+  expect names(tab)[8..10] == ["Web images (remade)", "Thumbnails (remade)"]
+  expect status(tab, 4) == "Replaced" and status(tab, 19) == "Replaceable"
+  select(tab, 4)
+  expect inspected(tab, ".provenance button") == ["Cropped pages", "Web images (remade)"]
+}
+
+test "a double click records one job" {
+  tab = open_page()
+  go_to(tab, "Plan")
+  tab.double_click("Record as done: Reading room edition")
+  expect jobs(tab).size == 2 and jobs(tab)[0].starts_with("Web images")
+}
+
+test "settling for less says what's given up, and the new copy has no hand corrections" {
+  tab = open_page()
+  go_to(tab, "Plan")
+  tab.click("Settle for the nearest: Restored chart")
+  expect tab.count(css(".losses")) == 0
+  expect tab.texts(css(".outcome"))
+    .has("Its requirements let it give up the hand corrections made in Restored chart.")
+  tab.click("Record as done: Restored chart")
+  go_to(tab, "Outline")
+  select(tab, 19)
+  expect inspected(tab, ".corrections dd") == ["No corrections"]
 }

@@ -1,0 +1,55 @@
+// What happens to the records when the officer acts on the plan.
+import ./archive { Archive }
+import ./content { Content }
+import ./edits { new_file_id, with_file }
+import ./holding { Holding, Making, Requirements }
+import ./needs { needs_of }
+import ./plan { Job }
+import ./quality { by_quality }
+import ./survey { Entry, Survey }
+
+const remade_suffix = " (remade)"
+
+// Adds the file that a job makes, which takes over the old one's role and requirements. The files
+// on the way to it are recorded as not kept, so that its losses are traced like any other's.
+pub fn with_job_done(archive: Archive, job: Job) -> Archive? {
+  old_file = archive.holdings[job.file]
+  name = old_file.name.strip_suffix(remade_suffix) else old_file.name
+  var edited = archive, source = archive.holdings[job.route.source].id
+  for done, conversion in job.route.steps {
+    id = new_file_id(edited)
+    origin = holding.Origin.made(Making { source, conversion })
+    file = if done + 1 < job.route.steps.size {
+      Holding { id, name: "Working file for {name}", origin, condition: :not_kept }
+    } else {
+      Holding {
+        id,
+        name: name + remade_suffix,
+        origin,
+        is_master: old_file.is_master,
+        requirements: old_file.requirements,
+        replaces: old_file.id,
+      }
+    }
+
+    edited = try with_file(edited, file)
+    source = id
+  }
+
+  edited
+}
+
+// Lowers only those requirements that a copy with this content wouldn't meet.
+pub fn settling_for(survey: Survey, file: Entry, made: Content) -> Requirements {
+  needs = needs_of(survey, file)
+  asked = file.holding.requirements
+  Requirements {
+    levels: by_quality(quality => if made.holds.of(quality) < needs.levels.of(quality) {
+      some(made.holds.of(quality))
+    } else {
+      asked.levels.of(quality)
+    }),
+    needs_corrections: asked.needs_corrections
+      and needs.corrections.all(it => made.corrections.has(it)),
+  }
+}

@@ -1,0 +1,73 @@
+import ./assessment { Assessment }
+import ./conversion { Id }
+import ./fixtures {
+  archive_of, corrected, damaged, made, original, shrink, small_workshop, thumbnail,
+}
+import ./holding { Condition }
+import ./plan { plan_for }
+import ./workshop { Standing }
+
+test "a job of two steps leaves a working file that isn't kept" {
+  gone = Holding { ..made(2, 1, shrink), condition: :not_kept }
+  archive = archive_of([original(1), gone, damaged(made(3, 2, thumbnail))])
+  done = with_job_done(archive, plan_for(Assessment.of(archive)).jobs[0]) else panic("it fits")
+  expect done.holdings[3..] == [
+    Holding { ..made(4, 1, shrink), name: "Working file for File 3", condition: :not_kept },
+    Holding { ..made(5, 4, thumbnail), name: "File 3 (remade)", replaces: 3 },
+  ]
+}
+
+type Tool = Id where it <= 6
+data Branch { source: u8, tool: Tool, condition: Condition, is_retouched: Bool }
+
+fn grown(branches: [Branch], standings: [Standing; 4]) -> Archive {
+  var workshop = small_workshop(), files: List<Holding> = [original(1)]
+  for at, standing in standings { workshop.formats[at + 1].standing = standing }
+  for at, branch in branches[..min(branches.size, 8)] {
+    file = Holding {
+      ..made(at + 2, Int(branch.source) % (at + 1) + 1, branch.tool),
+      condition: branch.condition,
+    }
+
+    files.push(if branch.is_retouched { corrected(file, :image) } else { file })
+  }
+
+  archive_of(files, workshop: workshop)
+}
+
+test "each job that's done meets its file's needs, and leaves the rest possible" (
+  branches: List<Branch>,
+  standings: [Standing; 4],
+) {
+  var archive = grown(branches, standings)
+  first_plan = plan_for(Assessment.of(archive))
+  for left in reverse 1..=first_plan.jobs.size {
+    before = Assessment.of(archive)
+    plan = plan_for(before)
+    expect plan.jobs.size == left and plan.beyond_reach.size == first_plan.beyond_reach.size
+
+    old_file = before.survey.entries[plan.jobs[0].file]
+    archive = with_job_done(archive, plan.jobs[0]) else panic("it fits")
+    after = Survey.of(archive)
+    new_file = after.entries.first_where(it => it.holding.replaces == old_file.holding.id)
+      else panic("it was added")
+    expect needs_of(before.survey, old_file).are_met_by(new_file.lineage.content)
+  }
+
+  expect plan_for(Assessment.of(archive)).jobs.is_empty()
+}
+
+test "settling for the nearest route makes a file replaceable" (
+  branches: List<Branch>,
+  standings: [Standing; 4],
+) {
+  archive = grown(branches, standings)
+  before = Assessment.of(archive)
+  for at, file in before.survey.entries {
+    :falls_short(nearest) = before.verdicts[at] else continue
+    requirements = settling_for(before.survey, file, nearest.content)
+    settled = with_file(archive, Holding { ..file.holding, requirements }) else panic("it fits")
+    now_at = settled.position_of(file.holding.id) else panic("it's still there")
+    expect Assessment.of(settled).verdicts[now_at] is :replaceable(_)
+  }
+}

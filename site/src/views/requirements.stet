@@ -1,0 +1,38 @@
+// The fields for what a new copy of a file has to have.
+import ../collection
+import ../rules/quality { Quality }
+import ../rules/survey { Entry }
+import ../words { capitalized, level_name }
+
+pub view Requirements(file: Entry) {
+  (id, required) = (file.holding.id, file.holding.requirements)
+
+  <div class="requirements">
+    for quality in Quality.all {
+      <label>
+        {quality.label}
+        <select
+          aria-label="Required {quality.label.lower_ascii()}"
+          value={required.levels.of(quality)}
+          on.change={collection.change_file(id, it => it.requirements.levels.of(quality) = value)}
+        >
+          <option value="">"All that it holds"</option>
+          for level in reverse 1..=quality.top {
+            <option value="{level}">{capitalized(level_name(quality, level))}</option>
+          }
+          <option value="0">"Not needed"</option>
+        </select>
+      </label>
+    }
+  </div>
+  if not file.lineage.content.corrections.is_empty() {
+    <label>
+      <input
+        type="checkbox"
+        checked={required.needs_corrections}
+        on.change={collection.change_file(id, it => it.requirements.needs_corrections = checked)}
+      />
+      "Its hand corrections"
+    </label>
+  }
+}
