@@ -1,8 +1,11 @@
+import widgets/dialog
 import widgets/tabs
 import widgets/toasts
 import widgets/tooltips
 import ./collection
+import ./editing
 import ./navigation
+import ./views/file_form { FileForm }
 import ./views/masthead { Masthead }
 import ./views/plan_screen { PlanScreen }
 import ./views/workbench { Workbench }
@@ -23,6 +26,8 @@ view Page() {
         }
       </tabs.Panel>
     </main>
+    if editing.file_form is some(draft) { <FileForm start={draft}/> }
+    <dialog.ConfirmDialog/>
     <toasts.ToastList/>
     <tooltips.Tooltips/>
   </div>

@@ -13,3 +13,5 @@ pub var selected: Id? = sample.first_shown
 pub fn go_to(next: Screen) { @screen = next }
 
 pub fn show_file(id: Id) { (@screen, @selected) = (:outline, id) }
+
+pub fn select(id: Id?) { @selected = id }

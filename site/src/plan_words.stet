@@ -3,7 +3,7 @@ import ./explain
 import ./rules/assessment { Assessment }
 import ./rules/plan { Plan, Urgency }
 import ./rules/survey { Entry, Survey }
-import ./words { conversion_name, file_name, format_name }
+import ./words { conversion_name, format_name, full_name }
 
 pub table urgency_note(urgency: Urgency) -> Str? {
   :reads_obsolete => "Do this while its source can still be read."
@@ -22,12 +22,6 @@ pub fn cause(survey: Survey, file: Entry) -> Text {
   }
 
   causes.join(" and ")
-}
-
-// Names a file so that it can't be taken for another work's.
-pub fn full_name(survey: Survey, file: Entry) -> Text {
-  if file.ancestors.is_empty() { return file.holding.name }
-  "{file.holding.name} ({file_name(survey, file.work)})"
 }
 
 pub fn as_text(assessment: Assessment, plan: Plan) -> Text {

@@ -77,3 +77,9 @@ pub fn capitalized(text: Str) -> Text {
   first = text.first_bytes(1)
   first.upper_ascii() + text[first.size..]
 }
+
+// Names a file so that it can't be taken for another work's.
+pub fn full_name(survey: Survey, file: Entry) -> Text {
+  if file.ancestors.is_empty() { return file.holding.name }
+  "{file.holding.name} ({file_name(survey, file.work)})"
+}

@@ -14,6 +14,9 @@ h2 { margin: 0; font-size: 1.5rem; line-height: 1.15; overflow-wrap: anywhere; }
 h3 { display: flex; align-items: center; justify-content: space-between; gap: 0.5rem; margin: 0; font-size: 1.02rem; }
 h3 :global(.verdict) { font-family: var(--font-sans); letter-spacing: 0; }
 .provenance { margin: 0; font-size: 0.85rem; color: var(--muted-foreground); overflow-wrap: anywhere; }
+.name { display: flex; align-items: start; gap: 0.1rem; }
+.name h2 { flex: 1; }
+.controls { justify-content: space-between; }
 .tags { --gap: 0.35rem; }
 .tags:empty { display: none; }
 

@@ -1,6 +1,7 @@
 // All that's known of the selected file.
 import icons { Icon }
 import ../collection
+import ../editing
 import ../explain
 import ../navigation
 import ../rules/assessment { Status }
@@ -27,7 +28,25 @@ view Details(at: Size) {
   file = collection.survey.entries.get(at) else return
 
   <header>
-    <h2>{file.holding.name}</h2>
+    <div class="name">
+      <h2>{file.holding.name}</h2>
+      <button
+        class="ghost icon small"
+        aria-label="Edit this file"
+        data-tip="Edit"
+        on.click={editing.edit_file(file.holding.id)}
+      >
+        <Icon name={icons.pencil}/>
+      </button>
+      <button
+        class="ghost icon small"
+        aria-label="Remove this file"
+        data-tip="Remove"
+        on.click={editing.remove_file(file.holding.id)}
+      >
+        <Icon name={icons.trash_2}/>
+      </button>
+    </div>
     <Provenance file={file}/>
     <div class="row tags"><Tags file={file}/></div>
   </header>
@@ -70,6 +89,9 @@ view Controls(file: Holding) {
         </button>
       }
     </div>
+    <button class="small" on.click={editing.add_copy(file.id)}>
+      <Icon name={icons.corner_down_right}/>"Add a copy"
+    </button>
   </div>
 }
 

@@ -60,6 +60,7 @@ header {
   border-bottom: 1px solid var(--border);
   font-size: 0.86rem;
 }
+header .primary { margin-left: auto; }
 .summary { display: flex; flex-wrap: wrap; gap: 0 1rem; margin: 0; }
 .summary .padded { color: var(--padded-text); }
 .summary .lost { color: var(--lost-text); }

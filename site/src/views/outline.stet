@@ -1,7 +1,9 @@
 // Every file, nested under the one that it was made from.
+import icons { Icon }
 import extra/tree_view
 import extra/viewers/trees
 import ../collection
+import ../editing
 import ../navigation
 import ../rules/conversion { Id }
 import ../rules/quality { Quality }
@@ -31,7 +33,12 @@ pub view Outline() {
   )
 
   <section class="outline" aria-label="Outline">
-    <header><Summary/></header>
+    <header>
+      <Summary/>
+      <button class="primary small" on.click={editing.add_original()}>
+        <Icon name={icons.plus}/>"Add an original"
+      </button>
+    </header>
     <div class="file headings" aria-hidden="true">
       <span>"File"</span>
       for quality in Quality.all { <span class="quality">{words.short_label(quality)}</span> }

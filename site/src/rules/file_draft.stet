@@ -1,0 +1,81 @@
+// A file as its form has it, which may be half filled in.
+import unicode
+import ./archive { Archive }
+import ./content { Part }
+import ./conversion { Id }
+import ./edits { new_file_id }
+import ./holding { Capture, HandWork, Holding, Making, Origin }
+import ./quality { Levels, by_quality }
+
+// A new file has no `id`. One with no `source` is an original, and has a format and levels of its
+// own in place of a conversion.
+pub data FileDraft {
+  id: Id? = none,
+  name: Text = "",
+  source: Id? = none,
+  conversion: Id? = none,
+  format: Id? = none,
+  levels: Levels = Levels { resolution: 5, color: 3, detail: 3, margins: 2, text: 0, contents: 0 },
+  is_master: Bool = false,
+  corrected_part: Part? = none,
+  correction_note: Text = "",
+}
+
+pub table Problem | message: Str {
+  no_name         | "Give the file a name."
+  no_format       | "Choose the original’s format."
+  no_conversion   | "Choose the conversion that made it."
+  gone            | "This file has been removed since you began to edit it."
+}
+
+pub fn FileDraft.of(file: Holding) -> FileDraft {
+  draft = FileDraft {
+    id: file.id,
+    name: file.name,
+    is_master: file.is_master,
+    corrected_part: file.hand_work?.part,
+    correction_note: file.hand_work?.note else "",
+  }
+
+  match file.origin {
+    :captured(capture) => FileDraft { ..draft, format: capture.format, levels: capture.levels }
+    :made(making) => FileDraft { ..draft, source: making.source, conversion: making.conversion }
+  }
+}
+
+// What the form doesn't show, such as the file's condition, stays as the archive has it.
+pub fn FileDraft.file_in(self, archive: Archive) -> Holding {
+  name = unicode.trim(@name)
+  if name.is_empty() { fail Problem.no_name }
+  origin = @origin()
+  hand_work = @corrected_part.map(part => HandWork { part, note: unicode.trim(@correction_note) })
+  before = if @id is some(id) {
+    copy archive.find(id) else fail Problem.gone
+  } else {
+    Holding { id: new_file_id(archive), name, origin }
+  }
+
+  Holding { ..before, name, origin, is_master: @is_master, hand_work }
+}
+
+pub fn FileDraft.problem_in(self, archive: Archive) -> Problem? {
+  _ = @file_in(archive) catch problem { return problem }
+  none
+}
+
+fn FileDraft.origin(self) -> Origin {
+  if @source is some(source) {
+    return :made(Making { source, conversion: @conversion else fail Problem.no_conversion })
+  }
+
+  // An image has some of each of its qualities, and a file with no image has none of them.
+  levels: Levels = by_quality(quality => if not quality.is_of_image {
+    @levels.of(quality)
+  } else if @levels.resolution == 0 {
+    0
+  } else {
+    max(@levels.of(quality), 1)
+  })
+
+  :captured(Capture { format: @format else fail Problem.no_format, levels })
+}

@@ -1,0 +1,119 @@
+import test_tabs { css }
+import ../steps { inspected, names, open_page, readings, select, status }
+
+with test_tabs
+
+test "an original is added with what was captured" {
+  tab = open_page()
+  tab.click("Add an original")
+  tab.type("Name", "  Parish map ")
+  tab.type("Format", "TIFF")
+  tab.type("Resolution", "300 ppi")
+  tab.type("Color", "Grayscale")
+  tab.click("Save")
+  expect names(tab).last() == "Parish map" and inspected(tab, "h2") == ["Parish map"]
+  expect readings(tab, 19) == "300 ppi, Gray, Lossless, Page, None, None"
+  expect inspected(tab, ".obstacles p") == ["No other file of this work is intact and readable."]
+}
+
+test "an original with no image has no color either" {
+  tab = open_page()
+  tab.click("Add an original")
+  tab.type("Name", "Typescript")
+  tab.type("Format", "EPUB")
+  tab.type("Resolution", "No image")
+  tab.type("Searchable text", "Publisher’s text")
+  tab.click("Save")
+  expect readings(tab, 19) == "None, None, None, None, Original, None"
+}
+
+test "a half-filled form says what's missing, and Escape leaves no trace" {
+  tab = open_page()
+  tab.click("Add a copy")
+  tab.type("Name", "  ")
+  tab.click("Save")
+  expect tab.texts(css("dialog .alert")) == ["Give the file a name."]
+  tab.type("Name", "Poster")
+  expect tab.texts(css("dialog .alert")) == ["Choose the conversion that made it."]
+  tab.press("escape")
+  expect names(tab).size == 18 and tab.is_disabled("Undo")
+  tab.click("Add a copy")
+  expect tab.value("Name") == "" and tab.count(css("dialog .alert")) == 0
+}
+
+test "the form warns of a false master before it's saved" {
+  tab = open_page()
+  select(tab, 3)
+  tab.click("Add a copy")
+  tab.type("By the conversion", "Verified copy")
+  expect tab.texts(css(".preview .reading")).join(", ")
+    == "600 ppi, 24-bit, Lossless, Page, None, None"
+  expect tab.count(css(".preview p")) == 0
+  tab.click("The library treats this as a master")
+  expect tab.texts(css(".preview p")) == [
+    "This would be a false master. It’s called a master, but its line has lost 48-bit color and full margins.",
+  ]
+}
+
+test "a faithful copy saves hand corrections from being irreplaceable" {
+  tab = open_page()
+  select(tab, 7)
+  tab.click("Add a copy")
+  tab.type("Name", "Second copy")
+  tab.type("By the conversion", "Verified copy")
+  tab.double_click("Save")
+  expect names(tab).size == 19 and status(tab, 7) == "Replaceable"
+}
+
+test "hand work is carried down, and an edit leaves a file's condition alone" {
+  tab = open_page()
+  select(tab, 4)
+  tab.click("Edit this file")
+  tab.type("Corrected by hand", "The image was retouched")
+  tab.type("What was done", "Foxing removed")
+  tab.click("Save")
+  expect inspected(tab, ".tag") == ["Damaged", "By hand"]
+
+  // The retouching now survives only in the upscaled copy, so the true master is no source.
+  expect inspected(tab, ".steps .source button") == ["Exhibition master"]
+  select(tab, 6)
+  expect inspected(tab, ".corrections .holds") == ["Foxing removed"]
+    and status(tab, 6) == "Irreplaceable"
+}
+
+test "a file can't be made from its own copies, or by a conversion that can't read its source" {
+  tab = open_page()
+  select(tab, 4)
+  tab.click("Edit this file")
+  offered = tab.texts(css("dialog option")).filter(it => it.contains("Ashcombe"))
+  expect offered.map(it => Text(it.cut_text(" (").0))
+    == ["Ashcombe Herbal, 1597", "Vault copy", "Cropped pages", "Proofread text", "E-book"]
+  tab.type("Made from", "E-book (Ashcombe Herbal, 1597)")
+  tab.click("Save")
+  expect tab.texts(css("dialog .alert")) == ["Choose the conversion that made it."]
+}
+
+test "removing a file asks first, takes its copies, and can be undone" {
+  tab = open_page()
+  select(tab, 4)
+  tab.click("Remove this file")
+  expect tab.has_text(css("dialog"), "the 2 copies descended from it")
+  tab.click("Cancel")
+  expect names(tab).size == 18
+  tab.click("Remove this file")
+  tab.click("Remove")
+  expect names(tab)[..4]
+    == ["Ashcombe Herbal, 1597", "Vault copy", "Cropped pages", "Proofread text"]
+  expect inspected(tab, "h2") == ["Cropped pages"]
+  tab.click("Undo")
+  expect names(tab).size == 18
+}
+
+test "a file that another tab removes isn't brought back by a form left open" {
+  (first, second) = (open_page(), open_page())
+  first.click("Edit this file")
+  second.click("Remove this file")
+  second.click("Remove")
+  first.click("Save")
+  expect first.has_text(css("dialog .alert"), "has been removed") and names(second).size == 17
+}
