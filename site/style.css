@@ -32,3 +32,5 @@ h2, h3 { font-family: var(--font-heading); }
 .reading-room > header { display: flex; flex-wrap: wrap; align-items: center; justify-content: space-between; gap: 0.75rem; }
 .reading-room > header h2 { margin: 0; font-size: 1.7rem; }
 .reading-room > header p { max-width: 46rem; margin: 0.2rem 0 0; color: var(--muted-foreground); }
+
+.segmented .is-trouble[aria-pressed="true"] { color: var(--background); background: var(--lost-text); }

@@ -6,6 +6,7 @@ import ./collection
 import ./editing
 import ./navigation
 import ./views/file_form { FileForm }
+import ./views/formats_screen { FormatsScreen }
 import ./views/masthead { Masthead }
 import ./views/plan_screen { PlanScreen }
 import ./views/workbench { Workbench }
@@ -23,6 +24,7 @@ view Page() {
         match navigation.screen {
           :outline => <Workbench/>
           :plan => <PlanScreen/>
+          :formats => <FormatsScreen/>
         }
       </tabs.Panel>
     </main>

@@ -3,6 +3,7 @@ import extra/viewers/nesting
 import ./archive { Archive }
 import ./conversion { Id }
 import ./holding { Holding }
+import ./workshop { Format }
 
 pub fn new_id(taken: [Id]) -> Id { (taken.max() else 0) + 1 }
 
@@ -38,4 +39,21 @@ pub fn without_branch(archive: Archive, id: Id) -> Archive? {
 fn in_outline_order(holdings: [Holding]) -> List<Holding> {
   parents = nesting.parents_of(holdings, it => "{it.id}", it => it.source().map(id => "{id}"))
   nesting.nest(parents).order.map(at => holdings[at])
+}
+
+pub fn with_format(archive: Archive, id: Id, format: Format) -> Archive? {
+  var workshop = archive.workshop
+  workshop.formats[id] = format
+  Archive.of(workshop, archive.holdings)
+}
+
+// A format can't go while a file or a conversion has it. Being a successor doesn't keep it.
+pub fn without_format(archive: Archive, id: Id) -> Archive? {
+  var workshop = archive.workshop
+  workshop.formats.retain((other, _) => other != id)
+  for _, edit format in workshop.formats {
+    if format.successor == id { format.successor = none }
+  }
+
+  Archive.of(workshop, archive.holdings)
 }

@@ -82,6 +82,7 @@ view Controls(file: Holding) {
       for condition in Condition.all {
         <button
           class="small"
+          class.is-trouble={condition == :damaged}
           aria-pressed={file.condition == condition}
           on.click={collection.change_file(file.id, it => it.condition = condition)}
         >

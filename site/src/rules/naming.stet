@@ -1,0 +1,20 @@
+// Formats and conversions are chosen by name, so each needs one of its own.
+import unicode
+import ./conversion { Id }
+
+// `names` has those that are in use. A new thing has no `id`.
+pub fn name_problem(name: Str, id: Id?, names: [(Id, Text)]) -> Str? {
+  if unicode.trim(name).is_empty() { return "Give it a name." }
+  if id is some(own) and not names.any(it => it.0 == own) {
+    return "This has been removed since you began to edit it."
+  }
+
+  key = unicode.name_key(unicode.trim(name))
+  if names.any(it => it.0 != id and unicode.name_key(it.1) == key) { return "That name is taken." }
+  none
+}
+
+expect name_problem(" ", none, []) == "Give it a name."
+expect name_problem(" tiff", none, [(1, "TIFF")]) == "That name is taken."
+expect name_problem("tiff", 1, [(1, "TIFF")]) is none
+expect name_problem("TIFF", 2, []) == "This has been removed since you began to edit it."

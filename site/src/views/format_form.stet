@@ -1,0 +1,36 @@
+// The form that adds or renames a format.
+import unicode
+import ../collection
+import ../rules/conversion { Id }
+import ../rules/edits
+import ../rules/naming { name_problem }
+import ../rules/workshop { Format }
+import ./form_dialog { FormDialog }
+
+// A new format has no `id`.
+pub view FormatForm(id: Id?, on.saved: Id, on.close) {
+  live formats = collection.workshop.formats
+  live existing = if id is some(known) { copy @formats.get(known) } else { none }
+  var name = @existing?.name else ""
+  var has_tried = false
+  live problem = name_problem(@name, id, @formats.map((other, format) => (other, format.name)))
+
+  fn save() {
+    @has_tried = true
+    if @problem is not none { return }
+    saved_id = id else edits.new_id(@formats.keys())
+    format = Format { ..@existing else Format { name: "" }, name: unicode.trim(@name) }
+    if not collection.commit(edits.with_format(collection.archive, saved_id, format)) { return }
+    on.saved(saved_id)
+    on.close()
+  }
+
+  <FormDialog
+    title={if id is none { "Add a format" } else { "Rename the format" }}
+    problem={if @has_tried { @problem } else { none }}
+    on.save={save()}
+    on.close={on.close()}
+  >
+    <label>"Format’s name" <input autofocus autocomplete="off" value={edit @name}/></label>
+  </FormDialog>
+}
