@@ -10,6 +10,7 @@
   /* Each color means one thing wherever it's used. */
   --held: light-dark(#2b6a66, #6fb9b1);
   --added: light-dark(#3f7fd0, #7fb0f0);
+  --added-text: light-dark(#1f5aa6, #9cc3f5);
   --lost: light-dark(#c2452f, #ee7c66);
   --lost-pale: light-dark(#f6dcd4, #4d2a24);
   --lost-text: light-dark(#a93320, #f39a88);

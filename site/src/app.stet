@@ -5,10 +5,12 @@ import widgets/tooltips
 import ./collection
 import ./editing
 import ./navigation
+import ./views/conversions_screen { ConversionsScreen }
 import ./views/file_form { FileForm }
 import ./views/formats_screen { FormatsScreen }
 import ./views/masthead { Masthead }
 import ./views/plan_screen { PlanScreen }
+import ./views/specimen
 import ./views/workbench { Workbench }
 
 view Page() {
@@ -24,11 +26,13 @@ view Page() {
         match navigation.screen {
           :outline => <Workbench/>
           :plan => <PlanScreen/>
+          :conversions => <ConversionsScreen/>
           :formats => <FormatsScreen/>
         }
       </tabs.Panel>
     </main>
     if editing.file_form is some(draft) { <FileForm start={draft}/> }
+    <specimen.Filters/>
     <dialog.ConfirmDialog/>
     <toasts.ToastList/>
     <tooltips.Tooltips/>

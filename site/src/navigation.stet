@@ -5,6 +5,7 @@ import ./sample
 pub table Screen | label: Str {
   outline        | "Outline"
   plan           | "Plan"
+  conversions    | "Conversions"
   formats        | "Formats"
 }
 

@@ -29,7 +29,8 @@ pub fn mark(tab: BrowserTab, id: Int, condition: Str) {
 }
 
 pub fn go_to(tab: BrowserTab, screen: Str) {
-  place = ["Outline", "Plan", "Formats"].find(screen) else panic("there's no such screen")
+  place =
+    ["Outline", "Plan", "Conversions", "Formats"].find(screen) else panic("there's no such screen")
   tab.click(css("[role=tab]:nth-of-type({place + 1})"))
 }
 

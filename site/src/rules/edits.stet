@@ -1,7 +1,7 @@
 // The changes that an officer can make. Each returns none if the records would no longer fit.
 import extra/viewers/nesting
 import ./archive { Archive }
-import ./conversion { Id }
+import ./conversion { Conversion, Id }
 import ./holding { Holding }
 import ./workshop { Format }
 
@@ -56,4 +56,21 @@ pub fn without_format(archive: Archive, id: Id) -> Archive? {
   }
 
   Archive.of(workshop, archive.holdings)
+}
+
+pub fn with_conversion(archive: Archive, id: Id, conversion: Conversion) -> Archive? {
+  var workshop = archive.workshop
+  workshop.conversions[id] = conversion
+  Archive.of(workshop, archive.holdings)
+}
+
+// A conversion can't go while a file was made by it.
+pub fn without_conversion(archive: Archive, id: Id) -> Archive? {
+  var workshop = archive.workshop
+  workshop.conversions.retain((other, _) => other != id)
+  Archive.of(workshop, archive.holdings)
+}
+
+pub fn files_made_by(archive: Archive, conversion: Id) -> Int {
+  archive.holdings.count(file => file.origin is :made(making) and making.conversion == conversion)
 }

@@ -41,10 +41,10 @@ pub view FormatsScreen() {
   live rows = collection.workshop.formats.map(row_of)
   live columns = [
     column("name", "Format"),
-    column("files", "Files"),
-    column("standing", "Standing"),
-    column("successor", "Once obsolete, move to", sortable: false),
-    column("plan", "In the plan", has_data: false),
+    column("files", "Files", width: 90),
+    column("standing", "Standing", width: 300),
+    column("successor", "Once obsolete, move to", width: 260, has_data: false),
+    column("plan", "In the plan", width: 260, has_data: false),
     data_table.actions_column("Actions", width: 96),
   ]
   live table = data_table.table(@rows, row => "{row.id}", @columns, is_paged: false)
@@ -101,6 +101,7 @@ view StandingButtons(row: Row) {
 
 view SuccessorField(row: Row) {
   <select
+    class="successor"
     aria-label="Successor of {row.name}"
     value={row.successor}
     on.change={change(row.id, it => it.successor = value)}

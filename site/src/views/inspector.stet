@@ -12,7 +12,7 @@ import ./badges { FileLink, FormatChip, StatusBadge, Tags }
 import ./ledger { Ledger }
 import ./requirements { Requirements }
 import ./route { Reasons }
-import ./specimen { Comparison }
+import ./specimen { Comparison, Specimen }
 
 pub view Inspector() {
   <aside class="inspector" aria-label="Selected file">
@@ -60,11 +60,12 @@ view Details(at: Size) {
 
   original = collection.survey.entries[file.ancestors.first() else at]
 
-  <Comparison
-    original={original.lineage.content.holds}
-    holds={file.lineage.content.holds}
-    is_original={file.ancestors.is_empty()}
-  />
+  <Comparison>
+    if not file.ancestors.is_empty() {
+      <Specimen levels={original.lineage.content.holds} caption="As first captured"/>
+    }
+    <Specimen levels={file.lineage.content.holds} caption="As this file holds it"/>
+  </Comparison>
   <Outlook at={at} status={collection.assessment.status(at)}/>
   <section>
     <h3>"What it really holds"</h3>

@@ -19,12 +19,10 @@ const patches: List<Literal> = [
   "#1b9ad1", "#d6338a", "#f4d823", "#d2352b", "#2f9a4c", "#2b3f9e", "#ffffff", "#8a8a8a",
 ]
 
-pub view Comparison(original: Levels, holds: Levels, is_original: Bool) {
+pub view Comparison(children: view()) {
   <div class="comparison">
-    <Filters/>
-    if not is_original { <Specimen levels={original} caption="As first captured"/> }
-    <Specimen levels={holds} caption="As this file holds it"/>
-    <small>"A test page, to picture the losses. It isn’t the file itself."</small>
+    children()
+    <small>"Pictured on a test page, not on the file itself."</small>
   </div>
 }
 
@@ -101,7 +99,8 @@ view Poppy() {
   </g>
 }
 
-view Filters() {
+// Every specimen refers to these, so the page draws them once.
+pub view Filters() {
   <svg class="definitions" aria-hidden="true">
     <radialGradient id="specimen-paper" r="0.75">
       <stop offset="0.3" stop-color="#f8efd8"/><stop offset="1" stop-color="#dcc393"/>

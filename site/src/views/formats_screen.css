@@ -1,0 +1,1 @@
+.successor { width: 13rem; max-width: 100%; }
