@@ -1,10 +1,13 @@
 // The forms that are open, and the ways to open them.
+import extra/viewers/nesting { Move }
 import widgets/dialog
+import widgets/toasts
 import ./collection
 import ./navigation
 import ./rules/conversion { Id }
 import ./rules/edits
 import ./rules/file_draft { FileDraft }
+import ./words { file_name }
 
 pub var file_form: FileDraft? = none
 
@@ -18,6 +21,26 @@ pub fn add_copy(source: Id) { open_file_form(FileDraft { source }) }
 
 pub fn edit_file(id: Id) {
   open_file_form(FileDraft.of(collection.archive.find(id) else return))
+}
+
+// Dragging a file under another says that it was made from that one. If its conversion couldn't
+// have done that, the form opens to ask what did.
+pub fn move_file(move: Move) {
+  file = copy collection.archive.find(edits.id_of(move.id)) else return
+  source = move.parent.map(edits.id_of)
+  if source == file.source() {
+    collection.commit(edits.with_move(collection.archive, move))
+  } else if source is some(id)
+      and file.origin is :made(making)
+      and collection.survey.can_make_from(id, making.conversion) {
+    if collection.commit(edits.with_move(collection.archive, move)) {
+      toasts.show(
+        "“{file.name}” is now recorded as made from “{file_name(collection.survey, id)}”."
+      )
+    }
+  } else {
+    open_file_form(FileDraft { ..FileDraft.of(file), source, conversion: none })
+  }
 }
 
 pub action remove_file(id: Id) {

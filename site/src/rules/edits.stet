@@ -2,7 +2,7 @@
 import extra/viewers/nesting
 import ./archive { Archive }
 import ./conversion { Conversion, Id }
-import ./holding { Holding }
+import ./holding { Holding, Making }
 import ./workshop { Format }
 
 pub fn new_id(taken: [Id]) -> Id { (taken.max() else 0) + 1 }
@@ -37,7 +37,7 @@ pub fn without_branch(archive: Archive, id: Id) -> Archive? {
 }
 
 fn in_outline_order(holdings: [Holding]) -> List<Holding> {
-  parents = nesting.parents_of(holdings, it => "{it.id}", it => it.source().map(id => "{id}"))
+  parents = nesting.parents_of(holdings, key_of, source_key_of)
   nesting.nest(parents).order.map(at => holdings[at])
 }
 
@@ -74,3 +74,23 @@ pub fn without_conversion(archive: Archive, id: Id) -> Archive? {
 pub fn files_made_by(archive: Archive, conversion: Id) -> Int {
   archive.holdings.count(file => file.origin is :made(making) and making.conversion == conversion)
 }
+
+// Moves a file with all its copies. An original stays one, and so can only move among originals.
+pub fn with_move(archive: Archive, move: nesting.Move) -> Archive? {
+  var holdings = archive.holdings
+  if not move.apply(edit holdings, key_of, source_key_of, with_source) { return none }
+  Archive.of(archive.workshop, in_outline_order(holdings))
+}
+
+fn with_source(file: Holding, source_key: Text?) -> Holding {
+  :made(making) = file.origin else return file
+  source = id_of(source_key else return file)
+  Holding { ..file, origin: :made(Making { ..making, source }) }
+}
+
+// The outline knows files by text.
+pub fn key_of(file: Holding) -> Text { "{file.id}" }
+
+pub fn source_key_of(file: Holding) -> Text? { file.source().map(id => "{id}") }
+
+pub fn id_of(key: Str) -> Id { key.to_int() else panic("a key is a file's id") }

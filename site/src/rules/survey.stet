@@ -68,6 +68,16 @@ fn entry_for(archive: Archive, earlier: [Entry], holding: Holding) -> Entry {
 
 pub fn Survey.position_of(self, id: Id) -> Int? { @entries.find_where(it => it.holding.id == id) }
 
+pub fn Survey.format_of(self, file: Id) -> Id? {
+  @entries[try @position_of(file)].lineage.content.format
+}
+
+// Says whether the source's format is one that the conversion reads.
+pub fn Survey.can_make_from(self, source: Id, conversion: Id) -> Bool {
+  format = @format_of(source) else return false
+  @workshop.conversions.get(conversion)?.can_read(format) else false
+}
+
 // To call a file a master is to say that it has all that its line ever had.
 pub fn Entry.is_false_master(self) -> Bool {
   claim result

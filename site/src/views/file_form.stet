@@ -57,21 +57,11 @@ pub view FileForm(start: FileDraft) {
   </FormDialog>
 }
 
-fn format_of(id: Id) -> Id? {
-  collection.survey.entries[try collection.survey.position_of(id)].lineage.content.format
-}
-
-// Says whether the source's format is one that this conversion reads.
-pub fn can_make_from(source: Id, conversion: Id) -> Bool {
-  format = format_of(source) else return false
-  collection.workshop.conversions.get(conversion)?.can_read(format) else false
-}
-
 view SourceField(edit draft: FileDraft) {
   fn forget_unsuitable_conversion() {
     if @draft.source is some(source)
         and @draft.conversion is some(chosen)
-        and not can_make_from(source, chosen) {
+        and not collection.survey.can_make_from(source, chosen) {
       @draft.conversion = none
     }
   }
@@ -100,7 +90,7 @@ view ConversionField(source: Id, edit chosen: Id?) {
     <select value={edit @chosen}>
       <option value="">"Choose one…"</option>
       for id, conversion in collection.workshop.conversions {
-        if can_make_from(source, id) or @chosen == id {
+        if collection.survey.can_make_from(source, id) or @chosen == id {
           <option value="{id}">{conversion.name}</option>
         }
       }

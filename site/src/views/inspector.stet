@@ -58,6 +58,16 @@ view Details(at: Size) {
     </p>
   }
 
+  if file.holding.origin is :made(making)
+      and not collection.survey.can_make_from(making.source, making.conversion) {
+    <p class="caution">
+      <Icon name={icons.triangle_alert}/>
+      <span>
+        <strong>"Check this record. "</strong>"Its conversion doesn’t read its source’s format."
+      </span>
+    </p>
+  }
+
   original = collection.survey.entries[file.ancestors.first() else at]
 
   <Comparison>

@@ -1,35 +1,36 @@
 // Every file, nested under the one that it was made from.
 import icons { Icon }
 import extra/tree_view
+import extra/tree_view/movable { Movable }
 import extra/viewers/trees
 import ../collection
 import ../editing
 import ../navigation
 import ../rules/conversion { Id }
+import ../rules/edits { id_of, key_of, source_key_of }
+import ../rules/holding { Holding }
 import ../rules/quality { Quality }
-import ../rules/survey { Entry }
 import ../words
 import ./badges { FormatChip, StatusBadge, Tags }
 import ./gauge { Gauge, Legend }
 
-fn item_of(file: Entry) -> trees.Item {
-  trees.Item { id: "{file.holding.id}", label: file.holding.name, starts_open: true }
-}
+// It's the closed branches that are remembered, so that a file's first copy is never hidden.
+var closed = List<Text>()
 
-fn id_of(row: Str) -> Id { row.to_int() else panic("a row has its file's id") }
+fn item_of(file: Holding) -> trees.Item { trees.Item { id: key_of(file), label: file.name } }
 
 pub view Outline() {
-  live content = trees.from_records(
-    collection.survey.entries,
-    item_of,
-    it => it.holding.source().map(id => "{id}"),
-  )
+  live content = trees.from_records(collection.archive.holdings, item_of, source_key_of)
+  live branches = collection.archive.holdings.filter_map(source_key_of)
+  live open = @branches.filter(branch => not @closed.has(branch))
   live selected_row = navigation.selected.map(id => "{id}")
   live tree = tree_view.tree(
     @content,
     selected: @selected_row,
+    open: @open,
     selects_branches: true,
     on.select: navigation.show_file(id_of(value)),
+    on.open: @closed = @branches.filter(branch => not value.has(branch)),
   )
 
   <section class="outline" aria-label="Outline">
@@ -44,13 +45,15 @@ pub view Outline() {
       for quality in Quality.all { <span class="quality">{words.short_label(quality)}</span> }
       <span class="outlook">"Can it be remade?"</span>
     </div>
-    <tree_view.Rows tree={@tree} label="Files" class="files">
-      view row(it) {
-        <tree_view.TreeRow tree={@tree} row={it}>
-          <FileRow id={id_of(it.id)}/>
-        </tree_view.TreeRow>
-      }
-    </tree_view.Rows>
+    <Movable
+      tree={@tree}
+      label="Files"
+      class="files"
+      into_leaves
+      on.move={editing.move_file(value)}
+    >
+      view text(row) { <FileRow id={id_of(row.id)}/> }
+    </Movable>
     <footer><Legend/></footer>
   </section>
 }

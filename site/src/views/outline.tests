@@ -1,5 +1,5 @@
 import test_tabs { BrowserTab, css }
-import ../steps { in_file, names, open_page, readings, status }
+import ../steps { go_to, in_file, inspected, names, open_page, readings, select, status }
 
 with test_tabs
 
@@ -42,4 +42,59 @@ test "copies are nested under their sources" {
   tab = open_page()
   expect names(tab).size == 18
   expect tab.texts(css("[aria-level=\"4\"] .name")) == ["Thumbnails", "Exhibition master", "E-book"]
+}
+
+test "a file that's dragged under another inherits that one's losses" {
+  tab = open_page()
+  tab.drag(in_file(6, ".name"), in_file(5, ".name"))
+  expect tab.has_text(
+    css(".toasts"),
+    "“Exhibition master” is now recorded as made from “Thumbnails”.",
+  )
+  expect readings(tab, 6) == "72 ppi, 24-bit, Coarse, Cropped, None, None"
+  tab.click("Undo")
+  expect readings(tab, 6) == "150 ppi, 24-bit, Lossy, Page, None, None"
+}
+
+test "a move that its conversion couldn't have made asks how, and can be dropped" {
+  tab = open_page()
+  tab.drag(in_file(6, ".name"), in_file(2, ".name"))
+  expect tab.value("Made from") == "2" and tab.value("By the conversion") == ""
+  tab.click("Cancel")
+  expect tab.is_disabled("Undo")
+  tab.drag(in_file(6, ".name"), in_file(2, ".name"))
+  tab.type("By the conversion", "Unpack to TIFF")
+  tab.click("Save")
+  expect tab.texts(in_file(6, ".tag")) == ["Master"]
+}
+
+test "the keys put copies in order, and that changes no source" {
+  tab = open_page()
+  select(tab, 6)
+  tab.press("alt+shift+up")
+  expect names(tab)[3..6] == ["Web images", "Exhibition master", "Thumbnails"]
+  expect inspected(tab, ".provenance button") == ["Web images"]
+}
+
+test "an edit that leaves a later copy's record in doubt says so" {
+  tab = open_page()
+  select(tab, 4)
+  tab.click("Edit this file")
+  tab.type("By the conversion", "Pack without loss")
+  tab.click("Save")
+  select(tab, 5)
+  expect inspected(tab, "p.caution")
+    == ["Check this record. Its conversion doesn’t read its source’s format."]
+}
+
+test "a closed branch stays closed, until a file in it is asked for" {
+  tab = open_page()
+  select(tab, 9)
+  tab.press("left")
+  go_to(tab, "Plan")
+  go_to(tab, "Outline")
+  expect names(tab).size == 15
+  go_to(tab, "Plan")
+  tab.click(css("h4 button", text: "Reading room edition"))
+  expect names(tab).has("Reading room edition")
 }
