@@ -3,6 +3,7 @@ import icons { Icon }
 import widgets/tabs
 import ../collection
 import ../navigation { Screen }
+import ./collection_menu { CollectionMenu }
 
 pub view Masthead() {
   <header class="masthead">
@@ -42,6 +43,7 @@ pub view Masthead() {
       >
         <Icon name={icons.redo_2}/>
       </button>
+      <CollectionMenu/>
     </div>
   </header>
 }

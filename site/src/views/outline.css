@@ -64,3 +64,8 @@ header .primary { margin-left: auto; }
 .summary { display: flex; flex-wrap: wrap; gap: 0 1rem; margin: 0; }
 .summary .padded { color: var(--padded-text); }
 .summary .lost { color: var(--lost-text); }
+
+.blank { display: grid; flex: 1; place-content: center; justify-items: center; gap: 0.5rem; padding: 2rem; text-align: center; }
+.blank :global(svg) { width: 2.5rem; height: 2.5rem; color: var(--held); }
+.blank h2, .blank p { max-width: 24rem; margin: 0; }
+.blank p { color: var(--muted-foreground); }

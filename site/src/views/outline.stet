@@ -40,20 +40,30 @@ pub view Outline() {
         <Icon name={icons.plus}/>"Add an original"
       </button>
     </header>
-    <div class="file headings" aria-hidden="true">
-      <span>"File"</span>
-      for quality in Quality.all { <span class="quality">{words.short_label(quality)}</span> }
-      <span class="outlook">"Can it be remade?"</span>
-    </div>
-    <Movable
-      tree={@tree}
-      label="Files"
-      class="files"
-      into_leaves
-      on.move={editing.move_file(value)}
-    >
-      view text(row) { <FileRow id={id_of(row.id)}/> }
-    </Movable>
+    if collection.archive.holdings.is_empty() {
+      <div class="blank">
+        <Icon name={icons.list_tree}/>
+        <h2>"No files yet"</h2>
+        <p>
+          "Add an original, such as a scan. Then add each copy under the file that it was made from."
+        </p>
+      </div>
+    } else {
+      <div class="file headings" aria-hidden="true">
+        <span>"File"</span>
+        for quality in Quality.all { <span class="quality">{words.short_label(quality)}</span> }
+        <span class="outlook">"Can it be remade?"</span>
+      </div>
+      <Movable
+        tree={@tree}
+        label="Files"
+        class="files"
+        into_leaves
+        on.move={editing.move_file(value)}
+      >
+        view text(row) { <FileRow id={id_of(row.id)}/> }
+      </Movable>
+    }
     <footer><Legend/></footer>
   </section>
 }

@@ -1,0 +1,50 @@
+import test_tabs { BrowserTab, css }
+import ../steps { go_to, mark, names, open_page, status }
+
+with test_tabs
+
+fn choose(tab: BrowserTab, item: Str) {
+  tab.click("More")
+  tab.click(item)
+}
+
+fn open(tab: BrowserTab, text: Str) {
+  tab.add_file("collection.json", "application/json", text.bytes)
+  tab.type(css("input[type=file]"), "collection.json")
+}
+
+test "a downloaded collection opens again as it was" {
+  tab = open_page()
+  mark(tab, 8, "Damaged")
+  choose(tab, "Download the collection")
+  choose(tab, "Load the sample")
+  tab.click("Replace")
+  expect status(tab, 8) == "Replaceable"
+  open(tab, tab.downloads()[0].text())
+  expect tab.has_text(css("dialog"), "18 files")
+  tab.click("Replace")
+  expect status(tab, 8) == "To remake"
+}
+
+test "a file in which a copy descends from itself is refused" {
+  tab = open_page()
+  choose(tab, "Download the collection")
+  open(tab, tab.downloads()[0].text().replace(`"source": 3`, `"source": 5`))
+  expect tab.has_text(css(".toasts"), "nothing has changed") and tab.is_disabled("Undo")
+}
+
+test "with no files, each screen says so, and Undo brings them back" {
+  tab = open_page()
+  choose(tab, "Start with no files")
+  tab.click("Cancel")
+  expect names(tab).size == 18
+  choose(tab, "Start with no files")
+  tab.click("Replace")
+  expect tab.is_visible("No files yet") and tab.texts(css(".summary > span")) == ["0 files"]
+  go_to(tab, "Plan")
+  expect tab.has_text(css(".nothing"), "nothing to remake") and tab.count(css(".count")) == 0
+  go_to(tab, "Conversions")
+  expect tab.count(css(".conversion")) == 14
+  tab.click("Undo")
+  expect tab.texts(css(".count")) == ["4"]
+}
