@@ -14,16 +14,17 @@ import ./specimen { Comparison, Specimen }
 
 const best = by_quality(quality => quality.top)
 
-fn starting_point(id: Id?, reads: [Id]) -> Conversion {
+fn starting_point(id: Id?, format: Id?) -> Conversion {
   if id is some(known) and collection.workshop.conversions.get(known) is some(saved) {
     return saved
   }
 
+  reads: List<Id> = if format is some(given) { [given] } else { [] }
   Conversion { name: "", reads, effects: by_quality(_ => Effect.keep) }
 }
 
-// A new conversion has no `id`, and starts out reading the formats in `reads`.
-pub view ConversionForm(id: Id?, reads: [Id] = [], on.saved: Id, on.close) {
+// A new conversion has no `id`, and starts out reading the format in `reads`, or else any.
+pub view ConversionForm(id: Id?, reads: Id? = none, on.saved: Id, on.close) {
   var draft = starting_point(id, reads)
   var has_tried = false
   live names = collection.workshop.conversions.map((other, it) => (other, it.name))

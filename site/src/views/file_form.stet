@@ -3,18 +3,23 @@ import ../collection
 import ../editing
 import ../explain
 import ../navigation
-import ../rules/conversion { Id }
 import ../rules/edits
 import ../rules/file_draft { FileDraft }
 import ../rules/quality { Quality }
 import ../rules/survey { Entry, Survey }
-import ../words { capitalized, level_name }
+import ../words
+import ./conversion_form { ConversionForm }
+import ./file_fields { CaptureFields, ConversionField, FormatField, HandWorkFields, SourceField }
 import ./form_dialog { FormDialog }
+import ./format_form { FormatForm }
 import ./gauge { Gauge }
 
 pub view FileForm(start: FileDraft) {
   var draft = start
   var has_tried = false
+
+  // A missing conversion or format can be added without leaving this form.
+  var is_adding_choice = false
   live problem = @draft.problem_in(collection.archive)
 
   fn save() {
@@ -43,9 +48,19 @@ pub view FileForm(start: FileDraft) {
     <div class="fields">
       <SourceField draft={edit @draft}/>
       if @draft.source is some(source) {
-        <ConversionField source={source} chosen={edit @draft.conversion}/>
+        <div class="choice">
+          <ConversionField source={source} chosen={edit @draft.conversion}/>
+          <button type="button" class="link" on.click={@is_adding_choice = true}>
+            "New conversion…"
+          </button>
+        </div>
       } else {
-        <FormatField chosen={edit @draft.format}/>
+        <div class="choice">
+          <FormatField chosen={edit @draft.format}/>
+          <button type="button" class="link" on.click={@is_adding_choice = true}>
+            "New format…"
+          </button>
+        </div>
       }
     </div>
     if @draft.source is none { <CaptureFields draft={edit @draft}/> }
@@ -55,91 +70,17 @@ pub view FileForm(start: FileDraft) {
     <HandWorkFields draft={edit @draft}/>
     if @draft.source is not none and preview(@draft) is some(file) { <Preview file={file}/> }
   </FormDialog>
-}
-
-view SourceField(edit draft: FileDraft) {
-  fn forget_unsuitable_conversion() {
-    if @draft.source is some(source)
-        and @draft.conversion is some(chosen)
-        and not collection.survey.can_make_from(source, chosen) {
-      @draft.conversion = none
-    }
-  }
-
-  own_branch = if @draft.id is some(id) {
-    edits.branch_of(collection.archive, id)
+  if not @is_adding_choice { return }
+  if @draft.source is some(source) {
+    <ConversionForm
+      id={none}
+      reads={collection.survey.format_of(source)}
+      on.saved={@draft.conversion = value}
+      on.close={@is_adding_choice = false}
+    />
   } else {
-    Set<Id>()
+    <FormatForm id={none} on.saved={@draft.format = value} on.close={@is_adding_choice = false}/>
   }
-
-  <label>
-    "Made from"
-    <select value={edit @draft.source} on.change={forget_unsuitable_conversion()}>
-      <option value="">"Nothing: it’s an original"</option>
-      for file in collection.survey.entries key file.holding.id {
-        if own_branch.has(file.holding.id) { continue }
-        <option value="{file.holding.id}">{words.full_name(collection.survey, file)}</option>
-      }
-    </select>
-  </label>
-}
-
-view ConversionField(source: Id, edit chosen: Id?) {
-  <label>
-    "By the conversion"
-    <select value={edit @chosen}>
-      <option value="">"Choose one…"</option>
-      for id, conversion in collection.workshop.conversions {
-        if collection.survey.can_make_from(source, id) or @chosen == id {
-          <option value="{id}">{conversion.name}</option>
-        }
-      }
-    </select>
-  </label>
-}
-
-view FormatField(edit chosen: Id?) {
-  <label>
-    "Format"
-    <select value={edit @chosen}>
-      <option value="">"Choose one…"</option>
-      for id, format in collection.workshop.formats { <option value="{id}">{format.name}</option> }
-    </select>
-  </label>
-}
-
-view CaptureFields(edit draft: FileDraft) {
-  <div class="fields" style.--least="10rem">
-    for quality in Quality.all {
-      follows_the_image = quality.is_of_image and quality != :resolution
-      if follows_the_image and @draft.levels.resolution == 0 { continue }
-      <label>
-        {quality.label}
-        <select value={@draft.levels.of(quality)} on.change={@draft.levels.of(quality) = value}>
-          for level in reverse (if follows_the_image { 1 } else { 0 })..=quality.top {
-            <option value="{level}">{capitalized(level_name(quality, level))}</option>
-          }
-        </select>
-      </label>
-    }
-  </div>
-}
-
-view HandWorkFields(edit draft: FileDraft) {
-  <div class="fields">
-    <label>
-      "Corrected by hand"
-      <select value={edit @draft.corrected_part}>
-        <option value="">"No"</option>
-        <option value="image">"The image was retouched"</option>
-        <option value="text">"The text was corrected"</option>
-        <option value="contents">"The contents list was corrected"</option>
-      </select>
-    </label>
-    if @draft.corrected_part is not none {
-      <label>"What was done" <input autocomplete="off" value={edit @draft.correction_note}/></label>
-    }
-  </div>
 }
 
 fn preview(draft: FileDraft) -> Entry? {

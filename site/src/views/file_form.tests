@@ -117,3 +117,31 @@ test "a file that another tab removes isn't brought back by a form left open" {
   first.click("Save")
   expect first.has_text(css("dialog .alert"), "has been removed") and names(second).size == 17
 }
+
+test "a conversion can be recorded on the way to adding a copy" {
+  tab = open_page()
+  select(tab, 1)
+  tab.click("Add a copy")
+  tab.type("Name", "Gray proof")
+  tab.click("New conversion…")
+  tab.press("escape")
+  expect tab.value("Name") == "Gray proof"
+  tab.click("New conversion…")
+  expect tab.count(css(".chip")) == 1 and tab.has_text(css(".chip"), "TIFF")
+  tab.type("Conversion’s name", "Drain the color")
+  tab.type("Color", "Discards it, leaving grayscale")
+  tab.press_in("Conversion’s name", "enter")
+  tab.press_in("Name", "enter")
+  expect readings(tab, 19) == "600 ppi, Gray, Lossless, Full, None, None"
+}
+
+test "a format can be added on the way to adding an original" {
+  tab = open_page()
+  tab.click("Add an original")
+  tab.type("Name", "Glass plates")
+  tab.click("New format…")
+  tab.type("Format’s name", "Photo CD")
+  tab.press("enter")
+  tab.press_in("Name", "enter")
+  expect inspected(tab, ".provenance") == ["Photo CD original"]
+}

@@ -1,0 +1,92 @@
+// The parts of the file form.
+import ../collection
+import ../rules/conversion { Id }
+import ../rules/edits
+import ../rules/file_draft { FileDraft }
+import ../rules/quality { Quality }
+import ../words { capitalized, level_name }
+
+pub view SourceField(edit draft: FileDraft) {
+  fn forget_unsuitable_conversion() {
+    if @draft.source is some(source)
+        and @draft.conversion is some(chosen)
+        and not collection.survey.can_make_from(source, chosen) {
+      @draft.conversion = none
+    }
+  }
+
+  own_branch = if @draft.id is some(id) {
+    edits.branch_of(collection.archive, id)
+  } else {
+    Set<Id>()
+  }
+
+  <label>
+    "Made from"
+    <select value={edit @draft.source} on.change={forget_unsuitable_conversion()}>
+      <option value="">"Nothing: it’s an original"</option>
+      for file in collection.survey.entries key file.holding.id {
+        if own_branch.has(file.holding.id) { continue }
+        <option value="{file.holding.id}">{words.full_name(collection.survey, file)}</option>
+      }
+    </select>
+  </label>
+}
+
+pub view ConversionField(source: Id, edit chosen: Id?) {
+  <label>
+    "By the conversion"
+    <select value={edit @chosen}>
+      <option value="">"Choose one…"</option>
+      for id, conversion in collection.workshop.conversions {
+        if collection.survey.can_make_from(source, id) or @chosen == id {
+          <option value="{id}">{conversion.name}</option>
+        }
+      }
+    </select>
+  </label>
+}
+
+pub view FormatField(edit chosen: Id?) {
+  <label>
+    "Format"
+    <select value={edit @chosen}>
+      <option value="">"Choose one…"</option>
+      for id, format in collection.workshop.formats { <option value="{id}">{format.name}</option> }
+    </select>
+  </label>
+}
+
+pub view CaptureFields(edit draft: FileDraft) {
+  <div class="fields" style.--least="10rem">
+    for quality in Quality.all {
+      follows_the_image = quality.is_of_image and quality != :resolution
+      if follows_the_image and @draft.levels.resolution == 0 { continue }
+      <label>
+        {quality.label}
+        <select value={@draft.levels.of(quality)} on.change={@draft.levels.of(quality) = value}>
+          for level in reverse (if follows_the_image { 1 } else { 0 })..=quality.top {
+            <option value="{level}">{capitalized(level_name(quality, level))}</option>
+          }
+        </select>
+      </label>
+    }
+  </div>
+}
+
+pub view HandWorkFields(edit draft: FileDraft) {
+  <div class="fields">
+    <label>
+      "Corrected by hand"
+      <select value={edit @draft.corrected_part}>
+        <option value="">"No"</option>
+        <option value="image">"The image was retouched"</option>
+        <option value="text">"The text was corrected"</option>
+        <option value="contents">"The contents list was corrected"</option>
+      </select>
+    </label>
+    if @draft.corrected_part is not none {
+      <label>"What was done" <input autocomplete="off" value={edit @draft.correction_note}/></label>
+    }
+  </div>
+}
