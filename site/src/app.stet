@@ -1,20 +1,30 @@
 import widgets/dialog
+import widgets/shortcuts
 import widgets/tabs
 import widgets/toasts
 import widgets/tooltips
 import ./collection
+import ./commands
 import ./editing
 import ./navigation
 import ./views/conversions_screen { ConversionsScreen }
 import ./views/file_form { FileForm }
 import ./views/formats_screen { FormatsScreen }
+import ./views/help { Help }
 import ./views/masthead { Masthead }
 import ./views/plan_screen { PlanScreen }
 import ./views/specimen
 import ./views/workbench { Workbench }
 
 view Page() {
-  <div class="app">
+  var listener = shortcuts.Listener()
+
+  <div
+    class="app"
+    on.keydown={
+      if @listener.press(event, commands.with_keys) is some(chosen) { commands.run(chosen) }
+    }
+  >
     <Masthead/>
     if collection.is_unreadable {
       <p class="alert danger" role="alert">
@@ -32,6 +42,14 @@ view Page() {
       </tabs.Panel>
     </main>
     if editing.file_form is some(draft) { <FileForm start={draft}/> }
+    if commands.is_finding {
+      <shortcuts.Palette
+        commands={commands.files}
+        on.run={commands.run(value)}
+        on.close={commands.dismiss()}
+      />
+    }
+    if commands.shows_help { <Help/> }
     <specimen.Filters/>
     <dialog.ConfirmDialog/>
     <toasts.ToastList/>

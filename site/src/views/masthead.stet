@@ -2,6 +2,7 @@
 import icons { Icon }
 import widgets/tabs
 import ../collection
+import ../commands
 import ../navigation { Screen }
 import ./collection_menu { CollectionMenu }
 
@@ -25,25 +26,19 @@ pub view Masthead() {
       }
     </tabs.Tabs>
     <div class="tools">
-      <button
-        class="ghost icon"
-        aria-label="Undo"
-        data-tip="Undo"
-        disabled={not collection.can_undo}
-        on.click={collection.step_back()}
-      >
+      <Tool label="Undo" disabled={not collection.can_undo} on.click={commands.run(:undo)}>
         <Icon name={icons.undo_2}/>
-      </button>
-      <button
-        class="ghost icon"
-        aria-label="Redo"
-        data-tip="Redo"
-        disabled={not collection.can_redo}
-        on.click={collection.step_forward()}
-      >
+      </Tool>
+      <Tool label="Redo" disabled={not collection.can_redo} on.click={commands.run(:redo)}>
         <Icon name={icons.redo_2}/>
-      </button>
+      </Tool>
+      <Tool label="Find a file" on.click={commands.run(:find)}><Icon name={icons.search}/></Tool>
+      <Tool label="How it works" on.click={commands.run(:help)}><Icon name={icons.info}/></Tool>
       <CollectionMenu/>
     </div>
   </header>
+}
+
+view Tool(label: Str, children: view(), ...button) {
+  <button class="ghost icon" aria-label={label} data-tip={label} ...>children()</button>
 }

@@ -1,0 +1,33 @@
+import test_tabs { css }
+import ./steps { go_to, inspected, mark, open_page, status }
+
+with test_tabs
+
+test "the keys undo and redo, but not from inside a form" {
+  tab = open_page()
+  mark(tab, 8, "Damaged")
+  tab.press("ctrl+z")
+  expect status(tab, 8) == "Replaceable"
+  tab.press("ctrl+shift+z")
+  tab.click("Edit this file")
+  tab.press_in("Cancel", "ctrl+z")
+  tab.click("Cancel")
+  expect status(tab, 8) == "To remake"
+}
+
+test "a file is found by name from any screen" {
+  tab = open_page()
+  go_to(tab, "Formats")
+  tab.press("ctrl+k")
+  tab.type(css("dialog input"), "catalog")
+  tab.press("enter")
+  expect inspected(tab, "h2") == ["Catalog image"]
+}
+
+test "the help opens and closes" {
+  tab = open_page()
+  tab.press("?")
+  expect tab.is_visible("A loss is for good")
+  tab.click("Close")
+  expect not tab.is_visible("A loss is for good")
+}

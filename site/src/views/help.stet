@@ -1,0 +1,39 @@
+// How to use the page, and the rules that it keeps.
+import widgets/dialog
+import widgets/shortcuts
+import ../commands
+import ./gauge { Legend }
+
+pub view Help() {
+  <dialog.Dialog aria-label="How it works" class="help" on.close={commands.dismiss()}>
+    <header>
+      <h2>"How it works"</h2>
+      <button on.click={commands.dismiss()}>"Close"</button>
+    </header>
+    <p>
+      "Each file sits under the one that it was made from. Drag a row onto another to correct that. "
+      "Its gauges show what’s left of each quality:"
+    </p>
+    <Legend/>
+    <dl class="rules">
+      <dt>"A loss is for good"</dt>
+      <dd>
+        "No later conversion restores it. A machine can add new text or a contents list, but the old loss stays on record."
+      </dd>
+      <dt>"A false master is poorer than it looks"</dt>
+      <dd>
+        "It’s called a master, but it was saved as more than it holds, or its line has lost something."
+      </dd>
+      <dt>"Replaceable means there’s a route"</dt>
+      <dd>
+        "The page lists available conversions that lead from an intact file of the same work to all that this one requires. That’s if this one file were lost, so two files may each rely on the other."
+      </dd>
+      <dt>"Hand corrections can’t be repeated"</dt>
+      <dd>"They only come back from a file that still carries them."</dd>
+    </dl>
+    <p>
+      "Try marking an original damaged, or JPEG obsolete, and see how the plan changes. Your work is saved in this browser."
+    </p>
+    <shortcuts.Sheet commands={commands.with_keys}/>
+  </dialog.Dialog>
+}
