@@ -12,8 +12,13 @@ pub table Screen | label: Str {
 pub var screen = Screen.outline
 pub var selected: Id? = sample.first_shown
 
+// On a narrow screen there's no room beside the outline, so the selected file covers it.
+pub var is_sheet_open = false
+
 pub fn go_to(next: Screen) { @screen = next }
 
-pub fn show_file(id: Id) { (@screen, @selected) = (:outline, id) }
+pub fn show_file(id: Id) { (@screen, @selected, @is_sheet_open) = (:outline, id, true) }
 
-pub fn select(id: Id?) { @selected = id }
+pub fn select(id: Id?) { (@selected, @is_sheet_open) = (id, false) }
+
+pub fn close_sheet() { @is_sheet_open = false }

@@ -1,4 +1,4 @@
-.gauge { display: grid; gap: 3px; align-content: center; font-size: 0.72rem; line-height: 1.1; }
+.gauge { display: grid; gap: 3px; align-content: center; font-size: var(--reading-size, 0.72rem); line-height: 1.1; }
 .gauge.has-loss .reading { color: var(--lost-text); }
 .gauge.is-absent .reading { color: var(--muted-foreground); }
 .pips { display: flex; gap: 2px; }

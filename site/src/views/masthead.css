@@ -23,3 +23,16 @@
   color: var(--background);
   background: var(--lost-text);
 }
+
+@media (width < 64rem) {
+  .masthead { flex-wrap: wrap; gap: 0 0.5rem; }
+  .masthead :global([role="tablist"]) { order: 1; flex-basis: 100%; }
+  .masthead :global([role="tab"]) { padding-block: 0.6rem; }
+}
+
+@media (width < 40rem) {
+  .masthead hgroup { flex: 1; }
+  .masthead h1 { font-size: 1.05rem; }
+  .masthead p { display: none; }
+  .tools { gap: 0; }
+}

@@ -26,12 +26,14 @@
 
 .file {
   display: grid;
-  grid-template-columns: minmax(0, 1fr) repeat(6, var(--gauge-width, 4.6rem)) 8.6rem;
+  grid-template-columns: minmax(0, 1fr) auto 8.9rem;
   align-items: center;
   flex: 1;
   min-width: 0;
   padding-block: 0.3rem;
 }
+
+.gauges { display: grid; grid-template-columns: 4.6rem repeat(5, 4.3rem); }
 
 .headings {
   flex: none;
@@ -42,11 +44,13 @@
 }
 
 .about { display: grid; min-width: 0; padding-right: 0.75rem; line-height: 1.3; }
-.about small { overflow: hidden; text-overflow: ellipsis; font-size: 0.75rem; color: var(--muted-foreground); }
-.title { display: flex; align-items: center; gap: 0.4rem; overflow: hidden; }
-.name { overflow: hidden; text-overflow: ellipsis; font-weight: 500; }
+.about small { white-space: nowrap; overflow: hidden; text-overflow: ellipsis; font-size: 0.75rem; color: var(--muted-foreground); }
+.title { display: flex; flex-wrap: wrap; align-items: center; gap: 0 0.4rem; min-width: 0; overflow: hidden; }
+.name { white-space: nowrap; overflow: hidden; text-overflow: ellipsis; font-weight: 500; }
 .original .name { font: 700 1.05rem var(--font-heading); }
 .faded .name { color: var(--muted-foreground); font-style: italic; }
+
+.outlook { margin-left: 0.5rem; }
 
 footer { padding: 0.6rem 1rem; border-top: 1px solid var(--border); }
 
@@ -69,3 +73,30 @@ header .primary { margin-left: auto; }
 .blank :global(svg) { width: 2.5rem; height: 2.5rem; color: var(--held); }
 .blank h2, .blank p { max-width: 24rem; margin: 0; }
 .blank p { color: var(--muted-foreground); }
+
+@container (width < 60rem) {
+  .gauges { grid-template-columns: 4.1rem repeat(5, 3.55rem); --pip-width: 9px; }
+}
+
+@container (width < 50rem) {
+  .file { grid-template-columns: minmax(0, 1fr) auto; }
+  .gauges { grid-area: 1 / 2 / span 2; }
+  .outlook { margin-left: 0; }
+  .headings .outlook { display: none; }
+}
+
+/* The gauges go under the name, and stay at the right so that their columns line up. */
+@container (width < 37rem) {
+  .file { row-gap: 0.3rem; padding-block: 0.45rem; }
+  .gauges { grid-area: 2 / 1 / auto / -1; justify-self: end; max-width: 100%; }
+  .headings .about { display: none; }
+  .headings { row-gap: 0; }
+}
+
+@container (width < 30rem) {
+  .files { --indent: 1rem; }
+  .files :global([role="treeitem"]), .headings { padding-right: 0.4rem; }
+  .gauges { grid-template-columns: minmax(0, 3.3rem) repeat(5, minmax(0, 2.8rem)); --pip-width: 7px; --reading-size: 0.64rem; }
+  .headings { font-size: 0.6rem; }
+  footer { display: none; }
+}

@@ -50,8 +50,10 @@ pub view Outline() {
       </div>
     } else {
       <div class="file headings" aria-hidden="true">
-        <span>"File"</span>
-        for quality in Quality.all { <span class="quality">{words.short_label(quality)}</span> }
+        <span class="about">"File"</span>
+        <span class="gauges">
+          for quality in Quality.all { <span>{words.short_label(quality)}</span> }
+        </span>
         <span class="outlook">"Can it be remade?"</span>
       </div>
       <Movable
@@ -104,7 +106,9 @@ view FileRow(id: Id) {
         " · {words.how_made(collection.workshop, file)}"
       </small>
     </span>
-    for quality in Quality.all { <Gauge file={file} quality={quality}/> }
+    <span class="gauges">
+      for quality in Quality.all { <Gauge file={file} quality={quality}/> }
+    </span>
     <span class="outlook"><StatusBadge status={status}/></span>
   </div>
 }

@@ -1,0 +1,2 @@
+.row-buttons { display: inline-flex; }
+.row-buttons button { margin: 0; }
