@@ -23,6 +23,10 @@ pub fn why_false_master(lineage: Lineage) -> Text {
   }
 
   lost = Quality.all.filter(quality => lineage.has_lost(quality))
+  if lost.is_empty() {
+    return "It’s called a master, but its line has lost hand corrections."
+  }
+
   peaks = quality.by_quality(it => lineage.peak(it))
   "It’s called a master, but its line has lost {named(peaks, lost)}."
 }

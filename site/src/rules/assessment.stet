@@ -38,6 +38,13 @@ pub fn Assessment.with_status(self, status: Status) -> List<Size> {
   List.filled_by(@verdicts.size, at => Size(at)).filter(at => @status(at) == status)
 }
 
+// A false master that's been replaced, or wasn't kept, no longer misleads anyone.
+pub fn Assessment.count_false_masters(self) -> Int {
+  List
+    .filled_by(@verdicts.size, at => Size(at))
+    .count(at => @survey.entries[at].is_false_master() and @status(at) is not :replaced | :not_kept)
+}
+
 table status_for(is_needed_now: Bool, has_route: Bool) -> Status {
   false | true  => :replaceable
   false | false => :irreplaceable

@@ -11,9 +11,9 @@ pub fn new_file_id(archive: Archive) -> Id { new_id(archive.holdings.map(it => i
 
 // Adds the file, or puts it in place of the one with its id.
 pub fn with_file(archive: Archive, file: Holding) -> Archive? {
-  var holdings = archive.holdings
+  var holdings = copy archive.holdings
   if archive.position_of(file.id) is some(at) { holdings[at] = file } else { holdings.push(file) }
-  Archive.of(archive.workshop, in_outline_order(holdings))
+  Archive.of(copy archive.workshop, in_outline_order(holdings))
 }
 
 // Returns the ids of a file and of all that descend from it.

@@ -7,16 +7,19 @@ import ./search { run }
 import ./workshop { Workshop }
 
 // An officer who reads "replaceable" may let a file go. So there has to be an intact file of the
-// same work that already has the hand corrections and the image that this one needs.
+// same work that already has the hand corrections and the image that this one needs. It's
+// another file, unless this one only has to be moved out of its format.
 pub proof fn nothing_unique_is_called_replaceable(assessment: Assessment, at: Size) {
   require at < assessment.verdicts.size
 
   spec file = assessment.survey.entries[at]
   spec required = file.holding.requirements
+  spec is_current = assessment.survey.workshop.standing(file.lineage.content.format) == :current
   claim if assessment.verdicts[at] is :replaceable(route) {
     assessment.survey.entries.get(route.source) is some(source)
       and source.holding.condition == :intact
       and source.work == file.work
+      and (source.holding.id != file.holding.id or not is_current)
       and (every correction in file.lineage.content.corrections {
         source.lineage.content.corrections.has(correction) or not required.needs_corrections
       })

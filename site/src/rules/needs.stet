@@ -38,15 +38,28 @@ pub fn Needs.are_met_by(self, content: Content) -> Bool {
     and @corrections.all(correction => content.corrections.has(correction))
 }
 
-pub fn is_replaced(survey: Survey, file: Entry) -> Bool {
-  survey.entries.any(other => other.holding.replaces == file.holding.id)
+// A later edit can show that a replacement isn't good enough after all, and then it doesn't count.
+// Its format is left out, since it gets its own place in the plan if that becomes obsolete.
+pub fn replacement_of(survey: Survey, file: Entry) -> read Entry? {
+  survey.entries.first_where(
+    other => other.holding.replaces == file.holding.id
+      and other.work == file.work
+      and Needs { ..needs_of(survey, file), format: none }.are_met_by(other.lineage.content)
+  )
 }
+
+pub fn is_replaced(survey: Survey, file: Entry) -> Bool { replacement_of(survey, file) is not none }
 
 // Says whether the plan has to deal with this file.
 pub fn must_be_remade(survey: Survey, file: Entry) -> Bool {
-  is_stranded = survey.workshop.standing(file.lineage.content.format) != :current
+  claim if result { file.holding.condition != :not_kept }
+  claim if file.holding.condition == :damaged { result or is_replaced(survey, file) }
+  claim if file.holding.condition == :intact and not is_replaced(survey, file) {
+    result == (survey.workshop.standing(file.lineage.content.format) != :current)
+  }
+
   is_at_risk = match file.holding.condition {
-    :intact => is_stranded
+    :intact => is_stranded(survey, file)
     :damaged => true
     :not_kept => false
   }
@@ -54,7 +67,11 @@ pub fn must_be_remade(survey: Survey, file: Entry) -> Bool {
   is_at_risk and not is_replaced(survey, file)
 }
 
-pub fn survives(survey: Survey, file: Entry) -> Bool {
+fn is_stranded(survey: Survey, file: Entry) -> Bool {
+  survey.workshop.standing(file.lineage.content.format) != :current
+}
+
+fn survives(survey: Survey, file: Entry) -> Bool {
   file.holding.condition == :intact
     and survey.workshop.standing(file.lineage.content.format) != :unreadable
 }
@@ -67,5 +84,6 @@ pub fn may_be_source(survey: Survey, source: Entry, target: Entry) -> Bool {
 
   source.work == target.work
     and survives(survey, source)
-    and (source.holding.id != target.holding.id or must_be_remade(survey, target))
+    and (source.holding.id != target.holding.id
+      or (is_stranded(survey, target) and not is_replaced(survey, target)))
 }

@@ -38,3 +38,13 @@ test "a file that can only be read from an obsolete format comes before a master
   expect plan.jobs.map(job => (files[job.file].id, job.route.steps))
     == [(4, [to_png]), (1, [duplicate])]
 }
+
+test "a replacement counts only while it's of the same work, and meets the old file's needs" {
+  lost = damaged(made(2, 1, duplicate))
+  jobs_left = [made(4, 1, duplicate), made(4, 1, shrink), made(4, 3, duplicate)].map(newer => {
+    files = [original(1), lost, original(3), Holding { ..newer, replaces: 2 }]
+    plan_for(Assessment.of(archive_of(files))).jobs.size
+  })
+
+  expect jobs_left == [0, 1, 1]
+}

@@ -80,10 +80,12 @@ pub fn Survey.can_make_from(self, source: Id, conversion: Id) -> Bool {
 
 // To call a file a master is to say that it has all that its line ever had.
 pub fn Entry.is_false_master(self) -> Bool {
-  claim result
-    == (@holding.is_master and any quality: Quality {
-      @lineage.looks.of(quality) > @lineage.content.holds.of(quality) or @lineage.has_lost(quality)
-    })
+  spec is_poorer = any quality: Quality {
+    @lineage.looks.of(quality) > @lineage.content.holds.of(quality) or @lineage.has_lost(quality)
+  }
 
-  @holding.is_master and Quality.all.any(it => @lineage.overstates(it) or @lineage.has_lost(it))
+  claim result == (@holding.is_master and (is_poorer or @lineage.dropped.size > 0))
+
+  has_lost_quality = Quality.all.any(it => @lineage.overstates(it) or @lineage.has_lost(it))
+  @holding.is_master and (has_lost_quality or not @lineage.dropped.is_empty())
 }

@@ -81,3 +81,16 @@ test "however a line is resized, it holds the least that it was ever reduced to"
     and last.lineage.looks.resolution == apparent
   expect last.lineage.peak(:resolution) == 5 and last.is_false_master() == (least < 5)
 }
+
+test "a master that has lost only its proofreading is flagged" {
+  var workshop = small_workshop()
+  workshop.conversions[7] = Conversion {
+    name: "Add text",
+    effects: ByQuality { ..keeps, text: :add },
+  }
+
+  proofread = as_master(Holding { ..made(2, 1, 7), hand_work: HandWork { part: :text, note: "" } })
+  files = [original(1), proofread, as_master(made(3, 2, 7))]
+  flags = Survey.of(archive_of(files, workshop: workshop)).entries.map(it => it.is_false_master())
+  expect flags == [false, false, true]
+}

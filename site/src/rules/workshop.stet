@@ -38,6 +38,9 @@ pub fn Workshop.convert(self, input: Content, id: Id) -> Content? {
   conversion = try @conversions.get(id)
   if not conversion.is_available or not conversion.can_read(input.format) { return none }
   if input.holds.resolution < conversion.least_resolution { return none }
+
+  // With no image, there's nothing for a machine to read text from.
+  if conversion.effect_on(:text) == :add and input.holds.resolution == 0 { return none }
   if @standing(input.format) == :unreadable { return none }
   if @standing(conversion.writes else input.format) != :current { return none }
   input.after(conversion)

@@ -38,3 +38,12 @@ test "a file is remade in its own format, or else its successor, or else any" {
   workshop.formats[png].standing = :obsolete
   expect workshop.format_for_remake(jpeg) is none
 }
+
+test "text can't be read from a file that has no image" {
+  var workshop = small_workshop()
+  workshop.conversions[read_text].least_resolution = 0
+  var blank = master
+  blank.holds.resolution = 0
+  expect workshop.convert(master, read_text) is not none
+    and workshop.convert(blank, read_text) is none
+}

@@ -17,4 +17,6 @@
 .tag.alarm { color: var(--lost-text); }
 .tag.handmade { color: var(--unique); }
 
+.tag.inherited { min-height: 1.1rem; }
+
 .format { font: 600 0.7rem var(--font-code); letter-spacing: 0.02em; white-space: nowrap; }

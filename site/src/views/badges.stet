@@ -32,7 +32,17 @@ pub view Tags(file: Entry) {
   if standing != :current { <span class="tag alarm">{standing.label}</span> }
   if file.holding.hand_work is not none {
     <span class="tag handmade"><Icon name={icons.pen_tool}/>"By hand"</span>
+  } else if not file.lineage.content.corrections.is_empty() {
+    <span
+      class="tag handmade inherited"
+      role="img"
+      aria-label="Carries hand corrections"
+      data-tip="Carries hand corrections made earlier"
+    >
+      <Icon name={icons.pen_tool}/>
+    </span>
   }
+  if not file.lineage.dropped.is_empty() { <span class="tag alarm">"Corrections lost"</span> }
 }
 
 pub view FormatChip(id: Int) {

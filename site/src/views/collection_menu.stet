@@ -49,7 +49,7 @@ fn replace_with(next: Archive, question: Str) {
     return
   }
 
-  if collection.commit(next) {
+  if collection.commit(copy next) {
     navigation.go_to(:outline)
     navigation.select(next.holdings.first()?.id)
   }

@@ -6,6 +6,7 @@ import ../explain
 import ../navigation
 import ../rules/assessment { Status }
 import ../rules/holding { Condition, Holding }
+import ../rules/needs { replacement_of }
 import ../rules/survey { Entry }
 import ../words
 import ./badges { FileLink, FormatChip, StatusBadge, Tags }
@@ -116,8 +117,7 @@ view Provenance(file: Entry) {
     } else {
       " original"
     }
-    if collection.survey.entries.first_where(it => it.holding.replaces == file.holding.id)
-        is some(newer) {
+    if replacement_of(collection.survey, file) is some(newer) {
       ", and replaced by " <FileLink file={newer}/>
     }
   </p>

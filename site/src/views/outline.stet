@@ -72,7 +72,7 @@ pub view Outline() {
 
 view Summary() {
   (remade, lost) = (collection.plan.jobs.size, collection.plan.beyond_reach.size)
-  false_masters = collection.survey.entries.count(it => it.is_false_master())
+  false_masters = collection.assessment.count_false_masters()
 
   <p class="summary" role="status">
     <span><b>"{collection.survey.entries.size.with_noun("file", "files")}"</b></span>

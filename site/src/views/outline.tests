@@ -98,3 +98,21 @@ test "a closed branch stays closed, until a file in it is asked for" {
   tab.click(css("h4 button", text: "Reading room edition"))
   expect names(tab).has("Reading room edition")
 }
+
+test "rows show which copies carry hand corrections, and which have lost them" {
+  tab = open_page()
+  expect tab.texts(css(".file:has(.inherited) .name")) == ["E-book", "Catalog image"]
+  select(tab, 15)
+  tab.click("Edit this file")
+  tab.type("By the conversion", "Recognize text")
+  tab.click("Save")
+  expect tab.texts(in_file(15, ".tag")) == ["Corrections lost"]
+  expect inspected(tab, ".corrections small")
+    == ["Lost the hand corrections made in Restored chart at Catalog image"]
+}
+
+test "a false master stops being counted once it's no longer kept" {
+  tab = open_page()
+  tab.click(css(".inspector .segmented button", text: "Not kept"))
+  expect tab.texts(css(".summary .padded")) == ["1 false master"]
+}
