@@ -35,3 +35,7 @@ h2, h3 { font-family: var(--font-heading); }
 .reading-room > header p { max-width: 46rem; margin: 0.2rem 0 0; color: var(--muted-foreground); }
 
 .segmented .is-trouble[aria-pressed="true"] { color: var(--background); background: var(--lost-text); }
+
+@media print {
+  .app, .screen { height: auto; overflow: visible; }
+}
