@@ -21,8 +21,11 @@ pub fn plan_for(assessment: Assessment) -> Plan {
 
   var plan = gather(assessment)
 
-  // Shorter routes go first, so that a longer one can go on from where they end.
-  plan.jobs.sort_by(job => (Int(job.urgency), job.route.steps.size))
+  // Among equals, shorter routes go first, so that a longer one can go on from where they end.
+  entries = assessment.survey.entries
+  plan.jobs.sort_by(
+    job => (Int(job.urgency), not entries[job.file].holding.is_master, job.route.steps.size)
+  )
   plan
 }
 

@@ -1,6 +1,7 @@
 // Decides whether each file could be made again, and how.
 import ./content { Content }
 import ./conversion { Id }
+import ./lineage { Lineage }
 import ./needs { Needs, may_be_source, needs_of }
 import ./quality { shortfall, total }
 import ./search { Outcome, are_all_outcomes, outcomes_from, run }
@@ -118,14 +119,23 @@ spec fn covers(routes: [Route], needs: Needs, outcomes: [Outcome]) -> Bool {
 }
 
 // The best route gives the best copy. Among equals, it ends as the file was first made, so that a
-// thumbnail is remade as a thumbnail. Then it's the shortest, and then it has the richest source.
-fn rank(survey: Survey, file: Entry, route: Route) -> (Int, Bool, Int, Int) {
+// thumbnail is remade as a thumbnail. Then it's the shortest, and then it has the best source.
+fn rank(survey: Survey, file: Entry, route: Route) -> (Int, Bool, Int, (Int, Int, Bool)) {
   is_as_before = file.holding.origin is :made(making) and route.steps.last() == making.conversion
   (
     shortfall(route.content.holds, file.lineage.looks),
     not is_as_before,
     route.steps.size,
-    -total(survey.entries[route.source].lineage.content.holds),
+    source_rank(survey, survey.entries[route.source].lineage),
+  )
+}
+
+// The best source holds the most, hasn't been padded out, and is in a current format.
+fn source_rank(survey: Survey, source: Lineage) -> (Int, Int, Bool) {
+  (
+    -total(source.content.holds),
+    shortfall(source.content.holds, source.looks),
+    survey.workshop.standing(source.content.format) != :current,
   )
 }
 

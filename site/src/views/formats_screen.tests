@@ -68,3 +68,21 @@ test "renaming a format keeps its standing" {
   tab.click("Save")
   expect tab.attribute("DjVu 3 is obsolete", "aria-pressed") == "true"
 }
+
+test "when the masters' own format is obsolete, those that rest on it are moved first" {
+  tab = open_page()
+  go_to(tab, "Formats")
+  tab.click("TIFF is obsolete")
+  go_to(tab, "Plan")
+  expect jobs(tab) == [
+    "Preservation master: Preservation master > Pack without loss",
+    "Chart of the Sound, 1788: Chart of the Sound, 1788 > Pack without loss",
+    "Reading room edition: Reading room edition > Move DjVu to PDF",
+    "Page images: Page images > Pack without loss",
+    "Ashcombe Herbal, 1597: Vault copy > Verified copy",
+    "Exhibition master: Vault copy > Verified copy",
+    "Cropped pages: Vault copy > Verified copy",
+    "Web images: Vault copy > Shrink for the web",
+    "Thumbnails: The file from step 8 > Make thumbnails",
+  ]
+}
