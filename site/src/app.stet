@@ -32,7 +32,7 @@ view Page() {
       </p>
     }
     <main>
-      <tabs.Panel id="screens" class="screen">
+      <tabs.Panel id="screens" class="screen" key={navigation.screen}>
         match navigation.screen {
           :outline => <Workbench/>
           :plan => <PlanScreen/>

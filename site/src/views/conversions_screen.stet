@@ -10,7 +10,7 @@ import ../rules/edits
 import ../rules/quality { Quality }
 import ../words { format_name, level_name, short_label }
 import ./conversion_form { ConversionForm }
-import ./row_buttons { RowButtons }
+import ./edit_buttons { EditButtons }
 
 data Row is fields.Fields { id: Id, name: Text, formats: Text, files: Int, is_available: Bool }
 
@@ -57,13 +57,14 @@ pub view ConversionsScreen() {
   var is_adding = false
   var editing: Id? = none
   live rows = collection.workshop.conversions.map(row_of)
-  live columns = [column("name", "Conversion", width: 310, cell_class: "wrap")]
-    + Quality.all.map(quality => column(quality.name, short_label(quality), has_data: false))
-    + [
-      column("files", "Files", width: 76),
-      column("is_available", "Available", width: 112),
-      data_table.actions_column("Actions", width: 96),
-    ]
+  live columns = [
+    column("name", "Conversion", width: 300, cell_class: "wrap"),
+    column("is_available", "Available", width: 112),
+  ]
+    + Quality.all.map(
+      quality => column(quality.name, short_label(quality), width: 110, has_data: false)
+    )
+    + [column("files", "Files", width: 64), data_table.actions_column("Actions", width: 88)]
   live table = data_table.table(@rows, row => "{row.id}", @columns, is_paged: false)
 
   <div class="reading-room">
@@ -92,7 +93,7 @@ pub view ConversionsScreen() {
               checked={row.is_available}
               on.change={set_available(row.id, checked)}
             />
-            "actions" => <RowButtons
+            "actions" => <EditButtons
               name={row.name}
               on.edit={@editing = row.id}
               on.remove={remove(row)}

@@ -13,7 +13,7 @@ test "the table says what each conversion does" {
     "Discards, Discards, Discards, Discards, + Adds, Discards",
   ]
   expect tab.texts(css(".conversion small"))[7] == "TIFF, JPEG 2000 of 300 ppi or better → ALTO"
-  expect tab.texts(css("tbody td:nth-child(8)"))[..7] == ["0", "1", "0", "2", "3", "1", "2"]
+  expect tab.texts(css("tbody td:nth-child(9)"))[..7] == ["0", "1", "0", "2", "3", "1", "2"]
 }
 
 test "no plan counts on a conversion that's switched off" {

@@ -10,7 +10,7 @@ import ../rules/conversion { Id }
 import ../rules/edits
 import ../rules/workshop { Format, Standing }
 import ./format_form { FormatForm }
-import ./row_buttons { RowButtons }
+import ./edit_buttons { EditButtons }
 
 data Row is fields.Fields { id: Id, name: Text, files: Int, standing: Standing, successor: Id? }
 
@@ -68,7 +68,7 @@ pub view FormatsScreen() {
           "standing" => <StandingButtons row={row}/>
           "successor" => <SuccessorField row={row}/>
           "plan" => <InThePlan format={row.id}/>
-          "actions" => <RowButtons
+          "actions" => <EditButtons
             name={row.name}
             on.edit={@renaming = row.id}
             on.remove={remove(row)}

@@ -13,12 +13,13 @@ import ./badges { FileLink, FormatChip, StatusBadge, Tags }
 import ./ledger { Ledger }
 import ./requirements { Requirements }
 import ./route { Reasons }
+import ./edit_buttons { EditButtons }
 import ./specimen { Comparison, Specimen }
 
 pub view Inspector() {
-  <aside class="inspector" aria-label="Selected file">
+  <aside class="inspector" aria-label="Selected file" key={navigation.selected}>
     if navigation.selected is some(id) and collection.survey.position_of(id) is some(at) {
-      <Details at={at} key={id}/>
+      <Details at={at}/>
     } else {
       <p class="empty">"Choose a file to see what it has lost, and how it could be made again."</p>
     }
@@ -31,43 +32,17 @@ view Details(at: Size) {
   <header>
     <div class="name">
       <h2>{file.holding.name}</h2>
-      <button
-        class="ghost icon small"
-        aria-label="Edit this file"
-        data-tip="Edit"
-        on.click={editing.edit_file(file.holding.id)}
-      >
-        <Icon name={icons.pencil}/>
-      </button>
-      <button
-        class="ghost icon small"
-        aria-label="Remove this file"
-        data-tip="Remove"
-        on.click={editing.remove_file(file.holding.id)}
-      >
-        <Icon name={icons.trash_2}/>
-      </button>
+      <EditButtons
+        name="this file"
+        on.edit={editing.edit_file(file.holding.id)}
+        on.remove={editing.remove_file(file.holding.id)}
+      />
     </div>
     <Provenance file={file}/>
     <div class="row tags"><Tags file={file}/></div>
   </header>
   <Controls file={file.holding}/>
-  if file.is_false_master() {
-    <p class="caution">
-      <Icon name={icons.triangle_alert}/>
-      <span><strong>"Poorer than it looks. "</strong>{explain.why_false_master(file.lineage)}</span>
-    </p>
-  }
-
-  if file.holding.origin is :made(making)
-      and not collection.survey.can_make_from(making.source, making.conversion) {
-    <p class="caution">
-      <Icon name={icons.triangle_alert}/>
-      <span>
-        <strong>"Check this record. "</strong>"Its conversion doesn’t read its source’s format."
-      </span>
-    </p>
-  }
+  <Cautions file={file}/>
 
   original = collection.survey.entries[file.ancestors.first() else at]
 
@@ -86,6 +61,23 @@ view Details(at: Size) {
     <h3>"A new copy must have at least"</h3>
     <Requirements file={file}/>
   </section>
+}
+
+view Cautions(file: Entry) {
+  if file.is_false_master() {
+    <Caution title="Poorer than it looks.">{explain.why_false_master(file.lineage)}</Caution>
+  }
+  if file.holding.origin is :made(making)
+      and not collection.survey.can_make_from(making.source, making.conversion) {
+    <Caution title="Check this record.">"Its conversion doesn’t read its source’s format."</Caution>
+  }
+}
+
+view Caution(title: Str, children: view()) {
+  <p class="caution">
+    <Icon name={icons.triangle_alert}/>
+    <span><strong>"{title} "</strong>children()</span>
+  </p>
 }
 
 view Controls(file: Holding) {

@@ -1,8 +1,8 @@
-// The buttons at the end of a table's row.
+// The pair of buttons that a file, a conversion and a format each have.
 import icons { Icon }
 
-pub view RowButtons(name: Str, on.edit, on.remove) {
-  <span class="row-buttons">
+pub view EditButtons(name: Str, on.edit, on.remove) {
+  <span class="edit-buttons">
     <button class="ghost icon small" aria-label="Edit {name}" data-tip="Edit" on.click={on.edit()}>
       <Icon name={icons.pencil}/>
     </button>

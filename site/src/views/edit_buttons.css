@@ -1,0 +1,2 @@
+.edit-buttons { display: inline-flex; }
+.edit-buttons button { margin: 0; }

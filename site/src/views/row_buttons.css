@@ -1,2 +1,0 @@
-.row-buttons { display: inline-flex; }
-.row-buttons button { margin: 0; }
