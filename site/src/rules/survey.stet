@@ -1,5 +1,6 @@
 // Carries every loss down the outline.
 import ./archive { Archive, position_in }
+import ./content { Correction }
 import ./conversion { Id }
 import ./holding { Holding }
 import ./lineage { Lineage, restores_nothing }
@@ -39,6 +40,13 @@ pub fn Survey.of(archive: Archive) -> Survey {
   claim every at, entry in result.entries { entry.holding == archive.holdings[at] }
 
   claim every entry in result.entries { is_traced(archive, result.entries, entry) }
+
+  // Work that was done by hand on a file is among the things that it holds.
+  claim every entry in result.entries {
+    if entry.holding.hand_work is some(work) {
+      entry.lineage.content.corrections.has(Correction { file: entry.holding.id, part: work.part })
+    }
+  }
 
   var entries = List<Entry>()
   for holding in archive.holdings { entries.push(entry_for(archive, entries, holding)) }

@@ -1,4 +1,3 @@
-import ./content { Correction }
 import ./conversion { Conversion }
 import ./fixtures {
   archive_of, duplicate, keeps, made, original, read_text, scan, shrink, small_workshop, upscale,

@@ -1,5 +1,5 @@
 // Decides whether each file could be made again, and how.
-import ./content { Content }
+import ./content { Content, Correction }
 import ./conversion { Id }
 import ./lineage { Lineage }
 import ./needs { Needs, may_be_source, needs_of }
@@ -118,12 +118,14 @@ spec fn covers(routes: [Route], needs: Needs, outcomes: [Outcome]) -> Bool {
   }
 }
 
-// The best route gives the best copy. Among equals, it ends as the file was first made, so that a
-// thumbnail is remade as a thumbnail. Then it's the shortest, and then it has the best source.
-fn rank(survey: Survey, file: Entry, route: Route) -> (Int, Bool, Int, (Int, Int, Bool)) {
+// The best route gives the best copy, with the most hand corrections even if they aren't required.
+// Among equals, it ends as the file was first made, so that a thumbnail is remade as a thumbnail.
+// Then it's the shortest, and then it has the best source.
+fn rank(survey: Survey, file: Entry, route: Route) -> (Int, Int, Bool, Int, (Int, Int, Bool)) {
   is_as_before = file.holding.origin is :made(making) and route.steps.last() == making.conversion
   (
     shortfall(route.content.holds, file.lineage.looks),
+    count_missing(file.lineage.content.corrections, route.content),
     not is_as_before,
     route.steps.size,
     source_rank(survey, survey.entries[route.source].lineage),
@@ -141,6 +143,9 @@ fn source_rank(survey: Survey, source: Lineage) -> (Int, Int, Bool) {
 
 // A missing correction counts as one rung of a quality.
 fn gap(needs: Needs, content: Content) -> Int {
-  shortfall(content.holds, needs.levels)
-    + needs.corrections.count(it => not content.corrections.has(it))
+  shortfall(content.holds, needs.levels) + count_missing(needs.corrections, content)
+}
+
+fn count_missing(corrections: [Correction], content: Content) -> Int {
+  corrections.count(correction => not content.corrections.has(correction))
 }

@@ -82,3 +82,9 @@ test "an obsolete file moves to its successor from the best source, which may be
   workshop.formats[jpeg].standing = :unreadable
   expect judge(orphan, workshop: workshop)[1] == "no source"
 }
+
+test "hand corrections that aren't required are still kept where they can be" {
+  var proofread = corrected(made(2, 1, read_text), :text)
+  proofread.requirements.needs_corrections = false
+  expect judge([original(1), proofread, made(3, 2, duplicate)])[1] == "3: Duplicate"
+}
