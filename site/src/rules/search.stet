@@ -28,6 +28,8 @@ pub fn outcomes_from(workshop: Workshop, start: Content) -> List<Outcome> {
   var next = 0
   while next < outcomes.size {
     invariant every outcome in outcomes { is_real(workshop, start, outcome) }
+
+    // The search has gone on from every outcome before `next`, so at the end the list is closed.
     invariant explored.has(start) and every i in 0..next { explored.has(outcomes[i].content) }
     invariant every content in explored { goes_on_from(workshop, outcomes, content) }
 

@@ -89,10 +89,6 @@ fn routes_to(survey: Survey, file: Entry, needs: Needs, outcomes: [List<Outcome>
 
   var routes = List<Route>()
   for source, entry in survey.entries {
-    invariant every at in 0..source {
-      if may_be_source(survey, survey.entries[at], file) { covers(routes, needs, outcomes[at]) }
-    }
-
     if not may_be_source(survey, entry, file) { continue }
     for done, outcome in outcomes[source] {
       invariant every at in 0..source {
