@@ -29,12 +29,30 @@ h2, h3 { font-family: var(--font-heading); }
 .screen { height: 100%; margin: 0; padding: 0; overflow-y: auto; }
 
 /* Every screen but the outline is read from top to bottom. */
-.reading-room { display: grid; grid-template-columns: minmax(0, 1fr); gap: 1.25rem; max-width: 80rem; margin-inline: auto; padding: 1.75rem 1.25rem 4rem; }
-.reading-room > header { display: flex; flex-wrap: wrap; align-items: center; justify-content: space-between; gap: 0.75rem; }
+.reading-room {
+  display: grid;
+  grid-template-columns: minmax(0, 1fr);
+  gap: 1.25rem;
+  max-width: 80rem;
+  margin-inline: auto;
+  padding: 1.75rem 1.25rem 4rem;
+}
+
+.reading-room > header {
+  display: flex;
+  flex-wrap: wrap;
+  align-items: center;
+  justify-content: space-between;
+  gap: 0.75rem;
+}
+
 .reading-room > header h2 { margin: 0; font-size: 1.7rem; }
 .reading-room > header p { max-width: 46rem; margin: 0.2rem 0 0; color: var(--muted-foreground); }
 
-.segmented .is-trouble[aria-pressed="true"] { color: var(--background); background: var(--lost-text); }
+.segmented .is-trouble[aria-pressed="true"] {
+  color: var(--background);
+  background: var(--lost-text);
+}
 
 @media print {
   .app, .screen { height: auto; overflow: visible; }

@@ -1,10 +1,26 @@
 .verdict, .tag { display: inline-flex; align-items: center; gap: 0.3em; white-space: nowrap; }
 .verdict :global(svg), .tag :global(svg) { width: 1.05em; height: 1.05em; }
 
-.verdict { padding: 0.15rem 0.5rem; border-radius: 1rem; font-size: 0.76rem; color: var(--muted-foreground); }
+.verdict {
+  padding: 0.15rem 0.5rem;
+  border-radius: 1rem;
+  font-size: 0.76rem;
+  color: var(--muted-foreground);
+}
+
 .verdict[data-status="irreplaceable"] { color: var(--unique); font-weight: 600; }
-.verdict[data-status="to_remake"] { color: var(--padded-text); background: var(--padded-pale); font-weight: 600; }
-.verdict[data-status="beyond_reach"] { color: var(--background); background: var(--lost-text); font-weight: 600; }
+
+.verdict[data-status="to_remake"] {
+  color: var(--padded-text);
+  background: var(--padded-pale);
+  font-weight: 600;
+}
+
+.verdict[data-status="beyond_reach"] {
+  color: var(--background);
+  background: var(--lost-text);
+  font-weight: 600;
+}
 
 .tag {
   padding: 0 0.35rem;

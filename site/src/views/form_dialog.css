@@ -3,5 +3,11 @@ form { display: grid; grid-template-columns: minmax(0, 1fr); gap: 0.9rem; max-wi
 h2 { margin: 0; font-size: 1.4rem; }
 .alert { margin: 0; }
 
-form :global(.fields) { display: grid; grid-template-columns: repeat(auto-fit, minmax(var(--least, 13rem), 1fr)); gap: 0.75rem; align-items: start; }
+form :global(.fields) {
+  display: grid;
+  grid-template-columns: repeat(auto-fit, minmax(var(--least, 13rem), 1fr));
+  gap: 0.75rem;
+  align-items: start;
+}
+
 form :global(select) { width: 100%; min-width: 0; }

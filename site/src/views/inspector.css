@@ -11,9 +11,25 @@
 
 header, section { display: grid; gap: 0.45rem; }
 h2 { margin: 0; font-size: 1.5rem; line-height: 1.15; overflow-wrap: anywhere; }
-h3 { display: flex; align-items: center; justify-content: space-between; gap: 0.5rem; margin: 0; font-size: 1.02rem; }
+
+h3 {
+  display: flex;
+  align-items: center;
+  justify-content: space-between;
+  gap: 0.5rem;
+  margin: 0;
+  font-size: 1.02rem;
+}
+
 h3 :global(.verdict) { font-family: var(--font-sans); letter-spacing: 0; }
-.provenance { margin: 0; font-size: 0.85rem; color: var(--muted-foreground); overflow-wrap: anywhere; }
+
+.provenance {
+  margin: 0;
+  font-size: 0.85rem;
+  color: var(--muted-foreground);
+  overflow-wrap: anywhere;
+}
+
 .name { display: flex; align-items: start; gap: 0.1rem; }
 .name h2 { flex: 1; }
 .controls { justify-content: space-between; }
@@ -32,4 +48,9 @@ h3 :global(.verdict) { font-family: var(--font-sans); letter-spacing: 0; }
 }
 .caution :global(svg) { flex: none; margin-top: 0.15em; }
 
-.outlook { padding: 0.75rem; border: 1px solid var(--border); border-radius: var(--radius); background: var(--background); }
+.outlook {
+  padding: 0.75rem;
+  border: 1px solid var(--border);
+  border-radius: var(--radius);
+  background: var(--background);
+}

@@ -9,7 +9,14 @@
 .masthead h1 { margin: 0; font-size: 1.35rem; line-height: 1.15; }
 .masthead p { margin: 0; font-size: 0.8rem; color: var(--muted-foreground); }
 .tools { display: flex; align-items: center; gap: 0.15rem; margin-left: auto; }
-.masthead :global([role="tablist"]) { align-self: end; margin-bottom: -0.7rem; border: 0; box-shadow: none; }
+
+.masthead :global([role="tablist"]) {
+  align-self: end;
+  margin-bottom: -0.7rem;
+  border: 0;
+  box-shadow: none;
+}
+
 .masthead :global([role="tab"]) { padding-block: 1.1rem; }
 
 .count {

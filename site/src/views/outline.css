@@ -1,4 +1,11 @@
-.outline { display: flex; flex-direction: column; height: 100%; min-height: 0; container-type: inline-size; }
+.outline {
+  display: flex;
+  flex-direction: column;
+  height: 100%;
+  min-height: 0;
+  container-type: inline-size;
+}
+
 .files { flex: 1; min-height: 0; --indent: 1.25rem; }
 
 .files :global([role="treeitem"]) {
@@ -21,12 +28,19 @@
   border-left: 1.5px solid var(--rail);
   pointer-events: none;
 }
-.rail.elbow { bottom: 50%; width: 0.75rem; border-bottom: 1.5px solid var(--rail); border-bottom-left-radius: 6px; }
+
+.rail.elbow {
+  bottom: 50%;
+  width: 0.75rem;
+  border-bottom: 1.5px solid var(--rail);
+  border-bottom-left-radius: 6px;
+}
+
 :global([role="treeitem"]:not([aria-expanded])) .rail.elbow { width: 1.8rem; }
 
 .file {
   display: grid;
-  grid-template-columns: minmax(0, 1fr) auto 8.9rem;
+  grid-template-columns: minmax(8rem, 1fr) auto 8.9rem;
   align-items: center;
   flex: 1;
   min-width: 0;
@@ -44,8 +58,24 @@
 }
 
 .about { display: grid; min-width: 0; padding-right: 0.75rem; line-height: 1.3; }
-.about small { white-space: nowrap; overflow: hidden; text-overflow: ellipsis; font-size: 0.75rem; color: var(--muted-foreground); }
-.title { display: flex; flex-wrap: wrap; align-items: center; gap: 0 0.4rem; min-width: 0; overflow: hidden; }
+
+.about small {
+  white-space: nowrap;
+  overflow: hidden;
+  text-overflow: ellipsis;
+  font-size: 0.75rem;
+  color: var(--muted-foreground);
+}
+
+.title {
+  display: flex;
+  flex-wrap: wrap;
+  align-items: center;
+  gap: 0 0.4rem;
+  min-width: 0;
+  overflow: hidden;
+}
+
 .name { white-space: nowrap; overflow: hidden; text-overflow: ellipsis; font-weight: 500; }
 .original .name { font: 700 1.05rem var(--font-heading); }
 .faded .name { color: var(--muted-foreground); font-style: italic; }
@@ -69,7 +99,16 @@ header .primary { margin-left: auto; }
 .summary .padded { color: var(--padded-text); }
 .summary .lost { color: var(--lost-text); }
 
-.blank { display: grid; flex: 1; place-content: center; justify-items: center; gap: 0.5rem; padding: 2rem; text-align: center; }
+.blank {
+  display: grid;
+  flex: 1;
+  place-content: center;
+  justify-items: center;
+  gap: 0.5rem;
+  padding: 2rem;
+  text-align: center;
+}
+
 .blank :global(svg) { width: 2.5rem; height: 2.5rem; color: var(--held); }
 .blank h2, .blank p { max-width: 24rem; margin: 0; }
 .blank p { color: var(--muted-foreground); }
@@ -96,7 +135,13 @@ header .primary { margin-left: auto; }
 @container (width < 30rem) {
   .files { --indent: 1rem; }
   .files :global([role="treeitem"]), .headings { padding-right: 0.4rem; }
-  .gauges { grid-template-columns: minmax(0, 3.3rem) repeat(5, minmax(0, 2.8rem)); --pip-width: 7px; --reading-size: 0.64rem; }
+
+  .gauges {
+    grid-template-columns: minmax(0, 3.3rem) repeat(5, minmax(0, 2.8rem));
+    --pip-width: 7px;
+    --reading-size: 0.64rem;
+  }
+
   .headings { font-size: 0.6rem; }
   footer { display: none; }
 }

@@ -4,7 +4,16 @@
 .obstacles { display: grid; gap: 0.2rem; color: var(--lost-text); }
 .hope { font-weight: 600; }
 
-.steps { display: flex; flex-wrap: wrap; gap: 0.35rem 0; margin: 0; padding: 0; list-style: none; font-size: 0.85rem; }
+.steps {
+  display: flex;
+  flex-wrap: wrap;
+  gap: 0.35rem 0;
+  margin: 0;
+  padding: 0;
+  list-style: none;
+  font-size: 0.85rem;
+}
+
 .steps li {
   position: relative;
   display: grid;

@@ -24,7 +24,11 @@ figcaption { margin-top: 0.25rem; font-size: 0.78rem; font-weight: 600; color: v
 [data-detail="1"] { --compression: url(#specimen-heavy); }
 [data-margins="2"] .cropped { clip-path: inset(9px 10px 18px 10px) view-box; }
 [data-margins="1"] .cropped { clip-path: inset(23px 22px 33px 25px) view-box; }
-.specimen[data-resolution="0"] svg { background: var(--background); box-shadow: inset 0 0 0 1px var(--border); }
+
+.specimen[data-resolution="0"] svg {
+  background: var(--background);
+  box-shadow: inset 0 0 0 1px var(--border);
+}
 
 text { fill: #241c12; font: 10.5px var(--font-heading); }
 .title { font-size: 17px; font-weight: 700; fill: #8c2f22; }
