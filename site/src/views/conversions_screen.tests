@@ -77,3 +77,12 @@ test "a conversion can't be removed once it has made a file" {
   tab.click("Remove Unpack to TIFF")
   expect tab.count(css(".conversion")) == 13
 }
+
+test "the form's test page follows each choice" {
+  tab = open_page()
+  go_to(tab, "Conversions")
+  tab.click("Edit Upscale to TIFF")
+  tab.type("Color", "Reduces to black and white")
+  expect tab.attribute(css(".specimen:first-of-type"), "data-color") == "4"
+  expect tab.attribute(css(".specimen:last-of-type"), "data-color") == "1"
+}

@@ -116,3 +116,10 @@ test "a false master stops being counted once it's no longer kept" {
   tab.click(css(".inspector .segmented button", text: "Not kept"))
   expect tab.texts(css(".summary .padded")) == ["1 false master"]
 }
+
+test "a line passes a row only where an ancestor has a later copy" {
+  tab = open_page()
+  passing = [1, 2, 3, 4, 5, 6, 7, 8].map(id => tab.count(in_file(id, ".rail:not(.elbow)")))
+  expect passing == [0, 1, 0, 1, 2, 1, 0, 0]
+  expect tab.count(css(".elbow")) == 14
+}
