@@ -71,3 +71,11 @@ test "settling for the nearest route makes a file replaceable" (
     expect Assessment.of(settled).verdicts[now_at] is :replaceable(_)
   }
 }
+
+test "the new copy takes over the old one's role and requirements" {
+  var lost = Holding { ..damaged(made(2, 1, shrink)), is_master: true }
+  lost.requirements.levels.color = 2
+  archive = archive_of([original(1), lost])
+  done = with_job_done(archive, plan_for(Assessment.of(archive)).jobs[0]) else panic("it fits")
+  expect done.holdings[2].is_master and done.holdings[2].requirements == lost.requirements
+}

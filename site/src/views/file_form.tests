@@ -145,3 +145,13 @@ test "a format can be added on the way to adding an original" {
   tab.press_in("Name", "enter")
   expect inspected(tab, ".provenance") == ["Photo CD original"]
 }
+
+test "saving a form that wasn't touched changes nothing" {
+  tab = open_page()
+  for id in [7, 9, 14, 16] {
+    select(tab, id)
+    tab.click("Edit this file")
+    tab.click("Save")
+    expect tab.is_disabled("Undo")
+  }
+}

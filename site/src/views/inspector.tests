@@ -1,5 +1,5 @@
 import test_tabs { BrowserTab, css }
-import ../steps { inspected, open_page, select, status }
+import ../steps { go_to, inspected, mark, open_page, select, status }
 
 with test_tabs
 
@@ -88,4 +88,19 @@ test "hand corrections count until the officer waives them" {
   expect status(tab, 7) == "Replaceable"
   expect inspected(tab, ".reasons p")
     == ["Its requirements let it give up the hand corrections made in Proofread text."]
+}
+
+test "each step of a route names the format that it makes" {
+  tab = open_page()
+  mark(tab, 1, "Damaged")
+  mark(tab, 3, "Damaged")
+  go_to(tab, "Conversions")
+  tab.click("Edit Shrink for the web")
+  tab.press_in("Reads", "backspace")
+  tab.click("Save")
+  go_to(tab, "Outline")
+  mark(tab, 6, "Damaged")
+  select(tab, 4)
+  expect inspected(tab, ".steps li > span")
+    == ["Vault copy", "JPEG 2000", "Unpack to TIFF", "TIFF", "Shrink for the web", "JPEG"]
 }

@@ -96,3 +96,11 @@ test "settling for less says what's given up, and the new copy has no hand corre
   select(tab, 19)
   expect inspected(tab, ".corrections dd") == ["No corrections"]
 }
+
+test "a job that comes early says why" {
+  tab = open_page()
+  mark(tab, 1, "Damaged")
+  go_to(tab, "Plan")
+  expect tab.texts(css(".outcome strong"))
+    == ["Do this while its source can still be read.", "Masters come before other copies."]
+}
