@@ -23,7 +23,7 @@ It opens on an invented collection. The **⋯** menu downloads yours, or starts 
   library can no longer run.
 - **Formats.** Mark one obsolete or unreadable, and say where its files should move.
 
-Every change can be undone. `?` shows the help and the keys.
+Changes can be undone until you leave the page. `?` shows the help and the keys.
 
 ## The rules, and what's proved
 
