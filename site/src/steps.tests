@@ -28,6 +28,30 @@ pub fn mark(tab: BrowserTab, id: Int, condition: Str) {
   tab.click(css(".inspector .segmented button", text: condition))
 }
 
+pub const retouched = "The image was retouched"
+
+pub fn add_copy(tab: BrowserTab, source: Int, name: Str, conversion: Str, hand_work: Str = "No") {
+  select(tab, source)
+  tab.click("Add a copy")
+  tab.type("Name", name)
+  tab.type("By the conversion", conversion)
+  tab.type("Corrected by hand", hand_work)
+  tab.click("Save")
+}
+
+pub fn set_hand_work(tab: BrowserTab, id: Int, hand_work: Str) {
+  select(tab, id)
+  tab.click("Edit this file")
+  tab.type("Corrected by hand", hand_work)
+  tab.click("Save")
+}
+
+// Returns the source and the conversions of the route that the inspector lists for a file.
+pub fn route(tab: BrowserTab, id: Int) -> Text {
+  select(tab, id)
+  inspected(tab, ".steps li > span:first-child").join(" > ")
+}
+
 pub fn go_to(tab: BrowserTab, screen: Str) {
   place =
     ["Outline", "Plan", "Conversions", "Formats"].find(screen) else panic("there's no such screen")

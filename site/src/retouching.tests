@@ -1,0 +1,67 @@
+// What the page says when a new copy would carry retouching that the file itself doesn't.
+import test_tabs { BrowserTab, css }
+import ./steps {
+  add_copy, go_to, inspected, jobs, mark, open_page, retouched, route, set_hand_work, status,
+}
+
+with test_tabs
+
+const herbal = 1
+const vault_copy = 2
+const cropped_pages = 3
+const chart = 13
+const first_added = 19
+
+fn with_cleaned_chart() -> BrowserTab {
+  tab = open_page()
+  add_copy(tab, chart, "Cleaned chart", "Verified copy", hand_work: retouched)
+  tab
+}
+
+test "an untouched scan isn't replaceable from a retouched copy" {
+  tab = with_cleaned_chart()
+  expect status(tab, chart) == "Irreplaceable" and status(tab, first_added) == "Irreplaceable"
+  expect route(tab, chart) == "Cleaned chart > Verified copy"
+  expect inspected(tab, ".reasons p")
+    == ["The nearest route would bring in the retouching done in Cleaned chart."]
+}
+
+test "a replacement stops counting once it's known to inherit retouching" {
+  tab = open_page()
+  mark(tab, herbal, "Damaged")
+  go_to(tab, "Plan")
+  tab.click("Record as done: Ashcombe Herbal, 1597")
+  go_to(tab, "Outline")
+  expect status(tab, herbal) == "Replaced"
+  set_hand_work(tab, vault_copy, retouched)
+  expect status(tab, herbal) == "Can’t be remade"
+  go_to(tab, "Plan")
+  expect tab.texts(css(".losses h4")) == ["Ashcombe Herbal, 1597", "Restored chart"]
+  expect jobs(tab).has("Web images: Cropped pages > Shrink for the web")
+}
+
+test "the plan takes a longer route from an untouched source" {
+  tab = open_page()
+  add_copy(tab, herbal, "Cleaned pages", "Verified copy", hand_work: retouched)
+  mark(tab, herbal, "Not kept")
+  mark(tab, cropped_pages, "Damaged")
+  expect route(tab, cropped_pages) == "Vault copy > Unpack to TIFF > Crop and straighten"
+  expect status(tab, cropped_pages) == "To remake" and status(tab, vault_copy) == "Irreplaceable"
+}
+
+test "extra corrections to the text are no obstacle" {
+  tab = open_page()
+  add_copy(tab, cropped_pages, "Raw text", "Recognize text")
+  for id in [herbal, vault_copy, cropped_pages] { mark(tab, id, "Not kept") }
+  expect status(tab, first_added) == "Replaceable"
+  expect route(tab, first_added) == "Proofread text > Verified copy"
+}
+
+test "retouching in the source is no obstacle if the route discards the image" {
+  tab = with_cleaned_chart()
+  add_copy(tab, chart, "Place names", "Recognize text")
+  mark(tab, chart, "Not kept")
+  expect status(tab, first_added + 1) == "Replaceable"
+  expect route(tab, first_added + 1) == "Cleaned chart > Recognize text"
+  expect inspected(tab, ".reasons p") == ["The new copy would hold all that this one does."]
+}
