@@ -36,6 +36,35 @@ pub proof fn nothing_unique_is_called_replaceable(assessment: Assessment, at: Si
   }
 }
 
+// Retouching paints over what a scan recorded. So a file is only called replaceable, or replaced,
+// by a copy with no retouching but the file's own, unless the officer accepted that for this file.
+// A replacement may have been retouched itself, as when a conservator does the work again.
+pub proof fn no_retouching_comes_in_unasked(assessment: Assessment, at: Size) {
+  require at < assessment.verdicts.size
+
+  spec survey = assessment.survey
+  spec file = survey.entries[at]
+  spec is_accepted = file.holding.requirements.accepts_foreign_retouching
+  claim if assessment.verdicts[at] is :replaceable(route) and not is_accepted {
+    survey.entries.get(route.source) is some(source)
+      and run(survey.workshop, source.lineage.content, route.steps) is some(made)
+      and every correction in made.corrections {
+        correction.part != :image or file.lineage.content.corrections.has(correction)
+      }
+  }
+
+  claim if assessment.status(at) == :replaced and not is_accepted {
+    any newer in survey.entries {
+      newer.holding.replaces == file.holding.id
+        and every correction in newer.lineage.content.corrections {
+          correction.part != :image
+            or correction.file == newer.holding.id
+            or file.lineage.content.corrections.has(correction)
+        }
+    }
+  }
+}
+
 // No sequence of conversions improves an image or repeats a person's work.
 pub proof fn nothing_is_invented(workshop: Workshop, start: Content, steps: [Id]) {
   claim if run(workshop, start, steps) is some(made) {

@@ -22,9 +22,11 @@ pub Condition is Json
 pub data HandWork is Json { part: Part, note: Text }
 
 // What a new copy of the file has to have. Where there's no level, it's all that the file holds.
+// Retouching of the image is foreign to a file that doesn't itself carry it.
 pub data Requirements is Json {
   levels: ByQuality<Level?> = by_quality(_ => none),
   needs_corrections: Bool = true,
+  accepts_foreign_retouching: Bool = false,
 }
 
 pub data Holding is Json {
