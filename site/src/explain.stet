@@ -61,6 +61,10 @@ pub fn correction_name(survey: Survey, correction: Correction) -> Text {
   "the hand corrections made in {file_name(survey, correction.file)}"
 }
 
+fn retouching_name(survey: Survey, retouching: [Correction]) -> Text {
+  "the retouching done in {in_a_list(retouching.map(it => Text(file_name(survey, it.file))))}"
+}
+
 // Returns a sentence for each thing that stops the file from being made again.
 pub fn obstacles(survey: Survey, file: Entry, verdict: Verdict) -> List<Text> {
   match verdict {
@@ -84,9 +88,16 @@ fn unmet(survey: Survey, file: Entry, made: Content) -> List<Text> {
   needs = needs_of(survey, file)
   lower = Quality.all.filter(it => made.holds.of(it) < needs.levels.of(it))
   missing = needs.corrections.filter(it => not made.corrections.has(it))
-  lower.map(
+  var reasons = lower.map(
     it => "It needs {named(needs.levels, [it])}, and the nearest route gives {named(made.holds, [it])}."
   ) + missing.map(it => "It needs {correction_name(survey, it)}, which no conversion can repeat.")
+
+  refused = needs.refused_retouching(made)
+  if not refused.is_empty() {
+    reasons.push("The nearest route would bring in {retouching_name(survey, refused)}.")
+  }
+
+  reasons
 }
 
 // Says how a copy that meets the file's requirements would differ from the file.
@@ -106,6 +117,11 @@ pub fn comparison(survey: Survey, file: Entry, made: Content) -> Text {
 
   if not given_up.is_empty() {
     sentences.push("Its requirements let it give up {in_a_list(given_up)}.")
+  }
+
+  foreign = made.retouching_beyond(now.corrections)
+  if not foreign.is_empty() {
+    sentences.push("The new copy would carry {retouching_name(survey, foreign)}.")
   }
 
   if sentences.is_empty() {

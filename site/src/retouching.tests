@@ -26,6 +26,30 @@ test "an untouched scan isn't replaceable from a retouched copy" {
     == ["The nearest route would bring in the retouching done in Cleaned chart."]
 }
 
+test "settling accepts the retouching, and the plan then says whose it is" {
+  tab = with_cleaned_chart()
+  mark(tab, chart, "Damaged")
+  go_to(tab, "Plan")
+  expect tab.texts(css(".losses h4")) == ["Chart of the Sound, 1788", "Restored chart"]
+  tab.click("Download the plan")
+  expect tab.downloads()[0]
+    .text()
+    .contains(
+      "1788: it’s damaged.\n  The nearest route would bring in the retouching done in Cleaned chart.\n"
+    )
+
+  tab.click("Settle for the nearest: Chart of the Sound, 1788")
+  expect jobs(tab)[1] == "Chart of the Sound, 1788: Cleaned chart > Verified copy"
+  warning = "The new copy would carry the retouching done in Cleaned chart."
+  expect tab.texts(css(".outcome"))[1] == "{warning} Masters come before other copies."
+  tab.click("Download the plan")
+  expect tab.downloads()[1].text().contains("From Cleaned chart: Verified copy.\n   {warning}\n")
+
+  tab.click("Record as done: Chart of the Sound, 1788")
+  go_to(tab, "Outline")
+  expect status(tab, chart) == "Replaced"
+}
+
 test "a replacement stops counting once it's known to inherit retouching" {
   tab = open_page()
   mark(tab, herbal, "Damaged")

@@ -21,6 +21,11 @@ pub fn carries(conversion: Conversion, part: Part) -> Bool {
   }
 }
 
+// Returns the retouching of the image that this content has, apart from any that's in `known`.
+pub fn Content.retouching_beyond(self, known: [Correction]) -> List<Correction> {
+  @corrections.filter(correction => correction.part == :image and not known.has(correction))
+}
+
 pub fn Content.after(self, conversion: Conversion) -> Content {
   claim result.holds == conversion.holds_after(@holds)
 

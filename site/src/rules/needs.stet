@@ -4,8 +4,14 @@ import ./conversion { Id }
 import ./quality { Levels, Quality, by_quality, reaches }
 import ./survey { Entry, Survey }
 
-// With no `format`, any current one will do.
-pub data Needs { format: Id?, levels: Levels, corrections: List<Correction> }
+// With no `format`, any current one will do. The copy must have all of `corrections`, and no
+// retouching that isn't in `permitted`. With no such list, it may have any.
+pub data Needs {
+  format: Id?,
+  levels: Levels,
+  corrections: List<Correction>,
+  permitted: List<Correction>?,
+}
 
 pub fn needs_of(survey: Survey, file: Entry) -> Needs {
   claim every quality: Quality {
@@ -17,35 +23,53 @@ pub fn needs_of(survey: Survey, file: Entry) -> Needs {
     result.corrections == file.lineage.content.corrections
   }
 
+  claim (result.permitted is none) == file.holding.requirements.accepts_foreign_retouching
+  claim if result.permitted is some(permitted) { permitted == file.lineage.content.corrections }
+
   (content, required) = (file.lineage.content, file.holding.requirements)
   Needs {
     format: survey.workshop.format_for_remake(content.format),
     levels: by_quality(quality => required.levels.of(quality) else content.holds.of(quality)),
     corrections: if required.needs_corrections { content.corrections } else { [] },
+    permitted: if required.accepts_foreign_retouching { none } else { content.corrections },
   }
 }
 
 pub fn Needs.accepts_format(self, format: Id) -> Bool { @format is none or @format == format }
 
+pub fn Needs.refused_retouching(self, content: Content) -> List<Correction> {
+  content.retouching_beyond(@permitted else return [])
+}
+
 pub fn Needs.are_met_by(self, content: Content) -> Bool {
   claim result
     == ((@format is none or @format == content.format)
       and (every quality: Quality { content.holds.of(quality) >= @levels.of(quality) })
-      and every correction in @corrections { content.corrections.has(correction) })
+      and (every correction in @corrections { content.corrections.has(correction) })
+      and every correction in content.corrections {
+        if correction.part == :image and @permitted is some(permitted) { permitted.has(correction) }
+      })
 
   @accepts_format(content.format)
     and reaches(content.holds, @levels)
     and @corrections.all(correction => content.corrections.has(correction))
+    and @refused_retouching(content).is_empty()
 }
 
 // A later edit can show that a replacement isn't good enough after all, and then it doesn't count.
-// Its format is left out, since it gets its own place in the plan if that becomes obsolete.
 pub fn replacement_of(survey: Survey, file: Entry) -> read Entry? {
   survey.entries.first_where(
     other => other.holding.replaces == file.holding.id
       and other.work == file.work
-      and Needs { ..needs_of(survey, file), format: none }.are_met_by(other.lineage.content)
+      and needs_of(survey, file).of_replacement(other.holding.id).are_met_by(other.lineage.content)
   )
+}
+
+// A replacement's format is left out, since it gets its own place in the plan if that becomes
+// obsolete. It may be retouched itself, so only the retouching that it inherits counts against it.
+fn Needs.of_replacement(self, replacement: Id) -> Needs {
+  its_own = Correction { file: replacement, part: :image }
+  Needs { ..self, format: none, permitted: @permitted.map(known => known + [its_own]) }
 }
 
 pub fn is_replaced(survey: Survey, file: Entry) -> Bool { replacement_of(survey, file) is not none }

@@ -39,6 +39,22 @@ test "a file that can only be read from an obsolete format comes before a master
     == [(4, [to_png]), (1, [duplicate])]
 }
 
+test "a replacement may be retouched itself, but only inherits retouching if that's accepted" {
+  var lost = damaged(made(2, 1, duplicate))
+  source = corrected(made(3, 1, duplicate), :image)
+  heir = Holding { ..made(4, 3, duplicate), replaces: 2 }
+  redone = Holding { ..corrected(made(4, 1, duplicate), :image), replaces: 2 }
+  for is_accepted in [false, true] {
+    lost.requirements.accepts_foreign_retouching = is_accepted
+    are_done = [redone, heir, corrected(heir, :image)].map(
+      newer => plan_for(Assessment.of(archive_of([original(1), lost, source, newer]))).jobs
+        .is_empty()
+    )
+
+    expect are_done == [true, is_accepted, is_accepted]
+  }
+}
+
 test "a replacement counts only while it's of the same work, and meets the old file's needs" {
   lost = damaged(made(2, 1, duplicate))
   jobs_left = [made(4, 1, duplicate), made(4, 1, shrink), made(4, 3, duplicate)].map(newer => {

@@ -10,8 +10,9 @@ import ./survey { Entry, Survey }
 
 const remade_suffix = " (remade)"
 
-// Adds the file that a job makes, which takes over the old one's role and requirements. The files
-// on the way to it are recorded as not kept, so that its losses are traced like any other's.
+// Adds the file that a job makes, which takes over the old one's role and requirements. Foreign
+// retouching was only accepted for the old one, so that doesn't pass on. The files on the way are
+// recorded as not kept, so that the new one's losses are traced like any other's.
 pub fn with_job_done(archive: Archive, job: Job) -> Archive? {
   old_file = archive.holdings[job.file]
   name = old_file.name.strip_suffix(remade_suffix) else old_file.name
@@ -27,7 +28,7 @@ pub fn with_job_done(archive: Archive, job: Job) -> Archive? {
         name: name + remade_suffix,
         origin,
         is_master: old_file.is_master,
-        requirements: old_file.requirements,
+        requirements: Requirements { ..old_file.requirements, accepts_foreign_retouching: false },
         replaces: old_file.id,
       }
     }
@@ -51,5 +52,7 @@ pub fn settling_for(survey: Survey, file: Entry, made: Content) -> Requirements 
     }),
     needs_corrections: asked.needs_corrections
       and needs.corrections.all(it => made.corrections.has(it)),
+    accepts_foreign_retouching: asked.accepts_foreign_retouching
+      or not needs.refused_retouching(made).is_empty(),
   }
 }

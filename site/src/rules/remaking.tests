@@ -79,3 +79,19 @@ test "the new copy takes over the old one's role and requirements" {
   done = with_job_done(archive, plan_for(Assessment.of(archive)).jobs[0]) else panic("it fits")
   expect done.holdings[2].is_master and done.holdings[2].requirements == lost.requirements
 }
+
+test "settling accepts foreign retouching only if it has to, and the new copy doesn't inherit that" {
+  for is_retouched in [false, true] {
+    source = if is_retouched { corrected(made(2, 1, shrink), :image) } else { made(2, 1, shrink) }
+    var lost = damaged(original(1))
+    before = Assessment.of(archive_of([lost, source]))
+    :falls_short(nearest) = before.verdicts[0] else panic("the source is too small")
+    lost.requirements = settling_for(before.survey, before.survey.entries[0], nearest.content)
+    expect lost.requirements.accepts_foreign_retouching == is_retouched
+
+    archive = archive_of([lost, source])
+    done = with_job_done(archive, plan_for(Assessment.of(archive)).jobs[0]) else panic("it fits")
+    expect done.holdings.map(it => it.requirements.accepts_foreign_retouching)
+      == [is_retouched, false, false]
+  }
+}

@@ -115,13 +115,15 @@ spec fn covers(routes: [Route], needs: Needs, outcomes: [Outcome]) -> Bool {
 }
 
 // The best route gives the best copy, with the most hand corrections even if they aren't required.
-// Among equals, it ends as the file was first made, so that a thumbnail is remade as a thumbnail.
-// Then it's the shortest, and then it has the best source.
-fn rank(survey: Survey, file: Entry, route: Route) -> (Int, Int, Bool, Int, (Int, Int, Bool)) {
+// Next it has the least foreign retouching, even if that's accepted. Among equals, it ends as the
+// file was first made, so that a thumbnail is remade as a thumbnail. Then it's the shortest, and
+// then it has the best source.
+fn rank(survey: Survey, file: Entry, route: Route) -> (Int, Int, Int, Bool, Int, (Int, Int, Bool)) {
   is_as_before = file.holding.origin is :made(making) and route.steps.last() == making.conversion
   (
     shortfall(route.content.holds, file.lineage.looks),
     count_missing(file.lineage.content.corrections, route.content),
+    route.content.retouching_beyond(file.lineage.content.corrections).size,
     not is_as_before,
     route.steps.size,
     source_rank(survey, survey.entries[route.source].lineage),
@@ -137,9 +139,11 @@ fn source_rank(survey: Survey, source: Lineage) -> (Int, Int, Bool) {
   )
 }
 
-// A missing correction counts as one rung of a quality.
+// A missing correction counts as one rung of a quality, and so does each retouching that's refused.
 fn gap(needs: Needs, content: Content) -> Int {
-  shortfall(content.holds, needs.levels) + count_missing(needs.corrections, content)
+  shortfall(content.holds, needs.levels)
+    + count_missing(needs.corrections, content)
+    + needs.refused_retouching(content).size
 }
 
 fn count_missing(corrections: [Correction], content: Content) -> Int {

@@ -1,5 +1,6 @@
+import ./content { Part }
 import ./fixtures {
-  archive_of, corrected, damaged, duplicate, jpeg, made, original, read_text, shrink,
+  archive_of, corrected, damaged, duplicate, jpeg, keeps, made, original, png, read_text, shrink,
   small_workshop, thumbnail, to_png, upscale,
 }
 import ./holding { Holding }
@@ -81,6 +82,69 @@ test "an obsolete file moves to its successor from the best source, which may be
   expect judge(orphan, workshop: workshop)[1] == "2: To PNG"
   workshop.formats[jpeg].standing = :unreadable
   expect judge(orphan, workshop: workshop)[1] == "no source"
+}
+
+fn accepting(file: Holding) -> Holding {
+  var accepted = file
+  accepted.requirements.accepts_foreign_retouching = true
+  accepted
+}
+
+test "foreign retouching is an obstacle until it's accepted, and other corrections never are" {
+  retouched = corrected(made(2, 1, duplicate), :image)
+  expect judge([original(1), retouched])[0] == "only 2: Duplicate"
+  expect judge([accepting(original(1)), retouched])[0] == "2: Duplicate"
+  expect judge([original(1), accepting(retouched)])[0] == "only 2: Duplicate"
+  for part in [Part.text, :contents] {
+    expect judge([original(1), corrected(made(2, 1, duplicate), part)])[0] == "2: Duplicate"
+  }
+}
+
+test "a file's own retouching isn't foreign, but more on top of it is" {
+  files = [original(1), corrected(made(2, 1, duplicate), :image), made(3, 2, duplicate)]
+  expect judge(files)[1..] == ["3: Duplicate", "2: Duplicate"]
+  expect judge([files[0], files[1], corrected(files[2], :image)])[1] == "only 3: Duplicate"
+}
+
+test "each foreign retouching leaves a route one rung short, unless it's accepted" {
+  // File 2 is two rungs short, and each later file has one more retouching than the last.
+  var workshop = small_workshop()
+  workshop.conversions[shrink].writes = none
+  workshop.conversions[shrink].effects.resolution = :reduce(4)
+  nearest = [1, 2, 3].map(count => {
+    var files: List<Holding> = [original(1), made(2, 1, shrink)]
+    for id in 3..3 + count {
+      file = corrected(made(id, if id == 3 { 1 } else { id - 1 }, duplicate), :image)
+      files.push(if id < 2 + count { damaged(file) } else { file })
+    }
+
+    // No route gives text, so each of them falls short.
+    files[0].requirements.levels.text = 1
+    strict = judge(files, workshop: workshop)[0]
+    files[0] = accepting(files[0])
+    (strict, judge(files, workshop: workshop)[0])
+  })
+
+  expect nearest.map(it => it.0) == ["only 3: Duplicate", "only 4: Duplicate", "only 2: Duplicate"]
+  expect nearest[2].1 == "only 5: Duplicate"
+}
+
+test "less foreign retouching breaks a tie, after the copy's quality and the file's own corrections" {
+  lost = accepting(damaged(original(1)))
+  once = corrected(made(2, 1, duplicate), :image)
+  expect judge([lost, once, made(3, 1, shrink)])[0] == "2: Duplicate"
+
+  // The retouched file is a step nearer, and its route ends with the file's own conversion.
+  small = accepting(damaged(made(4, 1, shrink)))
+  var workshop = small_workshop()
+  workshop.conversions[upscale].reads = [png]
+  workshop.conversions[upscale].effects = keeps
+  expect judge([lost, once, made(3, 1, to_png), small], workshop: workshop)[3]
+    == "3: Upscale, Shrink"
+
+  var waived = accepting(damaged(once))
+  waived.requirements.needs_corrections = false
+  expect judge([original(1), waived, corrected(made(3, 2, duplicate), :image)])[1] == "3: Duplicate"
 }
 
 test "hand corrections that aren't required are still kept where they can be" {
