@@ -45,9 +45,14 @@ The rules are in site/src/rules, which has no vars or views. These are proved fo
 - **Hand corrections are never assumed to be repeatable.** No conversion makes one. A file that has
   some is only replaceable from a file that already carries them all, unless the officer has waived
   them. Which conversions carry which corrections is only tested. (harms.stet)
+- **No retouching comes in unasked.** Retouching of the image is *foreign* to a file that doesn't
+  itself carry it. No file is called replaceable by a route whose copy would carry some, or replaced
+  by a copy that inherits some, unless the officer has accepted that for this file. Which
+  conversions carry retouching, and what sets the acceptance, are only tested. (harms.stet)
 - **The plan forgets nothing.** Each damaged or obsolete file that's kept and not yet replaced is in
   it once, with a route that works or among those that have none. A job only waits for an earlier
-  one. Which jobs count as urgent, and what counts as replaced, are only tested. (plan.stet)
+  one. Which jobs count as urgent, and the rest of what counts as replaced,
+  are only tested. (plan.stet)
 - **No file descends from itself.** That's checked on every edit, and on each collection that's
   opened, and it's proved that no other kind of collection can be made. (archive.stet)
 
@@ -55,6 +60,19 @@ All else is only tested: the exact level that each effect gives, the edits, the 
 file that can't be remade, saving and undo, and everything that the page draws or says. That the
 search ends isn't proved. It works everything out again at each change, which took about a quarter
 of a second for 540 files.
+
+## Foreign retouching
+
+- The officer accepts it for one file, among its requirements, and can take that back. The page
+  then says whose retouching a new copy would carry. The acceptance covers any foreign retouching,
+  even some that's recorded later.
+- *Settle for the nearest* accepts it if the nearest route needs that. Waiving the file's own
+  corrections doesn't, and the acceptance doesn't pass to the copy that *Record as done* adds.
+- Until it's accepted, each foreign retouching counts as one rung short in choosing the nearest
+  route.
+- Retouching that's done on a replacement itself doesn't undo the replacement.
+- Extra corrections to text or a contents list are no obstacle, and nor is retouching in a source
+  whose image the route discards.
 
 ## Where the brief was silent
 
@@ -68,8 +86,8 @@ of a second for 540 files.
 - Damage is taken to have come after a file's copies were made, so it doesn't spread to them.
 - An obsolete format can still be read, but not written. An unreadable one can be neither.
 - The best route gives the best copy, up to what the file appears to be. Ties go to the one that
-  keeps more hand corrections, ends with the file's own conversion, is shorter, and has the richer
-  source, in that order.
+  keeps more of the file's hand corrections, has less foreign retouching, ends with the file's own
+  conversion, is shorter, and has the richer source, in that order.
 - Jobs that read an obsolete format come first, then masters, and then the rest.
 - A conversion is also the record of the files that it made, so editing it changes their history.
 

@@ -28,6 +28,7 @@ test "the help opens and closes" {
   tab = open_page()
   tab.press("?")
   expect tab.is_visible("A loss is for good")
+  expect tab.is_visible("Retouching paints over what was scanned")
   tab.click("Close")
   expect not tab.is_visible("A loss is for good")
 }

@@ -1,7 +1,8 @@
 // What the page says when a new copy would carry retouching that the file itself doesn't.
 import test_tabs { BrowserTab, css }
 import ./steps {
-  add_copy, go_to, inspected, jobs, mark, open_page, retouched, route, set_hand_work, status,
+  add_copy, go_to, inspected, jobs, mark, open_page, retouched, route, select, set_hand_work,
+  status,
 }
 
 with test_tabs
@@ -11,6 +12,8 @@ const vault_copy = 2
 const cropped_pages = 3
 const chart = 13
 const first_added = 19
+
+const accept = "Accept retouching that this file doesn’t have"
 
 fn with_cleaned_chart() -> BrowserTab {
   tab = open_page()
@@ -48,6 +51,38 @@ test "settling accepts the retouching, and the plan then says whose it is" {
   tab.click("Record as done: Chart of the Sound, 1788")
   go_to(tab, "Outline")
   expect status(tab, chart) == "Replaced"
+  select(tab, first_added + 1)
+  expect inspected(tab, "h2") == ["Chart of the Sound, 1788 (remade)"]
+    and not tab.is_checked(accept)
+  select(tab, chart)
+  tab.click(accept)
+  expect status(tab, chart) == "Can’t be remade"
+}
+
+test "retouching can be accepted for one file, and that can be taken back" {
+  tab = with_cleaned_chart()
+  select(tab, chart)
+  tab.click(accept)
+  tab.reload()
+  select(tab, first_added)
+  expect not tab.is_checked(accept)
+  select(tab, chart)
+  expect tab.is_checked(accept) and status(tab, chart) == "Replaceable"
+  expect inspected(tab, ".reasons p")
+    == ["The new copy would carry the retouching done in Cleaned chart."]
+  tab.click(accept)
+  expect status(tab, chart) == "Irreplaceable"
+}
+
+test "waiving a file's own corrections doesn't accept another's retouching" {
+  tab = with_cleaned_chart()
+  add_copy(tab, first_added, "Tinted chart", "Verified copy", hand_work: retouched)
+  mark(tab, first_added, "Not kept")
+  set_hand_work(tab, chart, "The text was corrected")
+  tab.click("Its hand corrections")
+  expect status(tab, chart) == "Irreplaceable"
+  expect inspected(tab, ".reasons p")
+    == ["The nearest route would bring in the retouching done in Cleaned chart and Tinted chart."]
 }
 
 test "a replacement stops counting once it's known to inherit retouching" {
@@ -71,6 +106,9 @@ test "the plan takes a longer route from an untouched source" {
   mark(tab, cropped_pages, "Damaged")
   expect route(tab, cropped_pages) == "Vault copy > Unpack to TIFF > Crop and straighten"
   expect status(tab, cropped_pages) == "To remake" and status(tab, vault_copy) == "Irreplaceable"
+  tab.click(accept)
+  expect tab.is_checked(accept)
+  expect route(tab, cropped_pages) == "Vault copy > Unpack to TIFF > Crop and straighten"
 }
 
 test "extra corrections to the text are no obstacle" {

@@ -30,6 +30,10 @@ pub view Help() {
       </dd>
       <dt>"Hand corrections can’t be repeated"</dt>
       <dd>"They only come back from a file that still carries them."</dd>
+      <dt>"Retouching paints over what was scanned"</dt>
+      <dd>
+        "A new copy or a replacement doesn’t count if it inherits retouching that the file doesn’t have. You can accept that for one file, among its requirements, and the page then says whose retouching the copy would carry."
+      </dd>
     </dl>
     <p>
       "Try marking an original damaged, or JPEG obsolete, and see how the plan changes. Your work is saved in this browser."

@@ -35,4 +35,14 @@ pub view Requirements(file: Entry) {
       "Its hand corrections"
     </label>
   }
+  <label>
+    <input
+      type="checkbox"
+      checked={required.accepts_foreign_retouching}
+      on.change={
+        collection.change_file(id, it => it.requirements.accepts_foreign_retouching = checked)
+      }
+    />
+    "Accept retouching that this file doesn’t have"
+  </label>
 }
