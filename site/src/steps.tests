@@ -58,6 +58,16 @@ pub fn go_to(tab: BrowserTab, screen: Str) {
   tab.click(css("[role=tab]:nth-of-type({place + 1})"))
 }
 
+pub fn choose(tab: BrowserTab, item: Str) {
+  tab.click("More")
+  tab.click(item)
+}
+
+pub fn open(tab: BrowserTab, text: Str) {
+  tab.add_file("collection.json", "application/json", text.bytes)
+  tab.type(css("input[type=file]"), "collection.json")
+}
+
 // Returns each job of the plan as its file, its source and its conversions.
 pub fn jobs(tab: BrowserTab) -> List<Text> {
   List.filled_by(tab.count(css(".job")), at => {

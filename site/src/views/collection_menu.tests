@@ -1,17 +1,7 @@
-import test_tabs { BrowserTab, css }
-import ../steps { go_to, mark, names, open_page, status }
+import test_tabs { css }
+import ../steps { choose, go_to, mark, names, open, open_page, status }
 
 with test_tabs
-
-fn choose(tab: BrowserTab, item: Str) {
-  tab.click("More")
-  tab.click(item)
-}
-
-fn open(tab: BrowserTab, text: Str) {
-  tab.add_file("collection.json", "application/json", text.bytes)
-  tab.type(css("input[type=file]"), "collection.json")
-}
 
 test "a downloaded collection opens again as it was" {
   tab = open_page()

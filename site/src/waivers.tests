@@ -1,0 +1,52 @@
+// What the page says of hand corrections that came after a waiver.
+import test_tabs
+import ./steps {
+  choose, go_to, inspected, open, open_page, retouched, select, set_hand_work, status,
+}
+
+with test_tabs
+
+const restored_chart = 14
+const catalog_image = 15
+const first_added = 19
+
+const corrections = "Its hand corrections"
+
+fn needing(file: Str) -> List<Text> {
+  ["It needs the hand corrections made in {file}, which no conversion can repeat."]
+}
+
+test "work that's done again on a remade copy isn't waived with the old work" {
+  tab = open_page()
+  go_to(tab, "Plan")
+  tab.click("Settle for the nearest: Restored chart")
+  tab.click("Record as done: Restored chart")
+  go_to(tab, "Outline")
+  set_hand_work(tab, first_added, retouched)
+  expect status(tab, first_added) == "Irreplaceable" and status(tab, restored_chart) == "Replaced"
+  tab.click(corrections)
+  expect status(tab, first_added) == "Replaceable"
+}
+
+test "a waiver doesn't cover later work, even after a reload or a download" {
+  tab = open_page()
+  select(tab, catalog_image)
+  tab.click(corrections)
+  expect status(tab, catalog_image) == "Replaceable"
+  set_hand_work(tab, catalog_image, retouched)
+  expect status(tab, catalog_image) == "Irreplaceable"
+  expect inspected(tab, ".obstacles p") == needing("Catalog image")
+
+  tab.reload()
+  select(tab, catalog_image)
+  expect inspected(tab, ".obstacles p") == needing("Catalog image")
+
+  choose(tab, "Download the collection")
+  choose(tab, "Load the sample")
+  tab.click("Replace")
+  open(tab, tab.downloads()[0].text())
+  tab.click("Replace")
+  select(tab, catalog_image)
+  expect status(tab, catalog_image) == "Irreplaceable"
+  expect inspected(tab, ".obstacles p") == needing("Catalog image")
+}
