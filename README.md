@@ -42,9 +42,10 @@ The rules are in site/src/rules, which has no vars or views. These are proved fo
   a usable source meets its requirements, however long. Otherwise, no such sequence falls less short
   of what the file appears to be than the listed one does. That no usable conversion or source is
   turned away is only tested, and so are the tie-breaks. (search.stet, verdict.stet)
-- **Hand corrections are never assumed to be repeatable.** No conversion makes one. A file that has
-  some is only replaceable from a file that already carries them all, unless the officer has waived
-  them. Which conversions carry which corrections is only tested. (harms.stet)
+- **Hand corrections are never assumed to be repeatable.** No conversion makes one. A file is only
+  replaceable from a file that already carries each of its corrections that its waiver doesn't name.
+  Which conversions carry which corrections, and what a waiver names after each edit, are only
+  tested. (harms.stet)
 - **No retouching comes in unasked.** Retouching of the image is *foreign* to a file that doesn't
   itself carry it. No file is called replaceable by a route whose copy would carry some, or replaced
   by a copy that inherits some, unless the officer has accepted that for this file. Which
@@ -60,6 +61,16 @@ All else is only tested: the exact level that each effect gives, the edits, the 
 file that can't be remade, saving and undo, and everything that the page draws or says. That the
 search ends isn't proved. It works everything out again at each change, which took about a quarter
 of a second for 540 files.
+
+## Waiving hand corrections
+
+- A waiver covers just the corrections that the file carried when it was given. Any that the file or
+  its remade copy comes to carry later, by an edit or a move, are required until they're waived too.
+- So a correction that a file stops carrying is required again if it comes back, except by Undo.
+  Rewording its note doesn't make it a new correction.
+- *Settle for the nearest* waives only the corrections that the nearest route lacks.
+- Collections from before these rules still open. A waiver in one covers what its file carries when
+  it's opened, and no foreign retouching is accepted. (opening.stet)
 
 ## Foreign retouching
 

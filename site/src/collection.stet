@@ -7,13 +7,19 @@ import ./rules/assessment { Assessment, with_every_conversion }
 import ./rules/conversion { Id }
 import ./rules/edits
 import ./rules/holding { Holding }
+import ./rules/opening { read_archive }
 import ./rules/plan { plan_for }
 import ./sample
 
 var history = History<Archive>.new(max_steps: 200)
 
 // Undoing after another tab's change would erase that change.
-live saved = storage.slot("collection", sample.collection(), on.outside_change: @history.clear())
+live saved = storage.slot(
+  "collection",
+  sample.collection(),
+  from_text: read_archive,
+  on.outside_change: @history.clear(),
+)
 
 pub live archive = @saved.value
 pub live workshop = @archive.workshop

@@ -1,16 +1,21 @@
 // What the page says of hand corrections that came after a waiver.
-import test_tabs
+import test_tabs { BrowserTab }
 import ./steps {
   choose, go_to, inspected, open, open_page, retouched, select, set_hand_work, status,
 }
 
 with test_tabs
 
+const proofread_text = 7
 const restored_chart = 14
 const catalog_image = 15
 const first_added = 19
 
 const corrections = "Its hand corrections"
+
+// The page saved this when a waiver was a flag. It's the sample, with Catalog image waived, and
+// Restored chart settled for and remade.
+const flag_waivers: [u8] = embed "golden/flag_waivers.json"
 
 fn needing(file: Str) -> List<Text> {
   ["It needs the hand corrections made in {file}, which no conversion can repeat."]
@@ -49,4 +54,29 @@ test "a waiver doesn't cover later work, even after a reload or a download" {
   select(tab, catalog_image)
   expect status(tab, catalog_image) == "Irreplaceable"
   expect inspected(tab, ".obstacles p") == needing("Catalog image")
+}
+
+fn expect_old_waivers(tab: BrowserTab) {
+  expect [proofread_text, restored_chart, catalog_image, first_added].map(id => status(tab, id))
+    == ["Irreplaceable", "Replaced", "Replaceable", "Replaceable"]
+  set_hand_work(tab, catalog_image, retouched)
+  expect inspected(tab, ".obstacles p") == needing("Catalog image")
+  expect not tab.is_checked("Accept retouching that this file doesn’t have")
+  set_hand_work(tab, first_added, retouched)
+  tab.reload()
+  expect status(tab, first_added) == "Irreplaceable" and status(tab, restored_chart) == "Replaced"
+}
+
+test "a waiver in an old saved collection covers just what its file carries then" {
+  tab = open_page()
+  tab.store(:local, "collection", flag_waivers.utf8_lossy())
+  tab.reload()
+  expect_old_waivers(tab)
+}
+
+test "so does one in an old download" {
+  tab = open_page()
+  open(tab, flag_waivers.utf8_lossy())
+  tab.click("Replace")
+  expect_old_waivers(tab)
 }

@@ -1,27 +1,43 @@
 // All that the officer has recorded. An Archive can only be made from records that fit together.
 import json { Json }
+import ./content { Correction }
 import ./conversion { Conversion, Id }
 import ./holding { Holding }
 import ./quality { Quality }
+import ./survey { Survey }
 import ./workshop { Workshop }
 
 pub type Archive { pub readonly workshop: Workshop, pub readonly holdings: List<Holding> }
   // Every copy comes after its source, so no file descends from itself.
-  claim every at in 0..@holdings.size { has_origin(@workshop, @holdings, at) },
-    "has a copy whose source or conversion is missing"
-  claim has_distinct_ids(@holdings), "has two files with the same id"
-  claim is_well_formed(@workshop, @holdings), "names a format or a quality that doesn't exist"
+  claim every at in 0..@holdings.size { has_origin(@workshop, @holdings, at) }
+  claim has_distinct_ids(@holdings)
+  claim is_well_formed(@workshop, @holdings)
 
 pub Archive is Json
 
-// Returns none if the records don't fit together.
+// Returns none if the records don't fit together. Every edit comes through here, so this is where a
+// waiver lapses for a correction that its file no longer carries. Otherwise it would cover later
+// work that's recorded in the same place, or on a new file with a removed one's id.
 pub fn Archive.of(take workshop: Workshop, take holdings: List<Holding>) -> Archive? {
   for at in 0..holdings.size {
     if not has_origin(workshop, holdings, at) { return none }
   }
 
   if not has_distinct_ids(holdings) or not is_well_formed(workshop, holdings) { return none }
-  Archive { workshop, holdings }
+  archive = Archive { workshop, holdings }
+  archive.waiving((at, correction) => archive.holdings[at].requirements.waived.has(correction))
+}
+
+// Gives the file at each position a waiver for just those of its corrections that `is_waived`
+// picks.
+pub fn Archive.waiving(self, is_waived: fn(Int, Correction) -> Bool) -> Archive {
+  var holdings = @holdings
+  for at, file in Survey.of(self).entries {
+    carried = file.lineage.content.corrections
+    holdings[at].requirements.waived = carried.filter(correction => is_waived(at, correction))
+  }
+
+  Archive { workshop: @workshop, holdings }
 }
 
 pub fn Archive.position_of(self, id: Id) -> Int? { position_in(@holdings, id) }

@@ -8,7 +8,7 @@ pub Part is Json
 
 // Work that a person did on one part of one file. It's known by that file, so the same work done
 // again elsewhere is another correction.
-pub data Correction { file: Id, part: Part }
+pub data Correction is Json { file: Id, part: Part }
 
 pub data Content { format: Id, holds: Levels, corrections: List<Correction> = [] }
 

@@ -21,7 +21,7 @@ pub proof fn nothing_unique_is_called_replaceable(assessment: Assessment, at: Si
       and source.work == file.work
       and (source.holding.id != file.holding.id or not is_current)
       and (every correction in file.lineage.content.corrections {
-        source.lineage.content.corrections.has(correction) or not required.needs_corrections
+        source.lineage.content.corrections.has(correction) or required.waived.has(correction)
       })
       and every quality: Quality {
         not quality.is_of_image

@@ -1,6 +1,6 @@
 // One file in the library, as the preservation officer records it.
 import json { Json }
-import ./content { Part }
+import ./content { Correction, Part }
 import ./conversion { Id }
 import ./quality { ByQuality, Level, Levels, by_quality }
 
@@ -22,12 +22,16 @@ pub Condition is Json
 pub data HandWork is Json { part: Part, note: Text }
 
 // What a new copy of the file has to have. Where there's no level, it's all that the file holds.
+// It has to have each of the file's hand corrections that isn't `waived`.
 // Retouching of the image is foreign to a file that doesn't itself carry it.
-pub data Requirements is Json {
+pub data Requirements {
   levels: ByQuality<Level?> = by_quality(_ => none),
-  needs_corrections: Bool = true,
+  waived: List<Correction> = [],
   accepts_foreign_retouching: Bool = false,
 }
+
+// opening.stet turns this old flag into a waiver.
+pub Requirements is Json { removed = ["needs_corrections"] }
 
 pub data Holding is Json {
   key id: Id,

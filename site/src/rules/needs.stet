@@ -19,8 +19,10 @@ pub fn needs_of(survey: Survey, file: Entry) -> Needs {
       == (file.holding.requirements.levels.of(quality) else file.lineage.content.holds.of(quality))
   }
 
-  claim if file.holding.requirements.needs_corrections {
-    result.corrections == file.lineage.content.corrections
+  claim every correction: Correction {
+    result.corrections.has(correction)
+      == (file.lineage.content.corrections.has(correction)
+        and not file.holding.requirements.waived.has(correction))
   }
 
   claim (result.permitted is none) == file.holding.requirements.accepts_foreign_retouching
@@ -30,7 +32,7 @@ pub fn needs_of(survey: Survey, file: Entry) -> Needs {
   Needs {
     format: survey.workshop.format_for_remake(content.format),
     levels: by_quality(quality => required.levels.of(quality) else content.holds.of(quality)),
-    corrections: if required.needs_corrections { content.corrections } else { [] },
+    corrections: content.corrections.filter(correction => not required.waived.has(correction)),
     permitted: if required.accepts_foreign_retouching { none } else { content.corrections },
   }
 }

@@ -16,6 +16,7 @@ const remade_suffix = " (remade)"
 pub fn with_job_done(archive: Archive, job: Job) -> Archive? {
   old_file = archive.holdings[job.file]
   name = old_file.name.strip_suffix(remade_suffix) else old_file.name
+  requirements = Requirements { ..old_file.requirements, accepts_foreign_retouching: false }
   var edited = archive, source = archive.holdings[job.route.source].id
   for done, conversion in job.route.steps {
     id = new_file_id(edited)
@@ -28,7 +29,7 @@ pub fn with_job_done(archive: Archive, job: Job) -> Archive? {
         name: name + remade_suffix,
         origin,
         is_master: old_file.is_master,
-        requirements: Requirements { ..old_file.requirements, accepts_foreign_retouching: false },
+        requirements: copy requirements,
         replaces: old_file.id,
       }
     }
@@ -50,8 +51,7 @@ pub fn settling_for(survey: Survey, file: Entry, made: Content) -> Requirements 
     } else {
       asked.levels.of(quality)
     }),
-    needs_corrections: asked.needs_corrections
-      and needs.corrections.all(it => made.corrections.has(it)),
+    waived: asked.waived + needs.corrections.filter(it => not made.corrections.has(it)),
     accepts_foreign_retouching: asked.accepts_foreign_retouching
       or not needs.refused_retouching(made).is_empty(),
   }

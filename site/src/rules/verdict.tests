@@ -70,7 +70,7 @@ test "the officer's requirements decide, whether they're lower or higher" {
   files[0].requirements.levels.resolution = 2
   files[0].requirements.levels.detail = 2
   files[1].requirements.levels.resolution = 3
-  files[2].requirements.needs_corrections = false
+  files[2].requirements.waived = [Correction { file: 3, part: :text }]
   expect judge(files) == ["2: Upscale", "only 1: Shrink", "1: Read text"]
 }
 
@@ -143,12 +143,12 @@ test "less foreign retouching breaks a tie, after the copy's quality and the fil
     == "3: Upscale, Shrink"
 
   var waived = accepting(damaged(once))
-  waived.requirements.needs_corrections = false
+  waived.requirements.waived = [Correction { file: 2, part: :image }]
   expect judge([original(1), waived, corrected(made(3, 2, duplicate), :image)])[1] == "3: Duplicate"
 }
 
 test "hand corrections that aren't required are still kept where they can be" {
   var proofread = corrected(made(2, 1, read_text), :text)
-  proofread.requirements.needs_corrections = false
+  proofread.requirements.waived = [Correction { file: 2, part: :text }]
   expect judge([original(1), proofread, made(3, 2, duplicate)])[1] == "3: Duplicate"
 }

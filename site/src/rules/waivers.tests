@@ -9,6 +9,7 @@ import ./edits { new_file_id, with_conversion, with_file, without_branch }
 import ./fixtures { archive_of, corrected, damaged, duplicate, made, original, read_text, shrink }
 import ./holding { HandWork, Holding }
 import ./needs { needs_of }
+import ./opening { read_archive }
 import ./plan { plan_for }
 import ./remaking { settling_for, with_job_done }
 import ./survey { Survey }
@@ -76,7 +77,7 @@ fn after(archive: Archive, at: Int, change: Change, edit model: Model) -> Archiv
   match change {
     :waive | :require_all => {
       for correction in carried { model[(file.id, correction)] = change is :require_all }
-      file.requirements.needs_corrections = change is :require_all
+      file.requirements.waived = if change is :waive { carried } else { [] }
     }
     :settle => {
       :falls_short(nearest) = assessment.verdicts[at] else return none
@@ -105,7 +106,7 @@ fn after(archive: Archive, at: Int, change: Change, edit model: Model) -> Archiv
       conversion.effects.text = if keeps { :keep } else { :discard }
       return with_conversion(archive, duplicate, conversion)
     }
-    :reopen => return json.try_decode<Archive>(json.encode(archive)) else panic("it reads back")
+    :reopen => return read_archive(json.encode(archive)) else panic("it reads back")
   }
 
   with_file(archive, file)
@@ -131,6 +132,11 @@ test "a new file that's given a removed one's id doesn't get its work waived" {
   ])
 }
 
+test "settling waives only the corrections that the nearest route lacks" {
+  play([(1, :add_copy(duplicate, none)), (2, :settle), (2, :remake)])
+}
+
 test "a remade copy keeps the waiver only for the corrections that it was made with" {
+  play([(2, :add_copy(duplicate, none)), (2, :waive), (2, :remake)])
   play([(2, :waive), (2, :remake), (4, :move_under(2, duplicate))])
 }

@@ -9,6 +9,7 @@ import widgets/toasts
 import ../collection
 import ../navigation
 import ../rules/archive { Archive }
+import ../rules/opening { read_archive }
 import ../sample
 
 fn download() {
@@ -19,7 +20,7 @@ action open_file(file: File) {
   queue if running
 
   text = await Files.read_text(file) else ""
-  opened = json.try_decode<Archive>(text) else {
+  opened = read_archive(text) else {
     toasts.show("That isn’t a collection from this page, so nothing has changed.", kind: :error)
     return
   }

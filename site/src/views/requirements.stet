@@ -1,5 +1,6 @@
 // The fields for what a new copy of a file has to have.
 import ../collection
+import ../rules/content { Correction }
 import ../rules/quality { Quality }
 import ../rules/survey { Entry }
 import ../words { capitalized, level_name }
@@ -25,24 +26,32 @@ pub view Requirements(file: Entry) {
       </label>
     }
   </div>
-  if not file.lineage.content.corrections.is_empty() {
-    <label>
-      <input
-        type="checkbox"
-        checked={required.needs_corrections}
-        on.change={collection.change_file(id, it => it.requirements.needs_corrections = checked)}
-      />
-      "Its hand corrections"
-    </label>
-  }
+  if not file.lineage.content.corrections.is_empty() { <Corrections file={file}/> }
   <label>
     <input
       type="checkbox"
       checked={required.accepts_foreign_retouching}
-      on.change={
-        collection.change_file(id, it => it.requirements.accepts_foreign_retouching = checked)
-      }
+      on.change={collection.change_file(
+        id,
+        it => it.requirements.accepts_foreign_retouching = checked,
+      )}
     />
     "Accept retouching that this file doesn’t have"
+  </label>
+}
+
+view Corrections(file: Entry) {
+  fn set_required(are_required: Bool) {
+    waived: List<Correction> = if are_required { [] } else { file.lineage.content.corrections }
+    collection.change_file(file.holding.id, it => it.requirements.waived = copy waived)
+  }
+
+  <label>
+    <input
+      type="checkbox"
+      checked={file.holding.requirements.waived.is_empty()}
+      on.change={set_required(checked)}
+    />
+    "Its hand corrections"
   </label>
 }

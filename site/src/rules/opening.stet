@@ -1,0 +1,19 @@
+// Reads a collection that was saved in the browser or downloaded, by this page or an earlier one.
+import json { Json }
+import ./archive { Archive }
+
+// A waiver used to be one flag for the whole file. These pick just that flag out of a collection.
+data Flags is Json { holdings: List<FileFlags> }
+data FileFlags { requirements: RequirementFlags = RequirementFlags {} }
+data RequirementFlags { needs_corrections: Bool = true }
+
+// Use this in place of decoding an Archive, which would skip such a flag. It covers the corrections
+// that its file carries as it's read. Returns none if the text isn't a collection.
+pub fn read_archive(text: Str) -> Archive? {
+  archive = try json.try_decode<Archive>(text)
+  flags = try json.try_decode<Flags>(text)
+  archive.waiving(
+    (at, correction) => archive.holdings[at].requirements.waived.has(correction)
+      or not flags.holdings[at].requirements.needs_corrections
+  )
+}
