@@ -68,6 +68,7 @@ of a second for 540 files.
   its remade copy comes to carry later, by an edit or a move, are required until they're waived too.
 - So a correction that a file stops carrying is required again if it comes back, except by Undo.
   Rewording its note doesn't make it a new correction.
+- The inspector says whether all, some or none of a file's corrections are required.
 - *Settle for the nearest* waives only the corrections that the nearest route lacks.
 - Collections from before these rules still open. A waiver in one covers what its file carries when
   it's opened, and no foreign retouching is accepted. (opening.stet)

@@ -1,5 +1,5 @@
 // What the page says of hand corrections that came after a waiver.
-import test_tabs { BrowserTab }
+import test_tabs { BrowserTab, css }
 import ./steps {
   choose, go_to, inspected, open, open_page, retouched, select, set_hand_work, status,
 }
@@ -7,6 +7,7 @@ import ./steps {
 with test_tabs
 
 const proofread_text = 7
+const chart = 13
 const restored_chart = 14
 const catalog_image = 15
 const first_added = 19
@@ -54,6 +55,38 @@ test "a waiver doesn't cover later work, even after a reload or a download" {
   select(tab, catalog_image)
   expect status(tab, catalog_image) == "Irreplaceable"
   expect inspected(tab, ".obstacles p") == needing("Catalog image")
+}
+
+// Returns how the box is drawn, and the words under it.
+fn shown(tab: BrowserTab) -> Text {
+  box = if tab.count(css(".inspector input:indeterminate")) == 1 {
+    "[-]"
+  } else if tab.is_checked(corrections) {
+    "[x]"
+  } else {
+    "[ ]"
+  }
+
+  "{box} {inspected(tab, ".waiver span").join("")}"
+}
+
+test "the inspector shows whether all, some or none of the corrections are required" {
+  tab = open_page()
+  select(tab, catalog_image)
+  expect shown(tab) == "[x] All are required."
+  tab.click(corrections)
+  expect shown(tab) == "[ ] None are required."
+
+  set_hand_work(tab, chart, retouched)
+  select(tab, catalog_image)
+  mixed = "[-] Only some are required: those made in Chart of the Sound, 1788."
+  expect shown(tab) == mixed
+  tab.click(corrections)
+  expect shown(tab) == "[x] All are required."
+  tab.click("Undo")
+  expect shown(tab) == mixed
+  tab.click("Waive those too")
+  expect shown(tab) == "[ ] None are required."
 }
 
 fn expect_old_waivers(tab: BrowserTab) {

@@ -29,7 +29,9 @@ pub view Help() {
         "The page lists available conversions that lead from an intact file of the same work to all that this one requires. That’s if this one file were lost, so two files may each rely on the other."
       </dd>
       <dt>"Hand corrections can’t be repeated"</dt>
-      <dd>"They only come back from a file that still carries them."</dd>
+      <dd>
+        "They only come back from a file that still carries them. If you waive them, that covers just those that the file carries now. Any that it or its remade copy gains later are required until you waive those too."
+      </dd>
       <dt>"Retouching paints over what was scanned"</dt>
       <dd>
         "A new copy or a replacement doesn’t count if it inherits retouching that the file doesn’t have. You can accept that for one file, among its requirements, and the page then says whose retouching the copy would carry."

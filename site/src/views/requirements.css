@@ -12,3 +12,5 @@
 }
 
 .requirements select { width: 100%; min-width: 0; font-size: 0.86rem; }
+
+.waiver { margin: -0.3rem 0 0; font-size: 0.78rem; color: var(--muted-foreground); }

@@ -1,9 +1,11 @@
 // The fields for what a new copy of a file has to have.
 import ../collection
+import ../explain { in_a_list }
 import ../rules/content { Correction }
+import ../rules/needs { needs_of }
 import ../rules/quality { Quality }
 import ../rules/survey { Entry }
-import ../words { capitalized, level_name }
+import ../words { capitalized, file_name, level_name }
 
 pub view Requirements(file: Entry) {
   (id, required) = (file.holding.id, file.holding.requirements)
@@ -46,12 +48,27 @@ view Corrections(file: Entry) {
     collection.change_file(file.holding.id, it => it.requirements.waived = copy waived)
   }
 
+  required = needs_of(collection.survey, file).corrections
+  are_all_required = required.size == file.lineage.content.corrections.size
+  is_mixed = not are_all_required and not required.is_empty()
+
   <label>
     <input
       type="checkbox"
-      checked={file.holding.requirements.waived.is_empty()}
+      checked={are_all_required}
+      indeterminate={is_mixed}
       on.change={set_required(checked)}
     />
     "Its hand corrections"
   </label>
+  <p class="waiver">
+    if is_mixed {
+      names = required.map(it => Text(file_name(collection.survey, it.file)))
+      <span>"Only some are required: those made in {in_a_list(names)}."</span>
+      " "
+      <button class="link" on.click={set_required(false)}>"Waive those too"</button>
+    } else {
+      <span>{if are_all_required { "All are required." } else { "None are required." }}</span>
+    }
+  </p>
 }
