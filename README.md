@@ -43,17 +43,17 @@ The rules are in site/src/rules, which has no vars or views. These are proved fo
   of what the file appears to be than the listed one does. That no usable conversion or source is
   turned away is only tested, and so are the tie-breaks. (search.stet, verdict.stet)
 - **Hand corrections are never assumed to be repeatable.** No conversion makes one. A file is only
-  replaceable from a file that already carries each of its corrections that its waiver doesn't name.
-  Which conversions carry which corrections, and what a waiver names after each edit, are only
-  tested. (harms.stet)
+  replaceable from, or replaced by, a file that already carries all its corrections, apart from any
+  that its waiver names. Which conversions carry which corrections, and what a waiver names after
+  each edit, are only tested. (harms.stet)
 - **No retouching comes in unasked.** Retouching of the image is *foreign* to a file that doesn't
   itself carry it. No file is called replaceable by a route whose copy would carry some, or replaced
   by a copy that inherits some, unless the officer has accepted that for this file. Which
   conversions carry retouching, and what sets the acceptance, are only tested. (harms.stet)
 - **The plan forgets nothing.** Each damaged or obsolete file that's kept and not yet replaced is in
   it once, with a route that works or among those that have none. A job only waits for an earlier
-  one. Which jobs count as urgent, and the rest of what counts as replaced,
-  are only tested. (plan.stet)
+  one. Which jobs count as urgent, and the rest of what counts as replaced, are only tested.
+  (plan.stet)
 - **No file descends from itself.** That's checked on every edit, and on each collection that's
   opened, and it's proved that no other kind of collection can be made. (archive.stet)
 
@@ -70,8 +70,8 @@ of a second for 540 files.
   Rewording its note doesn't make it a new correction.
 - The inspector says whether all, some or none of a file's corrections are required.
 - *Settle for the nearest* waives only the corrections that the nearest route lacks.
-- Collections from before these rules still open. A waiver in one covers what its file carries when
-  it's opened, and no foreign retouching is accepted. (opening.stet)
+- An older collection may waive a whole file's corrections. That covers what the file carries when
+  the collection is opened, and accepts no foreign retouching. (opening.stet)
 
 ## Foreign retouching
 

@@ -36,6 +36,22 @@ pub proof fn nothing_unique_is_called_replaceable(assessment: Assessment, at: Si
   }
 }
 
+// A file that's called replaced leaves the plan, so its hand work has to live on in the new copy.
+pub proof fn no_work_is_lost_to_a_replacement(assessment: Assessment, at: Size) {
+  require at < assessment.verdicts.size
+
+  spec file = assessment.survey.entries[at]
+  claim if assessment.status(at) == :replaced {
+    any newer in assessment.survey.entries {
+      newer.holding.replaces == file.holding.id
+        and every correction in file.lineage.content.corrections {
+          newer.lineage.content.corrections.has(correction)
+            or file.holding.requirements.waived.has(correction)
+        }
+    }
+  }
+}
+
 // Retouching paints over what a scan recorded. So a file is only called replaceable, or replaced,
 // by a copy with no retouching but the file's own, unless the officer accepted that for this file.
 // A replacement may have been retouched itself, as when a conservator does the work again.

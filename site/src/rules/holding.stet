@@ -22,8 +22,8 @@ pub Condition is Json
 pub data HandWork is Json { part: Part, note: Text }
 
 // What a new copy of the file has to have. Where there's no level, it's all that the file holds.
-// It has to have each of the file's hand corrections that isn't `waived`.
-// Retouching of the image is foreign to a file that doesn't itself carry it.
+// It needs each of the file's hand corrections that isn't `waived`. Retouching of the image is
+// foreign to a file that doesn't itself carry it.
 pub data Requirements {
   levels: ByQuality<Level?> = by_quality(_ => none),
   waived: List<Correction> = [],

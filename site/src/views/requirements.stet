@@ -68,7 +68,9 @@ view Corrections(file: Entry) {
       " "
       <button class="link" on.click={set_required(false)}>"Waive those too"</button>
     } else {
-      <span>{if are_all_required { "All are required." } else { "None are required." }}</span>
+      <span>
+        {if are_all_required { "All are required." } else { "None are required." }}
+      </span>
     }
   </p>
 }
