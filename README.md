@@ -23,7 +23,8 @@ It opens on an invented collection. The **⋯** menu downloads yours, or starts 
   library can no longer run.
 - **Formats.** Mark one obsolete or unreadable, and say where its files should move.
 
-Changes can be undone until you leave the page. `?` shows the help and the keys.
+Changes can be undone until you leave the page. If the browser can't save them, a warning stays up
+until it can, and the download still has them. `?` shows the help and the keys.
 
 ## The rules, and what's proved
 

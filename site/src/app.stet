@@ -31,6 +31,11 @@ view Page() {
         "The collection that was saved in this browser couldn’t be read, so this is the sample."
       </p>
     }
+    if collection.is_unsaved {
+      <p class="alert danger" role="alert">
+        "Your latest changes couldn’t be saved in this browser. Download the collection to keep them."
+      </p>
+    }
     <main>
       <tabs.Panel id="screens" class="screen" key={navigation.screen}>
         match navigation.screen {

@@ -18,6 +18,7 @@ live saved = storage.slot(
   "collection",
   sample.collection(),
   from_text: read_archive,
+  shows_notice: false,
   on.outside_change: @history.clear(),
 )
 
@@ -29,6 +30,10 @@ pub live plan = plan_for(@assessment)
 pub live hopes = with_every_conversion(@archive)
 
 pub live is_unreadable = @saved.is_unreadable
+
+// The page says so for as long as this lasts. The slot's own notice isn't shown again once it's
+// been dismissed, however many more saves fail.
+pub live is_unsaved = @saved.has_failed
 pub live can_undo = @history.can_undo()
 pub live can_redo = @history.can_redo()
 

@@ -1,5 +1,5 @@
-import test_tabs { css, role }
-import ./steps { mark, names, open_page, status }
+import test_tabs { BrowserTab, css, role, wait }
+import ./steps { choose, mark, names, open_page, status }
 
 with test_tabs
 
@@ -42,9 +42,79 @@ test "a save that this tab hasn't heard of isn't overwritten" {
   expect names(tab).has("Their e-book") and status(tab, 3) == "Replaceable"
 }
 
+test "Undo doesn't overwrite a save that this tab hasn't heard of" {
+  tab = open_page()
+  mark(tab, 8, "Damaged")
+  theirs = (tab.stored(:local, "collection") else "").replace("E-book", "Their e-book")
+  tab.store(:local, "collection", theirs, is_heard: false)
+  tab.click("Undo")
+  expect tab.stored(:local, "collection") == theirs
+  expect names(tab).has("Their e-book") and tab.is_disabled("Undo") and tab.is_disabled("Redo")
+}
+
+fn warns_of_failed_save(tab: BrowserTab) -> Bool {
+  tab.texts(role(:alert)).any(it => it.contains("couldn’t be saved"))
+}
+
+test "a save that fails is reported, and leaves the last good one to be opened" {
+  tab = open_page()
+  mark(tab, 8, "Damaged")
+  expect not warns_of_failed_save(tab)
+  tab.set_storage_full(true)
+  mark(tab, 3, "Damaged")
+  expect warns_of_failed_save(tab) and status(tab, 3) == "To remake"
+  tab.reload()
+  expect status(tab, 8) == "To remake" and status(tab, 3) == "Replaceable"
+}
+
+test "changes that couldn't be saved can be undone, and the next good save has the rest" {
+  tab = open_page()
+  tab.set_storage_full(true)
+  mark(tab, 3, "Damaged")
+  mark(tab, 2, "Damaged")
+  tab.click("Undo")
+  expect warns_of_failed_save(tab) and status(tab, 2) == "Replaceable"
+  tab.set_storage_full(false)
+  mark(tab, 8, "Damaged")
+  expect not warns_of_failed_save(tab)
+  tab.reload()
+  expect [2, 3, 8].map(id => status(tab, id)) == ["Replaceable", "To remake", "To remake"]
+}
+
+test "a change that couldn't be saved is in the download, and the warning can't be put away" {
+  tab = open_page()
+  tab.set_storage_full(true)
+  mark(tab, 8, "Damaged")
+  choose(tab, "Download the collection")
+  expect read_archive(tab.downloads()[0].text())?.find(8)?.condition == :damaged
+  mark(tab, 3, "Damaged")
+  wait(10m)
+  expect warns_of_failed_save(tab) and tab.count("Dismiss") == 0
+}
+
+test "a tab whose save failed doesn't erase what another has saved since" {
+  (first, second) = (open_page(), open_page())
+  first.set_storage_full(true)
+  mark(first, 8, "Damaged")
+  first.set_storage_full(false)
+  mark(second, 3, "Damaged")
+  mark(first, 2, "Damaged")
+  expect warns_of_failed_save(first)
+  second.reload()
+  expect [2, 3, 8].map(id => status(second, id)) == ["Replaceable", "To remake", "Replaceable"]
+}
+
 test "a saved collection that can't be read is reported" {
   tab = open_page()
   tab.store(:local, "collection", "\{")
   tab.reload()
   expect tab.has_text(css(".alert"), "couldn’t be read") and names(tab).size == 18
+}
+
+test "a saved collection that can't be read is set aside by the next save, and not erased" {
+  tab = open_page()
+  tab.store(:local, "collection", "\{")
+  tab.reload()
+  mark(tab, 8, "Damaged")
+  expect tab.stored(:local, "collection.unread") == "\{" and tab.count(css(".alert")) == 0
 }
