@@ -14,6 +14,10 @@ pub data Content { format: Id, holds: Levels, corrections: List<Correction> = []
 
 // Retouching still shows in a smaller image, but corrected words have to be kept as they are.
 pub fn carries(conversion: Conversion, part: Part) -> Bool {
+  claim if part == :image { result == (conversion.effects.resolution != :discard) }
+  claim if part == :text { result == (conversion.effects.text == :keep) }
+  claim if part == :contents { result == (conversion.effects.contents == :keep) }
+
   match part {
     :image => conversion.effect_on(:resolution) != :discard
     :text => conversion.effect_on(:text) == :keep
@@ -27,10 +31,14 @@ pub fn Content.retouching_beyond(self, known: [Correction]) -> List<Correction> 
 }
 
 pub fn Content.after(self, conversion: Conversion) -> Content {
+  claim result.format == (conversion.writes else @format)
   claim result.holds == conversion.holds_after(@holds)
 
   // No conversion makes a hand correction. It can only pass one on.
   claim every correction in result.corrections { @corrections.has(correction) }
+  claim every correction in @corrections {
+    result.corrections.has(correction) == carries(conversion, correction.part)
+  }
 
   Content {
     format: conversion.writes else @format,

@@ -28,16 +28,34 @@ pub data Conversion {
 
 pub Conversion is Json
 
-pub fn Conversion.can_read(self, format: Id) -> Bool { @reads.is_empty() or @reads.has(format) }
+pub fn Conversion.can_read(self, format: Id) -> Bool {
+  claim result == (@reads.size == 0 or any listed in @reads { listed == format })
+
+  @reads.is_empty() or @reads.has(format)
+}
 
 // A file with no resolution has no image, and so has no color, detail or margins either.
 pub fn Conversion.effect_on(self, quality: Quality) -> Effect {
+  claim result == match quality {
+    :color | :detail | :margins if @effects.resolution == :discard => :discard
+    else => @effects.of(quality)
+  }
+
   if quality.is_of_image and @effects.resolution == :discard { return :discard }
   @effects.of(quality)
 }
 
 // Returns what a file truly holds after this conversion.
 pub fn Conversion.holds_after(self, before: Levels) -> Levels {
+  claim every quality: Quality {
+    result.of(quality) == match @effect_on(quality) {
+      :discard => 0
+      :reduce(limit) if limit < before.of(quality) => limit
+      :add if quality is :text | :contents => 1
+      else => before.of(quality)
+    }
+  }
+
   claim every quality: Quality {
     result.of(quality) <= before.of(quality)
       or (not quality.is_of_image
@@ -50,6 +68,14 @@ pub fn Conversion.holds_after(self, before: Levels) -> Levels {
 
 // Returns what the file's own properties say after this conversion.
 pub fn Conversion.looks_after(self, before: Levels) -> Levels {
+  // Only padding makes that differ from what a file holds, and it needs something to pad.
+  claim every quality: Quality {
+    result.of(quality) == match @effect_on(quality) {
+      :pad(level) if 0 < before.of(quality) < level => level
+      else => @holds_after(before).of(quality)
+    }
+  }
+
   by_quality(quality => apparent_level(@effect_on(quality), quality, before.of(quality)))
 }
 

@@ -19,16 +19,49 @@ pub data Lineage {
 }
 
 pub fn of_original(holding: Holding, capture: Capture) -> Lineage {
+  claim result.content.format == capture.format
+  claim result.content.holds == capture.levels and result.looks == capture.levels
+  claim result.losses.is_empty() and result.dropped.is_empty()
+  claim every correction: Correction {
+    result.content.corrections.has(correction) == is_hand_work_on(holding, correction)
+  }
+
   content = Content { format: capture.format, holds: capture.levels }
   Lineage { content: with_hand_work(content, holding), looks: capture.levels }
 }
 
 pub fn Lineage.of_copy(self, holding: Holding, conversion: Conversion) -> Lineage {
   claim restores_nothing(self, result)
+  claim result.content.format == (conversion.writes else @content.format)
+  claim result.content.holds == conversion.holds_after(@content.holds)
+  claim result.looks == conversion.looks_after(@looks)
+  claim every correction: Correction {
+    result.content.corrections.has(correction)
+      == (is_hand_work_on(holding, correction)
+        or (@content.corrections.has(correction) and carries(conversion, correction.part)))
+  }
 
   // Every fall in a quality is put on record.
   claim every quality: Quality {
     if result.content.holds.of(quality) < @content.holds.of(quality) { result.has_lost(quality) }
+  }
+
+  // The record gains just those falls, and just the corrections that were left behind.
+  claim every loss: Loss {
+    result.losses.has(loss)
+      == (@losses.has(loss)
+        or (loss.at == holding.id
+          and loss.from == @content.holds.of(loss.quality)
+          and loss.to == result.content.holds.of(loss.quality)
+          and loss.to < loss.from))
+  }
+
+  claim every lost: DroppedCorrection {
+    result.dropped.has(lost)
+      == (@dropped.has(lost)
+        or (lost.at == holding.id
+          and @content.corrections.has(lost.correction)
+          and not carries(conversion, lost.correction.part)))
   }
 
   converted = @content.after(conversion)
@@ -45,6 +78,10 @@ pub fn Lineage.of_copy(self, holding: Holding, conversion: Conversion) -> Lineag
       else => @added_at.of(quality)
     }),
   }
+}
+
+spec fn is_hand_work_on(holding: Holding, correction: Correction) -> Bool {
+  correction.file == holding.id and holding.hand_work?.part == correction.part
 }
 
 // The later file has every loss that the earlier one had, and no more of any quality, unless that's

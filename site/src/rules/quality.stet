@@ -53,7 +53,19 @@ pub fn reaches(levels: Levels, least: Levels) -> Bool {
 // Counts the rungs by which `levels` is below `wanted`. Being above in one quality doesn't make up
 // for being below in another.
 pub fn shortfall(levels: Levels, wanted: Levels) -> Int {
+  claim result
+    == rungs_below(levels.resolution, wanted.resolution)
+      + rungs_below(levels.color, wanted.color)
+      + rungs_below(levels.detail, wanted.detail)
+      + rungs_below(levels.margins, wanted.margins)
+      + rungs_below(levels.text, wanted.text)
+      + rungs_below(levels.contents, wanted.contents)
+
   Quality.all.sum(quality => max(wanted.of(quality) - levels.of(quality), 0))
+}
+
+spec fn rungs_below(level: Level, wanted: Level) -> Int {
+  if level < wanted { wanted - level } else { 0 }
 }
 
 pub fn total(levels: Levels) -> Int { Quality.all.sum(quality => levels.of(quality)) }
