@@ -1,7 +1,7 @@
 // A survey together with the verdict on each of its files.
 import ./archive { Archive }
 import ./needs { is_replaced, must_be_remade }
-import ./survey { Survey }
+import ./survey { Survey, is_survey_of }
 import ./verdict { Verdict, is_right, verdicts_of }
 
 pub type Assessment { pub readonly survey: Survey, pub readonly verdicts: List<Verdict> }
@@ -9,6 +9,8 @@ pub type Assessment { pub readonly survey: Survey, pub readonly verdicts: List<V
   claim every at, verdict in @verdicts { is_right(@survey, @survey.entries[at], verdict) }
 
 pub fn Assessment.of(archive: Archive) -> Assessment {
+  claim is_survey_of(archive, result.survey)
+
   survey = Survey.of(archive)
   Assessment { verdicts: verdicts_of(survey), survey }
 }

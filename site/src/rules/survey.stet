@@ -21,14 +21,25 @@ spec fn follows_its_line(entries: [Entry], entry: Entry) -> Bool {
   }
 }
 
+pub spec fn is_survey_of(archive: Archive, survey: Survey) -> Bool {
+  survey.workshop == archive.workshop
+    and survey.entries.size == archive.holdings.size
+    and (every at, entry in survey.entries { entry.holding == archive.holdings[at] })
+    and every entry in survey.entries { is_traced(archive, survey.entries, entry) }
+}
+
 // A copy is what its conversion makes of its source, and descends from all that the source does.
 spec fn is_traced(archive: Archive, entries: [Entry], entry: Entry) -> Bool {
   match entry.holding.origin {
-    :captured(capture) =>
-      entry.work == entry.holding.id and entry.lineage.content.holds == capture.levels
+    :captured(capture) => entry.work == entry.holding.id
+      and entry.lineage.content.holds == capture.levels
+      and lineage.of_original(entry.holding, capture) returns _
+      and entry.lineage == lineage.of_original(entry.holding, capture)
+      and entry.ancestors.is_empty()
     :made(making) => position_in(archive.holdings, making.source) is some(at)
       and at < entries.size
       and archive.workshop.conversions.get(making.conversion) is some(used)
+      and entries[at].lineage.of_copy(entry.holding, used) returns _
       and entry.lineage == entries[at].lineage.of_copy(entry.holding, used)
       and entry.ancestors == entries[at].ancestors + [at]
       and entry.work == entries[at].work
@@ -36,10 +47,7 @@ spec fn is_traced(archive: Archive, entries: [Entry], entry: Entry) -> Bool {
 }
 
 pub fn Survey.of(archive: Archive) -> Survey {
-  claim result.entries.size == archive.holdings.size
-  claim every at, entry in result.entries { entry.holding == archive.holdings[at] }
-
-  claim every entry in result.entries { is_traced(archive, result.entries, entry) }
+  claim is_survey_of(archive, result)
 
   // Work that was done by hand on a file is among the things that it holds.
   claim every entry in result.entries {

@@ -1,0 +1,140 @@
+// What the flag on a false master means to a library, said by comparing the files of a line and
+// without trusting their record of losses.
+import ./archive { Archive }
+import ./conversion { Conversion }
+import ./holding { Holding }
+import ./lineage { Lineage }
+import ./quality { Quality }
+import ./survey { Entry, Survey, is_survey_of }
+
+// An officer may let the earlier files go on the strength of a master that isn't flagged.
+pub proof fn an_unflagged_master_has_it_all(archive: Archive, survey: Survey, at: Size) {
+  require is_survey_of(archive, survey) and at < survey.entries.size
+
+  spec file = survey.entries[at]
+  claim if file.holding.is_master and not file.is_false_master() {
+    (every quality: Quality {
+      file.lineage.looks.of(quality) == file.lineage.content.holds.of(quality)
+    })
+      and every earlier in file.ancestors {
+        has_all_of(file.lineage, survey.entries[earlier].lineage)
+      }
+  }
+
+  no_file_looks_poorer_than_it_is(archive, survey, at)
+  a_clean_record_is_true(archive, survey, at)
+}
+
+// A flag that's raised for nothing teaches the officer to ignore the rest.
+pub proof fn a_flagged_master_is_poorer(archive: Archive, survey: Survey, at: Size) {
+  require is_survey_of(archive, survey) and at < survey.entries.size
+
+  spec file = survey.entries[at]
+  claim if file.is_false_master() {
+    (any quality: Quality {
+      file.lineage.looks.of(quality) > file.lineage.content.holds.of(quality)
+    }) or line_has_a_fall(survey, file)
+  }
+
+  a_recorded_loss_is_real(archive, survey, at)
+}
+
+spec fn has_all_of(later: Lineage, earlier: Lineage) -> Bool {
+  (every quality: Quality {
+    later.content.holds.of(quality) >= earlier.content.holds.of(quality)
+  })
+    and every correction in earlier.content.corrections {
+      later.content.corrections.has(correction)
+    }
+}
+
+// This file, or one that it descends from, lacks something that its source has.
+spec fn line_has_a_fall(survey: Survey, file: Entry) -> Bool {
+  is_a_fall(survey, file) or any earlier in file.ancestors {
+    survey.entries.get(earlier) is some(ancestor) and is_a_fall(survey, ancestor)
+  }
+}
+
+spec fn is_a_fall(survey: Survey, file: Entry) -> Bool {
+  file.ancestors.last() is some(at)
+    and survey.entries.get(at) is some(source)
+    and not has_all_of(file.lineage, source.lineage)
+}
+
+spec fn has_clean_record(lineage: Lineage) -> Bool {
+  lineage.losses.is_empty() and lineage.dropped.is_empty()
+}
+
+proof fn no_file_looks_poorer_than_it_is(archive: Archive, survey: Survey, at: Size) {
+  require is_survey_of(archive, survey) and at < survey.entries.size
+  decreases at
+
+  spec file = survey.entries[at]
+  claim every quality: Quality {
+    file.lineage.looks.of(quality) >= file.lineage.content.holds.of(quality)
+  }
+
+  if file.ancestors.last() is some(source) {
+    no_file_looks_poorer_than_it_is(archive, survey, source)
+  }
+}
+
+proof fn a_clean_record_is_true(archive: Archive, survey: Survey, at: Size) {
+  require is_survey_of(archive, survey) and at < survey.entries.size
+  decreases at
+
+  spec file = survey.entries[at]
+  claim if has_clean_record(file.lineage) {
+    every earlier in file.ancestors { has_all_of(file.lineage, survey.entries[earlier].lineage) }
+  }
+
+  if file.holding.origin is :made(making) and file.ancestors.last() is some(source) {
+    a_clean_record_is_true(archive, survey, source)
+    used = archive.workshop.conversions[making.conversion]
+    a_copy_records_its_fall(survey.entries[source].lineage, file.holding, used)
+  }
+}
+
+proof fn a_recorded_loss_is_real(archive: Archive, survey: Survey, at: Size) {
+  require is_survey_of(archive, survey) and at < survey.entries.size
+  decreases at
+
+  spec file = survey.entries[at]
+  claim has_clean_record(file.lineage) or line_has_a_fall(survey, file)
+
+  if file.holding.origin is :made(making) and file.ancestors.last() is some(source) {
+    a_recorded_loss_is_real(archive, survey, source)
+    corrections_come_from_earlier_files(archive, survey, source)
+    used = archive.workshop.conversions[making.conversion]
+    a_copy_records_its_fall(survey.entries[source].lineage, file.holding, used)
+    prove is_a_fall(survey, file)
+      or has_clean_record(file.lineage)
+      or not has_clean_record(survey.entries[source].lineage)
+    prove if is_a_fall(survey, survey.entries[source]) { line_has_a_fall(survey, file) }
+  }
+}
+
+// So the work that's done on a copy can't hide the loss of work that its source had.
+proof fn corrections_come_from_earlier_files(archive: Archive, survey: Survey, at: Size) {
+  require is_survey_of(archive, survey) and at < survey.entries.size
+  decreases at
+
+  spec file = survey.entries[at]
+  claim every correction in file.lineage.content.corrections {
+    archive.position_of(correction.file) is some(corrected) and corrected <= at
+  }
+
+  if file.ancestors.last() is some(source) {
+    corrections_come_from_earlier_files(archive, survey, source)
+  }
+}
+
+proof fn a_copy_records_its_fall(source: Lineage, holding: Holding, used: Conversion) {
+  require source.of_copy(holding, used) returns _
+
+  spec copied = source.of_copy(holding, used)
+  claim if has_clean_record(copied) { has_clean_record(source) and has_all_of(copied, source) }
+  claim if has_clean_record(source) and has_all_of(copied, source) {
+    has_clean_record(copied) or any work in source.content.corrections { work.file == holding.id }
+  }
+}
