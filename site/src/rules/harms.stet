@@ -1,9 +1,10 @@
 // What must never happen to a library that trusts this page, said without the rules' own helpers.
 import ./assessment { Assessment }
 import ./content { Content }
-import ./conversion { Id }
-import ./quality { Quality }
+import ./conversion { Conversion, Effect, Id }
+import ./quality { Quality, by_quality }
 import ./search { run }
+import ./verdict { Route, works }
 import ./workshop { Workshop }
 
 // An officer who reads "replaceable" may let a file go. So there has to be an intact file of the
@@ -33,6 +34,53 @@ pub proof fn nothing_unique_is_called_replaceable(assessment: Assessment, at: Si
   if assessment.verdicts[at] is :replaceable(route) {
     source = assessment.survey.entries[route.source]
     nothing_is_invented(assessment.survey.workshop, source.lineage.content, route.steps)
+  }
+}
+
+// An officer who reads "irreplaceable" may give a damaged file up, or pay to scan it again. That
+// mustn't be said while an intact twin could simply be copied.
+pub proof fn a_file_with_a_twin_is_replaceable(
+  assessment: Assessment,
+  at: Size,
+  twin_at: Size,
+  copier: Id,
+) {
+  require at < assessment.verdicts.size and twin_at < assessment.verdicts.size
+
+  spec survey = assessment.survey
+  spec file = survey.entries[at]
+  spec twin = survey.entries[twin_at]
+  spec content = file.lineage.content
+
+  require twin.holding.id != file.holding.id and twin.holding.condition == :intact
+  require twin.work == file.work and twin.lineage.content == content
+  require survey.workshop.formats.get(content.format)?.standing == :current
+  require every quality: Quality { file.holding.requirements.levels.of(quality) is none }
+  require survey.workshop.conversions.get(copier) is some(used)
+    and used == Conversion { name: used.name, effects: by_quality(_ => Effect.keep) }
+
+  claim assessment.verdicts[at] is :replaceable(_)
+
+  if survey.workshop.convert(content, copier) is some(made) {
+    prove works(survey, file, Route { source: twin_at, steps: [copier], content: made })
+  }
+}
+
+// Following the plan mustn't put a file into a format that's on its way out, or change a format
+// that was fine.
+pub proof fn a_new_copy_has_a_lasting_format(assessment: Assessment, at: Size) {
+  require at < assessment.verdicts.size
+
+  spec formats = assessment.survey.workshop.formats
+  spec own = assessment.survey.entries[at].lineage.content.format
+  claim if assessment.verdicts[at] is :replaceable(route) {
+    formats.get(route.content.format)?.standing == :current
+      and if formats.get(own)?.standing == :current {
+        route.content.format == own
+      } else if formats.get(own)?.successor is some(next)
+          and formats.get(next)?.standing == :current {
+            route.content.format == next
+          }
   }
 }
 

@@ -14,6 +14,7 @@ pub data Needs {
 }
 
 pub fn needs_of(survey: Survey, file: Entry) -> Needs {
+  claim result.format == survey.workshop.format_for_remake(file.lineage.content.format)
   claim every quality: Quality {
     result.levels.of(quality)
       == (file.holding.requirements.levels.of(quality) else file.lineage.content.holds.of(quality))
@@ -106,6 +107,22 @@ fn survives(survey: Survey, file: Entry) -> Bool {
 pub fn may_be_source(survey: Survey, source: Entry, target: Entry) -> Bool {
   claim if result {
     source.work == target.work and source.holding.condition == :intact
+  }
+
+  // Any other intact file of the work will do, so long as it can be read.
+  spec standing = survey.workshop.standing(source.lineage.content.format)
+  claim if source.holding.id != target.holding.id {
+    result
+      == (source.work == target.work
+        and source.holding.condition == :intact
+        and standing is :current | :obsolete)
+  }
+
+  claim if source == target {
+    result
+      == (target.holding.condition == :intact
+        and standing == :obsolete
+        and not is_replaced(survey, target))
   }
 
   source.work == target.work

@@ -20,6 +20,8 @@ pub data Workshop { formats: Map<Id, Format> = Map(), conversions: Map<Id, Conve
 pub Workshop is Json
 
 pub fn Workshop.standing(self, format: Id) -> Standing {
+  claim result == if @formats.has(format) { @formats[format].standing } else { :unreadable }
+
   @formats.get(format)?.standing else :unreadable
 }
 
@@ -35,6 +37,16 @@ pub fn Workshop.convert(self, input: Content, id: Id) -> Content? {
       and @standing(output.format) == :current
   }
 
+  // Nothing else turns a conversion away, apart from reading text where there's no image.
+  claim (result is not none)
+    == (@conversions.get(id) is some(used)
+      and used.is_available
+      and (used.reads.is_empty() or used.reads.has(input.format))
+      and input.holds.resolution >= used.least_resolution
+      and (used.effects.text != :add or input.holds.resolution > 0)
+      and @standing(input.format) is :current | :obsolete
+      and @standing(used.writes else input.format) == :current)
+
   conversion = try @conversions.get(id)
   if not conversion.is_available or not conversion.can_read(input.format) { return none }
   if input.holds.resolution < conversion.least_resolution { return none }
@@ -49,6 +61,14 @@ pub fn Workshop.convert(self, input: Content, id: Id) -> Content? {
 // Returns the format that a new copy of a file in this one should have, or none if any current
 // format will do.
 pub fn Workshop.format_for_remake(self, format: Id) -> Id? {
+  claim if @standing(format) == :current {
+    result == format
+  } else if @formats.get(format)?.successor is some(next) and @standing(next) == :current {
+    result == next
+  } else {
+    result is none
+  }
+
   if @standing(format) == :current { return format }
   successor = try @formats.get(format)?.successor
   if @standing(successor) == :current { successor } else { none }
