@@ -1,6 +1,6 @@
 // A survey together with the verdict on each of its files.
 import ./archive { Archive }
-import ./needs { is_replaced, must_be_remade }
+import ./needs { is_replaced, must_be_remade, stands_in_for }
 import ./survey { Survey, is_survey_of }
 import ./verdict { Verdict, is_right, verdicts_of }
 
@@ -29,6 +29,13 @@ pub fn Assessment.status(self, at: Size) -> Status {
   claim if result is :replaceable | :to_remake { @verdicts[at] is :replaceable(_) }
   claim if result is :irreplaceable | :beyond_reach { @verdicts[at] is not :replaceable(_) }
 
+  spec entry = @survey.entries[at]
+  claim (result == :replaced) == any newer in @survey.entries { stands_in_for(newer, entry) }
+  claim (result is :to_remake | :beyond_reach) == must_be_remade(@survey, entry)
+  claim if result != :replaced {
+    (result == :not_kept) == (entry.holding.condition == :not_kept)
+  }
+
   file = @survey.entries[at]
   if is_replaced(@survey, file) { return :replaced }
   if file.holding.condition == :not_kept { return :not_kept }
@@ -37,6 +44,8 @@ pub fn Assessment.status(self, at: Size) -> Status {
 
 // Returns the positions of the files that have this status.
 pub fn Assessment.with_status(self, status: Status) -> List<Size> {
+  claim every at in 0..@verdicts.size { result.has(at) == (@status(at) == status) }
+
   List.filled_by(@verdicts.size, at => Size(at)).filter(at => @status(at) == status)
 }
 

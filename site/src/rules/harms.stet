@@ -1,9 +1,11 @@
 // What must never happen to a library that trusts this page, said without the rules' own helpers.
+import ./archive { Archive }
 import ./assessment { Assessment }
 import ./content { Content }
 import ./conversion { Conversion, Effect, Id }
 import ./quality { Quality, by_quality }
 import ./search { run }
+import ./survey { is_survey_of }
 import ./verdict { Route, works }
 import ./workshop { Workshop }
 
@@ -95,6 +97,31 @@ pub proof fn no_work_is_lost_to_a_replacement(assessment: Assessment, at: Size) 
         and every correction in file.lineage.content.corrections {
           newer.lineage.content.corrections.has(correction)
             or file.holding.requirements.waived.has(correction)
+        }
+    }
+  }
+}
+
+// Nor may it leave the plan for a copy of something else, or for a poorer one. The copy is newer,
+// so that two damaged files can't excuse each other.
+pub proof fn no_quality_is_lost_to_a_replacement(
+  archive: Archive,
+  assessment: Assessment,
+  at: Size,
+) {
+  require is_survey_of(archive, assessment.survey) and at < assessment.verdicts.size
+
+  spec file = assessment.survey.entries[at]
+  spec required = file.holding.requirements.levels
+  claim if file.holding.condition == :damaged
+      and assessment.status(at) is not :to_remake | :beyond_reach {
+    any newer in assessment.survey.entries {
+      newer.holding.replaces == file.holding.id
+        and newer.holding.id > file.holding.id
+        and newer.work == file.work
+        and every quality: Quality {
+          newer.lineage.content.holds.of(quality)
+            >= (required.of(quality) else file.lineage.content.holds.of(quality))
         }
     }
   }

@@ -59,8 +59,32 @@ pub fn Needs.are_met_by(self, content: Content) -> Bool {
     and @refused_retouching(content).is_empty()
 }
 
+// The newer file is recorded as this one's replacement, is of the same work, holds the levels and
+// the corrections that this one requires, and inherits no retouching that's refused.
+pub spec fn stands_in_for(newer: Entry, file: Entry) -> Bool {
+  (had, has) = (file.lineage.content, newer.lineage.content)
+  required = file.holding.requirements
+  newer.holding.replaces == file.holding.id
+    and newer.work == file.work
+    and (every quality: Quality {
+      has.holds.of(quality) >= (required.levels.of(quality) else had.holds.of(quality))
+    })
+    and (every correction in had.corrections {
+      has.corrections.has(correction) or required.waived.has(correction)
+    })
+    and every correction in has.corrections {
+      correction.part != :image
+        or correction.file == newer.holding.id
+        or had.corrections.has(correction)
+        or required.accepts_foreign_retouching
+    }
+}
+
 // A later edit can show that a replacement isn't good enough after all, and then it doesn't count.
 pub fn replacement_of(survey: Survey, file: Entry) -> read Entry? {
+  claim if result is some(newer) { survey.entries.has(newer) and stands_in_for(newer, file) }
+  claim (result is none) == every other in survey.entries { not stands_in_for(other, file) }
+
   survey.entries.first_where(
     other => other.holding.replaces == file.holding.id
       and other.work == file.work
@@ -75,11 +99,18 @@ fn Needs.of_replacement(self, replacement: Id) -> Needs {
   Needs { ..self, format: none, permitted: @permitted.map(known => known + [its_own]) }
 }
 
-pub fn is_replaced(survey: Survey, file: Entry) -> Bool { replacement_of(survey, file) is not none }
+pub fn is_replaced(survey: Survey, file: Entry) -> Bool {
+  claim result == any newer in survey.entries { stands_in_for(newer, file) }
+
+  replacement_of(survey, file) is not none
+}
 
 // Says whether the plan has to deal with this file.
 pub fn must_be_remade(survey: Survey, file: Entry) -> Bool {
-  claim if result { file.holding.condition != :not_kept }
+  claim if result {
+    file.holding.condition != :not_kept and not is_replaced(survey, file)
+  }
+
   claim if file.holding.condition == :damaged { result or is_replaced(survey, file) }
   claim if file.holding.condition == :intact and not is_replaced(survey, file) {
     result == (survey.workshop.standing(file.lineage.content.format) != :current)
