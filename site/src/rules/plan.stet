@@ -19,6 +19,11 @@ pub fn plan_for(assessment: Assessment) -> Plan {
     Int(result.jobs[place - 1].urgency) <= Int(result.jobs[place].urgency)
   }
 
+  claim every job in result.jobs { is_as_assessed(assessment, job) }
+  claim every later, job in result.jobs {
+    every earlier in result.jobs[..later] { may_go_before(assessment.survey, earlier, job) }
+  }
+
   var plan = gather(assessment)
 
   // Among equals, shorter routes go first, so that a longer one can go on from where they end.
@@ -27,6 +32,32 @@ pub fn plan_for(assessment: Assessment) -> Plan {
     job => (Int(job.urgency), not entries[job.file].holding.is_master, job.route.steps.size)
   )
   plan
+}
+
+// Jobs that read an obsolete format come first, and on each side of that line, masters do.
+spec fn may_go_before(survey: Survey, earlier: Job, later: Job) -> Bool {
+  if reads_obsolete(survey, earlier) == reads_obsolete(survey, later) {
+    makes_master(survey, earlier) or not makes_master(survey, later)
+  } else {
+    reads_obsolete(survey, earlier)
+  }
+}
+
+// The job takes its file's best route, and gives the true reason for its place.
+spec fn is_as_assessed(assessment: Assessment, job: Job) -> Bool {
+  survey = assessment.survey
+  assessment.verdicts.get(job.file) == some(:replaceable(job.route))
+    and (job.urgency == :reads_obsolete) == reads_obsolete(survey, job)
+    and (job.urgency == :master) == (makes_master(survey, job) and not reads_obsolete(survey, job))
+}
+
+spec fn reads_obsolete(survey: Survey, job: Job) -> Bool {
+  survey.entries.get(job.route.source) is some(source)
+    and survey.workshop.formats.get(source.lineage.content.format)?.standing == :obsolete
+}
+
+spec fn makes_master(survey: Survey, job: Job) -> Bool {
+  survey.entries.get(job.file) is some(file) and file.holding.is_master
 }
 
 // Among the first `count` files, each that's damaged or obsolete is listed once, and no other is.
@@ -48,6 +79,7 @@ spec fn can_be_done(survey: Survey, job: Job) -> Bool {
 
 fn gather(assessment: Assessment) -> Plan {
   claim is_complete(assessment, result, assessment.verdicts.size)
+  claim every job in result.jobs { is_as_assessed(assessment, job) }
 
   survey = assessment.survey
   var plan = Plan { jobs: [], beyond_reach: [] }
@@ -83,6 +115,12 @@ pub fn Plan.waits_for(self, place: Size) -> Int? {
 }
 
 fn continues(route: Route, earlier: Route) -> Bool {
+  claim if result {
+    route.source == earlier.source
+      and route.steps.starts_with(earlier.steps)
+      and route.steps != earlier.steps
+  }
+
   route.source == earlier.source
     and earlier.steps.size < route.steps.size
     and route.steps[..earlier.steps.size] == earlier.steps
@@ -90,6 +128,15 @@ fn continues(route: Route, earlier: Route) -> Bool {
 
 // Returns the conversions that a job runs itself.
 pub fn Plan.own_steps(self, place: Size) -> List<Id> {
+  require place < @jobs.size
+
+  // No step of the route is skipped, or run twice.
+  claim if @waits_for(place) is some(earlier) {
+    @jobs[earlier].route.steps + result == @jobs[place].route.steps
+  } else {
+    result == @jobs[place].route.steps
+  }
+
   done = if @waits_for(place) is some(earlier) { @jobs[earlier].route.steps.size } else { 0 }
   @jobs[place].route.steps[done..].list()
 }
