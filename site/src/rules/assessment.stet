@@ -2,11 +2,12 @@
 import ./archive { Archive }
 import ./needs { is_replaced, must_be_remade, stands_in_for }
 import ./survey { Survey, is_survey_of }
-import ./verdict { Verdict, is_right, verdicts_of }
+import ./verdict { Verdict, is_explained, is_right, verdicts_of }
 
 pub type Assessment { pub readonly survey: Survey, pub readonly verdicts: List<Verdict> }
   claim @verdicts.size == @survey.entries.size
   claim every at, verdict in @verdicts { is_right(@survey, @survey.entries[at], verdict) }
+  claim every at, verdict in @verdicts { is_explained(@survey, @survey.entries[at], verdict) }
 
 pub fn Assessment.of(archive: Archive) -> Assessment {
   claim is_survey_of(archive, result.survey)

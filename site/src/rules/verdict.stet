@@ -22,6 +22,7 @@ pub type Verdict =
 pub fn verdicts_of(survey: Survey) -> List<Verdict> {
   claim result.size == survey.entries.size
   claim every at, verdict in result { is_right(survey, survey.entries[at], verdict) }
+  claim every at, verdict in result { is_explained(survey, survey.entries[at], verdict) }
 
   outcomes = survey.entries.map(it => outcomes_from(survey.workshop, it.lineage.content))
   survey.entries.map(file => verdict_on(survey, file, outcomes))
@@ -43,6 +44,25 @@ pub spec fn is_right(survey: Survey, file: Entry, verdict: Verdict) -> Bool {
     }
 }
 
+// If a file isn't replaceable, the verdict gives the true reason, and a route that none is nearer
+// than.
+pub spec fn is_explained(survey: Survey, file: Entry, verdict: Verdict) -> Bool {
+  needs = needs_of(survey, file)
+  has_source = any source in survey.entries { may_be_source(survey, source, file) }
+  (if verdict is :falls_short(nearest) {
+    works(survey, file, nearest) and needs.accepts_format(nearest.content.format)
+  })
+    and (if verdict == :no_route { has_source })
+    and (if verdict == :no_source { not has_source })
+    and every route: Route {
+      if works(survey, file, route) and needs.accepts_format(route.content.format) {
+        verdict is :replaceable(_)
+          or (verdict is :falls_short(nearest)
+            and gap(needs, nearest.content) <= gap(needs, route.content))
+      }
+    }
+}
+
 // The route starts at a file that may be used, and each of its steps can be run today.
 pub spec fn works(survey: Survey, file: Entry, route: Route) -> Bool {
   survey.entries.get(route.source) is some(source)
@@ -60,6 +80,7 @@ spec fn are_searched(survey: Survey, outcomes: [List<Outcome>]) -> Bool {
 fn verdict_on(survey: Survey, file: Entry, outcomes: [List<Outcome>]) -> Verdict {
   proved require are_searched(survey, outcomes)
   claim is_right(survey, file, result)
+  claim is_explained(survey, file, result)
 
   needs = needs_of(survey, file)
   routes = routes_to(survey, file, needs, outcomes)
@@ -81,6 +102,7 @@ fn verdict_on(survey: Survey, file: Entry, outcomes: [List<Outcome>]) -> Verdict
 fn routes_to(survey: Survey, file: Entry, needs: Needs, outcomes: [List<Outcome>]) -> List<Route> {
   proved require are_searched(survey, outcomes)
   claim every route in result { works(survey, file, route) }
+  claim every route in result { needs.accepts_format(route.content.format) }
   claim every route: Route {
     if works(survey, file, route) and needs.accepts_format(route.content.format) {
       any found in result { found.content == route.content }
@@ -141,6 +163,13 @@ fn source_rank(survey: Survey, source: Lineage) -> (Int, Int, Bool) {
 
 // A missing correction counts as one rung of a quality, and so does each retouching that's refused.
 fn gap(needs: Needs, content: Content) -> Int {
+  claim result
+    == shortfall(content.holds, needs.levels)
+      + needs.corrections.count(it => not content.corrections.has(it))
+      + content.corrections.count(
+        it => it.part == :image and needs.permitted is some(permitted) and not permitted.has(it)
+      )
+
   shortfall(content.holds, needs.levels)
     + count_missing(needs.corrections, content)
     + needs.refused_retouching(content).size
