@@ -1,8 +1,9 @@
 // All that the officer has recorded. An Archive can only be made from records that fit together.
 import json { Json }
+import ./consent { is_same_record }
 import ./content { Correction }
 import ./conversion { Conversion, Id }
-import ./holding { Holding }
+import ./holding { Holding, Requirements }
 import ./quality { Quality }
 import ./survey { Survey }
 import ./workshop { Workshop }
@@ -19,6 +20,12 @@ pub Archive is Json
 // waiver lapses for a correction that its file no longer carries. Otherwise it would cover later
 // work that's recorded in the same place, or on a new file with a removed one's id.
 pub fn Archive.of(take workshop: Workshop, take holdings: List<Holding>) -> Archive? {
+  claim if result is some(made) {
+    made.workshop == workshop
+      and made.holdings.size == holdings.size
+      and every at, file in made.holdings { is_same_record(file, holdings[at]) }
+  }
+
   for at in 0..holdings.size {
     if not has_origin(workshop, holdings, at) { return none }
   }
@@ -31,6 +38,14 @@ pub fn Archive.of(take workshop: Workshop, take holdings: List<Holding>) -> Arch
 // Gives the file at each position a waiver for just those of its corrections that `is_waived`
 // picks.
 pub fn Archive.waiving(self, is_waived: fn(Int, Correction) -> Bool) -> Archive {
+  claim result.workshop == @workshop and result.holdings.size == @holdings.size
+  claim every at, file in result.holdings {
+    file == Holding {
+      ..@holdings[at],
+      requirements: Requirements { ..@holdings[at].requirements, waived: file.requirements.waived },
+    } and every correction in file.requirements.waived { is_waived(at, correction) }
+  }
+
   var holdings = @holdings
   for at, file in Survey.of(self).entries {
     carried = file.lineage.content.corrections

@@ -1,16 +1,30 @@
 // The changes that an officer can make. Each returns none if the records would no longer fit.
 import extra/viewers/nesting
 import ./archive { Archive }
+import ./consent { asks_as_much, gives_up_nothing, gives_up_nothing_but_for, is_same_record }
 import ./conversion { Conversion, Id }
 import ./holding { Holding, Making }
 import ./workshop { Format }
 
 pub fn new_id(taken: [Id]) -> Id { (taken.max() else 0) + 1 }
 
-pub fn new_file_id(archive: Archive) -> Id { new_id(archive.holdings.map(it => it.id)) }
+pub fn new_file_id(archive: Archive) -> Id {
+  claim every file in archive.holdings { file.id < result }
+
+  new_id(archive.holdings.map(it => it.id))
+}
 
 // Adds the file, or puts it in place of the one with its id.
 pub fn with_file(archive: Archive, file: Holding) -> Archive? {
+  claim if result is some(edited) { gives_up_nothing_but_for(file.id, archive, edited) }
+  claim if result is some(edited) {
+    edited.find(file.id) is some(saved) and is_same_record(saved, file)
+  }
+
+  claim if result is some(edited) and asks_as_much(archive, file) {
+    gives_up_nothing(archive, edited)
+  }
+
   var holdings = copy archive.holdings
   if archive.position_of(file.id) is some(at) { holdings[at] = file } else { holdings.push(file) }
   Archive.of(copy archive.workshop, in_outline_order(holdings))
@@ -27,6 +41,8 @@ pub fn branch_of(archive: Archive, id: Id) -> Set<Id> {
 }
 
 pub fn without_branch(archive: Archive, id: Id) -> Archive? {
+  claim if result is some(edited) { gives_up_nothing(archive, edited) }
+
   branch = branch_of(archive, id)
   var holdings = archive.holdings.filter(file => not branch.has(file.id))
   for edit file in holdings {
@@ -37,11 +53,16 @@ pub fn without_branch(archive: Archive, id: Id) -> Archive? {
 }
 
 fn in_outline_order(holdings: [Holding]) -> List<Holding> {
+  claim every file in result { holdings.has(file) }
+  claim every file in holdings { result.has(file) }
+
   parents = nesting.parents_of(holdings, key_of, source_key_of)
   nesting.nest(parents).order.map(at => holdings[at])
 }
 
 pub fn with_format(archive: Archive, id: Id, format: Format) -> Archive? {
+  claim if result is some(edited) { gives_up_nothing(archive, edited) }
+
   var workshop = archive.workshop
   workshop.formats[id] = format
   Archive.of(workshop, archive.holdings)
@@ -49,6 +70,8 @@ pub fn with_format(archive: Archive, id: Id, format: Format) -> Archive? {
 
 // A format can't go while a file or a conversion has it. Being a successor doesn't keep it.
 pub fn without_format(archive: Archive, id: Id) -> Archive? {
+  claim if result is some(edited) { gives_up_nothing(archive, edited) }
+
   var workshop = archive.workshop
   workshop.formats.retain((other, _) => other != id)
   for _, edit format in workshop.formats {
@@ -59,6 +82,8 @@ pub fn without_format(archive: Archive, id: Id) -> Archive? {
 }
 
 pub fn with_conversion(archive: Archive, id: Id, conversion: Conversion) -> Archive? {
+  claim if result is some(edited) { gives_up_nothing(archive, edited) }
+
   var workshop = archive.workshop
   workshop.conversions[id] = conversion
   Archive.of(workshop, archive.holdings)
@@ -66,6 +91,8 @@ pub fn with_conversion(archive: Archive, id: Id, conversion: Conversion) -> Arch
 
 // A conversion can't go while a file was made by it.
 pub fn without_conversion(archive: Archive, id: Id) -> Archive? {
+  claim if result is some(edited) { gives_up_nothing(archive, edited) }
+
   var workshop = archive.workshop
   workshop.conversions.retain((other, _) => other != id)
   Archive.of(workshop, archive.holdings)
@@ -77,6 +104,8 @@ pub fn files_made_by(archive: Archive, conversion: Id) -> Int {
 
 // Moves a file with all its copies. An original stays one, and so can only move among originals.
 pub fn with_move(archive: Archive, move: nesting.Move) -> Archive? {
+  claim if result is some(edited) { gives_up_nothing(archive, edited) }
+
   var holdings = archive.holdings
   if not move.apply(edit holdings, key_of, source_key_of, with_source) { return none }
   Archive.of(archive.workshop, in_outline_order(holdings))

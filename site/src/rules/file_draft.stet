@@ -1,6 +1,7 @@
 // A file as its form has it, which may be half filled in.
 import unicode
 import ./archive { Archive }
+import ./consent { asks_as_much }
 import ./content { Part }
 import ./conversion { Id }
 import ./edits { new_file_id }
@@ -45,6 +46,8 @@ pub fn FileDraft.of(file: Holding) -> FileDraft {
 
 // What the form doesn't show, such as the file's condition, stays as the archive has it.
 pub fn FileDraft.file_in(self, archive: Archive) -> Holding {
+  claim if succeeds { asks_as_much(archive, result) }
+
   name = unicode.trim(@name)
   if name.is_empty() { fail Problem.no_name }
   origin = @origin()

@@ -1,0 +1,29 @@
+// Only the officer may give something up. These say that of a collection before and after an edit.
+import ./archive { Archive }
+import ./conversion { Id }
+import ./holding { Holding, Requirements }
+
+// Every file asks as much of a new copy as it did, and a new file asks for all that it holds.
+pub spec fn gives_up_nothing(before: Archive, after: Archive) -> Bool {
+  every file in after.holdings { asks_as_much(before, file) }
+}
+
+pub spec fn gives_up_nothing_but_for(id: Id, before: Archive, after: Archive) -> Bool {
+  every file in after.holdings { file.id == id or asks_as_much(before, file) }
+}
+
+pub spec fn asks_as_much(before: Archive, file: Holding) -> Bool {
+  is_as_strict(file.requirements, before.find(file.id)?.requirements else Requirements {})
+}
+
+// A waiver may lapse, and nothing else changes.
+pub spec fn is_as_strict(now: Requirements, was: Requirements) -> Bool {
+  now.levels == was.levels
+    and now.accepts_foreign_retouching == was.accepts_foreign_retouching
+    and every correction in now.waived { was.waived.has(correction) }
+}
+
+pub spec fn is_same_record(now: Holding, was: Holding) -> Bool {
+  now == Holding { ..was, requirements: now.requirements }
+    and is_as_strict(now.requirements, was.requirements)
+}
