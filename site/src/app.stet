@@ -7,14 +7,37 @@ import ./collection
 import ./commands
 import ./editing
 import ./navigation
+import ./views/collection_menu
 import ./views/conversions_screen { ConversionsScreen }
 import ./views/file_form { FileForm }
 import ./views/formats_screen { FormatsScreen }
 import ./views/help { Help }
 import ./views/masthead { Masthead }
 import ./views/plan_screen { PlanScreen }
+import ./views/requirements
 import ./views/specimen
 import ./views/workbench { Workbench }
+
+// Only the officer gives anything up. Every other change has to prove to `commit` that it doesn't.
+claim never uses Storage.set except [collection.save]
+
+claim never uses collection.save except [
+  collection.commit_decision,
+  collection.step_back,
+  collection.step_forward,
+]
+
+claim never uses collection.commit_decision except [
+  collection.commit,
+  collection.change_requirements,
+  plan_screen.record_as_done,
+  collection_menu.replace_with,
+]
+
+claim never uses collection.change_requirements except [
+  requirements.Requirements,
+  plan_screen.settle,
+]
 
 view Page() {
   var listener = shortcuts.Listener()

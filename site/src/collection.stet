@@ -4,9 +4,10 @@ import extra/undo { History }
 import widgets/toasts
 import ./rules/archive { Archive }
 import ./rules/assessment { Assessment, with_every_conversion }
+import ./rules/consent { gives_up_nothing }
 import ./rules/conversion { Id }
 import ./rules/edits
-import ./rules/holding { Holding }
+import ./rules/holding { Condition, Holding, Requirements }
 import ./rules/opening { read_archive }
 import ./rules/plan { plan_for }
 import ./sample
@@ -39,6 +40,13 @@ pub live can_redo = @history.can_redo()
 
 // Makes an edit's result the open collection, as one step that can be undone.
 pub fn commit(edited: Archive?) -> ignorable Bool {
+  proved require if edited is some(next) { gives_up_nothing(@archive, next) }
+
+  commit_decision(edited)
+}
+
+// The same, for an act by which the officer may give something up. app.stet lists those.
+pub fn commit_decision(edited: Archive?) -> ignorable Bool {
   before = copy @archive
   if edited == before { return true }
   if edited is some(next) and save(before, next) {
@@ -50,10 +58,15 @@ pub fn commit(edited: Archive?) -> ignorable Bool {
   false
 }
 
-pub fn change_file(id: Id, change: fn(edit Holding)) {
+pub fn set_condition(id: Id, condition: Condition) {
+  file = copy @archive.find(id) else return
+  commit(edits.with_file(@archive, Holding { ..file, condition }))
+}
+
+pub fn change_requirements(id: Id, change: fn(edit Requirements)) {
   var file = copy @archive.find(id) else return
-  change(edit file)
-  commit(edits.with_file(@archive, file))
+  change(edit file.requirements)
+  commit_decision(edits.with_file(@archive, file))
 }
 
 pub fn step_back() {

@@ -50,7 +50,7 @@ fn replace_with(next: Archive, question: Str) {
     return
   }
 
-  if collection.commit(copy next) {
+  if collection.commit_decision(copy next) {
     navigation.go_to(:outline)
     navigation.select(next.holdings.first()?.id)
   }

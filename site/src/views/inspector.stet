@@ -88,7 +88,7 @@ view Controls(file: Holding) {
           class="small"
           class.is-trouble={condition == :damaged}
           aria-pressed={file.condition == condition}
-          on.click={collection.change_file(file.id, it => it.condition = condition)}
+          on.click={collection.set_condition(file.id, condition)}
         >
           {condition.label}
         </button>

@@ -18,7 +18,7 @@ fn download() {
 fn record_as_done(place: Size) {
   job = copy collection.plan.jobs.get(place) else return
   name = copy collection.survey.entries[job.file].holding.name
-  if collection.commit(remaking.with_job_done(collection.archive, job)) {
+  if collection.commit_decision(remaking.with_job_done(collection.archive, job)) {
     toasts.show("A new copy of “{name}” is in the outline.", kind: :success)
   }
 }
@@ -27,7 +27,7 @@ fn settle(at: Size) {
   some(:falls_short(nearest)) = collection.assessment.verdicts.get(at) else return
   file = copy collection.survey.entries[at]
   lowered = remaking.settling_for(collection.survey, file, nearest.content)
-  collection.change_file(file.holding.id, it => it.requirements = copy lowered)
+  collection.change_requirements(file.holding.id, it => it = copy lowered)
 }
 
 pub view PlanScreen() {

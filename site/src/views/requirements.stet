@@ -17,7 +17,7 @@ pub view Requirements(file: Entry) {
         <select
           aria-label="Required {quality.label.lower_ascii()}"
           value={required.levels.of(quality)}
-          on.change={collection.change_file(id, it => it.requirements.levels.of(quality) = value)}
+          on.change={collection.change_requirements(id, it => it.levels.of(quality) = value)}
         >
           <option value="">"All that it holds"</option>
           for level in reverse 1..=quality.top {
@@ -33,10 +33,7 @@ pub view Requirements(file: Entry) {
     <input
       type="checkbox"
       checked={required.accepts_foreign_retouching}
-      on.change={collection.change_file(
-        id,
-        it => it.requirements.accepts_foreign_retouching = checked,
-      )}
+      on.change={collection.change_requirements(id, it => it.accepts_foreign_retouching = checked)}
     />
     "Accept retouching that this file doesn’t have"
   </label>
@@ -45,7 +42,7 @@ pub view Requirements(file: Entry) {
 view Corrections(file: Entry) {
   fn set_required(are_required: Bool) {
     waived: List<Correction> = if are_required { [] } else { file.lineage.content.corrections }
-    collection.change_file(file.holding.id, it => it.requirements.waived = copy waived)
+    collection.change_requirements(file.holding.id, it => it.waived = copy waived)
   }
 
   required = needs_of(collection.survey, file).corrections
