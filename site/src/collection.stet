@@ -4,7 +4,7 @@ import extra/undo { History }
 import widgets/toasts
 import ./rules/archive { Archive }
 import ./rules/assessment { Assessment, with_every_conversion }
-import ./rules/consent { gives_up_nothing }
+import ./rules/consent { gives_up_nothing, has_no_idle_waiver }
 import ./rules/conversion { Id }
 import ./rules/edits
 import ./rules/holding { Condition, Holding, Requirements }
@@ -47,6 +47,8 @@ pub fn commit(edited: Archive?) -> ignorable Bool {
 
 // The same, for an act by which the officer may give something up. app.stet lists those.
 pub fn commit_decision(edited: Archive?) -> ignorable Bool {
+  proved require if edited is some(next) { next == @archive or has_no_idle_waiver(next) }
+
   before = copy @archive
   if edited == before { return true }
   if edited is some(next) and save(before, next) {

@@ -1,8 +1,11 @@
 // All that the officer has recorded. An Archive can only be made from records that fit together.
 import json { Json }
-import ./consent { is_same_record }
+import ./consent { has_no_idle_waiver, is_same_record }
 import ./content { Correction }
 import ./conversion { Conversion, Id }
+import ./descent {
+  a_kept_line_bears_the_same, bears, keeps_every_line, the_survey_finds_what_is_borne,
+}
 import ./holding { Holding, Requirements }
 import ./quality { Quality }
 import ./survey { Survey }
@@ -22,8 +25,18 @@ pub Archive is Json
 pub fn Archive.of(take workshop: Workshop, take holdings: List<Holding>) -> Archive? {
   claim if result is some(made) {
     made.workshop == workshop
+      and has_no_idle_waiver(made)
       and made.holdings.size == holdings.size
       and every at, file in made.holdings { is_same_record(file, holdings[at]) }
+  }
+
+  claim if result is some(made) {
+    every at, file in made.holdings {
+      every correction: Correction {
+        file.requirements.waived.has(correction)
+          == (holdings[at].requirements.waived.has(correction) and bears(made, at, correction))
+      }
+    }
   }
 
   for at in 0..holdings.size {
@@ -46,13 +59,37 @@ pub fn Archive.waiving(self, is_waived: fn(Int, Correction) -> Bool) -> Archive 
     } and every correction in file.requirements.waived { is_waived(at, correction) }
   }
 
+  claim every at, file in result.holdings {
+    every correction: Correction {
+      file.requirements.waived.has(correction)
+        == (bears(result, at, correction) and is_waived(at, correction))
+    }
+  }
+
   var holdings = @holdings
-  for at, file in Survey.of(self).entries {
+  survey = Survey.of(self)
+  for at, file in survey.entries {
+    invariant every done in 0..at {
+      every correction: Correction {
+        holdings[done].requirements.waived.has(correction)
+          == (bears(self, done, correction) and is_waived(done, correction))
+      }
+    }
+
+    proof the_survey_finds_what_is_borne(self, survey, at)
     carried = file.lineage.content.corrections
     holdings[at].requirements.waived = carried.filter(correction => is_waived(at, correction))
   }
 
-  Archive { workshop: @workshop, holdings }
+  waived = Archive { workshop: @workshop, holdings }
+  prove keeps_every_line(self, waived)
+  prove every at in 0..@holdings.size {
+    every correction: Correction { bears(waived, at, correction) == bears(self, at, correction) }
+  } by {
+    a_kept_line_bears_the_same(self, waived, at, at, correction)
+  }
+
+  waived
 }
 
 pub fn Archive.position_of(self, id: Id) -> Int? { position_in(@holdings, id) }

@@ -1,19 +1,28 @@
 // Only the officer may give something up. These say that of a collection before and after an edit.
 import ./archive { Archive }
 import ./conversion { Id }
+import ./descent { bears }
 import ./holding { Holding, Requirements }
 
 // Every file asks as much of a new copy as it did, and a new file asks for all that it holds.
 pub spec fn gives_up_nothing(before: Archive, after: Archive) -> Bool {
-  every file in after.holdings { asks_as_much(before, file) }
+  has_no_idle_waiver(after) and every file in after.holdings { asks_as_much(before, file) }
 }
 
 pub spec fn gives_up_nothing_but_for(id: Id, before: Archive, after: Archive) -> Bool {
-  every file in after.holdings { file.id == id or asks_as_much(before, file) }
+  has_no_idle_waiver(after)
+    and every file in after.holdings { file.id == id or asks_as_much(before, file) }
 }
 
 pub spec fn asks_as_much(before: Archive, file: Holding) -> Bool {
   is_as_strict(file.requirements, before.find(file.id)?.requirements else Requirements {})
+}
+
+// A waiver that named a correction which its file doesn't carry would cover that if it came later.
+pub spec fn has_no_idle_waiver(archive: Archive) -> Bool {
+  every at, file in archive.holdings {
+    every correction in file.requirements.waived { bears(archive, at, correction) }
+  }
 }
 
 // A waiver may lapse, and nothing else changes.

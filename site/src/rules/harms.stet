@@ -1,11 +1,14 @@
 // What must never happen to a library that trusts this page, said without the rules' own helpers.
 import ./archive { Archive }
 import ./assessment { Assessment }
-import ./content { Content }
+import ./consent { gives_up_nothing, has_no_idle_waiver }
+import ./content { Content, Correction }
 import ./conversion { Conversion, Effect, Id }
+import ./descent { the_survey_finds_what_is_borne }
+import ./needs { needs_of }
 import ./quality { Quality, by_quality }
 import ./search { run }
-import ./survey { is_survey_of }
+import ./survey { Survey, is_survey_of }
 import ./verdict { Route, works }
 import ./workshop { Workshop }
 
@@ -83,6 +86,32 @@ pub proof fn a_new_copy_has_a_lasting_format(assessment: Assessment, at: Size) {
           and formats.get(next)?.standing == :current {
             route.content.format == next
           }
+  }
+}
+
+// Nobody chose to give up work that a file didn't yet carry, so no edit may leave it unrequired.
+pub proof fn new_hand_work_is_required(
+  before: Archive,
+  was: Survey,
+  after: Archive,
+  now: Survey,
+  at: Size,
+  correction: Correction,
+) {
+  require has_no_idle_waiver(before) and gives_up_nothing(before, after)
+  require is_survey_of(before, was) and is_survey_of(after, now) and at < now.entries.size
+
+  spec file = now.entries[at]
+
+  require file.lineage.content.corrections.has(correction)
+  require every earlier in was.entries {
+    earlier.holding.id != file.holding.id or not earlier.lineage.content.corrections.has(correction)
+  }
+
+  claim needs_of(now, file).corrections.has(correction)
+
+  if before.position_of(file.holding.id) is some(earlier) {
+    the_survey_finds_what_is_borne(before, was, earlier)
   }
 }
 

@@ -80,7 +80,7 @@ pub fn Lineage.of_copy(self, holding: Holding, conversion: Conversion) -> Lineag
   }
 }
 
-spec fn is_hand_work_on(holding: Holding, correction: Correction) -> Bool {
+pub spec fn is_hand_work_on(holding: Holding, correction: Correction) -> Bool {
   correction.file == holding.id and holding.hand_work?.part == correction.part
 }
 

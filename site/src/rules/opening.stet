@@ -1,6 +1,7 @@
 // Reads a collection that was saved in the browser or downloaded, by this page or an earlier one.
 import json { Json }
 import ./archive { Archive }
+import ./consent { has_no_idle_waiver }
 
 // A waiver used to be one flag for the whole file. These pick just that flag out of a collection.
 data Flags is Json { holdings: List<FileFlags> }
@@ -10,6 +11,8 @@ data RequirementFlags { needs_corrections: Bool = true }
 // Use this in place of decoding an Archive, which would skip such a flag. It covers the corrections
 // that its file carries as it's read. Returns none if the text isn't a collection.
 pub fn read_archive(text: Str) -> Archive? {
+  claim if result is some(opened) { has_no_idle_waiver(opened) }
+
   archive = try json.try_decode<Archive>(text)
   flags = try json.try_decode<Flags>(text)
   archive.waiving(

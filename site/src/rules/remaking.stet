@@ -1,5 +1,6 @@
 // What happens to the records when the officer acts on the plan.
 import ./archive { Archive }
+import ./consent { has_no_idle_waiver }
 import ./content { Content }
 import ./edits { new_file_id, with_file }
 import ./holding { Holding, Making, Requirements }
@@ -14,6 +15,8 @@ const remade_suffix = " (remade)"
 // retouching was only accepted for the old one, so that doesn't pass on. The files on the way are
 // recorded as not kept, so that the new one's losses are traced like any other's.
 pub fn with_job_done(archive: Archive, job: Job) -> Archive? {
+  claim if result is some(done) { done == archive or has_no_idle_waiver(done) }
+
   old_file = archive.holdings[job.file]
   name = old_file.name.strip_suffix(remade_suffix) else old_file.name
   requirements = Requirements { ..old_file.requirements, accepts_foreign_retouching: false }

@@ -9,6 +9,7 @@ import widgets/toasts
 import ../collection
 import ../navigation
 import ../rules/archive { Archive }
+import ../rules/consent { has_no_idle_waiver }
 import ../rules/opening { read_archive }
 import ../sample
 
@@ -45,6 +46,8 @@ action load_sample() {
 }
 
 fn replace_with(next: Archive, question: Str) {
+  proved require has_no_idle_waiver(next)
+
   detail = "It replaces the collection that’s here. Undo brings that back until you leave the page."
   if not await dialog.confirm(question, detail: detail, accept: "Replace", is_destructive: true) {
     return

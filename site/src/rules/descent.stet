@@ -1,0 +1,69 @@
+// What a file holds follows from its own line alone, so an edit elsewhere doesn't change it.
+import ./archive { Archive }
+import ./content { Correction, carries }
+import ./lineage { is_hand_work_on }
+import ./survey { Entry, Survey, is_survey_of }
+
+// The file at this position has the correction, which was made on it or passed down to it.
+pub spec fn bears(archive: Archive, at: Size, correction: Correction) -> Bool {
+  decreases at
+
+  file = archive.holdings.get(at) else return false
+  is_hand_work_on(file, correction)
+    or (file.origin is :made(making)
+      and archive.position_of(making.source) is some(source)
+      and source < at
+      and archive.workshop.conversions.get(making.conversion) is some(used)
+      and carries(used, correction.part)
+      and bears(archive, source, correction))
+}
+
+// Each file is still there, made in the same way, though it may have moved in the outline.
+pub spec fn keeps_every_line(before: Archive, after: Archive) -> Bool {
+  after.workshop == before.workshop and every was in before.holdings {
+    after.position_of(was.id) is some(at)
+      and after.holdings[at].origin == was.origin
+      and after.holdings[at].hand_work == was.hand_work
+  }
+}
+
+pub spec fn holds_the_same(now: Entry, was: Entry) -> Bool {
+  now.work == was.work
+    and now.lineage.content.format == was.lineage.content.format
+    and now.lineage.content.holds == was.lineage.content.holds
+    and every correction: Correction {
+      now.lineage.content.corrections.has(correction)
+        == was.lineage.content.corrections.has(correction)
+    }
+}
+
+pub proof fn the_survey_finds_what_is_borne(archive: Archive, survey: Survey, at: Size) {
+  require is_survey_of(archive, survey) and at < survey.entries.size
+  decreases at
+  claim every correction: Correction {
+    survey.entries[at].lineage.content.corrections.has(correction) == bears(archive, at, correction)
+  }
+
+  if survey.entries[at].ancestors.last() is some(source) {
+    the_survey_finds_what_is_borne(archive, survey, source)
+  }
+}
+
+pub proof fn a_kept_line_bears_the_same(
+  before: Archive,
+  after: Archive,
+  was: Size,
+  now: Size,
+  correction: Correction,
+) {
+  require keeps_every_line(before, after)
+  require was < before.holdings.size and after.position_of(before.holdings[was].id) == now
+  decreases was
+  claim bears(after, now, correction) == bears(before, was, correction)
+
+  if before.holdings[was].origin is :made(making)
+      and before.position_of(making.source) is some(source_was)
+      and after.position_of(making.source) is some(source_now) {
+    a_kept_line_bears_the_same(before, after, source_was, source_now, correction)
+  }
+}
