@@ -24,7 +24,7 @@ pub Archive is Json
 // work that's recorded in the same place, or on a new file with a removed one's id.
 pub fn Archive.of(take workshop: Workshop, take holdings: List<Holding>) -> Archive? {
   claim if result is some(made) {
-    made.workshop == workshop
+    identical(made.workshop, workshop)
       and has_no_idle_waiver(made)
       and made.holdings.size == holdings.size
       and every at, file in made.holdings { is_same_record(file, holdings[at]) }
@@ -51,7 +51,7 @@ pub fn Archive.of(take workshop: Workshop, take holdings: List<Holding>) -> Arch
 // Gives the file at each position a waiver for just those of its corrections that `is_waived`
 // picks.
 pub fn Archive.waiving(self, is_waived: fn(Int, Correction) -> Bool) -> Archive {
-  claim result.workshop == @workshop and result.holdings.size == @holdings.size
+  claim identical(result.workshop, @workshop) and result.holdings.size == @holdings.size
   claim every at, file in result.holdings {
     file == Holding {
       ..@holdings[at],

@@ -36,3 +36,12 @@ pub spec fn is_same_record(now: Holding, was: Holding) -> Bool {
   now == Holding { ..was, requirements: now.requirements }
     and is_as_strict(now.requirements, was.requirements)
 }
+
+// The archive has this record, and all of its waiver that the file still has a use for.
+pub spec fn is_recorded(archive: Archive, file: Holding) -> Bool {
+  archive.position_of(file.id) is some(at)
+    and is_same_record(archive.holdings[at], file)
+    and every correction in file.requirements.waived {
+      if bears(archive, at, correction) { archive.holdings[at].requirements.waived.has(correction) }
+    }
+}

@@ -2,7 +2,7 @@
 import ./archive { Archive }
 import ./content { Correction, carries }
 import ./lineage { is_hand_work_on }
-import ./survey { Entry, Survey, is_survey_of }
+import ./survey { Survey, is_survey_of }
 
 // The file at this position has the correction, which was made on it or passed down to it.
 pub spec fn bears(archive: Archive, at: Size, correction: Correction) -> Bool {
@@ -20,21 +20,11 @@ pub spec fn bears(archive: Archive, at: Size, correction: Correction) -> Bool {
 
 // Each file is still there, made in the same way, though it may have moved in the outline.
 pub spec fn keeps_every_line(before: Archive, after: Archive) -> Bool {
-  after.workshop == before.workshop and every was in before.holdings {
+  identical(after.workshop, before.workshop) and every was in before.holdings {
     after.position_of(was.id) is some(at)
       and after.holdings[at].origin == was.origin
       and after.holdings[at].hand_work == was.hand_work
   }
-}
-
-pub spec fn holds_the_same(now: Entry, was: Entry) -> Bool {
-  now.work == was.work
-    and now.lineage.content.format == was.lineage.content.format
-    and now.lineage.content.holds == was.lineage.content.holds
-    and every correction: Correction {
-      now.lineage.content.corrections.has(correction)
-        == was.lineage.content.corrections.has(correction)
-    }
 }
 
 pub proof fn the_survey_finds_what_is_borne(archive: Archive, survey: Survey, at: Size) {
@@ -65,5 +55,26 @@ pub proof fn a_kept_line_bears_the_same(
       and before.position_of(making.source) is some(source_was)
       and after.position_of(making.source) is some(source_now) {
     a_kept_line_bears_the_same(before, after, source_was, source_now, correction)
+  }
+}
+
+pub proof fn a_kept_line_holds_the_same(
+  before: Archive,
+  was: Survey,
+  after: Archive,
+  now: Survey,
+  from: Size,
+  to: Size,
+) {
+  require is_survey_of(before, was) and is_survey_of(after, now) and keeps_every_line(before, after)
+  require from < before.holdings.size and after.position_of(before.holdings[from].id) == to
+  decreases from
+  claim now.entries[to].work == was.entries[from].work
+  claim now.entries[to].lineage.content == was.entries[from].lineage.content
+
+  if before.holdings[from].origin is :made(making)
+      and before.position_of(making.source) is some(source_from)
+      and after.position_of(making.source) is some(source_to) {
+    a_kept_line_holds_the_same(before, was, after, now, source_from, source_to)
   }
 }

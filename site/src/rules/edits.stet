@@ -1,7 +1,7 @@
 // The changes that an officer can make. Each returns none if the records would no longer fit.
 import extra/viewers/nesting
 import ./archive { Archive }
-import ./consent { asks_as_much, gives_up_nothing, gives_up_nothing_but_for, is_same_record }
+import ./consent { asks_as_much, gives_up_nothing, gives_up_nothing_but_for, is_recorded }
 import ./conversion { Conversion, Id }
 import ./holding { Holding, Making }
 import ./workshop { Format }
@@ -18,7 +18,9 @@ pub fn new_file_id(archive: Archive) -> Id {
 pub fn with_file(archive: Archive, file: Holding) -> Archive? {
   claim if result is some(edited) { gives_up_nothing_but_for(file.id, archive, edited) }
   claim if result is some(edited) {
-    edited.find(file.id) is some(saved) and is_same_record(saved, file)
+    identical(edited.workshop, archive.workshop)
+      and is_recorded(edited, file)
+      and every other in archive.holdings { other.id == file.id or is_recorded(edited, other) }
   }
 
   claim if result is some(edited) and asks_as_much(archive, file) {

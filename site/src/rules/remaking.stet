@@ -1,12 +1,12 @@
 // What happens to the records when the officer acts on the plan.
 import ./archive { Archive }
 import ./consent { has_no_idle_waiver }
-import ./content { Content }
+import ./content { Content, Correction }
 import ./edits { new_file_id, with_file }
 import ./holding { Holding, Making, Requirements }
 import ./needs { needs_of }
 import ./plan { Job }
-import ./quality { by_quality }
+import ./quality { Quality, by_quality }
 import ./survey { Entry, Survey }
 
 const remade_suffix = " (remade)"
@@ -46,6 +46,27 @@ pub fn with_job_done(archive: Archive, job: Job) -> Archive? {
 
 // Lowers only those requirements that a copy with this content wouldn't meet.
 pub fn settling_for(survey: Survey, file: Entry, made: Content) -> Requirements {
+  spec had = file.lineage.content
+  spec was = file.holding.requirements
+  claim every quality: Quality {
+    if made.holds.of(quality) < (was.levels.of(quality) else had.holds.of(quality)) {
+      result.levels.of(quality) == made.holds.of(quality)
+    } else {
+      result.levels.of(quality) == was.levels.of(quality)
+    }
+  }
+
+  claim every correction: Correction {
+    result.waived.has(correction)
+      == (was.waived.has(correction)
+        or (had.corrections.has(correction) and not made.corrections.has(correction)))
+  }
+
+  claim result.accepts_foreign_retouching
+    == (was.accepts_foreign_retouching or any correction in made.corrections {
+      correction.part == :image and not had.corrections.has(correction)
+    })
+
   needs = needs_of(survey, file)
   asked = file.holding.requirements
   Requirements {

@@ -22,7 +22,7 @@ spec fn follows_its_line(entries: [Entry], entry: Entry) -> Bool {
 }
 
 pub spec fn is_survey_of(archive: Archive, survey: Survey) -> Bool {
-  survey.workshop == archive.workshop
+  identical(survey.workshop, archive.workshop)
     and survey.entries.size == archive.holdings.size
     and (every at, entry in survey.entries { entry.holding == archive.holdings[at] })
     and every entry in survey.entries { is_traced(archive, survey.entries, entry) }
