@@ -1,11 +1,17 @@
 // What the plan's buttons achieve, once the collection has been saved and assessed again.
 import ./archive { Archive }
 import ./assessment { Assessment }
-import ./descent { a_kept_line_holds_the_same, keeps_every_line, the_survey_finds_what_is_borne }
+import ./consent { is_recorded }
+import ./descent {
+  a_copy_holds_what_its_steps_make, a_kept_line_holds_the_same, is_made_by, keeps_every_line,
+  the_survey_finds_what_is_borne,
+}
 import ./edits { with_file }
 import ./holding { Holding }
-import ./needs { is_replaced, needs_of }
-import ./remaking { settling_for }
+import ./needs { is_replaced, needs_of, stands_in_for }
+import ./plan { Job, can_be_done }
+import ./quality { Quality }
+import ./remaking { settling_for, takes_over, with_job_done }
 import ./survey { is_survey_of }
 import ./verdict { Route, works }
 
@@ -46,5 +52,53 @@ pub proof fn settling_makes_a_file_remakeable(
     entry = now.survey.entries[to]
     prove needs_of(now.survey, entry).are_met_by(nearest.content)
     prove is_replaced(now.survey, entry) or works(now.survey, entry, Route { ..nearest, source })
+  }
+}
+
+// The work has been done, so the plan mustn't ask for it again. plan_for claims `can_be_done` of
+// each job.
+pub proof fn a_job_that_is_done_replaces_its_file(
+  before: Archive,
+  was: Assessment,
+  after: Archive,
+  now: Assessment,
+  job: Job,
+) {
+  require is_survey_of(before, was.survey) and is_survey_of(after, now.survey)
+  require can_be_done(was.survey, job)
+  require with_job_done(before, job) returns _
+    and identical(with_job_done(before, job), some(after))
+
+  spec old_file = before.holdings[job.file]
+  claim after.position_of(old_file.id) is some(to) and now.status(to) == :replaced
+  claim any newer in now.survey.entries {
+    takes_over(newer.holding, old_file) and newer.lineage.content == job.route.content
+  }
+
+  spec start = before.holdings[job.route.source].id
+  prove keeps_every_line(before, after)
+  if after.position_of(old_file.id) is some(to)
+      and after.position_of(start) is some(source)
+      and after.holdings.find_where(
+        it => takes_over(it, old_file) and is_made_by(after, it.id, start, job.route.steps)
+      ) is some(newer) {
+    a_kept_line_holds_the_same(before, was.survey, after, now.survey, job.file, to)
+    a_kept_line_holds_the_same(before, was.survey, after, now.survey, job.route.source, source)
+    a_copy_holds_what_its_steps_make(after, now.survey, newer, source, job.route.steps)
+    the_survey_finds_what_is_borne(after, now.survey, to)
+    prove now.survey.entries[newer].lineage.content == job.route.content
+    file = was.survey.entries[job.file]
+    prove is_recorded(after, old_file)
+    prove needs_of(was.survey, file).are_met_by(job.route.content)
+    prove every quality: Quality {
+      job.route.content.holds.of(quality)
+        >= (old_file.requirements.levels.of(quality) else file.lineage.content.holds.of(quality))
+    }
+
+    prove every correction in file.lineage.content.corrections {
+      job.route.content.corrections.has(correction) or old_file.requirements.waived.has(correction)
+    }
+
+    prove stands_in_for(now.survey.entries[newer], now.survey.entries[to])
   }
 }

@@ -1,7 +1,7 @@
 // Only the officer may give something up. These say that of a collection before and after an edit.
 import ./archive { Archive }
 import ./conversion { Id }
-import ./descent { bears }
+import ./descent { a_kept_line_bears_the_same, bears, keeps_every_line }
 import ./holding { Holding, Requirements }
 
 // Every file asks as much of a new copy as it did, and a new file asks for all that it holds.
@@ -44,4 +44,26 @@ pub spec fn is_recorded(archive: Archive, file: Holding) -> Bool {
     and every correction in file.requirements.waived {
       if bears(archive, at, correction) { archive.holdings[at].requirements.waived.has(correction) }
     }
+}
+
+pub spec fn keeps_every_record(before: Archive, after: Archive) -> Bool {
+  identical(after.workshop, before.workshop)
+    and every file in before.holdings { is_recorded(after, file) }
+}
+
+pub proof fn records_stay_kept(first: Archive, second: Archive, third: Archive) {
+  require keeps_every_record(first, second) and keeps_every_record(second, third)
+  claim keeps_every_record(first, third)
+
+  prove keeps_every_line(second, third)
+  prove every file in first.holdings { is_recorded(third, file) } by {
+    if second.position_of(file.id) is some(from) and third.position_of(file.id) is some(to) {
+      prove is_recorded(third, second.holdings[from])
+      prove every correction in file.requirements.waived {
+        bears(third, to, correction) == bears(second, from, correction)
+      } by {
+        a_kept_line_bears_the_same(second, third, from, to, correction)
+      }
+    }
+  }
 }

@@ -1,6 +1,8 @@
 // What a file holds follows from its own line alone, so an edit elsewhere doesn't change it.
 import ./archive { Archive }
 import ./content { Correction, carries }
+import ./conversion { Id }
+import ./search { run }
 import ./lineage { is_hand_work_on }
 import ./survey { Survey, is_survey_of }
 
@@ -25,6 +27,18 @@ pub spec fn keeps_every_line(before: Archive, after: Archive) -> Bool {
       and after.holdings[at].origin == was.origin
       and after.holdings[at].hand_work == was.hand_work
   }
+}
+
+// The file is recorded as made from `source` by just these conversions, with no work by hand.
+pub spec fn is_made_by(archive: Archive, id: Id, source: Id, steps: [Id]) -> Bool {
+  decreases steps.size
+
+  last = steps.last() else return id == source
+  archive.position_of(id) is some(at)
+    and archive.holdings[at].hand_work is none
+    and archive.holdings[at].origin is :made(making)
+    and making.conversion == last
+    and is_made_by(archive, making.source, source, steps[..steps.size - 1])
 }
 
 pub proof fn the_survey_finds_what_is_borne(archive: Archive, survey: Survey, at: Size) {
@@ -76,5 +90,46 @@ pub proof fn a_kept_line_holds_the_same(
       and before.position_of(making.source) is some(source_from)
       and after.position_of(making.source) is some(source_to) {
     a_kept_line_holds_the_same(before, was, after, now, source_from, source_to)
+  }
+}
+
+pub proof fn a_kept_line_has_the_same_steps(
+  before: Archive,
+  after: Archive,
+  id: Id,
+  source: Id,
+  steps: [Id],
+) {
+  require keeps_every_line(before, after) and is_made_by(before, id, source, steps)
+  decreases steps.size
+  claim is_made_by(after, id, source, steps)
+
+  if not steps.is_empty()
+      and before.position_of(id) is some(at)
+      and before.holdings[at].origin is :made(making) {
+    a_kept_line_has_the_same_steps(before, after, making.source, source, steps[..steps.size - 1])
+  }
+}
+
+// So the outline shows of a new copy just what the plan promised.
+pub proof fn a_copy_holds_what_its_steps_make(
+  archive: Archive,
+  survey: Survey,
+  at: Size,
+  source: Size,
+  steps: [Id],
+) {
+  require is_survey_of(archive, survey)
+    and at < survey.entries.size
+    and source < survey.entries.size
+  require is_made_by(archive, archive.holdings[at].id, archive.holdings[source].id, steps)
+  decreases steps.size
+  claim survey.entries[at].work == survey.entries[source].work
+  claim if run(archive.workshop, survey.entries[source].lineage.content, steps) is some(made) {
+    survey.entries[at].lineage.content == made
+  }
+
+  if not steps.is_empty() and survey.entries[at].ancestors.last() is some(parent) {
+    a_copy_holds_what_its_steps_make(archive, survey, parent, source, steps[..steps.size - 1])
   }
 }

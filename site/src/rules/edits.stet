@@ -20,6 +20,9 @@ pub fn with_file(archive: Archive, file: Holding) -> Archive? {
   claim if result is some(edited) {
     identical(edited.workshop, archive.workshop)
       and is_recorded(edited, file)
+      and (every now in edited.holdings {
+        now.id == file.id or archive.position_of(now.id) is not none
+      })
       and every other in archive.holdings { other.id == file.id or is_recorded(edited, other) }
   }
 

@@ -71,7 +71,7 @@ spec fn is_complete(assessment: Assessment, plan: Plan, count: Int) -> Bool {
     and every at in plan.beyond_reach { assessment.verdicts.get(at) is not some(:replaceable(_)) }
 }
 
-spec fn can_be_done(survey: Survey, job: Job) -> Bool {
+pub spec fn can_be_done(survey: Survey, job: Job) -> Bool {
   survey.entries.get(job.file) is some(file)
     and works(survey, file, job.route)
     and needs_of(survey, file).are_met_by(job.route.content)

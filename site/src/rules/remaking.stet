@@ -1,7 +1,10 @@
 // What happens to the records when the officer acts on the plan.
 import ./archive { Archive }
-import ./consent { has_no_idle_waiver }
+import ./consent {
+  asks_as_much, has_no_idle_waiver, is_as_strict, keeps_every_record, records_stay_kept,
+}
 import ./content { Content, Correction }
+import ./descent { a_kept_line_has_the_same_steps, is_made_by, keeps_every_line }
 import ./edits { new_file_id, with_file }
 import ./holding { Holding, Making, Requirements }
 import ./needs { needs_of }
@@ -16,12 +19,36 @@ const remade_suffix = " (remade)"
 // recorded as not kept, so that the new one's losses are traced like any other's.
 pub fn with_job_done(archive: Archive, job: Job) -> Archive? {
   claim if result is some(done) { done == archive or has_no_idle_waiver(done) }
+  claim if result is some(done) { keeps_every_record(archive, done) }
+  claim if result is some(done) {
+    every file in done.holdings {
+      asks_as_much(archive, file) or takes_over(file, archive.holdings[job.file])
+    }
+  }
+
+  claim if result is some(done) and not job.route.steps.is_empty() {
+    any newer in done.holdings {
+      takes_over(newer, archive.holdings[job.file])
+        and is_made_by(done, newer.id, archive.holdings[job.route.source].id, job.route.steps)
+    }
+  }
 
   old_file = archive.holdings[job.file]
   name = old_file.name.strip_suffix(remade_suffix) else old_file.name
   requirements = Requirements { ..old_file.requirements, accepts_foreign_retouching: false }
   var edited = archive, source = archive.holdings[job.route.source].id
+  spec start = source
   for done, conversion in job.route.steps {
+    invariant keeps_every_record(archive, edited)
+    invariant every file in edited.holdings {
+      asks_as_much(archive, file) or (done == job.route.steps.size and takes_over(file, old_file))
+    }
+
+    invariant is_made_by(edited, source, start, job.route.steps[..done])
+    invariant if 0 < done and done == job.route.steps.size {
+      edited.position_of(source) is some(at) and takes_over(edited.holdings[at], old_file)
+    }
+
     id = new_file_id(edited)
     origin = holding.Origin.made(Making { source, conversion })
     file = if done + 1 < job.route.steps.size {
@@ -37,11 +64,37 @@ pub fn with_job_done(archive: Archive, job: Job) -> Archive? {
       }
     }
 
+    spec before = edited
     edited = try with_file(edited, file)
+    prove keeps_every_record(before, edited)
+    prove keeps_every_line(before, edited)
+    prove archive.position_of(id) is none
+    prove every other in edited.holdings { other.id == id or asks_as_much(archive, other) } by {
+      if other.id != id {
+        prove before.position_of(other.id) is not none
+        if before.position_of(other.id) is some(at) {
+          prove asks_as_much(archive, before.holdings[at])
+            and is_as_strict(other.requirements, before.holdings[at].requirements)
+        }
+      }
+    }
+
+    proof records_stay_kept(archive, before, edited)
+    proof a_kept_line_has_the_same_steps(before, edited, source, start, job.route.steps[..done])
     source = id
   }
 
   edited
+}
+
+pub spec fn takes_over(newer: Holding, old_file: Holding) -> Bool {
+  newer.replaces == old_file.id
+    and newer.condition == :intact
+    and newer.is_master == old_file.is_master
+    and is_as_strict(newer.requirements, Requirements {
+      ..old_file.requirements,
+      accepts_foreign_retouching: false,
+    })
 }
 
 // Lowers only those requirements that a copy with this content wouldn't meet.
