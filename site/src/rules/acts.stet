@@ -76,7 +76,6 @@ pub proof fn a_job_that_is_done_replaces_its_file(
   }
 
   spec start = before.holdings[job.route.source].id
-  prove keeps_every_line(before, after)
   if after.position_of(old_file.id) is some(to)
       and after.position_of(start) is some(source)
       and after.holdings.find_where(

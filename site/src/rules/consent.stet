@@ -51,11 +51,10 @@ pub spec fn keeps_every_record(before: Archive, after: Archive) -> Bool {
     and every file in before.holdings { is_recorded(after, file) }
 }
 
-pub proof fn records_stay_kept(first: Archive, second: Archive, third: Archive) {
+proof fn records_stay_kept(first: Archive, second: Archive, third: Archive) {
   require keeps_every_record(first, second) and keeps_every_record(second, third)
   claim keeps_every_record(first, third)
 
-  prove keeps_every_line(second, third)
   prove every file in first.holdings { is_recorded(third, file) } by {
     if second.position_of(file.id) is some(from) and third.position_of(file.id) is some(to) {
       prove is_recorded(third, second.holdings[from])
@@ -64,6 +63,29 @@ pub proof fn records_stay_kept(first: Archive, second: Archive, third: Archive) 
       } by {
         a_kept_line_bears_the_same(second, third, from, to, correction)
       }
+    }
+  }
+}
+
+// `before` is `first` with some files added, and `after` has one more, with this id.
+pub proof fn one_more_file_changes_no_other(
+  first: Archive,
+  before: Archive,
+  after: Archive,
+  id: Id,
+) {
+  require keeps_every_record(first, before) and keeps_every_record(before, after)
+  require every file in before.holdings { file.id < id and asks_as_much(first, file) }
+  require every file in after.holdings { file.id == id or before.position_of(file.id) is not none }
+  claim keeps_every_record(first, after) and keeps_every_line(before, after)
+  claim first.position_of(id) is none
+  claim every file in after.holdings { file.id == id or asks_as_much(first, file) }
+
+  records_stay_kept(first, before, after)
+  prove every file in after.holdings { file.id == id or asks_as_much(first, file) } by {
+    if file.id != id and before.position_of(file.id) is some(at) {
+      prove is_recorded(after, before.holdings[at])
+      prove is_as_strict(file.requirements, before.holdings[at].requirements)
     }
   }
 }

@@ -107,10 +107,6 @@ proof fn a_recorded_loss_is_real(archive: Archive, survey: Survey, at: Size) {
     corrections_come_from_earlier_files(archive, survey, source)
     used = archive.workshop.conversions[making.conversion]
     a_copy_records_its_fall(survey.entries[source].lineage, file.holding, used)
-    prove is_a_fall(survey, file)
-      or has_clean_record(file.lineage)
-      or not has_clean_record(survey.entries[source].lineage)
-    prove if is_a_fall(survey, survey.entries[source]) { line_has_a_fall(survey, file) }
   }
 }
 

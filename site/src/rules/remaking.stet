@@ -1,7 +1,8 @@
 // What happens to the records when the officer acts on the plan.
 import ./archive { Archive }
 import ./consent {
-  asks_as_much, has_no_idle_waiver, is_as_strict, keeps_every_record, records_stay_kept,
+  asks_as_much, has_no_idle_waiver, is_as_strict, keeps_every_record,
+  one_more_file_changes_no_other,
 }
 import ./content { Content, Correction }
 import ./descent { a_kept_line_has_the_same_steps, is_made_by, keeps_every_line }
@@ -66,20 +67,7 @@ pub fn with_job_done(archive: Archive, job: Job) -> Archive? {
 
     spec before = edited
     edited = try with_file(edited, file)
-    prove keeps_every_record(before, edited)
-    prove keeps_every_line(before, edited)
-    prove archive.position_of(id) is none
-    prove every other in edited.holdings { other.id == id or asks_as_much(archive, other) } by {
-      if other.id != id {
-        prove before.position_of(other.id) is not none
-        if before.position_of(other.id) is some(at) {
-          prove asks_as_much(archive, before.holdings[at])
-            and is_as_strict(other.requirements, before.holdings[at].requirements)
-        }
-      }
-    }
-
-    proof records_stay_kept(archive, before, edited)
+    proof one_more_file_changes_no_other(archive, before, edited, id)
     proof a_kept_line_has_the_same_steps(before, edited, source, start, job.route.steps[..done])
     source = id
   }
