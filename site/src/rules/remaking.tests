@@ -1,5 +1,6 @@
 import ./assessment { Assessment }
 import ./conversion { Id }
+import ./drawn
 import ./fixtures {
   archive_of, corrected, damaged, made, original, shrink, small_workshop, thumbnail,
 }
@@ -94,4 +95,43 @@ test "settling accepts foreign retouching only if it has to, and the new copy do
     expect done.holdings.map(it => it.requirements.accepts_foreign_retouching)
       == [is_retouched, false, false]
   }
+}
+
+// The claims say what comes of an act that's accepted. These see that it always is.
+test "any job can be recorded, and then just that file leaves the plan" (seed: u32) {
+  archive = drawn.collection(seed)
+  for job in plan_for(Assessment.of(archive)).jobs {
+    done = with_job_done(archive, job) else panic("it fits")
+    expect done.holdings.size == archive.holdings.size + job.route.steps.size
+    expect in_the_plan(done)
+      == in_the_plan(archive).filter(id => id != archive.holdings[job.file].id)
+  }
+}
+
+fn in_the_plan(archive: Archive) -> List<Id> {
+  plan = plan_for(Assessment.of(archive))
+  (plan.jobs.map(job => job.file) + plan.beyond_reach).map(at => archive.holdings[at].id).sorted()
+}
+
+test "any file that has a nearest route can be settled, and then remade" (seed: u32) {
+  archive = drawn.collection(seed)
+  before = Assessment.of(archive)
+  for at in plan_for(before).beyond_reach {
+    :falls_short(nearest) = before.verdicts[at] else continue
+    file = before.survey.entries[at]
+    requirements = settling_for(before.survey, file, nearest.content)
+    settled = with_file(archive, Holding { ..file.holding, requirements }) else panic("it fits")
+    expect plan_for(Assessment.of(settled)).jobs
+      .any(job => settled.holdings[job.file].id == file.holding.id)
+  }
+}
+
+test "settling may make an earlier replacement good enough" {
+  var lost = damaged(original(1))
+  newer = Holding { ..made(2, 1, shrink), replaces: 1 }
+  before = Assessment.of(archive_of([lost, newer]))
+  expect before.status(0) == :beyond_reach
+  :falls_short(nearest) = before.verdicts[0] else panic("the source is too small")
+  lost.requirements = settling_for(before.survey, before.survey.entries[0], nearest.content)
+  expect Assessment.of(archive_of([lost, newer])).status(0) == :replaced
 }

@@ -1,7 +1,7 @@
 import ./content { Part }
 import ./fixtures {
   archive_of, corrected, damaged, duplicate, jpeg, keeps, made, original, png, read_text, shrink,
-  small_workshop, thumbnail, to_png, upscale,
+  small_workshop, thumbnail, tiff, to_png, upscale,
 }
 import ./holding { Holding }
 import ./workshop { Workshop }
@@ -151,4 +151,23 @@ test "hand corrections that aren't required are still kept where they can be" {
   var proofread = corrected(made(2, 1, read_text), :text)
   proofread.requirements.waived = [Correction { file: 2, part: :text }]
   expect judge([original(1), proofread, made(3, 2, duplicate)])[1] == "3: Duplicate"
+}
+
+test "of two sources that hold as much, one that isn't padded wins, and then a current one" {
+  var workshop = small_workshop()
+  lost = damaged(made(5, 1, shrink))
+  workshop.conversions[shrink].reads = []
+  files = [
+    damaged(original(1)),
+    damaged(made(2, 1, shrink)),
+    made(3, 2, upscale),
+    made(4, 2, to_png),
+    lost,
+  ]
+  expect judge(files, workshop: workshop)[4] == "4: Shrink"
+
+  twins = [original(1), made(2, 1, to_png), damaged(made(3, 1, shrink))]
+  expect judge(twins, workshop: workshop)[2] == "1: Shrink"
+  workshop.formats[tiff].standing = :obsolete
+  expect judge(twins, workshop: workshop)[2] == "2: Shrink"
 }

@@ -1,0 +1,73 @@
+// Compares the route that's chosen with every route of up to three steps, by README.md's
+// tie-breaks.
+import ./assessment { Assessment }
+import ./drawn
+import ./needs { Needs, may_be_source, needs_of }
+import ./quality { Quality }
+import ./survey { Entry, Survey }
+import ./verdict { Route }
+
+fn short_routes(survey: Survey, file: Entry) -> List<Route> {
+  var found = List<Route>(), latest = List<Route>()
+  for source, entry in survey.entries {
+    if may_be_source(survey, entry, file) {
+      latest.push(Route { source, steps: [], content: entry.lineage.content })
+    }
+  }
+
+  for _ in 0..3 {
+    latest = latest.flat_map(route => survey.workshop.conversions.keys().filter_map(id => {
+      content = try survey.workshop.convert(route.content, id)
+      Route { source: route.source, steps: route.steps + [id], content }
+    }))
+
+    found.extend(latest)
+  }
+
+  found
+}
+
+// The better route has the smaller number at the first place where two of these differ.
+fn faults(survey: Survey, file: Entry, needs: Needs, route: Route) -> List<Int> {
+  (made, own) = (route.content, file.lineage.content.corrections)
+  source = survey.entries[route.source].lineage
+  foreign = made.corrections.count(it => it.part == :image and not own.has(it))
+  unmet = Quality.all.sum(it => max(needs.levels.of(it) - made.holds.of(it), 0))
+    + needs.corrections.count(it => not made.corrections.has(it))
+    + if file.holding.requirements.accepts_foreign_retouching { 0 } else { foreign }
+
+  [
+    unmet,
+    Quality.all.sum(it => max(file.lineage.looks.of(it) - made.holds.of(it), 0)),
+    -own.count(it => made.corrections.has(it)),
+    foreign,
+    if file.holding.origin is :made(making) and route.steps.last() == making.conversion {
+      0
+    } else {
+      1
+    },
+    route.steps.size,
+    -Quality.all.sum(it => source.content.holds.of(it)),
+    Quality.all.sum(it => source.looks.of(it) - source.content.holds.of(it)),
+    if survey.workshop.standing(source.content.format) == :current { 0 } else { 1 },
+  ]
+}
+
+test "no short route is better than the one that's listed" (seed: u32) {
+  assessment = Assessment.of(drawn.collection(seed))
+  survey = assessment.survey
+  for at, file in survey.entries {
+    needs = needs_of(survey, file)
+    rivals = short_routes(survey, file).filter(it => needs.accepts_format(it.content.format))
+    best = rivals.map(it => faults(survey, file, needs, it)).min()
+    match assessment.verdicts[at] {
+      :replaceable(chosen) | :falls_short(chosen) => {
+        listed = faults(survey, file, needs, chosen)
+        expect (listed[0] == 0) == (assessment.verdicts[at] is :replaceable(_))
+        expect best == listed
+          or (chosen.steps.size > 3 and rivals.all(it => listed < faults(survey, file, needs, it)))
+      }
+      :no_route | :no_source => expect rivals.is_empty()
+    }
+  }
+}

@@ -1,0 +1,70 @@
+// Collections for tests to draw, with several works and a workshop of their own. They're small, and
+// most conversions keep most things, so that a file often has several routes that tie.
+import random { Rng }
+import ./archive { Archive }
+import ./content { Part }
+import ./conversion { Conversion, Effect, Id }
+import ./fixtures { archive_of, corrected, keeps, made, original, small_workshop, jpeg, png, tiff }
+import ./holding { Condition, Holding }
+import ./quality { ByQuality }
+import ./workshop { Standing }
+
+pub fn collection(seed: u32) -> Archive {
+  var rng = random.new(seed), workshop = small_workshop()
+  formats: List<Id> = [tiff, jpeg, png]
+  for format in formats {
+    workshop.formats[format].standing =
+      pick(edit rng, [Standing.current, :current, :current, :current, :obsolete, :unreadable])
+    workshop.formats[format].successor = sometimes(edit rng, formats)
+  }
+
+  workshop.conversions = Map()
+  for id in 1..=5 { workshop.conversions[id] = conversion(edit rng, formats) }
+
+  var files: List<Holding> = [original(1)]
+  for id in 2..=7 { files.push(file(edit rng, id)) }
+  archive = archive_of(files, workshop: workshop)
+  waives = files.map(_ => rng.below(3) == 0)
+  archive.waiving((at, _) => waives[at])
+}
+
+fn conversion(edit rng: Rng, formats: [Id]) -> Conversion {
+  Conversion {
+    name: "Drawn",
+    reads: if sometimes(edit rng, formats) is some(format) { [format] } else { [] },
+    writes: sometimes(edit rng, formats),
+    least_resolution: sometimes(edit rng, [3]) else 0,
+    is_available: rng.below(6) > 0,
+    effects: ByQuality {
+      ..keeps,
+      resolution: sometimes(edit rng, [Effect.reduce(2), :reduce(4), :pad(5), :discard]) else :keep,
+      text: sometimes(edit rng, [Effect.add, :discard]) else :keep,
+      contents: sometimes(edit rng, [Effect.add, :discard]) else :keep,
+    },
+  }
+}
+
+fn file(edit rng: Rng, id: Id) -> Holding {
+  var drawn = if rng.below(8) == 0 {
+    original(id)
+  } else {
+    made(id, rng.below(id - 1) + 1, rng.below(5) + 1)
+  }
+
+  drawn.is_master = rng.below(3) == 0
+  drawn.condition = sometimes(edit rng, [Condition.damaged, :damaged, :not_kept]) else :intact
+  drawn.requirements.levels.resolution = sometimes(edit rng, [0, 2, 5])
+  drawn.requirements.accepts_foreign_retouching = rng.below(3) == 0
+  if sometimes(edit rng, [Part.image, :image, :text, :contents]) is some(part) {
+    corrected(drawn, part)
+  } else {
+    drawn
+  }
+}
+
+fn pick<T: Copy>(edit rng: Rng, choices: [T]) -> T { choices[rng.below(choices.size)] }
+
+// Returns none two times in three.
+fn sometimes<T: Copy>(edit rng: Rng, choices: [T]) -> T? {
+  if rng.below(3) == 0 { pick(edit rng, choices) } else { none }
+}
