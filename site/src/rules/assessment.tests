@@ -14,3 +14,15 @@ test "a file's status depends on whether it's needed now, and whether it has a r
   expect List.filled_by(6, at => assessment.status(at))
     == [:irreplaceable, :replaceable, :to_remake, :beyond_reach, :replaced, :not_kept]
 }
+
+test "a false master is counted until it's replaced or let go" {
+  poor = Holding { ..made(2, 1, shrink), is_master: true }
+  counts = [
+    [original(1), poor].list(),
+    [original(1), damaged(poor)].list(),
+    [original(1), Holding { ..poor, condition: :not_kept }].list(),
+    [original(1), poor, Holding { ..made(3, 1, shrink), replaces: 2 }].list(),
+  ].map(files => Assessment.of(archive_of(files)).count_false_masters())
+
+  expect counts == [1, 1, 0, 0]
+}

@@ -1,0 +1,42 @@
+import test_tabs { BrowserTab }
+import ../rules/holding
+import ../rules/opening { read_archive }
+import ../sample
+import ../steps { open_page, select }
+
+with test_tabs
+
+const catalog_image = 15
+
+// Expects that what's saved is the sample, but for this one file's requirements.
+fn expect_saved(tab: BrowserTab, requirements: holding.Requirements) {
+  var expected = copy sample.collection().holdings
+  expected[catalog_image - 1].requirements = requirements
+  expect read_archive(tab.stored(:local, "collection") else "")?.holdings == expected
+}
+
+test "each field changes its own requirement, and nothing else" {
+  tab = open_page()
+  select(tab, catalog_image)
+  var required = holding.Requirements {}
+
+  tab.type("Required color", "Not needed")
+  required.levels.color = 0
+  expect_saved(tab, required)
+
+  tab.click("Accept retouching that this file doesn’t have")
+  required.accepts_foreign_retouching = true
+  expect_saved(tab, required)
+
+  tab.click("Its hand corrections")
+  required.waived = [Correction { file: 14, part: :image }]
+  expect_saved(tab, required)
+
+  tab.click("Accept retouching that this file doesn’t have")
+  required.accepts_foreign_retouching = false
+  expect_saved(tab, required)
+
+  tab.click("Its hand corrections")
+  required.waived = []
+  expect_saved(tab, required)
+}
