@@ -96,7 +96,12 @@ pub fn Archive.position_of(self, id: Id) -> Int? { position_in(@holdings, id) }
 
 pub fn Archive.find(self, id: Id) -> read Holding? { @holdings.first_where(it => it.id == id) }
 
-pub fn position_in(holdings: [Holding], id: Id) -> Int? { holdings.find_where(it => it.id == id) }
+pub fn position_in(holdings: [Holding], id: Id) -> Int? {
+  claim if result is some(at) { holdings.get(at)?.id == id }
+  claim (result is none) == every file in holdings { file.id != id }
+
+  holdings.find_where(it => it.id == id)
+}
 
 pub fn has_origin(workshop: Workshop, holdings: [Holding], at: Int) -> Bool {
   require 0 <= at < holdings.size
