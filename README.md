@@ -30,38 +30,73 @@ until it can, and the download still has them. `?` shows the help and the keys.
 
 The rules are in site/src/rules, which has no vars or views. These are proved for every collection.
 
+- **A conversion does just what its record says.** Keeping and padding leave a level as it was,
+  reducing caps it, discarding ends it, and adding gives machine-made text or contents. Padding only
+  raises what a file is saved as. Retouching is passed on unless the image is discarded, and
+  corrected text or contents only if they're kept. (conversion.stet, content.stet, lineage.stet)
 - **Nothing lost comes back.** No file has more resolution, color, detail or margin than any file
   that it descends from, and it has all their losses on its record. Text and a contents list can be
   added, but only at the machine-made level. (survey.stet)
 - **A master is flagged** just when it's saved as more than it holds, or has a lost quality or
-  correction on its record. What a file is saved as, and the recording of lost corrections, are
-  only tested. (survey.stet)
+  correction on its record. One that isn't flagged has every level and correction of each file that
+  it descends from. One that is has been padded, or some file in its line really lacks something
+  that its source has. (survey.stet, masters.stet)
 - **Replaceable means that there's a route.** It starts from an intact file of the same work, every
   step is an available conversion that reads the format before it, and the result meets the file's
-  requirements. (verdict.stet, workshop.stet, needs.stet)
+  requirements. It's in the file's own format if that's current, or else its successor if that is,
+  or else any current one. (verdict.stet, workshop.stet, needs.stet, harms.stet)
 - **No route is missed.** If a file is called irreplaceable, no sequence of usable conversions from
   a usable source meets its requirements, however long. Otherwise, no such sequence falls less short
-  of what the file appears to be than the listed one does. That no usable conversion or source is
-  turned away is only tested, and so are the tie-breaks. (search.stet, verdict.stet)
+  of what the file appears to be than the listed one does. The tie-breaks are only tested.
+  (search.stet, verdict.stet)
+  - Every other intact, readable file of the work is a usable source. So is an intact file itself,
+    while it's obsolete and not yet replaced. (needs.stet)
+  - Every available conversion is usable on a readable format that it reads, if it writes a current
+    one and the file has the resolution that it asks for. Reading text needs an image too.
+    (workshop.stet)
+  - The nearest route for a file that can't be remade can be run, and none that ends in the right
+    format is fewer rungs short. If there's no such route, the reason that's given is true.
 - **Hand corrections are never assumed to be repeatable.** No conversion makes one. A file is only
   replaceable from, or replaced by, a file that already carries all its corrections, apart from any
-  that its waiver names. Which conversions carry which corrections, and what a waiver names after
-  each edit, are only tested. (harms.stet)
+  that its waiver names. (harms.stet)
 - **No retouching comes in unasked.** Retouching of the image is *foreign* to a file that doesn't
   itself carry it. No file is called replaceable by a route whose copy would carry some, or replaced
-  by a copy that inherits some, unless the officer has accepted that for this file. Which
-  conversions carry retouching, and what sets the acceptance, are only tested. (harms.stet)
+  by a copy that inherits some, unless the officer has accepted that for this file. (harms.stet)
+- **A file is replaced** just when another that's recorded as its replacement is of the same work,
+  holds the levels and corrections that it requires, and inherits no retouching that it refuses. The
+  replacement's format and condition don't count. (needs.stet, assessment.stet)
+- **Only the officer gives anything up.** No change widens a waiver, or alters a level that the
+  officer set or the acceptance of retouching, but for these: a file's requirement fields, *Settle
+  for the nearest*, *Record as done*, replacing the whole collection, Undo and Redo. After any edit,
+  a waiver names only corrections that its file carries, so it can't cover later work. Opening a
+  collection waives only what its text does. That each field changes just its own requirement is
+  only tested. (consent.stet, edits.stet, opening.stet, ../app.stet, ../collection.stet)
+- ***Settle for the nearest* gives up only what that route lacks,** and accepts retouching only if
+  the route brings some in. The file can then be remade, unless an earlier replacement has become
+  good enough. (remaking.stet, acts.stet)
+- ***Record as done* leaves the old file replaced,** by an intact copy that holds just what the plan
+  said. The copy is a master if the old file was, has its required levels, and has no wider waiver
+  and no acceptance of retouching. Every earlier record is kept. (remaking.stet, acts.stet)
 - **The plan forgets nothing.** Each damaged or obsolete file that's kept and not yet replaced is in
-  it once, with a route that works or among those that have none. A job only waits for an earlier
-  one. Which jobs count as urgent, and the rest of what counts as replaced, are only tested.
-  (plan.stet)
+  it once, with the route that's listed for it or among those that have none. Jobs that read an
+  obsolete format come first, and on each side of that line masters do. A job only waits for an
+  earlier one, and then runs just the rest of its route. (plan.stet)
 - **No file descends from itself.** That's checked on every edit, and on each collection that's
   opened, and it's proved that no other kind of collection can be made. (archive.stet)
 
-All else is only tested: the exact level that each effect gives, the edits, the nearest route for a
-file that can't be remade, saving and undo, and everything that the page draws or says. That the
-search ends isn't proved. It works everything out again at each change, which took about a quarter
-of a second for 540 files.
+### Where the proofs stop
+
+- A claim about an edit says what comes of it if it's accepted. That a fair one is accepted is only
+  tested, on drawn collections, and so is what a move or a removal does to the outline.
+- That each button hands the right file or job to these rules is only tested, as is everything that
+  the page draws, counts or says.
+- Saving and undo are only tested. That includes a full store, another tab's save and text that
+  can't be read. Another tab's save is taken as it is.
+- The claims about every handler, in app.stet and collection.stet, rest on Stet's experimental model
+  of a page. All the claims trust those of Stet's own libraries.
+- A claim says nothing of a call that panics or never ends, and that the search ends isn't proved.
+  It works everything out again at each change, which took about a quarter of a second for 540
+  files.
 
 ## Waiving hand corrections
 
@@ -97,6 +132,9 @@ of a second for 540 files.
 - "Replaceable" supposes that this one file is lost, so two faithful copies each rely on the other.
   A route has at least one conversion, so a plain copy has to be listed as one.
 - Damage is taken to have come after a file's copies were made, so it doesn't spread to them.
+- A replacement that's damaged or obsolete gets its own place in the plan, and the old file stays
+  replaced. It also stays so if the replacement is marked "Not kept", and then neither is in the
+  plan. Whether that should put the old file back is an open question for the owner.
 - An obsolete format can still be read, but not written. An unreadable one can be neither.
 - The best route gives the best copy, up to what the file appears to be. Ties go to the one that
   keeps more of the file's hand corrections, has less foreign retouching, ends with the file's own
