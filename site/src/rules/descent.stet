@@ -131,5 +131,9 @@ pub proof fn a_copy_holds_what_its_steps_make(
 
   if not steps.is_empty() and survey.entries[at].ancestors.last() is some(parent) {
     a_copy_holds_what_its_steps_make(archive, survey, parent, source, steps[..steps.size - 1])
+
+    // With no work by hand, the last copy holds just what its conversion makes.
+    prove archive.workshop.conversions.get(steps[steps.size - 1]) is some(used)
+      and survey.entries[at].lineage.content == survey.entries[parent].lineage.content.after(used)
   }
 }

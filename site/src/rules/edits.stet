@@ -113,10 +113,19 @@ pub fn with_move(archive: Archive, move: nesting.Move) -> Archive? {
 
   var holdings = archive.holdings
   if not move.apply(edit holdings, key_of, source_key_of, with_source) { return none }
+
+  // A move only reorders the files, and changes one's source.
+  prove every file in holdings {
+    any was in archive.holdings { was.id == file.id and was.requirements == file.requirements }
+  }
+
+  prove every file in holdings { asks_as_much(archive, file) }
   Archive.of(archive.workshop, in_outline_order(holdings))
 }
 
 fn with_source(file: Holding, source_key: Text?) -> Holding {
+  claim result == Holding { ..file, origin: result.origin }
+
   :made(making) = file.origin else return file
   source = id_of(source_key else return file)
   Holding { ..file, origin: :made(Making { ..making, source }) }
