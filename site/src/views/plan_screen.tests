@@ -104,3 +104,15 @@ test "a job that comes early says why" {
   expect tab.texts(css(".outcome strong"))
     == ["Do this while its source can still be read.", "Masters come before other copies."]
 }
+
+test "a file is back in the plan once its replacement isn't kept" {
+  tab = open_page()
+  go_to(tab, "Plan")
+  tab.click("Record as done: Reading room edition")
+  go_to(tab, "Outline")
+  expect status(tab, 10) == "Replaced"
+  mark(tab, 19, "Not kept")
+  expect status(tab, 10) == "To remake"
+  go_to(tab, "Plan")
+  expect jobs(tab)[0] == "Reading room edition: Reading room edition > Move DjVu to PDF"
+}
