@@ -4,6 +4,8 @@ import ./quality { ByQuality, Level, Levels, Quality, by_quality, machine_made }
 
 pub type Id = Int where 1 <= it <= 1_000_000_000
 
+pub const highest_id: Id = 1_000_000_000
+
 pub type Effect =
   | keep
   | reduce(Level)

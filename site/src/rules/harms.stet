@@ -3,12 +3,12 @@ import ./archive { Archive }
 import ./assessment { Assessment }
 import ./consent { gives_up_nothing, has_no_idle_waiver }
 import ./content { Content, Correction }
-import ./conversion { Conversion, Effect, Id }
+import ./conversion { Conversion, Effect, Id, highest_id }
 import ./descent { the_survey_finds_what_is_borne }
-import ./needs { needs_of }
+import ./needs { must_be_remade, needs_of, replacement_of }
 import ./quality { Quality, by_quality }
 import ./search { run }
-import ./survey { Survey, is_survey_of }
+import ./survey { Entry, Survey, is_survey_of }
 import ./verdict { Route, works }
 import ./workshop { Workshop }
 
@@ -154,6 +154,38 @@ pub proof fn no_quality_is_lost_to_a_replacement(
         }
     }
   }
+}
+
+// An officer who reads "replaced" stops caring for a file. So however often it has been remade
+// since, the library still has a sound file in its place, or the plan is asking for one.
+pub proof fn a_replaced_file_has_an_heir(archive: Archive, assessment: Assessment, at: Size) {
+  require is_survey_of(archive, assessment.survey) and at < assessment.verdicts.size
+  decreases highest_id - assessment.survey.entries[at].holding.id
+
+  spec survey = assessment.survey
+  claim if assessment.status(at) == :replaced { has_heir(survey, survey.entries[at].holding.id) }
+
+  if replacement_of(survey, survey.entries[at]) is some(newer)
+      and survey.entries.find(newer) is some(newer_at) {
+    a_replaced_file_has_an_heir(archive, assessment, newer_at)
+  }
+}
+
+spec fn has_heir(survey: Survey, id: Id) -> Bool {
+  decreases highest_id - id
+
+  any newer in survey.entries {
+    newer.holding.replaces == id
+      and newer.holding.id > id
+      and (is_sound(survey, newer)
+        or must_be_remade(survey, newer)
+        or has_heir(survey, newer.holding.id))
+  }
+}
+
+spec fn is_sound(survey: Survey, file: Entry) -> Bool {
+  file.holding.condition == :intact
+    and survey.workshop.formats.get(file.lineage.content.format)?.standing == :current
 }
 
 // Retouching paints over what a scan recorded. So a file is only called replaceable, or replaced,
