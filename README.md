@@ -63,8 +63,10 @@ The rules are in site/src/rules, which has no vars or views. These are proved fo
   itself carry it. No file is called replaceable by a route whose copy would carry some, or replaced
   by a copy that inherits some, unless the officer has accepted that for this file. (harms.stet)
 - **A file is replaced** just when another that's recorded as its replacement is of the same work,
-  holds the levels and corrections that it requires, and inherits no retouching that it refuses. The
-  replacement's format and condition don't count. (needs.stet, assessment.stet)
+  holds the levels and corrections that it requires, and inherits no retouching that it refuses. A
+  replacement that isn't kept only counts if it's replaced in its turn. So a replaced file always has
+  an heir that's intact and in a current format, or that's in the plan. (needs.stet, assessment.stet,
+  harms.stet)
 - **Only the officer gives anything up.** No change widens a waiver, or alters a level that the
   officer set or the acceptance of retouching, but for these: a file's requirement fields, *Settle
   for the nearest*, *Record as done*, replacing the whole collection, Undo and Redo. After any edit,
@@ -133,8 +135,8 @@ The rules are in site/src/rules, which has no vars or views. These are proved fo
   A route has at least one conversion, so a plain copy has to be listed as one.
 - Damage is taken to have come after a file's copies were made, so it doesn't spread to them.
 - A replacement that's damaged or obsolete gets its own place in the plan, and the old file stays
-  replaced. It also stays so if the replacement is marked "Not kept", and then neither is in the
-  plan. Whether that should put the old file back is an open question for the owner.
+  replaced. If the replacement is marked "Not kept", and has none of its own, the old file is back in
+  the plan.
 - An obsolete format can still be read, but not written. An unreadable one can be neither.
 - The best route gives the best copy, up to what the file appears to be. Ties go to the one that
   keeps more of the file's hand corrections, has less foreign retouching, ends with the file's own

@@ -1,6 +1,6 @@
 // A survey together with the verdict on each of its files.
 import ./archive { Archive }
-import ./needs { is_replaced, must_be_remade, stands_in_for }
+import ./needs { has_replacement, is_replaced, must_be_remade }
 import ./survey { Survey, is_survey_of }
 import ./verdict { Verdict, is_explained, is_right, verdicts_of }
 
@@ -31,7 +31,7 @@ pub fn Assessment.status(self, at: Size) -> Status {
   claim if result is :irreplaceable | :beyond_reach { @verdicts[at] is not :replaceable(_) }
 
   spec entry = @survey.entries[at]
-  claim (result == :replaced) == any newer in @survey.entries { stands_in_for(newer, entry) }
+  claim (result == :replaced) == has_replacement(@survey, entry)
   claim (result is :to_remake | :beyond_reach) == must_be_remade(@survey, entry)
   claim if result != :replaced {
     (result == :not_kept) == (entry.holding.condition == :not_kept)

@@ -5,7 +5,7 @@ import ./consent { gives_up_nothing, has_no_idle_waiver }
 import ./content { Content, Correction }
 import ./conversion { Conversion, Effect, Id, highest_id }
 import ./descent { the_survey_finds_what_is_borne }
-import ./needs { must_be_remade, needs_of, replacement_of }
+import ./needs { has_replacement, must_be_remade, needs_of }
 import ./quality { Quality, by_quality }
 import ./search { run }
 import ./survey { Entry, Survey, is_survey_of }
@@ -158,16 +158,25 @@ pub proof fn no_quality_is_lost_to_a_replacement(
 
 // An officer who reads "replaced" stops caring for a file. So however often it has been remade
 // since, the library still has a sound file in its place, or the plan is asking for one.
-pub proof fn a_replaced_file_has_an_heir(archive: Archive, assessment: Assessment, at: Size) {
-  require is_survey_of(archive, assessment.survey) and at < assessment.verdicts.size
-  decreases highest_id - assessment.survey.entries[at].holding.id
+pub proof fn a_replaced_file_has_an_heir(assessment: Assessment, at: Size) {
+  require at < assessment.verdicts.size
 
   spec survey = assessment.survey
   claim if assessment.status(at) == :replaced { has_heir(survey, survey.entries[at].holding.id) }
 
-  if replacement_of(survey, survey.entries[at]) is some(newer)
-      and survey.entries.find(newer) is some(newer_at) {
-    a_replaced_file_has_an_heir(archive, assessment, newer_at)
+  replacements_lead_to_an_heir(survey, survey.entries[at])
+}
+
+proof fn replacements_lead_to_an_heir(survey: Survey, file: Entry) {
+  decreases highest_id - file.holding.id
+  claim if has_replacement(survey, file) { has_heir(survey, file.holding.id) }
+
+  prove every newer in survey.entries {
+    if newer.holding.replaces == file.holding.id and has_replacement(survey, newer) {
+      has_heir(survey, newer.holding.id)
+    }
+  } by {
+    if newer.holding.replaces == file.holding.id { replacements_lead_to_an_heir(survey, newer) }
   }
 }
 

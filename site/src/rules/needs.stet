@@ -1,6 +1,6 @@
 // What a new copy of a file has to have, and which files it may be made from.
 import ./content { Content, Correction }
-import ./conversion { Id }
+import ./conversion { Id, highest_id }
 import ./quality { Levels, Quality, by_quality, reaches }
 import ./survey { Entry, Survey }
 
@@ -80,16 +80,42 @@ pub spec fn stands_in_for(newer: Entry, file: Entry) -> Bool {
     }
 }
 
-// A later edit can show that a replacement isn't good enough after all, and then it doesn't count.
-pub fn replacement_of(survey: Survey, file: Entry) -> read Entry? {
-  claim if result is some(newer) { survey.entries.has(newer) and stands_in_for(newer, file) }
-  claim (result is none) == every other in survey.entries { not stands_in_for(other, file) }
+// A replacement that the library has let go is no use, unless it was replaced in its turn.
+pub spec fn has_replacement(survey: Survey, file: Entry) -> Bool {
+  decreases highest_id - file.holding.id
 
-  survey.entries.first_where(
-    other => other.holding.replaces == file.holding.id
-      and other.work == file.work
-      and needs_of(survey, file).of_replacement(other.holding.id).are_met_by(other.lineage.content)
-  )
+  any newer in survey.entries {
+    stands_in_for(newer, file)
+      and (newer.holding.condition != :not_kept or has_replacement(survey, newer))
+  }
+}
+
+pub fn replacement_of(survey: Survey, file: Entry) -> read Entry? {
+  decreases highest_id - file.holding.id
+  claim (result is not none) == has_replacement(survey, file)
+  claim if result is some(newer) {
+    survey.entries.has(newer)
+      and stands_in_for(newer, file)
+      and (newer.holding.condition != :not_kept or has_replacement(survey, newer))
+  }
+
+  for other in survey.entries {
+    if not is_good_replacement(survey, other, file) { continue }
+    if other.holding.condition != :not_kept or replacement_of(survey, other) is not none {
+      return other
+    }
+  }
+
+  none
+}
+
+// A later edit can show that a replacement isn't good enough after all, and then it doesn't count.
+fn is_good_replacement(survey: Survey, newer: Entry, file: Entry) -> Bool {
+  claim result == stands_in_for(newer, file)
+
+  newer.holding.replaces == file.holding.id
+    and newer.work == file.work
+    and needs_of(survey, file).of_replacement(newer.holding.id).are_met_by(newer.lineage.content)
 }
 
 // A replacement's format is left out, since it gets its own place in the plan if that becomes
@@ -100,7 +126,7 @@ fn Needs.of_replacement(self, replacement: Id) -> Needs {
 }
 
 pub fn is_replaced(survey: Survey, file: Entry) -> Bool {
-  claim result == any newer in survey.entries { stands_in_for(newer, file) }
+  claim result == has_replacement(survey, file)
 
   replacement_of(survey, file) is not none
 }

@@ -14,6 +14,8 @@ pub data Entry { holding: Holding, lineage: Lineage, ancestors: List<Size>, work
 pub type Survey { pub readonly workshop: Workshop, pub readonly entries: List<Entry> }
   // However long its line is, no file gets back what one of its ancestors was without.
   claim every entry in @entries { follows_its_line(@entries, entry) }
+  // A replacement is newer than its file, so a line of replacements comes to an end.
+  claim every entry in @entries { (entry.holding.replaces else 0) < entry.holding.id }
 
 spec fn follows_its_line(entries: [Entry], entry: Entry) -> Bool {
   every at in entry.ancestors {
