@@ -1,7 +1,14 @@
 import json
 import test_tabs { css }
+import ./effect_words
 import ./rules/archive { Archive }
+import ./rules/assessment { Assessment }
+import ./rules/conversion { Conversion }
+import ./rules/fixtures { keeps }
 import ./rules/holding { Holding }
+import ./rules/plan { plan_for }
+import ./rules/quality { Quality }
+import ./rules/workshop { Workshop }
 import ./sample
 import ./steps { mark, open_page }
 
@@ -30,6 +37,34 @@ test "a collection of 540 files is assessed in full" {
   mark(tab, 8, "Damaged")
   expect tab.texts(css(".summary > span"))
     == ["540 files", "60 false masters", "91 to remake", "30 that can’t be remade"]
+}
+
+// Adds what an image editor can do to any file, as one conversion for each setting.
+fn with_an_editor(take workshop: Workshop) -> Workshop {
+  var tools = List<Conversion>()
+  for format in workshop.formats.keys() {
+    tools.push(Conversion { name: "Save as {format}", writes: format, effects: keeps })
+  }
+
+  for quality in Quality.all {
+    for effect in effect_words.effects_for(quality) {
+      var tool = Conversion { name: "Tool {tools.size}", effects: keeps }
+      tool.effects.of(quality) = effect
+      tools.push(tool)
+    }
+  }
+
+  var fuller = workshop
+  for at, tool in tools { fuller.conversions[100 + at] = tool }
+  fuller
+}
+
+test "a library with many small conversions gets its plan in good time" {
+  set_time_limit(30s)
+  many = many_works(30)
+  archive = Archive.of(with_an_editor(many.workshop), many.holdings) else panic("it fits")
+  plan = plan_for(Assessment.of(archive))
+  expect (plan.jobs.size, plan.beyond_reach.size) == (90, 30)
 }
 
 test "random use never breaks the page" {
