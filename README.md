@@ -97,8 +97,8 @@ The rules are in site/src/rules, which has no vars or views. These are proved fo
 - The claims about every handler, in app.stet and collection.stet, rest on Stet's experimental model
   of a page. All the claims trust those of Stet's own libraries.
 - A claim says nothing of a call that panics or never ends, and that the search ends isn't proved.
-  It works everything out again at each change, which took about a quarter of a second for 540
-  files.
+  It works everything out again at each change. For 540 files that took about 0.15 seconds with the
+  sample's 14 conversions, and about half a second with 34.
 
 ## Waiving hand corrections
 

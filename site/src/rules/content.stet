@@ -1,7 +1,7 @@
 // What a file truly holds, which is all that decides what can be made from it.
 import json { Json }
 import ./conversion { Conversion, Id }
-import ./quality { Levels }
+import ./quality { Levels, Quality, reaches }
 
 pub type Part = image | text | contents
 pub Part is Json
@@ -28,6 +28,16 @@ pub fn carries(conversion: Conversion, part: Part) -> Bool {
 // Returns the retouching of the image that this content has, apart from any that's in `known`.
 pub fn Content.retouching_beyond(self, known: [Correction]) -> List<Correction> {
   @corrections.filter(correction => correction.part == :image and not known.has(correction))
+}
+
+// Says whether this is the same as `other`, or differs only in having more of some quality.
+pub fn Content.is_as_good_as(self, other: Content) -> Bool {
+  claim result
+    == (@format == other.format
+      and @corrections == other.corrections
+      and every quality: Quality { @holds.of(quality) >= other.holds.of(quality) })
+
+  @format == other.format and reaches(@holds, other.holds) and @corrections == other.corrections
 }
 
 pub fn Content.after(self, conversion: Conversion) -> Content {

@@ -1,4 +1,4 @@
-// Finds all that today's conversions can make from one file, however many it takes.
+// Finds the best that today's conversions can make from one file, however many it takes.
 import ./content { Content }
 import ./conversion { Id }
 import ./workshop { Workshop }
@@ -11,31 +11,36 @@ pub spec fn run(workshop: Workshop, start: Content, steps: [Id]) -> Content? {
   workshop.convert(try run(workshop, start, steps[..steps.size - 1]), last)
 }
 
-// Each outcome can really be made, and no sequence of conversions makes anything else.
+// Each outcome can really be made, and no sequence of conversions makes anything better.
 pub spec fn are_all_outcomes(workshop: Workshop, start: Content, outcomes: [Outcome]) -> Bool {
   (every outcome in outcomes { is_real(workshop, start, outcome) }) and every steps: List<Id> {
     if not steps.is_empty() and run(workshop, start, steps) is some(made) { lists(outcomes, made) }
   }
 }
 
-// The search is breadth first, so the shorter ways come earlier. It ends because there are only so
-// many contents, and it goes on from each of them once.
+// The search is breadth first, so the shorter ways come earlier. It doesn't go on from a content if
+// it already has from one that's as good, or it would try every mixture of losses. It ends because
+// there are only so many contents.
 pub fn outcomes_from(workshop: Workshop, start: Content) -> List<Outcome> {
   claim are_all_outcomes(workshop, start, result)
 
   var outcomes = one_step_on(workshop, Outcome { steps: [], content: start })
-  var explored = Set.of([start])
+  var explored: List<Content> = [start]
   var next = 0
   while next < outcomes.size {
     invariant every outcome in outcomes { is_real(workshop, start, outcome) }
 
-    // The search has gone on from every outcome before `next`, so at the end the list is closed.
-    invariant explored.has(start) and every i in 0..next { explored.has(outcomes[i].content) }
+    // The search has gone on from every outcome before `next`, or from one that's as good, so at
+    // the end the list is closed.
+    invariant explored.has(start) and every i in 0..next {
+      any content in explored { content.is_as_good_as(outcomes[i].content) }
+    }
+
     invariant every content in explored { goes_on_from(workshop, outcomes, content) }
 
     outcome = copy outcomes[next]
-    if not explored.has(outcome.content) {
-      explored.add(outcome.content)
+    if not explored.any(content => content.is_as_good_as(outcome.content)) {
+      explored.push(outcome.content)
       outcomes.append(one_step_on(workshop, outcome))
     }
 
@@ -45,7 +50,7 @@ pub fn outcomes_from(workshop: Workshop, start: Content) -> List<Outcome> {
   prove every steps: List<Id> {
     if not steps.is_empty() and run(workshop, start, steps) is some(made) { lists(outcomes, made) }
   } by {
-    nothing_is_missed(workshop, start, outcomes, steps)
+    nothing_is_missed(workshop, start, explored, outcomes, steps)
   }
 
   outcomes
@@ -73,10 +78,10 @@ spec fn is_real(workshop: Workshop, start: Content, outcome: Outcome) -> Bool {
 }
 
 spec fn lists(outcomes: [Outcome], made: Content) -> Bool {
-  any outcome in outcomes { outcome.content == made }
+  any outcome in outcomes { outcome.content.is_as_good_as(made) }
 }
 
-// All that one conversion can make from `content` is listed.
+// All that one conversion can make from `content` is listed, or something as good is.
 spec fn goes_on_from(workshop: Workshop, outcomes: [Outcome], content: Content) -> Bool {
   every id, _ in workshop.conversions {
     if workshop.convert(content, id) is some(made) { lists(outcomes, made) }
@@ -84,14 +89,35 @@ spec fn goes_on_from(workshop: Workshop, outcomes: [Outcome], content: Content) 
 }
 
 // If no single step leads out of the list, no sequence of them does.
-proof fn nothing_is_missed(workshop: Workshop, start: Content, outcomes: [Outcome], steps: [Id]) {
-  require goes_on_from(workshop, outcomes, start)
-  require every outcome in outcomes { goes_on_from(workshop, outcomes, outcome.content) }
+proof fn nothing_is_missed(
+  workshop: Workshop,
+  start: Content,
+  explored: [Content],
+  outcomes: [Outcome],
+  steps: [Id],
+) {
+  require explored.has(start)
+  require every content in explored { goes_on_from(workshop, outcomes, content) }
+  require every outcome in outcomes {
+    any content in explored { content.is_as_good_as(outcome.content) }
+  }
+
   claim if not steps.is_empty() and run(workshop, start, steps) is some(made) {
     lists(outcomes, made)
   }
 
-  if not steps.is_empty() {
-    nothing_is_missed(workshop, start, outcomes, steps[..steps.size - 1])
+  if steps.last() is some(last) and run(workshop, start, steps[..steps.size - 1]) is some(input) {
+    nothing_is_missed(workshop, start, explored, outcomes, steps[..steps.size - 1])
+    prove any content in explored { content.is_as_good_as(input) }
+    if explored.find_where(content => content.is_as_good_as(input)) is some(at) {
+      a_better_input_does_as_well(workshop, explored[at], input, last)
+    }
+  }
+}
+
+proof fn a_better_input_does_as_well(workshop: Workshop, better: Content, input: Content, id: Id) {
+  require better.is_as_good_as(input)
+  claim if workshop.convert(input, id) is some(made) {
+    workshop.convert(better, id) is some(rival) and rival.is_as_good_as(made)
   }
 }

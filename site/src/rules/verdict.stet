@@ -84,6 +84,16 @@ fn verdict_on(survey: Survey, file: Entry, outcomes: [List<Outcome>]) -> Verdict
 
   needs = needs_of(survey, file)
   routes = routes_to(survey, file, needs, outcomes)
+  prove every route: Route {
+    if works(survey, file, route) and needs.are_met_by(route.content) {
+      any found in routes {
+        needs.are_met_by(found.content)
+          and shortfall(found.content.holds, file.lineage.looks)
+            <= shortfall(route.content.holds, file.lineage.looks)
+      }
+    }
+  }
+
   enough = routes.filter(route => needs.are_met_by(route.content))
   if enough.min_by(route => rank(survey, file, route)) is some(best) { return :replaceable(best) }
   if routes.min_by(route => (gap(needs, route.content), rank(survey, file, route)))
@@ -105,7 +115,7 @@ fn routes_to(survey: Survey, file: Entry, needs: Needs, outcomes: [List<Outcome>
   claim every route in result { needs.accepts_format(route.content.format) }
   claim every route: Route {
     if works(survey, file, route) and needs.accepts_format(route.content.format) {
-      any found in result { found.content == route.content }
+      any found in result { found.content.is_as_good_as(route.content) }
     }
   }
 
