@@ -1,6 +1,16 @@
 // A form or a question can stay open while another tab changes what it's about.
-import test_tabs { css }
-import ./steps { add_copy, go_to, names, open_page, retouched, select, set_hand_work, status }
+import json
+import test_tabs { BrowserTab, css }
+import ./rules/archive { Archive }
+import ./rules/edits { with_conversion, with_file, with_format }
+import ./rules/fixtures { corrected, damaged, keeps, made }
+import ./rules/conversion { Conversion }
+import ./rules/holding { Holding }
+import ./rules/workshop { Format }
+import ./sample
+import ./steps {
+  add_copy, choose, go_to, names, open_page, retouched, select, set_hand_work, status,
+}
 
 with test_tabs
 
@@ -39,4 +49,76 @@ test "removing a file doesn't take a copy that another tab added after the quest
   first.click("Remove")
   expect names(second).has("Second copy")
   expect first.has_text(css(".toasts"), "Another tab has changed the collection")
+}
+
+type Waiting = file_form | conversion_form | format_form | removal | emptying | reloading
+
+// Each is about the sample's first format, third conversion or third file, or the whole collection.
+fn begin(tab: BrowserTab, waiting: Waiting) {
+  match waiting {
+    :file_form | :removal => {
+      select(tab, 3)
+      tab.click(if waiting == :removal { "Remove this file" } else { "Edit this file" })
+    }
+    :conversion_form => {
+      go_to(tab, "Conversions")
+      tab.click("Edit Unpack to TIFF")
+    }
+    :format_form => {
+      go_to(tab, "Formats")
+      tab.click("Edit TIFF")
+    }
+    :emptying => choose(tab, "Start with no files")
+    :reloading => choose(tab, "Load the sample")
+  }
+}
+
+// Returns the sample with each field in turn changed, in the record that's being waited on.
+fn changes_under(waiting: Waiting) -> List<Archive> {
+  start = sample.collection()
+  (file, tool) = (start.holdings[2], start.workshop.conversions[3])
+  format = start.workshop.formats[1]
+  changed = match waiting {
+    :file_form => [
+      Holding { ..file, name: "Theirs" },
+      Holding { ..file, origin: made(3, 2, 3).origin },
+      Holding { ..file, is_master: true },
+      Holding { ..file, replaces: 2 },
+      Holding { ..file, requirements: holding.Requirements { accepts_foreign_retouching: true } },
+      corrected(file, :image),
+      damaged(file),
+    ].map(it => with_file(start, it))
+    :conversion_form => [
+      Conversion { ..tool, name: "Theirs" },
+      Conversion { ..tool, reads: [] },
+      Conversion { ..tool, writes: none },
+      Conversion { ..tool, effects: keeps },
+      Conversion { ..tool, least_resolution: 3 },
+      Conversion { ..tool, is_available: false },
+    ].map(it => with_conversion(start, 3, it))
+    :format_form => [
+      Format { ..format, name: "Theirs" },
+      Format { ..format, standing: :obsolete },
+      Format { ..format, successor: none },
+    ].map(it => with_format(start, 1, it))
+    :removal | :emptying | :reloading => [with_file(start, made(19, 3, 1))].list()
+  }
+
+  changed.map(it => it else panic("it fits"))
+}
+
+// The officer has typed nothing, and hasn't seen the change, so there's nothing to weigh against
+// it.
+test "whatever another tab changes is still there after Save, Remove or Replace" {
+  set_time_limit(120s)
+  waiting = each(Waiting.all)
+  tab = open_page()
+  for theirs in changes_under(waiting) {
+    tab.store(:local, "collection", json.encode(sample.collection()))
+    begin(tab, waiting)
+    tab.store(:local, "collection", json.encode(theirs))
+    tab.click(css("dialog footer button:last-child"))
+    expect json.try_decode<Archive>(tab.stored(:local, "collection") else "") == theirs
+    if tab.count(css("dialog")) > 0 { tab.press("escape") }
+  }
 }
