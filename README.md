@@ -24,7 +24,8 @@ It opens on an invented collection. The **⋯** menu downloads yours, or starts 
 - **Formats.** Mark one obsolete or unreadable, and say where its files should move.
 
 Changes can be undone until you leave the page. If the browser can't save them, a warning stays up
-until it can, and the download still has them. `?` shows the help and the keys.
+until it can, and the download still has them. A form or a question that's left open while another
+tab changes what it's about is refused, and says so. `?` shows the help and the keys.
 
 ## The rules, and what's proved
 
@@ -93,7 +94,8 @@ The rules are in site/src/rules, which has no vars or views. These are proved fo
 - That each button hands the right file or job to these rules is only tested, as is everything that
   the page draws, counts or says.
 - Saving and undo are only tested. That includes a full store, another tab's save and text that
-  can't be read. Another tab's save is taken as it is.
+  can't be read. Another tab's save is taken as it is. That a file's form only writes over what it
+  showed is proved, and for the other forms and the questions it's only tested.
 - The claims about every handler, in app.stet and collection.stet, rest on Stet's experimental model
   of a page. All the claims trust those of Stet's own libraries.
 - A claim says nothing of a call that panics or never ends, and that the search ends isn't proved.

@@ -39,6 +39,9 @@ claim never uses collection.change_requirements except [
   plan_screen.settle,
 ]
 
+// No answer is acted on if another tab changed the collection while the question was open.
+claim never uses dialog.confirm except [collection.confirm]
+
 view Page() {
   var listener = shortcuts.Listener()
 

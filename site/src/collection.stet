@@ -1,6 +1,7 @@
 // The open collection, and all that follows from it. It's saved in the browser at every change.
 import storage
 import extra/undo { History }
+import widgets/dialog
 import widgets/toasts
 import ./rules/archive { Archive }
 import ./rules/assessment { Assessment, with_every_conversion }
@@ -57,6 +58,18 @@ pub fn commit_decision(edited: Archive?) -> ignorable Bool {
   }
 
   toasts.show("That change no longer fits the collection, so it wasn’t made.", kind: :error)
+  false
+}
+
+// Asks before something is taken away. The answer is only good for the collection as it was then.
+pub fn confirm(question: Str, detail: Str, accept: Str) -> Bool {
+  asked_about = copy @archive
+  if not await dialog.confirm(question, detail: detail, accept: accept, is_destructive: true) {
+    return false
+  }
+
+  if @archive == asked_about { return true }
+  toasts.show("Another tab has changed the collection, so that wasn’t done.", kind: :error)
   false
 }
 

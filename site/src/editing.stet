@@ -1,6 +1,5 @@
 // The forms that are open, and the ways to open them.
 import extra/viewers/nesting { Move }
-import widgets/dialog
 import widgets/toasts
 import ./collection
 import ./navigation
@@ -54,15 +53,7 @@ pub action remove_file(id: Id) {
     "This also removes the {copies.with_noun("copy", "copies")} descended from it. If only this file is gone, mark it “Not kept” instead."
   }
 
-  if not await dialog.confirm(
-    "Remove “{file.name}”?",
-    detail: detail,
-    accept: "Remove",
-    is_destructive: true,
-  ) {
-    return
-  }
-
+  if not await collection.confirm("Remove “{file.name}”?", detail, "Remove") { return }
   if collection.commit(edits.without_branch(collection.archive, id)) {
     navigation.select(file.source())
   }

@@ -51,7 +51,14 @@ test "removing a file doesn't take a copy that another tab added after the quest
   expect first.has_text(css(".toasts"), "Another tab has changed the collection")
 }
 
-type Waiting = file_form | conversion_form | format_form | removal | emptying | reloading
+table Waiting     | button: Str {
+  file_form       | "Save"
+  conversion_form | "Save"
+  format_form     | "Save"
+  removal         | "Remove"
+  emptying        | "Replace"
+  reloading       | "Replace"
+}
 
 // Each is about the sample's first format, third conversion or third file, or the whole collection.
 fn begin(tab: BrowserTab, waiting: Waiting) {
@@ -117,7 +124,7 @@ test "whatever another tab changes is still there after Save, Remove or Replace"
     tab.store(:local, "collection", json.encode(sample.collection()))
     begin(tab, waiting)
     tab.store(:local, "collection", json.encode(theirs))
-    tab.click(css("dialog footer button:last-child"))
+    tab.click(waiting.button)
     expect json.try_decode<Archive>(tab.stored(:local, "collection") else "") == theirs
     if tab.count(css("dialog")) > 0 { tab.press("escape") }
   }

@@ -8,10 +8,10 @@ import ./edits { new_file_id }
 import ./holding { Capture, HandWork, Holding, Making, Origin }
 import ./quality { Levels, by_quality }
 
-// A new file has no `id`. One with no `source` is an original, and has a format and levels of its
-// own in place of a conversion.
+// `opened_on` is the record as it was when the form opened, which a new file hasn't got. A file with
+// no `source` is an original, and has a format and levels of its own in place of a conversion.
 pub data FileDraft {
-  id: Id? = none,
+  opened_on: Holding? = none,
   name: Text = "",
   source: Id? = none,
   conversion: Id? = none,
@@ -27,11 +27,12 @@ pub table Problem | message: Str {
   no_format       | "Choose the original’s format."
   no_conversion   | "Choose the conversion that made it."
   gone            | "This file has been removed since you began to edit it."
+  changed         | "Another tab has changed this since you began to edit it. Cancel, and edit it again."
 }
 
 pub fn FileDraft.of(file: Holding) -> FileDraft {
   draft = FileDraft {
-    id: file.id,
+    opened_on: file,
     name: file.name,
     is_master: file.is_master,
     corrected_part: file.hand_work?.part,
@@ -48,17 +49,35 @@ pub fn FileDraft.of(file: Holding) -> FileDraft {
 pub fn FileDraft.file_in(self, archive: Archive) -> Holding {
   claim if succeeds { asks_as_much(archive, result) }
 
+  // The form only writes over what the officer has seen.
+  claim if succeeds and archive.find(result.id) is some(now) {
+    @opened_on is some(seen)
+      and now == Holding {
+        ..result,
+        name: seen.name,
+        origin: seen.origin,
+        is_master: seen.is_master,
+        hand_work: seen.hand_work,
+      }
+  }
+
   name = unicode.trim(@name)
   if name.is_empty() { fail Problem.no_name }
   origin = @origin()
   hand_work = @corrected_part.map(part => HandWork { part, note: unicode.trim(@correction_note) })
-  before = if @id is some(id) {
-    copy archive.find(id) else fail Problem.gone
+  before = if @opened_on is some(seen) {
+    now = copy archive.find(seen.id) else fail Problem.gone
+    if shown_of(now) != shown_of(seen) { fail Problem.changed }
+    now
   } else {
     Holding { id: new_file_id(archive), name, origin }
   }
 
   Holding { ..before, name, origin, is_master: @is_master, hand_work }
+}
+
+fn shown_of(file: Holding) -> (Text, Origin, Bool, HandWork?) {
+  (file.name, file.origin, file.is_master, file.hand_work)
 }
 
 pub fn FileDraft.problem_in(self, archive: Archive) -> Problem? {

@@ -1,9 +1,17 @@
 // Formats and conversions are chosen by name, so each needs one of its own.
 import unicode
 import ./conversion { Id }
+import ./file_draft { Problem }
+
+// Says what stops a format's or a conversion's form from being saved. `has_changed` is whether the
+// record is no longer as the form found it.
+pub fn form_problem(name: Str, id: Id?, names: [(Id, Text)], has_changed: Bool) -> Str? {
+  if name_problem(name, id, names) is some(problem) { return problem }
+  if has_changed { Problem.changed.message } else { none }
+}
 
 // `names` has those that are in use. A new thing has no `id`.
-pub fn name_problem(name: Str, id: Id?, names: [(Id, Text)]) -> Str? {
+fn name_problem(name: Str, id: Id?, names: [(Id, Text)]) -> Str? {
   if unicode.trim(name).is_empty() { return "Give it a name." }
   if id is some(own) and not names.any(it => it.0 == own) {
     return "This has been removed since you began to edit it."

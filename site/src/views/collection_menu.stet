@@ -3,7 +3,6 @@ import browser
 import icons { Icon }
 import json
 import uploads
-import widgets/dialog
 import widgets/menus
 import widgets/toasts
 import ../collection
@@ -49,10 +48,7 @@ fn replace_with(next: Archive, question: Str) {
   proved require has_no_idle_waiver(next)
 
   detail = "It replaces the collection that’s here. Undo brings that back until you leave the page."
-  if not await dialog.confirm(question, detail: detail, accept: "Replace", is_destructive: true) {
-    return
-  }
-
+  if not await collection.confirm(question, detail, "Replace") { return }
   if collection.commit_decision(copy next) {
     navigation.go_to(:outline)
     navigation.select(next.holdings.first()?.id)

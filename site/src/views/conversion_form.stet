@@ -6,7 +6,7 @@ import ../collection
 import ../effect_words { effect_name, effects_for }
 import ../rules/conversion { Conversion, Effect, Id }
 import ../rules/edits
-import ../rules/naming { name_problem }
+import ../rules/naming { form_problem }
 import ../rules/quality { Quality, by_quality }
 import ../words { level_name }
 import ./form_dialog { FormDialog }
@@ -26,9 +26,10 @@ fn starting_point(id: Id?, format: Id?) -> Conversion {
 // A new conversion has no `id`, and starts out reading the format in `reads`, or else any.
 pub view ConversionForm(id: Id?, reads: Id? = none, on.saved: Id, on.close) {
   var draft = starting_point(id, reads)
+  var opened_on = starting_point(id, reads)
   var has_tried = false
   live names = collection.workshop.conversions.map((other, it) => (other, it.name))
-  live problem = name_problem(@draft.name, id, @names)
+  live problem = form_problem(@draft.name, id, @names, starting_point(id, reads) != @opened_on)
 
   fn save() {
     @has_tried = true

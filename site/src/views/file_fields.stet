@@ -15,8 +15,8 @@ pub view SourceField(edit draft: FileDraft) {
     }
   }
 
-  own_branch = if @draft.id is some(id) {
-    edits.branch_of(collection.archive, id)
+  own_branch = if @draft.opened_on is some(own) {
+    edits.branch_of(collection.archive, own.id)
   } else {
     Set<Id>()
   }

@@ -32,7 +32,7 @@ pub view FileForm(start: FileDraft) {
 
   <FormDialog
     title={
-      if start.id is not none {
+      if start.opened_on is not none {
         "Edit the file"
       } else if @draft.source is none {
         "Add an original"

@@ -3,7 +3,7 @@ import unicode
 import ../collection
 import ../rules/conversion { Id }
 import ../rules/edits
-import ../rules/naming { name_problem }
+import ../rules/naming { form_problem }
 import ../rules/workshop { Format }
 import ./form_dialog { FormDialog }
 
@@ -12,8 +12,10 @@ pub view FormatForm(id: Id?, on.saved: Id, on.close) {
   live formats = collection.workshop.formats
   live existing = if id is some(known) { copy @formats.get(known) } else { none }
   var name = @existing?.name else ""
+  var opened_on = @existing?.name
   var has_tried = false
-  live problem = name_problem(@name, id, @formats.map((other, format) => (other, format.name)))
+  live names = @formats.map((other, format) => (other, format.name))
+  live problem = form_problem(@name, id, @names, @existing?.name != @opened_on)
 
   fn save() {
     @has_tried = true
