@@ -27,6 +27,20 @@ test "an original with no image has no color either" {
   expect readings(tab, 19) == "None, None, None, None, Original, None"
 }
 
+test "an original that's given an image is saved with the levels that its form shows" {
+  tab = open_page()
+  tab.click("Add an original")
+  tab.type("Name", "Typescript")
+  tab.type("Format", "PDF")
+  tab.type("Resolution", "No image")
+  tab.click("Save")
+  tab.click("Edit this file")
+  tab.type("Resolution", "600 ppi")
+  expect ["Color", "Fine detail", "Margins"].map(it => tab.value(it)) == ["1", "1", "1"]
+  tab.click("Save")
+  expect readings(tab, 19) == "600 ppi, B&W, Coarse, Cropped, None, None"
+}
+
 test "a half-filled form says what's missing, and Escape leaves no trace" {
   tab = open_page()
   tab.click("Add a copy")
