@@ -6,10 +6,10 @@ import ./content { Part }
 import ./conversion { Id }
 import ./edits { new_file_id }
 import ./holding { Capture, HandWork, Holding, Making, Origin }
-import ./quality { Levels, by_quality }
+import ./quality { Level, Levels, Quality, by_quality }
 
-// `opened_on` is the record as it was when the form opened, which a new file hasn't got. A file with
-// no `source` is an original, and has a format and levels of its own in place of a conversion.
+// `opened_on` is the record as it was when the form opened, which a new file hasn't got. A file
+// with no `source` is an original, and has a format and levels of its own in place of a conversion.
 pub data FileDraft {
   opened_on: Holding? = none,
   name: Text = "",
@@ -30,7 +30,21 @@ pub table Problem | message: Str {
   changed         | "Another tab has changed this since you began to edit it. Cancel, and edit it again."
 }
 
+// An image has some color, detail and margins, so the form doesn't offer "none" for those.
+pub fn lowest_offered(quality: Quality) -> Level {
+  if quality.is_of_image and quality != :resolution { 1 } else { 0 }
+}
+
 pub fn FileDraft.of(file: Holding) -> FileDraft {
+  // No field is blank, and each shows the file's own level if that's offered.
+  claim every quality: Quality {
+    result.levels.of(quality) >= lowest_offered(quality)
+      and if file.origin is :captured(capture)
+          and capture.levels.of(quality) >= lowest_offered(quality) {
+            result.levels.of(quality) == capture.levels.of(quality)
+          }
+  }
+
   draft = FileDraft {
     opened_on: file,
     name: file.name,
@@ -48,6 +62,15 @@ pub fn FileDraft.of(file: Holding) -> FileDraft {
 // What the form doesn't show, such as the file's condition, stays as the archive has it.
 pub fn FileDraft.file_in(self, archive: Archive) -> Holding {
   claim if succeeds { asks_as_much(archive, result) }
+
+  // An original is recorded with just the levels in the form. Without an image, it has none of
+  // those that an image would.
+  claim if succeeds and result.origin is :captured(capture) {
+    every quality: Quality {
+      capture.levels.of(quality)
+        == if quality.is_of_image and @levels.resolution == 0 { 0 } else { @levels.of(quality) }
+    }
+  }
 
   // The form only writes over what the officer has seen.
   claim if succeeds and archive.find(result.id) is some(now) {

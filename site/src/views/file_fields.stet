@@ -2,7 +2,7 @@
 import ../collection
 import ../rules/conversion { Id }
 import ../rules/edits
-import ../rules/file_draft { FileDraft }
+import ../rules/file_draft { FileDraft, lowest_offered }
 import ../rules/quality { Quality }
 import ../words { capitalized, level_name }
 
@@ -65,7 +65,7 @@ pub view CaptureFields(edit draft: FileDraft) {
       <label>
         {quality.label}
         <select value={@draft.levels.of(quality)} on.change={@draft.levels.of(quality) = value}>
-          for level in reverse (if follows_the_image { 1 } else { 0 })..=quality.top {
+          for level in reverse lowest_offered(quality)..=quality.top {
             <option value="{level}">{capitalized(level_name(quality, level))}</option>
           }
         </select>
