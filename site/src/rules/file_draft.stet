@@ -54,7 +54,11 @@ pub fn FileDraft.of(file: Holding) -> FileDraft {
   }
 
   match file.origin {
-    :captured(capture) => FileDraft { ..draft, format: capture.format, levels: capture.levels }
+    :captured(capture) => FileDraft {
+      ..draft,
+      format: capture.format,
+      levels: by_quality(quality => max(capture.levels.of(quality), lowest_offered(quality))),
+    }
     :made(making) => FileDraft { ..draft, source: making.source, conversion: making.conversion }
   }
 }
@@ -113,13 +117,11 @@ fn FileDraft.origin(self) -> Origin {
     return :made(Making { source, conversion: @conversion else fail Problem.no_conversion })
   }
 
-  // An image has some of each of its qualities, and a file with no image has none of them.
-  levels: Levels = by_quality(quality => if not quality.is_of_image {
-    @levels.of(quality)
-  } else if @levels.resolution == 0 {
+  has_image = @levels.resolution > 0
+  levels: Levels = by_quality(quality => if quality.is_of_image and not has_image {
     0
   } else {
-    max(@levels.of(quality), 1)
+    @levels.of(quality)
   })
 
   :captured(Capture { format: @format else fail Problem.no_format, levels })
