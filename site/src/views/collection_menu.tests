@@ -1,4 +1,6 @@
-import test_tabs { css }
+import json
+import test_tabs { BrowserTab, css }
+import ../sample
 import ../steps { choose, go_to, mark, names, open, open_page, status }
 
 with test_tabs
@@ -37,4 +39,38 @@ test "with no files, each screen says so, and Undo brings them back" {
   expect tab.count(css(".conversion")) == 14
   tab.click("Undo")
   expect tab.texts(css(".count")) == ["4"]
+}
+
+test "a collection that has used the highest ids says that nothing more can be added" {
+  set_time_limit(60s)
+  tab = open_page()
+  open(
+    tab,
+    json.encode(sample.collection())
+      .replace(`"id":18`, `"id":1000000000`)
+      .replace(`[14,{`, `[1000000000,{`)
+      .replace(`"formats":[`, `"formats":[[1000000000,{"name":"PNG"}],`),
+  )
+  tab.click("Replace")
+  tab.click("Add a copy")
+  tab.type("Name", "New")
+  tab.type("By the conversion", "Verified copy")
+  expect_no_room(tab)
+  go_to(tab, "Conversions")
+  tab.click("Add a conversion")
+  tab.type("Conversion’s name", "New")
+  expect_no_room(tab)
+  go_to(tab, "Formats")
+  tab.click("Add a format")
+  tab.type("Format’s name", "New")
+  expect_no_room(tab)
+  go_to(tab, "Plan")
+  tab.click("Record as done: Web images")
+  expect tab.has_text(css(".toasts"), "wasn’t made") and tab.count(css(".job")) == 3
+}
+
+fn expect_no_room(tab: BrowserTab) {
+  tab.click("Save")
+  expect tab.has_text(css("dialog .alert"), "highest id")
+  tab.click("Cancel")
 }
