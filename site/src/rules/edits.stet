@@ -6,7 +6,13 @@ import ./conversion { Conversion, Id }
 import ./holding { Holding, Making }
 import ./workshop { Format }
 
-pub fn new_id(taken: [Id]) -> Id { (taken.max() else 0) + 1 }
+// Every new file, conversion and format gets its id here.
+pub fn new_id(taken: [Id]) -> Id {
+  claim never panics
+  claim every other in taken { other < result }
+
+  (taken.max() else 0) + 1
+}
 
 pub fn new_file_id(archive: Archive) -> Id {
   claim every file in archive.holdings { file.id < result }
