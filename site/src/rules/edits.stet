@@ -2,20 +2,25 @@
 import extra/viewers/nesting
 import ./archive { Archive }
 import ./consent { asks_as_much, gives_up_nothing, gives_up_nothing_but_for, is_recorded }
-import ./conversion { Conversion, Id }
+import ./conversion { Conversion, Id, highest_id }
 import ./holding { Holding, Making }
 import ./workshop { Format }
 
 // Every new file, conversion and format gets its id here.
-pub fn new_id(taken: [Id]) -> Id {
+pub fn new_id(taken: [Id]) -> Id? {
   claim never panics
-  claim every other in taken { other < result }
+  claim (result is none) == taken.has(highest_id)
+  claim if result is some(id) {
+    every other in taken { other < id }
+  }
 
-  (taken.max() else 0) + 1
+  Id.of((taken.max() else 0) + 1)
 }
 
-pub fn new_file_id(archive: Archive) -> Id {
-  claim every file in archive.holdings { file.id < result }
+pub fn new_file_id(archive: Archive) -> Id? {
+  claim if result is some(id) {
+    every file in archive.holdings { file.id < id }
+  }
 
   new_id(archive.holdings.map(it => it.id))
 }

@@ -28,6 +28,7 @@ pub table Problem | message: Str {
   no_conversion   | "Choose the conversion that made it."
   gone            | "This file has been removed since you began to edit it."
   changed         | "Another tab has changed this since you began to edit it. Cancel, and edit it again."
+  no_id           | "The highest id is in use, so no more of these can be added."
 }
 
 // An image has some color, detail and margins, so the form doesn't offer "none" for those.
@@ -97,7 +98,7 @@ pub fn FileDraft.file_in(self, archive: Archive) -> Holding {
     if shown_of(now) != shown_of(seen) { fail Problem.changed }
     now
   } else {
-    Holding { id: new_file_id(archive), name, origin }
+    Holding { id: new_file_id(archive) else fail Problem.no_id, name, origin }
   }
 
   Holding { ..before, name, origin, is_master: @is_master, hand_work }

@@ -50,7 +50,7 @@ pub fn with_job_done(archive: Archive, job: Job) -> Archive? {
       edited.position_of(source) is some(at) and takes_over(edited.holdings[at], old_file)
     }
 
-    id = new_file_id(edited)
+    id = try new_file_id(edited)
     origin = holding.Origin.made(Making { source, conversion })
     file = if done + 1 < job.route.steps.size {
       Holding { id, name: "Working file for {name}", origin, condition: :not_kept }

@@ -73,6 +73,7 @@ fn after(archive: Archive, at: Int, change: Change, edit model: Model) -> Archiv
   assessment = Assessment.of(archive)
   entry = assessment.survey.entries[at]
   carried = entry.lineage.content.corrections
+  next_id = new_file_id(archive) else panic("the ids are small")
   var file = copy entry.holding
   match change {
     :waive | :require_all => {
@@ -89,13 +90,13 @@ fn after(archive: Archive, at: Int, change: Change, edit model: Model) -> Archiv
     }
     :remake => {
       job = copy try plan_for(assessment).jobs.first_where(it => it.file == at)
-      new_id = new_file_id(archive) + job.route.steps.size - 1
+      new_id = next_id + job.route.steps.size - 1
       for correction in carried { model[(new_id, correction)] = model[(file.id, correction)] }
       return with_job_done(archive, job)
     }
     :set_hand_work(part) => file.hand_work = work_on(part)
     :add_copy(tool, part) => file = Holding {
-      ..made(new_file_id(archive), file.id, tool),
+      ..made(next_id, file.id, tool),
       hand_work: work_on(part),
     }
     :move_under(place, tool) =>

@@ -34,7 +34,8 @@ pub view ConversionForm(id: Id?, reads: Id? = none, on.saved: Id, on.close) {
   fn save() {
     @has_tried = true
     if @problem is not none { return }
-    saved_id = id else edits.new_id(@names.map(it => it.0))
+    saved_id =
+      id else edits.new_id(@names.map(it => it.0)) else panic("form_problem found a free id")
     tidied = Conversion { ..@draft, name: unicode.trim(@draft.name) }
     if not collection.commit(edits.with_conversion(collection.archive, saved_id, tidied)) { return }
     on.saved(saved_id)

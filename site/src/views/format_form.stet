@@ -20,7 +20,7 @@ pub view FormatForm(id: Id?, on.saved: Id, on.close) {
   fn save() {
     @has_tried = true
     if @problem is not none { return }
-    saved_id = id else edits.new_id(@formats.keys())
+    saved_id = id else edits.new_id(@formats.keys()) else panic("form_problem found a free id")
     format = Format { ..@existing else Format { name: "" }, name: unicode.trim(@name) }
     if not collection.commit(edits.with_format(collection.archive, saved_id, format)) { return }
     on.saved(saved_id)
