@@ -10,6 +10,28 @@ It's written in Stet, whose pages are experimental, and it has only been tried i
     stet test           # runs the tests, some of them in Chromium
     stet prove          # proves the claims
 
+## Open questions for the owner
+
+The brief settles none of these. Each says what the page does today, and then what it could do.
+
+1. **Should a file stay "Replaced" when its heir is damaged or poorer?** It does while its
+   replacement is damaged, even if it's the only source for the next copy. It also does if the
+   officer then settles for less on that replacement, so a 600 ppi scan can read "Replaced" when
+   only 150 ppi is left. It could go back in the plan until the officer settles for it too.
+2. **Should the plan avoid making a false master?** Padding doesn't count in choosing a route. So a
+   true master may be remade by an upscale when a plain conversion would do as well, and it's only
+   flagged once the job is recorded. An unpadded route could win the tie, and the job could warn.
+3. **What should a copy start with when it's changed into an original?** Its form offers a new
+   scan's levels, so saving them clears a false master's flag. It could offer what the file really
+   holds.
+4. **Can a contents list be detected in a file with no image and no text?** A route may do that, if
+   the conversion asks for no least resolution. It could be refused, as reading text is.
+5. **Can one file have two kinds of hand work?** It records one, so choosing "retouched" for a
+   proofread file takes the proofreading off the record. It could keep one for each part.
+6. **Must saves outlast a browser crash?** Stet's guide says that the ordinary storage, which is
+   used here, can lose the last minute. Its `:unsent` area doesn't, but saved collections would have
+   to be moved there.
+
 ## Using it
 
 It opens on an invented collection. The **⋯** menu downloads yours, or starts one with no files.
@@ -65,9 +87,10 @@ The rules are in site/src/rules, which has no vars or views. These are proved fo
   by a copy that inherits some, unless the officer has accepted that for this file. (harms.stet)
 - **A file is replaced** just when another that's recorded as its replacement is of the same work,
   holds the levels and corrections that it requires, and inherits no retouching that it refuses. A
-  replacement that isn't kept only counts if it's replaced in its turn. So a replaced file always has
-  an heir that's intact and in a current format, or that's in the plan. (needs.stet, assessment.stet,
-  harms.stet)
+  replacement that isn't kept only counts if it's replaced in its turn. So a replaced file always
+  has an heir that's intact and in a current format, or that's in the plan. Each heir meets the
+  requirements of the file just before it, which may have been lowered. (needs.stet,
+  assessment.stet, harms.stet)
 - **Only the officer gives anything up.** No change widens a waiver, or alters a level that the
   officer set or the acceptance of retouching, but for these: a file's requirement fields, *Settle
   for the nearest*, *Record as done*, replacing the whole collection, Undo and Redo. After any edit,
@@ -84,6 +107,8 @@ The rules are in site/src/rules, which has no vars or views. These are proved fo
   it once, with the route that's listed for it or among those that have none. Jobs that read an
   obsolete format come first, and on each side of that line masters do. A job only waits for an
   earlier one, and then runs just the rest of its route. (plan.stet)
+- **An original is saved with the levels in its form,** which opens with none of them blank.
+  (file_draft.stet)
 - **No file descends from itself.** That's checked on every edit, and on each collection that's
   opened, and it's proved that no other kind of collection can be made. (archive.stet)
 
@@ -137,13 +162,15 @@ The rules are in site/src/rules, which has no vars or views. These are proved fo
   A route has at least one conversion, so a plain copy has to be listed as one.
 - Damage is taken to have come after a file's copies were made, so it doesn't spread to them.
 - A replacement that's damaged or obsolete gets its own place in the plan, and the old file stays
-  replaced. If the replacement is marked "Not kept", and has none of its own, the old file is back in
-  the plan.
+  replaced. If the replacement is marked "Not kept", and has none of its own, the old file is back
+  in the plan.
 - An obsolete format can still be read, but not written. An unreadable one can be neither.
 - The best route gives the best copy, up to what the file appears to be. Ties go to the one that
   keeps more of the file's hand corrections, has less foreign retouching, ends with the file's own
   conversion, is shorter, and has the richer source, in that order.
 - Jobs that read an obsolete format come first, then masters, and then the rest.
+- A new record's id is above all the others of its kind, and ids stop at 1,000,000,000. Once a
+  collection has that one, no more of that kind can be added.
 - A conversion is also the record of the files that it made, so editing it changes their history.
 
 ## Stet's parts
