@@ -107,8 +107,8 @@ The rules are in site/src/rules, which has no vars or views. These are proved fo
   it once, with the route that's listed for it or among those that have none. Jobs that read an
   obsolete format come first, and on each side of that line masters do. A job only waits for an
   earlier one, and then runs just the rest of its route. (plan.stet)
-- **An original is saved with the levels in its form,** which opens with none of them blank.
-  (file_draft.stet)
+- **An original is saved with the levels in its form,** and editing one starts with none of them
+  blank. (file_draft.stet)
 - **No file descends from itself.** That's checked on every edit, and on each collection that's
   opened, and it's proved that no other kind of collection can be made. (archive.stet)
 

@@ -30,6 +30,7 @@ pub fn read_archive(text: Str) -> Archive? {
 
   archive = try json.try_decode<Archive>(text)
   flags = try json.try_decode<Flags>(text)
+  if flags.holdings.size != archive.holdings.size { panic("both are read from one list of files") }
   archive.waiving(
     (at, correction) => archive.holdings[at].requirements.waived.has(correction)
       or not flags.holdings[at].requirements.needs_corrections

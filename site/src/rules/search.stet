@@ -66,6 +66,12 @@ fn one_step_on(workshop: Workshop, from: Outcome) -> List<Outcome> {
 
   var outcomes = List<Outcome>()
   for id, _ in workshop.conversions {
+    invariant every done, _ in workshop.conversions {
+      if not _rest.has(done) and workshop.convert(from.content, done) is some(made) {
+        any outcome in outcomes { outcome.content == made }
+      }
+    }
+
     content = workshop.convert(from.content, id) else continue
     outcomes.push(Outcome { steps: from.steps + [id], content })
   }
