@@ -2,17 +2,18 @@
 import ./archive { Archive }
 import ./assessment { Assessment }
 import ./consent { is_recorded }
+import ./content { Content }
 import ./descent {
   a_copy_holds_what_its_steps_make, a_kept_line_holds_the_same, is_made_by, keeps_every_line,
   the_survey_finds_what_is_borne,
 }
 import ./edits { with_file }
-import ./holding { Holding }
-import ./needs { is_replaced, needs_of, stands_in_for }
+import ./holding { Holding, Requirements }
+import ./needs { is_replaced, may_be_source, needs_of, stands_in_for }
 import ./plan { Job, can_be_done }
 import ./quality { Quality }
 import ./remaking { settling_for, takes_over, with_job_done }
-import ./survey { is_survey_of }
+import ./survey { Entry, Survey, is_survey_of }
 import ./verdict { Route, works }
 
 // The officer has given something up for good, so the file mustn't still be beyond reach. It may
@@ -50,9 +51,53 @@ pub proof fn settling_makes_a_file_remakeable(
     a_kept_line_holds_the_same(before, was.survey, after, now.survey, nearest.source, source)
     the_survey_finds_what_is_borne(after, now.survey, to)
     entry = now.survey.entries[to]
-    prove needs_of(now.survey, entry).are_met_by(nearest.content)
+    settled_needs_are_met(was.survey, file, now.survey, entry, nearest.content)
+    a_source_stays_usable(
+      was.survey,
+      file,
+      was.survey.entries[nearest.source],
+      now.survey,
+      entry,
+      now.survey.entries[source],
+    )
     prove is_replaced(now.survey, entry) or works(now.survey, entry, Route { ..nearest, source })
   }
+}
+
+proof fn settled_needs_are_met(was: Survey, file: Entry, now: Survey, entry: Entry, made: Content) {
+  require identical(now.workshop, was.workshop) and entry.lineage.content == file.lineage.content
+  require needs_of(was, file).accepts_format(made.format)
+  require settling_for(was, file, made) returns _
+
+  spec settled = settling_for(was, file, made)
+  spec required = entry.holding.requirements
+
+  require required == Requirements { ..settled, waived: required.waived }
+  require every correction in file.lineage.content.corrections {
+    if settled.waived.has(correction) { required.waived.has(correction) }
+  }
+
+  claim needs_of(now, entry).are_met_by(made)
+}
+
+proof fn a_source_stays_usable(
+  was: Survey,
+  file: Entry,
+  source: Entry,
+  now: Survey,
+  entry: Entry,
+  same: Entry,
+) {
+  require identical(now.workshop, was.workshop) and may_be_source(was, source, file)
+  require is_unmoved(entry, file) and is_unmoved(same, source)
+  claim is_replaced(now, entry) or may_be_source(now, same, entry)
+}
+
+spec fn is_unmoved(now: Entry, was: Entry) -> Bool {
+  now.holding.id == was.holding.id
+    and now.holding.condition == was.holding.condition
+    and now.work == was.work
+    and now.lineage.content == was.lineage.content
 }
 
 // The work has been done, so the plan mustn't ask for it again. plan_for claims `can_be_done` of
