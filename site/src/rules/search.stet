@@ -28,6 +28,7 @@ pub fn outcomes_from(workshop: Workshop, start: Content) -> List<Outcome> {
   var explored: List<Content> = [start]
   var next = 0
   while next < outcomes.size {
+    // Nothing is listed that can't be made.
     invariant every outcome in outcomes { is_real(workshop, start, outcome) }
 
     // The search has gone on from every outcome before `next`, or from one that's as good, so at
@@ -36,6 +37,7 @@ pub fn outcomes_from(workshop: Workshop, start: Content) -> List<Outcome> {
       any content in explored { content.is_as_good_as(outcomes[i].content) }
     }
 
+    // To have gone on from a content is to have tried every conversion on it.
     invariant every content in explored { goes_on_from(workshop, outcomes, content) }
 
     outcome = copy outcomes[next]
