@@ -26,11 +26,6 @@ The brief settles none of these. Each says what the page does today, and then wh
    holds.
 4. **Can a contents list be detected in a file with no image and no text?** A route may do that, if
    the conversion asks for no least resolution. It could be refused, as reading text is.
-5. **Can one file have two kinds of hand work?** It records one, so choosing "retouched" for a
-   proofread file takes the proofreading off the record. It could keep one for each part.
-6. **Must saves outlast a browser crash?** Stet's guide says that the ordinary storage, which is
-   used here, can lose the last minute. Its `:unsent` area doesn't, but saved collections would have
-   to be moved there.
 
 ## Using it
 
@@ -48,6 +43,8 @@ It opens on an invented collection. The **⋯** menu downloads yours, or starts 
 Changes can be undone until you leave the page. If the browser can't save them, a warning stays up
 until it can, and the download still has them. A form or a question that's left open while another
 tab changes what it's about is refused, and says so. `?` shows the help and the keys.
+
+**A limit:** if the browser crashes or is killed, it can lose the last minute of saves.
 
 ## The rules, and what's proved
 
@@ -126,6 +123,13 @@ The rules are in site/src/rules, which has no vars or views. These are proved fo
 - A claim says nothing of a call that panics or never ends, and that the search ends isn't proved.
   It works everything out again at each change. For 540 files that took about 0.15 seconds with the
   sample's 14 conversions, and about half a second with 34.
+
+## Hand work
+
+- A file can have hand work on any of its image, text and contents list at once, each with its own
+  note. Each is a separate correction, which is passed on, required and waived by itself.
+- Where a file has more than one kind, the page says which part it means.
+- A collection from when a file had just one kind opens with its hand work and waivers as they were.
 
 ## Waiving hand corrections
 
