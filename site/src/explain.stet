@@ -5,7 +5,7 @@ import ./rules/needs { needs_of }
 import ./rules/quality { Levels, Quality }
 import ./rules/survey { Entry, Survey }
 import ./rules/verdict { Verdict }
-import ./words { file_name, format_name, level_name }
+import ./words { file_name, format_name, level_name, where_made }
 
 pub fn in_a_list(items: [Text]) -> Text {
   last = items.last() else return ""
@@ -58,7 +58,7 @@ fn loss_line(survey: Survey, loss: Loss) -> Text {
 }
 
 pub fn correction_name(survey: Survey, correction: Correction) -> Text {
-  "the hand corrections made in {file_name(survey, correction.file)}"
+  "the hand corrections made in {where_made(survey, correction)}"
 }
 
 fn retouching_name(survey: Survey, retouching: [Correction]) -> Text {

@@ -9,7 +9,7 @@ import ./rules/holding { Holding }
 import ./rules/workshop { Format }
 import ./sample
 import ./steps {
-  add_copy, choose, go_to, names, open_page, retouched, select, set_hand_work, status,
+  add_copy, choose, go_to, names, open_page, retouched, select, toggle_hand_work, status,
 }
 
 with test_tabs
@@ -20,7 +20,7 @@ test "renaming a file doesn't erase hand work that another tab has recorded sinc
   select(first, 3)
   first.click("Edit this file")
   first.type("Name", "Trimmed pages")
-  set_hand_work(second, 3, retouched)
+  toggle_hand_work(second, 3, retouched)
   first.click("Save")
   expect status(second, 3) == "Irreplaceable"
   expect first.has_text(css("dialog .alert"), "Another tab has changed this")

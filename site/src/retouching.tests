@@ -1,7 +1,7 @@
 // What the page says when a new copy would carry retouching that the file itself doesn't.
 import test_tabs { BrowserTab, css }
 import ./steps {
-  add_copy, go_to, inspected, jobs, mark, open_page, retouched, route, select, set_hand_work,
+  add_copy, go_to, inspected, jobs, mark, open_page, retouched, route, select, toggle_hand_work,
   status,
 }
 
@@ -78,7 +78,7 @@ test "waiving a file's own corrections doesn't accept another's retouching" {
   tab = with_cleaned_chart()
   add_copy(tab, first_added, "Tinted chart", "Verified copy", hand_work: retouched)
   mark(tab, first_added, "Not kept")
-  set_hand_work(tab, chart, "The text was corrected")
+  toggle_hand_work(tab, chart, "The text was corrected")
   tab.click("Its hand corrections")
   expect status(tab, chart) == "Irreplaceable"
   expect inspected(tab, ".reasons p")
@@ -92,7 +92,7 @@ test "a replacement stops counting once it's known to inherit retouching" {
   tab.click("Record as done: Ashcombe Herbal, 1597")
   go_to(tab, "Outline")
   expect status(tab, herbal) == "Replaced"
-  set_hand_work(tab, vault_copy, retouched)
+  toggle_hand_work(tab, vault_copy, retouched)
   expect status(tab, herbal) == "Can’t be remade"
   go_to(tab, "Plan")
   expect tab.texts(css(".losses h4")) == ["Ashcombe Herbal, 1597", "Restored chart"]

@@ -98,7 +98,7 @@ fn conversions() -> Map<Id, Conversion> {
 
 fn herbal() -> List<Holding> {
   levels = Levels { resolution: 5, color: 4, detail: 3, margins: 3, text: 0, contents: 0 }
-  proofreading = HandWork { part: :text, note: "Black-letter type proofread by volunteers" }
+  proofreading = HandWork { text: "Black-letter type proofread by volunteers" }
   [
     original(1, "Ashcombe Herbal, 1597", tiff, levels),
     master(made(2, "Vault copy", 1, pack)),
@@ -123,7 +123,7 @@ fn gazette() -> List<Holding> {
 
 fn chart() -> List<Holding> {
   levels = Levels { resolution: 5, color: 4, detail: 3, margins: 3, text: 0, contents: 0 }
-  retouching = HandWork { part: :image, note: "Torn folds rejoined by a conservator" }
+  retouching = HandWork { image: "Torn folds rejoined by a conservator" }
   [
     original(13, "Chart of the Sound, 1788", tiff, levels),
     Holding { ..made(14, "Restored chart", 13, crop, condition: :damaged), hand_work: retouching },

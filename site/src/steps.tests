@@ -29,21 +29,31 @@ pub fn mark(tab: BrowserTab, id: Int, condition: Str) {
 }
 
 pub const retouched = "The image was retouched"
+pub const proofread = "The text was corrected"
 
-pub fn add_copy(tab: BrowserTab, source: Int, name: Str, conversion: Str, hand_work: Str = "No") {
+pub fn add_copy(tab: BrowserTab, source: Int, name: Str, conversion: Str, hand_work: Str? = none) {
   select(tab, source)
   tab.click("Add a copy")
   tab.type("Name", name)
   tab.type("By the conversion", conversion)
-  tab.type("Corrected by hand", hand_work)
+  if hand_work is some(label) { tab.click(label) }
   tab.click("Save")
 }
 
-pub fn set_hand_work(tab: BrowserTab, id: Int, hand_work: Str) {
+// Records this kind of hand work, or takes it off if the file has it.
+pub fn toggle_hand_work(tab: BrowserTab, id: Int, hand_work: Str) {
   select(tab, id)
   tab.click("Edit this file")
-  tab.type("Corrected by hand", hand_work)
+  tab.click(hand_work)
   tab.click("Save")
+}
+
+pub fn reopen_from_download(tab: BrowserTab) {
+  choose(tab, "Download the collection")
+  choose(tab, "Load the sample")
+  tab.click("Replace")
+  open(tab, tab.downloads()[0].text())
+  tab.click("Replace")
 }
 
 // Returns the source and the conversions of the route that the inspector lists for a file.

@@ -1,7 +1,8 @@
 // What the page says of hand corrections that came after a waiver.
 import test_tabs { BrowserTab, css }
 import ./steps {
-  choose, go_to, inspected, open, open_page, retouched, select, set_hand_work, status,
+  go_to, inspected, open, open_page, reopen_from_download, retouched, select, toggle_hand_work,
+  status,
 }
 
 with test_tabs
@@ -28,7 +29,7 @@ test "work that's done again on a remade copy isn't waived with the old work" {
   tab.click("Settle for the nearest: Restored chart")
   tab.click("Record as done: Restored chart")
   go_to(tab, "Outline")
-  set_hand_work(tab, first_added, retouched)
+  toggle_hand_work(tab, first_added, retouched)
   expect status(tab, first_added) == "Irreplaceable" and status(tab, restored_chart) == "Replaced"
   tab.click(corrections)
   expect status(tab, first_added) == "Replaceable"
@@ -39,7 +40,7 @@ test "a waiver doesn't cover later work, even after a reload or a download" {
   select(tab, catalog_image)
   tab.click(corrections)
   expect status(tab, catalog_image) == "Replaceable"
-  set_hand_work(tab, catalog_image, retouched)
+  toggle_hand_work(tab, catalog_image, retouched)
   expect status(tab, catalog_image) == "Irreplaceable"
   expect inspected(tab, ".obstacles p") == needing("Catalog image")
 
@@ -47,11 +48,7 @@ test "a waiver doesn't cover later work, even after a reload or a download" {
   select(tab, catalog_image)
   expect inspected(tab, ".obstacles p") == needing("Catalog image")
 
-  choose(tab, "Download the collection")
-  choose(tab, "Load the sample")
-  tab.click("Replace")
-  open(tab, tab.downloads()[0].text())
-  tab.click("Replace")
+  reopen_from_download(tab)
   select(tab, catalog_image)
   expect status(tab, catalog_image) == "Irreplaceable"
   expect inspected(tab, ".obstacles p") == needing("Catalog image")
@@ -77,7 +74,7 @@ test "the inspector shows whether all, some or none of the corrections are requi
   tab.click(corrections)
   expect shown(tab) == "[ ] None are required."
 
-  set_hand_work(tab, chart, retouched)
+  toggle_hand_work(tab, chart, retouched)
   select(tab, catalog_image)
   mixed = "[-] Only some are required: those made in Chart of the Sound, 1788."
   expect shown(tab) == mixed
@@ -92,10 +89,10 @@ test "the inspector shows whether all, some or none of the corrections are requi
 fn expect_old_waivers(tab: BrowserTab) {
   expect [proofread_text, restored_chart, catalog_image, first_added].map(id => status(tab, id))
     == ["Irreplaceable", "Replaced", "Replaceable", "Replaceable"]
-  set_hand_work(tab, catalog_image, retouched)
+  toggle_hand_work(tab, catalog_image, retouched)
   expect inspected(tab, ".obstacles p") == needing("Catalog image")
   expect not tab.is_checked("Accept retouching that this file doesn’t have")
-  set_hand_work(tab, first_added, retouched)
+  toggle_hand_work(tab, first_added, retouched)
   tab.reload()
   expect status(tab, first_added) == "Irreplaceable" and status(tab, restored_chart) == "Replaced"
 }

@@ -1,5 +1,7 @@
 // The names that the page gives to levels, formats and conversions.
+import ./rules/content { Correction, Part }
 import ./rules/conversion { Id }
+import ./rules/holding { Holding }
 import ./rules/quality { Level, Quality }
 import ./rules/survey { Entry, Survey }
 import ./rules/workshop { Workshop }
@@ -58,12 +60,26 @@ pub table short_label(quality: Quality) -> Str {
   else      => quality.label
 }
 
+pub table part_name(part: Part) -> Str {
+  :contents => "contents list"
+  else      => part.name
+}
+
 pub fn format_name(workshop: Workshop, id: Id) -> Str { workshop.formats[id].name }
 
 pub fn conversion_name(workshop: Workshop, id: Id) -> Str { workshop.conversions[id].name }
 
-pub fn file_name(survey: Survey, id: Id) -> Str {
-  survey.entries[survey.position_of(id) else panic("a file's line is in its survey")].holding.name
+fn record_of(survey: Survey, id: Id) -> read Holding {
+  survey.entries[survey.position_of(id) else panic("a file's line is in its survey")].holding
+}
+
+pub fn file_name(survey: Survey, id: Id) -> Str { record_of(survey, id).name }
+
+// Names the file that a correction was made in, and the part too if that file has others.
+pub fn where_made(survey: Survey, correction: Correction) -> Text {
+  file = record_of(survey, correction.file)
+  if file.hand_work.parts().size == 1 { return file.name }
+  "the {part_name(correction.part)} of {file.name}"
 }
 
 pub fn how_made(workshop: Workshop, file: Entry) -> Str {

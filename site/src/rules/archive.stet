@@ -17,7 +17,7 @@ pub type Archive { pub readonly workshop: Workshop, pub readonly holdings: List<
   claim has_distinct_ids(@holdings)
   claim is_well_formed(@workshop, @holdings)
 
-pub Archive is Json
+pub Archive is Json { is_saved = true }
 
 // Returns none if the records don't fit together. Every edit comes through here, so this is where a
 // waiver lapses for a correction that its file no longer carries. Otherwise it would cover later

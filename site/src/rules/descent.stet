@@ -2,6 +2,7 @@
 import ./archive { Archive }
 import ./content { Correction, carries }
 import ./conversion { Id }
+import ./holding { HandWork }
 import ./search { run }
 import ./lineage { is_hand_work_on }
 import ./survey { Survey, is_survey_of }
@@ -29,13 +30,22 @@ pub spec fn keeps_every_line(before: Archive, after: Archive) -> Bool {
   }
 }
 
+// The same, but any hand work apart from this correction may have changed.
+pub spec fn keeps_lines_for(correction: Correction, before: Archive, after: Archive) -> Bool {
+  identical(after.workshop, before.workshop) and every was in before.holdings {
+    after.position_of(was.id) is some(at)
+      and after.holdings[at].origin == was.origin
+      and is_hand_work_on(after.holdings[at], correction) == is_hand_work_on(was, correction)
+  }
+}
+
 // The file is recorded as made from `source` by just these conversions, with no work by hand.
 pub spec fn is_made_by(archive: Archive, id: Id, source: Id, steps: [Id]) -> Bool {
   decreases steps.size
 
   last = steps.last() else return id == source
   archive.position_of(id) is some(at)
-    and archive.holdings[at].hand_work is none
+    and archive.holdings[at].hand_work == HandWork {}
     and archive.holdings[at].origin is :made(making)
     and making.conversion == last
     and is_made_by(archive, making.source, source, steps[..steps.size - 1])
@@ -60,7 +70,7 @@ pub proof fn a_kept_line_bears_the_same(
   now: Size,
   correction: Correction,
 ) {
-  require keeps_every_line(before, after)
+  require keeps_lines_for(correction, before, after)
   require was < before.holdings.size and after.position_of(before.holdings[was].id) == now
   decreases was
   claim bears(after, now, correction) == bears(before, was, correction)

@@ -55,11 +55,11 @@ fn file(edit rng: Rng, id: Id) -> Holding {
   drawn.condition = sometimes(edit rng, [Condition.damaged, :damaged, :not_kept]) else :intact
   drawn.requirements.levels.resolution = sometimes(edit rng, [0, 2, 5])
   drawn.requirements.accepts_foreign_retouching = rng.below(3) == 0
-  if sometimes(edit rng, [Part.image, :image, :text, :contents]) is some(part) {
-    corrected(drawn, part)
-  } else {
-    drawn
+  while sometimes(edit rng, [Part.image, :image, :text, :contents]) is some(part) {
+    drawn = corrected(drawn, part)
   }
+
+  drawn
 }
 
 fn pick<T: Copy>(edit rng: Rng, choices: [T]) -> T { choices[rng.below(choices.size)] }

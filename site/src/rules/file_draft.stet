@@ -5,7 +5,7 @@ import ./consent { asks_as_much }
 import ./content { Part }
 import ./conversion { Id }
 import ./edits { new_file_id }
-import ./holding { Capture, HandWork, Holding, Making, Origin }
+import ./holding { Capture, HandWork, Holding, Making, Origin, by_part }
 import ./quality { Level, Levels, Quality, by_quality }
 
 // `opened_on` is the record as it was when the form opened, which a new file hasn't got. A file
@@ -18,8 +18,7 @@ pub data FileDraft {
   format: Id? = none,
   levels: Levels = Levels { resolution: 5, color: 3, detail: 3, margins: 2, text: 0, contents: 0 },
   is_master: Bool = false,
-  corrected_part: Part? = none,
-  correction_note: Text = "",
+  hand_work: HandWork = HandWork {},
 }
 
 pub table Problem | message: Str {
@@ -50,8 +49,7 @@ pub fn FileDraft.of(file: Holding) -> FileDraft {
     opened_on: file,
     name: file.name,
     is_master: file.is_master,
-    corrected_part: file.hand_work?.part,
-    correction_note: file.hand_work?.note else "",
+    hand_work: file.hand_work,
   }
 
   match file.origin {
@@ -77,6 +75,13 @@ pub fn FileDraft.file_in(self, archive: Archive) -> Holding {
     }
   }
 
+  // It has hand work on just the parts that are ticked.
+  claim if succeeds {
+    every part: Part {
+      (result.hand_work.on(part) is none) == (@hand_work.on(part) is none)
+    }
+  }
+
   // The form only writes over what the officer has seen.
   claim if succeeds and archive.find(result.id) is some(now) {
     @opened_on is some(seen)
@@ -92,7 +97,7 @@ pub fn FileDraft.file_in(self, archive: Archive) -> Holding {
   name = unicode.trim(@name)
   if name.is_empty() { fail Problem.no_name }
   origin = @origin()
-  hand_work = @corrected_part.map(part => HandWork { part, note: unicode.trim(@correction_note) })
+  hand_work = by_part(part => @hand_work.on(part).map(note => Text(unicode.trim(note))))
   before = if @opened_on is some(seen) {
     now = copy archive.find(seen.id) else fail Problem.gone
     if shown_of(now) != shown_of(seen) { fail Problem.changed }
@@ -104,7 +109,7 @@ pub fn FileDraft.file_in(self, archive: Archive) -> Holding {
   Holding { ..before, name, origin, is_master: @is_master, hand_work }
 }
 
-fn shown_of(file: Holding) -> (Text, Origin, Bool, HandWork?) {
+fn shown_of(file: Holding) -> (Text, Origin, Bool, HandWork) {
   (file.name, file.origin, file.is_master, file.hand_work)
 }
 

@@ -1,7 +1,7 @@
 // A small workshop, and ways to write files, that the rules' tests share.
 import ./archive { Archive }
 import ./content { Part }
-import ./holding { Capture, HandWork, Holding, Making }
+import ./holding { Capture, Holding, Making }
 import ./conversion { Conversion, Effect, Id }
 import ./quality { ByQuality, Levels, by_quality }
 import ./workshop { Format, Workshop }
@@ -83,5 +83,7 @@ pub fn archive_of(holdings: List<Holding>, workshop: Workshop = small_workshop()
 pub fn damaged(file: Holding) -> Holding { Holding { ..file, condition: :damaged } }
 
 pub fn corrected(file: Holding, part: Part) -> Holding {
-  Holding { ..file, hand_work: HandWork { part, note: "" } }
+  var worked_on = file
+  worked_on.hand_work.record(part, "")
+  worked_on
 }

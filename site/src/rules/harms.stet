@@ -2,9 +2,11 @@
 import ./archive { Archive }
 import ./assessment { Assessment }
 import ./consent { gives_up_nothing, has_no_idle_waiver }
-import ./content { Content, Correction }
+import ./content { Content, Correction, Part }
 import ./conversion { Conversion, Effect, Id, highest_id }
-import ./descent { the_survey_finds_what_is_borne }
+import ./descent { a_kept_line_bears_the_same, bears, the_survey_finds_what_is_borne }
+import ./edits { with_file }
+import ./holding { Holding }
 import ./needs { has_replacement, must_be_remade, needs_of }
 import ./quality { Quality, by_quality }
 import ./search { run }
@@ -112,6 +114,35 @@ pub proof fn new_hand_work_is_required(
 
   if before.position_of(file.holding.id) is some(earlier) {
     the_survey_finds_what_is_borne(before, was, earlier)
+  }
+}
+
+// Recording one kind of hand work, or taking it off, says nothing of any other correction. Each
+// file that carried that still does, and it's waived just where it was.
+pub proof fn one_kind_of_work_leaves_the_rest(
+  before: Archive,
+  after: Archive,
+  file: Holding,
+  edited: Holding,
+  part: Part,
+  at: Size,
+  other: Correction,
+) {
+  require before.holdings.has(file) and edited == Holding { ..file, hand_work: edited.hand_work }
+  require every it: Part {
+    it == part or edited.hand_work.on(it) == file.hand_work.on(it)
+  }
+
+  require with_file(before, edited) returns _ and identical(with_file(before, edited), some(after))
+  require at < before.holdings.size and bears(before, at, other)
+  require other != Correction { file: file.id, part }
+  claim after.position_of(before.holdings[at].id) is some(now)
+    and bears(after, now, other)
+    and after.holdings[now].requirements.waived.has(other)
+      == before.holdings[at].requirements.waived.has(other)
+
+  if after.position_of(before.holdings[at].id) is some(now) {
+    a_kept_line_bears_the_same(before, after, at, now, other)
   }
 }
 

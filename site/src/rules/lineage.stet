@@ -1,7 +1,7 @@
 // What a file has come to hold, and what its line has lost on the way.
 import ./content { Content, Correction, carries }
 import ./conversion { Conversion, Id }
-import ./holding { Capture, Holding }
+import ./holding { Capture, HandWork, Holding }
 import ./quality { ByQuality, Level, Levels, Quality, by_quality, machine_made }
 
 // `at` is the first file that was without it.
@@ -35,6 +35,7 @@ pub fn Lineage.of_copy(self, holding: Holding, conversion: Conversion) -> Lineag
   claim result.content.format == (conversion.writes else @content.format)
   claim result.content.holds == conversion.holds_after(@content.holds)
   claim result.looks == conversion.looks_after(@looks)
+  claim if holding.hand_work == HandWork {} { result.content == @content.after(conversion) }
   claim every correction: Correction {
     result.content.corrections.has(correction)
       == (is_hand_work_on(holding, correction)
@@ -81,7 +82,7 @@ pub fn Lineage.of_copy(self, holding: Holding, conversion: Conversion) -> Lineag
 }
 
 pub spec fn is_hand_work_on(holding: Holding, correction: Correction) -> Bool {
-  correction.file == holding.id and holding.hand_work?.part == correction.part
+  correction.file == holding.id and holding.hand_work.on(correction.part) is not none
 }
 
 // The later file has every loss that the earlier one had, and no more of any quality, unless that's
@@ -116,9 +117,8 @@ fn losses_between(before: Levels, after: Levels, at: Id) -> List<Loss> {
 }
 
 fn with_hand_work(take content: Content, holding: Holding) -> Content {
-  work = holding.hand_work else return content
-  Content {
-    ..content,
-    corrections: content.corrections + [Correction { file: holding.id, part: work.part }],
-  }
+  claim if holding.hand_work == HandWork {} { result == old content }
+
+  own = holding.hand_work.parts().map(part => Correction { file: holding.id, part })
+  Content { ..content, corrections: content.corrections + own }
 }

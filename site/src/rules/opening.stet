@@ -6,8 +6,11 @@ import ./holding { Requirements }
 
 // A waiver used to be one flag for the whole file. These pick just that flag out of a collection.
 data Flags is Json { holdings: List<FileFlags> }
-data FileFlags { requirements: RequirementFlags = RequirementFlags {} }
 data RequirementFlags { needs_corrections: Bool = true }
+
+// The version is named, or a file that's saved with one would be refused here.
+data FileFlags { version: Int = 1, requirements: RequirementFlags = RequirementFlags {} }
+FileFlags is Json { version as "stet_version" }
 
 // Use this in place of decoding an Archive, which would skip such a flag. It covers the corrections
 // that its file carries as it's read. Returns none if the text isn't a collection.

@@ -1,6 +1,6 @@
 // Carries every loss down the outline.
 import ./archive { Archive, position_in }
-import ./content { Correction }
+import ./content { Correction, Part }
 import ./conversion { Id }
 import ./holding { Holding }
 import ./lineage { Lineage, restores_nothing }
@@ -53,8 +53,10 @@ pub fn Survey.of(archive: Archive) -> Survey {
 
   // Work that was done by hand on a file is among the things that it holds.
   claim every entry in result.entries {
-    if entry.holding.hand_work is some(work) {
-      entry.lineage.content.corrections.has(Correction { file: entry.holding.id, part: work.part })
+    every part: Part {
+      if entry.holding.hand_work.on(part) is not none {
+        entry.lineage.content.corrections.has(Correction { file: entry.holding.id, part })
+      }
     }
   }
 

@@ -39,7 +39,7 @@ test "text that's read again is new, and the loss of the old text and its proofr
     effects: ByQuality { ..keeps, text: :discard },
   }
 
-  proofread = Holding { ..made(2, 1, read_text), hand_work: HandWork { part: :text, note: "" } }
+  proofread = Holding { ..made(2, 1, read_text), hand_work: HandWork { text: "" } }
   files = [original(1), proofread, made(3, 2, 7), made(4, 3, read_text)]
   last = Survey.of(archive_of(files, workshop: workshop)).entries[3].lineage
   expect last.content.holds.text == 1 and last.has_lost(:text)
@@ -88,7 +88,7 @@ test "a master that has lost only its proofreading is flagged" {
     effects: ByQuality { ..keeps, text: :add },
   }
 
-  proofread = as_master(Holding { ..made(2, 1, 7), hand_work: HandWork { part: :text, note: "" } })
+  proofread = as_master(Holding { ..made(2, 1, 7), hand_work: HandWork { text: "" } })
   files = [original(1), proofread, as_master(made(3, 2, 7))]
   flags = Survey.of(archive_of(files, workshop: workshop)).entries.map(it => it.is_false_master())
   expect flags == [false, false, true]

@@ -7,7 +7,7 @@ import ./content { Correction, Part }
 import ./conversion { Id }
 import ./edits { new_file_id, with_conversion, with_file, without_branch }
 import ./fixtures { archive_of, corrected, damaged, duplicate, made, original, read_text, shrink }
-import ./holding { HandWork, Holding }
+import ./holding { HandWork, Holding, by_part }
 import ./needs { needs_of }
 import ./opening { read_archive }
 import ./plan { plan_for }
@@ -24,6 +24,7 @@ type Change =
   | settle
   | remake
   | set_hand_work(Part?)
+  | toggle_hand_work(Part)
   | add_copy(Tool, Part?)
   | move_under(Place, Tool)
   | remove
@@ -95,6 +96,8 @@ fn after(archive: Archive, at: Int, change: Change, edit model: Model) -> Archiv
       return with_job_done(archive, job)
     }
     :set_hand_work(part) => file.hand_work = work_on(part)
+    :toggle_hand_work(part) =>
+      file.hand_work.record(part, if file.hand_work.on(part) is none { "" } else { none })
     :add_copy(tool, part) => file = Holding {
       ..made(next_id, file.id, tool),
       hand_work: work_on(part),
@@ -113,7 +116,9 @@ fn after(archive: Archive, at: Int, change: Change, edit model: Model) -> Archiv
   with_file(archive, file)
 }
 
-fn work_on(part: Part?) -> HandWork? { part.map(it => HandWork { part: it, note: "" }) }
+fn work_on(part: Part?) -> HandWork {
+  by_part(it => if it == part { "" } else { none })
+}
 
 test "a correction is required until it's waived, whatever is edited" (steps: Steps) { play(steps) }
 
@@ -140,4 +145,8 @@ test "settling waives only the corrections that the nearest route lacks" {
 test "a remade copy keeps the waiver only for the corrections that it was made with" {
   play([(2, :add_copy(duplicate, none)), (2, :waive), (2, :remake)])
   play([(2, :waive), (2, :remake), (4, :move_under(2, duplicate))])
+}
+
+test "a second kind of hand work is required, and leaves the first one waived" {
+  play([(1, :waive), (2, :waive), (1, :toggle_hand_work(:image)), (1, :toggle_hand_work(:image))])
 }

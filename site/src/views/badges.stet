@@ -30,7 +30,7 @@ pub view Tags(file: Entry) {
   }
   if file.holding.condition == :damaged { <span class="tag alarm">"Damaged"</span> }
   if standing != :current { <span class="tag alarm">{standing.label}</span> }
-  if file.holding.hand_work is not none {
+  if not file.holding.hand_work.parts().is_empty() {
     <span class="tag handmade"><Icon name={icons.pen_tool}/>"By hand"</span>
   } else if not file.lineage.content.corrections.is_empty() {
     <span

@@ -1,10 +1,12 @@
 // The parts of the file form.
 import ../collection
+import ../rules/content { Part }
 import ../rules/conversion { Id }
 import ../rules/edits
 import ../rules/file_draft { FileDraft, lowest_offered }
+import ../rules/holding { HandWork }
 import ../rules/quality { Quality }
-import ../words { capitalized, level_name }
+import ../words { capitalized, level_name, part_name }
 
 pub view SourceField(edit draft: FileDraft) {
   fn forget_unsuitable_conversion() {
@@ -74,19 +76,35 @@ pub view CaptureFields(edit draft: FileDraft) {
   </div>
 }
 
-pub view HandWorkFields(edit draft: FileDraft) {
-  <div class="fields">
-    <label>
-      "Corrected by hand"
-      <select value={edit @draft.corrected_part}>
-        <option value="">"No"</option>
-        <option value="image">"The image was retouched"</option>
-        <option value="text">"The text was corrected"</option>
-        <option value="contents">"The contents list was corrected"</option>
-      </select>
-    </label>
-    if @draft.corrected_part is not none {
-      <label>"What was done" <input autocomplete="off" value={edit @draft.correction_note}/></label>
+table hand_work_label(part: Part) -> Str {
+  :image    => "The image was retouched"
+  :text     => "The text was corrected"
+  :contents => "The contents list was corrected"
+}
+
+pub view HandWorkFields(edit work: HandWork) {
+  <fieldset class="hand-work">
+    <legend>"Corrected by hand"</legend>
+    for part in Part.all {
+      <div class="fields">
+        <label>
+          <input
+            type="checkbox"
+            checked={@work.on(part) is not none}
+            on.change={@work.record(part, if checked { "" } else { none })}
+          />
+          {hand_work_label(part)}
+        </label>
+        if @work.on(part) is some(note) {
+          <input
+            aria-label="What was done to the {part_name(part)}"
+            placeholder="What was done"
+            autocomplete="off"
+            value={note}
+            on.input={@work.record(part, value)}
+          />
+        }
+      </div>
     }
-  </div>
+  </fieldset>
 }

@@ -67,7 +67,7 @@ pub view FileForm(start: FileDraft) {
     <label>
       <input type="checkbox" checked={edit @draft.is_master}/>"The library treats this as a master"
     </label>
-    <HandWorkFields draft={edit @draft}/>
+    <HandWorkFields work={edit @draft.hand_work}/>
     if @draft.source is not none and preview(@draft) is some(file) { <Preview file={file}/> }
   </FormDialog>
   if not @is_adding_choice { return }

@@ -83,8 +83,8 @@ test "hand work is carried down, and an edit leaves a file's condition alone" {
   tab = open_page()
   select(tab, 4)
   tab.click("Edit this file")
-  tab.type("Corrected by hand", "The image was retouched")
-  tab.type("What was done", "Foxing removed")
+  tab.click("The image was retouched")
+  tab.type("What was done to the image", "Foxing removed")
   tab.click("Save")
   expect inspected(tab, ".tag") == ["Damaged", "By hand"]
 

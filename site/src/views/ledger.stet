@@ -4,7 +4,7 @@ import ../explain
 import ../rules/content { Correction }
 import ../rules/quality { Quality }
 import ../rules/survey { Entry }
-import ../words { capitalized, file_name, level_name }
+import ../words { capitalized, file_name, level_name, where_made }
 import ./gauge { Pips }
 
 pub view Ledger(file: Entry) {
@@ -25,14 +25,14 @@ pub view Ledger(file: Entry) {
     <div class="corrections">
       <dt>"By hand"</dt>
       <dd>
-        for correction in file.lineage.content.corrections key correction.file {
+        for correction in file.lineage.content.corrections key (correction.file, correction.part) {
           <span class="holds">{note_of(correction)}</span>
-          <small>"Made in {file_name(collection.survey, correction.file)}"</small>
+          <small>"Made in {where_made(collection.survey, correction)}"</small>
         }
         if file.lineage.content.corrections.is_empty() {
           <span class="holds">"No corrections"</span>
         }
-        for loss in file.lineage.dropped key loss.correction.file {
+        for loss in file.lineage.dropped key (loss.correction.file, loss.correction.part) {
           <small>
             "Lost {explain.correction_name(collection.survey, loss.correction)} at {file_name(collection.survey, loss.at)}"
           </small>
@@ -43,6 +43,6 @@ pub view Ledger(file: Entry) {
 }
 
 fn note_of(correction: Correction) -> Text {
-  note = collection.archive.find(correction.file)?.hand_work?.note else ""
+  note = collection.archive.find(correction.file)?.hand_work.on(correction.part) else ""
   if note.is_blank() { "Corrections to the {correction.part.name}" } else { note }
 }

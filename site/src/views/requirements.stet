@@ -5,7 +5,7 @@ import ../rules/content { Correction }
 import ../rules/needs { needs_of }
 import ../rules/quality { Quality }
 import ../rules/survey { Entry }
-import ../words { capitalized, file_name, level_name }
+import ../words { capitalized, level_name, where_made }
 
 pub view Requirements(file: Entry) {
   (id, required) = (file.holding.id, file.holding.requirements)
@@ -60,7 +60,7 @@ view Corrections(file: Entry) {
   </label>
   <p class="waiver">
     if is_mixed {
-      names = required.map(it => Text(file_name(collection.survey, it.file)))
+      names = required.map(it => where_made(collection.survey, it))
       <span>"Only some are required: those made in {in_a_list(names)}."</span>
       " "
       <button class="link" on.click={set_required(false)}>"Waive those too"</button>
