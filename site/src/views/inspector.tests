@@ -1,5 +1,5 @@
 import test_tabs { BrowserTab, css }
-import ../steps { go_to, inspected, mark, open_page, select, status }
+import ../steps { add_copy, go_to, inspected, mark, open_page, readings, route, select, status }
 
 with test_tabs
 
@@ -103,4 +103,21 @@ test "each step of a route names the format that it makes" {
   select(tab, 4)
   expect inspected(tab, ".steps li > span")
     == ["Vault copy", "JPEG 2000", "Unpack to TIFF", "TIFF", "Shrink for the web", "JPEG"]
+}
+
+test "a contents list can't be detected in a file that holds nothing" {
+  (e_book, empty_shell, chapter_list) = (8, 19, 20)
+  tab = open_page()
+  tab.click("Add an original")
+  tab.type("Name", "Empty shell")
+  tab.type("Format", "ALTO")
+  tab.type("Resolution", "No image")
+  tab.click("Save")
+  add_copy(tab, empty_shell, "Chapter list", "Build an e-book")
+  expect status(tab, chapter_list) == "Irreplaceable"
+
+  // What's on record stands.
+  expect readings(tab, chapter_list) == "None, None, None, None, None, Machine"
+  expect status(tab, e_book) == "Replaceable"
+  expect route(tab, e_book) == "Proofread text > Build an e-book"
 }
