@@ -270,3 +270,16 @@ pub proof fn nothing_is_invented(workshop: Workshop, start: Content, steps: [Id]
     nothing_is_invented(workshop, start, steps[..steps.size - 1])
   }
 }
+
+// A machine needs something to read. From a file with no image and no text, no sequence of
+// conversions makes any more of anything than the file has.
+pub proof fn nothing_comes_from_nothing(workshop: Workshop, start: Content, steps: [Id]) {
+  require start.holds.resolution == 0 and start.holds.text == 0
+  claim if run(workshop, start, steps) is some(made) {
+    every quality: Quality { made.holds.of(quality) <= start.holds.of(quality) }
+  }
+
+  if not steps.is_empty() {
+    nothing_comes_from_nothing(workshop, start, steps[..steps.size - 1])
+  }
+}
