@@ -24,8 +24,6 @@ The brief settles none of these. Each says what the page does today, and then wh
 3. **What should a copy start with when it's changed into an original?** Its form offers a new
    scan's levels, so saving them clears a false master's flag. It could offer what the file really
    holds.
-4. **Can a contents list be detected in a file with no image and no text?** A route may do that, if
-   the conversion asks for no least resolution. It could be refused, as reading text is.
 
 ## Using it
 
@@ -72,8 +70,9 @@ The rules are in site/src/rules, which has no vars or views. These are proved fo
   - Every other intact, readable file of the work is a usable source. So is an intact file itself,
     while it's obsolete and not yet replaced. (needs.stet)
   - Every available conversion is usable on a readable format that it reads, if it writes a current
-    one and the file has the resolution that it asks for. Reading text needs an image too.
-    (workshop.stet)
+    one and the file has the resolution that it asks for. Reading text needs an image too, and
+    detecting a contents list needs an image or text at that step. So no route makes anything from a
+    file that has neither. Files on record keep what they hold. (workshop.stet, harms.stet)
   - The nearest route for a file that can't be remade can be run, and none that ends in the right
     format is fewer rungs short. If there's no such route, the reason that's given is true.
 - **Hand corrections are never assumed to be repeatable.** No conversion makes one. A file is only

@@ -37,13 +37,14 @@ pub fn Workshop.convert(self, input: Content, id: Id) -> Content? {
       and @standing(output.format) == :current
   }
 
-  // Nothing else turns a conversion away, apart from reading text where there's no image.
+  // Nothing else turns a conversion away, apart from having nothing to work from.
   claim (result is not none)
     == (@conversions.get(id) is some(used)
       and used.is_available
       and (used.reads.is_empty() or used.reads.has(input.format))
       and input.holds.resolution >= used.least_resolution
       and (used.effects.text != :add or input.holds.resolution > 0)
+      and (used.effects.contents != :add or input.holds.resolution > 0 or input.holds.text > 0)
       and @standing(input.format) is :current | :obsolete
       and @standing(used.writes else input.format) == :current)
 
@@ -51,8 +52,10 @@ pub fn Workshop.convert(self, input: Content, id: Id) -> Content? {
   if not conversion.is_available or not conversion.can_read(input.format) { return none }
   if input.holds.resolution < conversion.least_resolution { return none }
 
-  // With no image, there's nothing for a machine to read text from.
+  // A machine reads text from an image, and finds a contents list in an image or in text.
   if conversion.effect_on(:text) == :add and input.holds.resolution == 0 { return none }
+  has_pages = input.holds.resolution > 0 or input.holds.text > 0
+  if conversion.effect_on(:contents) == :add and not has_pages { return none }
   if @standing(input.format) == :unreadable { return none }
   if @standing(conversion.writes else input.format) != :current { return none }
   input.after(conversion)

@@ -1,6 +1,7 @@
 import ./fixtures {
   alto, duplicate, jpeg, png, read_text, scan, shrink, small_workshop, tiff, upscale,
 }
+import ./quality
 
 const master = Content { format: tiff, holds: scan }
 
@@ -46,4 +47,15 @@ test "text can't be read from a file that has no image" {
   blank.holds.resolution = 0
   expect workshop.convert(master, read_text) is not none
     and workshop.convert(blank, read_text) is none
+}
+
+test "a contents list is detected in an image or in text, and not in an earlier list" {
+  var workshop = small_workshop()
+  workshop.conversions[duplicate].effects.contents = :add
+  can_detect = [(5, 0), (0, 1), (0, 0)].map(((resolution, text)) => {
+    holds = quality.Levels { ..scan, resolution, text, contents: 2 }
+    workshop.convert(Content { ..master, holds }, duplicate) is not none
+  })
+
+  expect can_detect == [true, true, false]
 }
