@@ -1,0 +1,96 @@
+// What the page says of a replaced file when its heir is damaged, unreadable or poorer.
+import test_tabs { BrowserTab, css }
+import ./steps { go_to, inspected, jobs, mark, open_page, select, status }
+
+with test_tabs
+
+const herbal = 1
+const vault_copy = 2
+const cropped_pages = 3
+const remade = 19
+
+fn set_standing(tab: BrowserTab, choice: Str) {
+  go_to(tab, "Formats")
+  tab.click(choice)
+  go_to(tab, "Outline")
+}
+
+fn press_in_plan(tab: BrowserTab, button: Str) {
+  go_to(tab, "Plan")
+  tab.click(button)
+  go_to(tab, "Outline")
+}
+
+// Returns the files in the plan whose names begin as Vault copy's does.
+fn planned(tab: BrowserTab) -> List<Text> {
+  go_to(tab, "Plan")
+  listed = tab.texts(css(".lists h4")).filter(it => it.starts_with("Vault copy"))
+  go_to(tab, "Outline")
+  listed
+}
+
+fn with_vault_copy_remade() -> BrowserTab {
+  tab = open_page()
+  set_standing(tab, "JPEG 2000 is obsolete")
+  press_in_plan(tab, "Record as done: Vault copy")
+  expect status(tab, vault_copy) == "Replaced"
+  tab
+}
+
+fn with_vault_copy_the_last() -> BrowserTab {
+  tab = with_vault_copy_remade()
+  for id in [remade, herbal, cropped_pages] { mark(tab, id, "Damaged") }
+  tab
+}
+
+fn is_faded(tab: BrowserTab, id: Int) -> Bool { tab.count(css(".faded[data-file=\"{id}\"]")) == 1 }
+
+test "a replaced file is still needed while its heir is damaged" {
+  set_time_limit(60s)
+  tab = with_vault_copy_the_last()
+  expect status(tab, vault_copy) == "Still needed" and not is_faded(tab, vault_copy)
+  select(tab, vault_copy)
+  expect inspected(tab, "p.caution") == ["Keep this file. Its heir Vault copy (remade) is damaged."]
+  expect planned(tab) == ["Vault copy (remade)"]
+
+  mark(tab, remade, "Intact")
+  expect status(tab, vault_copy) == "Replaced" and is_faded(tab, vault_copy)
+  select(tab, vault_copy)
+  expect inspected(tab, "p.caution").is_empty()
+
+  for id in [remade, vault_copy] { mark(tab, id, "Damaged") }
+  expect status(tab, vault_copy) == "Replaced" and planned(tab) == ["Vault copy (remade)"]
+}
+
+test "and while its heir can't be read, but not if that's only obsolete" {
+  set_time_limit(60s)
+  tab = with_vault_copy_remade()
+  set_standing(tab, "TIFF is obsolete")
+  expect status(tab, vault_copy) == "Replaced"
+  set_standing(tab, "TIFF is unreadable")
+  expect status(tab, vault_copy) == "Still needed"
+  mark(tab, remade, "Damaged")
+  select(tab, vault_copy)
+  expect inspected(tab, "p.caution")
+    == ["Keep this file. Its heir Vault copy (remade) is damaged and in TIFF, which is unreadable."]
+}
+
+test "a file is back in the plan when its heir holds less than it requires" {
+  set_time_limit(60s)
+  tab = with_vault_copy_the_last()
+  set_standing(tab, "JPEG 2000 is unreadable")
+  go_to(tab, "Plan")
+  tab.click("Settle for the nearest: Vault copy (remade)")
+  expect jobs(tab).has("Vault copy (remade): Exhibition master > Verified copy")
+  press_in_plan(tab, "Record as done: Vault copy (remade)")
+  expect status(tab, remade) == "Replaced" and status(tab, vault_copy) == "Can’t be remade"
+
+  go_to(tab, "Plan")
+  expect tab.texts(css(".losses > li")).any(
+    it => it.starts_with("Vault copy")
+      and it.contains("It needs 600 ppi, and the nearest route gives 150 ppi.")
+  )
+
+  press_in_plan(tab, "Settle for the nearest: Vault copy")
+  expect status(tab, vault_copy) == "Replaced" and planned(tab).is_empty()
+}
