@@ -7,7 +7,7 @@ import ./conversion { Conversion, Effect, Id, highest_id }
 import ./descent { a_kept_line_bears_the_same, bears, the_survey_finds_what_is_borne }
 import ./edits { with_file }
 import ./holding { Holding }
-import ./needs { has_replacement, must_be_remade, needs_of }
+import ./needs { follows, has_replacement, must_be_remade, needs_of }
 import ./quality { Quality, by_quality }
 import ./search { run }
 import ./survey { Entry, Survey, is_survey_of }
@@ -226,6 +226,60 @@ spec fn has_heir(survey: Survey, id: Id) -> Bool {
 spec fn is_sound(survey: Survey, file: Entry) -> Bool {
   file.holding.condition == :intact
     and survey.workshop.formats.get(file.lineage.content.format)?.standing == :current
+}
+
+// An officer who reads "replaced" may delete an intact file. So one that has taken its place is
+// intact and can be read, and has all that this one requires.
+pub proof fn an_intact_file_is_replaced_only_by_a_good_one(assessment: Assessment, at: Size) {
+  require at < assessment.verdicts.size
+
+  spec survey = assessment.survey
+  spec file = survey.entries[at]
+  claim if assessment.status(at) == :replaced and file.holding.condition == :intact {
+    any heir in survey.entries {
+      can_take_the_place_of(survey, heir, file)
+        and heir.holding.condition == :intact
+        and survey.workshop.formats.get(heir.lineage.content.format)?.standing
+          is some(:current | :obsolete)
+    }
+  }
+}
+
+// What the officer gave up on a later copy wasn't given up on this file. So it only stays out of
+// the plan for an heir that has all that it requires, and which is sound or is in the plan itself.
+pub proof fn nothing_is_given_up_along_the_way(assessment: Assessment, at: Size) {
+  require at < assessment.verdicts.size
+
+  spec survey = assessment.survey
+  spec file = survey.entries[at]
+  claim if file.holding.condition != :not_kept
+      and not is_sound(survey, file)
+      and assessment.status(at) is not :to_remake | :beyond_reach {
+    any heir in survey.entries {
+      can_take_the_place_of(survey, heir, file)
+        and (is_sound(survey, heir) or must_be_remade(survey, heir))
+    }
+  }
+}
+
+spec fn can_take_the_place_of(survey: Survey, heir: Entry, file: Entry) -> Bool {
+  (had, has) = (file.lineage.content, heir.lineage.content)
+  required = file.holding.requirements
+  heir.holding.id > file.holding.id
+    and follows(survey, heir.holding.id, file.holding.id)
+    and heir.work == file.work
+    and (every quality: Quality {
+      has.holds.of(quality) >= (required.levels.of(quality) else had.holds.of(quality))
+    })
+    and (every correction in had.corrections {
+      has.corrections.has(correction) or required.waived.has(correction)
+    })
+    and every correction in has.corrections {
+      correction.part != :image
+        or had.corrections.has(correction)
+        or required.accepts_foreign_retouching
+        or follows(survey, correction.file, file.holding.id)
+    }
 }
 
 // Retouching paints over what a scan recorded. So a file is only called replaceable, or replaced,

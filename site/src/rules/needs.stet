@@ -80,6 +80,15 @@ pub spec fn stands_in_for(newer: Entry, file: Entry) -> Bool {
     }
 }
 
+// `later` is the same file as `earlier`, or is on record as replacing it, at however many removes.
+pub spec fn follows(survey: Survey, later: Id, earlier: Id) -> Bool {
+  decreases highest_id - earlier
+
+  later == earlier or any next in survey.entries {
+    next.holding.replaces == earlier and follows(survey, later, next.holding.id)
+  }
+}
+
 // A replacement that the library has let go is no use, unless it was replaced in its turn.
 pub spec fn has_replacement(survey: Survey, file: Entry) -> Bool {
   decreases highest_id - file.holding.id
