@@ -14,10 +14,6 @@ It's written in Stet, whose pages are experimental, and it has only been tried i
 
 The brief settles none of these. Each says what the page does today, and then what it could do.
 
-1. **Should a file stay "Replaced" when its heir is damaged or poorer?** It does while its
-   replacement is damaged, even if it's the only source for the next copy. It also does if the
-   officer then settles for less on that replacement, so a 600 ppi scan can read "Replaced" when
-   only 150 ppi is left. It could go back in the plan until the officer settles for it too.
 2. **Should the plan avoid making a false master?** Padding doesn't count in choosing a route. So a
    true master may be remade by an upscale when a plain conversion would do as well, and it's only
    flagged once the job is recorded. An unpadded route could win the tie, and the job could warn.
@@ -80,13 +76,18 @@ The rules are in site/src/rules, which has no vars or views. These are proved fo
   that its waiver names. (harms.stet)
 - **No retouching comes in unasked.** Retouching of the image is *foreign* to a file that doesn't
   itself carry it. No file is called replaceable by a route whose copy would carry some, or replaced
-  by a copy that inherits some, unless the officer has accepted that for this file. (harms.stet)
-- **A file is replaced** just when another that's recorded as its replacement is of the same work,
-  holds the levels and corrections that it requires, and inherits no retouching that it refuses. A
-  replacement that isn't kept only counts if it's replaced in its turn. So a replaced file always
-  has an heir that's intact and in a current format, or that's in the plan. Each heir meets the
-  requirements of the file just before it, which may have been lowered. (needs.stet,
-  assessment.stet, harms.stet)
+  by a copy that inherits some from outside its line of replacements, unless the officer has
+  accepted that for this file. (harms.stet)
+- **A file is replaced** just when it has an heir that meets its own requirements, whatever was
+  settled for in between. (needs.stet, assessment.stet, harms.stet)
+  - A *replacement* is recorded as one, is of the same work, holds the levels and corrections that
+    the file requires, and inherits no retouching that it refuses.
+  - A file's *heir* is its replacement or, if that's replaced in its turn, that one's heir. One that
+    isn't kept is no heir. So an heir is intact and in a current format, or else it's in the plan.
+  - Retouching that was done on a replacement along the way is no obstacle.
+- **An intact file reads "Replaced" only while such an heir is intact and readable.** Otherwise a
+  replaced file that's intact reads "Still needed", and stays out of the plan. That it isn't faded,
+  and what the inspector says of its heir, are only tested. (assessment.stet, harms.stet)
 - **Only the officer gives anything up.** No change widens a waiver, or alters a level that the
   officer set or the acceptance of retouching, but for these: a file's requirement fields, *Settle
   for the nearest*, *Record as done*, replacing the whole collection, Undo and Redo. After any edit,
@@ -164,9 +165,9 @@ The rules are in site/src/rules, which has no vars or views. These are proved fo
 - "Replaceable" supposes that this one file is lost, so two faithful copies each rely on the other.
   A route has at least one conversion, so a plain copy has to be listed as one.
 - Damage is taken to have come after a file's copies were made, so it doesn't spread to them.
-- A replacement that's damaged or obsolete gets its own place in the plan, and the old file stays
-  replaced. If the replacement is marked "Not kept", and has none of its own, the old file is back
-  in the plan.
+- A replacement that's damaged or obsolete gets its own place in the plan, and the old file doesn't.
+  If the replacement is marked "Not kept", and has none of its own, the old file is back in the plan.
+- A false master that's "Still needed" is counted among the false masters, as a replaced one isn't.
 - An obsolete format can still be read, but not written. An unreadable one can be neither.
 - The best route gives the best copy, up to what the file appears to be. Ties go to the one that
   keeps more of the file's hand corrections, has less foreign retouching, ends with the file's own

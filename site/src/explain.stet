@@ -31,6 +31,17 @@ pub fn why_false_master(lineage: Lineage) -> Text {
   "It’s called a master, but its line has lost {named(peaks, lost)}."
 }
 
+pub fn trouble_with_heir(survey: Survey, heir: Entry) -> Text {
+  format = heir.lineage.content.format
+  var troubles = List<Text>()
+  if heir.holding.condition == :damaged { troubles.push("damaged") }
+  if survey.workshop.standing(format) == :unreadable {
+    troubles.push("in {format_name(survey.workshop, format)}, which is unreadable")
+  }
+
+  "Its heir {heir.holding.name} is {in_a_list(troubles)}."
+}
+
 // Returns a line for each thing that happened to one quality in the file's line.
 pub fn history(survey: Survey, lineage: Lineage, quality: Quality) -> List<Text> {
   var lines =

@@ -9,10 +9,13 @@ import ./descent {
 }
 import ./edits { with_file }
 import ./holding { Holding, Requirements }
-import ./needs { is_replaced, may_be_source, needs_of, stands_in_for }
+import ./needs {
+  has_replacement, has_surviving_heir, is_enough_for, is_heir, is_replaced, may_be_source, needs_of,
+  stands_in_for, survives,
+}
 import ./plan { Job, can_be_done }
 import ./quality { Quality }
-import ./remaking { settling_for, takes_over, with_job_done }
+import ./remaking { is_newest, settling_for, takes_over, with_job_done }
 import ./survey { Entry, Survey, is_survey_of }
 import ./verdict { Route, works }
 
@@ -124,7 +127,9 @@ pub proof fn a_job_that_is_done_replaces_its_file(
   if after.position_of(old_file.id) is some(to)
       and after.position_of(start) is some(source)
       and after.holdings.find_where(
-        it => takes_over(it, old_file) and is_made_by(after, it.id, start, job.route.steps)
+        it => takes_over(it, old_file)
+          and is_newest(after, it.id)
+          and is_made_by(after, it.id, start, job.route.steps)
       ) is some(newer) {
     a_kept_line_holds_the_same(before, was.survey, after, now.survey, job.file, to)
     a_kept_line_holds_the_same(before, was.survey, after, now.survey, job.route.source, source)
@@ -144,5 +149,21 @@ pub proof fn a_job_that_is_done_replaces_its_file(
     }
 
     prove stands_in_for(now.survey.entries[newer], now.survey.entries[to])
+    prove now.survey.workshop.standing(job.route.content.format) == :current
+    the_newest_replacement_is_an_heir(now.survey, newer, now.survey.entries[to])
   }
+}
+
+proof fn the_newest_replacement_is_an_heir(survey: Survey, at: Size, file: Entry) {
+  require at < survey.entries.size
+
+  spec newer = survey.entries[at]
+
+  require stands_in_for(newer, file) and survives(survey, newer)
+  require every other in survey.entries { other.holding.id <= newer.holding.id }
+
+  claim has_replacement(survey, file) and has_surviving_heir(survey, file)
+
+  prove not has_replacement(survey, newer)
+  prove is_heir(survey, at, file) and is_enough_for(survey, newer, file)
 }

@@ -1,6 +1,6 @@
 // A survey together with the verdict on each of its files.
 import ./archive { Archive }
-import ./needs { has_replacement, is_replaced, must_be_remade }
+import ./needs { has_replacement, has_surviving_heir, heir_of, must_be_remade, survives }
 import ./survey { Survey, is_survey_of }
 import ./verdict { Verdict, is_explained, is_right, verdicts_of }
 
@@ -22,6 +22,7 @@ pub table Status | label: Str {
   to_remake      | "To remake"
   beyond_reach   | "Can’t be remade"
   replaced       | "Replaced"
+  still_needed   | "Still needed"
   not_kept       | "Not kept"
 }
 
@@ -31,14 +32,23 @@ pub fn Assessment.status(self, at: Size) -> Status {
   claim if result is :irreplaceable | :beyond_reach { @verdicts[at] is not :replaceable(_) }
 
   spec entry = @survey.entries[at]
-  claim (result == :replaced) == has_replacement(@survey, entry)
+  claim (result is :replaced | :still_needed) == has_replacement(@survey, entry)
+  claim if result is :replaced | :still_needed {
+    (result == :still_needed)
+      == (entry.holding.condition == :intact and not has_surviving_heir(@survey, entry))
+  }
+
   claim (result is :to_remake | :beyond_reach) == must_be_remade(@survey, entry)
-  claim if result != :replaced {
+  claim if result is not :replaced | :still_needed {
     (result == :not_kept) == (entry.holding.condition == :not_kept)
   }
 
   file = @survey.entries[at]
-  if is_replaced(@survey, file) { return :replaced }
+  if heir_of(@survey, file) is some(heir) {
+    is_needed = file.holding.condition == :intact and not survives(@survey, @survey.entries[heir])
+    return if is_needed { :still_needed } else { :replaced }
+  }
+
   if file.holding.condition == :not_kept { return :not_kept }
   status_for(must_be_remade(@survey, file), @verdicts[at] is :replaceable(_))
 }
@@ -50,7 +60,8 @@ pub fn Assessment.with_status(self, status: Status) -> List<Size> {
   List.filled_by(@verdicts.size, at => Size(at)).filter(at => @status(at) == status)
 }
 
-// A false master that's been replaced, or wasn't kept, no longer misleads anyone.
+// A false master that's been replaced and isn't still needed, or that wasn't kept, no longer
+// misleads anyone.
 pub fn Assessment.count_false_masters(self) -> Int {
   List
     .filled_by(@verdicts.size, at => Size(at))

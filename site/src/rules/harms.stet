@@ -7,7 +7,7 @@ import ./conversion { Conversion, Effect, Id, highest_id }
 import ./descent { a_kept_line_bears_the_same, bears, the_survey_finds_what_is_borne }
 import ./edits { with_file }
 import ./holding { Holding }
-import ./needs { follows, has_replacement, must_be_remade, needs_of }
+import ./needs { follows, has_replacement, is_enough_for, is_heir, must_be_remade, needs_of }
 import ./quality { Quality, by_quality }
 import ./search { run }
 import ./survey { Entry, Survey, is_survey_of }
@@ -151,7 +151,7 @@ pub proof fn no_work_is_lost_to_a_replacement(assessment: Assessment, at: Size) 
   require at < assessment.verdicts.size
 
   spec file = assessment.survey.entries[at]
-  claim if assessment.status(at) == :replaced {
+  claim if assessment.status(at) is :replaced | :still_needed {
     any newer in assessment.survey.entries {
       newer.holding.replaces == file.holding.id
         and every correction in file.lineage.content.corrections {
@@ -193,7 +193,9 @@ pub proof fn a_replaced_file_has_an_heir(assessment: Assessment, at: Size) {
   require at < assessment.verdicts.size
 
   spec survey = assessment.survey
-  claim if assessment.status(at) == :replaced { has_heir(survey, survey.entries[at].holding.id) }
+  claim if assessment.status(at) is :replaced | :still_needed {
+    has_heir(survey, survey.entries[at].holding.id)
+  }
 
   replacements_lead_to_an_heir(survey, survey.entries[at])
 }
@@ -248,7 +250,10 @@ pub proof fn an_intact_file_is_replaced_only_by_a_good_one(assessment: Assessmen
 // What the officer gave up on a later copy wasn't given up on this file. So it only stays out of
 // the plan for an heir that has all that it requires, and which is sound or is in the plan itself.
 pub proof fn nothing_is_given_up_along_the_way(assessment: Assessment, at: Size) {
-  require at < assessment.verdicts.size
+  require at < assessment.verdicts.size and assessment.status(at) returns _
+  require every entry in assessment.survey.entries {
+    must_be_remade(assessment.survey, entry) returns _
+  }
 
   spec survey = assessment.survey
   spec file = survey.entries[at]
@@ -256,6 +261,13 @@ pub proof fn nothing_is_given_up_along_the_way(assessment: Assessment, at: Size)
       and not is_sound(survey, file)
       and assessment.status(at) is not :to_remake | :beyond_reach {
     any heir in survey.entries {
+      can_take_the_place_of(survey, heir, file)
+        and (is_sound(survey, heir) or must_be_remade(survey, heir))
+    }
+  }
+
+  prove every place, heir in survey.entries {
+    if is_heir(survey, place, file) and is_enough_for(survey, heir, file) {
       can_take_the_place_of(survey, heir, file)
         and (is_sound(survey, heir) or must_be_remade(survey, heir))
     }
@@ -299,7 +311,7 @@ pub proof fn no_retouching_comes_in_unasked(assessment: Assessment, at: Size) {
       }
   }
 
-  claim if assessment.status(at) == :replaced and not is_accepted {
+  claim if assessment.status(at) is :replaced | :still_needed and not is_accepted {
     any newer in survey.entries {
       newer.holding.replaces == file.holding.id
         and every correction in newer.lineage.content.corrections {

@@ -62,82 +62,206 @@ pub fn Needs.are_met_by(self, content: Content) -> Bool {
 // The newer file is recorded as this one's replacement, is of the same work, holds the levels and
 // the corrections that this one requires, and inherits no retouching that's refused.
 pub spec fn stands_in_for(newer: Entry, file: Entry) -> Bool {
-  (had, has) = (file.lineage.content, newer.lineage.content)
-  required = file.holding.requirements
   newer.holding.replaces == file.holding.id
     and newer.work == file.work
-    and (every quality: Quality {
-      has.holds.of(quality) >= (required.levels.of(quality) else had.holds.of(quality))
-    })
-    and (every correction in had.corrections {
-      has.corrections.has(correction) or required.waived.has(correction)
-    })
-    and every correction in has.corrections {
-      correction.part != :image
-        or correction.file == newer.holding.id
-        or had.corrections.has(correction)
-        or required.accepts_foreign_retouching
+    and has_all_required(newer, file)
+    and every correction in newer.lineage.content.corrections {
+      is_welcome_in(correction, file) or correction.file == newer.holding.id
     }
+}
+
+spec fn has_all_required(newer: Entry, file: Entry) -> Bool {
+  (had, has) = (file.lineage.content, newer.lineage.content)
+  required = file.holding.requirements
+  (every quality: Quality {
+    has.holds.of(quality) >= (required.levels.of(quality) else had.holds.of(quality))
+  })
+    and every correction in had.corrections {
+      has.corrections.has(correction) or required.waived.has(correction)
+    }
+}
+
+spec fn is_welcome_in(correction: Correction, file: Entry) -> Bool {
+  correction.part != :image
+    or file.lineage.content.corrections.has(correction)
+    or file.holding.requirements.accepts_foreign_retouching
+}
+
+// A later edit can show that a replacement isn't good enough after all, and then it doesn't count.
+// It may be retouched itself, so only the retouching that it inherits counts against it.
+fn is_good_replacement(survey: Survey, newer: Entry, file: Entry) -> Bool {
+  claim result == stands_in_for(newer, file)
+
+  newer.holding.replaces == file.holding.id
+    and newer.work == file.work
+    and needs_of(survey, file)
+      .of_replacement([Correction { file: newer.holding.id, part: :image }])
+      .are_met_by(newer.lineage.content)
+}
+
+// A replacement's format is left out, since it gets its own place in the plan if that becomes
+// obsolete. The `excused` retouching is no obstacle.
+fn Needs.of_replacement(self, excused: [Correction]) -> Needs {
+  Needs { ..self, format: none, permitted: @permitted.map(known => known + excused.list()) }
 }
 
 // `later` is the same file as `earlier`, or is on record as replacing it, at however many removes.
 pub spec fn follows(survey: Survey, later: Id, earlier: Id) -> Bool {
   decreases highest_id - earlier
+  claim if result { later >= earlier }
 
   later == earlier or any next in survey.entries {
     next.holding.replaces == earlier and follows(survey, later, next.holding.id)
   }
 }
 
-// A replacement that the library has let go is no use, unless it was replaced in its turn.
-pub spec fn has_replacement(survey: Survey, file: Entry) -> Bool {
-  decreases highest_id - file.holding.id
+fn leads_to(survey: Survey, earlier: Id, later: Id) -> Bool {
+  decreases highest_id - earlier
+  claim result == follows(survey, later, earlier)
 
-  any newer in survey.entries {
+  if later == earlier { return true }
+  for next in survey.entries {
+    if next.holding.replaces == earlier and leads_to(survey, next.holding.id, later) { return true }
+  }
+
+  false
+}
+
+// A file's heir is its replacement or, if that's replaced in its turn, that one's heir. One that
+// the library has let go is no heir. `heir` is a position in the survey.
+pub spec fn is_heir(survey: Survey, heir: Size, file: Entry) -> Bool {
+  decreases (highest_id - file.holding.id, 0)
+  claim if result {
+    survey.entries.get(heir) is some(found)
+      and found.holding.id > file.holding.id
+      and follows(survey, found.holding.id, file.holding.id)
+      and found.work == file.work
+      and found.holding.condition != :not_kept
+      and not has_replacement(survey, found)
+  }
+
+  any at, newer in survey.entries {
     stands_in_for(newer, file)
-      and (newer.holding.condition != :not_kept or has_replacement(survey, newer))
+      and if has_replacement(survey, newer) {
+        is_heir(survey, heir, newer)
+      } else {
+        heir == at and newer.holding.condition != :not_kept
+      }
   }
 }
 
-pub fn replacement_of(survey: Survey, file: Entry) -> read Entry? {
-  decreases highest_id - file.holding.id
-  claim (result is not none) == has_replacement(survey, file)
-  claim if result is some(newer) {
-    survey.entries.has(newer)
-      and stands_in_for(newer, file)
-      and (newer.holding.condition != :not_kept or has_replacement(survey, newer))
-  }
+pub spec fn has_replacement(survey: Survey, file: Entry) -> Bool {
+  decreases (highest_id - file.holding.id, 1)
 
-  for other in survey.entries {
-    if not is_good_replacement(survey, other, file) { continue }
-    if other.holding.condition != :not_kept or replacement_of(survey, other) is not none {
-      return other
+  any at, heir in survey.entries {
+    is_heir(survey, at, file) and is_enough_for(survey, heir, file)
+  }
+}
+
+// The heir meets the file's own requirements, whatever was settled for in between. Retouching that
+// was done on a replacement along the way is no obstacle.
+pub spec fn is_enough_for(survey: Survey, heir: Entry, file: Entry) -> Bool {
+  has_all_required(heir, file) and every correction in heir.lineage.content.corrections {
+    is_welcome_in(correction, file)
+      or (follows(survey, correction.file, file.holding.id)
+        and follows(survey, heir.holding.id, correction.file))
+  }
+}
+
+fn meets_needs_of(survey: Survey, heir: Entry, file: Entry) -> Bool {
+  claim result == is_enough_for(survey, heir, file)
+
+  var along_the_way = List<Correction>()
+  for done, correction in heir.lineage.content.corrections {
+    invariant every it: Correction {
+      along_the_way.has(it)
+        == (heir.lineage.content.corrections[..done].has(it)
+          and follows(survey, it.file, file.holding.id)
+          and follows(survey, heir.holding.id, it.file))
+    }
+
+    if leads_to(survey, file.holding.id, correction.file)
+        and leads_to(survey, correction.file, heir.holding.id) {
+      along_the_way.push(correction)
     }
   }
 
-  none
+  needs_of(survey, file).of_replacement(along_the_way).are_met_by(heir.lineage.content)
 }
 
-// A later edit can show that a replacement isn't good enough after all, and then it doesn't count.
-fn is_good_replacement(survey: Survey, newer: Entry, file: Entry) -> Bool {
-  claim result == stands_in_for(newer, file)
+fn heirs_of(survey: Survey, file: Entry) -> List<Size> {
+  decreases highest_id - file.holding.id
+  claim every heir: Size { result.has(heir) == is_heir(survey, heir, file) }
 
-  newer.holding.replaces == file.holding.id
-    and newer.work == file.work
-    and needs_of(survey, file).of_replacement(newer.holding.id).are_met_by(newer.lineage.content)
+  var heirs = List<Size>()
+  for at, newer in survey.entries {
+    invariant every heir in heirs { is_heir(survey, heir, file) }
+    invariant every done in 0..at {
+      earlier = survey.entries[done]
+      if stands_in_for(earlier, file) {
+        if has_replacement(survey, earlier) {
+          every heir: Size {
+            if is_heir(survey, heir, earlier) { heirs.has(heir) }
+          }
+        } else {
+          earlier.holding.condition == :not_kept or heirs.has(done)
+        }
+      }
+    }
+
+    if not is_good_replacement(survey, newer, file) { continue }
+    later = heirs_of(survey, newer)
+    is_passed_on = later.any(heir => meets_needs_of(survey, survey.entries[heir], newer))
+    prove is_passed_on == has_replacement(survey, newer)
+    if is_passed_on {
+      heirs.append(later)
+    } else if newer.holding.condition != :not_kept {
+      heirs.push(at)
+    }
+  }
+
+  heirs
 }
 
-// A replacement's format is left out, since it gets its own place in the plan if that becomes
-// obsolete. It may be retouched itself, so only the retouching that it inherits counts against it.
-fn Needs.of_replacement(self, replacement: Id) -> Needs {
-  its_own = Correction { file: replacement, part: :image }
-  Needs { ..self, format: none, permitted: @permitted.map(known => known + [its_own]) }
+// The file has an heir that's enough for it, and that's intact and can be read.
+pub spec fn has_surviving_heir(survey: Survey, file: Entry) -> Bool {
+  any at, heir in survey.entries {
+    is_heir(survey, at, file) and is_enough_for(survey, heir, file) and survives(survey, heir)
+  }
+}
+
+// Returns the position of an heir that's enough for the file, and of one that survives if any does.
+pub fn heir_of(survey: Survey, file: Entry) -> Size? {
+  claim (result is not none) == has_replacement(survey, file)
+  claim if result is some(at) {
+    survey.entries.get(at) is some(heir)
+      and is_heir(survey, at, file)
+      and is_enough_for(survey, heir, file)
+  }
+
+  claim has_surviving_heir(survey, file)
+    == (result is some(at) and survives(survey, survey.entries[at]))
+
+  enough = heirs_of(survey, file).filter(at => meets_needs_of(survey, survey.entries[at], file))
+  prove every at, heir in survey.entries {
+    enough.has(at) == (is_heir(survey, at, file) and is_enough_for(survey, heir, file))
+  }
+
+  enough.first_where(at => survives(survey, survey.entries[at])) else enough.first()
+}
+
+// Returns the replacement that is the file's heir, or that leads to it.
+pub fn replacement_of(survey: Survey, file: Entry) -> read Entry? {
+  heir = survey.entries[try heir_of(survey, file)].holding.id
+  survey.entries.first_where(
+    it => it.holding.replaces == file.holding.id and leads_to(survey, it.holding.id, heir)
+  )
 }
 
 pub fn is_replaced(survey: Survey, file: Entry) -> Bool {
   claim result == has_replacement(survey, file)
 
-  replacement_of(survey, file) is not none
+  heir_of(survey, file) is not none
 }
 
 // Says whether the plan has to deal with this file.
@@ -164,7 +288,7 @@ fn is_stranded(survey: Survey, file: Entry) -> Bool {
   survey.workshop.standing(file.lineage.content.format) != :current
 }
 
-fn survives(survey: Survey, file: Entry) -> Bool {
+pub fn survives(survey: Survey, file: Entry) -> Bool {
   file.holding.condition == :intact
     and survey.workshop.standing(file.lineage.content.format) != :unreadable
 }

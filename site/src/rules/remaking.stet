@@ -12,6 +12,7 @@ import ./needs { needs_of }
 import ./plan { Job }
 import ./quality { Quality, by_quality }
 import ./survey { Entry, Survey }
+import ./conversion { Id }
 
 const remade_suffix = " (remade)"
 
@@ -30,6 +31,7 @@ pub fn with_job_done(archive: Archive, job: Job) -> Archive? {
   claim if result is some(done) and not job.route.steps.is_empty() {
     any newer in done.holdings {
       takes_over(newer, archive.holdings[job.file])
+        and is_newest(done, newer.id)
         and is_made_by(done, newer.id, archive.holdings[job.route.source].id, job.route.steps)
     }
   }
@@ -45,6 +47,7 @@ pub fn with_job_done(archive: Archive, job: Job) -> Archive? {
       asks_as_much(archive, file) or (done == job.route.steps.size and takes_over(file, old_file))
     }
 
+    invariant done == 0 or is_newest(edited, source)
     invariant is_made_by(edited, source, start, job.route.steps[..done])
     invariant if 0 < done and done == job.route.steps.size {
       edited.position_of(source) is some(at) and takes_over(edited.holdings[at], old_file)
@@ -73,6 +76,10 @@ pub fn with_job_done(archive: Archive, job: Job) -> Archive? {
   }
 
   edited
+}
+
+pub spec fn is_newest(archive: Archive, id: Id) -> Bool {
+  every file in archive.holdings { file.id <= id }
 }
 
 pub spec fn takes_over(newer: Holding, old_file: Holding) -> Bool {

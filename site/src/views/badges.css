@@ -8,7 +8,10 @@
   color: var(--muted-foreground);
 }
 
-.verdict[data-status="irreplaceable"] { color: var(--unique); font-weight: 600; }
+.verdict[data-status="irreplaceable"], .verdict[data-status="still_needed"] {
+  color: var(--unique);
+  font-weight: 600;
+}
 
 .verdict[data-status="to_remake"] {
   color: var(--padded-text);

@@ -14,6 +14,7 @@ pub view StatusBadge(status: Status) {
       :to_remake => <Icon name={icons.wrench}/>
       :beyond_reach => <Icon name={icons.octagon_x}/>
       :replaced => <Icon name={icons.check}/>
+      :still_needed => <Icon name={icons.life_buoy}/>
       :not_kept => <Icon name={icons.circle_dashed}/>
     }
     {status.label}

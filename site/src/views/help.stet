@@ -28,6 +28,10 @@ pub view Help() {
       <dd>
         "The page lists available conversions that lead from an intact file of the same work to all that this one requires. That’s if this one file were lost, so two files may each rely on the other."
       </dd>
+      <dt>"A replaced file may still be needed"</dt>
+      <dd>
+        "A file is only replaced while its heir, the latest copy in its place, has all that it requires. If that heir is damaged or unreadable, an intact file reads “Still needed”."
+      </dd>
       <dt>"Hand corrections can’t be repeated"</dt>
       <dd>
         "They only come back from a file that still carries them. If you waive them, that covers just those that the file carries now. Any that it or its remade copy gains later are required until you waive those too."

@@ -6,7 +6,7 @@ import ../explain
 import ../navigation
 import ../rules/assessment { Status }
 import ../rules/holding { Condition, Holding }
-import ../rules/needs { replacement_of }
+import ../rules/needs { heir_of, replacement_of }
 import ../rules/survey { Entry }
 import ../words
 import ./badges { FileLink, FormatChip, StatusBadge, Tags }
@@ -42,7 +42,7 @@ view Details(at: Size) {
     <div class="row tags"><Tags file={file}/></div>
   </header>
   <Controls file={file.holding}/>
-  <Cautions file={file}/>
+  <Cautions file={file} status={collection.assessment.status(at)}/>
 
   original = collection.survey.entries[file.ancestors.first() else at]
 
@@ -63,7 +63,12 @@ view Details(at: Size) {
   </section>
 }
 
-view Cautions(file: Entry) {
+view Cautions(file: Entry, status: Status) {
+  if status == :still_needed and heir_of(collection.survey, file) is some(heir) {
+    <Caution title="Keep this file.">
+      {explain.trouble_with_heir(collection.survey, collection.survey.entries[heir])}
+    </Caution>
+  }
   if file.is_false_master() {
     <Caution title="Poorer than it looks.">{explain.why_false_master(file.lineage)}</Caution>
   }
@@ -116,10 +121,10 @@ view Provenance(file: Entry) {
 }
 
 table outlook_title(status: Status) -> Str {
-  :replaceable or :irreplaceable => "If this file were lost"
-  :to_remake                     => "How to remake it"
-  :beyond_reach                  => "Why it can’t be remade"
-  :replaced or :not_kept         => "If it were wanted again"
+  :replaceable or :irreplaceable or :still_needed => "If this file were lost"
+  :to_remake                                      => "How to remake it"
+  :beyond_reach                                   => "Why it can’t be remade"
+  :replaced or :not_kept                          => "If it were wanted again"
 }
 
 view Outlook(at: Size, status: Status) {
