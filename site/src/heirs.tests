@@ -82,6 +82,7 @@ test "a file is back in the plan when its heir holds less than it requires" {
   go_to(tab, "Plan")
   tab.click("Settle for the nearest: Vault copy (remade)")
   expect jobs(tab).has("Vault copy (remade): Exhibition master > Verified copy")
+  expect tab.texts(css(".job:has(.false-master) h4")).has("Vault copy (remade)")
   press_in_plan(tab, "Record as done: Vault copy (remade)")
   expect status(tab, remade) == "Replaced" and status(tab, vault_copy) == "Can’t be remade"
 

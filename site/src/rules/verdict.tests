@@ -3,7 +3,9 @@ import ./fixtures {
   archive_of, corrected, damaged, duplicate, jpeg, keeps, made, original, png, read_text, shrink,
   small_workshop, thumbnail, tiff, to_png, upscale,
 }
+import ./conversion { Conversion }
 import ./holding { Holding }
+import ./quality { ByQuality }
 import ./workshop { Workshop }
 
 // Words each verdict as the source's id and the steps, which are easy to compare.
@@ -170,4 +172,33 @@ test "of two sources that hold as much, one that isn't padded wins, and then a c
   expect judge(twins, workshop: workshop)[2] == "1: Shrink"
   workshop.formats[tiff].standing = :obsolete
   expect judge(twins, workshop: workshop)[2] == "2: Shrink"
+}
+
+// The small file is all that survives, and the master was first made from it by an upscale.
+fn upscaled_master(is_master: Bool = true) -> List<Holding> {
+  [damaged(original(1)), made(2, 1, shrink), damaged(Holding { ..made(3, 2, upscale), is_master })]
+}
+
+test "a master takes a longer way that pads nothing, and any other file is remade as it was" {
+  var workshop = small_workshop()
+  workshop.conversions[7] = Conversion {
+    name: "To TIFF",
+    reads: [png],
+    writes: tiff,
+    effects: keeps,
+  }
+
+  expect judge(upscaled_master(), workshop: workshop)[2] == "2: To PNG, To TIFF"
+  expect judge(upscaled_master(is_master: false), workshop: workshop)[2] == "2: Upscale"
+}
+
+test "a master's route may take the padding off again, but not at the cost of what it holds" {
+  routes = [2, 1].map(level => {
+    var workshop = small_workshop()
+    effects = ByQuality { ..keeps, resolution: :reduce(level), detail: :reduce(2) }
+    workshop.conversions[7] = Conversion { name: "Deflate", reads: [tiff], effects }
+    judge(upscaled_master(), workshop: workshop)[2]
+  })
+
+  expect routes == ["2: Upscale, Deflate", "2: Upscale"]
 }

@@ -1,0 +1,99 @@
+// The plan avoids making a false master where it can, and warns where it can't.
+import test_tabs { BrowserTab, css }
+import ./steps { go_to, in_file, jobs, mark, open_page }
+
+with test_tabs
+
+const herbal = 1
+const vault_copy = 2
+const exhibition_master = 6
+const preservation_master = 12
+const remade_photo = 20
+
+// Returns each warning on the screen, after its job's name, having seen that the download has just
+// the same ones under those jobs.
+fn warnings(tab: BrowserTab) -> List<Text> {
+  warned = tab.texts(css(".job:has(.false-master) h4"))
+  shown = tab.texts(css(".job .false-master"))
+  tab.click("Download the plan")
+  lines =
+    (tab.downloads().last() else panic("it was just downloaded")).text().lines().map(it => Text(it))
+  places = List.filled_by(lines.size, at => at).filter(at => lines[at].contains("false master"))
+  expect places.map(at => Text(lines[at].trim())) == shown
+  for number, at in places { expect lines[at - 3].contains(". {warned[number]}") }
+  List.filled_by(shown.size, at => "{warned[at]}: {shown[at]}")
+}
+
+fn with_field_photo() -> BrowserTab {
+  tab = open_page()
+  go_to(tab, "Conversions")
+  tab.click("Add a conversion")
+  tab.type("Conversion’s name", "Save as TIFF")
+  tab.type("Reads", "jp")
+  tab.click(css("[role=option]", text: "JPEG"))
+  tab.type("Writes", "TIFF")
+  tab.click("Save")
+  go_to(tab, "Outline")
+  tab.click("Add an original")
+  tab.type("Name", "Field photo")
+  tab.type("Format", "JPEG")
+  tab.type("Resolution", "300 ppi")
+  tab.type("Fine detail", "Light compression")
+  tab.click("Save")
+  go_to(tab, "Formats")
+  tab.type("Successor of JPEG", "TIFF")
+  tab.click("JPEG is obsolete")
+  tab
+}
+
+fn tags_once_recorded(tab: BrowserTab) -> List<Text> {
+  tab.click("Record as done: Field photo")
+  go_to(tab, "Outline")
+  tab.texts(in_file(remade_photo, ".tag"))
+}
+
+test "a true master isn't upscaled when a plain conversion would do" {
+  set_time_limit(60s)
+  tab = with_field_photo()
+  go_to(tab, "Plan")
+  expect jobs(tab).has("Field photo: Field photo > Save as TIFF") and warnings(tab).is_empty()
+  expect tags_once_recorded(tab) == ["Master"]
+}
+
+test "if only an upscale will do, the job says what the copy would be saved as" {
+  set_time_limit(60s)
+  tab = with_field_photo()
+  go_to(tab, "Conversions")
+  tab.click("Save as TIFF is available")
+  go_to(tab, "Plan")
+  expect jobs(tab).has("Field photo: Field photo > Upscale to TIFF")
+  expect warnings(tab) == [
+    "Field photo: The new copy would be a false master. It would be saved as 600 ppi, 48-bit color and lossless detail, but hold 300 ppi, 24-bit color and light compression.",
+  ]
+  expect tags_once_recorded(tab) == ["False master"]
+}
+
+test "a false master's job warns unless its copy would be a true one" {
+  set_time_limit(60s)
+  tab = open_page()
+  mark(tab, preservation_master, "Damaged")
+  mark(tab, exhibition_master, "Damaged")
+  go_to(tab, "Plan")
+  expect jobs(tab).has("Preservation master: Browsing images > Upscale to TIFF")
+  expect jobs(tab).has("Exhibition master: Ashcombe Herbal, 1597 > Verified copy")
+  expect warnings(tab) == [
+    "Preservation master: The new copy would be a false master. It would be saved as 600 ppi, 48-bit color and lossless detail, but hold 150 ppi, grayscale and light compression.",
+  ]
+}
+
+test "a job warns of what its source's line has lost, though nothing is padded" {
+  set_time_limit(60s)
+  tab = open_page()
+  for id in [herbal, vault_copy] { mark(tab, id, "Not kept") }
+  mark(tab, exhibition_master, "Damaged")
+  go_to(tab, "Plan")
+  expect jobs(tab).has("Exhibition master: Cropped pages > Verified copy")
+  expect warnings(tab) == [
+    "Exhibition master: The new copy would be a false master. Its line would have lost 48-bit color and full margins.",
+  ]
+}
