@@ -31,6 +31,11 @@ fn short_routes(survey: Survey, file: Entry) -> List<Route> {
 fn faults(survey: Survey, file: Entry, needs: Needs, route: Route) -> List<Int> {
   (made, own) = (route.content, file.lineage.content.corrections)
   source = survey.entries[route.source].lineage
+  var saved_as = source.looks
+  for step in route.steps {
+    saved_as = survey.workshop.conversions[step].looks_after(saved_as)
+  }
+
   foreign = made.corrections.count(it => it.part == :image and not own.has(it))
   unmet = Quality.all.sum(it => max(needs.levels.of(it) - made.holds.of(it), 0))
     + needs.corrections.count(it => not made.corrections.has(it))
@@ -41,6 +46,7 @@ fn faults(survey: Survey, file: Entry, needs: Needs, route: Route) -> List<Int> 
     Quality.all.sum(it => max(file.lineage.looks.of(it) - made.holds.of(it), 0)),
     -own.count(it => made.corrections.has(it)),
     foreign,
+    if file.holding.is_master and saved_as != made.holds { 1 } else { 0 },
     if file.holding.origin is :made(making) and route.steps.last() == making.conversion {
       0
     } else {
@@ -54,7 +60,14 @@ fn faults(survey: Survey, file: Entry, needs: Needs, route: Route) -> List<Int> 
 }
 
 test "no short route is better than the one that's listed" (seed: u32) {
-  assessment = Assessment.of(drawn.collection(seed))
+  expect_best_routes(Assessment.of(drawn.collection(seed)))
+}
+
+test "nor is one where there are many masters, and many ways to pad them" (seed: u32) {
+  expect_best_routes(Assessment.of(drawn.padded_collection(seed)))
+}
+
+fn expect_best_routes(assessment: Assessment) {
   survey = assessment.survey
   for at, file in survey.entries {
     needs = needs_of(survey, file)

@@ -28,6 +28,19 @@ pub fn collection(seed: u32) -> Archive {
   archive.waiving((at, _) => waives[at])
 }
 
+// Every file is a master, and most conversions pad or reduce something.
+pub fn padded_collection(seed: u32) -> Archive {
+  archive = collection(seed)
+  var rng = random.new(seed), workshop = archive.workshop
+  for _, edit tool in workshop.conversions {
+    tool.effects.resolution =
+      pick(edit rng, [Effect.keep, :reduce(2), :reduce(3), :pad(3), :pad(5), :discard])
+    tool.effects.color = sometimes(edit rng, [Effect.reduce(2), :pad(4)]) else :keep
+  }
+
+  archive_of(archive.holdings.map(it => Holding { ..it, is_master: true }), workshop: workshop)
+}
+
 fn conversion(edit rng: Rng, formats: [Id]) -> Conversion {
   Conversion {
     name: "Drawn",
