@@ -14,9 +14,6 @@ It's written in Stet, whose pages are experimental, and it has only been tried i
 
 The brief settles none of these. Each says what the page does today, and then what it could do.
 
-2. **Should the plan avoid making a false master?** Padding doesn't count in choosing a route. So a
-   true master may be remade by an upscale when a plain conversion would do as well, and it's only
-   flagged once the job is recorded. An unpadded route could win the tie, and the job could warn.
 3. **What should a copy start with when it's changed into an original?** Its form offers a new
    scan's levels, so saving them clears a false master's flag. It could offer what the file really
    holds.
@@ -104,6 +101,9 @@ The rules are in site/src/rules, which has no vars or views. These are proved fo
   it once, with the route that's listed for it or among those that have none. Jobs that read an
   obsolete format come first, and on each side of that line masters do. A job only waits for an
   earlier one, and then runs just the rest of its route. (plan.stet)
+- **A job warns of a false master** just when the copy that *Record as done* adds would be flagged.
+  The warning's words, on the screen and in the download, are only tested. So is that a master's
+  route is unpadded wherever a tie allows it. (warning.stet, acts.stet, padding.stet)
 - **An original is saved with the levels in its form,** and editing one starts with none of them
   blank. (file_draft.stet)
 - **No file descends from itself.** That's checked on every edit, and on each collection that's
@@ -122,7 +122,9 @@ The rules are in site/src/rules, which has no vars or views. These are proved fo
   of a page. All the claims trust those of Stet's own libraries.
 - A claim says nothing of a call that panics or never ends, and that the search ends isn't proved.
   It works everything out again at each change. For 540 files that took about 0.15 seconds with the
-  sample's 14 conversions, and about half a second with 34.
+  sample's 14 conversions, and about half a second with 34. A master whose best route is padded is
+  searched for again. With 53 conversions, that made a change about three times as slow when most
+  files were such masters.
 
 ## Hand work
 
@@ -170,8 +172,9 @@ The rules are in site/src/rules, which has no vars or views. These are proved fo
 - A false master that's "Still needed" is counted among the false masters, as a replaced one isn't.
 - An obsolete format can still be read, but not written. An unreadable one can be neither.
 - The best route gives the best copy, up to what the file appears to be. Ties go to the one that
-  keeps more of the file's hand corrections, has less foreign retouching, ends with the file's own
-  conversion, is shorter, and has the richer source, in that order.
+  keeps more of the file's hand corrections, has less foreign retouching, isn't saved as more than
+  it holds (for a master), ends with the file's own conversion, is shorter, and has the richer
+  source, in that order.
 - Jobs that read an obsolete format come first, then masters, and then the rest.
 - A new record's id is above all the others of its kind, and ids stop at 1,000,000,000. Once a
   collection has that one, no more of that kind can be added.

@@ -2,9 +2,11 @@
 import ./rules/content { Content, Correction }
 import ./rules/lineage { Lineage, Loss }
 import ./rules/needs { needs_of }
+import ./rules/plan { Job }
 import ./rules/quality { Levels, Quality }
 import ./rules/survey { Entry, Survey }
 import ./rules/verdict { Verdict }
+import ./rules/warning { false_master_from }
 import ./words { file_name, format_name, level_name, where_made }
 
 pub fn in_a_list(items: [Text]) -> Text {
@@ -17,18 +19,36 @@ fn named(levels: Levels, qualities: [Quality]) -> Text {
 }
 
 pub fn why_false_master(lineage: Lineage) -> Text {
+  if padding_in(lineage) is some((looks, holds)) {
+    return "It’s saved as {looks}, but really holds {holds}."
+  }
+
+  "It’s called a master, but its line has lost {lost_by(lineage)}."
+}
+
+// Returns what a job has to say if its copy would be flagged.
+pub fn false_master_warning(survey: Survey, job: Job) -> Text? {
+  made = try false_master_from(survey, job)
+  why = if padding_in(made) is some((looks, holds)) {
+    "It would be saved as {looks}, but hold {holds}."
+  } else {
+    "Its line would have lost {lost_by(made)}."
+  }
+
+  "The new copy would be a false master. {why}"
+}
+
+// Names what the padded qualities are saved as, and what they hold.
+fn padding_in(lineage: Lineage) -> (Text, Text)? {
   padded = Quality.all.filter(quality => lineage.overstates(quality))
-  if not padded.is_empty() {
-    return "It’s saved as {named(lineage.looks, padded)}, but really holds {named(lineage.content.holds, padded)}."
-  }
+  if padded.is_empty() { return none }
+  (named(lineage.looks, padded), named(lineage.content.holds, padded))
+}
 
+fn lost_by(lineage: Lineage) -> Text {
   lost = Quality.all.filter(quality => lineage.has_lost(quality))
-  if lost.is_empty() {
-    return "It’s called a master, but its line has lost hand corrections."
-  }
-
-  peaks = quality.by_quality(it => lineage.peak(it))
-  "It’s called a master, but its line has lost {named(peaks, lost)}."
+  if lost.is_empty() { return "hand corrections" }
+  named(quality.by_quality(it => lineage.peak(it)), lost)
 }
 
 pub fn trouble_with_heir(survey: Survey, heir: Entry) -> Text {

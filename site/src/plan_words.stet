@@ -53,9 +53,12 @@ fn job_lines(survey: Survey, plan: Plan, place: Size) -> List<Text> {
   }
 
   steps = plan.own_steps(place).map(step => Text(conversion_name(survey.workshop, step)))
-  [
+  var lines: List<Text> = [
     "{place + 1}. {full_name(survey, file)}: {cause(survey, file)}.",
     "   From {start}: {steps.join(", then ")}.",
     "   {explain.comparison(survey, file, job.route.content)}",
   ]
+
+  if explain.false_master_warning(survey, job) is some(warning) { lines.push("   {warning}") }
+  lines
 }

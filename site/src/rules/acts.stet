@@ -18,6 +18,7 @@ import ./quality { Quality }
 import ./remaking { is_newest, settling_for, takes_over, with_job_done }
 import ./survey { Entry, Survey, is_survey_of }
 import ./verdict { Route, works }
+import ./warning { a_copy_comes_of_its_steps, false_master_from }
 
 // The officer has given something up for good, so the file mustn't still be beyond reach. It may
 // turn out to be replaced, by a copy that wasn't good enough until now.
@@ -166,4 +167,37 @@ proof fn the_newest_replacement_is_an_heir(survey: Survey, at: Size, file: Entry
 
   prove not has_replacement(survey, newer)
   prove is_heir(survey, at, file) and is_enough_for(survey, newer, file)
+}
+
+// The officer hears of a false master before doing the work, and is never warned for nothing.
+pub proof fn a_job_warns_just_if_its_copy_is_flagged(
+  before: Archive,
+  was: Survey,
+  after: Archive,
+  now: Survey,
+  job: Job,
+) {
+  require is_survey_of(before, was) and is_survey_of(after, now) and can_be_done(was, job)
+  require with_job_done(before, job) returns _
+    and identical(with_job_done(before, job), some(after))
+  require false_master_from(was, job) returns _
+
+  spec old_file = before.holdings[job.file]
+  claim any newer in now.entries {
+    takes_over(newer.holding, old_file)
+      and is_newest(after, newer.holding.id)
+      and newer.is_false_master() == (false_master_from(was, job) is not none)
+  }
+
+  spec start = before.holdings[job.route.source].id
+  if after.position_of(start) is some(source)
+      and after.holdings.find_where(
+        it => takes_over(it, old_file)
+          and is_newest(after, it.id)
+          and is_made_by(after, it.id, start, job.route.steps)
+      ) is some(newer) {
+    a_kept_line_holds_the_same(before, was, after, now, job.route.source, source)
+    a_copy_comes_of_its_steps(after, now, newer, source, job.route.steps)
+    prove now.entries[newer].is_false_master() == (false_master_from(was, job) is not none)
+  }
 }

@@ -4,7 +4,7 @@ import ./content { Correction, carries }
 import ./conversion { Id }
 import ./holding { HandWork }
 import ./search { run }
-import ./lineage { is_hand_work_on }
+import ./lineage { has_clean_record, is_hand_work_on }
 import ./survey { Survey, is_survey_of }
 
 // The file at this position has the correction, which was made on it or passed down to it.
@@ -95,6 +95,8 @@ pub proof fn a_kept_line_holds_the_same(
   decreases from
   claim now.entries[to].work == was.entries[from].work
   claim now.entries[to].lineage.content == was.entries[from].lineage.content
+  claim now.entries[to].lineage.looks == was.entries[from].lineage.looks
+  claim has_clean_record(now.entries[to].lineage) == has_clean_record(was.entries[from].lineage)
 
   if before.holdings[from].origin is :made(making)
       and before.position_of(making.source) is some(source_from)

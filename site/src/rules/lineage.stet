@@ -65,13 +65,15 @@ pub fn Lineage.of_copy(self, holding: Holding, conversion: Conversion) -> Lineag
           and not carries(conversion, lost.correction.part)))
   }
 
+  claim has_clean_record(result) == (has_clean_record(self) and not is_lossy(conversion, @content))
+
   converted = @content.after(conversion)
   left_behind = @content.corrections.filter(it => not carries(conversion, it.part))
   Lineage {
     content: with_hand_work(converted, holding),
     looks: conversion.looks_after(@looks),
-    losses: @losses + losses_between(@content.holds, converted.holds, holding.id),
-    dropped: @dropped
+    losses: copy @losses + losses_between(@content.holds, converted.holds, holding.id),
+    dropped: copy @dropped
       + left_behind.map(correction => DroppedCorrection { correction, at: holding.id }),
     added_at: by_quality(quality => match conversion.effect_on(quality) {
       :add if not quality.is_of_image => some(holding.id)
@@ -92,6 +94,22 @@ pub spec fn restores_nothing(earlier: Lineage, later: Lineage) -> Bool {
     later.content.holds.of(quality) <= earlier.content.holds.of(quality)
       or (not quality.is_of_image and later.content.holds.of(quality) == machine_made)
   }
+}
+
+pub spec fn has_clean_record(lineage: Lineage) -> Bool {
+  lineage.losses.is_empty() and lineage.dropped.is_empty()
+}
+
+pub spec fn is_lossy(conversion: Conversion, input: Content) -> Bool {
+  (any quality: Quality {
+    conversion.holds_after(input.holds).of(quality) < input.holds.of(quality)
+  }) or any correction in input.corrections { not carries(conversion, correction.part) }
+}
+
+pub fn Lineage.is_poorer_than_it_looks(self) -> Bool {
+  claim result == (not has_clean_record(self) or any quality: Quality { @overstates(quality) })
+
+  Quality.all.any(it => @overstates(it) or @has_lost(it)) or not @dropped.is_empty()
 }
 
 pub fn Lineage.has_lost(self, quality: Quality) -> Bool { @losses.any(it => it.quality == quality) }

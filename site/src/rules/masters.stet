@@ -3,7 +3,7 @@
 import ./archive { Archive }
 import ./conversion { Conversion }
 import ./holding { Holding }
-import ./lineage { Lineage }
+import ./lineage { Lineage, has_clean_record }
 import ./quality { Quality }
 import ./survey { Entry, Survey, is_survey_of }
 
@@ -59,10 +59,6 @@ spec fn is_a_fall(survey: Survey, file: Entry) -> Bool {
   file.ancestors.last() is some(at)
     and survey.entries.get(at) is some(source)
     and not has_all_of(file.lineage, source.lineage)
-}
-
-spec fn has_clean_record(lineage: Lineage) -> Bool {
-  lineage.losses.is_empty() and lineage.dropped.is_empty()
 }
 
 proof fn no_file_looks_poorer_than_it_is(archive: Archive, survey: Survey, at: Size) {

@@ -81,7 +81,7 @@ fn one_step_on(workshop: Workshop, from: Outcome) -> List<Outcome> {
   outcomes
 }
 
-spec fn is_real(workshop: Workshop, start: Content, outcome: Outcome) -> Bool {
+pub spec fn is_real(workshop: Workshop, start: Content, outcome: Outcome) -> Bool {
   not outcome.steps.is_empty() and run(workshop, start, outcome.steps) == outcome.content
 }
 

@@ -106,6 +106,5 @@ pub fn Entry.is_false_master(self) -> Bool {
 
   claim result == (@holding.is_master and (is_poorer or @lineage.dropped.size > 0))
 
-  has_lost_quality = Quality.all.any(it => @lineage.overstates(it) or @lineage.has_lost(it))
-  @holding.is_master and (has_lost_quality or not @lineage.dropped.is_empty())
+  @holding.is_master and @lineage.is_poorer_than_it_looks()
 }

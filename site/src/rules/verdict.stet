@@ -3,7 +3,8 @@ import ./content { Content, Correction }
 import ./conversion { Id }
 import ./lineage { Lineage }
 import ./needs { Needs, may_be_source, needs_of }
-import ./quality { shortfall, total }
+import ./padding { looks_after, unpadded_outcomes }
+import ./quality { Levels, shortfall, total }
 import ./search { Outcome, are_all_outcomes, outcomes_from, run }
 import ./survey { Entry, Survey }
 
@@ -95,10 +96,25 @@ fn verdict_on(survey: Survey, file: Entry, outcomes: [List<Outcome>]) -> Verdict
   }
 
   enough = routes.filter(route => needs.are_met_by(route.content))
-  if enough.min_by(route => rank(survey, file, route)) is some(best) { return :replaceable(best) }
+  if enough.min_by(route => rank(survey, file, route)) is some(best) {
+    prove every found in enough {
+      shortfall(best.content.holds, file.lineage.looks)
+        <= shortfall(found.content.holds, file.lineage.looks)
+    }
+
+    return :replaceable(unpadded_if_possible(survey, file, needs, routes, best))
+  }
+
   if routes.min_by(route => (gap(needs, route.content), rank(survey, file, route)))
       is some(nearest) {
-    return :falls_short(nearest)
+    prove every found in routes { gap(needs, nearest.content) <= gap(needs, found.content) }
+    prove every route: Route {
+      if works(survey, file, route) and needs.accepts_format(route.content.format) {
+        any found in routes { gap(needs, found.content) <= gap(needs, route.content) }
+      }
+    }
+
+    return :falls_short(unpadded_if_possible(survey, file, needs, routes, nearest))
   }
 
   if survey.entries.any(source => may_be_source(survey, source, file)) {
@@ -146,20 +162,90 @@ spec fn covers(routes: [Route], needs: Needs, outcomes: [Outcome]) -> Bool {
   }
 }
 
-// The best route gives the best copy, with the most hand corrections even if they aren't required.
-// Next it has the least foreign retouching, even if that's accepted. Among equals, it ends as the
-// file was first made, so that a thumbnail is remade as a thumbnail. Then it's the shortest, and
-// then it has the best source.
-fn rank(survey: Survey, file: Entry, route: Route) -> (Int, Int, Int, Bool, Int, (Int, Int, Bool)) {
+// Among equals in merit, the best route ends as the file was first made, so that a thumbnail is
+// remade as a thumbnail. Then it's the shortest, and then it has the best source.
+fn rank(survey: Survey, file: Entry, route: Route) -> (Merit, Bool, Int, (Int, Int, Bool)) {
   is_as_before = file.holding.origin is :made(making) and route.steps.last() == making.conversion
   (
-    shortfall(route.content.holds, file.lineage.looks),
-    count_missing(file.lineage.content.corrections, route.content),
-    route.content.retouching_beyond(file.lineage.content.corrections).size,
+    merit(file, route.content),
     not is_as_before,
     route.steps.size,
     source_rank(survey, survey.entries[route.source].lineage),
   )
+}
+
+type Merit = (Int, Int, Int)
+
+// The best copy comes first, with the most hand corrections even if they aren't required. Next it
+// has the least foreign retouching, even if that's accepted.
+fn merit(file: Entry, made: Content) -> Merit {
+  (
+    shortfall(made.holds, file.lineage.looks),
+    count_missing(file.lineage.content.corrections, made),
+    made.retouching_beyond(file.lineage.content.corrections).size,
+  )
+}
+
+// For a master, a copy that isn't saved as more than it holds wins among equals in merit. So if the
+// best of `routes` would pad it, this looks again at each source that could do as well.
+fn unpadded_if_possible(
+  survey: Survey,
+  file: Entry,
+  needs: Needs,
+  routes: [Route],
+  best: Route,
+) -> Route {
+  proved require works(survey, file, best) and needs.accepts_format(best.content.format)
+  proved require every route in routes { works(survey, file, route) }
+  claim works(survey, file, result) and needs.accepts_format(result.content.format)
+  claim gap(needs, result.content) == gap(needs, best.content)
+  claim if needs.are_met_by(best.content) { needs.are_met_by(result.content) }
+  claim shortfall(result.content.holds, file.lineage.looks)
+    == shortfall(best.content.holds, file.lineage.looks)
+
+  if not file.holding.is_master { return best }
+  looks = looks_after(survey.workshop, survey.entries[best.source].lineage, best.steps)
+  if looks == best.content.holds { return best }
+
+  // An image never gets better, so one that's already further short than the best can't tie.
+  most = shortfall(best.content.holds, file.lineage.looks)
+  var rivals = List<Route>(), tried = List<Size>()
+  for route in routes {
+    invariant every rival in rivals {
+      works(survey, file, rival) and ties(file, needs, rival.content, best.content)
+    }
+
+    if not ties(file, needs, route.content, best.content) { continue }
+    source = survey.entries[route.source].lineage
+    if tried.any(at => is_alike(survey.entries[at].lineage, source)) { continue }
+    tried.push(route.source)
+    outcomes = unpadded_outcomes(survey.workshop, source, it => image_shortfall(it, file) > most)
+    for outcome in outcomes {
+      invariant every rival in rivals {
+        works(survey, file, rival) and ties(file, needs, rival.content, best.content)
+      }
+
+      if ties(file, needs, outcome.content, best.content) {
+        rivals.push(Route { source: route.source, steps: outcome.steps, content: outcome.content })
+      }
+    }
+  }
+
+  rivals.min_by(rival => rank(survey, file, rival)) else best
+}
+
+fn ties(file: Entry, needs: Needs, made: Content, best: Content) -> Bool {
+  needs.accepts_format(made.format)
+    and gap(needs, made) == gap(needs, best)
+    and merit(file, made) == merit(file, best)
+}
+
+fn is_alike(one: Lineage, other: Lineage) -> Bool {
+  one.content == other.content and one.looks == other.looks
+}
+
+fn image_shortfall(made: Content, file: Entry) -> Int {
+  shortfall(made.holds, Levels { ..file.lineage.looks, text: 0, contents: 0 })
 }
 
 // The best source holds the most, hasn't been padded out, and is in a current format.

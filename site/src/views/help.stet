@@ -22,7 +22,7 @@ pub view Help() {
       </dd>
       <dt>"A false master is poorer than it looks"</dt>
       <dd>
-        "It’s called a master, but it was saved as more than it holds, or its line has lost something."
+        "It’s called a master, but it was saved as more than it holds, or its line has lost something. A job in the plan says so if it would make one."
       </dd>
       <dt>"Replaceable means there’s a route"</dt>
       <dd>

@@ -26,6 +26,17 @@ li { margin: 0; }
 .outcome { font-size: 0.88rem; }
 .outcome strong { color: var(--padded-text); }
 
+.false-master {
+  display: flex;
+  gap: 0.55rem;
+  padding: 0.6rem 0.75rem;
+  border-radius: var(--radius);
+  font-size: 0.86rem;
+  color: var(--padded-text);
+  background: var(--padded-pale);
+}
+.false-master :global(svg) { flex: none; margin-top: 0.15em; }
+
 .nothing {
   padding: 2rem;
   border: 1px dashed var(--rail);

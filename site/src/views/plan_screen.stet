@@ -90,6 +90,9 @@ view JobCard(place: Size) {
         {explain.comparison(collection.survey, file, job.route.content)}
         if urgency_note(job.urgency) is some(note) { " " <strong>{note}</strong> }
       </p>
+      if explain.false_master_warning(collection.survey, job) is some(warning) {
+        <p class="false-master"><Icon name={icons.triangle_alert}/><span>{warning}</span></p>
+      }
     </div>
   </li>
 }
