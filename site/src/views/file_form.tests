@@ -1,5 +1,7 @@
-import test_tabs { css }
-import ../steps { inspected, names, open_page, readings, select, status }
+import test_tabs { BrowserTab, css }
+import ../steps {
+  in_file, inspected, names, open_page, proofread, readings, retouched, select, status,
+}
 
 with test_tabs
 
@@ -168,4 +170,82 @@ test "saving a form that wasn't touched changes nothing" {
     tab.click("Save")
     expect tab.is_disabled("Undo")
   }
+}
+
+const nothing = "Nothing: it’s an original"
+
+fn make_original(tab: BrowserTab, id: Int) {
+  select(tab, id)
+  tab.click("Edit this file")
+  tab.type("Made from", nothing)
+}
+
+fn chosen(tab: BrowserTab) -> Text { tab.texts(css("dialog option:checked"))[1..].join(", ") }
+
+fn ticked(tab: BrowserTab) -> List<Bool> {
+  [retouched, proofread, "The contents list was corrected"].map(it => tab.is_checked(it))
+}
+
+test "a copy that's changed into an original starts with what it really holds" {
+  tab = open_page()
+  make_original(tab, 6)
+  expect chosen(tab)
+    == "TIFF, 150 ppi, 24-bit color, Light compression, The whole page, No text, No contents list"
+  expect ticked(tab) == [false, false, false]
+  tab.click("Save")
+  expect readings(tab, 6) == "150 ppi, 24-bit, Lossy, Page, None, None"
+  expect tab.texts(in_file(6, ".tag")) == ["Master"]
+}
+
+test "and with the hand work that it inherited" {
+  tab = open_page()
+  make_original(tab, 8)
+  expect chosen(tab) == "EPUB, No image, Machine-read text, Detected contents"
+  expect ticked(tab) == [false, true, false]
+  tab.click("Save")
+  expect readings(tab, 8) == "None, None, None, None, Machine, Machine"
+  expect inspected(tab, ".corrections dd > *")
+    == ["Black-letter type proofread by volunteers", "Made in E-book"]
+}
+
+test "the officer can then change any of that" {
+  tab = open_page()
+  make_original(tab, 15)
+  expect ticked(tab) == [true, false, false]
+  tab.click(retouched)
+  tab.type("Format", "TIFF")
+  tab.type("Resolution", "300 ppi")
+  tab.click("Save")
+  expect readings(tab, 15) == "300 ppi, 24-bit, Lossy, Page, None, None"
+  expect inspected(tab, ".provenance") == ["TIFF original"]
+  expect inspected(tab, ".corrections dd") == ["No corrections"]
+}
+
+test "a copy that's moved out to the top starts the same way" {
+  tab = open_page()
+  select(tab, 11)
+  tab.press("alt+shift+left")
+  expect chosen(tab)
+    == "JPEG, 150 ppi, Grayscale, Light compression, The whole page, No text, No contents list"
+}
+
+test "going back to a source leaves inherited work with the file that it was done on" {
+  tab = open_page()
+  select(tab, 15)
+  tab.click("Edit this file")
+  tab.click(retouched)
+  tab.type("What was done to the image", "Sharpened")
+  tab.type("Made from", nothing)
+  expect tab.value("What was done to the image")
+    == "Torn folds rejoined by a conservator; Sharpened"
+  tab.click(proofread)
+  tab.type("Made from", "Restored chart (Chart of the Sound, 1788)")
+  expect tab.value("What was done to the image") == "Sharpened"
+    and ticked(tab) == [true, true, false]
+  tab.click("Cancel")
+
+  make_original(tab, 8)
+  tab.type("Made from", "Proofread text (Ashcombe Herbal, 1597)")
+  tab.click("Save")
+  expect tab.is_disabled("Undo") and tab.count(css("dialog")) == 0
 }
