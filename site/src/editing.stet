@@ -38,7 +38,8 @@ pub fn move_file(move: Move) {
       )
     }
   } else {
-    open_file_form(FileDraft { ..FileDraft.of(file), source, conversion: none })
+    moved = FileDraft.of(file).made_from(collection.survey, source)
+    open_file_form(FileDraft { ..moved, conversion: none })
   }
 }
 

@@ -7,6 +7,7 @@ import ./conversion { Id }
 import ./edits { new_file_id }
 import ./holding { Capture, HandWork, Holding, Making, Origin, by_part }
 import ./quality { Level, Levels, Quality, by_quality }
+import ./survey { Entry, Survey }
 
 // `opened_on` is the record as it was when the form opened, which a new file hasn't got. A file
 // with no `source` is an original, and has a format and levels of its own in place of a conversion.
@@ -60,6 +61,33 @@ pub fn FileDraft.of(file: Holding) -> FileDraft {
     }
     :made(making) => FileDraft { ..draft, source: making.source, conversion: making.conversion }
   }
+}
+
+// Returns the form as it is once another source is chosen, or none.
+pub fn FileDraft.made_from(self, survey: Survey, source: Id?) -> FileDraft {
+  claim result.source == source and result.opened_on == @opened_on
+
+  // A copy that's changed into an original is the same file, so it starts with what that holds.
+  claim if source is none and @source is not none and @recorded_copy(survey) is some(file) {
+    held = file.lineage.content
+    result.format == held.format
+      and (every quality: Quality {
+        result.levels.of(quality) == max(held.holds.of(quality), lowest_offered(quality))
+      })
+      and every part: Part {
+        (result.hand_work.on(part) is not none)
+          == (@hand_work.on(part) is not none
+            or any it in held.corrections { it.part == part and it.file != file.holding.id })
+      }
+  }
+
+  FileDraft { ..self, source }
+}
+
+// Returns the file that's being edited, if it's on record as a copy.
+fn FileDraft.recorded_copy(self, survey: Survey) -> read Entry? {
+  file = survey.entries[try survey.position_of(try @opened_on?.id)]
+  if file.holding.origin is :made(_) { file } else { none }
 }
 
 // What the form doesn't show, such as the file's condition, stays as the archive has it.

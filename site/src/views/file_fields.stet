@@ -9,7 +9,8 @@ import ../rules/quality { Quality }
 import ../words { capitalized, level_name, part_name }
 
 pub view SourceField(edit draft: FileDraft) {
-  fn forget_unsuitable_conversion() {
+  fn choose(made_from: Id?) {
+    @draft = @draft.made_from(collection.survey, made_from)
     if @draft.source is some(source)
         and @draft.conversion is some(chosen)
         and not collection.survey.can_make_from(source, chosen) {
@@ -25,7 +26,7 @@ pub view SourceField(edit draft: FileDraft) {
 
   <label>
     "Made from"
-    <select value={edit @draft.source} on.change={forget_unsuitable_conversion()}>
+    <select value={@draft.source} on.change={choose(value)}>
       <option value="">"Nothing: it’s an original"</option>
       for file in collection.survey.entries key file.holding.id {
         if own_branch.has(file.holding.id) { continue }
