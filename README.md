@@ -10,14 +10,6 @@ It's written in Stet, whose pages are experimental, and it has only been tried i
     stet test           # runs the tests, some of them in Chromium
     stet prove          # proves the claims
 
-## Open questions for the owner
-
-The brief settles none of these. Each says what the page does today, and then what it could do.
-
-3. **What should a copy start with when it's changed into an original?** Its form offers a new
-   scan's levels, so saving them clears a false master's flag. It could offer what the file really
-   holds.
-
 ## Using it
 
 It opens on an invented collection. The **⋯** menu downloads yours, or starts one with no files.
@@ -71,6 +63,10 @@ The rules are in site/src/rules, which has no vars or views. These are proved fo
 - **Hand corrections are never assumed to be repeatable.** No conversion makes one. A file is only
   replaceable from, or replaced by, a file that already carries all its corrections, apart from any
   that its waiver names. (harms.stet)
+- **Recording one kind of hand work never removes or waives another.** Every file that carried
+  another correction still does, and it's waived just where it was. That each box in the form
+  changes its own part, and that older collections keep their hand work, are only tested.
+  (holding.stet, file_draft.stet, harms.stet)
 - **No retouching comes in unasked.** Retouching of the image is *foreign* to a file that doesn't
   itself carry it. No file is called replaceable by a route whose copy would carry some, or replaced
   by a copy that inherits some from outside its line of replacements, unless the officer has
@@ -106,6 +102,10 @@ The rules are in site/src/rules, which has no vars or views. These are proved fo
   route is unpadded wherever a tie allows it. (warning.stet, acts.stet, padding.stet)
 - **An original is saved with the levels in its form,** and editing one starts with none of them
   blank. (file_draft.stet)
+- **A copy that's changed into an original starts with what it really holds:** its format, its
+  levels, and hand work on each part whose corrections it inherits, beside the work that's ticked in
+  its form. An image with no color, detail or margins, which the forms can't record, starts at the
+  lowest level of those. The notes, and changing it back, are only tested. (file_draft.stet)
 - **No file descends from itself.** That's checked on every edit, and on each collection that's
   opened, and it's proved that no other kind of collection can be made. (archive.stet)
 
@@ -131,7 +131,11 @@ The rules are in site/src/rules, which has no vars or views. These are proved fo
 - A file can have hand work on any of its image, text and contents list at once, each with its own
   note. Each is a separate correction, which is passed on, required and waived by itself.
 - Where a file has more than one kind, the page says which part it means.
+- When a copy is changed into an original, the work that it inherited becomes its own, with the
+  earlier notes joined before its own. That's a new correction, so it's required until it's waived.
+  Choosing a source again in the same form takes that work off, unless the officer has changed it.
 - A collection from when a file had just one kind opens with its hand work and waivers as they were.
+  An earlier release of the page can't open what this one saves.
 
 ## Waiving hand corrections
 

@@ -20,6 +20,8 @@ pub data FileDraft {
   levels: Levels = Levels { resolution: 5, color: 3, detail: 3, margins: 2, text: 0, contents: 0 },
   is_master: Bool = false,
   hand_work: HandWork = HandWork {},
+  // What `hand_work` was before a copy was changed into an original, in case it's changed back.
+  work_as_copy: HandWork = HandWork {},
 }
 
 pub table Problem | message: Str {
@@ -34,6 +36,10 @@ pub table Problem | message: Str {
 // An image has some color, detail and margins, so the form doesn't offer "none" for those.
 pub fn lowest_offered(quality: Quality) -> Level {
   if quality.is_of_image and quality != :resolution { 1 } else { 0 }
+}
+
+fn as_offered(levels: Levels) -> Levels {
+  by_quality(quality => max(levels.of(quality), lowest_offered(quality)))
 }
 
 pub fn FileDraft.of(file: Holding) -> FileDraft {
@@ -57,7 +63,7 @@ pub fn FileDraft.of(file: Holding) -> FileDraft {
     :captured(capture) => FileDraft {
       ..draft,
       format: capture.format,
-      levels: by_quality(quality => max(capture.levels.of(quality), lowest_offered(quality))),
+      levels: as_offered(capture.levels),
     }
     :made(making) => FileDraft { ..draft, source: making.source, conversion: making.conversion }
   }
@@ -81,7 +87,41 @@ pub fn FileDraft.made_from(self, survey: Survey, source: Id?) -> FileDraft {
       }
   }
 
-  FileDraft { ..self, source }
+  moved = FileDraft { ..self, source }
+  file = @recorded_copy(survey) else return moved
+  if source is none and @source is not none {
+    return FileDraft {
+      ..moved,
+      format: file.lineage.content.format,
+      levels: as_offered(file.lineage.content.holds),
+      hand_work: with_inherited(survey, file, @hand_work),
+      work_as_copy: @hand_work,
+    }
+  }
+
+  if source is none or @source is not none { return moved }
+
+  // A copy inherits that work again, so it's only the file's own if the officer has changed it.
+  offered = with_inherited(survey, file, @work_as_copy)
+  FileDraft {
+    ..moved,
+    hand_work: by_part(part => if @hand_work.on(part) == offered.on(part) {
+      @work_as_copy.on(part)
+    } else {
+      @hand_work.on(part)
+    }),
+  }
+}
+
+// Adds the work that the file carries from earlier ones. A part has one note, so theirs come first.
+fn with_inherited(survey: Survey, file: Entry, own: HandWork) -> HandWork {
+  by_part(part => {
+    inherited =
+      file.lineage.content.corrections.filter(it => it.part == part and it.file != file.holding.id)
+    if inherited.is_empty() { return own.on(part) }
+    notes = inherited.map(it => survey.note_on(it)) + [own.on(part) else ""]
+    notes.filter(it => not it.is_blank()).join("; ")
+  })
 }
 
 // Returns the file that's being edited, if it's on record as a copy.

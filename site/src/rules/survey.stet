@@ -92,6 +92,12 @@ pub fn Survey.format_of(self, file: Id) -> Id? {
   @entries[try @position_of(file)].lineage.content.format
 }
 
+pub fn Survey.note_on(self, correction: Correction) -> Text {
+  at = @position_of(correction.file) else panic("a file's line is in its survey")
+  @entries[at].holding.hand_work.on(correction.part)
+    else panic("a correction is a file's hand work")
+}
+
 // Says whether the source's format is one that the conversion reads.
 pub fn Survey.can_make_from(self, source: Id, conversion: Id) -> Bool {
   format = @format_of(source) else return false

@@ -43,6 +43,6 @@ pub view Ledger(file: Entry) {
 }
 
 fn note_of(correction: Correction) -> Text {
-  note = collection.archive.find(correction.file)?.hand_work.on(correction.part) else ""
+  note = collection.survey.note_on(correction)
   if note.is_blank() { "Corrections to the {correction.part.name}" } else { note }
 }
