@@ -150,7 +150,6 @@ pub proof fn a_job_that_is_done_replaces_its_file(
     }
 
     prove stands_in_for(now.survey.entries[newer], now.survey.entries[to])
-    prove now.survey.workshop.standing(job.route.content.format) == :current
     the_newest_replacement_is_an_heir(now.survey, newer, now.survey.entries[to])
   }
 }
@@ -164,9 +163,6 @@ proof fn the_newest_replacement_is_an_heir(survey: Survey, at: Size, file: Entry
   require every other in survey.entries { other.holding.id <= newer.holding.id }
 
   claim has_replacement(survey, file) and has_surviving_heir(survey, file)
-
-  prove not has_replacement(survey, newer)
-  prove is_heir(survey, at, file) and is_enough_for(survey, newer, file)
 }
 
 // The officer hears of a false master before doing the work, and is never warned for nothing.

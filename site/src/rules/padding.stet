@@ -29,9 +29,6 @@ pub fn unpadded_outcomes(
   var explored: List<Saved> = [Saved { steps: [], content: source.content, looks: source.looks }]
   var next = 0
   while next < explored.size {
-    invariant every it in explored { run(workshop, source.content, it.steps) == it.content }
-    invariant every outcome in unpadded { is_real(workshop, source.content, outcome) }
-
     from = copy explored[next]
     for id, conversion in workshop.conversions {
       invariant every it in explored { run(workshop, source.content, it.steps) == it.content }

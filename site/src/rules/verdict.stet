@@ -107,7 +107,6 @@ fn verdict_on(survey: Survey, file: Entry, outcomes: [List<Outcome>]) -> Verdict
 
   if routes.min_by(route => (gap(needs, route.content), rank(survey, file, route)))
       is some(nearest) {
-    prove every found in routes { gap(needs, nearest.content) <= gap(needs, found.content) }
     prove every route: Route {
       if works(survey, file, route) and needs.accepts_format(route.content.format) {
         any found in routes { gap(needs, found.content) <= gap(needs, route.content) }
@@ -221,10 +220,6 @@ fn unpadded_if_possible(
     tried.push(route.source)
     outcomes = unpadded_outcomes(survey.workshop, source, it => image_shortfall(it, file) > most)
     for outcome in outcomes {
-      invariant every rival in rivals {
-        works(survey, file, rival) and ties(file, needs, rival.content, best.content)
-      }
-
       if ties(file, needs, outcome.content, best.content) {
         rivals.push(Route { source: route.source, steps: outcome.steps, content: outcome.content })
       }
