@@ -252,10 +252,30 @@ pub fn heir_of(survey: Survey, file: Entry) -> Size? {
 
 // Returns the replacement that is the file's heir, or that leads to it.
 pub fn replacement_of(survey: Survey, file: Entry) -> read Entry? {
+  claim (result is not none) == has_replacement(survey, file)
+  claim if result is some(newer) {
+    survey.entries.has(newer)
+      and stands_in_for(newer, file)
+      and (newer.holding.condition != :not_kept or has_replacement(survey, newer))
+  }
+
   heir = survey.entries[try heir_of(survey, file)].holding.id
-  survey.entries.first_where(
-    it => it.holding.replaces == file.holding.id and leads_to(survey, it.holding.id, heir)
-  )
+  prove any newer in survey.entries { hands_on_to(survey, newer, heir, file) }
+  for done, other in survey.entries {
+    invariant every at in 0..done { not hands_on_to(survey, survey.entries[at], heir, file) }
+
+    if not is_good_replacement(survey, other, file) { continue }
+    if other.holding.condition == :not_kept and not is_replaced(survey, other) { continue }
+    if leads_to(survey, other.holding.id, heir) { return other }
+  }
+
+  none
+}
+
+spec fn hands_on_to(survey: Survey, newer: Entry, heir: Id, file: Entry) -> Bool {
+  stands_in_for(newer, file)
+    and (newer.holding.condition != :not_kept or has_replacement(survey, newer))
+    and follows(survey, heir, newer.holding.id)
 }
 
 pub fn is_replaced(survey: Survey, file: Entry) -> Bool {
