@@ -56,7 +56,7 @@ The rules are in site/src/rules, which has no vars or views. These are proved fo
     while it's obsolete and not yet replaced. (needs.stet)
   - Every available conversion is usable on a readable format that it reads, if it writes a current
     one and the file has the resolution that it asks for. Reading text needs an image too, and
-    detecting a contents list needs an image or text at that step. So no route makes anything from a
+    detecting a contents list needs an image or text at that step. So no route adds anything to a
     file that has neither. Files on record keep what they hold. (workshop.stet, harms.stet)
   - The nearest route for a file that can't be remade can be run, and none that ends in the right
     format is fewer rungs short. If there's no such route, the reason that's given is true.
@@ -123,7 +123,7 @@ The rules are in site/src/rules, which has no vars or views. These are proved fo
 - A claim says nothing of a call that panics or never ends, and that the search ends isn't proved.
   It works everything out again at each change. For 540 files that took about 0.15 seconds with the
   sample's 14 conversions, and about half a second with 34. A master whose best route is padded is
-  searched for again. With 53 conversions, that made a change about three times as slow when most
+  searched for again. With 55 conversions, that made a change about three times as slow when most
   files were such masters.
 
 ## Hand work
