@@ -126,6 +126,26 @@ The rules are in site/src/rules, which has no vars or views. These are proved fo
   searched for again. With 55 conversions, that made a change about three times as slow when most
   files were such masters.
 
+## Places
+
+- A file has one place, or none recorded. Places change no status, route or job. A place's name is
+  checked as a format's is, and it can't be removed while any file is recorded there, intact or not.
+- A file's form can also give its place to all its descendants that have none, whatever their
+  condition. A new file starts with none, and so does each file of an older collection.
+- *Record as done* puts the new copy in the place that's chosen on the plan, which starts at none
+  each time that the plan is opened. Working files get none.
+- A place's *struck* files are the intact ones there, and the intact ones of the same works that
+  have no place. Its forecast supposes that they're all damaged, and has three lists:
+  - *Lost for good:* each struck file that would read "Can't be remade", and any other that would
+    newly read so. Also each struck file that would read "Replaced", unless an heir that meets its
+    requirements would be intact and readable, or "To remake".
+  - *Could be remade:* each struck file that would read "To remake".
+  - *Already replaced:* the other struck files.
+- The *rescue list* starts with every struck file saved, and each is taken off in turn if nothing is
+  then lost for good. Files in obsolete or unreadable formats are tried first, then those that
+  aren't masters or are false ones, and then the other masters, each from the bottom of the outline.
+- *Mark this place lost* damages just the intact files that are recorded there, as one change.
+
 ## Hand work
 
 - A file can have hand work on any of its image, text and contents list at once, each with its own
