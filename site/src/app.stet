@@ -13,6 +13,7 @@ import ./views/file_form { FileForm }
 import ./views/formats_screen { FormatsScreen }
 import ./views/help { Help }
 import ./views/masthead { Masthead }
+import ./views/places_screen { PlacesScreen }
 import ./views/plan_screen { PlanScreen }
 import ./views/requirements
 import ./views/specimen
@@ -69,6 +70,7 @@ view Page() {
           :plan => <PlanScreen/>
           :conversions => <ConversionsScreen/>
           :formats => <FormatsScreen/>
+          :places => <PlacesScreen/>
         }
       </tabs.Panel>
     </main>

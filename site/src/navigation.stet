@@ -7,6 +7,7 @@ pub table Screen | label: Str {
   plan           | "Plan"
   conversions    | "Conversions"
   formats        | "Formats"
+  places         | "Places"
 }
 
 pub var screen = Screen.outline

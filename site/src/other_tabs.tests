@@ -2,11 +2,11 @@
 import json
 import test_tabs { BrowserTab, css }
 import ./rules/archive { Archive }
-import ./rules/edits { with_conversion, with_file, with_format }
+import ./rules/edits { with_conversion, with_file, with_format, with_place }
 import ./rules/fixtures { corrected, damaged, keeps, made }
 import ./rules/conversion { Conversion }
 import ./rules/holding { Holding }
-import ./rules/workshop { Format }
+import ./rules/workshop { Format, Place }
 import ./sample
 import ./steps {
   add_copy, choose, go_to, names, open_page, retouched, select, toggle_hand_work, status,
@@ -55,12 +55,13 @@ table Waiting     | button: Str {
   file_form       | "Save"
   conversion_form | "Save"
   format_form     | "Save"
+  place_form      | "Save"
   removal         | "Remove"
   emptying        | "Replace"
   reloading       | "Replace"
 }
 
-// Each is about the sample's first format, third conversion or third file, or the whole collection.
+// Each is about the sample's first format or place, its third conversion or file, or all of it.
 fn begin(tab: BrowserTab, waiting: Waiting) {
   match waiting {
     :file_form | :removal => {
@@ -74,6 +75,10 @@ fn begin(tab: BrowserTab, waiting: Waiting) {
     :format_form => {
       go_to(tab, "Formats")
       tab.click("Edit TIFF")
+    }
+    :place_form => {
+      go_to(tab, "Places")
+      tab.click("Edit Main store")
     }
     :emptying => choose(tab, "Start with no files")
     :reloading => choose(tab, "Load the sample")
@@ -108,6 +113,7 @@ fn changes_under(waiting: Waiting) -> List<Archive> {
       Format { ..format, standing: :obsolete },
       Format { ..format, successor: none },
     ].map(it => with_format(start, 1, it))
+    :place_form => [with_place(start, 1, Place { name: "Theirs" })].list()
     :removal | :emptying | :reloading => [with_file(start, made(19, 3, 1))].list()
   }
 

@@ -3,7 +3,7 @@ import ./rules/archive { Archive }
 import ./rules/conversion { Conversion, Effect, Id }
 import ./rules/holding { Capture, Condition, HandWork, Holding, Making }
 import ./rules/quality { ByQuality, Levels, by_quality }
-import ./rules/workshop { Format, Workshop }
+import ./rules/workshop { Format, Place, Workshop }
 
 const tiff: Id = 1
 const jpeg_2000: Id = 2
@@ -29,13 +29,33 @@ const djvu_to_pdf: Id = 12
 const rasterize: Id = 13
 const to_webp: Id = 14
 
+const main_store: Id = 1
+const tape_vault: Id = 2
+const web_server: Id = 3
+
 // The page opens on a false master, which shows best what it is for.
 pub const first_shown: Id = 6
 
 pub fn collection() -> Archive {
-  workshop = Workshop { formats: formats(), conversions: conversions() }
-  Archive.of(workshop, herbal() + gazette() + chart() + tide_tables())
+  workshop = Workshop { formats: formats(), conversions: conversions(), places: places() }
+  files = herbal() + gazette() + chart() + tide_tables()
+  Archive.of(workshop, files.map(file => Holding { ..file, place: place_of(file.id) }))
     else panic("the sample's records fit together")
+}
+
+fn places() -> Map<Id, Place> {
+  var all = Map<Id, Place>()
+  all[main_store] = Place { name: "Main store" }
+  all[tape_vault] = Place { name: "Tape vault" }
+  all[web_server] = Place { name: "Web server" }
+  all
+}
+
+table place_of(file: Id) -> Id? {
+  1 or 3 or 7 or 11 or 12 or 14 or 17 => main_store
+  2 or 13 or 16 => tape_vault
+  4 or 5 or 6 or 8 or 10 or 15 or 18 => web_server
+  else => none
 }
 
 fn formats() -> Map<Id, Format> {

@@ -64,7 +64,7 @@ pub fn route(tab: BrowserTab, id: Int) -> Text {
 
 pub fn go_to(tab: BrowserTab, screen: Str) {
   place =
-    ["Outline", "Plan", "Conversions", "Formats"].find(screen) else panic("there's no such screen")
+    ["Outline", "Plan", "Conversions", "Formats", "Places"].find(screen) else panic("there's no such screen")
   tab.click(css("[role=tab]:nth-of-type({place + 1})"))
 }
 
@@ -85,4 +85,11 @@ pub fn jobs(tab: BrowserTab) -> List<Text> {
     steps = tab.texts(css("{job} .steps li > span:first-child"))
     "{tab.texts(css("{job} h4")).join("")}: {steps.join(" > ")}"
   })
+}
+
+pub fn add_place(tab: BrowserTab, name: Str) {
+  go_to(tab, "Places")
+  tab.click("Add a place")
+  tab.type("Place’s name", name)
+  tab.click("Save")
 }

@@ -123,10 +123,15 @@ fn is_well_formed(workshop: Workshop, holdings: [Holding]) -> Bool {
   workshop.formats.all((_, format) => is_known(workshop, format.successor))
     and workshop.conversions.all((_, conversion) => is_sound_conversion(workshop, conversion))
     and holdings.all(is_sound_holding)
+    and holdings.all(file => is_known_place(workshop, file.place))
 }
 
 fn is_known(workshop: Workshop, format: Id?) -> Bool {
   workshop.formats.has(format else return true)
+}
+
+pub fn is_known_place(workshop: Workshop, place: Id?) -> Bool {
+  workshop.places.has(place else return true)
 }
 
 fn is_sound_conversion(workshop: Workshop, conversion: Conversion) -> Bool {

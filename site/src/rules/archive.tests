@@ -31,6 +31,10 @@ test "a format can't go while a conversion names it" {
   expect Archive.of(workshop, []) is none
 }
 
+test "a file's place has to be a known one" {
+  expect not fits([Holding { ..original(1), place: 9 }])
+}
+
 test "an archive reads back from JSON, unless it has been broken" {
   archive = archive_of([original(1), made(2, 1, shrink)])
   text = json.encode(archive)

@@ -4,9 +4,9 @@ import ./archive { Archive }
 import ./consent { asks_as_much, gives_up_nothing, gives_up_nothing_but_for, is_recorded }
 import ./conversion { Conversion, Id, highest_id }
 import ./holding { Holding, Making }
-import ./workshop { Format }
+import ./workshop { Format, Place }
 
-// Every new file, conversion and format gets its id here.
+// Every new file, conversion, format and place gets its id here.
 pub fn new_id(taken: [Id]) -> Id? {
   claim never panics
   claim (result is none) == taken.has(highest_id)
@@ -111,6 +111,23 @@ pub fn without_conversion(archive: Archive, id: Id) -> Archive? {
 
   var workshop = archive.workshop
   workshop.conversions.retain((other, _) => other != id)
+  Archive.of(workshop, archive.holdings)
+}
+
+pub fn with_place(archive: Archive, id: Id, place: Place) -> Archive? {
+  claim if result is some(edited) { gives_up_nothing(archive, edited) }
+
+  var workshop = archive.workshop
+  workshop.places[id] = place
+  Archive.of(workshop, archive.holdings)
+}
+
+// A place can't go while a file is recorded there.
+pub fn without_place(archive: Archive, id: Id) -> Archive? {
+  claim if result is some(edited) { gives_up_nothing(archive, edited) }
+
+  var workshop = archive.workshop
+  workshop.places.retain((other, _) => other != id)
   Archive.of(workshop, archive.holdings)
 }
 

@@ -28,9 +28,9 @@ test "removing a file removes its copies, and nothing goes on naming it" {
   expect ids(rest) == [1, 5, 4] and rest.holdings[1].replaces is none
 }
 
-type Place = Int where 0 <= it <= 6
+type Position = Int where 0 <= it <= 6
 
-fn is_within(archive: Archive, at: Place, top: Place) -> Bool {
+fn is_within(archive: Archive, at: Position, top: Position) -> Bool {
   at == top or Survey.of(archive).entries[at].ancestors.has(top)
 }
 
@@ -46,7 +46,7 @@ fn records(files: [Holding]) -> List<Holding> {
 
 test "a removal takes a file and its descendants, and leaves the rest as they were" (
   seed: u32,
-  top: Place,
+  top: Position,
 ) {
   archive = drawn.collection(seed)
   rest = archive.holdings.filter(it => not is_within(archive, it.id - 1, top))
@@ -55,8 +55,8 @@ test "a removal takes a file and its descendants, and leaves the rest as they we
 
 test "a copy can be moved under any file but its own descendants, and only its source changes" (
   seed: u32,
-  from: Place,
-  to: Place,
+  from: Position,
+  to: Position,
 ) {
   archive = drawn.collection(seed)
   var files = copy archive.holdings

@@ -74,6 +74,7 @@ pub data Holding {
   hand_work: HandWork = HandWork {},
   requirements: Requirements = Requirements {},
   replaces: Id? = none,
+  place: Id? = none,
 }
 
 pub Holding is Json {

@@ -1,11 +1,11 @@
-// Formats and conversions are chosen by name, so each needs one of its own.
+// Formats, conversions and places are chosen by name, so each needs one of its own.
 import unicode
 import ./conversion { Id }
 import ./edits { new_id }
 import ./file_draft { Problem }
 
-// Says what stops a format's or a conversion's form from being saved. `has_changed` is whether the
-// record is no longer as the form found it.
+// Says what stops the form for one of those from being saved. `has_changed` is whether the record
+// is no longer as the form found it.
 pub fn form_problem(name: Str, id: Id?, names: [(Id, Text)], has_changed: Bool) -> Str? {
   if name_problem(name, id, names) is some(problem) { return problem }
   if id is none and new_id(names.map(it => it.0)) is none { return Problem.no_id.message }

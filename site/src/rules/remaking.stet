@@ -65,6 +65,7 @@ pub fn with_job_done(archive: Archive, job: Job) -> Archive? {
         is_master: old_file.is_master,
         requirements: copy requirements,
         replaces: old_file.id,
+        place: none,
       }
     }
 

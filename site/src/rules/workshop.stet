@@ -1,4 +1,4 @@
-// The formats and conversions that the library has, and which of them can be used today.
+// The formats, conversions and storage places that the library has, and what can be used today.
 import json { Json }
 import ./content { Content }
 import ./conversion { Conversion, Id }
@@ -16,7 +16,15 @@ pub Standing is Json
 pub data Format { name: Text, standing: Standing = :current, successor: Id? = none }
 pub Format is Json
 
-pub data Workshop { formats: Map<Id, Format> = Map(), conversions: Map<Id, Conversion> = Map() }
+// Somewhere that files are kept, and where they could all be lost at once.
+pub data Place is Json { name: Text }
+
+pub data Workshop {
+  formats: Map<Id, Format> = Map(),
+  conversions: Map<Id, Conversion> = Map(),
+  places: Map<Id, Place> = Map(),
+}
+
 pub Workshop is Json
 
 pub fn Workshop.standing(self, format: Id) -> Standing {

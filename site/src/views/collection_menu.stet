@@ -35,7 +35,7 @@ action start_empty() {
   skip if running
 
   empty = Archive.of(collection.workshop, []) else return
-  await replace_with(empty, "Start with no files, keeping the formats and conversions?")
+  await replace_with(empty, "Start with no files, keeping the formats, conversions and places?")
 }
 
 action load_sample() {

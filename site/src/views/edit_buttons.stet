@@ -1,4 +1,4 @@
-// The pair of buttons that a file, a conversion and a format each have.
+// The pair of buttons that a file, a conversion, a format and a place each have.
 import icons { Icon }
 
 pub view EditButtons(name: Str, on.edit, on.remove) {

@@ -19,7 +19,7 @@ test "names have room, and no screen spills sideways" {
   tab = open_page()
   tab.resize(width, 1400)
   expect tab.bounding_box(in_file(6, ".about")).width > 110.0
-  for screen in ["Outline", "Plan", "Conversions", "Formats"] {
+  for screen in ["Outline", "Plan", "Conversions", "Formats", "Places"] {
     go_to(tab, screen)
     expect not tab.overflows_horizontally(css("html"))
       and not tab.overflows_horizontally(css(".screen"))

@@ -1,0 +1,1 @@
+.unplaced { margin: 0; font-size: 0.88rem; color: var(--muted-foreground); }

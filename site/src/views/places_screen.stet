@@ -1,0 +1,80 @@
+// The places where files are kept, and what losing each would cost.
+import fields
+import icons { Icon }
+import extra/data_table { column }
+import widgets/toasts
+import ../collection
+import ../rules/conversion { Id }
+import ../rules/edits
+import ../rules/workshop { Place }
+import ./edit_buttons { EditButtons }
+import ./place_form { PlaceForm }
+
+data Row is fields.Fields { id: Id, name: Text, files: Int, intact: Int }
+
+fn count_intact(place: Id?) -> Int {
+  collection.archive.holdings.count(it => it.place == place and it.condition == :intact)
+}
+
+fn row_of(id: Id, place: Place) -> Row {
+  Row {
+    id,
+    name: place.name,
+    files: collection.archive.holdings.count(it => it.place == id),
+    intact: count_intact(id),
+  }
+}
+
+fn remove(row: Row) {
+  if edits.without_place(collection.archive, row.id) is some(rest) {
+    if collection.commit(rest) { toasts.show("Removed {row.name}.") }
+  } else {
+    toasts.show("{row.name} can’t be removed while a file is recorded there.", kind: :warning)
+  }
+}
+
+pub view PlacesScreen() {
+  var is_adding = false
+  var renaming: Id? = none
+  live rows = collection.workshop.places.map(row_of)
+  live columns = [
+    column("name", "Place"),
+    column("files", "Files", width: 100),
+    column("intact", "Intact", width: 100),
+    data_table.actions_column("Actions", width: 96),
+  ]
+  live table = data_table.table(@rows, row => "{row.id}", @columns, is_paged: false)
+
+  <div class="reading-room">
+    <header>
+      <hgroup>
+        <h2>"Places"</h2>
+        <p>
+          "A fire or a failed disk takes many files at once. Choose a place to see what losing it would cost."
+        </p>
+      </hgroup>
+      <button class="primary" on.click={@is_adding = true}>
+        <Icon name={icons.plus}/>"Add a place"
+      </button>
+    </header>
+    <data_table.Table table={@table} label="Places" empty="There are no places yet.">
+      view cell(row, field) {
+        match field {
+          "name" => <b>{row.name}</b>
+          "actions" => <EditButtons
+            name={row.name}
+            on.edit={@renaming = row.id}
+            on.remove={remove(row)}
+          />
+          else => "{@table.cell_text(row, field)}"
+        }
+      }
+    </data_table.Table>
+    <p class="unplaced">
+      "{count_intact(none).with_noun("intact file has", "intact files have")} no place."
+    </p>
+    if @is_adding or @renaming is not none {
+      <PlaceForm id={@renaming} on.close={(@is_adding, @renaming) = (false, none)}/>
+    }
+  </div>
+}
