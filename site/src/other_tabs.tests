@@ -97,6 +97,8 @@ fn changes_under(waiting: Waiting) -> List<Archive> {
       Holding { ..file, is_master: true },
       Holding { ..file, replaces: 2 },
       Holding { ..file, requirements: holding.Requirements { accepts_foreign_retouching: true } },
+      Holding { ..file, place: 2 },
+      Holding { ..file, place: none },
       corrected(file, :image),
       damaged(file),
     ].map(it => with_file(start, it))

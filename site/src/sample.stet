@@ -53,9 +53,9 @@ fn places() -> Map<Id, Place> {
 
 table place_of(file: Id) -> Id? {
   1 or 3 or 7 or 11 or 12 or 14 or 17 => main_store
-  2 or 13 or 16 => tape_vault
-  4 or 5 or 6 or 8 or 10 or 15 or 18 => web_server
-  else => none
+  2 or 13 or 16                       => tape_vault
+  4 or 5 or 6 or 8 or 10 or 15 or 18  => web_server
+  else                                => none
 }
 
 fn formats() -> Map<Id, Format> {

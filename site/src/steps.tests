@@ -63,8 +63,8 @@ pub fn route(tab: BrowserTab, id: Int) -> Text {
 }
 
 pub fn go_to(tab: BrowserTab, screen: Str) {
-  place =
-    ["Outline", "Plan", "Conversions", "Formats", "Places"].find(screen) else panic("there's no such screen")
+  place = ["Outline", "Plan", "Conversions", "Formats", "Places"].find(screen)
+    else panic("there's no such screen")
   tab.click(css("[role=tab]:nth-of-type({place + 1})"))
 }
 
@@ -93,3 +93,19 @@ pub fn add_place(tab: BrowserTab, name: Str) {
   tab.type("Place’s name", name)
   tab.click("Save")
 }
+
+pub const no_place = "None recorded"
+pub const descendants_too = "Also give it to descendants that have no place"
+
+pub fn put_in(tab: BrowserTab, id: Int, place: Str, with_descendants: Bool = false) {
+  go_to(tab, "Outline")
+  select(tab, id)
+  tab.click("Edit this file")
+  tab.type("Place", place)
+  if with_descendants { tab.click(descendants_too) }
+  tab.click("Save")
+}
+
+pub fn place_of(tab: BrowserTab, id: Int) -> Text { tab.texts(in_file(id, ".kept-in")).join("") }
+
+pub fn statuses(tab: BrowserTab) -> List<Text> { tab.texts(css(".file .verdict")) }

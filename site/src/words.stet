@@ -1,4 +1,4 @@
-// The names that the page gives to levels, formats and conversions.
+// The names that the page gives to levels, formats, conversions and places.
 import ./rules/content { Correction, Part }
 import ./rules/conversion { Id }
 import ./rules/holding { Holding }
@@ -68,6 +68,10 @@ pub table part_name(part: Part) -> Str {
 pub fn format_name(workshop: Workshop, id: Id) -> Str { workshop.formats[id].name }
 
 pub fn conversion_name(workshop: Workshop, id: Id) -> Str { workshop.conversions[id].name }
+
+pub fn place_name(workshop: Workshop, place: Id?) -> Str {
+  workshop.places[place else return "Place not recorded"].name
+}
 
 fn record_of(survey: Survey, id: Id) -> read Holding {
   survey.entries[survey.position_of(id) else panic("a file's line is in its survey")].holding

@@ -42,7 +42,18 @@ pub fn with_file(archive: Archive, file: Holding) -> Archive? {
   }
 
   var holdings = copy archive.holdings
-  if archive.position_of(file.id) is some(at) { holdings[at] = file } else { holdings.push(file) }
+  if archive.position_of(file.id) is some(at) {
+    holdings[at] = file
+
+    // A collection that was written by hand may not be in the outline's order. Its order settles a
+    // dead heat between routes, so a change of place has to leave that alone.
+    if file == Holding { ..archive.holdings[at], place: file.place } {
+      return Archive.of(copy archive.workshop, holdings)
+    }
+  } else {
+    holdings.push(file)
+  }
+
   Archive.of(copy archive.workshop, in_outline_order(holdings))
 }
 
@@ -54,6 +65,29 @@ pub fn branch_of(archive: Archive, id: Id) -> Set<Id> {
   }
 
   branch
+}
+
+pub fn unplaced_descendants(archive: Archive, id: Id) -> List<Id> {
+  branch = branch_of(archive, id)
+  archive.holdings
+    .filter(it => it.id != id and branch.has(it.id) and it.place is none)
+    .map(it => it.id)
+}
+
+// The same as `with_file`, but it also gives the file's place to its descendants that have none.
+pub fn with_branch_placed(archive: Archive, file: Holding) -> Archive? {
+  claim if result is some(edited) and asks_as_much(archive, file) {
+    gives_up_nothing(archive, edited)
+  }
+
+  saved = try with_file(archive, file)
+  unplaced = Set.of(unplaced_descendants(saved, file.id))
+  holdings = saved.holdings.map(it => Holding {
+    ..it,
+    place: if unplaced.has(it.id) { file.place } else { it.place },
+  })
+
+  Archive.of(saved.workshop, holdings)
 }
 
 pub fn without_branch(archive: Archive, id: Id) -> Archive? {

@@ -1,10 +1,10 @@
 // A file as its form has it, which may be half filled in.
 import unicode
-import ./archive { Archive }
+import ./archive { Archive, is_known_place }
 import ./consent { asks_as_much }
 import ./content { Part }
 import ./conversion { Id }
-import ./edits { new_file_id }
+import ./edits { new_file_id, unplaced_descendants }
 import ./holding { Capture, HandWork, Holding, Making, Origin, by_part }
 import ./quality { Level, Levels, Quality, by_quality }
 import ./survey { Entry, Survey }
@@ -22,6 +22,9 @@ pub data FileDraft {
   hand_work: HandWork = HandWork {},
   // What `hand_work` was before a copy was changed into an original, in case it's changed back.
   work_as_copy: HandWork = HandWork {},
+  place: Id? = none,
+  // If the file's descendants are to get its place too, those that had none when that was asked.
+  also_placed: List<Id>? = none,
 }
 
 pub table Problem | message: Str {
@@ -29,6 +32,7 @@ pub table Problem | message: Str {
   no_format       | "Choose the original’s format."
   no_conversion   | "Choose the conversion that made it."
   gone            | "This file has been removed since you began to edit it."
+  place_gone      | "That place has been removed since you chose it. Choose another."
   changed         | "Another tab has changed this since you began to edit it. Cancel, and edit it again."
   no_id           | "The highest id is in use, so no more of these can be added."
 }
@@ -57,6 +61,7 @@ pub fn FileDraft.of(file: Holding) -> FileDraft {
     name: file.name,
     is_master: file.is_master,
     hand_work: file.hand_work,
+    place: file.place,
   }
 
   match file.origin {
@@ -133,6 +138,7 @@ fn FileDraft.recorded_copy(self, survey: Survey) -> read Entry? {
 // What the form doesn't show, such as the file's condition, stays as the archive has it.
 pub fn FileDraft.file_in(self, archive: Archive) -> Holding {
   claim if succeeds { asks_as_much(archive, result) }
+  claim if succeeds { result.place == @place }
 
   // An original is recorded with just the levels in the form. Without an image, it has none of
   // those that an image would.
@@ -159,26 +165,32 @@ pub fn FileDraft.file_in(self, archive: Archive) -> Holding {
         origin: seen.origin,
         is_master: seen.is_master,
         hand_work: seen.hand_work,
+        place: seen.place,
       }
   }
 
   name = unicode.trim(@name)
   if name.is_empty() { fail Problem.no_name }
   origin = @origin()
+  if not is_known_place(archive.workshop, @place) { fail Problem.place_gone }
   hand_work = by_part(part => @hand_work.on(part).map(note => Text(unicode.trim(note))))
   before = if @opened_on is some(seen) {
     now = copy archive.find(seen.id) else fail Problem.gone
     if shown_of(now) != shown_of(seen) { fail Problem.changed }
+    if @also_placed is some(asked) and asked != unplaced_descendants(archive, seen.id) {
+      fail Problem.changed
+    }
+
     now
   } else {
     Holding { id: new_file_id(archive) else fail Problem.no_id, name, origin }
   }
 
-  Holding { ..before, name, origin, is_master: @is_master, hand_work }
+  Holding { ..before, name, origin, is_master: @is_master, hand_work, place: @place }
 }
 
-fn shown_of(file: Holding) -> (Text, Origin, Bool, HandWork) {
-  (file.name, file.origin, file.is_master, file.hand_work)
+fn shown_of(file: Holding) -> (Text, Origin, Bool, HandWork, Id?) {
+  (file.name, file.origin, file.is_master, file.hand_work, file.place)
 }
 
 pub fn FileDraft.problem_in(self, archive: Archive) -> Problem? {

@@ -18,8 +18,9 @@ const remade_suffix = " (remade)"
 
 // Adds the file that a job makes, which takes over the old one's role and requirements. Foreign
 // retouching was only accepted for the old one, so that doesn't pass on. The files on the way are
-// recorded as not kept, so that the new one's losses are traced like any other's.
-pub fn with_job_done(archive: Archive, job: Job) -> Archive? {
+// recorded as not kept, so that the new one's losses are traced like any other's. Only the new one
+// is given the `place`.
+pub fn with_job_done(archive: Archive, job: Job, place: Id? = none) -> Archive? {
   claim if result is some(done) { done == archive or has_no_idle_waiver(done) }
   claim if result is some(done) { keeps_every_record(archive, done) }
   claim if result is some(done) {
@@ -65,7 +66,7 @@ pub fn with_job_done(archive: Archive, job: Job) -> Archive? {
         is_master: old_file.is_master,
         requirements: copy requirements,
         replaces: old_file.id,
-        place: none,
+        place,
       }
     }
 

@@ -39,3 +39,14 @@
 .tag.inherited { min-height: 1.1rem; }
 
 .format { font: 600 0.7rem var(--font-code); letter-spacing: 0.02em; white-space: nowrap; }
+
+.kept-in {
+  display: inline-flex;
+  align-items: center;
+  gap: 0.2em;
+  max-width: 100%;
+  color: var(--muted-foreground);
+}
+.kept-in :global(svg) { flex: none; width: 1em; height: 1em; }
+.kept-in span { white-space: nowrap; overflow: hidden; text-overflow: ellipsis; }
+.kept-in.unknown { font-style: italic; }

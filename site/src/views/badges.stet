@@ -3,6 +3,7 @@ import icons { Icon }
 import ../collection
 import ../navigation
 import ../rules/assessment { Status }
+import ../rules/conversion { Id }
 import ../rules/survey { Entry }
 import ../words
 
@@ -48,6 +49,12 @@ pub view Tags(file: Entry) {
 
 pub view FormatChip(id: Int) {
   <span class="format">{words.format_name(collection.workshop, id)}</span>
+}
+
+pub view PlaceChip(place: Id?) {
+  <span class="kept-in" class.unknown={place is none}>
+    <Icon name={icons.map_pin}/><span>{words.place_name(collection.workshop, place)}</span>
+  </span>
 }
 
 pub view FileLink(file: Entry) {

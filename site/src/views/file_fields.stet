@@ -1,5 +1,6 @@
 // The parts of the file form.
 import ../collection
+import ../rules/archive { is_known_place }
 import ../rules/content { Part }
 import ../rules/conversion { Id }
 import ../rules/edits
@@ -75,6 +76,47 @@ pub view CaptureFields(edit draft: FileDraft) {
       </label>
     }
   </div>
+}
+
+pub view PlaceField(label: Str, chosen: Id?, on.choose: Id?) {
+  <label>
+    {label}
+    <select value={chosen} on.change={on.choose(value)}>
+      <option value="">"None recorded"</option>
+      for id, place in collection.workshop.places { <option value="{id}">{place.name}</option> }
+      if chosen is some(id) and not is_known_place(collection.workshop, id) {
+        <option value="{id}">"A place that has been removed"</option>
+      }
+    </select>
+  </label>
+}
+
+pub view PlaceFields(edit draft: FileDraft) {
+  fn choose(place: Id?) {
+    @draft.place = place
+    if place is none { @draft.also_placed = none }
+  }
+
+  <PlaceField label="Place" chosen={@draft.place} on.choose={choose(value)}/>
+
+  id = @draft.opened_on?.id else return
+
+  if not collection.archive.holdings.any(it => it.source() == id) { return }
+  <label>
+    <input
+      type="checkbox"
+      disabled={@draft.place is none}
+      checked={@draft.also_placed is not none}
+      on.change={
+        @draft.also_placed = if checked {
+          edits.unplaced_descendants(collection.archive, id)
+        } else {
+          none
+        }
+      }
+    />
+    "Also give it to descendants that have no place"
+  </label>
 }
 
 table hand_work_label(part: Part) -> Str {

@@ -9,7 +9,9 @@ import ../rules/quality { Quality }
 import ../rules/survey { Entry, Survey }
 import ../words
 import ./conversion_form { ConversionForm }
-import ./file_fields { CaptureFields, ConversionField, FormatField, HandWorkFields, SourceField }
+import ./file_fields {
+  CaptureFields, ConversionField, FormatField, HandWorkFields, PlaceFields, SourceField,
+}
 import ./form_dialog { FormDialog }
 import ./format_form { FormatForm }
 import ./gauge { Gauge }
@@ -25,7 +27,13 @@ pub view FileForm(start: FileDraft) {
   fn save() {
     @has_tried = true
     file = @draft.file_in(collection.archive) catch _ { return }
-    if not collection.commit(edits.with_file(collection.archive, file)) { return }
+    edited = if @draft.also_placed is none {
+      edits.with_file(collection.archive, file)
+    } else {
+      edits.with_branch_placed(collection.archive, file)
+    }
+
+    if not collection.commit(edited) { return }
     navigation.show_file(file.id)
     editing.close_file_form()
   }
@@ -67,6 +75,7 @@ pub view FileForm(start: FileDraft) {
     <label>
       <input type="checkbox" checked={edit @draft.is_master}/>"The library treats this as a master"
     </label>
+    <PlaceFields draft={edit @draft}/>
     <HandWorkFields work={edit @draft.hand_work}/>
     if @draft.source is not none and preview(@draft) is some(file) { <Preview file={file}/> }
   </FormDialog>

@@ -190,7 +190,7 @@ test "a copy that's changed into an original starts with what it really holds" {
   tab = open_page()
   make_original(tab, 6)
   expect chosen(tab)
-    == "TIFF, 150 ppi, 24-bit color, Light compression, The whole page, No text, No contents list"
+    == "TIFF, 150 ppi, 24-bit color, Light compression, The whole page, No text, No contents list, Web server"
   expect ticked(tab) == [false, false, false]
   tab.click("Save")
   expect readings(tab, 6) == "150 ppi, 24-bit, Lossy, Page, None, None"
@@ -200,7 +200,7 @@ test "a copy that's changed into an original starts with what it really holds" {
 test "and with the hand work that it inherited" {
   tab = open_page()
   make_original(tab, 8)
-  expect chosen(tab) == "EPUB, No image, Machine-read text, Detected contents"
+  expect chosen(tab) == "EPUB, No image, Machine-read text, Detected contents, Web server"
   expect ticked(tab) == [false, true, false]
   tab.click("Save")
   expect readings(tab, 8) == "None, None, None, None, Machine, Machine"
@@ -226,7 +226,7 @@ test "a copy that's moved out to the top starts the same way" {
   select(tab, 11)
   tab.press("alt+shift+left")
   expect chosen(tab)
-    == "JPEG, 150 ppi, Grayscale, Light compression, The whole page, No text, No contents list"
+    == "JPEG, 150 ppi, Grayscale, Light compression, The whole page, No text, No contents list, Main store"
 }
 
 test "going back to a source leaves inherited work with the file that it was done on" {

@@ -30,6 +30,7 @@ h3 :global(.verdict) { font-family: var(--font-sans); letter-spacing: 0; }
   overflow-wrap: anywhere;
 }
 
+.whereabouts { display: flex; min-width: 0; margin: 0; font-size: 0.85rem; }
 .name { display: flex; align-items: start; gap: 0.1rem; }
 .name h2 { flex: 1; }
 .controls { justify-content: space-between; }

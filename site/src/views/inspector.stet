@@ -9,7 +9,7 @@ import ../rules/holding { Condition, Holding }
 import ../rules/needs { heir_of, replacement_of }
 import ../rules/survey { Entry }
 import ../words
-import ./badges { FileLink, FormatChip, StatusBadge, Tags }
+import ./badges { FileLink, FormatChip, PlaceChip, StatusBadge, Tags }
 import ./ledger { Ledger }
 import ./requirements { Requirements }
 import ./route { Reasons }
@@ -39,6 +39,7 @@ view Details(at: Size) {
       />
     </div>
     <Provenance file={file}/>
+    <p class="whereabouts"><PlaceChip place={file.holding.place}/></p>
     <div class="row tags"><Tags file={file}/></div>
   </header>
   <Controls file={file.holding}/>

@@ -59,6 +59,8 @@
 
 .about { display: grid; min-width: 0; padding-right: 0.75rem; line-height: 1.3; }
 
+.facts { display: flex; flex-wrap: wrap; gap: 0 0.5rem; min-width: 0; font-size: 0.75rem; }
+
 .about small {
   white-space: nowrap;
   overflow: hidden;

@@ -11,7 +11,7 @@ import ../rules/edits { id_of, key_of, source_key_of }
 import ../rules/holding { Holding }
 import ../rules/quality { Quality }
 import ../words
-import ./badges { FormatChip, StatusBadge, Tags }
+import ./badges { FormatChip, PlaceChip, StatusBadge, Tags }
 import ./gauge { Gauge, Legend }
 
 // It's the closed branches that are remembered, so that a file's first copy is never hidden.
@@ -101,10 +101,13 @@ view FileRow(id: Id) {
     <Rails at={at}/>
     <span class="about">
       <span class="title"><span class="name">{file.holding.name}</span><Tags file={file}/></span>
-      <small>
-        <FormatChip id={file.lineage.content.format}/>
-        " · {words.how_made(collection.workshop, file)}"
-      </small>
+      <span class="facts">
+        <small>
+          <FormatChip id={file.lineage.content.format}/>
+          " · {words.how_made(collection.workshop, file)}"
+        </small>
+        <PlaceChip place={file.holding.place}/>
+      </span>
     </span>
     <span class="gauges">
       for quality in Quality.all { <Gauge file={file} quality={quality}/> }

@@ -22,6 +22,7 @@ li { margin: 0; }
   gap: 0.4rem 1rem;
 }
 
+.destination :global(label) { grid-template-columns: minmax(0, 18rem); }
 .cause { font-size: 0.82rem; color: var(--muted-foreground); }
 .outcome { font-size: 0.88rem; }
 .outcome strong { color: var(--padded-text); }

@@ -5,20 +5,24 @@ import widgets/toasts
 import ../collection
 import ../explain
 import ../plan_words { cause, urgency_note }
+import ../rules/archive { is_known_place }
+import ../rules/conversion { Id }
 import ../rules/remaking
 import ../rules/survey { Entry }
 import ../words { capitalized, file_name }
 import ./badges { FileLink }
+import ./file_fields { PlaceField }
 import ./route { Reasons, Steps, WholeRoute }
 
 fn download() {
   Files.download(File([plan_words.as_text(collection.assessment, collection.plan)], "plan.txt"))
 }
 
-fn record_as_done(place: Size) {
+// `place` is the job's place in the plan, and `kept_in` is where its copy is stored.
+fn record_as_done(place: Size, kept_in: Id?) {
   job = copy collection.plan.jobs.get(place) else return
   name = copy collection.survey.entries[job.file].holding.name
-  if collection.commit_decision(remaking.with_job_done(collection.archive, job)) {
+  if collection.commit_decision(remaking.with_job_done(collection.archive, job, place: kept_in)) {
     toasts.show("A new copy of “{name}” is in the outline.", kind: :success)
   }
 }
@@ -47,22 +51,35 @@ pub view PlanScreen() {
 }
 
 view Jobs() {
+  var kept_in: Id? = none
+
+  // Undo or another tab may remove the chosen place, and a new one could then be given its id.
+  task forget_a_removed_place {
+    run while not is_known_place(collection.workshop, @kept_in)
+
+    @kept_in = none
+  }
+
   <section>
     <h3>"Remake, in this order"</h3>
     if collection.plan.jobs.is_empty() {
       <p class="nothing">
         "There’s nothing to remake. Mark a file damaged or a format obsolete, and its steps will appear here."
       </p>
+    } else {
+      <div class="destination">
+        <PlaceField label="Place for new copies" chosen={@kept_in} on.choose={@kept_in = value}/>
+      </div>
     }
     <ol class="jobs" tabindex="-1">
       for place, job in collection.plan.jobs key collection.survey.entries[job.file].holding.id {
-        <JobCard place={place}/>
+        <JobCard place={place} kept_in={@kept_in}/>
       }
     </ol>
   </section>
 }
 
-view JobCard(place: Size) {
+view JobCard(place: Size, kept_in: Id?) {
   job = collection.plan.jobs.get(place) else return
   file = collection.survey.entries[job.file]
 
@@ -73,7 +90,7 @@ view JobCard(place: Size) {
         if collection.plan.waits_for(place) is some(earlier) {
           <small class="cause">"Waits for step {earlier + 1}"</small>
         } else {
-          <CardButton label="Record as done" file={file} on.press={record_as_done(place)}/>
+          <CardButton label="Record as done" file={file} on.press={record_as_done(place, kept_in)}/>
         }
       </Heading>
       if collection.plan.waits_for(place) is some(earlier) {

@@ -1,0 +1,127 @@
+// Recording where each file is kept.
+import test_tabs { BrowserTab, css }
+import ./steps {
+  add_copy, add_place, descendants_too, go_to, inspected, jobs, mark, no_place, open, open_page,
+  place_of, put_in, reopen_from_download, select, statuses,
+}
+
+with test_tabs
+
+// The sample, as the page downloaded it before there were places.
+const no_places: [u8] = embed "golden/no_places.json"
+const unknown = "Place not recorded"
+
+fn files_in(tab: BrowserTab, place: Str) -> List<Int> {
+  List.filled_by(18, at => at + 1).filter(id => place_of(tab, id) == place)
+}
+
+test "each row shows its file's place, and so does the inspector" {
+  tab = open_page()
+  expect files_in(tab, "Main store") == [1, 3, 7, 11, 12, 14, 17]
+  expect files_in(tab, "Tape vault") == [2, 13, 16]
+  expect files_in(tab, "Web server") == [4, 5, 6, 8, 10, 15, 18]
+  expect inspected(tab, ".whereabouts") == ["Web server"]
+  select(tab, 9)
+  expect place_of(tab, 9) == unknown and inspected(tab, ".whereabouts") == [unknown]
+}
+
+test "a new file starts with no place, and the form sets one or takes it off" {
+  set_time_limit(60s)
+  tab = open_page()
+  add_copy(tab, 18, "Second copy", "Verified copy")
+  expect place_of(tab, 19) == unknown
+  put_in(tab, 17, "Tape vault")
+  expect [17, 18, 19].map(id => place_of(tab, id)) == ["Tape vault", "Web server", unknown]
+  put_in(tab, 17, no_place)
+  expect place_of(tab, 17) == unknown
+}
+
+test "a place's new name shows in the rows, and outlasts a reload and a download" {
+  set_time_limit(60s)
+  tab = open_page()
+  go_to(tab, "Places")
+  tab.click("Edit Tape vault")
+  tab.type("Place’s name", "Deep store")
+  tab.click("Save")
+  go_to(tab, "Outline")
+  expect place_of(tab, 2) == "Deep store"
+  tab.reload()
+  expect place_of(tab, 2) == "Deep store"
+  reopen_from_download(tab)
+  expect place_of(tab, 2) == "Deep store"
+}
+
+test "an older download opens with no places, and a branch is placed as one change" {
+  set_time_limit(60s)
+  tab = open_page()
+  statuses_before = statuses(tab)
+  go_to(tab, "Plan")
+  jobs_before = jobs(tab)
+  open(tab, no_places.utf8_lossy())
+  tab.click("Replace")
+  expect statuses(tab) == statuses_before and files_in(tab, unknown).size == 18
+  go_to(tab, "Plan")
+  expect jobs(tab) == jobs_before
+  go_to(tab, "Places")
+  expect tab.is_visible("There are no places yet.")
+  expect tab.texts(css(".unplaced")) == ["14 intact files have no place."]
+
+  add_place(tab, "Annex")
+  add_place(tab, "Shelf")
+  put_in(tab, 8, "Shelf")
+  put_in(tab, 3, "Annex", with_descendants: true)
+  expect files_in(tab, "Annex") == [3, 4, 5, 6, 7] and files_in(tab, "Shelf") == [8]
+  tab.click("Undo")
+  expect files_in(tab, "Annex").is_empty() and files_in(tab, "Shelf") == [8]
+}
+
+test "Record as done puts the new copy in the chosen place, and a working file in none" {
+  set_time_limit(60s)
+  tab = open_page()
+  mark(tab, 4, "Not kept")
+  go_to(tab, "Plan")
+  tab.click("Record as done: Reading room edition")
+  tab.type("Place for new copies", "Tape vault")
+  tab.click("Record as done: Thumbnails")
+  go_to(tab, "Outline")
+  expect [19, 20, 21].map(id => place_of(tab, id)) == [unknown, unknown, "Tape vault"]
+}
+
+test "the plan forgets a place that's removed, so the next to be added isn't taken for it" {
+  set_time_limit(60s)
+  (first, second) = (open_page(), open_page())
+  add_place(second, "Annex")
+  go_to(first, "Plan")
+  first.type("Place for new copies", "Annex")
+  second.click("Remove Annex")
+  add_place(second, "Shelf")
+  first.click("Record as done: Web images")
+  go_to(first, "Outline")
+  expect place_of(first, 19) == unknown
+}
+
+test "a file's form is refused if another tab has removed its place" {
+  set_time_limit(60s)
+  (first, second) = (open_page(), open_page())
+  add_place(second, "Annex")
+  first.click("Edit this file")
+  first.type("Place", "Annex")
+  second.click("Remove Annex")
+  first.click("Save")
+  expect first.has_text(css("dialog .alert"), "That place has been removed")
+  first.type("Place", no_place)
+  first.click("Save")
+  expect place_of(first, 6) == unknown
+}
+
+test "a descendant isn't placed if another tab added it after the box was ticked" {
+  set_time_limit(60s)
+  (first, second) = (open_page(), open_page())
+  select(first, 17)
+  first.click("Edit this file")
+  first.click(descendants_too)
+  add_copy(second, 18, "Second copy", "Verified copy")
+  first.click("Save")
+  expect first.has_text(css("dialog .alert"), "Another tab has changed this")
+  expect place_of(second, 19) == unknown
+}
