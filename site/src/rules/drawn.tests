@@ -7,7 +7,7 @@ import ./conversion { Conversion, Effect, Id }
 import ./fixtures { archive_of, corrected, keeps, made, original, small_workshop, jpeg, png, tiff }
 import ./holding { Condition, Holding }
 import ./quality { ByQuality }
-import ./workshop { Standing }
+import ./workshop { Place, Standing }
 
 pub fn collection(seed: u32) -> Archive {
   var rng = random.new(seed), workshop = small_workshop()
@@ -39,6 +39,33 @@ pub fn padded_collection(seed: u32) -> Archive {
   }
 
   archive_of(archive.holdings.map(it => Holding { ..it, is_master: true }), workshop: workshop)
+}
+
+// Most files are in one of three places. Some have been remade, or are only said to have been, and
+// their replacements may have met with trouble since. The records aren't in the outline's order.
+pub fn placed_collection(seed: u32) -> Archive {
+  archive = collection(seed)
+  var rng = random.new(seed), workshop = archive.workshop, files = archive.holdings
+  for id in 1..=3 { workshop.places[id] = Place { name: "Place {id}" } }
+  workshop.conversions[6] = Conversion {
+    name: "Copy",
+    effects: keeps,
+    is_available: rng.below(2) == 0,
+  }
+
+  for id in 8..=12 {
+    earlier = rng.below(id - 1) + 1
+    newer = if rng.below(3) == 0 { file(edit rng, id) } else { made(id, earlier, 6) }
+    files.push(Holding {
+      ..newer,
+      replaces: earlier,
+      condition: sometimes(edit rng, [Condition.damaged, :damaged, :not_kept]) else :intact,
+    })
+  }
+
+  places: List<Id?> = [1, 1, 1, 2, 2, 3, none]
+  for edit drawn in files { drawn.place = pick(edit rng, places) }
+  archive_of(files, workshop: workshop)
 }
 
 fn conversion(edit rng: Rng, formats: [Id]) -> Conversion {

@@ -106,8 +106,30 @@ fn in_outline_order(holdings: [Holding]) -> List<Holding> {
   claim every file in result { holdings.has(file) }
   claim every file in holdings { result.has(file) }
 
-  parents = nesting.parents_of(holdings, key_of, source_key_of)
-  nesting.nest(parents).order.map(at => holdings[at])
+  outline_order(holdings).map(at => holdings[at])
+}
+
+// Returns the files' positions, from the top of the outline down.
+pub fn outline_order(holdings: [Holding]) -> List<Size> {
+  nesting.nest(nesting.parents_of(holdings, key_of, source_key_of)).order
+}
+
+// `struck` says, for each position, whether to mark that file damaged.
+pub fn with_damage(archive: Archive, struck: [Bool]) -> Archive? {
+  claim if result is some(edited) { gives_up_nothing(archive, edited) }
+
+  var holdings = archive.holdings
+  for at in 0..holdings.size {
+    if struck[at] { holdings[at].condition = :damaged }
+  }
+
+  Archive.of(archive.workshop, holdings)
+}
+
+pub fn with_place_lost(archive: Archive, place: Id) -> Archive? {
+  claim if result is some(edited) { gives_up_nothing(archive, edited) }
+
+  with_damage(archive, archive.holdings.map(it => it.is_intact_in(place)))
 }
 
 pub fn with_format(archive: Archive, id: Id, format: Format) -> Archive? {

@@ -117,3 +117,5 @@ data HandWorkV1 is Json { part: Part, note: Text }
 pub fn Holding.source(self) -> Id? {
   if @origin is :made(making) { making.source } else { none }
 }
+
+pub fn Holding.is_intact_in(self, place: Id?) -> Bool { @condition == :intact and @place == place }

@@ -230,6 +230,16 @@ pub spec fn has_surviving_heir(survey: Survey, file: Entry) -> Bool {
   }
 }
 
+// Returns the positions of the heirs that are enough for the file.
+pub fn good_heirs_of(survey: Survey, file: Entry) -> List<Size> {
+  claim every at in result { at < survey.entries.size }
+  claim every at, heir in survey.entries {
+    result.has(at) == (is_heir(survey, at, file) and is_enough_for(survey, heir, file))
+  }
+
+  heirs_of(survey, file).filter(at => meets_needs_of(survey, survey.entries[at], file))
+}
+
 // Returns the position of an heir that's enough for the file, and of one that survives if any does.
 pub fn heir_of(survey: Survey, file: Entry) -> Size? {
   claim (result is not none) == has_replacement(survey, file)
@@ -242,11 +252,7 @@ pub fn heir_of(survey: Survey, file: Entry) -> Size? {
   claim has_surviving_heir(survey, file)
     == (result is some(at) and survives(survey, survey.entries[at]))
 
-  enough = heirs_of(survey, file).filter(at => meets_needs_of(survey, survey.entries[at], file))
-  prove every at, heir in survey.entries {
-    enough.has(at) == (is_heir(survey, at, file) and is_enough_for(survey, heir, file))
-  }
-
+  enough = good_heirs_of(survey, file)
   enough.first_where(at => survives(survey, survey.entries[at])) else enough.first()
 }
 
