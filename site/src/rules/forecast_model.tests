@@ -44,3 +44,26 @@ fn lives_on(now: Assessment, at: Size) -> Bool {
   standing = now.survey.workshop.formats[heir.lineage.content.format].standing
   (heir.holding.condition == :intact and standing != :unreadable) or now.status(at) == :to_remake
 }
+
+pub fn rescue_list(archive: Archive, place: Id) -> List<Size> {
+  survey = Survey.of(archive)
+  all = struck(archive, place)
+  var aging = List<Size>(), lesser = List<Size>(), masters = List<Size>()
+  for at in all.reversed() {
+    file = survey.entries[at]
+    if archive.workshop.formats[file.lineage.content.format].standing is :obsolete | :unreadable {
+      aging.push(at)
+    } else if not file.holding.is_master or file.is_false_master() {
+      lesser.push(at)
+    } else {
+      masters.push(at)
+    }
+  }
+
+  var let_go = List<Size>()
+  for at in aging + lesser + masters {
+    if lost_for_good(archive, let_go + [at]).is_empty() { let_go.push(at) }
+  }
+
+  all.filter(at => not let_go.has(at))
+}
