@@ -8,6 +8,7 @@ import ./rules/assessment { Assessment, with_every_conversion }
 import ./rules/consent { gives_up_nothing, has_no_idle_waiver }
 import ./rules/conversion { Id }
 import ./rules/edits
+import ./rules/forecast { Exposure }
 import ./rules/holding { Condition, Holding, Requirements }
 import ./rules/opening { read_archive }
 import ./rules/plan { plan_for }
@@ -30,6 +31,7 @@ pub live assessment = Assessment.of(@archive)
 pub live survey = @assessment.survey
 pub live plan = plan_for(@assessment)
 pub live hopes = with_every_conversion(@archive)
+pub live exposure = Exposure.of(@survey)
 
 pub live is_unreadable = @saved.is_unreadable
 

@@ -69,8 +69,10 @@ pub fn format_name(workshop: Workshop, id: Id) -> Str { workshop.formats[id].nam
 
 pub fn conversion_name(workshop: Workshop, id: Id) -> Str { workshop.conversions[id].name }
 
+pub const no_place = "Place not recorded"
+
 pub fn place_name(workshop: Workshop, place: Id?) -> Str {
-  workshop.places[place else return "Place not recorded"].name
+  workshop.places[place else return no_place].name
 }
 
 fn record_of(survey: Survey, id: Id) -> read Holding {

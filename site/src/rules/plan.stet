@@ -97,7 +97,7 @@ fn gather(assessment: Assessment) -> Plan {
   plan
 }
 
-fn urgency_of(survey: Survey, file: Size, route: Route) -> Urgency {
+pub fn urgency_of(survey: Survey, file: Size, route: Route) -> Urgency {
   format = survey.entries[route.source].lineage.content.format
   if survey.workshop.standing(format) == :obsolete { return :reads_obsolete }
   if survey.entries[file].holding.is_master { :master } else { :routine }

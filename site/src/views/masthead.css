@@ -43,3 +43,8 @@
   .masthead p { display: none; }
   .tools { gap: 0; }
 }
+
+@media (width < 26rem) {
+  .masthead :global([role="tablist"]) { justify-content: space-between; gap: 0.3rem; }
+  .masthead :global([role="tab"]) { font-size: 0.8rem; }
+}

@@ -4,24 +4,38 @@ import icons { Icon }
 import extra/data_table { column }
 import widgets/toasts
 import ../collection
+import ../navigation
 import ../rules/conversion { Id }
 import ../rules/edits
 import ../rules/workshop { Place }
 import ./edit_buttons { EditButtons }
+import ./place_forecast { PlaceForecast }
 import ./place_form { PlaceForm }
 
-data Row is fields.Fields { id: Id, name: Text, files: Int, intact: Int }
+data Row is fields.Fields {
+  id: Id,
+  name: Text,
+  files: Int,
+  intact: Int,
+  lost: Int,
+  remade: Int,
+  replaced: Int,
+}
 
 fn count_intact(place: Id?) -> Int {
-  collection.archive.holdings.count(it => it.place == place and it.condition == :intact)
+  collection.archive.holdings.count(it => it.is_intact_in(place))
 }
 
 fn row_of(id: Id, place: Place) -> Row {
+  forecast = collection.exposure.forecast(id)
   Row {
     id,
     name: place.name,
     files: collection.archive.holdings.count(it => it.place == id),
     intact: count_intact(id),
+    lost: forecast.lost.size,
+    remade: forecast.remade.size,
+    replaced: forecast.replaced.size,
   }
 }
 
@@ -37,10 +51,14 @@ pub view PlacesScreen() {
   var is_adding = false
   var renaming: Id? = none
   live rows = collection.workshop.places.map(row_of)
+  live shown = @rows.first_where(row => row.id == navigation.place) else @rows.first()
   live columns = [
     column("name", "Place"),
     column("files", "Files", width: 100),
     column("intact", "Intact", width: 100),
+    column("lost", "Lost for good", width: 160),
+    column("remade", "Could be remade", width: 180),
+    column("replaced", "Already replaced", width: 180),
     data_table.actions_column("Actions", width: 96),
   ]
   live table = data_table.table(@rows, row => "{row.id}", @columns, is_paged: false)
@@ -60,7 +78,13 @@ pub view PlacesScreen() {
     <data_table.Table table={@table} label="Places" empty="There are no places yet.">
       view cell(row, field) {
         match field {
-          "name" => <b>{row.name}</b>
+          "name" => <button
+            class="link row-link"
+            aria-current={row.id == @shown?.id}
+            on.click={navigation.show_place(row.id)}
+          >
+            {row.name}
+          </button>
           "actions" => <EditButtons
             name={row.name}
             on.edit={@renaming = row.id}
@@ -73,6 +97,7 @@ pub view PlacesScreen() {
     <p class="unplaced">
       "{count_intact(none).with_noun("intact file has", "intact files have")} no place."
     </p>
+    if @shown is some(row) { <PlaceForecast id={row.id} name={row.name}/> }
     if @is_adding or @renaming is not none {
       <PlaceForm id={@renaming} on.close={(@is_adding, @renaming) = (false, none)}/>
     }

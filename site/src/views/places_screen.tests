@@ -5,13 +5,13 @@ with test_tabs
 
 fn listed(tab: BrowserTab) -> List<Text> {
   cells = tab.texts(css("tbody td")).filter(it => not it.is_blank())
-  cells.chunks(3).map(it => it.join(" ")).list()
+  cells.chunks(6).map(it => it.join(" ")).list()
 }
 
 test "each place has its counts" {
   tab = open_page()
   go_to(tab, "Places")
-  expect listed(tab) == ["Main store 7 6", "Tape vault 3 3", "Web server 7 5"]
+  expect listed(tab) == ["Main store 7 6 4 2 0", "Tape vault 3 3 2 1 0", "Web server 7 5 2 3 0"]
   expect tab.texts(css(".unplaced")) == ["0 intact files have no place."]
 }
 
@@ -32,7 +32,7 @@ test "a place can only be removed while no file is recorded there" {
   tab.click("Remove Annex")
   expect listed(tab).size == 3
   tab.click("Undo")
-  expect listed(tab)[3] == "Annex 0 0"
+  expect listed(tab)[3] == "Annex 0 0 0 0 0"
 }
 
 test "starting with no files keeps the places" {
@@ -40,5 +40,5 @@ test "starting with no files keeps the places" {
   choose(tab, "Start with no files")
   tab.click("Replace")
   go_to(tab, "Places")
-  expect listed(tab) == ["Main store 0 0", "Tape vault 0 0", "Web server 0 0"]
+  expect listed(tab) == ["Main store 0 0 0 0 0", "Tape vault 0 0 0 0 0", "Web server 0 0 0 0 0"]
 }

@@ -1,0 +1,182 @@
+import test_tabs { BrowserTab, css }
+import ../steps { add_place, go_to, mark, no_place, open_page, put_in, statuses }
+
+with test_tabs
+
+const herbal = "Ashcombe Herbal, 1597"
+const chart = "Chart of the Sound, 1788"
+const tide_tables = "Tide Tables, 2004"
+
+fn show(tab: BrowserTab, place: Str) {
+  go_to(tab, "Places")
+  tab.click(css("tbody .link", text: place))
+}
+
+fn listed(tab: BrowserTab, heading: Heading) -> List<Text> {
+  tab.texts(css("[data-list={heading.name}] .title button"))
+}
+
+fn notes(tab: BrowserTab, id: Int) -> List<Text> { tab.texts(css("[data-listed=\"{id}\"] p")) }
+
+test "Main store's forecast loses two files that each rely on the other" {
+  tab = open_page()
+  show(tab, "Main store")
+  expect listed(tab, :lost)
+    == ["Proofread text", "Browsing images", "Preservation master", "Page images"]
+  expect listed(tab, :remade) == [herbal, "Cropped pages"] and listed(tab, :replaced).is_empty()
+  expect notes(tab, 1) == ["From Vault copy, in Tape vault: Unpack to TIFF."]
+  expect notes(tab, 3)
+    == ["From Vault copy, in Tape vault: Unpack to TIFF, then Crop and straighten."]
+  expect notes(tab, 7)
+    == ["It needs the hand corrections made in Proofread text, which no conversion can repeat."]
+  expect listed(tab, :rescue) == ["Proofread text", "Browsing images", "Page images"]
+}
+
+test "the download says the same" {
+  tab = open_page()
+  show(tab, "Main store")
+  tab.click("Download the forecast")
+  expect tab.downloads()[0].text() == """
+    If Main store were lost
+
+    RESCUE LIST
+    - Proofread text (Ashcombe Herbal, 1597)
+    - Browsing images (Harbour Gazette, 1851)
+    - Page images (Tide Tables, 2004)
+
+    LOST FOR GOOD
+    - Proofread text (Ashcombe Herbal, 1597)
+      It needs the hand corrections made in Proofread text, which no conversion can repeat.
+    - Browsing images (Harbour Gazette, 1851)
+      No available conversions lead from a surviving file of this work to JPEG.
+    - Preservation master (Harbour Gazette, 1851)
+      No available conversions lead from a surviving file of this work to TIFF.
+    - Page images (Tide Tables, 2004)
+      No available conversions lead from a surviving file of this work to TIFF.
+
+    COULD BE REMADE
+    - Ashcombe Herbal, 1597
+      From Vault copy, in Tape vault: Unpack to TIFF.
+    - Cropped pages (Ashcombe Herbal, 1597)
+      From Vault copy, in Tape vault: Unpack to TIFF, then Crop and straighten.
+
+    ALREADY REPLACED
+    Nothing.
+
+    """
+}
+
+fn expect_the_herbal_lost(tab: BrowserTab) {
+  show(tab, "Main store")
+  expect listed(tab, :lost) == [
+    herbal,
+    "Vault copy",
+    "Cropped pages",
+    "Proofread text",
+    "Browsing images",
+    "Preservation master",
+    "Page images",
+  ]
+  expect listed(tab, :remade).is_empty() and listed(tab, :replaced).is_empty()
+  expect listed(tab, :rescue) == [herbal, "Proofread text", "Browsing images", "Page images"]
+}
+
+test "a second copy in the same place is no help" {
+  set_time_limit(60s)
+  tab = open_page()
+  before = statuses(tab)
+  put_in(tab, 2, "Main store")
+  expect statuses(tab) == before
+  expect_the_herbal_lost(tab)
+  expect tab.count(css(".forecast .badge")) == 0
+}
+
+test "a copy with no place is struck along with its work" {
+  set_time_limit(60s)
+  tab = open_page()
+  put_in(tab, 2, no_place)
+  expect_the_herbal_lost(tab)
+  expect tab.texts(css(".unplaced")) == ["1 intact file has no place."]
+  expect tab.texts(css(".title:has(.badge) > *")) == ["Vault copy", herbal, "Place not recorded"]
+  tab.click("Download the forecast")
+  expect tab.downloads()[0].text().contains("- Vault copy ({herbal}): Place not recorded\n")
+  show(tab, "Tape vault")
+  expect not tab.has_text(css(".forecast"), "Vault copy")
+}
+
+test "an intact file that already can't be remade is lost with its place" {
+  set_time_limit(60s)
+  tab = open_page()
+  go_to(tab, "Conversions")
+  tab.click("Move DjVu to PDF is available")
+  show(tab, "Web server")
+  expect listed(tab, :lost) == ["Reading room edition", "Catalog image"]
+  expect listed(tab, :rescue) == listed(tab, :lost)
+  expect listed(tab, :remade) == ["Exhibition master", "E-book", "Reading copy"]
+  for (id, source) in [(6, herbal), (8, "Proofread text"), (18, "Page images")] {
+    expect notes(tab, id)[0].starts_with("From {source}, in Main store: ")
+  }
+}
+
+test "a replaced file is lost with its heir, and is rescued once it's still needed" {
+  set_time_limit(60s)
+  tab = open_page()
+  go_to(tab, "Formats")
+  tab.click("JPEG 2000 is obsolete")
+  go_to(tab, "Plan")
+  tab.type("Place for new copies", "Tape vault")
+  tab.click("Record as done: Vault copy")
+  show(tab, "Tape vault")
+  expect listed(tab, :lost) == [chart, tide_tables] and listed(tab, :rescue) == [chart, tide_tables]
+  expect listed(tab, :remade) == ["Vault copy (remade)"]
+    and listed(tab, :replaced) == ["Vault copy"]
+  expect notes(tab, 19) == ["From {herbal}, in Main store: Verified copy."]
+  expect tab.texts(css("tr:has([aria-current=true]) td"))[..6]
+    == ["Tape vault", "4", "4", "2", "1", "1"]
+
+  five = [herbal, "Vault copy", "Vault copy (remade)", chart, tide_tables].map(it => Text(it))
+  go_to(tab, "Outline")
+  mark(tab, 1, "Damaged")
+  show(tab, "Tape vault")
+  expect listed(tab, :lost) == five
+  expect listed(tab, :rescue) == ["Vault copy (remade)", chart, tide_tables]
+  expect notes(tab, 1)[0]
+    == "It’s waiting to be remade, as it’s damaged, and would lose its sources."
+  expect notes(tab, 2) == [
+    "It’s been replaced, but its heir Vault copy (remade) would be of no use, and couldn’t be remade.",
+  ]
+
+  go_to(tab, "Outline")
+  mark(tab, 19, "Damaged")
+  expect steps.status(tab, 2) == "Still needed"
+  show(tab, "Tape vault")
+  expect listed(tab, :lost) == five and listed(tab, :rescue) == ["Vault copy", chart, tide_tables]
+}
+
+test "a route that would make a false master says so, on the page and in the download" {
+  set_time_limit(60s)
+  tab = open_page()
+  put_in(tab, 11, "Web server")
+  show(tab, "Main store")
+  expect notes(tab, 12)[0] == "From Browsing images, in Web server: Upscale to TIFF."
+  expect notes(tab, 12)[1].starts_with("The new copy would be a false master.")
+  tab.click("Download the forecast")
+  expect tab.downloads()[0].text().contains(notes(tab, 12).join("\n  "))
+}
+
+test "an empty place says so, and the first is shown once it's removed" {
+  tab = open_page()
+  add_place(tab, "Annex")
+  show(tab, "Annex")
+  expect tab.texts(css(".forecast p")) == ["No intact file is kept there."]
+  tab.click("Remove Annex")
+  expect tab.texts(css(".forecast h3")) == ["If Main store were lost"]
+}
+
+test "on a phone, every screen's tab fits, and a chosen forecast comes into view" {
+  tab = open_page()
+  tab.resize(360, 640)
+  show(tab, "Main store")
+  expect not tab.overflows_horizontally(css("[role=tablist]"))
+  expect 0.0 < tab.bounding_box(css(".forecast h3")).y < 600.0
+}
