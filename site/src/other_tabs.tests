@@ -57,6 +57,7 @@ table Waiting     | button: Str {
   format_form     | "Save"
   place_form      | "Save"
   removal         | "Remove"
+  place_loss      | "Mark lost"
   emptying        | "Replace"
   reloading       | "Replace"
 }
@@ -79,6 +80,10 @@ fn begin(tab: BrowserTab, waiting: Waiting) {
     :place_form => {
       go_to(tab, "Places")
       tab.click("Edit Main store")
+    }
+    :place_loss => {
+      go_to(tab, "Places")
+      tab.click("Mark this place lost")
     }
     :emptying => choose(tab, "Start with no files")
     :reloading => choose(tab, "Load the sample")
@@ -116,6 +121,7 @@ fn changes_under(waiting: Waiting) -> List<Archive> {
       Format { ..format, successor: none },
     ].map(it => with_format(start, 1, it))
     :place_form => [with_place(start, 1, Place { name: "Theirs" })].list()
+    :place_loss => [with_file(start, Holding { ..start.holdings[1], place: 1 })].list()
     :removal | :emptying | :reloading => [with_file(start, made(19, 3, 1))].list()
   }
 

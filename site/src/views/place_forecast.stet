@@ -1,11 +1,26 @@
 // What losing one place would cost, and what to copy elsewhere first.
 import browser
 import icons { Icon }
+import widgets/toasts
 import ../collection
 import ../forecast_words { Heading, Line, Section }
 import ../navigation
 import ../rules/conversion { Id }
+import ../rules/edits
 import ../words
+
+action mark_lost(id: Id, name: Text) {
+  skip if running
+
+  count = collection.archive.holdings.count(it => it.is_intact_in(id))
+  detail = "The {count.with_noun("intact file", "intact files")} recorded there will be marked damaged. Files with no place stay as they are."
+  if not await collection.confirm("Mark “{name}” lost?", detail, "Mark lost") { return }
+  if collection.commit(edits.with_place_lost(collection.archive, id)) {
+    toasts.show(
+      "Marked {count.with_noun("file", "files")} damaged. The plan says what can be remade."
+    )
+  }
+}
 
 pub view PlaceForecast(id: Id, name: Str) {
   live sections = forecast_words.sections(collection.archive, collection.exposure, id)
@@ -18,6 +33,9 @@ pub view PlaceForecast(id: Id, name: Str) {
     <header>
       <h3 id="forecast" tabindex="-1">"If {name} were lost"</h3>
       <button on.click={download()}><Icon name={icons.download}/>"Download the forecast"</button>
+      <button class="danger" disabled={@sections.is_empty()} on.click={mark_lost(id, name)}>
+        <Icon name={icons.flame}/>"Mark this place lost"
+      </button>
     </header>
     if @sections.is_empty() { <p class="nothing">{forecast_words.nothing_kept}</p> }
     if @sections.any(section => section.lines.any(it => it.is_unplaced)) {

@@ -1,5 +1,5 @@
 import test_tabs { BrowserTab, css }
-import ../steps { add_place, go_to, mark, no_place, open_page, put_in, statuses }
+import ../steps { add_place, go_to, in_file, mark, no_place, open_page, put_in, status, statuses }
 
 with test_tabs
 
@@ -104,6 +104,31 @@ test "a copy with no place is struck along with its work" {
   expect not tab.has_text(css(".forecast"), "Vault copy")
 }
 
+fn damaged(tab: BrowserTab) -> List<Int> {
+  List.filled_by(18, at => at + 1).filter(id => tab.texts(in_file(id, ".tag")).has("Damaged"))
+}
+
+test "marking a place lost asks first, spares files with no place, and is one change" {
+  set_time_limit(60s)
+  tab = open_page()
+  put_in(tab, 2, no_place)
+  show(tab, "Main store")
+  tab.click("Mark this place lost")
+  tab.click("Cancel")
+  tab.click("Mark this place lost")
+  expect tab.has_text(css("dialog"), "The 6 intact files recorded there")
+  tab.click("Mark lost")
+  expect tab.texts(css(".forecast h3, .forecast p"))
+    == ["If Main store were lost", "No intact file is kept there."]
+
+  go_to(tab, "Outline")
+  expect damaged(tab) == [1, 3, 4, 5, 7, 11, 12, 14, 17] and status(tab, 2) == "Irreplaceable"
+  expect [1, 3].all(id => status(tab, id) == "To remake")
+  expect [7, 11, 12, 17].all(id => status(tab, id) == "Can’t be remade")
+  tab.click("Undo")
+  expect damaged(tab) == [4, 5, 14]
+}
+
 test "an intact file that already can't be remade is lost with its place" {
   set_time_limit(60s)
   tab = open_page()
@@ -148,7 +173,7 @@ test "a replaced file is lost with its heir, and is rescued once it's still need
 
   go_to(tab, "Outline")
   mark(tab, 19, "Damaged")
-  expect steps.status(tab, 2) == "Still needed"
+  expect status(tab, 2) == "Still needed"
   show(tab, "Tape vault")
   expect listed(tab, :lost) == five and listed(tab, :rescue) == ["Vault copy", chart, tide_tables]
 }
@@ -169,6 +194,7 @@ test "an empty place says so, and the first is shown once it's removed" {
   add_place(tab, "Annex")
   show(tab, "Annex")
   expect tab.texts(css(".forecast p")) == ["No intact file is kept there."]
+  expect tab.is_disabled("Mark this place lost")
   tab.click("Remove Annex")
   expect tab.texts(css(".forecast h3")) == ["If Main store were lost"]
 }
