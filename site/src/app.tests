@@ -10,7 +10,7 @@ import ./rules/plan { plan_for }
 import ./rules/quality { Quality }
 import ./rules/workshop { Workshop }
 import ./sample
-import ./steps { mark, open_page }
+import ./steps { go_to, mark, open_page }
 
 with test_tabs
 
@@ -37,6 +37,15 @@ test "a collection of 540 files is assessed in full" {
   mark(tab, 8, "Damaged")
   expect tab.texts(css(".summary > span"))
     == ["540 files", "60 false masters", "91 to remake", "30 that can’t be remade"]
+}
+
+test "5,004 files in three places get their forecasts" {
+  set_time_limit(240s)
+  tab = open_page()
+  tab.store(:local, "collection", json.encode(many_works(278)))
+  go_to(tab, "Places")
+  expect tab.texts(css(".forecast h4"))
+    == ["Rescue list 834", "Lost for good 1,112", "Could be remade 556", "Already replaced 0"]
 }
 
 // Adds what an image editor can do to any file, as one conversion for each setting.

@@ -50,13 +50,19 @@ test "a replaced file is still needed while its heir is damaged" {
   tab = with_vault_copy_the_last()
   expect status(tab, vault_copy) == "Still needed" and not is_faded(tab, vault_copy)
   select(tab, vault_copy)
-  expect inspected(tab, "p.caution") == ["Keep this file. Its heir Vault copy (remade) is damaged."]
+  expect inspected(tab, "p.caution") == [
+    "Keep this file. Its heir Vault copy (remade) is damaged.",
+    "Losing Tape vault would lose this file for good. See the forecast",
+  ]
   expect planned(tab) == ["Vault copy (remade)"]
 
   mark(tab, remade, "Intact")
   expect status(tab, vault_copy) == "Replaced" and is_faded(tab, vault_copy)
   select(tab, vault_copy)
-  expect inspected(tab, "p.caution").is_empty()
+
+  // Its heir has no place, so that may be in Tape vault too.
+  expect inspected(tab, "p.caution")
+    == ["Losing Tape vault would lose this file for good. See the forecast"]
 
   for id in [remade, vault_copy] { mark(tab, id, "Damaged") }
   expect status(tab, vault_copy) == "Replaced" and planned(tab) == ["Vault copy (remade)"]
@@ -71,8 +77,10 @@ test "and while its heir can't be read, but not if that's only obsolete" {
   expect status(tab, vault_copy) == "Still needed"
   mark(tab, remade, "Damaged")
   select(tab, vault_copy)
-  expect inspected(tab, "p.caution")
-    == ["Keep this file. Its heir Vault copy (remade) is damaged and in TIFF, which is unreadable."]
+  expect inspected(tab, "p.caution") == [
+    "Keep this file. Its heir Vault copy (remade) is damaged and in TIFF, which is unreadable.",
+    "Losing Tape vault would lose this file for good. See the forecast",
+  ]
 }
 
 test "a file is back in the plan when its heir holds less than it requires" {

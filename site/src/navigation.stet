@@ -25,7 +25,7 @@ pub fn show_file(id: Id) { (@screen, @selected, @is_sheet_open) = (:outline, id,
 
 // On a phone the forecast is far below the list of places, and the focus brings it into view.
 pub fn show_place(id: Id) {
-  (@screen, @place) = (:places, id)
+  (@screen, @place, @is_sheet_open) = (:places, id, false)
   Window.focus("forecast")
 }
 

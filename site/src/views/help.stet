@@ -28,6 +28,10 @@ pub view Help() {
       <dd>
         "The page lists available conversions that lead from an intact file of the same work to all that this one requires. That’s if this one file were lost, so two files may each rely on the other."
       </dd>
+      <dt>"A place can take many files at once"</dt>
+      <dd>
+        "Its forecast supposes that every intact file there is damaged, along with any of the same works that have no place. Its rescue list names files to copy elsewhere, so that nothing would be lost for good."
+      </dd>
       <dt>"A replaced file may still be needed"</dt>
       <dd>
         "A file is only replaced while its heir, the latest copy in its place, has all that it requires. If that heir is damaged or unreadable, an intact file reads “Still needed”."

@@ -5,6 +5,7 @@ import ../editing
 import ../explain
 import ../navigation
 import ../rules/assessment { Status }
+import ../rules/forecast { depends_on_its_place }
 import ../rules/holding { Condition, Holding }
 import ../rules/needs { heir_of, replacement_of }
 import ../rules/survey { Entry }
@@ -44,6 +45,11 @@ view Details(at: Size) {
   </header>
   <Controls file={file.holding}/>
   <Cautions file={file} status={collection.assessment.status(at)}/>
+  if file.holding.place is some(place) and depends_on_its_place(collection.survey, at) {
+    <Caution title="Losing {words.place_name(collection.workshop, place)} would lose this file for good.">
+      <button class="link" on.click={navigation.show_place(place)}>"See the forecast"</button>
+    </Caution>
+  }
 
   original = collection.survey.entries[file.ancestors.first() else at]
 

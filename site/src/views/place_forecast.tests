@@ -1,5 +1,7 @@
 import test_tabs { BrowserTab, css }
-import ../steps { add_place, go_to, in_file, mark, no_place, open_page, put_in, status, statuses }
+import ../steps {
+  add_place, go_to, in_file, inspected, mark, no_place, open_page, put_in, select, status, statuses,
+}
 
 with test_tabs
 
@@ -30,6 +32,21 @@ test "Main store's forecast loses two files that each rely on the other" {
   expect notes(tab, 7)
     == ["It needs the hand corrections made in Proofread text, which no conversion can repeat."]
   expect listed(tab, :rescue) == ["Proofread text", "Browsing images", "Page images"]
+}
+
+test "the inspector warns if an intact file would be lost with its own place" {
+  tab = open_page()
+  for id in [1, 14] {
+    select(tab, id)
+    expect inspected(tab, "p.caution").is_empty()
+  }
+
+  select(tab, 11)
+  expect status(tab, 11) == "Replaceable"
+  expect inspected(tab, "p.caution strong") == ["Losing Main store would lose this file for good."]
+  select(tab, 13)
+  tab.click("See the forecast")
+  expect tab.texts(css(".forecast h3")) == ["If Tape vault were lost"]
 }
 
 test "the download says the same" {
