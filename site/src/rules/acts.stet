@@ -10,7 +10,7 @@ import ./descent {
 import ./edits { with_file }
 import ./holding { Holding, Requirements }
 import ./needs {
-  has_replacement, has_surviving_heir, is_enough_for, is_heir, is_replaced, may_be_source, needs_of,
+  has_replacement, has_surviving_heir, is_enough_for, is_heir, is_replaced, is_usable, needs_of,
   stands_in_for, survives,
 }
 import ./plan { Job, can_be_done }
@@ -64,7 +64,8 @@ pub proof fn settling_makes_a_file_remakeable(
       entry,
       now.survey.entries[source],
     )
-    prove is_replaced(now.survey, entry) or works(now.survey, entry, Route { ..nearest, source })
+    prove has_replacement(now.survey, entry)
+      or works(now.survey, entry, Route { ..nearest, source })
   }
 }
 
@@ -92,9 +93,9 @@ proof fn a_source_stays_usable(
   entry: Entry,
   same: Entry,
 ) {
-  require identical(now.workshop, was.workshop) and may_be_source(was, source, file)
+  require identical(now.workshop, was.workshop) and is_usable(was, source, file)
   require is_unmoved(entry, file) and is_unmoved(same, source)
-  claim is_replaced(now, entry) or may_be_source(now, same, entry)
+  claim has_replacement(now, entry) or is_usable(now, same, entry)
 }
 
 spec fn is_unmoved(now: Entry, was: Entry) -> Bool {

@@ -26,8 +26,30 @@ pub table Status | label: Str {
   not_kept       | "Not kept"
 }
 
+// What the file at this position reads, for claims that speak of many files at once.
+pub spec fn Assessment.reads(self, at: Size) -> Status {
+  file = @survey.entries.get(at) else return :not_kept
+  is_intact = file.holding.condition == :intact
+  if has_replacement(@survey, file) {
+    return if is_intact and not has_surviving_heir(@survey, file) {
+      :still_needed
+    } else {
+      :replaced
+    }
+  }
+
+  if file.holding.condition == :not_kept { return :not_kept }
+  is_sound = is_intact and @survey.workshop.standing(file.lineage.content.format) == :current
+  if @verdicts[at] is :replaceable(_) {
+    if is_sound { :replaceable } else { :to_remake }
+  } else {
+    if is_sound { :irreplaceable } else { :beyond_reach }
+  }
+}
+
 pub fn Assessment.status(self, at: Size) -> Status {
   require at < @verdicts.size
+  claim result == @reads(at)
   claim if result is :replaceable | :to_remake { @verdicts[at] is :replaceable(_) }
   claim if result is :irreplaceable | :beyond_reach { @verdicts[at] is not :replaceable(_) }
 

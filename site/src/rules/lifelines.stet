@@ -1,17 +1,91 @@
 // A file's lifelines are the intact files that stand between it and being lost for good. Damage
 // loses it just when it takes them all, so any mishap can be judged without another search. A file
 // that has none has nothing left to lose. Files are named by their positions in the survey.
-import ./needs { good_heirs_of, may_be_source, must_be_remade, needs_of, survives }
-import ./search { Outcome, outcomes_from }
+import ./conversion { Id }
+import ./needs {
+  good_heirs_of, has_replacement, is_enough_for, is_heir, is_usable, may_be_source, must_be_remade,
+  needs_of, survives,
+}
+import ./search { Outcome, are_all_outcomes, is_real, outcomes_from }
 import ./survey { Entry, Survey }
 
+pub spec fn can_make(survey: Survey, source: Size, file: Entry) -> Bool {
+  start = survey.entries.get(source) else return false
+  is_usable(survey, start, file) and has_route(survey, start, file)
+}
+
+pub spec fn has_route(survey: Survey, source: Entry, file: Entry) -> Bool {
+  any outcome: Outcome {
+    is_real(survey.workshop, source.lineage.content, outcome)
+      and needs_of(survey, file).are_met_by(outcome.content)
+  }
+}
+
+pub spec fn has_source(survey: Survey, file: Entry) -> Bool {
+  any source in 0..survey.entries.size { can_make(survey, source, file) }
+}
+
+pub spec fn is_good_heir(survey: Survey, heir: Size, file: Entry) -> Bool {
+  heir < survey.entries.size
+    and is_heir(survey, heir, file)
+    and is_enough_for(survey, survey.entries[heir], file)
+}
+
+pub spec fn keeps_alive(survey: Survey, other: Size, heir: Size) -> Bool {
+  file = survey.entries.get(heir) else return false
+  (other == heir and survives(survey, file)) or can_make(survey, other, file)
+}
+
+pub spec fn is_lifeline(survey: Survey, other: Size, at: Size) -> Bool {
+  file = survey.entries.get(at) else return false
+  is_intact = file.holding.condition == :intact
+  is_current = survey.workshop.standing(file.lineage.content.format) == :current
+  if has_replacement(survey, file) {
+    is_intact
+      and (other == at or any heir in 0..survey.entries.size {
+        is_good_heir(survey, heir, file) and keeps_alive(survey, other, heir)
+      })
+  } else {
+    (file.holding.condition != :not_kept and can_make(survey, other, file))
+      or (other == at and is_intact and (is_current or not has_source(survey, file)))
+  }
+}
+
+pub spec fn are_lifelines(survey: Survey, listed: [Size], at: Size) -> Bool {
+  (every other in listed { other < survey.entries.size })
+    and every other in 0..survey.entries.size {
+      listed.has(other) == is_lifeline(survey, other, at)
+    }
+}
+
+pub spec fn takes_every_lifeline(survey: Survey, struck: [Bool], at: Size) -> Bool {
+  (any other in 0..survey.entries.size { is_lifeline(survey, other, at) })
+    and every other in 0..survey.entries.size {
+      if is_lifeline(survey, other, at) { struck.get(other) == true }
+    }
+}
+
+spec fn is_searched(survey: Survey, work: Id, outcomes: [List<Outcome>]) -> Bool {
+  outcomes.size == survey.entries.size and every at, entry in survey.entries {
+    if entry.work == work {
+      are_all_outcomes(survey.workshop, entry.lineage.content, outcomes[at])
+    }
+  }
+}
+
 pub fn all_lifelines(survey: Survey) -> List<List<Size>> {
+  claim result.size == survey.entries.size
+  claim every at, listed in result { are_lifelines(survey, listed, at) }
+
   outcomes = survey.entries.map(it => outcomes_from(survey.workshop, it.lineage.content))
   List.filled_by(survey.entries.size, at => lifelines_given(survey, at, outcomes))
 }
 
 // This searches just the file's own work, so the inspector can ask at every change.
 pub fn lifelines_of(survey: Survey, at: Size) -> List<Size> {
+  require at < survey.entries.size
+  claim are_lifelines(survey, result, at)
+
   work = survey.entries[at].work
   outcomes = survey.entries.map(it => if it.work == work {
     outcomes_from(survey.workshop, it.lineage.content)
@@ -27,13 +101,23 @@ pub fn are_all_struck(lifelines: [Size], struck: [Bool]) -> Bool {
 }
 
 fn lifelines_given(survey: Survey, at: Size, outcomes: [List<Outcome>]) -> List<Size> {
+  proved require at < survey.entries.size and is_searched(survey, survey.entries[at].work, outcomes)
+  claim are_lifelines(survey, result, at)
+
   file = survey.entries[at]
   is_intact = file.holding.condition == :intact
   heirs = good_heirs_of(survey, file)
+  prove heirs.is_empty() == not has_replacement(survey, file)
   if not heirs.is_empty() {
     if not is_intact { return [] }
     var lifelines: List<Size> = [at]
-    for heir in heirs {
+    for done, heir in heirs {
+      invariant every other in lifelines { other < survey.entries.size }
+      invariant every other in 0..survey.entries.size {
+        lifelines.has(other)
+          == (other == at or any earlier in heirs[..done] { keeps_alive(survey, other, earlier) })
+      }
+
       if survives(survey, survey.entries[heir]) { lifelines.push(heir) }
       lifelines.append(sources_for(survey, survey.entries[heir], outcomes))
     }
@@ -51,9 +135,17 @@ fn lifelines_given(survey: Survey, at: Size, outcomes: [List<Outcome>]) -> List<
 
 // Returns each file from which some route meets this one's needs.
 fn sources_for(survey: Survey, file: Entry, outcomes: [List<Outcome>]) -> List<Size> {
+  proved require is_searched(survey, file.work, outcomes)
+  claim every at in result { at < survey.entries.size }
+  claim every at in 0..survey.entries.size { result.has(at) == can_make(survey, at, file) }
+
   needs = needs_of(survey, file)
   var sources = List<Size>()
   for at, source in survey.entries {
+    invariant every found in sources { found < at }
+    invariant every done in 0..at { sources.has(done) == can_make(survey, done, file) }
+
+    proof the_search_settles_it(survey, at, file, outcomes[at])
     if may_be_source(survey, source, file)
         and outcomes[at].any(it => needs.are_met_by(it.content)) {
       sources.push(at)
@@ -61,4 +153,18 @@ fn sources_for(survey: Survey, file: Entry, outcomes: [List<Outcome>]) -> List<S
   }
 
   sources
+}
+
+proof fn the_search_settles_it(survey: Survey, at: Size, file: Entry, outcomes: [Outcome]) {
+  require at < survey.entries.size
+
+  spec source = survey.entries[at]
+  spec needs = needs_of(survey, file)
+
+  require if source.work == file.work {
+    are_all_outcomes(survey.workshop, source.lineage.content, outcomes)
+  }
+
+  claim can_make(survey, at, file)
+    == (may_be_source(survey, source, file) and any it in outcomes { needs.are_met_by(it.content) })
 }

@@ -320,7 +320,15 @@ pub fn survives(survey: Survey, file: Entry) -> Bool {
 }
 
 // A file is its own source only when it has to be moved out of an obsolete format.
+pub spec fn is_usable(survey: Survey, source: Entry, file: Entry) -> Bool {
+  is_current = survey.workshop.standing(file.lineage.content.format) == :current
+  source.work == file.work
+    and survives(survey, source)
+    and (source.holding.id != file.holding.id or not (is_current or has_replacement(survey, file)))
+}
+
 pub fn may_be_source(survey: Survey, source: Entry, target: Entry) -> Bool {
+  claim result == is_usable(survey, source, target)
   claim if result {
     source.work == target.work and source.holding.condition == :intact
   }

@@ -2,7 +2,7 @@
 import ./content { Content, Correction }
 import ./conversion { Id }
 import ./lineage { Lineage }
-import ./needs { Needs, may_be_source, needs_of }
+import ./needs { Needs, is_usable, may_be_source, needs_of }
 import ./padding { looks_after, unpadded_outcomes }
 import ./quality { Levels, shortfall, total }
 import ./search { Outcome, are_all_outcomes, outcomes_from, run }
@@ -67,7 +67,7 @@ pub spec fn is_explained(survey: Survey, file: Entry, verdict: Verdict) -> Bool 
 // The route starts at a file that may be used, and each of its steps can be run today.
 pub spec fn works(survey: Survey, file: Entry, route: Route) -> Bool {
   survey.entries.get(route.source) is some(source)
-    and may_be_source(survey, source, file)
+    and is_usable(survey, source, file)
     and not route.steps.is_empty()
     and run(survey.workshop, source.lineage.content, route.steps) == route.content
 }
