@@ -51,6 +51,32 @@ pub spec fn keeps_every_record(before: Archive, after: Archive) -> Bool {
     and every file in before.holdings { is_recorded(after, file) }
 }
 
+// Each record is where it was, and only its condition and its place may have changed.
+pub spec fn keeps_the_outline(before: Archive, after: Archive) -> Bool {
+  identical(after.workshop, before.workshop)
+    and after.holdings.size == before.holdings.size
+    and every at, now in after.holdings {
+      was = before.holdings[at]
+      is_same_record(now, Holding { ..was, condition: now.condition, place: now.place })
+        and every correction in was.requirements.waived {
+          if bears(after, at, correction) { now.requirements.waived.has(correction) }
+        }
+    }
+}
+
+pub spec fn only_damages(before: Archive, struck: [Bool], after: Archive) -> Bool {
+  keeps_the_outline(before, after) and every at, now in after.holdings {
+    now.place == before.holdings[at].place
+      and now.condition
+        == if struck.get(at) == true { :damaged } else { before.holdings[at].condition }
+  }
+}
+
+pub spec fn only_places(before: Archive, after: Archive) -> Bool {
+  keeps_the_outline(before, after)
+    and every at, now in after.holdings { now.condition == before.holdings[at].condition }
+}
+
 proof fn records_stay_kept(first: Archive, second: Archive, third: Archive) {
   require keeps_every_record(first, second) and keeps_every_record(second, third)
   claim keeps_every_record(first, third)
@@ -88,4 +114,26 @@ pub proof fn one_more_file_changes_no_other(
       prove is_as_strict(file.requirements, before.holdings[at].requirements)
     }
   }
+}
+
+pub proof fn placing_twice_only_places(first: Archive, second: Archive, third: Archive) {
+  require only_places(first, second) and only_places(second, third)
+  claim only_places(first, third)
+
+  a_kept_outline_keeps_every_line(second, third)
+  prove every at in 0..third.holdings.size {
+    every correction in first.holdings[at].requirements.waived {
+      bears(third, at, correction) == bears(second, at, correction)
+    }
+  } by {
+    a_kept_line_bears_the_same(second, third, at, at, correction)
+  }
+}
+
+pub proof fn a_kept_outline_keeps_every_line(before: Archive, after: Archive) {
+  require keeps_the_outline(before, after)
+  claim every at, file in before.holdings { after.position_of(file.id) == at }
+  claim keeps_every_line(before, after)
+
+  prove every at, file in before.holdings { after.holdings[at].id == file.id }
 }

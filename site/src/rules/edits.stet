@@ -1,7 +1,10 @@
 // The changes that an officer can make. Each returns none if the records would no longer fit.
 import extra/viewers/nesting
 import ./archive { Archive }
-import ./consent { asks_as_much, gives_up_nothing, gives_up_nothing_but_for, is_recorded }
+import ./consent {
+  asks_as_much, gives_up_nothing, gives_up_nothing_but_for, is_recorded, only_damages, only_places,
+  placing_twice_only_places,
+}
 import ./conversion { Conversion, Id, highest_id }
 import ./holding { Holding, Making }
 import ./workshop { Format, Place }
@@ -25,6 +28,11 @@ pub fn new_file_id(archive: Archive) -> Id? {
   new_id(archive.holdings.map(it => it.id))
 }
 
+spec fn changes_only_its_place(archive: Archive, file: Holding) -> Bool {
+  archive.position_of(file.id) is some(at)
+    and file == Holding { ..archive.holdings[at], place: file.place }
+}
+
 // Adds the file, or puts it in place of the one with its id.
 pub fn with_file(archive: Archive, file: Holding) -> Archive? {
   claim if result is some(edited) { gives_up_nothing_but_for(file.id, archive, edited) }
@@ -39,6 +47,10 @@ pub fn with_file(archive: Archive, file: Holding) -> Archive? {
 
   claim if result is some(edited) and asks_as_much(archive, file) {
     gives_up_nothing(archive, edited)
+  }
+
+  claim if result is some(edited) and changes_only_its_place(archive, file) {
+    only_places(archive, edited)
   }
 
   var holdings = copy archive.holdings
@@ -80,6 +92,10 @@ pub fn with_branch_placed(archive: Archive, file: Holding) -> Archive? {
     gives_up_nothing(archive, edited)
   }
 
+  claim if result is some(edited) and changes_only_its_place(archive, file) {
+    only_places(archive, edited)
+  }
+
   saved = try with_file(archive, file)
   unplaced = Set.of(unplaced_descendants(saved, file.id))
   holdings = saved.holdings.map(it => Holding {
@@ -87,7 +103,13 @@ pub fn with_branch_placed(archive: Archive, file: Holding) -> Archive? {
     place: if unplaced.has(it.id) { file.place } else { it.place },
   })
 
-  Archive.of(saved.workshop, holdings)
+  placed = try Archive.of(copy saved.workshop, holdings)
+  prove only_places(saved, placed)
+  prove if only_places(archive, saved) { only_places(archive, placed) } by {
+    placing_twice_only_places(archive, saved, placed)
+  }
+
+  placed
 }
 
 pub fn without_branch(archive: Archive, id: Id) -> Archive? {
@@ -117,6 +139,7 @@ pub fn outline_order(holdings: [Holding]) -> List<Size> {
 // `struck` says, for each position, whether to mark that file damaged.
 pub fn with_damage(archive: Archive, struck: [Bool]) -> Archive? {
   claim if result is some(edited) { gives_up_nothing(archive, edited) }
+  claim if result is some(edited) { only_damages(archive, struck, edited) }
 
   var holdings = archive.holdings
   for at in 0..holdings.size {
@@ -128,8 +151,18 @@ pub fn with_damage(archive: Archive, struck: [Bool]) -> Archive? {
 
 pub fn with_place_lost(archive: Archive, place: Id) -> Archive? {
   claim if result is some(edited) { gives_up_nothing(archive, edited) }
+  claim if result is some(edited) { only_damages(archive, intact_in(archive, place), edited) }
 
-  with_damage(archive, archive.holdings.map(it => it.is_intact_in(place)))
+  with_damage(archive, intact_in(archive, place))
+}
+
+pub fn intact_in(archive: Archive, place: Id) -> List<Bool> {
+  claim result.size == archive.holdings.size
+  claim every at, file in archive.holdings {
+    result[at] == (file.condition == :intact and file.place == place)
+  }
+
+  archive.holdings.map(it => it.is_intact_in(place))
 }
 
 pub fn with_format(archive: Archive, id: Id, format: Format) -> Archive? {

@@ -97,6 +97,9 @@ pub fn lifelines_of(survey: Survey, at: Size) -> List<Size> {
 }
 
 pub fn are_all_struck(lifelines: [Size], struck: [Bool]) -> Bool {
+  proved require every at in lifelines { at < struck.size }
+  claim never panics
+
   not lifelines.is_empty() and lifelines.all(at => struck[at])
 }
 
@@ -167,4 +170,11 @@ proof fn the_search_settles_it(survey: Survey, at: Size, file: Entry, outcomes: 
 
   claim can_make(survey, at, file)
     == (may_be_source(survey, source, file) and any it in outcomes { needs.are_met_by(it.content) })
+}
+
+pub proof fn the_list_settles_it(survey: Survey, listed: [Size], struck: [Bool], at: Size) {
+  require are_lifelines(survey, listed, at) and struck.size == survey.entries.size
+  claim are_all_struck(listed, struck) == takes_every_lifeline(survey, struck, at)
+
+  if listed.first() is some(first) { prove is_lifeline(survey, first, at) }
 }

@@ -1,0 +1,192 @@
+// What must never happen to a library that trusts a forecast, said by what each file reads.
+import ./archive { Archive }
+import ./assessment { Assessment }
+import ./consent { a_kept_outline_keeps_every_line, keeps_the_outline, only_damages, only_places }
+import ./conversion { Id }
+import ./descent { a_kept_line_holds_the_same, the_survey_finds_what_is_borne }
+import ./edits { intact_in, with_place_lost }
+import ./forecast { Forecast, aftermath, is_forecast }
+import ./lifelines { takes_every_lifeline }
+import ./mishap {
+  a_file_is_lost_with_its_last_lifeline, a_route_needs_a_source, a_route_needs_a_spared_source,
+  has_distinct_files, has_same_files, heirs_stay_heirs, is_after_damage, is_lost_for_good,
+  is_same_file,
+}
+import ./needs { has_surviving_heir }
+import ./rescue { is_only_hope, is_rescue }
+import ./survey { Survey, is_survey_of }
+
+// A collection before and after some of its intact files are marked damaged.
+pub data Mishap {
+  before: Archive,
+  was: Assessment,
+  damaged: List<Bool>,
+  after: Archive,
+  now: Assessment,
+}
+
+spec fn Mishap.is_real(self) -> Bool {
+  is_survey_of(@before, @was.survey)
+    and is_survey_of(@after, @now.survey)
+    and only_damages(@before, @damaged, @after)
+    and @damaged.size == @before.holdings.size
+    and every at, file in @before.holdings {
+      if @damaged[at] { file.condition == :intact }
+    }
+}
+
+// The lists are worked out from lifelines, and have to be what the outline would show.
+pub proof fn the_lists_are_what_would_follow(
+  mishap: Mishap,
+  place: Id,
+  forecast: Forecast,
+  at: Size,
+) {
+  require mishap.is_real() and is_forecast(mishap.was.survey, place, forecast)
+  require mishap.damaged == forecast.struck and at < forecast.struck.size
+  claim forecast.lost.has(at) == is_lost_for_good(mishap.was, mishap.damaged, mishap.now, at)
+  claim forecast.remade.has(at) == (forecast.struck[at] and mishap.now.reads(at) == :to_remake)
+  claim forecast.replaced.has(at)
+    == (forecast.struck[at] and not forecast.lost.has(at) and not forecast.remade.has(at))
+  claim if forecast.replaced.has(at) { mishap.now.reads(at) == :replaced }
+
+  lifelines_decide(mishap)
+  heirs_stay_heirs(mishap.was.survey, mishap.now.survey, at)
+}
+
+// The forecast is the officer's only warning, so the loss itself mustn't be any worse.
+pub proof fn no_loss_comes_unforeseen(mishap: Mishap, place: Id, forecast: Forecast, at: Size) {
+  require mishap.is_real() and is_forecast(mishap.was.survey, place, forecast)
+  require mishap.damaged == intact_in(mishap.before, place)
+  require is_lost_for_good(mishap.was, mishap.damaged, mishap.now, at)
+  claim forecast.lost.has(at)
+
+  lifelines_decide(mishap)
+  prove every other in 0..forecast.struck.size {
+    if mishap.damaged[other] { forecast.struck[other] }
+  }
+
+  prove takes_every_lifeline(mishap.was.survey, forecast.struck, at)
+}
+
+// With no file left to guess about, every status, route and reason is just what follows.
+pub proof fn a_full_record_gives_an_exact_forecast(
+  archive: Archive,
+  survey: Survey,
+  place: Id,
+  forecast: Forecast,
+) {
+  require is_survey_of(archive, survey) and is_forecast(survey, place, forecast)
+  require every file in archive.holdings { file.condition != :intact or file.place is not none }
+  claim forecast.struck == intact_in(archive, place)
+  claim if with_place_lost(archive, place) is some(after)
+      and aftermath(archive, forecast) returns foreseen {
+    identical(foreseen, Assessment.of(after))
+  }
+
+  prove forecast.struck == intact_in(archive, place)
+}
+
+pub proof fn a_rescue_leaves_nothing_lost(
+  mishap: Mishap,
+  place: Id,
+  forecast: Forecast,
+  saved: [Size],
+  at: Size,
+) {
+  require mishap.is_real() and is_forecast(mishap.was.survey, place, forecast)
+  require is_rescue(mishap.was.survey, forecast.lost, saved) and at < forecast.struck.size
+  require every it, is_struck in forecast.struck {
+    if mishap.damaged[it] { is_struck and not saved.has(it) }
+  }
+
+  claim not is_lost_for_good(mishap.was, mishap.damaged, mishap.now, at)
+
+  lifelines_decide(mishap)
+  prove if takes_every_lifeline(mishap.was.survey, mishap.damaged, at) {
+    takes_every_lifeline(mishap.was.survey, forecast.struck, at) and forecast.lost.has(at)
+  }
+}
+
+// Nobody is sent to copy a file for nothing.
+pub proof fn a_rescue_fails_without_any_one(
+  mishap: Mishap,
+  place: Id,
+  forecast: Forecast,
+  saved: [Size],
+  left: Size,
+) {
+  require mishap.is_real() and is_forecast(mishap.was.survey, place, forecast)
+  require is_rescue(mishap.was.survey, forecast.lost, saved) and saved.has(left)
+  require every it, is_struck in forecast.struck {
+    mishap.damaged[it] == (is_struck and (it == left or not saved.has(it)))
+  }
+
+  claim forecast.struck.get(left) == true
+  claim any at in forecast.lost { is_lost_for_good(mishap.was, mishap.damaged, mishap.now, at) }
+
+  lifelines_decide(mishap)
+  survey = mishap.was.survey
+  prove every at in forecast.lost { takes_every_lifeline(survey, forecast.struck, at) }
+  prove every at in forecast.lost {
+    if is_only_hope(survey, saved, left, at) { takes_every_lifeline(survey, mishap.damaged, at) }
+  }
+}
+
+// To say where a file is kept mustn't make it, or any other, look safer or less safe.
+pub proof fn places_change_no_status(
+  before: Archive,
+  was: Assessment,
+  after: Archive,
+  now: Assessment,
+  at: Size,
+) {
+  require is_survey_of(before, was.survey) and is_survey_of(after, now.survey)
+  require only_places(before, after) and at < before.holdings.size
+  claim now.reads(at) == was.reads(at)
+
+  the_files_are_the_same(before, was.survey, after, now.survey)
+  nothing = List.filled(before.holdings.size, false)
+  prove is_after_damage(was.survey, nothing, now.survey)
+  heirs_stay_heirs(was.survey, now.survey, at)
+  a_route_needs_a_source(was, at)
+  a_route_needs_a_spared_source(was, nothing, now, at)
+  prove (now.verdicts[at] is :replaceable(_)) == (was.verdicts[at] is :replaceable(_))
+  prove has_surviving_heir(now.survey, now.survey.entries[at])
+    == has_surviving_heir(was.survey, was.survey.entries[at])
+}
+
+proof fn lifelines_decide(mishap: Mishap) {
+  require mishap.is_real()
+  claim is_after_damage(mishap.was.survey, mishap.damaged, mishap.now.survey)
+  claim every at in 0..mishap.damaged.size {
+    is_lost_for_good(mishap.was, mishap.damaged, mishap.now, at)
+      == takes_every_lifeline(mishap.was.survey, mishap.damaged, at)
+  }
+
+  the_files_are_the_same(mishap.before, mishap.was.survey, mishap.after, mishap.now.survey)
+  prove is_after_damage(mishap.was.survey, mishap.damaged, mishap.now.survey)
+  prove every at in 0..mishap.damaged.size {
+    is_lost_for_good(mishap.was, mishap.damaged, mishap.now, at)
+      == takes_every_lifeline(mishap.was.survey, mishap.damaged, at)
+  } by {
+    a_file_is_lost_with_its_last_lifeline(mishap.was, mishap.damaged, mishap.now, at)
+  }
+}
+
+proof fn the_files_are_the_same(before: Archive, was: Survey, after: Archive, now: Survey) {
+  require is_survey_of(before, was)
+    and is_survey_of(after, now)
+    and keeps_the_outline(before, after)
+  require every at, file in before.holdings {
+    (after.holdings[at].condition == :not_kept) == (file.condition == :not_kept)
+  }
+
+  claim has_same_files(was, now) and has_distinct_files(was)
+
+  a_kept_outline_keeps_every_line(before, after)
+  prove every at in 0..was.entries.size { is_same_file(was.entries[at], now.entries[at]) } by {
+    a_kept_line_holds_the_same(before, was, after, now, at, at)
+    the_survey_finds_what_is_borne(after, now, at)
+  }
+}
