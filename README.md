@@ -2,7 +2,8 @@
 
 A page for a library's preservation officer. It outlines how digital copies descend from one
 another, shows what each has lost, flags masters that are poorer than they look, and plans how to
-remake what's damaged or obsolete. It has no server, and keeps its data in the browser.
+remake what's damaged or obsolete. It also shows what losing a storage place would cost. It has no
+server, and keeps its data in the browser.
 
 It's written in Stet, whose pages are experimental, and it has only been tried in Chromium.
 
@@ -22,6 +23,8 @@ It opens on an invented collection. The **⋯** menu downloads yours, or starts 
 - **Conversions.** Record what each keeps, reduces, discards or adds, and switch off those that the
   library can no longer run.
 - **Formats.** Mark one obsolete or unreadable, and say where its files should move.
+- **Places.** Add the places where files are kept, and give a file one in its form. Choose a place
+  to see or download what losing it would cost and what to copy elsewhere, or to mark it lost.
 
 Changes can be undone until you leave the page. If the browser can't save them, a warning stays up
 until it can, and the download still has them. A form or a question that's left open while another
@@ -106,6 +109,19 @@ The rules are in site/src/rules, which has no vars or views. These are proved fo
   levels, and hand work on each part whose corrections it inherits, beside the work that's ticked in
   its form. An image with no color, detail or margins, which the forms can't record, starts at the
   lowest level of those. The notes, and changing it back, are only tested. (file_draft.stet)
+- **A forecast lists just what damage to its struck files would bring,** as [Places](#places) words
+  it, and the inspector warns of just the intact files that their own place's forecast loses. The
+  order of the lists is only tested. (forecast.stet, lifelines.stet, mishap.stet, place_harms.stet)
+- **Marking a place lost loses nothing for good that its forecast didn't list so.** It damages just
+  the intact files that are recorded there. When every intact file has a place, the forecast's
+  statuses and routes are exactly what follows. (edits.stet, place_harms.stet)
+- **If the files on a rescue list are saved, nothing is lost for good,** and that fails without any
+  one of them. Which such list is chosen is only tested, against a slow model. (rescue.stet,
+  place_harms.stet)
+- **Giving a file or its descendants a place changes no file's condition, requirements or status.**
+  That it changes no route or job is only tested. So are which descendants get the place, where
+  *Record as done* puts a copy, and adding, renaming and removing places. A forecast is worked out
+  by functions that can't change the collection. (edits.stet, place_harms.stet)
 - **No file descends from itself.** That's checked on every edit, and on each collection that's
   opened, and it's proved that no other kind of collection can be made. (archive.stet)
 
@@ -125,6 +141,8 @@ The rules are in site/src/rules, which has no vars or views. These are proved fo
   sample's 14 conversions, and about half a second with 34. A master whose best route is padded is
   searched for again. With 55 conversions, that made a change about three times as slow when most
   files were such masters.
+- With 5,000 files in three places, in works of up to 100 files, the Places screen opened in under a
+  second. A change in the outline took 0.3 to 0.5 seconds, about as it did before there were places.
 
 ## Places
 
@@ -145,6 +163,17 @@ The rules are in site/src/rules, which has no vars or views. These are proved fo
   then lost for good. Files in obsolete or unreadable formats are tried first, then those that
   aren't masters or are false ones, and then the other masters, each from the bottom of the outline.
 - *Mark this place lost* damages just the intact files that are recorded there, as one change.
+- *Start with no files* keeps the places.
+- An earlier release of the page opens what this one saves, but drops the places when it next saves.
+
+### Open questions
+
+- Should a replaced file count as lost if its heir is only "To remake" because the heir's
+  requirements were lowered? The new copy may then lack what the old file has. As the rule is
+  worded, the file is "Already replaced", and isn't put on the rescue list.
+- Should saving a place leave an original's levels alone if its image has no color, detail or
+  margins? Only a hand-edited collection has such a file. Its form shows the lowest level of those,
+  and saves what it shows, whichever field was changed.
 
 ## Hand work
 
@@ -209,4 +238,5 @@ The rules are in site/src/rules, which has no vars or views. These are proved fo
 The page uses the starter's look, tree_view, data_table, panes, undo, uploads and icons, and the
 dialog, toasts, tabs, menus, tooltips, shortcuts and combobox widgets. It leaves out sortable, since
 tree_view moves the files and the plan's order is worked out. The inspector's list of qualities is a
-`<dl>` and not a data_table, since it describes one file and has nothing to sort.
+`<dl>` and not a data_table, since it describes one file and has nothing to sort. A forecast's lists
+aren't tables either, since they hold sentences and keep the outline's order.
