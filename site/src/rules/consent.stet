@@ -134,6 +134,4 @@ pub proof fn a_kept_outline_keeps_every_line(before: Archive, after: Archive) {
   require keeps_the_outline(before, after)
   claim every at, file in before.holdings { after.position_of(file.id) == at }
   claim keeps_every_line(before, after)
-
-  prove every at, file in before.holdings { after.holdings[at].id == file.id }
 }

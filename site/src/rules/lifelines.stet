@@ -115,7 +115,6 @@ fn lifelines_given(survey: Survey, at: Size, outcomes: [List<Outcome>]) -> List<
     if not is_intact { return [] }
     var lifelines: List<Size> = [at]
     for done, heir in heirs {
-      invariant every other in lifelines { other < survey.entries.size }
       invariant every other in 0..survey.entries.size {
         lifelines.has(other)
           == (other == at or any earlier in heirs[..done] { keeps_alive(survey, other, earlier) })
@@ -146,7 +145,6 @@ fn sources_for(survey: Survey, file: Entry, outcomes: [List<Outcome>]) -> List<S
   var sources = List<Size>()
   for at, source in survey.entries {
     invariant every found in sources { found < at }
-    invariant every done in 0..at { sources.has(done) == can_make(survey, done, file) }
 
     proof the_search_settles_it(survey, at, file, outcomes[at])
     if may_be_source(survey, source, file)

@@ -3,7 +3,7 @@ import ./assessment { Assessment }
 import ./content { Content }
 import ./conversion { Id, highest_id }
 import ./lifelines {
-  can_make, has_route, has_source, is_good_heir, is_lifeline, keeps_alive, takes_every_lifeline,
+  can_make, has_source, is_good_heir, is_lifeline, keeps_alive, takes_every_lifeline,
 }
 import ./needs {
   follows, has_replacement, is_enough_for, is_heir, needs_of, stands_in_for, survives,
@@ -142,9 +142,6 @@ proof fn an_heir_needs_a_spared_file(was: Assessment, struck: [Bool], now: Asses
 
   heirs_stay_heirs(was.survey, now.survey, heir)
   a_route_needs_a_spared_source(was, struck, now, heir)
-  prove if survives(now.survey, now.survey.entries[heir]) {
-    keeps_alive(was.survey, heir, heir) and not struck[heir]
-  }
 }
 
 pub proof fn a_route_needs_a_source(assessment: Assessment, at: Size) {
@@ -211,8 +208,6 @@ proof fn a_spared_source_still_serves(
   prove every made: Content {
     needs_of(now, after).are_met_by(made) == needs_of(was, before).are_met_by(made)
   }
-
-  prove has_route(now, now.entries[source], after) == has_route(was, was.entries[source], before)
 }
 
 pub proof fn heirs_stay_heirs(was: Survey, now: Survey, at: Size) {
@@ -259,25 +254,7 @@ proof fn a_file_stays_good_enough(was: Survey, now: Survey, other: Size, at: Siz
   claim is_enough_for(now, now.entries[other], now.entries[at])
     == is_enough_for(was, was.entries[other], was.entries[at])
 
-  prove is_same_file(was.entries[at], now.entries[at])
-    and is_same_file(was.entries[other], now.entries[other])
   prove every later: Id {
     every earlier: Id { follows(now, later, earlier) == follows(was, later, earlier) }
-  } by {
-    replacements_stay_on_record(was, now, later, earlier)
-  }
-}
-
-proof fn replacements_stay_on_record(was: Survey, now: Survey, later: Id, earlier: Id) {
-  require has_same_files(was, now)
-  decreases highest_id - earlier
-  claim follows(now, later, earlier) == follows(was, later, earlier)
-
-  prove every next in was.entries {
-    if next.holding.replaces == earlier {
-      follows(now, later, next.holding.id) == follows(was, later, next.holding.id)
-    }
-  } by {
-    replacements_stay_on_record(was, now, later, next.holding.id)
   }
 }

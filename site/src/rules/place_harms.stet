@@ -65,8 +65,6 @@ pub proof fn no_loss_comes_unforeseen(mishap: Mishap, place: Id, forecast: Forec
   prove every other in 0..forecast.struck.size {
     if mishap.damaged[other] { forecast.struck[other] }
   }
-
-  prove takes_every_lifeline(mishap.was.survey, forecast.struck, at)
 }
 
 // With no file left to guess about, every status, route and reason is just what follows.
@@ -83,8 +81,6 @@ pub proof fn a_full_record_gives_an_exact_forecast(
       and aftermath(archive, forecast) returns foreseen {
     identical(foreseen, Assessment.of(after))
   }
-
-  prove forecast.struck == intact_in(archive, place)
 }
 
 pub proof fn a_rescue_leaves_nothing_lost(
@@ -147,11 +143,9 @@ pub proof fn places_change_no_status(
 
   the_files_are_the_same(before, was.survey, after, now.survey)
   nothing = List.filled(before.holdings.size, false)
-  prove is_after_damage(was.survey, nothing, now.survey)
   heirs_stay_heirs(was.survey, now.survey, at)
   a_route_needs_a_source(was, at)
   a_route_needs_a_spared_source(was, nothing, now, at)
-  prove (now.verdicts[at] is :replaceable(_)) == (was.verdicts[at] is :replaceable(_))
   prove has_surviving_heir(now.survey, now.survey.entries[at])
     == has_surviving_heir(was.survey, was.survey.entries[at])
 }
@@ -165,7 +159,6 @@ proof fn lifelines_decide(mishap: Mishap) {
   }
 
   the_files_are_the_same(mishap.before, mishap.was.survey, mishap.after, mishap.now.survey)
-  prove is_after_damage(mishap.was.survey, mishap.damaged, mishap.now.survey)
   prove every at in 0..mishap.damaged.size {
     is_lost_for_good(mishap.was, mishap.damaged, mishap.now, at)
       == takes_every_lifeline(mishap.was.survey, mishap.damaged, at)

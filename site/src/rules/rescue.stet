@@ -39,9 +39,6 @@ pub fn rescue_list(exposure: Exposure, forecast: Forecast) -> List<Size> {
 
   var stakes = forecast.lost.map(at => stake_of(at, exposure.lifelines[at], turns))
   stakes.sort_by(stake => turns[stake.last])
-  prove every file in forecast.lost {
-    any stake in stakes { stake.file == file }
-  }
 
   prove every stake in stakes {
     forecast.lost.has(stake.file) and are_lifelines(exposure.survey, stake.lifelines, stake.file)
@@ -58,10 +55,6 @@ pub fn rescue_list(exposure: Exposure, forecast: Forecast) -> List<Size> {
     if hangs_on(stake, stake.last, is_saved) {
       is_only_hope(exposure.survey, saved, stake.last, stake.file)
     }
-  }
-
-  prove every at in saved {
-    any stake in stakes { is_only_hope(exposure.survey, saved, at, stake.file) }
   }
 
   saved
@@ -104,7 +97,7 @@ fn choose(stakes: [Stake], turns: [Turn]) -> List<Bool> {
 
   var is_saved = List.filled(turns.size, false)
   for done, stake in stakes {
-    invariant is_saved.size == turns.size
+    // Each stake so far has a saved lifeline, and each saved file is the only one for some stake.
     invariant every it in 0..done {
       any at in stakes[it].lifelines { is_saved[at] }
     }
@@ -122,14 +115,7 @@ fn choose(stakes: [Stake], turns: [Turn]) -> List<Bool> {
       stakes[it].last == stake.last or not stakes[it].lifelines.has(stake.last)
     }
 
-    spec before = is_saved
     is_saved[stake.last] = true
-    prove hangs_on(stakes[done], stake.last, is_saved)
-    prove every it in 0..done {
-      if hangs_on(stakes[it], stakes[it].last, before) {
-        hangs_on(stakes[it], stakes[it].last, is_saved)
-      }
-    }
   }
 
   is_saved
