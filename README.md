@@ -142,7 +142,7 @@ The rules are in site/src/rules, which has no vars or views. These are proved fo
   searched for again. With 55 conversions, that made a change about three times as slow when most
   files were such masters.
 - With 5,000 files in three places, in works of up to 100 files, the Places screen opened in under a
-  second. A change in the outline took 0.3 to 0.5 seconds, about as it did before there were places.
+  second. A change in the outline took 0.2 to 0.5 seconds, about as it did before there were places.
 
 ## Places
 
