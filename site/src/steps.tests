@@ -106,6 +106,15 @@ pub fn put_in(tab: BrowserTab, id: Int, place: Str, with_descendants: Bool = fal
   tab.click("Save")
 }
 
+pub fn back_up(tab: BrowserTab, id: Int, name: Str) {
+  select(tab, id)
+  tab.click("Add a copy")
+  tab.type("Name", name)
+  tab.type("By the conversion", "Verified copy")
+  tab.type("Place", "Tape vault")
+  tab.click("Save")
+}
+
 pub fn place_of(tab: BrowserTab, id: Int) -> Text { tab.texts(in_file(id, ".kept-in")).join("") }
 
 pub fn statuses(tab: BrowserTab) -> List<Text> { tab.texts(css(".file .verdict")) }

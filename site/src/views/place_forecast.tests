@@ -1,6 +1,6 @@
 import test_tabs { BrowserTab, css }
 import ../steps {
-  add_place, go_to, in_file, inspected, mark, no_place, open_page, put_in, select, status, statuses,
+  add_place, back_up, go_to, in_file, inspected, mark, no_place, open_page, put_in, select, status, statuses,
 }
 
 with test_tabs
@@ -204,6 +204,23 @@ test "a route that would make a false master says so, on the page and in the dow
   expect notes(tab, 12)[1].starts_with("The new copy would be a false master.")
   tab.click("Download the forecast")
   expect tab.downloads()[0].text().contains(notes(tab, 12).join("\n  "))
+}
+
+test "once the rescue list is backed up, each of its files is copied back from its own backup" {
+  set_time_limit(60s)
+  tab = open_page()
+  rescued = [(7, "Text backup"), (11, "Browsing backup"), (17, "Pages backup")]
+  for (id, backup) in rescued { back_up(tab, id, backup) }
+  show(tab, "Main store")
+  expect listed(tab, :lost).is_empty()
+  tab.click("Download the forecast")
+  for (id, backup) in rescued {
+    expect notes(tab, id) == ["From {backup}, in Tape vault: Verified copy."]
+    expect tab.downloads()[0].text().contains(notes(tab, id)[0])
+  }
+
+  expect notes(tab, 12)[0] == "From Browsing backup, in Tape vault: Upscale to TIFF."
+  expect notes(tab, 12)[1].starts_with("The new copy would be a false master.")
 }
 
 test "an empty place says so, and the first is shown once it's removed" {
