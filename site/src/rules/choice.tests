@@ -1,7 +1,9 @@
 // Compares the route that's chosen with every route of up to three steps, by README.md's
 // tie-breaks.
 import ./assessment { Assessment }
+import ./conversion { Id }
 import ./drawn
+import ./fixtures { keeps }
 import ./needs { Needs, may_be_source, needs_of }
 import ./quality { Quality }
 import ./survey { Entry, Survey }
@@ -27,6 +29,35 @@ fn short_routes(survey: Survey, file: Entry) -> List<Route> {
   found
 }
 
+fn is_plain(survey: Survey, step: Id, input: Entry) -> Bool {
+  (used, format) = (survey.workshop.conversions[step], input.lineage.content.format)
+  used.effects == keeps and (used.writes else format) == format
+}
+
+fn was_copied_plainly(survey: Survey, file: Entry) -> Bool {
+  :made(making) = file.holding.origin else return false
+  file.ancestors.last() is some(at) and is_plain(survey, making.conversion, survey.entries[at])
+}
+
+fn line_of(survey: Survey, file: Entry) -> List<Entry> {
+  file.ancestors.map(at => survey.entries[at]) + [file]
+}
+
+// The steps between two files are those that made a file which is in just one of their lines.
+fn is_exact_copy(survey: Survey, one: Entry, other: Entry) -> Bool {
+  [(one, other), (other, one)].all(((this, that)) => {
+    shared = line_of(survey, that).map(it => it.holding.id)
+    this.lineage.content.corrections.all(it => that.lineage.content.corrections.has(it))
+      and line_of(survey, this)
+        .all(it => shared.has(it.holding.id) or was_copied_plainly(survey, it))
+  })
+}
+
+fn own_step(survey: Survey, file: Entry) -> Id? {
+  last = try line_of(survey, file).last_where(it => not was_copied_plainly(survey, it))
+  if last.holding.origin is :made(making) { making.conversion } else { none }
+}
+
 // The better route has the smaller number at the first place where two of these differ.
 fn faults(survey: Survey, file: Entry, needs: Needs, route: Route) -> List<Int> {
   (made, own) = (route.content, file.lineage.content.corrections)
@@ -41,17 +72,18 @@ fn faults(survey: Survey, file: Entry, needs: Needs, route: Route) -> List<Int> 
     + needs.corrections.count(it => not made.corrections.has(it))
     + if file.holding.requirements.accepts_foreign_retouching { 0 } else { foreign }
 
+  is_copied_back = route.steps.size == 1
+    and is_plain(survey, route.steps[0], survey.entries[route.source])
+    and is_exact_copy(survey, survey.entries[route.source], file)
+
   [
     unmet,
     Quality.all.sum(it => max(file.lineage.looks.of(it) - made.holds.of(it), 0)),
     -own.count(it => made.corrections.has(it)),
     foreign,
     if file.holding.is_master and saved_as != made.holds { 1 } else { 0 },
-    if file.holding.origin is :made(making) and route.steps.last() == making.conversion {
-      0
-    } else {
-      1
-    },
+    if is_copied_back { 0 } else { 1 },
+    if route.steps.last() == own_step(survey, file) { 0 } else { 1 },
     route.steps.size,
     -Quality.all.sum(it => source.content.holds.of(it)),
     Quality.all.sum(it => source.looks.of(it) - source.content.holds.of(it)),
@@ -65,6 +97,13 @@ test "no short route is better than the one that's listed" (seed: u32) {
 
 test "nor is one where there are many masters, and many ways to pad them" (seed: u32) {
   expect_best_routes(Assessment.of(drawn.padded_collection(seed)))
+}
+
+test "nor is one where there are many backups" (seed: u32) {
+  set_time_limit(120s)
+  for archive in [drawn.collection(seed), drawn.padded_collection(seed)] {
+    expect_best_routes(Assessment.of(drawn.backed_up(archive, seed)))
+  }
 }
 
 fn expect_best_routes(assessment: Assessment) {

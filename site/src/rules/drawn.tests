@@ -41,6 +41,28 @@ pub fn padded_collection(seed: u32) -> Archive {
   archive_of(archive.holdings.map(it => Holding { ..it, is_master: true }), workshop: workshop)
 }
 
+// Many files have backups, and backups of those. A conversion that keeps everything may name a
+// format to write, so that it's a plain copy of some files and not of others.
+pub fn backed_up(archive: Archive, seed: u32) -> Archive {
+  var rng = random.new(seed), workshop = archive.workshop, files = archive.holdings
+  for id in 6..=7 {
+    workshop.conversions[id] =
+      Conversion { ..conversion(edit rng, [tiff, jpeg, png]), effects: keeps }
+  }
+
+  for id in 8..=12 {
+    backup = made(id, rng.below(id - 1) + 1, pick(edit rng, [6, 7]))
+    files.push(Holding {
+      ..if rng.below(4) == 0 { file(edit rng, id) } else { backup },
+      origin: backup.origin,
+      is_master: rng.below(2) == 0,
+      condition: sometimes(edit rng, [Condition.damaged, :not_kept]) else :intact,
+    })
+  }
+
+  archive_of(files, workshop: workshop)
+}
+
 // Most files are in one of three places. Some have been remade, or are only said to have been, and
 // their replacements may have met with trouble since. The records aren't in the outline's order.
 pub fn placed_collection(seed: u32) -> Archive {

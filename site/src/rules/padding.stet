@@ -9,6 +9,12 @@ import ./workshop { Workshop }
 
 data Saved { steps: List<Id>, content: Content, looks: Levels }
 
+pub spec fn saved_as(workshop: Workshop, start: Levels, steps: [Id]) -> Levels {
+  last = steps.last() else return start
+  used = workshop.conversions.get(last) else return start
+  used.looks_after(saved_as(workshop, start, steps[..steps.size - 1]))
+}
+
 // Returns what a copy would be saved as after these conversions.
 pub fn looks_after(workshop: Workshop, source: Lineage, steps: [Id]) -> Levels {
   var looks = source.looks

@@ -3,7 +3,7 @@ import ./content { Content, Correction }
 import ./conversion { Id }
 import ./lineage { Lineage }
 import ./needs { Needs, is_usable, may_be_source, needs_of }
-import ./padding { looks_after, unpadded_outcomes }
+import ./padding { looks_after, saved_as, unpadded_outcomes }
 import ./quality { Levels, shortfall, total }
 import ./search { Outcome, are_all_outcomes, outcomes_from, run }
 import ./survey { Entry, Survey }
@@ -70,6 +70,22 @@ pub spec fn works(survey: Survey, file: Entry, route: Route) -> Bool {
     and is_usable(survey, source, file)
     and not route.steps.is_empty()
     and run(survey.workshop, source.lineage.content, route.steps) == route.content
+}
+
+// The route gives a better copy than its rival does, or as good a master without the padding.
+pub spec fn outdoes(survey: Survey, file: Entry, route: Route, rival: Route) -> Bool {
+  short = shortfall(route.content.holds, file.lineage.looks)
+  rival_short = shortfall(rival.content.holds, file.lineage.looks)
+  short < rival_short
+    or (short == rival_short
+      and file.holding.is_master
+      and is_unpadded(survey, route)
+      and not is_unpadded(survey, rival))
+}
+
+spec fn is_unpadded(survey: Survey, route: Route) -> Bool {
+  survey.entries.get(route.source) is some(source)
+    and saved_as(survey.workshop, source.lineage.looks, route.steps) == route.content.holds
 }
 
 spec fn are_searched(survey: Survey, outcomes: [List<Outcome>]) -> Bool {

@@ -5,8 +5,8 @@ import ./conversion { Id }
 import ./descent { is_made_by }
 import ./holding { HandWork, Holding }
 import ./lineage { Lineage, has_clean_record, is_lossy }
+import ./padding { saved_as }
 import ./plan { Job }
-import ./quality { Levels }
 import ./search { run }
 import ./survey { Survey, is_survey_of }
 import ./workshop { Workshop }
@@ -43,12 +43,6 @@ pub spec fn comes_of(workshop: Workshop, source: Lineage, steps: [Id], made: Lin
       and has_clean_record(made)
         == (has_clean_record(source) and not loses_any(workshop, source.content, steps))
   }
-}
-
-spec fn saved_as(workshop: Workshop, start: Levels, steps: [Id]) -> Levels {
-  last = steps.last() else return start
-  used = workshop.conversions.get(last) else return start
-  used.looks_after(saved_as(workshop, start, steps[..steps.size - 1]))
 }
 
 spec fn loses_any(workshop: Workshop, start: Content, steps: [Id]) -> Bool {

@@ -1,0 +1,64 @@
+// A file that only has to be copied back mustn't be put through its conversions again. This says so
+// by the steps in the outline, and names files by their positions in the survey.
+import ./archive { Archive }
+import ./assessment { Assessment }
+import ./content { Correction }
+import ./conversion { Id }
+import ./needs { needs_of }
+import ./quality { Quality }
+import ./survey { Survey, is_survey_of }
+import ./verdict { Route, outdoes, works }
+
+spec fn is_plain_step(survey: Survey, source: Size, step: Id) -> Bool {
+  survey.entries.get(source) is some(input)
+    and survey.workshop.conversions.get(step) is some(used)
+    and (every quality: Quality { used.effects.of(quality) == :keep })
+    and (used.writes is none or used.writes == input.lineage.content.format)
+}
+
+// The lower file is the upper one, or descends from it by plain copies alone.
+spec fn is_copied_down(survey: Survey, upper: Size, lower: Size) -> Bool {
+  decreases lower
+
+  file = survey.entries.get(lower) else return false
+  lower == upper
+    or (file.holding.origin is :made(making)
+      and file.ancestors.last() is some(source)
+      and source < lower
+      and is_plain_step(survey, source, making.conversion)
+      and is_copied_down(survey, upper, source))
+}
+
+spec fn are_exact_copies(survey: Survey, one: Size, other: Size) -> Bool {
+  survey.entries.get(one) is some(this)
+    and survey.entries.get(other) is some(that)
+    and (every it: Correction {
+      this.lineage.content.corrections.has(it) == that.lineage.content.corrections.has(it)
+    })
+    and any shared in 0..survey.entries.size {
+      is_copied_down(survey, shared, one) and is_copied_down(survey, shared, other)
+    }
+}
+
+spec fn copies_back(survey: Survey, at: Size, route: Route) -> Bool {
+  route.steps.size == 1
+    and is_plain_step(survey, route.source, route.steps[0])
+    and are_exact_copies(survey, route.source, at)
+}
+
+pub proof fn no_exact_backup_is_passed_over(
+  archive: Archive,
+  assessment: Assessment,
+  at: Size,
+  backup: Route,
+) {
+  require is_survey_of(archive, assessment.survey) and at < assessment.verdicts.size
+
+  spec survey = assessment.survey
+  spec file = survey.entries[at]
+
+  require copies_back(survey, at, backup) and works(survey, file, backup)
+  require needs_of(survey, file).are_met_by(backup.content)
+  claim assessment.verdicts[at] is :replaceable(chosen)
+    and (copies_back(survey, at, chosen) or outdoes(survey, file, chosen, backup))
+}
