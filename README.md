@@ -226,8 +226,14 @@ The rules are in site/src/rules, which has no vars or views. These are proved fo
 - An obsolete format can still be read, but not written. An unreadable one can be neither.
 - The best route gives the best copy, up to what the file appears to be. Ties go to the one that
   keeps more of the file's hand corrections, has less foreign retouching, isn't saved as more than
-  it holds (for a master), ends with the file's own conversion, is shorter, and has the richer
-  source, in that order.
+  it holds (for a master), is a single plain copy from an exact copy of the file, ends with the
+  file's own conversion, is shorter, and has the richer source, in that order.
+  - A *plain copy* is a step whose conversion says "keep" for all six qualities, and which leaves
+    the format as it was. Its name doesn't matter.
+  - Two files are *exact copies* if they carry the same hand corrections, and only plain copies lie
+    between them in the outline, upward, downward or through a shared source. The condition of the
+    files between them doesn't matter.
+  - A file's *own conversion* is the last step in its line that wasn't a plain copy, if there is one.
 - Jobs that read an obsolete format come first, then masters, and then the rest.
 - A new record's id is above all the others of its kind, and ids stop at 1,000,000,000. Once a
   collection has that one, no more of that kind can be added.

@@ -59,6 +59,7 @@ pub proof fn no_exact_backup_is_passed_over(
 
   require copies_back(survey, at, backup) and works(survey, file, backup)
   require needs_of(survey, file).are_met_by(backup.content)
+
   claim assessment.verdicts[at] is :replaceable(chosen)
     and (copies_back(survey, at, chosen) or outdoes(survey, file, chosen, backup))
 }

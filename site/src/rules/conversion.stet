@@ -36,6 +36,11 @@ pub fn Conversion.can_read(self, format: Id) -> Bool {
   @reads.is_empty() or @reads.has(format)
 }
 
+// Says whether this keeps every quality of a file in this format, and leaves the format as it was.
+pub fn Conversion.is_plain_copy(self, format: Id) -> Bool {
+  (@writes else format) == format and Quality.all.all(quality => @effects.of(quality) == :keep)
+}
+
 // A file with no resolution has no image, and so has no color, detail or margins either.
 pub fn Conversion.effect_on(self, quality: Quality) -> Effect {
   claim result == match quality {

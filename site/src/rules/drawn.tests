@@ -46,8 +46,10 @@ pub fn padded_collection(seed: u32) -> Archive {
 pub fn backed_up(archive: Archive, seed: u32) -> Archive {
   var rng = random.new(seed), workshop = archive.workshop, files = archive.holdings
   for id in 6..=7 {
-    workshop.conversions[id] =
-      Conversion { ..conversion(edit rng, [tiff, jpeg, png]), effects: keeps }
+    workshop.conversions[id] = Conversion {
+      ..conversion(edit rng, [tiff, jpeg, png]),
+      effects: keeps,
+    }
   }
 
   for id in 8..=12 {

@@ -8,8 +8,15 @@ import ./quality { Quality }
 import ./workshop { Workshop }
 
 // `ancestors` has the positions of the files that it descends from, with the original first. Files
-// are of the same `work` if they descend from the same original, whose id that is.
-pub data Entry { holding: Holding, lineage: Lineage, ancestors: List<Size>, work: Id }
+// are of the same `work` if they descend from the same original, whose id that is. `exemplar` is
+// the position of the last file in its line that wasn't made by a plain copy, and may be its own.
+pub data Entry {
+  holding: Holding,
+  lineage: Lineage,
+  ancestors: List<Size>,
+  work: Id,
+  exemplar: Size,
+}
 
 pub type Survey { pub readonly workshop: Workshop, pub readonly entries: List<Entry> }
   // However long its line is, no file gets back what one of its ancestors was without.
@@ -72,15 +79,19 @@ fn entry_for(archive: Archive, earlier: [Entry], holding: Holding) -> Entry {
       lineage: lineage.of_original(holding, capture),
       ancestors: [],
       work: holding.id,
+      exemplar: earlier.size,
     }
     :made(making) => {
       at = archive.position_of(making.source) else panic("an archive has every copy's source")
       source = earlier[at]
+      used = archive.workshop.conversions[making.conversion]
+      is_plain = used.is_plain_copy(source.lineage.content.format)
       Entry {
         holding,
-        lineage: source.lineage.of_copy(holding, archive.workshop.conversions[making.conversion]),
+        lineage: source.lineage.of_copy(holding, used),
         ancestors: source.ancestors + [Size(at)],
         work: source.work,
+        exemplar: if is_plain { source.exemplar } else { earlier.size },
       }
     }
   }
@@ -102,6 +113,12 @@ pub fn Survey.note_on(self, correction: Correction) -> Text {
 pub fn Survey.can_make_from(self, source: Id, conversion: Id) -> Bool {
   format = @format_of(source) else return false
   @workshop.conversions.get(conversion)?.can_read(format) else false
+}
+
+// Only plain copies lie between the two files, and they carry the same hand corrections.
+pub fn Entry.is_exact_copy_of(self, other: Entry) -> Bool {
+  (own, others) = (@lineage.content.corrections, other.lineage.content.corrections)
+  @exemplar == other.exemplar and own.all(it => others.has(it)) and others.all(it => own.has(it))
 }
 
 // To call a file a master is to say that it has all that its line ever had.

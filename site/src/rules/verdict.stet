@@ -177,16 +177,27 @@ spec fn covers(routes: [Route], needs: Needs, outcomes: [Outcome]) -> Bool {
   }
 }
 
-// Among equals in merit, the best route ends as the file was first made, so that a thumbnail is
-// remade as a thumbnail. Then it's the shortest, and then it has the best source.
-fn rank(survey: Survey, file: Entry, route: Route) -> (Merit, Bool, Int, (Int, Int, Bool)) {
-  is_as_before = file.holding.origin is :made(making) and route.steps.last() == making.conversion
+// Among equals in merit, the best route restores the file from a backup. Next it ends as the file
+// was first made, plain copies aside, so that a thumbnail and its backup are remade as thumbnails.
+// Then it's the shortest, and then it has the best source.
+fn rank(survey: Survey, file: Entry, route: Route) -> (Merit, Bool, Bool, Int, (Int, Int, Bool)) {
+  is_as_before = survey.entries[file.exemplar].holding.origin is :made(making)
+    and route.steps.last() == making.conversion
   (
     merit(file, route.content),
+    not restores(survey, file, route),
     not is_as_before,
     route.steps.size,
     source_rank(survey, survey.entries[route.source].lineage),
   )
+}
+
+// Says whether the route is a single plain copy from an exact copy of the file.
+pub fn restores(survey: Survey, file: Entry, route: Route) -> Bool {
+  [step] = route.steps else return false
+  source = survey.entries[route.source]
+  source.is_exact_copy_of(file)
+    and survey.workshop.conversions[step].is_plain_copy(source.lineage.content.format)
 }
 
 type Merit = (Int, Int, Int)

@@ -46,6 +46,19 @@ test "a thumbnail is remade as a thumbnail, by way of a file that has gone if ne
     == "1: Shrink, Thumbnail"
 }
 
+test "a step is a plain copy by what it does to the file, whatever its conversion is named" {
+  // "To PNG" keeps everything, so it's a plain copy of a PNG and of nothing else.
+  var workshop = small_workshop()
+  workshop.conversions[duplicate].is_available = false
+  workshop.conversions[to_png].reads = []
+  files = [original(1), made(2, 1, to_png), made(3, 2, to_png), made(4, 1, to_png)]
+  expect judge(files, workshop: workshop)[1..] == ["3: To PNG", "2: To PNG", "1: To PNG"]
+
+  // A limit that takes nothing from this file still doesn't keep the quality.
+  workshop.conversions[to_png].effects.color = :reduce(4)
+  expect judge(files, workshop: workshop)[1..] == ["1: To PNG", "1: To PNG", "1: To PNG"]
+}
+
 test "a conversion that's no longer available is no route" {
   var workshop = small_workshop()
   workshop.conversions[shrink].is_available = false
@@ -190,6 +203,17 @@ test "a master takes a longer way that pads nothing, and any other file is remad
 
   expect judge(upscaled_master(), workshop: workshop)[2] == "2: To PNG, To TIFF"
   expect judge(upscaled_master(is_master: false), workshop: workshop)[2] == "2: Upscale"
+}
+
+test "a master's backup is passed over for a way that pads nothing, and any other file's isn't" {
+  var workshop = small_workshop()
+  workshop.conversions[7] = Conversion { name: "To TIFF", writes: tiff, effects: keeps }
+  routes = [true, false].map(is_master => {
+    files = upscaled_master(is_master: is_master) + [made(4, 3, duplicate)]
+    judge(files, workshop: workshop)[2]
+  })
+
+  expect routes == ["2: To TIFF", "4: Duplicate"]
 }
 
 test "a master's route may take the padding off again, but not at the cost of what it holds" {

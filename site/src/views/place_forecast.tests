@@ -1,6 +1,7 @@
 import test_tabs { BrowserTab, css }
 import ../steps {
-  add_place, back_up, go_to, in_file, inspected, mark, no_place, open_page, put_in, select, status, statuses,
+  add_place, back_up, go_to, in_file, inspected, mark, no_place, open_page, put_in, select, status,
+  statuses,
 }
 
 with test_tabs
