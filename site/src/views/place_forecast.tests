@@ -161,14 +161,19 @@ test "an intact file that already can't be remade is lost with its place" {
   }
 }
 
-test "a replaced file is lost with its heir, and is rescued once it's still needed" {
-  set_time_limit(60s)
+fn with_vault_copy_remade() -> BrowserTab {
   tab = open_page()
   go_to(tab, "Formats")
   tab.click("JPEG 2000 is obsolete")
   go_to(tab, "Plan")
   tab.type("Place for new copies", "Tape vault")
   tab.click("Record as done: Vault copy")
+  tab
+}
+
+test "a replaced file is lost with its heir, and is rescued once it's still needed" {
+  set_time_limit(60s)
+  tab = with_vault_copy_remade()
   show(tab, "Tape vault")
   expect listed(tab, :lost) == [chart, tide_tables] and listed(tab, :rescue) == [chart, tide_tables]
   expect listed(tab, :remade) == ["Vault copy (remade)"]
@@ -194,6 +199,39 @@ test "a replaced file is lost with its heir, and is rescued once it's still need
   expect status(tab, 2) == "Still needed"
   show(tab, "Tape vault")
   expect listed(tab, :lost) == five and listed(tab, :rescue) == ["Vault copy", chart, tide_tables]
+}
+
+test "a replaced file is lost if its heir could only be remade as a poorer copy" {
+  set_time_limit(60s)
+  tab = with_vault_copy_remade()
+  go_to(tab, "Outline")
+  mark(tab, 1, "Not kept")
+  select(tab, 19)
+  tab.type("Required color", "24-bit color")
+  tab.type("Required margins", "The whole page")
+  show(tab, "Tape vault")
+  expect listed(tab, :lost) == ["Vault copy", chart, tide_tables]
+  expect listed(tab, :remade) == ["Vault copy (remade)"] and listed(tab, :replaced).is_empty()
+  expect notes(tab, 19)[0].starts_with("From Cropped pages, in Main store: ")
+  expect listed(tab, :rescue) == ["Vault copy (remade)", chart, tide_tables]
+  expect tab.texts(css("tr:has([aria-current=true]) td"))[3..6] == ["3", "1", "0"]
+  reason = "It’s been replaced, but its heir Vault copy (remade) would be of no use, and a new copy of it would fall short of this file’s requirements."
+  expect notes(tab, 2) == [reason]
+  tab.click("Download the forecast")
+  expect tab.downloads()[0].text().contains("LOST FOR GOOD\n- Vault copy ({herbal})\n  {reason}\n")
+
+  go_to(tab, "Outline")
+  select(tab, 2)
+  expect status(tab, 2) == "Replaced"
+  expect inspected(tab, "p.caution strong") == ["Losing Tape vault would lose this file for good."]
+
+  // The lowered requirements do no harm while a full copy could be made.
+  mark(tab, 1, "Intact")
+  select(tab, 2)
+  expect inspected(tab, "p.caution").is_empty()
+  show(tab, "Tape vault")
+  expect listed(tab, :replaced) == ["Vault copy"]
+  expect listed(tab, :lost) == [chart, tide_tables] and listed(tab, :rescue) == [chart, tide_tables]
 }
 
 test "a route that would make a false master says so, on the page and in the download" {
