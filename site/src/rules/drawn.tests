@@ -92,6 +92,22 @@ pub fn placed_collection(seed: u32) -> Archive {
   archive_of(files, workshop: workshop)
 }
 
+// The officer has since asked less of many replacements than of the files that they replace.
+pub fn lowered_collection(seed: u32) -> Archive {
+  archive = placed_collection(seed)
+  var rng = random.new(seed), files = archive.holdings
+  for edit drawn in files {
+    if drawn.replaces is none { continue }
+    drawn.requirements.levels.resolution = pick(edit rng, [some(0), some(2), none])
+    drawn.requirements.levels.text = pick(edit rng, [some(0), none])
+    drawn.requirements.accepts_foreign_retouching = rng.below(2) == 0
+  }
+
+  waives = files.map(it => it.replaces is not none and rng.below(2) == 0)
+  archive_of(files, workshop: archive.workshop)
+    .waiving((at, correction) => waives[at] or files[at].requirements.waived.has(correction))
+}
+
 fn conversion(edit rng: Rng, formats: [Id]) -> Conversion {
   Conversion {
     name: "Drawn",

@@ -6,7 +6,14 @@ import ./plan { plan_for }
 import ./workshop { Place }
 
 test "each forecast is what damaging its struck files would bring" (seed: u32) {
-  archive = drawn.placed_collection(seed)
+  expect_true_forecasts(drawn.placed_collection(seed))
+}
+
+test "and so it is where heirs require less than the files that they replace" (seed: u32) {
+  expect_true_forecasts(drawn.lowered_collection(seed))
+}
+
+fn expect_true_forecasts(archive: Archive) {
   exposure = Exposure.of(Survey.of(archive))
   for place in 1..=3 {
     forecast = exposure.forecast(place)

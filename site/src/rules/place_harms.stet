@@ -2,6 +2,7 @@
 import ./archive { Archive }
 import ./assessment { Assessment }
 import ./consent { a_kept_outline_keeps_every_line, keeps_the_outline, only_damages, only_places }
+import ./content { Content }
 import ./conversion { Id }
 import ./descent { a_kept_line_holds_the_same, the_survey_finds_what_is_borne }
 import ./edits { intact_in, with_place_lost }
@@ -12,9 +13,11 @@ import ./mishap {
   has_distinct_files, has_same_files, heirs_stay_heirs, is_after_damage, is_lost_for_good,
   is_same_file,
 }
-import ./needs { has_surviving_heir }
+import ./needs { follows, has_surviving_heir, survives }
+import ./quality { Quality }
 import ./rescue { is_only_hope, is_rescue }
-import ./survey { Survey, is_survey_of }
+import ./search { run }
+import ./survey { Entry, Survey, is_survey_of }
 
 // A collection before and after some of its intact files are marked damaged.
 pub data Mishap {
@@ -52,6 +55,45 @@ pub proof fn the_lists_are_what_would_follow(
 
   lifelines_decide(mishap)
   heirs_stay_heirs(mishap.was.survey, mishap.now.survey, at)
+}
+
+// Nobody saves a file that's "Already replaced". So a file of its work has to survive that has all
+// it requires, or from which a copy that does could be made.
+pub proof fn nothing_unique_is_already_replaced(
+  mishap: Mishap,
+  place: Id,
+  forecast: Forecast,
+  at: Size,
+) {
+  require mishap.is_real() and is_forecast(mishap.was.survey, place, forecast)
+  require mishap.damaged == forecast.struck and at < forecast.struck.size
+  require forecast.replaced.has(at)
+
+  spec survey = mishap.now.survey
+  spec file = survey.entries[at]
+  claim any left in survey.entries {
+    left.work == file.work and survives(survey, left) and any steps: List<Id> {
+      run(survey.workshop, left.lineage.content, steps) is some(made)
+        and lacks_nothing(survey, made, file)
+    }
+  }
+
+  the_lists_are_what_would_follow(mishap, place, forecast, at)
+}
+
+// Any retouching is the file's own, or is accepted, or was done on one of its replacements.
+spec fn lacks_nothing(survey: Survey, made: Content, file: Entry) -> Bool {
+  (had, required) = (file.lineage.content, file.holding.requirements)
+  (every quality: Quality {
+    made.holds.of(quality) >= (required.levels.of(quality) else had.holds.of(quality))
+  })
+    and (every it in had.corrections { made.corrections.has(it) or required.waived.has(it) })
+    and every it in made.corrections {
+      it.part != :image
+        or had.corrections.has(it)
+        or required.accepts_foreign_retouching
+        or follows(survey, it.file, file.holding.id)
+    }
 }
 
 // The forecast is the officer's only warning, so the loss itself mustn't be any worse.

@@ -1,8 +1,16 @@
+import ./archive { Archive }
 import ./drawn
 import ./forecast_model
 
 test "the rescue list is what's left when each file is taken off in turn" (seed: u32) {
-  archive = drawn.placed_collection(seed)
+  expect_the_same_lists(drawn.placed_collection(seed))
+}
+
+test "and so it is where heirs require less than the files that they replace" (seed: u32) {
+  expect_the_same_lists(drawn.lowered_collection(seed))
+}
+
+fn expect_the_same_lists(archive: Archive) {
   exposure = Exposure.of(Survey.of(archive))
   for place in 1..=2 {
     expect rescue_list(exposure, exposure.forecast(place))
