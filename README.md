@@ -156,7 +156,9 @@ The rules are in site/src/rules, which has no vars or views. These are proved fo
   have no place. Its forecast supposes that they're all damaged, and has three lists:
   - *Lost for good:* each struck file that would read "Can't be remade", and any other that would
     newly read so. Also each struck file that would read "Replaced", unless an heir that meets its
-    requirements would be intact and readable, or "To remake".
+    requirements would be intact and readable, or would be "To remake" and could be remade as a
+    copy that meets them too. That copy is judged as any heir is, so its format doesn't matter. Any
+    route that remakes the heir counts, and not just the one that's listed for it.
   - *Could be remade:* each struck file that would read "To remake".
   - *Already replaced:* the other struck files.
 - The *rescue list* starts with every struck file saved, and each is taken off in turn if nothing is
@@ -168,9 +170,6 @@ The rules are in site/src/rules, which has no vars or views. These are proved fo
 
 ### Open questions
 
-- Should a replaced file count as lost if its heir is only "To remake" because the heir's
-  requirements were lowered? The new copy may then lack what the old file has. As the rule is
-  worded, the file is "Already replaced", and isn't put on the rescue list.
 - Should saving a place leave an original's levels alone if its image has no color, detail or
   margins? Only a hand-edited collection has such a file. Its form shows the lowest level of those,
   and saves what it shows, whichever field was changed.

@@ -65,7 +65,7 @@ fn lost_line(now: Assessment, foreseen: Forecast, at: Size) -> Line {
   (survey, file) = (now.survey, now.survey.entries[at])
   var line = line_for(survey, foreseen, at)
   if now.status(at) == :replaced {
-    line.notes.push(lost_heirs(survey, file))
+    line.notes.push(lost_heirs(now, file))
     return line
   }
 
@@ -79,10 +79,29 @@ fn lost_line(now: Assessment, foreseen: Forecast, at: Size) -> Line {
   line
 }
 
-fn lost_heirs(survey: Survey, file: Entry) -> Text {
-  heirs = good_heirs_of(survey, file).map(at => survey.entries[at].holding.name)
+// The file is lost, so any heir that could be remade would fall short of it.
+fn lost_heirs(now: Assessment, file: Entry) -> Text {
+  heirs = good_heirs_of(now.survey, file)
+  poorer = heirs.filter(at => now.status(at) == :to_remake)
+  gone = heirs.filter(at => not poorer.has(at))
+  var fates = List<Text>()
+  if not gone.is_empty() {
+    fates.push("{heirs_named(now.survey, gone)} would be of no use, and couldn’t be remade.")
+  }
+
+  if not poorer.is_empty() {
+    which = if poorer.size == 1 { "it" } else { "each" }
+    fates.push(
+      "{heirs_named(now.survey, poorer)} would be of no use, and a new copy of {which} would fall short of this file’s requirements."
+    )
+  }
+
+  "It’s been replaced, but its {fates.join(" Its ")}"
+}
+
+fn heirs_named(survey: Survey, heirs: [Size]) -> Text {
   noun = if heirs.size == 1 { "heir" } else { "heirs" }
-  "It’s been replaced, but its {noun} {explain.in_a_list(heirs)} would be of no use, and couldn’t be remade."
+  "{noun} {explain.in_a_list(heirs.map(at => survey.entries[at].holding.name))}"
 }
 
 fn remade_line(now: Assessment, foreseen: Forecast, at: Size) -> Line {

@@ -4,7 +4,7 @@
 import ./conversion { Id }
 import ./needs {
   good_heirs_of, has_replacement, is_enough_for, is_heir, is_usable, may_be_source, must_be_remade,
-  needs_of, survives,
+  needs_of, needs_of_heir, survives, would_do_for,
 }
 import ./search { Outcome, are_all_outcomes, is_real, outcomes_from }
 import ./survey { Entry, Survey }
@@ -31,9 +31,19 @@ pub spec fn is_good_heir(survey: Survey, heir: Size, file: Entry) -> Bool {
     and is_enough_for(survey, survey.entries[heir], file)
 }
 
-pub spec fn keeps_alive(survey: Survey, other: Size, heir: Size) -> Bool {
-  file = survey.entries.get(heir) else return false
-  (other == heir and survives(survey, file)) or can_make(survey, other, file)
+// Some one route from the source remakes the heir, as a copy that would do for the old file too.
+pub spec fn can_make_for(survey: Survey, source: Size, heir: Entry, file: Entry) -> Bool {
+  start = survey.entries.get(source) else return false
+  is_usable(survey, start, heir) and any outcome: Outcome {
+    is_real(survey.workshop, start.lineage.content, outcome)
+      and needs_of(survey, heir).are_met_by(outcome.content)
+      and would_do_for(survey, heir.holding.id, outcome.content, file)
+  }
+}
+
+pub spec fn keeps_alive(survey: Survey, other: Size, heir: Size, file: Entry) -> Bool {
+  newer = survey.entries.get(heir) else return false
+  (other == heir and survives(survey, newer)) or can_make_for(survey, other, newer, file)
 }
 
 pub spec fn is_lifeline(survey: Survey, other: Size, at: Size) -> Bool {
@@ -43,7 +53,7 @@ pub spec fn is_lifeline(survey: Survey, other: Size, at: Size) -> Bool {
   if has_replacement(survey, file) {
     is_intact
       and (other == at or any heir in 0..survey.entries.size {
-        is_good_heir(survey, heir, file) and keeps_alive(survey, other, heir)
+        is_good_heir(survey, heir, file) and keeps_alive(survey, other, heir, file)
       })
   } else {
     (file.holding.condition != :not_kept and can_make(survey, other, file))
@@ -117,11 +127,12 @@ fn lifelines_given(survey: Survey, at: Size, outcomes: [List<Outcome>]) -> List<
     for done, heir in heirs {
       invariant every other in 0..survey.entries.size {
         lifelines.has(other)
-          == (other == at or any earlier in heirs[..done] { keeps_alive(survey, other, earlier) })
+          == (other == at
+            or any earlier in heirs[..done] { keeps_alive(survey, other, earlier, file) })
       }
 
       if survives(survey, survey.entries[heir]) { lifelines.push(heir) }
-      lifelines.append(sources_for(survey, survey.entries[heir], outcomes))
+      lifelines.append(sources_for_heir(survey, survey.entries[heir], file, outcomes))
     }
 
     return lifelines
@@ -154,6 +165,25 @@ fn sources_for(survey: Survey, file: Entry, outcomes: [List<Outcome>]) -> List<S
   }
 
   sources
+}
+
+// The heir may require less than the file does, so a copy has to meet the needs of both.
+fn sources_for_heir(
+  survey: Survey,
+  heir: Entry,
+  file: Entry,
+  outcomes: [List<Outcome>],
+) -> List<Size> {
+  proved require is_searched(survey, heir.work, outcomes)
+  claim every at in result { at < survey.entries.size }
+  claim every at in 0..survey.entries.size {
+    result.has(at) == can_make_for(survey, at, heir, file)
+  }
+
+  (own, inherited) = (needs_of(survey, heir), needs_of_heir(survey, heir.holding.id, file))
+  sources_for(survey, heir, outcomes).filter(
+    at => outcomes[at].any(it => own.are_met_by(it.content) and inherited.are_met_by(it.content))
+  )
 }
 
 proof fn the_search_settles_it(survey: Survey, at: Size, file: Entry, outcomes: [Outcome]) {

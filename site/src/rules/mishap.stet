@@ -3,7 +3,7 @@ import ./assessment { Assessment }
 import ./content { Content }
 import ./conversion { Id, highest_id }
 import ./lifelines {
-  can_make, has_source, is_good_heir, is_lifeline, keeps_alive, takes_every_lifeline,
+  can_make, can_make_for, has_source, is_good_heir, is_lifeline, keeps_alive, takes_every_lifeline,
 }
 import ./needs {
   follows, has_replacement, is_enough_for, is_heir, needs_of, stands_in_for, survives,
@@ -18,15 +18,19 @@ pub spec fn is_lost_for_good(was: Assessment, struck: [Bool], now: Assessment, a
   match now.reads(at) {
     :beyond_reach => struck.get(at) == true or was.reads(at) != :beyond_reach
     :replaced => struck.get(at) == true and not any heir in 0..now.verdicts.size {
-      is_good_heir(now.survey, heir, now.survey.entries[at]) and lives_on(now, heir)
+      is_good_heir(now.survey, heir, now.survey.entries[at]) and lives_on(now, heir, at)
     }
     else => false
   }
 }
 
-spec fn lives_on(now: Assessment, heir: Size) -> Bool {
-  heir < now.verdicts.size
-    and (survives(now.survey, now.survey.entries[heir]) or now.reads(heir) == :to_remake)
+// The heir survives, or can be remade as a copy that would do for the file at `at`.
+spec fn lives_on(now: Assessment, heir: Size, at: Size) -> Bool {
+  newer = now.survey.entries.get(heir) else return false
+  file = now.survey.entries.get(at) else return false
+  survives(now.survey, newer)
+    or (now.reads(heir) == :to_remake
+      and any source in 0..now.verdicts.size { can_make_for(now.survey, source, newer, file) })
 }
 
 // The struck files were intact and are now damaged. Nothing else that decides a status has changed.
@@ -114,12 +118,12 @@ proof fn a_replaced_file_goes_with_its_heirs(
   heirs_stay_heirs(was.survey, now.survey, at)
   prove every heir in 0..struck.size {
     if is_good_heir(was.survey, heir, was.survey.entries[at]) {
-      lives_on(now, heir) == any other in 0..struck.size {
-        keeps_alive(was.survey, other, heir) and not struck[other]
+      lives_on(now, heir, at) == any other in 0..struck.size {
+        keeps_alive(was.survey, other, heir, was.survey.entries[at]) and not struck[other]
       }
     }
   } by {
-    an_heir_needs_a_spared_file(was, struck, now, heir)
+    an_heir_needs_a_spared_file(was, struck, now, heir, at)
   }
 
   prove is_lifeline(was.survey, at, at) == (was.survey.entries[at].holding.condition == :intact)
@@ -127,18 +131,25 @@ proof fn a_replaced_file_goes_with_its_heirs(
   prove every other in 0..struck.size {
     if struck[at] and not struck[other] and is_lifeline(was.survey, other, at) {
       any heir in 0..struck.size {
-        is_good_heir(was.survey, heir, was.survey.entries[at]) and lives_on(now, heir)
+        is_good_heir(was.survey, heir, was.survey.entries[at]) and lives_on(now, heir, at)
       }
     }
   }
 }
 
-proof fn an_heir_needs_a_spared_file(was: Assessment, struck: [Bool], now: Assessment, heir: Size) {
+proof fn an_heir_needs_a_spared_file(
+  was: Assessment,
+  struck: [Bool],
+  now: Assessment,
+  heir: Size,
+  at: Size,
+) {
   require is_after_damage(was.survey, struck, now.survey) and has_distinct_files(was.survey)
   require heir < was.verdicts.size and not has_replacement(was.survey, was.survey.entries[heir])
-  require was.survey.entries[heir].holding.condition != :not_kept
-  claim lives_on(now, heir)
-    == any other in 0..struck.size { keeps_alive(was.survey, other, heir) and not struck[other] }
+  require was.survey.entries[heir].holding.condition != :not_kept and at < was.verdicts.size
+  claim lives_on(now, heir, at) == any other in 0..struck.size {
+    keeps_alive(was.survey, other, heir, was.survey.entries[at]) and not struck[other]
+  }
 
   heirs_stay_heirs(was.survey, now.survey, heir)
   a_route_needs_a_spared_source(was, struck, now, heir)

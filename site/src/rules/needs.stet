@@ -64,15 +64,14 @@ pub fn Needs.are_met_by(self, content: Content) -> Bool {
 pub spec fn stands_in_for(newer: Entry, file: Entry) -> Bool {
   newer.holding.replaces == file.holding.id
     and newer.work == file.work
-    and has_all_required(newer, file)
+    and has_all_required(newer.lineage.content, file)
     and every correction in newer.lineage.content.corrections {
       is_welcome_in(correction, file) or correction.file == newer.holding.id
     }
 }
 
-spec fn has_all_required(newer: Entry, file: Entry) -> Bool {
-  (had, has) = (file.lineage.content, newer.lineage.content)
-  required = file.holding.requirements
+spec fn has_all_required(has: Content, file: Entry) -> Bool {
+  (had, required) = (file.lineage.content, file.holding.requirements)
   (every quality: Quality {
     has.holds.of(quality) >= (required.levels.of(quality) else had.holds.of(quality))
   })
@@ -115,16 +114,24 @@ pub spec fn follows(survey: Survey, later: Id, earlier: Id) -> Bool {
   }
 }
 
-fn leads_to(survey: Survey, earlier: Id, later: Id) -> Bool {
+// Returns the line of replacements from one file to another, with both ends, if there is one.
+fn line_between(survey: Survey, earlier: Id, later: Id) -> List<Id> {
   decreases highest_id - earlier
-  claim result == follows(survey, later, earlier)
-
-  if later == earlier { return true }
-  for next in survey.entries {
-    if next.holding.replaces == earlier and leads_to(survey, next.holding.id, later) { return true }
+  claim result.is_empty() == not follows(survey, later, earlier)
+  claim every id: Id {
+    result.has(id) == (follows(survey, id, earlier) and follows(survey, later, id))
   }
 
-  false
+  if later == earlier { return [earlier] }
+  var line = List<Id>()
+  for next in survey.entries {
+    if next.holding.replaces == earlier {
+      line.append(line_between(survey, next.holding.id, later))
+    }
+  }
+
+  if not line.is_empty() { line.push(earlier) }
+  line
 }
 
 // A file's heir is its replacement or, if that's replaced in its turn, that one's heir. One that
@@ -158,35 +165,37 @@ pub spec fn has_replacement(survey: Survey, file: Entry) -> Bool {
   }
 }
 
-// The heir meets the file's own requirements, whatever was settled for in between. Retouching that
-// was done on a replacement along the way is no obstacle.
+// The heir meets the file's own requirements, whatever was settled for in between.
 pub spec fn is_enough_for(survey: Survey, heir: Entry, file: Entry) -> Bool {
-  has_all_required(heir, file) and every correction in heir.lineage.content.corrections {
+  would_do_for(survey, heir.holding.id, heir.lineage.content, file)
+}
+
+// `has` is what the heir holds, or what a new copy of it would. Retouching that was done on a
+// replacement along the way is no obstacle.
+pub spec fn would_do_for(survey: Survey, heir: Id, has: Content, file: Entry) -> Bool {
+  has_all_required(has, file) and every correction in has.corrections {
     is_welcome_in(correction, file)
       or (follows(survey, correction.file, file.holding.id)
-        and follows(survey, heir.holding.id, correction.file))
+        and follows(survey, heir, correction.file))
   }
+}
+
+// Returns what the file asks of this heir, and so of any new copy of it.
+pub fn needs_of_heir(survey: Survey, heir: Id, file: Entry) -> Needs {
+  claim every has: Content {
+    result.are_met_by(has) == would_do_for(survey, heir, has, file)
+  }
+
+  line = line_between(survey, file.holding.id, heir)
+  needs_of(survey, file).of_replacement(line.map(id => Correction { file: id, part: :image }))
 }
 
 fn meets_needs_of(survey: Survey, heir: Entry, file: Entry) -> Bool {
   claim result == is_enough_for(survey, heir, file)
 
-  var along_the_way = List<Correction>()
-  for done, correction in heir.lineage.content.corrections {
-    invariant every it: Correction {
-      along_the_way.has(it)
-        == (heir.lineage.content.corrections[..done].has(it)
-          and follows(survey, it.file, file.holding.id)
-          and follows(survey, heir.holding.id, it.file))
-    }
-
-    if leads_to(survey, file.holding.id, correction.file)
-        and leads_to(survey, correction.file, heir.holding.id) {
-      along_the_way.push(correction)
-    }
-  }
-
-  needs_of(survey, file).of_replacement(along_the_way).are_met_by(heir.lineage.content)
+  // Most heirs have no retouching to excuse, which saves tracing their line.
+  needs_of(survey, file).of_replacement([]).are_met_by(heir.lineage.content)
+    or needs_of_heir(survey, heir.holding.id, file).are_met_by(heir.lineage.content)
 }
 
 fn heirs_of(survey: Survey, file: Entry) -> List<Size> {
@@ -272,7 +281,7 @@ pub fn replacement_of(survey: Survey, file: Entry) -> read Entry? {
 
     if not is_good_replacement(survey, other, file) { continue }
     if other.holding.condition == :not_kept and not is_replaced(survey, other) { continue }
-    if leads_to(survey, other.holding.id, heir) { return other }
+    if not line_between(survey, other.holding.id, heir).is_empty() { return other }
   }
 
   none
