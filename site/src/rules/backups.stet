@@ -7,7 +7,7 @@ import ./conversion { Id }
 import ./needs { needs_of }
 import ./quality { Quality }
 import ./survey { Survey, is_survey_of }
-import ./verdict { Route, outdoes, works }
+import ./verdict { Route, outdoes, restores, works }
 
 spec fn is_plain_step(survey: Survey, source: Size, step: Id) -> Bool {
   survey.entries.get(source) is some(input)
@@ -62,4 +62,36 @@ pub proof fn no_exact_backup_is_passed_over(
 
   claim assessment.verdicts[at] is :replaceable(chosen)
     and (copies_back(survey, at, chosen) or outdoes(survey, file, chosen, backup))
+
+  restoring_is_copying_back(archive, survey, at, backup)
+  if assessment.verdicts[at] is :replaceable(chosen) {
+    restoring_is_copying_back(archive, survey, at, chosen)
+  }
+}
+
+proof fn restoring_is_copying_back(archive: Archive, survey: Survey, at: Size, route: Route) {
+  require is_survey_of(archive, survey) and at < survey.entries.size
+  require works(survey, survey.entries[at], route)
+  claim restores(survey, survey.entries[at], route) == copies_back(survey, at, route)
+
+  plain_copies_share_an_exemplar(archive, survey, at)
+  plain_copies_share_an_exemplar(archive, survey, route.source)
+  (source, file) = (survey.entries[route.source], survey.entries[at])
+  prove if are_exact_copies(survey, route.source, at) { source.exemplar == file.exemplar }
+  prove are_exact_copies(survey, route.source, at) == source.is_exact_copy_of(file)
+}
+
+proof fn plain_copies_share_an_exemplar(archive: Archive, survey: Survey, at: Size) {
+  require is_survey_of(archive, survey) and at < survey.entries.size
+  decreases at
+
+  spec exemplar = survey.entries[at].exemplar
+  claim is_copied_down(survey, exemplar, at)
+  claim every upper, file in survey.entries {
+    if is_copied_down(survey, upper, at) { file.exemplar == exemplar }
+  }
+
+  if survey.entries[at].ancestors.last() is some(source) {
+    plain_copies_share_an_exemplar(archive, survey, source)
+  }
 }

@@ -38,6 +38,10 @@ pub fn Conversion.can_read(self, format: Id) -> Bool {
 
 // Says whether this keeps every quality of a file in this format, and leaves the format as it was.
 pub fn Conversion.is_plain_copy(self, format: Id) -> Bool {
+  claim result
+    == ((@writes is none or @writes == format)
+      and every quality: Quality { @effects.of(quality) == :keep })
+
   (@writes else format) == format and Quality.all.all(quality => @effects.of(quality) == :keep)
 }
 

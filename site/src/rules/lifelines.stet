@@ -141,6 +141,8 @@ fn lifelines_given(survey: Survey, at: Size, outcomes: [List<Outcome>]) -> List<
   if file.holding.condition == :not_kept { return [] }
   sources = sources_for(survey, file, outcomes)
 
+  prove sources.is_empty() == not has_source(survey, file)
+
   // A file that reads "To remake" is lost with its last source, even if it's intact itself.
   is_to_remake = must_be_remade(survey, file) and not sources.is_empty()
   if is_intact and not is_to_remake { sources + [at] } else { sources }
@@ -181,6 +183,15 @@ fn sources_for_heir(
   }
 
   (own, inherited) = (needs_of(survey, heir), needs_of_heir(survey, heir.holding.id, file))
+  prove every at in 0..survey.entries.size {
+    can_make_for(survey, at, heir, file)
+      == (can_make(survey, at, heir) and any it in outcomes[at] {
+        own.are_met_by(it.content) and inherited.are_met_by(it.content)
+      })
+  } by {
+    the_search_settles_both(survey, at, heir, file, outcomes[at])
+  }
+
   sources_for(survey, heir, outcomes).filter(
     at => outcomes[at].any(it => own.are_met_by(it.content) and inherited.are_met_by(it.content))
   )
@@ -198,6 +209,28 @@ proof fn the_search_settles_it(survey: Survey, at: Size, file: Entry, outcomes: 
 
   claim can_make(survey, at, file)
     == (may_be_source(survey, source, file) and any it in outcomes { needs.are_met_by(it.content) })
+}
+
+proof fn the_search_settles_both(
+  survey: Survey,
+  at: Size,
+  heir: Entry,
+  file: Entry,
+  outcomes: [Outcome],
+) {
+  require at < survey.entries.size
+
+  spec source = survey.entries[at]
+
+  require if source.work == heir.work {
+    are_all_outcomes(survey.workshop, source.lineage.content, outcomes)
+  }
+
+  claim can_make_for(survey, at, heir, file)
+    == (can_make(survey, at, heir) and any it in outcomes {
+      needs_of(survey, heir).are_met_by(it.content)
+        and would_do_for(survey, heir.holding.id, it.content, file)
+    })
 }
 
 pub proof fn the_list_settles_it(survey: Survey, listed: [Size], struck: [Bool], at: Size) {

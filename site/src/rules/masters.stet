@@ -118,6 +118,10 @@ proof fn corrections_come_from_earlier_files(archive: Archive, survey: Survey, a
 
   if file.ancestors.last() is some(source) {
     corrections_come_from_earlier_files(archive, survey, source)
+    prove source < at and archive.position_of(file.holding.id) == at
+    prove every it in file.lineage.content.corrections {
+      it.file == file.holding.id or survey.entries[source].lineage.content.corrections.has(it)
+    }
   }
 }
 

@@ -6,7 +6,7 @@ import ./lifelines {
   can_make, can_make_for, has_source, is_good_heir, is_lifeline, keeps_alive, takes_every_lifeline,
 }
 import ./needs {
-  follows, has_replacement, is_enough_for, is_heir, needs_of, stands_in_for, survives,
+  follows, has_replacement, is_enough_for, is_heir, needs_of, stands_in_for, survives, would_do_for,
 }
 import ./search { Outcome, is_real }
 import ./survey { Entry, Survey }
@@ -25,7 +25,7 @@ pub spec fn is_lost_for_good(was: Assessment, struck: [Bool], now: Assessment, a
 }
 
 // The heir survives, or can be remade as a copy that would do for the file at `at`.
-spec fn lives_on(now: Assessment, heir: Size, at: Size) -> Bool {
+pub spec fn lives_on(now: Assessment, heir: Size, at: Size) -> Bool {
   newer = now.survey.entries.get(heir) else return false
   file = now.survey.entries.get(at) else return false
   survives(now.survey, newer)
@@ -152,7 +152,54 @@ proof fn an_heir_needs_a_spared_file(
   }
 
   heirs_stay_heirs(was.survey, now.survey, heir)
-  a_route_needs_a_spared_source(was, struck, now, heir)
+  a_route_needs_a_source(now, heir)
+  prove every source in 0..struck.size {
+    can_make_for(now.survey, source, now.survey.entries[heir], now.survey.entries[at])
+      == (can_make_for(was.survey, source, was.survey.entries[heir], was.survey.entries[at])
+        and not struck[source])
+  } by {
+    a_spared_source_serves_both(was.survey, struck, now.survey, source, heir, at)
+  }
+}
+
+proof fn a_spared_source_serves_both(
+  was: Survey,
+  struck: [Bool],
+  now: Survey,
+  source: Size,
+  heir: Size,
+  at: Size,
+) {
+  require is_after_damage(was, struck, now) and has_distinct_files(was)
+  require source < was.entries.size and heir < was.entries.size and at < was.entries.size
+  claim can_make_for(now, source, now.entries[heir], now.entries[at])
+    == (can_make_for(was, source, was.entries[heir], was.entries[at]) and not struck[source])
+
+  heirs_stay_heirs(was, now, heir)
+  prove is_same_file(was.entries[source], now.entries[source])
+  a_copy_stays_good_enough(was, now, heir, heir)
+  a_copy_stays_good_enough(was, now, heir, at)
+}
+
+proof fn a_copy_stays_good_enough(was: Survey, now: Survey, heir: Size, at: Size) {
+  require has_same_files(was, now) and identical(now.workshop, was.workshop)
+  require heir < was.entries.size and at < was.entries.size
+
+  spec before = was.entries[at]
+  spec after = now.entries[at]
+  spec id = was.entries[heir].holding.id
+  claim every made: Content {
+    needs_of(now, after).are_met_by(made) == needs_of(was, before).are_met_by(made)
+  }
+
+  claim every made: Content {
+    would_do_for(now, id, made, after) == would_do_for(was, id, made, before)
+  }
+
+  prove is_same_file(before, after)
+  prove every later: Id {
+    every earlier: Id { follows(now, later, earlier) == follows(was, later, earlier) }
+  }
 }
 
 pub proof fn a_route_needs_a_source(assessment: Assessment, at: Size) {

@@ -124,7 +124,18 @@ fn line_between(survey: Survey, earlier: Id, later: Id) -> List<Id> {
 
   if later == earlier { return [earlier] }
   var line = List<Id>()
-  for next in survey.entries {
+  for done, next in survey.entries {
+    invariant line.is_empty() == not any it in survey.entries[..done] {
+      it.holding.replaces == earlier and follows(survey, later, it.holding.id)
+    }
+
+    invariant every id: Id {
+      line.has(id)
+        == (follows(survey, later, id) and any it in survey.entries[..done] {
+          it.holding.replaces == earlier and follows(survey, id, it.holding.id)
+        })
+    }
+
     if next.holding.replaces == earlier {
       line.append(line_between(survey, next.holding.id, later))
     }

@@ -17,8 +17,15 @@ pub spec fn saved_as(workshop: Workshop, start: Levels, steps: [Id]) -> Levels {
 
 // Returns what a copy would be saved as after these conversions.
 pub fn looks_after(workshop: Workshop, source: Lineage, steps: [Id]) -> Levels {
+  claim result == saved_as(workshop, source.looks, steps)
+
   var looks = source.looks
-  for step in steps { looks = workshop.conversions[step].looks_after(looks) }
+  for done, step in steps {
+    invariant looks == saved_as(workshop, source.looks, steps[..done])
+
+    looks = workshop.conversions[step].looks_after(looks)
+  }
+
   looks
 }
 
@@ -30,6 +37,9 @@ pub fn unpadded_outcomes(
   is_hopeless: fn(Content) -> Bool,
 ) -> List<Outcome> {
   claim every outcome in result { is_real(workshop, source.content, outcome) }
+  claim every it in result {
+    saved_as(workshop, source.looks, it.steps) == it.content.holds
+  }
 
   var unpadded = List<Outcome>()
   var explored: List<Saved> = [Saved { steps: [], content: source.content, looks: source.looks }]
@@ -38,7 +48,11 @@ pub fn unpadded_outcomes(
     from = copy explored[next]
     for id, conversion in workshop.conversions {
       invariant every it in explored { run(workshop, source.content, it.steps) == it.content }
+      invariant every it in explored { saved_as(workshop, source.looks, it.steps) == it.looks }
       invariant every outcome in unpadded { is_real(workshop, source.content, outcome) }
+      invariant every it in unpadded {
+        saved_as(workshop, source.looks, it.steps) == it.content.holds
+      }
 
       content = workshop.convert(from.content, id) else continue
       if is_hopeless(content) { continue }

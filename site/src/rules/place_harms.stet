@@ -7,13 +7,13 @@ import ./conversion { Id }
 import ./descent { a_kept_line_holds_the_same, the_survey_finds_what_is_borne }
 import ./edits { intact_in, with_place_lost }
 import ./forecast { Forecast, aftermath, is_forecast }
-import ./lifelines { takes_every_lifeline }
+import ./lifelines { is_good_heir, takes_every_lifeline }
 import ./mishap {
   a_file_is_lost_with_its_last_lifeline, a_route_needs_a_source, a_route_needs_a_spared_source,
   has_distinct_files, has_same_files, heirs_stay_heirs, is_after_damage, is_lost_for_good,
-  is_same_file,
+  is_same_file, lives_on,
 }
-import ./needs { follows, has_surviving_heir, survives }
+import ./needs { follows, has_surviving_heir, survives, would_do_for }
 import ./quality { Quality }
 import ./rescue { is_only_hope, is_rescue }
 import ./search { run }
@@ -71,14 +71,25 @@ pub proof fn nothing_unique_is_already_replaced(
 
   spec survey = mishap.now.survey
   spec file = survey.entries[at]
-  claim any left in survey.entries {
+  claim could_be_had(survey, file)
+
+  the_lists_are_what_would_follow(mishap, place, forecast, at)
+  prove every heir in 0..survey.entries.size {
+    if is_good_heir(survey, heir, file) and lives_on(mishap.now, heir, at) {
+      could_be_had(survey, file)
+    }
+  } by {
+    a_living_heir_lacks_nothing(mishap.now, heir, at)
+  }
+}
+
+spec fn could_be_had(survey: Survey, file: Entry) -> Bool {
+  any left in survey.entries {
     left.work == file.work and survives(survey, left) and any steps: List<Id> {
       run(survey.workshop, left.lineage.content, steps) is some(made)
         and lacks_nothing(survey, made, file)
     }
   }
-
-  the_lists_are_what_would_follow(mishap, place, forecast, at)
 }
 
 // Any retouching is the file's own, or is accepted, or was done on one of its replacements.
@@ -190,6 +201,19 @@ pub proof fn places_change_no_status(
   a_route_needs_a_spared_source(was, nothing, now, at)
   prove has_surviving_heir(now.survey, now.survey.entries[at])
     == has_surviving_heir(was.survey, was.survey.entries[at])
+}
+
+proof fn a_living_heir_lacks_nothing(now: Assessment, heir: Size, at: Size) {
+  require at < now.verdicts.size and is_good_heir(now.survey, heir, now.survey.entries[at])
+  require lives_on(now, heir, at)
+  claim could_be_had(now.survey, now.survey.entries[at])
+
+  (survey, newer, file) = (now.survey, now.survey.entries[heir], now.survey.entries[at])
+  prove every made: Content {
+    if would_do_for(survey, newer.holding.id, made, file) { lacks_nothing(survey, made, file) }
+  }
+
+  prove run(survey.workshop, newer.lineage.content, List<Id>()) == newer.lineage.content
 }
 
 proof fn lifelines_decide(mishap: Mishap) {

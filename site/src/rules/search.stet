@@ -18,11 +18,21 @@ pub spec fn are_all_outcomes(workshop: Workshop, start: Content, outcomes: [Outc
   }
 }
 
+// What one conversion makes is always listed, even if something else is as good.
+pub spec fn has_single_steps(workshop: Workshop, start: Content, outcomes: [Outcome]) -> Bool {
+  every id, _ in workshop.conversions {
+    if workshop.convert(start, id) is some(made) {
+      any outcome in outcomes { outcome.steps == [id] and outcome.content == made }
+    }
+  }
+}
+
 // The search is breadth first, so the shorter ways come earlier. It doesn't go on from a content if
 // it already has from one that's as good, or it would try every mixture of losses. It ends because
 // there are only so many contents.
 pub fn outcomes_from(workshop: Workshop, start: Content) -> List<Outcome> {
   claim are_all_outcomes(workshop, start, result)
+  claim has_single_steps(workshop, start, result)
 
   var outcomes = one_step_on(workshop, Outcome { steps: [], content: start })
   var explored: List<Content> = [start]
@@ -39,6 +49,8 @@ pub fn outcomes_from(workshop: Workshop, start: Content) -> List<Outcome> {
 
     // To have gone on from a content is to have tried every conversion on it.
     invariant every content in explored { goes_on_from(workshop, outcomes, content) }
+
+    invariant has_single_steps(workshop, start, outcomes)
 
     outcome = copy outcomes[next]
     if not explored.any(content => content.is_as_good_as(outcome.content)) {
@@ -60,6 +72,7 @@ pub fn outcomes_from(workshop: Workshop, start: Content) -> List<Outcome> {
 
 fn one_step_on(workshop: Workshop, from: Outcome) -> List<Outcome> {
   claim goes_on_from(workshop, result, from.content)
+  claim if from.steps.is_empty() { has_single_steps(workshop, from.content, result) }
   claim every outcome in result {
     any id, _ in workshop.conversions {
       outcome.steps == from.steps + [id] and workshop.convert(from.content, id) == outcome.content
@@ -70,7 +83,9 @@ fn one_step_on(workshop: Workshop, from: Outcome) -> List<Outcome> {
   for id, _ in workshop.conversions {
     invariant every done, _ in workshop.conversions {
       if not _rest.has(done) and workshop.convert(from.content, done) is some(made) {
-        any outcome in outcomes { outcome.content == made }
+        any outcome in outcomes {
+          outcome.steps == from.steps + [done] and outcome.content == made
+        }
       }
     }
 
@@ -94,6 +109,18 @@ spec fn goes_on_from(workshop: Workshop, outcomes: [Outcome], content: Content) 
   every id, _ in workshop.conversions {
     if workshop.convert(content, id) is some(made) { lists(outcomes, made) }
   }
+}
+
+pub proof fn a_single_step_is_listed(
+  workshop: Workshop,
+  start: Content,
+  outcomes: [Outcome],
+  steps: List<Id>,
+) {
+  require has_single_steps(workshop, start, outcomes) and steps.size == 1
+  claim if run(workshop, start, steps) is some(content) { outcomes.has(Outcome { steps, content }) }
+
+  prove steps == [steps[0]] and run(workshop, start, steps) == workshop.convert(start, steps[0])
 }
 
 // If no single step leads out of the list, no sequence of them does.

@@ -23,11 +23,19 @@ pub type Survey { pub readonly workshop: Workshop, pub readonly entries: List<En
   claim every entry in @entries { follows_its_line(@entries, entry) }
   // A replacement is newer than its file, so a line of replacements comes to an end.
   claim every entry in @entries { (entry.holding.replaces else 0) < entry.holding.id }
+  // Plain copies change neither what a file holds nor what it's saved as.
+  claim every entry in @entries { matches_its_exemplar(@entries, entry) }
 
 spec fn follows_its_line(entries: [Entry], entry: Entry) -> Bool {
   every at in entry.ancestors {
     at < entries.size and restores_nothing(entries[at].lineage, entry.lineage)
   }
+}
+
+spec fn matches_its_exemplar(entries: [Entry], entry: Entry) -> Bool {
+  entries.get(entry.exemplar) is some(exemplar)
+    and exemplar.lineage.content.holds == entry.lineage.content.holds
+    and exemplar.lineage.looks == entry.lineage.looks
 }
 
 pub spec fn is_survey_of(archive: Archive, survey: Survey) -> Bool {
@@ -45,6 +53,7 @@ spec fn is_traced(archive: Archive, entries: [Entry], entry: Entry) -> Bool {
       and lineage.of_original(entry.holding, capture) returns _
       and entry.lineage == lineage.of_original(entry.holding, capture)
       and entry.ancestors.is_empty()
+      and position_in(archive.holdings, entry.holding.id) == entry.exemplar
     :made(making) => position_in(archive.holdings, making.source) is some(at)
       and at < entries.size
       and archive.workshop.conversions.get(making.conversion) is some(used)
@@ -52,6 +61,11 @@ spec fn is_traced(archive: Archive, entries: [Entry], entry: Entry) -> Bool {
       and entry.lineage == entries[at].lineage.of_copy(entry.holding, used)
       and entry.ancestors == entries[at].ancestors + [at]
       and entry.work == entries[at].work
+      and if used.is_plain_copy(entries[at].lineage.content.format) {
+        entry.exemplar == entries[at].exemplar
+      } else {
+        position_in(archive.holdings, entry.holding.id) == entry.exemplar
+      }
   }
 }
 

@@ -5,7 +5,9 @@ import ./lineage { Lineage }
 import ./needs { Needs, is_usable, may_be_source, needs_of }
 import ./padding { looks_after, saved_as, unpadded_outcomes }
 import ./quality { Levels, shortfall, total }
-import ./search { Outcome, are_all_outcomes, outcomes_from, run }
+import ./search {
+  Outcome, a_single_step_is_listed, are_all_outcomes, has_single_steps, outcomes_from, run,
+}
 import ./survey { Entry, Survey }
 
 // `source` is a position in the survey, and `content` is what the steps make of that file.
@@ -24,6 +26,7 @@ pub fn verdicts_of(survey: Survey) -> List<Verdict> {
   claim result.size == survey.entries.size
   claim every at, verdict in result { is_right(survey, survey.entries[at], verdict) }
   claim every at, verdict in result { is_explained(survey, survey.entries[at], verdict) }
+  claim every at, verdict in result { prefers_restoring(survey, survey.entries[at], verdict) }
 
   outcomes = survey.entries.map(it => outcomes_from(survey.workshop, it.lineage.content))
   survey.entries.map(file => verdict_on(survey, file, outcomes))
@@ -72,6 +75,18 @@ pub spec fn works(survey: Survey, file: Entry, route: Route) -> Bool {
     and run(survey.workshop, source.lineage.content, route.steps) == route.content
 }
 
+// If the file can be restored from a backup then it is, unless another route outdoes that.
+pub spec fn prefers_restoring(survey: Survey, file: Entry, verdict: Verdict) -> Bool {
+  every backup: Route {
+    if works(survey, file, backup)
+        and restores(survey, file, backup)
+        and needs_of(survey, file).are_met_by(backup.content) {
+      verdict is :replaceable(chosen)
+        and (restores(survey, file, chosen) or outdoes(survey, file, chosen, backup))
+    }
+  }
+}
+
 // The route gives a better copy than its rival does, or as good a master without the padding.
 pub spec fn outdoes(survey: Survey, file: Entry, route: Route, rival: Route) -> Bool {
   short = shortfall(route.content.holds, file.lineage.looks)
@@ -91,6 +106,7 @@ spec fn is_unpadded(survey: Survey, route: Route) -> Bool {
 spec fn are_searched(survey: Survey, outcomes: [List<Outcome>]) -> Bool {
   outcomes.size == survey.entries.size and every at, entry in survey.entries {
     are_all_outcomes(survey.workshop, entry.lineage.content, outcomes[at])
+      and has_single_steps(survey.workshop, entry.lineage.content, outcomes[at])
   }
 }
 
@@ -98,6 +114,7 @@ fn verdict_on(survey: Survey, file: Entry, outcomes: [List<Outcome>]) -> Verdict
   proved require are_searched(survey, outcomes)
   claim is_right(survey, file, result)
   claim is_explained(survey, file, result)
+  claim prefers_restoring(survey, file, result)
 
   needs = needs_of(survey, file)
   routes = routes_to(survey, file, needs, outcomes)
@@ -118,7 +135,17 @@ fn verdict_on(survey: Survey, file: Entry, outcomes: [List<Outcome>]) -> Verdict
         <= shortfall(found.content.holds, file.lineage.looks)
     }
 
-    return :replaceable(unpadded_if_possible(survey, file, needs, routes, best))
+    chosen = unpadded_if_possible(survey, file, needs, routes, best)
+    prove every backup in enough {
+      if restores(survey, file, backup) {
+        restores(survey, file, chosen) or outdoes(survey, file, chosen, backup)
+      }
+    } by {
+      restoring_changes_nothing(survey, file, backup)
+      if restores(survey, file, best) { restoring_changes_nothing(survey, file, best) }
+    }
+
+    return :replaceable(chosen)
   }
 
   if routes.min_by(route => (gap(needs, route.content), rank(survey, file, route)))
@@ -139,6 +166,14 @@ fn verdict_on(survey: Survey, file: Entry, outcomes: [List<Outcome>]) -> Verdict
   }
 }
 
+proof fn restoring_changes_nothing(survey: Survey, file: Entry, route: Route) {
+  require works(survey, file, route) and restores(survey, file, route)
+  claim survey.entries.get(file.exemplar) is some(exemplar)
+    and route.content.holds == exemplar.lineage.content.holds
+    and is_unpadded(survey, route) == (exemplar.lineage.looks == exemplar.lineage.content.holds)
+  claim merit(file, route.content) == (shortfall(route.content.holds, file.lineage.looks), 0, 0)
+}
+
 // Returns the routes that end in a format which would do.
 fn routes_to(survey: Survey, file: Entry, needs: Needs, outcomes: [List<Outcome>]) -> List<Route> {
   proved require are_searched(survey, outcomes)
@@ -150,15 +185,23 @@ fn routes_to(survey: Survey, file: Entry, needs: Needs, outcomes: [List<Outcome>
     }
   }
 
+  claim every route: Route {
+    if works(survey, file, route)
+        and needs.accepts_format(route.content.format)
+        and route.steps.size == 1 {
+      result.has(route)
+    }
+  }
+
   var routes = List<Route>()
   for source, entry in survey.entries {
     if not may_be_source(survey, entry, file) { continue }
     for done, outcome in outcomes[source] {
       invariant every at in 0..source {
-        if may_be_source(survey, survey.entries[at], file) { covers(routes, needs, outcomes[at]) }
+        if is_usable(survey, survey.entries[at], file) { covers(routes, needs, at, outcomes[at]) }
       }
 
-      invariant covers(routes, needs, outcomes[source][..done])
+      invariant covers(routes, needs, source, outcomes[source][..done])
 
       if needs.accepts_format(outcome.content.format) {
         routes.push(Route { source, steps: outcome.steps, content: outcome.content })
@@ -166,13 +209,26 @@ fn routes_to(survey: Survey, file: Entry, needs: Needs, outcomes: [List<Outcome>
     }
   }
 
+  prove every route: Route {
+    if works(survey, file, route) and route.steps.size == 1 {
+      outcomes[route.source].has(Outcome { steps: route.steps, content: route.content })
+    }
+  } by {
+    a_single_step_is_listed(
+      survey.workshop,
+      survey.entries[route.source].lineage.content,
+      outcomes[route.source],
+      route.steps,
+    )
+  }
+
   routes
 }
 
-spec fn covers(routes: [Route], needs: Needs, outcomes: [Outcome]) -> Bool {
+spec fn covers(routes: [Route], needs: Needs, source: Size, outcomes: [Outcome]) -> Bool {
   every outcome in outcomes {
     if needs.accepts_format(outcome.content.format) {
-      any found in routes { found.content == outcome.content }
+      routes.has(Route { source, steps: outcome.steps, content: outcome.content })
     }
   }
 }
@@ -194,10 +250,13 @@ fn rank(survey: Survey, file: Entry, route: Route) -> (Merit, Bool, Bool, Int, (
 
 // Says whether the route is a single plain copy from an exact copy of the file.
 pub fn restores(survey: Survey, file: Entry, route: Route) -> Bool {
-  [step] = route.steps else return false
-  source = survey.entries[route.source]
-  source.is_exact_copy_of(file)
-    and survey.workshop.conversions[step].is_plain_copy(source.lineage.content.format)
+  claim never panics
+
+  route.steps is [step]
+    and survey.entries.get(route.source) is some(source)
+    and source.is_exact_copy_of(file)
+    and survey.workshop.conversions.get(step) is some(used)
+    and used.is_plain_copy(source.lineage.content.format)
 }
 
 type Merit = (Int, Int, Int)
@@ -228,6 +287,7 @@ fn unpadded_if_possible(
   claim if needs.are_met_by(best.content) { needs.are_met_by(result.content) }
   claim shortfall(result.content.holds, file.lineage.looks)
     == shortfall(best.content.holds, file.lineage.looks)
+  claim result == best or outdoes(survey, file, result, best)
 
   if not file.holding.is_master { return best }
   looks = looks_after(survey.workshop, survey.entries[best.source].lineage, best.steps)
@@ -238,7 +298,9 @@ fn unpadded_if_possible(
   var rivals = List<Route>(), tried = List<Size>()
   for route in routes {
     invariant every rival in rivals {
-      works(survey, file, rival) and ties(file, needs, rival.content, best.content)
+      works(survey, file, rival)
+        and is_unpadded(survey, rival)
+        and ties(file, needs, rival.content, best.content)
     }
 
     if not ties(file, needs, route.content, best.content) { continue }
