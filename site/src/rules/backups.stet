@@ -64,9 +64,6 @@ pub proof fn no_exact_backup_is_passed_over(
     and (copies_back(survey, at, chosen) or outdoes(survey, file, chosen, backup))
 
   restoring_is_copying_back(archive, survey, at, backup)
-  if assessment.verdicts[at] is :replaceable(chosen) {
-    restoring_is_copying_back(archive, survey, at, chosen)
-  }
 }
 
 proof fn restoring_is_copying_back(archive: Archive, survey: Survey, at: Size, route: Route) {

@@ -125,10 +125,6 @@ fn line_between(survey: Survey, earlier: Id, later: Id) -> List<Id> {
   if later == earlier { return [earlier] }
   var line = List<Id>()
   for done, next in survey.entries {
-    invariant line.is_empty() == not any it in survey.entries[..done] {
-      it.holding.replaces == earlier and follows(survey, later, it.holding.id)
-    }
-
     invariant every id: Id {
       line.has(id)
         == (follows(survey, later, id) and any it in survey.entries[..done] {
@@ -215,6 +211,7 @@ fn heirs_of(survey: Survey, file: Entry) -> List<Size> {
 
   var heirs = List<Size>()
   for at, newer in survey.entries {
+    // Only heirs are listed, and none that an earlier entry leads to is missed.
     invariant every heir in heirs { is_heir(survey, heir, file) }
     invariant every done in 0..at {
       earlier = survey.entries[done]

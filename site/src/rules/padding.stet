@@ -20,12 +20,7 @@ pub fn looks_after(workshop: Workshop, source: Lineage, steps: [Id]) -> Levels {
   claim result == saved_as(workshop, source.looks, steps)
 
   var looks = source.looks
-  for done, step in steps {
-    invariant looks == saved_as(workshop, source.looks, steps[..done])
-
-    looks = workshop.conversions[step].looks_after(looks)
-  }
-
+  for step in steps { looks = workshop.conversions[step].looks_after(looks) }
   looks
 }
 

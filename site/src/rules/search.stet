@@ -50,6 +50,7 @@ pub fn outcomes_from(workshop: Workshop, start: Content) -> List<Outcome> {
     // To have gone on from a content is to have tried every conversion on it.
     invariant every content in explored { goes_on_from(workshop, outcomes, content) }
 
+    // The single steps are listed first, and nothing is ever taken off.
     invariant has_single_steps(workshop, start, outcomes)
 
     outcome = copy outcomes[next]
@@ -109,18 +110,6 @@ spec fn goes_on_from(workshop: Workshop, outcomes: [Outcome], content: Content) 
   every id, _ in workshop.conversions {
     if workshop.convert(content, id) is some(made) { lists(outcomes, made) }
   }
-}
-
-pub proof fn a_single_step_is_listed(
-  workshop: Workshop,
-  start: Content,
-  outcomes: [Outcome],
-  steps: List<Id>,
-) {
-  require has_single_steps(workshop, start, outcomes) and steps.size == 1
-  claim if run(workshop, start, steps) is some(content) { outcomes.has(Outcome { steps, content }) }
-
-  prove steps == [steps[0]] and run(workshop, start, steps) == workshop.convert(start, steps[0])
 }
 
 // If no single step leads out of the list, no sequence of them does.

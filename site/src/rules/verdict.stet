@@ -5,9 +5,7 @@ import ./lineage { Lineage }
 import ./needs { Needs, is_usable, may_be_source, needs_of }
 import ./padding { looks_after, saved_as, unpadded_outcomes }
 import ./quality { Levels, shortfall, total }
-import ./search {
-  Outcome, a_single_step_is_listed, are_all_outcomes, has_single_steps, outcomes_from, run,
-}
+import ./search { Outcome, are_all_outcomes, has_single_steps, outcomes_from, run }
 import ./survey { Entry, Survey }
 
 // `source` is a position in the survey, and `content` is what the steps make of that file.
@@ -213,13 +211,6 @@ fn routes_to(survey: Survey, file: Entry, needs: Needs, outcomes: [List<Outcome>
     if works(survey, file, route) and route.steps.size == 1 {
       outcomes[route.source].has(Outcome { steps: route.steps, content: route.content })
     }
-  } by {
-    a_single_step_is_listed(
-      survey.workshop,
-      survey.entries[route.source].lineage.content,
-      outcomes[route.source],
-      route.steps,
-    )
   }
 
   routes
