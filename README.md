@@ -30,7 +30,12 @@ Changes can be undone until you leave the page. If the browser can't save them, 
 until it can, and the download still has them. A form or a question that's left open while another
 tab changes what it's about is refused, and says so. `?` shows the help and the keys.
 
-**A limit:** if the browser crashes or is killed, it can lose the last minute of saves.
+**Limits:**
+
+- If the browser crashes or is killed, it can lose the last minute of saves.
+- An original's form saves the levels that it shows, whichever field was changed. In a collection
+  that was edited by hand, an original's image may have no color, detail or margins. Its form shows
+  the lowest level of those, so saving even a place can change its requirements or status.
 
 ## The rules, and what's proved
 
@@ -53,8 +58,9 @@ The rules are in site/src/rules, which has no vars or views. These are proved fo
   or else any current one. (verdict.stet, workshop.stet, needs.stet, harms.stet)
 - **No route is missed.** If a file is called irreplaceable, no sequence of usable conversions from
   a usable source meets its requirements, however long. Otherwise, no such sequence falls less short
-  of what the file appears to be than the listed one does. The tie-breaks are only tested.
-  (search.stet, verdict.stet)
+  of what the file appears to be than the listed one does. Apart from the rule on backups below,
+  the tie-breaks are only tested. A status depends on whether there's a route, and never on which is
+  listed. (search.stet, verdict.stet, assessment.stet)
   - Every other intact, readable file of the work is a usable source. So is an intact file itself,
     while it's obsolete and not yet replaced. (needs.stet)
   - Every available conversion is usable on a readable format that it reads, if it writes a current
@@ -63,6 +69,11 @@ The rules are in site/src/rules, which has no vars or views. These are proved fo
     file that has neither. Files on record keep what they hold. (workshop.stet, harms.stet)
   - The nearest route for a file that can't be remade can be run, and none that ends in the right
     format is fewer rungs short. If there's no such route, the reason that's given is true.
+- **No exact backup is passed over.** If a single plain copy from an exact copy of a file can be run
+  and meets its requirements, the file's route is such a copy, unless the listed one gives a better
+  copy, or as good a master without the backup's padding. That the nearest route of a file that
+  can't be remade goes by this tie too is only tested, as is which step counts as a file's own
+  conversion. (backups.stet, verdict.stet)
 - **Hand corrections are never assumed to be repeatable.** No conversion makes one. A file is only
   replaceable from, or replaced by, a file that already carries all its corrections, apart from any
   that its waiver names. (harms.stet)
@@ -112,6 +123,9 @@ The rules are in site/src/rules, which has no vars or views. These are proved fo
 - **A forecast lists just what damage to its struck files would bring,** as [Places](#places) words
   it, and the inspector warns of just the intact files that their own place's forecast loses. The
   order of the lists is only tested. (forecast.stet, lifelines.stet, mishap.stet, place_harms.stet)
+- **A file is "Already replaced" only if a copy that meets its own requirements would survive or
+  could be made,** in whatever format. The reason that's given for a lost one is only tested.
+  (place_harms.stet)
 - **Marking a place lost loses nothing for good that its forecast didn't list so.** It damages just
   the intact files that are recorded there. When every intact file has a place, the forecast's
   statuses and routes are exactly what follows. (edits.stet, place_harms.stet)
@@ -142,7 +156,7 @@ The rules are in site/src/rules, which has no vars or views. These are proved fo
   searched for again. With 55 conversions, that made a change about three times as slow when most
   files were such masters.
 - With 5,000 files in three places, in works of up to 100 files, the Places screen opened in under a
-  second. A change in the outline took 0.2 to 0.5 seconds, about as it did before there were places.
+  second. A change in the outline took 0.2 to 0.5 seconds.
 
 ## Places
 
@@ -170,9 +184,9 @@ The rules are in site/src/rules, which has no vars or views. These are proved fo
 
 ### Open questions
 
-- Should saving a place leave an original's levels alone if its image has no color, detail or
-  margins? Only a hand-edited collection has such a file. Its form shows the lowest level of those,
-  and saves what it shows, whichever field was changed.
+- Should a forecast also list a replaced file that's already damaged, if its heir is struck and
+  could only be remade as a copy that falls short of it? The rule is worded for struck files alone.
+  So the heir is under "Could be remade", and isn't put on the rescue list for the old file's sake.
 
 ## Hand work
 
@@ -232,7 +246,7 @@ The rules are in site/src/rules, which has no vars or views. These are proved fo
   - Two files are *exact copies* if they carry the same hand corrections, and only plain copies lie
     between them in the outline, upward, downward or through a shared source. The condition of the
     files between them doesn't matter.
-  - A file's *own conversion* is the last step in its line that wasn't a plain copy, if there is one.
+  - A file's *own conversion* is the last step in its line that wasn't a plain copy, if there's any.
 - Jobs that read an obsolete format come first, then masters, and then the rest.
 - A new record's id is above all the others of its kind, and ids stop at 1,000,000,000. Once a
   collection has that one, no more of that kind can be added.
