@@ -17,7 +17,8 @@ It opens on an invented collection. The **⋯** menu downloads yours, or starts 
 
 - **Outline.** Add an original, and then each copy under its source, or drag a row onto the file
   that it was made from. Choose a file to see where each loss happened and how it could be made
-  again, to mark it damaged, or to set what a new copy must have.
+  again, to mark it damaged, or to set what a new copy must have. Remove a file with its whole
+  branch, or [just that file](#removing-just-one-file).
 - **Plan.** This lists what to remake, in order, and why the rest can't be. *Record as done* puts
   the new copy in the outline. *Settle for the nearest* lowers a lost file's requirements.
 - **Conversions.** Record what each keeps, reduces, discards or adds, and switch off those that the
@@ -36,6 +37,9 @@ tab changes what it's about is refused, and says so. `?` shows the help and the 
 - An original's form saves the levels that it shows, whichever field was changed. In a collection
   that was edited by hand, an original's image may have no color, detail or margins. Its form shows
   the lowest level of those, so saving even a place can change its requirements or status.
+- A forecast doesn't list a replaced file that's already damaged, even if its heir is struck and
+  could only be remade as a copy that falls short of it. That comes of lowering the heir's
+  requirements. The heir is under "Could be remade", and isn't rescued for the old file's sake.
 
 ## The rules, and what's proved
 
@@ -182,11 +186,24 @@ The rules are in site/src/rules, which has no vars or views. These are proved fo
 - *Start with no files* keeps the places.
 - An earlier release of the page opens what this one saves, but drops the places when it next saves.
 
-### Open questions
+## Removing just one file
 
-- Should a forecast also list a replaced file that's already damaged, if its heir is struck and
-  could only be remade as a copy that falls short of it? The rule is worded for struck files alone.
-  So the heir is under "Could be remade", and isn't put on the rescue list for the old file's sake.
+- The question for a copy that has copies of its own also offers *Remove just this file*, whatever
+  that file's condition. It says how many direct copies would move up, and under which file.
+- They take its position under its source, in their own order, each with its descendants. Nothing
+  else in any record changes, except that a record of the file's replacing or being replaced goes.
+  It's one change, and the source is then the chosen file.
+- What a file holds is worked out from its line, and a removal takes a step out of that line. So
+  it's refused if that would give any other file a different format, level, saved-as level or hand
+  correction, take a lost quality off its record, or unflag a false master. The page names the first
+  such file, says what would be wrong, and changes nothing.
+  - In the sample, Web images has to stay, or Exhibition master would seem to hold 600 ppi. So does
+    Restored chart, or Catalog image would seem to have no retouching, and read "Replaceable".
+  - Cropped pages can go, since its copies' own conversions take away all that it did. Those losses
+    are then recorded at the copies.
+  - Hand work that no copy carries goes with its file.
+- A copy that moves up keeps its conversion, even if that doesn't read its new source's format. The
+  inspector then says "Check this record".
 
 ## Hand work
 
