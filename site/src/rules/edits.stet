@@ -124,7 +124,7 @@ pub fn without_branch(archive: Archive, id: Id) -> Archive? {
   Archive.of(archive.workshop, holdings)
 }
 
-fn in_outline_order(holdings: [Holding]) -> List<Holding> {
+pub fn in_outline_order(holdings: [Holding]) -> List<Holding> {
   claim every file in result { holdings.has(file) }
   claim every file in holdings { result.has(file) }
 
