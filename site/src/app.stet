@@ -15,6 +15,7 @@ import ./views/help { Help }
 import ./views/masthead { Masthead }
 import ./views/places_screen { PlacesScreen }
 import ./views/plan_screen { PlanScreen }
+import ./views/removal_dialog { RemovalDialog }
 import ./views/requirements
 import ./views/specimen
 import ./views/workbench { Workbench }
@@ -42,6 +43,8 @@ claim never uses collection.change_requirements except [
 
 // No answer is acted on if another tab changed the collection while the question was open.
 claim never uses dialog.confirm except [collection.confirm]
+claim before editing.remove_just(_) { collection.accepts_answer returned true }
+claim before editing.remove_branch(_) { collection.accepts_answer returned true }
 
 view Page() {
   var listener = shortcuts.Listener()
@@ -75,6 +78,7 @@ view Page() {
       </tabs.Panel>
     </main>
     if editing.file_form is some(draft) { <FileForm start={draft}/> }
+    if editing.removal_question is some(question) { <RemovalDialog question={question}/> }
     if commands.is_finding {
       <shortcuts.Palette
         commands={commands.files}

@@ -70,6 +70,11 @@ pub fn confirm(question: Str, detail: Str, accept: Str) -> Bool {
     return false
   }
 
+  accepts_answer(asked_about)
+}
+
+// If the collection isn't the one that a question was about, this says so and returns false.
+pub fn accepts_answer(asked_about: Archive) -> Bool {
   if @archive == asked_about { return true }
   toasts.show("Another tab has changed the collection, so that wasn’t done.", kind: :error)
   false

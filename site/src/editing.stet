@@ -1,14 +1,31 @@
-// The forms that are open, and the ways to open them.
+// The forms and the question that are open, and the ways to open them.
 import extra/viewers/nesting { Move }
 import widgets/toasts
 import ./collection
+import ./explain
 import ./navigation
+import ./rules/archive { Archive }
 import ./rules/conversion { Id }
 import ./rules/edits
 import ./rules/file_draft { FileDraft }
+import ./rules/holding { Holding }
+import ./rules/removal { without_just }
 import ./words { file_name }
 
+// What's asked of a copy that has copies of its own. It keeps its words, since another tab may
+// remove the files that it names. `move` says how many copies would move up, and where to.
+pub data RemovalQuestion {
+  asked_about: Archive,
+  file: Holding,
+  title: Text,
+  detail: Text,
+  move: Text,
+}
+
+pub type RemovalAnswer = cancel | just_the_file | whole_branch
+
 pub var file_form: FileDraft? = none
+pub var removal_question: RemovalQuestion? = none
 
 pub fn open_file_form(draft: FileDraft) { @file_form = draft }
 
@@ -46,16 +63,48 @@ pub fn move_file(move: Move) {
 pub action remove_file(id: Id) {
   skip if running
 
-  file = copy collection.archive.find(id) else return
-  copies = edits.branch_of(collection.archive, id).size - 1
+  archive = copy collection.archive
+  file = copy archive.find(id) else return
+  copies = edits.branch_of(archive, id).size - 1
+  title = "Remove “{file.name}”?"
   detail = if copies == 0 {
     "It will be taken out of the outline."
   } else {
     "This also removes the {copies.with_noun("copy", "copies")} descended from it. If only this file is gone, mark it “Not kept” instead."
   }
 
-  if not await collection.confirm("Remove “{file.name}”?", detail, "Remove") { return }
-  if collection.commit(edits.without_branch(collection.archive, id)) {
+  if copies > 0 and file.source() is some(source) {
+    direct = archive.holdings.count(it => it.source() == id)
+    under = file_name(collection.survey, source)
+    move = "its {direct.with_noun("direct copy", "direct copies")} up under “{under}”"
+    @removal_question = RemovalQuestion { asked_about: archive, file, title, detail, move }
+  } else if await collection.confirm(title, detail, "Remove") {
+    remove_branch(file)
+  }
+}
+
+pub fn answer_removal(answer: RemovalAnswer) {
+  question = @removal_question.take() else return
+  if answer == :cancel or not collection.accepts_answer(question.asked_about) { return }
+  if answer == :whole_branch { remove_branch(question.file) } else { remove_just(question) }
+}
+
+fn remove_branch(file: Holding) {
+  if collection.commit(edits.without_branch(collection.archive, file.id)) {
     navigation.select(file.source())
+  }
+}
+
+fn remove_just(question: RemovalQuestion) {
+  file = question.file
+  rest = without_just(collection.archive, file.id) catch wrong {
+    why = explain.why_it_stays(collection.survey, file.name, wrong)
+    toasts.show(why, kind: :warning, duration: 20s)
+    return
+  }
+
+  if collection.commit(rest) {
+    navigation.select(file.source())
+    toasts.show("Removed “{file.name}”, and moved {question.move}.")
   }
 }

@@ -4,6 +4,7 @@ import ./rules/lineage { Lineage, Loss }
 import ./rules/needs { needs_of }
 import ./rules/plan { Job }
 import ./rules/quality { Levels, Quality }
+import ./rules/removal { Misrecord }
 import ./rules/survey { Entry, Survey }
 import ./rules/verdict { Verdict }
 import ./rules/warning { false_master_from }
@@ -160,4 +161,28 @@ pub fn comparison(survey: Survey, file: Entry, made: Content) -> Text {
   } else {
     sentences.join(" ")
   }
+}
+
+// Says why the file with this name can't be removed without its copies.
+pub fn why_it_stays(survey: Survey, name: Str, wrong: Misrecord) -> Text {
+  (real, seems) = (wrong.was.lineage, wrong.now.lineage)
+  mistake = match wrong.mistake {
+    :holds(it) => "seem to hold {named(seems.content.holds, [it])}, though it really holds {named(real.content.holds, [it])}"
+    :looks(it) => "seem to be saved as {named(seems.looks, [it])}, though it’s saved as {named(real.looks, [it])}"
+    :corrections => wrong_corrections(survey, real.content.corrections, seems.content.corrections)
+    :format => "seem to be in {format_name(survey.workshop, seems.content.format)}, though it’s in {format_name(survey.workshop, real.content.format)}"
+    :forgotten_loss(it) => "no longer show that its line has lost {level_name(it, real.peak(it))}"
+    :unflagged => "no longer be flagged as a false master, though its line has lost {lost_by(real)}"
+  }
+
+  "“{name}” can’t be removed by itself. Without that step in its line, “{wrong.was.holding.name}” would {mistake}."
+}
+
+fn wrong_corrections(survey: Survey, real: [Correction], seeming: [Correction]) -> Text {
+  if real.first_where(it => not seeming.has(it)) is some(hidden) {
+    return "no longer show that it carries {correction_name(survey, hidden)}"
+  }
+
+  regained = seeming.filter(it => not real.has(it)).map(it => correction_name(survey, it))
+  "seem to carry {in_a_list(regained)}, which it has lost"
 }

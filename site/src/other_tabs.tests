@@ -57,6 +57,7 @@ table Waiting     | button: Str {
   format_form     | "Save"
   place_form      | "Save"
   removal         | "Remove"
+  single_removal  | "Remove just this file"
   place_loss      | "Mark lost"
   emptying        | "Replace"
   reloading       | "Replace"
@@ -65,9 +66,9 @@ table Waiting     | button: Str {
 // Each is about the sample's first format or place, its third conversion or file, or all of it.
 fn begin(tab: BrowserTab, waiting: Waiting) {
   match waiting {
-    :file_form | :removal => {
+    :file_form | :removal | :single_removal => {
       select(tab, 3)
-      tab.click(if waiting == :removal { "Remove this file" } else { "Edit this file" })
+      tab.click(if waiting == :file_form { "Edit this file" } else { "Remove this file" })
     }
     :conversion_form => {
       go_to(tab, "Conversions")
@@ -122,7 +123,7 @@ fn changes_under(waiting: Waiting) -> List<Archive> {
     ].map(it => with_format(start, 1, it))
     :place_form => [with_place(start, 1, Place { name: "Theirs" })].list()
     :place_loss => [with_file(start, Holding { ..start.holdings[1], place: 1 })].list()
-    :removal | :emptying | :reloading => [with_file(start, made(19, 3, 1))].list()
+    :removal | :single_removal | :emptying | :reloading => [with_file(start, made(19, 3, 1))].list()
   }
 
   changed.map(it => it else panic("it fits"))

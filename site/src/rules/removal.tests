@@ -1,3 +1,4 @@
+import ../explain { why_it_stays }
 import ./content { Correction }
 import ./conversion { Conversion, Effect }
 import ./drawn
@@ -103,6 +104,26 @@ test "hand work that no copy carries goes with its file, unless that would unfla
 test "text that was discarded and read again stays on record as lost" {
   expect refusal(line(add_text, drop_text) + [made(4, 3, add_text)], 3)
     == (4, :forgotten_loss(:text))
+}
+
+fn reason(files: List<Holding>, id: Id) -> Text {
+  archive = with_more_tools(files)
+  _ = without_just(archive, id) catch wrong { return why_it_stays(Survey.of(archive), "It", wrong) }
+  ""
+}
+
+test "the reason says what would be wrong" {
+  expect reason(line(shrink, pad) + [made(4, 3, duplicate)], 3)
+    .ends_with("“File 4” would seem to be saved as 150 ppi, though it’s saved as 600 ppi.")
+  expect reason(line(add_text, drop_text) + [made(4, 3, add_text)], 3)
+    .ends_with("would no longer show that its line has lost machine-read text.")
+
+  var files = line(add_text, add_text) + [Holding { ..made(4, 3, duplicate), is_master: true }]
+  files[1] = corrected(files[1], :text)
+  expect reason(files, 3)
+    .ends_with("would seem to carry the hand corrections made in File 2, which it has lost.")
+  expect reason(files, 2)
+    .ends_with("be flagged as a false master, though its line has lost hand corrections.")
 }
 
 // Lists what descends from `source` as the ticket words it: the removed file's copies stand in
