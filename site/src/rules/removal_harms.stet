@@ -4,7 +4,7 @@ import ./assessment { Assessment }
 import ./consent { is_as_strict }
 import ./content { Content }
 import ./conversion { Id }
-import ./descent { bears, the_survey_finds_what_is_borne }
+import ./descent { the_survey_finds_what_is_borne }
 import ./needs { has_replacement, needs_of }
 import ./removal { misrecords_nothing, removes_just }
 import ./survey { Entry, Survey, is_survey_of }
@@ -63,11 +63,6 @@ pub proof fn every_file_needs_what_it_did(tidying: Tidying, from: Size, to: Size
   prove tidying.was.survey.position_of(now.holding.id) == from
   prove now.lineage.content == was.lineage.content
   the_survey_finds_what_is_borne(tidying.after, tidying.now.survey, to)
-  prove is_as_strict(now.holding.requirements, was.holding.requirements)
-  prove every it in was.holding.requirements.waived {
-    if bears(tidying.after, to, it) { now.holding.requirements.waived.has(it) }
-  }
-
   the_same_file_has_the_same_needs(tidying.was.survey, was, tidying.now.survey, now)
 }
 
