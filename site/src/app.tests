@@ -10,7 +10,7 @@ import ./rules/plan { plan_for }
 import ./rules/quality { Quality }
 import ./rules/workshop { Workshop }
 import ./sample
-import ./steps { go_to, mark, open_page }
+import ./steps { go_to, mark, open_page, select }
 
 with test_tabs
 
@@ -46,6 +46,17 @@ test "5,004 files in three places get their forecasts" {
   go_to(tab, "Places")
   expect tab.texts(css(".forecast h4"))
     == ["Rescue list 834", "Lost for good 1,112", "Could be remade 556", "Already replaced 0"]
+}
+
+test "just one of 5,004 files is removed" {
+  set_time_limit(240s)
+  tab = open_page()
+  tab.store(:local, "collection", json.encode(many_works(278)))
+  select(tab, 3)
+  tab.click("Remove this file")
+  tab.click("Remove just this file")
+  expect tab.texts(css(".summary > span"))
+    == ["5,003 files", "556 false masters", "834 to remake", "278 that can’t be remade"]
 }
 
 // Adds what an image editor can do to any file, as one conversion for each setting.
