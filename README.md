@@ -140,13 +140,23 @@ The rules are in site/src/rules, which has no vars or views. These are proved fo
   That it changes no route or job is only tested. So are which descendants get the place, where
   *Record as done* puts a copy, and adding, renaming and removing places. A forecast is worked out
   by functions that can't change the collection. (edits.stet, place_harms.stet)
+- ***Remove just this file* takes that one file, and leaves the others as they were.** Its direct
+  copies get its source, and a record of replacing it goes. Nothing else in any record changes, and
+  each waiver still covers the same work. The records are saved in the order that the outline had.
+  That the page then draws them so is only tested. (removal.stet, removal_harms.stet)
+- **Such a removal brings nothing back, and hides nothing.** Every other file keeps its format, its
+  levels, what it's saved as and its hand corrections. Each quality that it had lost stays on its
+  record, and a false master stays flagged. That's checked on every removal, which is refused
+  otherwise. It's proved that each file then needs just what it did, and that one which had no route
+  gains none, unless it was a replaced file. That no other removal is refused is only tested,
+  against a slow model. (removal.stet, removal_harms.stet)
 - **No file descends from itself.** That's checked on every edit, and on each collection that's
   opened, and it's proved that no other kind of collection can be made. (archive.stet)
 
 ### Where the proofs stop
 
 - A claim about an edit says what comes of it if it's accepted. That a fair one is accepted is only
-  tested, on drawn collections, and so is what a move or a removal does to the outline.
+  tested, on drawn collections, and so is what a move or a branch's removal does to the outline.
 - That each button hands the right file or job to these rules is only tested, as is everything that
   the page draws, counts or says.
 - Saving and undo are only tested. That includes a full store, another tab's save and text that
@@ -160,7 +170,8 @@ The rules are in site/src/rules, which has no vars or views. These are proved fo
   searched for again. With 55 conversions, that made a change about three times as slow when most
   files were such masters.
 - With 5,000 files in three places, in works of up to 100 files, the Places screen opened in under a
-  second. A change in the outline took 0.2 to 0.5 seconds.
+  second. A change in the outline took 0.2 to 0.5 seconds. Removing just one file took about 0.3
+  seconds more than removing its branch.
 
 ## Places
 
@@ -204,6 +215,11 @@ The rules are in site/src/rules, which has no vars or views. These are proved fo
   - Hand work that no copy carries goes with its file.
 - A copy that moves up keeps its conversion, even if that doesn't read its new source's format. The
   inspector then says "Check this record".
+
+### Open questions
+
+- Should a file whose removal is refused be able to leave the outline anyway? Its conversion and
+  hand work would have to stay on record, unseen, in its copies' lines. Today its row stays.
 
 ## Hand work
 
@@ -275,4 +291,5 @@ The page uses the starter's look, tree_view, data_table, panes, undo, uploads an
 dialog, toasts, tabs, menus, tooltips, shortcuts and combobox widgets. It leaves out sortable, since
 tree_view moves the files and the plan's order is worked out. The inspector's list of qualities is a
 `<dl>` and not a data_table, since it describes one file and has nothing to sort. A forecast's lists
-aren't tables either, since they hold sentences and keep the outline's order.
+aren't tables either, since they hold sentences and keep the outline's order. The question that
+offers *Remove just this file* is an `AlertDialog`, since `dialog.confirm` has only two answers.
