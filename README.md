@@ -43,7 +43,19 @@ tab changes what it's about is refused, and says so. `?` shows the help and the 
 
 ## The rules, and what's proved
 
-The rules are in site/src/rules, which has no vars or views. These are proved for every collection.
+The rules are in site/src/rules, which has no vars or views. Each is proved for every collection,
+except where it says otherwise. [Some gaps](#where-the-proofs-stop) apply to them all.
+
+- A *work* is an original and all that descends from it. A file's *line* is the files and
+  conversions that lead from its original to it.
+- A file *holds* a level of each of six qualities, such as 300 ppi of resolution. A file that's
+  *padded*, as by upscaling, is *saved as* more than it holds.
+- A *hand correction* is a person's work on the image, the text or the contents list. On the image
+  it's called *retouching*.
+- A file's *requirements* say what a new copy must have. A *waiver* lets it do without corrections.
+- A *route* is a file to start from, and the conversions to run on it.
+
+### What a file holds
 
 - **A conversion does just what its record says.** Keeping and padding leave a level as it was,
   reducing caps it, discarding ends it, and adding gives machine-made text or contents. Padding only
@@ -52,116 +64,142 @@ The rules are in site/src/rules, which has no vars or views. These are proved fo
 - **Nothing lost comes back.** No file has more resolution, color, detail or margin than any file
   that it descends from, and it has all their losses on its record. Text and a contents list can be
   added, but only at the machine-made level. (survey.stet)
-- **A master is flagged** just when it's saved as more than it holds, or has a lost quality or
-  correction on its record. One that isn't flagged has every level and correction of each file that
-  it descends from. One that is has been padded, or some file in its line really lacks something
-  that its source has. (survey.stet, masters.stet)
+- **A master is flagged as false** just when it's padded, or has a lost quality or correction on its
+  record. So an unflagged master has every level and correction of each file that it descends from.
+  A flagged one is padded, or some file in its line really lacks something that its source has.
+  (survey.stet, masters.stet)
+- **No file descends from itself.** That's checked on every edit, and on each collection that's
+  opened, and it's proved that no collection can skip the check. (archive.stet)
+
+### What can be made again
+
 - **Replaceable means that there's a route.** It starts from an intact file of the same work, every
   step is an available conversion that reads the format before it, and the result meets the file's
-  requirements. It's in the file's own format if that's current, or else its successor if that is,
-  or else any current one. (verdict.stet, workshop.stet, needs.stet, harms.stet)
-- **No route is missed.** If a file is called irreplaceable, no sequence of usable conversions from
-  a usable source meets its requirements, however long. Otherwise, no such sequence falls less short
-  of what the file appears to be than the listed one does. Apart from the rule on backups below,
-  the tie-breaks are only tested. A status depends on whether there's a route, and never on which is
-  listed. (search.stet, verdict.stet, assessment.stet)
-  - Every other intact, readable file of the work is a usable source. So is an intact file itself,
-    while it's obsolete and not yet replaced. (needs.stet)
-  - Every available conversion is usable on a readable format that it reads, if it writes a current
-    one and the file has the resolution that it asks for. Reading text needs an image too, and
-    detecting a contents list needs an image or text at that step. So no route adds anything to a
-    file that has neither. Files on record keep what they hold. (workshop.stet, harms.stet)
-  - The nearest route for a file that can't be remade can be run, and none that ends in the right
-    format is fewer rungs short. If there's no such route, the reason that's given is true.
-- **No exact backup is passed over.** If a single plain copy from an exact copy of a file can be run
-  and meets its requirements, the file's route is such a copy, unless the listed one gives a better
-  copy, or as good a master without the backup's padding. That the nearest route of a file that
-  can't be remade goes by this tie too is only tested, as is which step counts as a file's own
-  conversion. (backups.stet, verdict.stet)
+  requirements. The result is in the file's own format if that's current. Otherwise it's in that
+  format's successor or, with no current successor, in any current format. (verdict.stet,
+  workshop.stet, needs.stet, harms.stet)
+- **No route is missed.** If a file is called irreplaceable, no route meets its requirements,
+  however long. If several do, none gives a copy that's nearer to what the file is saved as than the
+  listed one does. How ties are broken is only tested, apart from the rule on backups below, and
+  never changes a status. (search.stet, verdict.stet, assessment.stet)
+  - A route can start from any other intact, readable file of the work. It can start from the file
+    itself if that's intact, obsolete and not yet replaced. (needs.stet)
+  - It can use any available conversion that reads the format at that step and writes a current
+    one, if the format is readable and there's the resolution that the conversion asks for. Reading
+    text needs an image too, and detecting a contents list needs an image or text, so no route adds
+    anything to a file that has neither. These conditions don't change what the files on record
+    hold. (workshop.stet, harms.stet)
+  - A file that can't be remade is shown its *nearest route*. That can be run, and no route to the
+    right format misses the requirements by fewer levels and corrections. If none reaches that
+    format, the reason that's given is true.
+- **No exact backup is passed over.** If a file can be copied back from an
+  [exact copy](#where-the-brief-was-silent) in one step, and that meets its requirements, that's its
+  route. Another route only wins by giving a better copy, or an equally good master without the
+  backup's padding. That a nearest route prefers a backup too is only tested. (backups.stet,
+  verdict.stet)
 - **Hand corrections are never assumed to be repeatable.** No conversion makes one. A file is only
   replaceable from, or replaced by, a file that already carries all its corrections, apart from any
   that its waiver names. (harms.stet)
-- **Recording one kind of hand work never removes or waives another.** Every file that carried
-  another correction still does, and it's waived just where it was. That each box in the form
-  changes its own part, and that older collections keep their hand work, are only tested.
-  (holding.stet, file_draft.stet, harms.stet)
-- **No retouching comes in unasked.** Retouching of the image is *foreign* to a file that doesn't
-  itself carry it. No file is called replaceable by a route whose copy would carry some, or replaced
-  by a copy that inherits some from outside its line of replacements, unless the officer has
-  accepted that for this file. (harms.stet)
-- **A file is replaced** just when it has an heir that meets its own requirements, whatever was
-  settled for in between. (needs.stet, assessment.stet, harms.stet)
+- **No retouching comes in unasked.** Retouching is *foreign* to a file that doesn't itself carry
+  it. Unless the officer has accepted that for this file, no copy that would carry some makes the
+  file replaceable. Nor does one replace it, unless the retouching was done on one of the file's own
+  replacements. (harms.stet)
+
+### Replaced files
+
+- **A file is replaced** just when it has an heir that meets the file's own requirements, even if
+  less was asked of the copies in between. (needs.stet, assessment.stet, harms.stet)
   - A *replacement* is recorded as one, is of the same work, holds the levels and corrections that
-    the file requires, and inherits no retouching that it refuses.
-  - A file's *heir* is its replacement or, if that's replaced in its turn, that one's heir. One that
-    isn't kept is no heir. So an heir is intact and in a current format, or else it's in the plan.
-  - Retouching that was done on a replacement along the way is no obstacle.
-- **An intact file reads "Replaced" only while such an heir is intact and readable.** Otherwise a
-  replaced file that's intact reads "Still needed", and stays out of the plan. That it isn't faded,
-  and what the inspector says of its heir, are only tested. (assessment.stet, harms.stet)
-- **Only the officer gives anything up.** No change widens a waiver, or alters a level that the
-  officer set or the acceptance of retouching, but for these: a file's requirement fields, *Settle
-  for the nearest*, *Record as done*, replacing the whole collection, Undo and Redo. After any edit,
-  a waiver names only corrections that its file carries, so it can't cover later work. Opening a
-  collection waives only what its text does. That each field changes just its own requirement is
-  only tested. (consent.stet, edits.stet, opening.stet, ../app.stet, ../collection.stet)
-- ***Settle for the nearest* gives up only what that route lacks,** and accepts retouching only if
-  the route brings some in. The file can then be remade, unless an earlier replacement has become
-  good enough. (remaking.stet, acts.stet)
-- ***Record as done* leaves the old file replaced,** by an intact copy that holds just what the plan
-  said. The copy is a master if the old file was, has its required levels, and has no wider waiver
-  and no acceptance of retouching. Every earlier record is kept. (remaking.stet, acts.stet)
+    the file requires, and inherits no retouching that the file refuses.
+  - A file's *heir* is its replacement or, if that's replaced in its turn, that one's heir. A file
+    that isn't kept is no heir.
+  - An heir is intact and in a current format, or else it's in the plan. It may be among those that
+    can't be remade, so "Replaced" on a damaged file doesn't mean that a good copy survives.
+- **An intact file reads "Replaced" only while such an heir is intact and readable.** Otherwise it
+  reads "Still needed", and stays out of the plan. (assessment.stet, harms.stet)
+
+### The plan
+
 - **The plan forgets nothing.** Each damaged or obsolete file that's kept and not yet replaced is in
-  it once, with the route that's listed for it or among those that have none. Jobs that read an
-  obsolete format come first, and on each side of that line masters do. A job only waits for an
-  earlier one, and then runs just the rest of its route. (plan.stet)
+  it once, either as a job with its listed route or among those that can't be remade. Jobs that read
+  an obsolete format come first. Among those, and among the rest, masters come first. A job only
+  waits for an earlier one, and then runs just the rest of its route. (plan.stet)
 - **A job warns of a false master** just when the copy that *Record as done* adds would be flagged.
-  The warning's words, on the screen and in the download, are only tested. So is that a master's
-  route is unpadded wherever a tie allows it. (warning.stet, acts.stet, padding.stet)
+  That a master gets an unpadded route wherever one is as good is only tested. (warning.stet,
+  acts.stet, padding.stet)
+- ***Record as done* leaves the old file replaced,** by an intact copy that holds just what the plan
+  said. The copy is a master if the old file was, and takes over the levels that were set as its
+  requirements. It waives no more than the old file did, and accepts no foreign retouching. Every
+  earlier record is kept. (remaking.stet, acts.stet)
+- ***Settle for the nearest* gives up only what that route lacks,** and accepts retouching only if
+  the route brings some in. The file can then be remade, or an earlier replacement has become good
+  enough for it. (remaking.stet, acts.stet)
+
+### Editing
+
+- **Only the officer waives a correction, accepts retouching, or changes a level that was set as a
+  requirement.** That takes a file's requirement fields, *Settle for the nearest*, *Record as done*,
+  replacing the whole collection, Undo or Redo. (consent.stet, edits.stet, opening.stet,
+  ../app.stet, ../collection.stet)
+  - A requirement that's left at "All that it holds" follows the file. So it falls if the file is
+    moved under a poorer source, or if an edit to its line makes it poorer.
+  - After any edit, a waiver names only corrections that its file carries, so it can't cover later
+    work. Opening a collection waives nothing that wasn't saved as waived.
+- **Recording one kind of hand work never removes or waives another.** Every file that carried
+  another correction still does, and it's waived just where it was. That older collections keep
+  their hand work is only tested. (holding.stet, file_draft.stet, harms.stet)
 - **An original is saved with the levels in its form,** and editing one starts with none of them
   blank. (file_draft.stet)
 - **A copy that's changed into an original starts with what it really holds:** its format, its
-  levels, and hand work on each part whose corrections it inherits, beside the work that's ticked in
-  its form. An image with no color, detail or margins, which the forms can't record, starts at the
-  lowest level of those. The notes, and changing it back, are only tested. (file_draft.stet)
-- **A forecast lists just what damage to its struck files would bring,** as [Places](#places) words
-  it, and the inspector warns of just the intact files that their own place's forecast loses. The
-  order of the lists is only tested. (forecast.stet, lifelines.stet, mishap.stet, place_harms.stet)
+  levels, and the hand work that it inherits or that's ticked in its form. An image with no color,
+  detail or margins, which the forms can't record, starts at the lowest level of those. The notes,
+  and changing it back, are only tested. (file_draft.stet)
+- ***Remove just this file* takes that one file, and leaves the other records as they were,** in the
+  outline's order. Its direct copies get its source, and a record of replacing it goes. Each waiver
+  still covers the same work. (removal.stet, removal_harms.stet)
+- **Such a removal brings nothing back, and hides no lost quality.** Every other file keeps its
+  format, its levels, what it's saved as and its hand corrections. Each quality that it had lost
+  stays on its record, and a false master stays flagged. That's checked on every removal, which is
+  refused otherwise. That no other removal is refused is only tested. (removal.stet,
+  removal_harms.stet)
+  - It's proved that each file then requires just what it did. One that couldn't be made again still
+    can't, unless it was a replaced file.
+  - Lost hand work isn't covered. If a copy had lost work that was done on the removed file, it no
+    longer says so.
+
+### Losing a place
+
+These use *struck* and *lost for good* as [Places](#places) defines them. So they say nothing of a
+file that already can't be remade and isn't struck, or of a replaced file that's already damaged.
+
+- **A forecast lists just what damage to its struck files would bring.** The inspector warns of an
+  intact file just when losing its own place would lose it for good. (forecast.stet, lifelines.stet,
+  mishap.stet, place_harms.stet)
 - **A file is "Already replaced" only if a copy that meets its own requirements would survive or
-  could be made,** in whatever format. The reason that's given for a lost one is only tested.
-  (place_harms.stet)
+  could be made,** in whatever format. (place_harms.stet)
 - **Marking a place lost loses nothing for good that its forecast didn't list so.** It damages just
   the intact files that are recorded there. When every intact file has a place, the forecast's
   statuses and routes are exactly what follows. (edits.stet, place_harms.stet)
-- **If the files on a rescue list are saved, nothing is lost for good,** and that fails without any
-  one of them. Which such list is chosen is only tested, against a slow model. (rescue.stet,
-  place_harms.stet)
+- **If the files on a rescue list escape the damage, nothing is lost for good,** and every one of
+  them is needed for that. It isn't proved that recording a backup elsewhere takes a file off the
+  list. It can stay there if no available conversion remakes it from that backup. Which list is
+  chosen, where several would do, is only tested. (rescue.stet, place_harms.stet)
 - **Giving a file or its descendants a place changes no file's condition, requirements or status.**
   That it changes no route or job is only tested. So are which descendants get the place, where
-  *Record as done* puts a copy, and adding, renaming and removing places. A forecast is worked out
-  by functions that can't change the collection. (edits.stet, place_harms.stet)
-- ***Remove just this file* takes that one file, and leaves the others as they were.** Its direct
-  copies get its source, and a record of replacing it goes. Nothing else in any record changes, and
-  each waiver still covers the same work. The records are saved in the order that the outline had.
-  That the page then draws them so is only tested. (removal.stet, removal_harms.stet)
-- **Such a removal brings nothing back, and hides nothing.** Every other file keeps its format, its
-  levels, what it's saved as and its hand corrections. Each quality that it had lost stays on its
-  record, and a false master stays flagged. That's checked on every removal, which is refused
-  otherwise. It's proved that each file then needs just what it did, and that one which had no route
-  gains none, unless it was a replaced file. That no other removal is refused is only tested,
-  against a slow model. (removal.stet, removal_harms.stet)
-- **No file descends from itself.** That's checked on every edit, and on each collection that's
-  opened, and it's proved that no other kind of collection can be made. (archive.stet)
+  *Record as done* puts a copy, and adding, renaming and removing places. (edits.stet,
+  place_harms.stet)
 
 ### Where the proofs stop
 
 - A claim about an edit says what comes of it if it's accepted. That a fair one is accepted is only
-  tested, on drawn collections, and so is what a move or a branch's removal does to the outline.
-- That each button hands the right file or job to these rules is only tested, as is everything that
-  the page draws, counts or says.
+  tested, on random collections, and so is what a move or a branch's removal does to the outline.
+- That each button and field hands the right thing to these rules is only tested. So is everything
+  that the page draws, counts, says or downloads, including the order of its rows and forecasts.
 - Saving and undo are only tested. That includes a full store, another tab's save and text that
-  can't be read. Another tab's save is taken as it is. That a file's form only writes over what it
-  showed is proved, and for the other forms and the questions it's only tested.
+  can't be read. Another tab's save is taken as it is.
+- It's proved that a file's form doesn't write over a change to that file which it didn't show. For
+  the other forms and the questions that's only tested. It isn't proved that the source, conversion
+  or place in an open form is still the one that was chosen.
 - The claims about every handler, in app.stet and collection.stet, rest on Stet's experimental model
   of a page. All the claims trust those of Stet's own libraries.
 - A claim says nothing of a call that panics or never ends, and that the search ends isn't proved.
