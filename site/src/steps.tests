@@ -40,6 +40,16 @@ pub fn add_copy(tab: BrowserTab, source: Int, name: Str, conversion: Str, hand_w
   tab.click("Save")
 }
 
+// `choices` has a label and an option for each field that isn't left as it starts.
+pub fn add_conversion(tab: BrowserTab, name: Str, choices: [(Str, Str)]) {
+  go_to(tab, "Conversions")
+  tab.click("Add a conversion")
+  tab.type("Conversion’s name", name)
+  for choice in choices { tab.type(choice.0, choice.1) }
+  tab.click("Save")
+  go_to(tab, "Outline")
+}
+
 // Records this kind of hand work, or takes it off if the file has it.
 pub fn toggle_hand_work(tab: BrowserTab, id: Int, hand_work: Str) {
   select(tab, id)

@@ -1,0 +1,69 @@
+// A conversion that "only saves as" a level writes just that level, whatever it's given.
+import test_tabs { BrowserTab, css }
+import ./steps {
+  add_conversion, add_copy, go_to, in_file, inspected, mark, open_page, readings, route, select,
+  status,
+}
+
+with test_tabs
+
+const herbal = 1
+const preservation_master = 12
+const chart = 13
+const new_copy = 19
+
+fn with_export() -> BrowserTab {
+  tab = open_page()
+  add_conversion(tab, "Export as TIFF", [
+    ("Writes", "TIFF"),
+    ("Color", "Only saves as 24-bit color"),
+  ])
+  tab
+}
+
+fn color_of(tab: BrowserTab, id: Int) -> List<Text> {
+  select(tab, id)
+  inspected(tab, "[data-quality=color] dd > *")
+}
+
+test "a source that holds more is reduced, and that's a loss like any other" {
+  set_time_limit(60s)
+  tab = with_export()
+  select(tab, chart)
+  tab.click("Add a copy")
+  tab.type("Name", "Chart export")
+  tab.type("By the conversion", "Export as TIFF")
+  tab.click("The library treats this as a master")
+  tab.click("Save")
+  expect color_of(tab, new_copy) == ["24-bit color", "Down from 48-bit color at Chart export"]
+  expect tab.texts(in_file(new_copy, ".tag")) == ["False master"]
+  expect status(tab, chart) == "Irreplaceable"
+}
+
+test "a source that holds less is padded, and one that's saved as more is saved as less" {
+  set_time_limit(60s)
+  tab = with_export()
+  add_copy(tab, preservation_master, "Gazette export", "Export as TIFF")
+  expect color_of(tab, new_copy) == ["Grayscale", "Saved as 24-bit color, which restores nothing"]
+}
+
+test "upscaling still leaves a sharper source as it is" {
+  set_time_limit(60s)
+  tab = open_page()
+  add_conversion(tab, "Enlarge", [("Resolution", "Upscales to 300 ppi")])
+  add_copy(tab, chart, "Chart enlarged", "Enlarge")
+  expect readings(tab, new_copy) == "600 ppi, 48-bit, Lossless, Full, None, None"
+}
+
+test "no job counts on such a conversion for more than its level" {
+  set_time_limit(60s)
+  tab = with_export()
+  go_to(tab, "Conversions")
+  tab.click("Unpack to TIFF is available")
+  go_to(tab, "Outline")
+  mark(tab, herbal, "Damaged")
+  expect status(tab, herbal) == "Can’t be remade"
+  expect inspected(tab, ".obstacles p")
+    == ["It needs 48-bit color, and the nearest route gives 24-bit color."]
+  expect route(tab, herbal) == "Vault copy > Export as TIFF"
+}
