@@ -8,7 +8,7 @@ import ./descent { a_kept_line_bears_the_same, bears, the_survey_finds_what_is_b
 import ./edits { with_file }
 import ./holding { Holding }
 import ./needs { follows, has_replacement, is_enough_for, is_heir, must_be_remade, needs_of }
-import ./quality { Quality, by_quality }
+import ./quality { Level, Quality, by_quality }
 import ./search { run }
 import ./survey { Entry, Survey, is_survey_of }
 import ./verdict { Route, works }
@@ -348,4 +348,43 @@ pub proof fn nothing_comes_from_nothing(workshop: Workshop, start: Content, step
   if not steps.is_empty() {
     nothing_comes_from_nothing(workshop, start, steps[..steps.size - 1])
   }
+}
+
+// An officer may let a scan go for a copy that's said to hold as much. So no file holds more than
+// its conversion "only saves as", whatever it was made from, and an image is saved as just that.
+pub proof fn no_copy_holds_more_than_it_is_saved_as(archive: Archive, survey: Survey, at: Size) {
+  require is_survey_of(archive, survey) and at < survey.entries.size
+
+  spec file = survey.entries[at]
+  claim every quality: Quality {
+    if file.holding.origin is :made(making)
+        and only_saves_as(archive.workshop, making.conversion, quality) is some(level) {
+      file.lineage.content.holds.of(quality) <= level
+        and if quality.is_of_image and file.lineage.looks.resolution > 0 {
+          file.lineage.looks.of(quality) == level
+        }
+    }
+  }
+}
+
+// Nor does a route promise more of an image than any of its steps lets through.
+pub proof fn no_route_gives_more_than_a_step_saves(workshop: Workshop, start: Content, steps: [Id]) {
+  claim every quality: Quality {
+    every step in steps {
+      if quality.is_of_image
+          and run(workshop, start, steps) is some(made)
+          and only_saves_as(workshop, step, quality) is some(level) {
+        made.holds.of(quality) <= level
+      }
+    }
+  }
+
+  if not steps.is_empty() {
+    no_route_gives_more_than_a_step_saves(workshop, start, steps[..steps.size - 1])
+  }
+}
+
+spec fn only_saves_as(workshop: Workshop, conversion: Id, quality: Quality) -> Level? {
+  used = try workshop.conversions.get(conversion)
+  if quality != :resolution and used.effects.of(quality) is :pad(level) { level } else { none }
 }
