@@ -57,10 +57,13 @@ except where it says otherwise. [Some gaps](#where-the-proofs-stop) apply to the
 
 ### What a file holds
 
-- **A conversion does just what its record says.** Keeping and padding leave a level as it was,
-  reducing caps it, discarding ends it, and adding gives machine-made text or contents. Padding only
-  raises what a file is saved as. Retouching is passed on unless the image is discarded, and
-  corrected text or contents only if they're kept. (conversion.stet, content.stet, lineage.stet)
+- **A conversion does just what its record says.** Keeping leaves a level as it was, reducing caps
+  it, discarding ends it, and adding gives machine-made text or contents. Upscaling only raises what
+  a file is saved as. Retouching is passed on unless the image is discarded, and corrected text or
+  contents only if they're kept. (conversion.stet, content.stet, lineage.stet)
+- **No copy holds more than its conversion "only saves as".** A source that holds more is reduced to
+  that level, which is a loss like any other, and one that holds less is padded. Either way the copy
+  is saved as that level, unless it has no image. (conversion.stet, harms.stet)
 - **Nothing lost comes back.** No file has more resolution, color, detail or margin than any file
   that it descends from, and it has all their losses on its record. Text and a contents list can be
   added, but only at the machine-made level. (survey.stet)

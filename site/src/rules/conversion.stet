@@ -12,7 +12,8 @@ pub type Effect =
   | discard
   // Works the quality out by machine, in place of any that the file had.
   | add
-  // Writes the file as if it had this level, as upscaling does.
+  // Writes the file as if it had this level. Upscaling leaves a higher resolution as it is, but any
+  // other quality is only saved as this level, so more of it is lost.
   | pad(Level)
 
 pub Effect is Json
@@ -62,6 +63,7 @@ pub fn Conversion.holds_after(self, before: Levels) -> Levels {
     result.of(quality) == match @effect_on(quality) {
       :discard => 0
       :reduce(limit) if limit < before.of(quality) => limit
+      :pad(limit) if quality != :resolution and limit < before.of(quality) => limit
       :add if quality is :text | :contents => 1
       else => before.of(quality)
     }
@@ -79,27 +81,31 @@ pub fn Conversion.holds_after(self, before: Levels) -> Levels {
 
 // Returns what the file's own properties say after this conversion.
 pub fn Conversion.looks_after(self, before: Levels) -> Levels {
-  // Only padding makes that differ from what a file holds, and it needs something to pad.
+  // Only padding makes that differ from what a file holds, and it needs an image or text to pad.
   claim every quality: Quality {
     result.of(quality) == match @effect_on(quality) {
-      :pad(level) if 0 < before.of(quality) < level => level
+      :pad(level) if quality == :resolution and 0 < before.resolution < level => level
+      :pad(level) if quality is :color | :detail | :margins and before.resolution > 0 => level
+      :pad(level) if quality is :text | :contents and before.of(quality) > 0 => level
       else => @holds_after(before).of(quality)
     }
   }
 
-  by_quality(quality => apparent_level(@effect_on(quality), quality, before.of(quality)))
+  by_quality(quality => apparent_level(@effect_on(quality), quality, before))
 }
 
 fn true_level(effect: Effect, quality: Quality, before: Level) -> Level {
   match effect {
-    :keep | :pad(_) => before
-    :reduce(limit) => min(before, limit)
+    :keep => before
+    :pad(_) if quality == :resolution => before
+    :reduce(limit) | :pad(limit) => min(before, limit)
     :discard => 0
     :add => if quality.is_of_image { before } else { machine_made }
   }
 }
 
-fn apparent_level(effect: Effect, quality: Quality, before: Level) -> Level {
-  if effect is :pad(level) and before > 0 { return max(before, level) }
-  true_level(effect, quality, before)
+fn apparent_level(effect: Effect, quality: Quality, before: Levels) -> Level {
+  unpadded = true_level(effect, quality, before.of(quality))
+  can_pad = if quality.is_of_image { before.resolution > 0 } else { before.of(quality) > 0 }
+  if effect is :pad(level) and can_pad { max(unpadded, level) } else { unpadded }
 }

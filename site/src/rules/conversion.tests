@@ -31,4 +31,5 @@ test "discarding the image discards all its qualities, and padding doesn't bring
   words = doing(:resolution, :discard).holds_after(Levels { ..scan, text: 2 })
   expect words == Levels { resolution: 0, color: 0, detail: 0, margins: 0, text: 2, contents: 0 }
   expect doing(:resolution, :pad(5)).looks_after(words) == words
+  expect doing(:color, :pad(3)).looks_after(words) == words
 }

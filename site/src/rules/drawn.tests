@@ -35,7 +35,8 @@ pub fn padded_collection(seed: u32) -> Archive {
   for _, edit tool in workshop.conversions {
     tool.effects.resolution =
       pick(edit rng, [Effect.keep, :reduce(2), :reduce(3), :pad(3), :pad(5), :discard])
-    tool.effects.color = sometimes(edit rng, [Effect.reduce(2), :pad(4)]) else :keep
+    tool.effects.color =
+      sometimes(edit rng, [Effect.reduce(2), :pad(2), :pad(3), :pad(4)]) else :keep
   }
 
   archive_of(archive.holdings.map(it => Holding { ..it, is_master: true }), workshop: workshop)

@@ -368,7 +368,11 @@ pub proof fn no_copy_holds_more_than_it_is_saved_as(archive: Archive, survey: Su
 }
 
 // Nor does a route promise more of an image than any of its steps lets through.
-pub proof fn no_route_gives_more_than_a_step_saves(workshop: Workshop, start: Content, steps: [Id]) {
+pub proof fn no_route_gives_more_than_a_step_saves(
+  workshop: Workshop,
+  start: Content,
+  steps: [Id],
+) {
   claim every quality: Quality {
     every step in steps {
       if quality.is_of_image
