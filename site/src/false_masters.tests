@@ -1,6 +1,6 @@
 // The plan avoids making a false master where it can, and warns where it can't.
 import test_tabs { BrowserTab, css }
-import ./steps { go_to, in_file, jobs, mark, open_page }
+import ./steps { add_conversion, add_copy, go_to, in_file, jobs, mark, open_page, put_in, route }
 
 with test_tabs
 
@@ -9,6 +9,7 @@ const vault_copy = 2
 const exhibition_master = 6
 const preservation_master = 12
 const remade_photo = 20
+const searchable_scan = 19
 
 // Returns each warning on the screen, after its job's name, having seen that the download has just
 // the same ones under those jobs.
@@ -95,5 +96,56 @@ test "a job warns of what its source's line has lost, though nothing is padded" 
   expect jobs(tab).has("Exhibition master: Cropped pages > Verified copy")
   expect warnings(tab) == [
     "Exhibition master: The new copy would be a false master. Its line would have lost 48-bit color and full margins.",
+  ]
+}
+
+// The Herbal's richest copy has text, which "Pack without loss" discards.
+fn with_searchable_scan() -> BrowserTab {
+  tab = open_page()
+  add_conversion(tab, "Add a text layer", [("Searchable text", "Adds it by machine")])
+  add_copy(tab, herbal, "Searchable scan", "Add a text layer")
+  tab
+}
+
+test "a true master isn't remade from a richer source whose riches it would lose" {
+  set_time_limit(60s)
+  tab = with_searchable_scan()
+  mark(tab, vault_copy, "Damaged")
+  expect route(tab, vault_copy) == "Ashcombe Herbal, 1597 > Pack without loss"
+  go_to(tab, "Plan")
+  expect jobs(tab).has("Vault copy: Ashcombe Herbal, 1597 > Pack without loss")
+  expect warnings(tab).is_empty()
+  tab.click("Record as done: Vault copy")
+  go_to(tab, "Outline")
+  expect tab.texts(in_file(searchable_scan + 1, ".tag")) == ["Master"]
+}
+
+test "nor is it in a forecast" {
+  set_time_limit(60s)
+  tab = with_searchable_scan()
+  put_in(tab, searchable_scan, "Main store")
+  go_to(tab, "Places")
+  tab.click(css("tbody .link", text: "Tape vault"))
+  expect tab.texts(css("[data-listed=\"{vault_copy}\"] p"))
+    == ["From Ashcombe Herbal, 1597, in Main store: Pack without loss."]
+}
+
+test "a longer route to a true master wins, and without one the job warns" {
+  set_time_limit(60s)
+  tab = with_searchable_scan()
+  mark(tab, vault_copy, "Damaged")
+  add_conversion(tab, "Wrap as PDF", [("Writes", "PDF")])
+  add_conversion(tab, "Unwrap to TIFF", [("Writes", "TIFF")])
+  add_copy(tab, herbal, "PDF scan", "Wrap as PDF")
+  mark(tab, herbal, "Not kept")
+  go_to(tab, "Plan")
+  expect jobs(tab).has("Vault copy: PDF scan > Unwrap to TIFF > Pack without loss")
+  expect warnings(tab).is_empty()
+  go_to(tab, "Outline")
+  mark(tab, searchable_scan + 1, "Not kept")
+  go_to(tab, "Plan")
+  expect jobs(tab).has("Vault copy: Searchable scan > Pack without loss")
+  expect warnings(tab) == [
+    "Vault copy: The new copy would be a false master. Its line would have lost machine-read text.",
   ]
 }

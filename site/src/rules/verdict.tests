@@ -216,6 +216,22 @@ test "a master's backup is passed over for a way that pads nothing, and any othe
   expect routes == ["2: To TIFF", "4: Duplicate"]
 }
 
+// The file with text is better in every way, so the main search never goes on from the one without.
+test "a master's route doesn't add text only to lose it, even if that way is found first" {
+  var workshop = small_workshop()
+  workshop.conversions = Map()
+  (adds, drops) = (ByQuality { ..keeps, text: :add }, ByQuality { ..keeps, text: :discard })
+  workshop.conversions[1] = Conversion { name: "Read", reads: [tiff], writes: png, effects: adds }
+  workshop.conversions[2] = Conversion { name: "Wrap", reads: [tiff], writes: png, effects: keeps }
+  workshop.conversions[3] = Conversion { name: "Pack", reads: [png], writes: jpeg, effects: drops }
+  routes = [true, false].map(is_master => {
+    files = [original(1), damaged(Holding { ..made(2, 1, 3), is_master })]
+    judge(files, workshop: workshop)[1]
+  })
+
+  expect routes == ["1: Wrap, Pack", "1: Read, Pack"]
+}
+
 test "a master's route may take the padding off again, but not at the cost of what it holds" {
   routes = [2, 1].map(level => {
     var workshop = small_workshop()
