@@ -1,7 +1,7 @@
 // Compares the route that's chosen with every route of up to three steps, by README.md's
 // tie-breaks.
 import ./assessment { Assessment }
-import ./conversion { Id }
+import ./conversion { Id, highest_id }
 import ./drawn
 import ./fixtures { keeps }
 import ./needs { Needs, may_be_source, needs_of }
@@ -62,9 +62,9 @@ fn own_step(survey: Survey, file: Entry) -> Id? {
 fn faults(survey: Survey, file: Entry, needs: Needs, route: Route) -> List<Int> {
   (made, own) = (route.content, file.lineage.content.corrections)
   source = survey.entries[route.source].lineage
-  var saved_as = source.looks
+  var copied = source
   for step in route.steps {
-    saved_as = survey.workshop.conversions[step].looks_after(saved_as)
+    copied = copied.of_copy(fixtures.made(highest_id, 1, step), survey.workshop.conversions[step])
   }
 
   foreign = made.corrections.count(it => it.part == :image and not own.has(it))
@@ -81,8 +81,9 @@ fn faults(survey: Survey, file: Entry, needs: Needs, route: Route) -> List<Int> 
     Quality.all.sum(it => max(file.lineage.looks.of(it) - made.holds.of(it), 0)),
     -own.count(it => made.corrections.has(it)),
     foreign,
-    if file.holding.is_master and saved_as != made.holds { 1 } else { 0 },
+    if file.holding.is_master and copied.looks != made.holds { 1 } else { 0 },
     if is_copied_back { 0 } else { 1 },
+    if Entry { ..file, lineage: copied }.is_false_master() { 1 } else { 0 },
     if route.steps.last() == own_step(survey, file) { 0 } else { 1 },
     route.steps.size,
     -Quality.all.sum(it => source.content.holds.of(it)),
@@ -103,6 +104,14 @@ test "nor is one where there are many backups" (seed: u32) {
   set_time_limit(120s)
   for archive in [drawn.collection(seed), drawn.padded_collection(seed)] {
     expect_best_routes(Assessment.of(drawn.backed_up(archive, seed)))
+  }
+}
+
+test "nor is one where many masters are true, and many steps add or discard text" (seed: u32) {
+  set_time_limit(120s)
+  archive = drawn.true_masters(seed)
+  for drawn_one in [archive, drawn.backed_up(archive, seed)] {
+    expect_best_routes(Assessment.of(drawn_one))
   }
 }
 

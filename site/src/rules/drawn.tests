@@ -5,7 +5,7 @@ import ./archive { Archive }
 import ./content { Part }
 import ./conversion { Conversion, Effect, Id }
 import ./fixtures { archive_of, corrected, keeps, made, original, small_workshop, jpeg, png, tiff }
-import ./holding { Condition, Holding }
+import ./holding { Condition, HandWork, Holding }
 import ./quality { ByQuality }
 import ./workshop { Place, Standing }
 
@@ -40,6 +40,27 @@ pub fn padded_collection(seed: u32) -> Archive {
   }
 
   archive_of(archive.holdings.map(it => Holding { ..it, is_master: true }), workshop: workshop)
+}
+
+// Every file is a master, and the image is seldom harmed, so a flag mostly comes of a detour.
+pub fn true_masters(seed: u32) -> Archive {
+  archive = collection(seed)
+  var rng = random.new(seed), workshop = archive.workshop, files = archive.holdings
+  for _, edit tool in workshop.conversions {
+    tool.effects.resolution = sometimes(edit rng, [Effect.pad(5), :reduce(4)]) else :keep
+    tool.effects.color = sometimes(edit rng, [Effect.pad(3), :pad(4)]) else :keep
+    tool.effects.text = pick(edit rng, [Effect.keep, :add, :discard])
+  }
+
+  for edit drawn in files {
+    drawn.is_master = true
+    if rng.below(3) > 0 { drawn.hand_work = HandWork {} }
+    if edit drawn.origin is :captured(capture) {
+      (capture.levels.resolution, capture.levels.color) = (4, 3)
+    }
+  }
+
+  archive_of(files, workshop: workshop)
 }
 
 // Many files have backups, and backups of those. A conversion that keeps everything may name a

@@ -1,11 +1,16 @@
 // What the flag on a false master means to a library, said by comparing the files of a line and
 // without trusting their record of losses.
 import ./archive { Archive }
+import ./assessment { Assessment }
+import ./content { Content }
 import ./conversion { Conversion }
 import ./holding { Holding }
 import ./lineage { Lineage, has_clean_record }
-import ./quality { Quality }
+import ./needs { needs_of }
+import ./plan { Job, can_be_done }
+import ./quality { Quality, shortfall }
 import ./survey { Entry, Survey, is_survey_of }
+import ./warning { false_master_from }
 
 // An officer may let the earlier files go on the strength of a master that isn't flagged.
 pub proof fn an_unflagged_master_has_it_all(archive: Archive, survey: Survey, at: Size) {
@@ -37,6 +42,31 @@ pub proof fn a_flagged_master_is_poorer(archive: Archive, survey: Survey, at: Si
   }
 
   a_recorded_loss_is_real(archive, survey, at)
+}
+
+// A library that follows the plan mustn't trade a true master for a false one when some other job
+// would give a true one that's as good. acts.stet shows that the warning foretells the flag.
+pub proof fn a_true_master_stays_true(assessment: Assessment, job: Job, rival: Job) {
+  spec survey = assessment.survey
+
+  require assessment.verdicts.get(job.file) == some(:replaceable(job.route))
+  require rival.file == job.file and can_be_done(survey, rival)
+  require false_master_from(survey, job) returns _ and false_master_from(survey, rival) returns _
+
+  spec file = survey.entries[job.file]
+
+  require file.holding.is_master and not file.is_false_master()
+  require are_equally_good(file, rival.route.content, job.route.content)
+
+  claim if false_master_from(survey, rival) is none { false_master_from(survey, job) is none }
+}
+
+// They're as near to the file, with as much of its hand work and as much foreign retouching.
+spec fn are_equally_good(file: Entry, one: Content, other: Content) -> Bool {
+  own = file.lineage.content.corrections
+  shortfall(one.holds, file.lineage.looks) == shortfall(other.holds, file.lineage.looks)
+    and own.count(it => not one.corrections.has(it)) == own.count(it => not other.corrections.has(it))
+    and one.retouching_beyond(own).size == other.retouching_beyond(own).size
 }
 
 spec fn has_all_of(later: Lineage, earlier: Lineage) -> Bool {
