@@ -83,8 +83,8 @@ except where it says otherwise. [Some gaps](#where-the-proofs-stop) apply to the
   workshop.stet, needs.stet, harms.stet)
 - **No route is missed.** If a file is called irreplaceable, no route meets its requirements,
   however long. If several do, none gives a copy that's nearer to what the file is saved as than the
-  listed one does. How ties are broken is only tested, apart from the rule on backups below, and
-  never changes a status. (search.stet, verdict.stet, assessment.stet)
+  listed one does. How ties are broken is only tested, apart from the rules on backups and masters
+  below, and never changes a status. (search.stet, verdict.stet, assessment.stet)
   - A route can start from any other intact, readable file of the work. It can start from the file
     itself if that's intact, obsolete and not yet replaced. (needs.stet)
   - It can use any available conversion that reads the format at that step and writes a current
@@ -100,6 +100,11 @@ except where it says otherwise. [Some gaps](#where-the-proofs-stop) apply to the
   route. Another route only wins by giving a better copy, or an equally good master without the
   backup's padding. That a nearest route prefers a backup too is only tested. (backups.stet,
   verdict.stet)
+- **A true master is never remade as a false one if an equally good route gives a true one,**
+  however long that route is. Two routes are equally good if their copies are as near to what the
+  file is saved as, with as many of its hand corrections and as much foreign retouching. The same
+  goes for a false master and for a nearest route, unless an exact backup is copied back.
+  (masters.stet, verdict.stet, lossless.stet)
 - **Hand corrections are never assumed to be repeatable.** No conversion makes one. A file is only
   replaceable from, or replaced by, a file that already carries all its corrections, apart from any
   that its waiver names. (harms.stet)
@@ -313,8 +318,9 @@ file that already can't be remade and isn't struck, or of a replaced file that's
 - An obsolete format can still be read, but not written. An unreadable one can be neither.
 - The best route gives the best copy, up to what the file appears to be. Ties go to the one that
   keeps more of the file's hand corrections, has less foreign retouching, isn't saved as more than
-  it holds (for a master), is a single plain copy from an exact copy of the file, ends with the
-  file's own conversion, is shorter, and has the richer source, in that order.
+  it holds (for a master), is a single plain copy from an exact copy of the file, gives a copy that
+  wouldn't be flagged (for a master), ends with the file's own conversion, is shorter, and has the
+  richer source, in that order.
   - A *plain copy* is a step whose conversion says "keep" for all six qualities, and which leaves
     the format as it was. Its name doesn't matter.
   - Two files are *exact copies* if they carry the same hand corrections, and only plain copies lie

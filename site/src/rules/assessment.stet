@@ -2,13 +2,16 @@
 import ./archive { Archive }
 import ./needs { has_replacement, has_surviving_heir, heir_of, must_be_remade, survives }
 import ./survey { Survey, is_survey_of }
-import ./verdict { Verdict, is_explained, is_right, prefers_restoring, verdicts_of }
+import ./verdict {
+  Verdict, avoids_the_flag, is_explained, is_right, prefers_restoring, verdicts_of,
+}
 
 pub type Assessment { pub readonly survey: Survey, pub readonly verdicts: List<Verdict> }
   claim @verdicts.size == @survey.entries.size
   claim every at, verdict in @verdicts { is_right(@survey, @survey.entries[at], verdict) }
   claim every at, verdict in @verdicts { is_explained(@survey, @survey.entries[at], verdict) }
   claim every at, verdict in @verdicts { prefers_restoring(@survey, @survey.entries[at], verdict) }
+  claim every at, verdict in @verdicts { avoids_the_flag(@survey, @survey.entries[at], verdict) }
 
 pub fn Assessment.of(archive: Archive) -> Assessment {
   claim is_survey_of(archive, result.survey)

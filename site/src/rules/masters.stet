@@ -10,6 +10,7 @@ import ./needs { needs_of }
 import ./plan { Job, can_be_done }
 import ./quality { Quality, shortfall }
 import ./survey { Entry, Survey, is_survey_of }
+import ./verdict { is_true, is_true_rival, restores, restoring_keeps_a_master_true }
 import ./warning { false_master_from }
 
 // An officer may let the earlier files go on the strength of a master that isn't flagged.
@@ -26,7 +27,6 @@ pub proof fn an_unflagged_master_has_it_all(archive: Archive, survey: Survey, at
       }
   }
 
-  no_file_looks_poorer_than_it_is(archive, survey, at)
   a_clean_record_is_true(archive, survey, at)
 }
 
@@ -59,13 +59,24 @@ pub proof fn a_true_master_stays_true(assessment: Assessment, job: Job, rival: J
   require are_equally_good(file, rival.route.content, job.route.content)
 
   claim if false_master_from(survey, rival) is none { false_master_from(survey, job) is none }
+
+  prove every it in [job, rival] {
+    (false_master_from(survey, it) is none) == is_true(survey, it.route)
+  }
+
+  if restores(survey, file, job.route) {
+    restoring_keeps_a_master_true(survey, job.file, job.route)
+  } else if is_true(survey, rival.route) {
+    prove is_true_rival(survey, file, needs_of(survey, file), rival.route, job.route.content)
+  }
 }
 
 // They're as near to the file, with as much of its hand work and as much foreign retouching.
 spec fn are_equally_good(file: Entry, one: Content, other: Content) -> Bool {
   own = file.lineage.content.corrections
   shortfall(one.holds, file.lineage.looks) == shortfall(other.holds, file.lineage.looks)
-    and own.count(it => not one.corrections.has(it)) == own.count(it => not other.corrections.has(it))
+    and own.count(it => not one.corrections.has(it))
+      == own.count(it => not other.corrections.has(it))
     and one.retouching_beyond(own).size == other.retouching_beyond(own).size
 }
 
@@ -89,20 +100,6 @@ spec fn is_a_fall(survey: Survey, file: Entry) -> Bool {
   file.ancestors.last() is some(at)
     and survey.entries.get(at) is some(source)
     and not has_all_of(file.lineage, source.lineage)
-}
-
-proof fn no_file_looks_poorer_than_it_is(archive: Archive, survey: Survey, at: Size) {
-  require is_survey_of(archive, survey) and at < survey.entries.size
-  decreases at
-
-  spec file = survey.entries[at]
-  claim every quality: Quality {
-    file.lineage.looks.of(quality) >= file.lineage.content.holds.of(quality)
-  }
-
-  if file.ancestors.last() is some(source) {
-    no_file_looks_poorer_than_it_is(archive, survey, source)
-  }
 }
 
 proof fn a_clean_record_is_true(archive: Archive, survey: Survey, at: Size) {

@@ -7,7 +7,7 @@ import ./quality { Levels, Quality }
 import ./search { Outcome, is_real, run }
 import ./workshop { Workshop }
 
-data Saved { steps: List<Id>, content: Content, looks: Levels }
+pub data Saved { steps: List<Id>, content: Content, looks: Levels }
 
 pub spec fn saved_as(workshop: Workshop, start: Levels, steps: [Id]) -> Levels {
   last = steps.last() else return start

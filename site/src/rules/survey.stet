@@ -3,8 +3,8 @@ import ./archive { Archive, position_in }
 import ./content { Correction, Part }
 import ./conversion { Id }
 import ./holding { Holding }
-import ./lineage { Lineage, restores_nothing }
-import ./quality { Quality }
+import ./lineage { Lineage, has_clean_record, restores_nothing }
+import ./quality { Quality, reaches }
 import ./workshop { Workshop }
 
 // `ancestors` has the positions of the files that it descends from, with the original first. Files
@@ -23,7 +23,9 @@ pub type Survey { pub readonly workshop: Workshop, pub readonly entries: List<En
   claim every entry in @entries { follows_its_line(@entries, entry) }
   // A replacement is newer than its file, so a line of replacements comes to an end.
   claim every entry in @entries { (entry.holding.replaces else 0) < entry.holding.id }
-  // Plain copies change neither what a file holds nor what it's saved as.
+  // No file is saved as less than it holds.
+  claim every entry in @entries { reaches(entry.lineage.looks, entry.lineage.content.holds) }
+  // Plain copies lose nothing, and change neither what a file holds nor what it's saved as.
   claim every entry in @entries { matches_its_exemplar(@entries, entry) }
 
 spec fn follows_its_line(entries: [Entry], entry: Entry) -> Bool {
@@ -36,6 +38,7 @@ spec fn matches_its_exemplar(entries: [Entry], entry: Entry) -> Bool {
   entries.get(entry.exemplar) is some(exemplar)
     and exemplar.lineage.content.holds == entry.lineage.content.holds
     and exemplar.lineage.looks == entry.lineage.looks
+    and has_clean_record(exemplar.lineage) == has_clean_record(entry.lineage)
 }
 
 pub spec fn is_survey_of(archive: Archive, survey: Survey) -> Bool {

@@ -1,12 +1,14 @@
 // Decides whether each file could be made again, and how.
 import ./content { Content, Correction }
 import ./conversion { Id }
-import ./lineage { Lineage }
+import ./lineage { Lineage, has_clean_record }
+import ./lossless { loses_any, lossless_copies }
 import ./needs { Needs, is_usable, may_be_source, needs_of }
 import ./padding { looks_after, saved_as, unpadded_outcomes }
-import ./quality { Levels, shortfall, total }
+import ./quality { Levels, reaches, shortfall, total }
 import ./search { Outcome, are_all_outcomes, has_single_steps, outcomes_from, run }
 import ./survey { Entry, Survey }
+import ./warning { lineage_after }
 
 // `source` is a position in the survey, and `content` is what the steps make of that file.
 pub data Route { source: Size, steps: List<Id>, content: Content }
@@ -25,9 +27,13 @@ pub fn verdicts_of(survey: Survey) -> List<Verdict> {
   claim every at, verdict in result { is_right(survey, survey.entries[at], verdict) }
   claim every at, verdict in result { is_explained(survey, survey.entries[at], verdict) }
   claim every at, verdict in result { prefers_restoring(survey, survey.entries[at], verdict) }
+  claim every at, verdict in result { avoids_the_flag(survey, survey.entries[at], verdict) }
 
   outcomes = survey.entries.map(it => outcomes_from(survey.workshop, it.lineage.content))
-  survey.entries.map(file => verdict_on(survey, file, outcomes))
+  true_routes = List.filled_by(survey.entries.size, source => true_routes_from(survey, source))
+  survey.entries.map(
+    file => with_truest_route(survey, file, verdict_on(survey, file, outcomes), true_routes)
+  )
 }
 
 // A file is replaceable just when some route meets its needs, and then no such route gives a copy
@@ -101,6 +107,39 @@ spec fn is_unpadded(survey: Survey, route: Route) -> Bool {
     and saved_as(survey.workshop, source.lineage.looks, route.steps) == route.content.holds
 }
 
+// A master's route only makes a false one if it restores a backup, or if all its equals do too.
+pub spec fn avoids_the_flag(survey: Survey, file: Entry, verdict: Verdict) -> Bool {
+  if verdict is :replaceable(chosen) | :falls_short(chosen) {
+    is_as_true_as_any(survey, file, needs_of(survey, file), chosen)
+  }
+}
+
+spec fn is_as_true_as_any(survey: Survey, file: Entry, needs: Needs, chosen: Route) -> Bool {
+  if file.holding.is_master and not is_true(survey, chosen) and not restores(survey, file, chosen) {
+    every rival: Route {
+      not is_true_rival(survey, file, needs, rival, chosen.content)
+    }
+  }
+}
+
+pub spec fn is_true_rival(
+  survey: Survey,
+  file: Entry,
+  needs: Needs,
+  rival: Route,
+  best: Content,
+) -> Bool {
+  works(survey, file, rival) and ties(file, needs, rival.content, best) and is_true(survey, rival)
+}
+
+// A master that was made by this route wouldn't be flagged.
+pub spec fn is_true(survey: Survey, route: Route) -> Bool {
+  survey.entries.get(route.source) is some(source)
+    and has_clean_record(source.lineage)
+    and not loses_any(survey.workshop, source.lineage.content, route.steps)
+    and reaches(route.content.holds, saved_as(survey.workshop, source.lineage.looks, route.steps))
+}
+
 spec fn are_searched(survey: Survey, outcomes: [List<Outcome>]) -> Bool {
   outcomes.size == survey.entries.size and every at, entry in survey.entries {
     are_all_outcomes(survey.workshop, entry.lineage.content, outcomes[at])
@@ -170,6 +209,20 @@ proof fn restoring_changes_nothing(survey: Survey, file: Entry, route: Route) {
     and route.content.holds == exemplar.lineage.content.holds
     and is_unpadded(survey, route) == (exemplar.lineage.looks == exemplar.lineage.content.holds)
   claim merit(file, route.content) == (shortfall(route.content.holds, file.lineage.looks), 0, 0)
+}
+
+// So a true master loses nothing by the rule that a backup comes first.
+pub proof fn restoring_keeps_a_master_true(survey: Survey, at: Size, route: Route) {
+  require at < survey.entries.size
+
+  spec file = survey.entries[at]
+
+  require works(survey, file, route) and restores(survey, file, route)
+  require not file.lineage.is_poorer_than_it_looks()
+
+  claim is_true(survey, route)
+
+  restoring_changes_nothing(survey, file, route)
 }
 
 // Returns the routes that end in a format which would do.
@@ -307,6 +360,106 @@ fn unpadded_if_possible(
   }
 
   rivals.min_by(rival => rank(survey, file, rival)) else best
+}
+
+// Only the route may change, and only to one that's as good.
+fn with_truest_route(
+  survey: Survey,
+  file: Entry,
+  take verdict: Verdict,
+  true_routes: [List<Route>],
+) -> Verdict {
+  proved require is_right(survey, file, verdict) and is_explained(survey, file, verdict)
+  proved require prefers_restoring(survey, file, verdict) and are_true_routes(survey, true_routes)
+  claim is_right(survey, file, result) and is_explained(survey, file, result)
+  claim prefers_restoring(survey, file, result) and avoids_the_flag(survey, file, result)
+
+  if not file.holding.is_master { return verdict }
+  needs = needs_of(survey, file)
+  match verdict {
+    :replaceable(best) =>
+      :replaceable(unflagged_if_possible(survey, file, needs, true_routes, best))
+    :falls_short(best) =>
+      :falls_short(unflagged_if_possible(survey, file, needs, true_routes, best))
+    :no_route | :no_source => verdict
+  }
+}
+
+// After a backup, a master that wouldn't be flagged wins among equals in merit. So if the best so
+// far would be, this looks among each source's `true_routes`.
+fn unflagged_if_possible(
+  survey: Survey,
+  file: Entry,
+  needs: Needs,
+  true_routes: [List<Route>],
+  best: Route,
+) -> Route {
+  proved require works(survey, file, best) and needs.accepts_format(best.content.format)
+  proved require are_true_routes(survey, true_routes)
+  claim is_as_true_as_any(survey, file, needs, result)
+  claim works(survey, file, result) and ties(file, needs, result.content, best.content)
+  claim if needs.are_met_by(best.content) { needs.are_met_by(result.content) }
+  claim result == best or (not restores(survey, file, best) and is_unpadded(survey, result))
+
+  if restores(survey, file, best) { return best }
+  start = survey.entries[best.source].lineage
+  made = lineage_after(survey.workshop, start, best.steps, file.holding)
+  if not made.is_poorer_than_it_looks() { return best }
+
+  var rivals = List<Route>()
+  for source, entry in survey.entries {
+    invariant every rival in rivals {
+      is_true_rival(survey, file, needs, rival, best.content) and is_unpadded(survey, rival)
+    }
+
+    invariant every rival: Route {
+      if rival.source < source and is_true_rival(survey, file, needs, rival, best.content) {
+        not rivals.is_empty()
+      }
+    }
+
+    if may_be_source(survey, entry, file) {
+      rivals.append(true_routes[source].filter(it => ties(file, needs, it.content, best.content)))
+    }
+  }
+
+  rivals.min_by(rival => rank(survey, file, rival)) else best
+}
+
+fn true_routes_from(survey: Survey, source: Size) -> List<Route> {
+  proved require source < survey.entries.size
+  claim are_true_routes_from(survey, source, result)
+
+  start = survey.entries[source].lineage
+  if not start.losses.is_empty() or not start.dropped.is_empty() { return [] }
+  lossless_copies(survey.workshop, start)
+    .filter(it => it.looks == it.content.holds)
+    .map(it => Route { source, steps: it.steps, content: it.content })
+}
+
+spec fn are_true_routes(survey: Survey, routes: [List<Route>]) -> Bool {
+  routes.size == survey.entries.size
+    and every source in 0..routes.size { are_true_routes_from(survey, source, routes[source]) }
+}
+
+// Every true master that can be made from the source is made by one of these routes.
+spec fn are_true_routes_from(survey: Survey, source: Size, routes: [Route]) -> Bool {
+  (every route in routes {
+    is_true_from(survey, source, route) and is_unpadded(survey, route)
+  })
+    and every route: Route {
+      if is_true_from(survey, source, route) {
+        any found in routes { found.content == route.content }
+      }
+    }
+}
+
+spec fn is_true_from(survey: Survey, source: Size, route: Route) -> Bool {
+  route.source == source
+    and survey.entries.get(source) is some(start)
+    and not route.steps.is_empty()
+    and run(survey.workshop, start.lineage.content, route.steps) == route.content
+    and is_true(survey, route)
 }
 
 fn ties(file: Entry, needs: Needs, made: Content, best: Content) -> Bool {

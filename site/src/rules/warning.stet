@@ -1,10 +1,10 @@
 // Foresees whether the copy that a job makes would be flagged as a false master.
 import ./archive { Archive }
-import ./content { Content }
 import ./conversion { Id }
 import ./descent { is_made_by }
 import ./holding { HandWork, Holding }
-import ./lineage { Lineage, has_clean_record, is_lossy }
+import ./lineage { Lineage, has_clean_record }
+import ./lossless { loses_any }
 import ./padding { saved_as }
 import ./plan { Job }
 import ./search { run }
@@ -21,7 +21,7 @@ pub fn false_master_from(survey: Survey, job: Job) -> Lineage? {
 }
 
 // The copies have no ids yet, so their losses are put down to the file that they'd replace.
-fn lineage_after(workshop: Workshop, source: Lineage, steps: [Id], file: Holding) -> Lineage {
+pub fn lineage_after(workshop: Workshop, source: Lineage, steps: [Id], file: Holding) -> Lineage {
   claim comes_of(workshop, source, steps, result)
 
   untouched = Holding { ..file, hand_work: HandWork {} }
@@ -43,14 +43,6 @@ pub spec fn comes_of(workshop: Workshop, source: Lineage, steps: [Id], made: Lin
       and has_clean_record(made)
         == (has_clean_record(source) and not loses_any(workshop, source.content, steps))
   }
-}
-
-spec fn loses_any(workshop: Workshop, start: Content, steps: [Id]) -> Bool {
-  last = steps.last() else return false
-  loses_any(workshop, start, steps[..steps.size - 1])
-    or (run(workshop, start, steps[..steps.size - 1]) is some(input)
-      and workshop.conversions.get(last) is some(used)
-      and is_lossy(used, input))
 }
 
 pub proof fn a_copy_comes_of_its_steps(
