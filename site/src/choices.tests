@@ -1,7 +1,15 @@
 // A form saves what the officer chose, or nothing, though a removed record's id is given out again.
-import test_tabs { BrowserTab, css }
+import json
+import test_tabs { BrowserTab, css, open_tab }
+import ./rules/archive { Archive }
+import ./rules/conversion { Conversion }
+import ./rules/fixtures { archive_of, keeps, made }
+import ./rules/holding { Holding }
+import ./rules/workshop { Format, Place }
+import ./sample
 import ./steps {
-  add_conversion, add_copy, add_place, go_to, inspected, mark, names, open_page, select,
+  add_conversion, add_copy, add_place, descendants_too, go_to, inspected, mark, names, open,
+  open_page, select,
 }
 
 with test_tabs
@@ -74,4 +82,140 @@ test "a change to something else doesn't stop it" {
   expect inspected(first, ".provenance button") == ["Chart of the Sound, 1788"]
   expect first.has_text(css(".inspector .provenance"), "Encode as WebP")
   expect inspected(first, ".whereabouts") == ["Annex"]
+}
+
+type Sort = file | conversion | format | place
+
+// Every way in which a form can name a record. `field` is where it can be chosen again.
+table Mention       | sort: Sort  | name_field: Str     | field: Str? {
+  source            | :file       | "Name"              | "Made from"
+  conversion        | :conversion | "Name"              | "By the conversion"
+  format            | :format     | "Name"              | "Format"
+  place             | :place      | "Name"              | "Place"
+  reads             | :format     | "Conversion’s name" | "Reads"
+  writes            | :format     | "Conversion’s name" | "Writes"
+  descendant        | :file       | "Name"              | none
+  edited_file       | :file       | "Name"              | none
+  edited_conversion | :conversion | "Conversion’s name" | none
+  edited_format     | :format     | "Format’s name"     | none
+  edited_place      | :place      | "Place’s name"      | none
+}
+
+// The sample, with a spare record of each sort that has the highest id.
+fn with_spares() -> Text {
+  start = sample.collection()
+  var workshop = start.workshop, files = start.holdings
+  workshop.conversions[15] = Conversion { name: "Spare", effects: keeps }
+  workshop.formats[9] = Format { name: "Spare" }
+  workshop.places[4] = Place { name: "Spare" }
+  files[chart - 1].name = "Chart"
+  files.insert(15, Holding { ..made(newest, chart, 1), name: "Spare" })
+  json.encode(archive_of(files, workshop: workshop))
+}
+
+fn choose_spare(tab: BrowserTab, mention: Mention) {
+  field = mention.field else return
+  tab.type(field, if mention == :source { "Spare (Chart)" } else { "Spare" })
+  if mention == :reads { tab.click(css("[role=option]", text: "Spare")) }
+}
+
+fn begin(tab: BrowserTab, mention: Mention) {
+  match mention {
+    :source | :conversion | :place => begin_copy(tab, chart, "", "Verified copy")
+    :format => tab.click("Add an original")
+    :reads | :writes => {
+      go_to(tab, "Conversions")
+      tab.click("Add a conversion")
+    }
+    :descendant | :edited_file => {
+      select(tab, if mention == :descendant { chart } else { newest })
+      tab.click("Edit this file")
+      if mention == :descendant { tab.click(descendants_too) }
+    }
+    :edited_conversion | :edited_format | :edited_place => {
+      go_to(tab, screen_for(mention.sort))
+      tab.click("Edit Spare")
+    }
+  }
+
+  choose_spare(tab, mention)
+  tab.type(mention.name_field, "Typed")
+}
+
+table screen_for(sort: Sort) -> Str {
+  :file       => "Outline"
+  :conversion => "Conversions"
+  :format     => "Formats"
+  :place      => "Places"
+}
+
+// The new spare has the old one's id, and is like it in every way.
+fn remove_and_add_spare(tab: BrowserTab, sort: Sort) {
+  go_to(tab, screen_for(sort))
+  if sort == :file { select(tab, newest) }
+  tab.click(if sort == :file { "Remove this file" } else { "Remove Spare" })
+  match sort {
+    :file => {
+      tab.click("Remove")
+      add_copy(tab, chart, "Spare", "Verified copy")
+    }
+    :conversion => add_conversion(tab, "Spare", [])
+    :place => add_place(tab, "Spare")
+    :format => {
+      tab.click("Add a format")
+      tab.type("Format’s name", "Spare")
+      tab.click("Save")
+    }
+  }
+}
+
+fn saved(tab: BrowserTab) -> Text { tab.stored(:local, "collection") else "" }
+
+// The second tab is in another browser, so that the first only hears how things ended up, as a tab
+// that was asleep would.
+fn tabs_with_spares() -> (BrowserTab, BrowserTab) {
+  (first, second) = (open_page(), open_tab("/", browser: "other"))
+  second.resize(1440, 1400)
+  for tab in [first, second] { tab.store(:local, "collection", with_spares()) }
+  (first, second)
+}
+
+test "whatever a form names, Save is refused once that has gone, until it's chosen again" {
+  set_time_limit(120s)
+  (mention, is_replaced) = (each(Mention.all), each(false, true))
+  (first, second) = tabs_with_spares()
+  begin(first, mention)
+  if is_replaced {
+    open(second, with_spares().replace("E-book", "Their e-book"))
+    second.click("Replace")
+  } else {
+    remove_and_add_spare(second, mention.sort)
+  }
+
+  first.store(:local, "collection", saved(second))
+  first.click("Save")
+  expect first.count(css("dialog .alert")) == 1 and saved(first) == saved(second)
+  expect first.value(mention.name_field) == "Typed"
+  if mention.field is none { return }
+
+  // A new collection takes the form's other choices with it.
+  if is_replaced and mention is :conversion | :place { first.type("Made from", "Chart") }
+  if is_replaced and mention is :source | :place {
+    first.type("By the conversion", "Verified copy")
+  }
+
+  choose_spare(first, mention)
+  first.click("Save")
+  expect first.count(css("dialog")) == 0 and saved(first).contains("Typed")
+}
+
+test "and it's saved if only other records have gone" {
+  set_time_limit(120s)
+  mention = each(Mention.all)
+  (first, second) = tabs_with_spares()
+  begin(first, mention)
+  remove_and_add_spare(second, if mention.sort == :place { :format } else { :place })
+  first.store(:local, "collection", saved(second))
+  first.click("Save")
+  expect first.count(css("dialog")) == 0 and saved(first).contains("Typed")
 }
