@@ -29,7 +29,7 @@ It opens on an invented collection. The **⋯** menu downloads yours, or starts 
 
 Changes can be undone until you leave the page. If the browser can't save them, a warning stays up
 until it can, and the download still has them. A form or a question that's left open while another
-tab changes what it's about is refused, and says so. `?` shows the help and the keys.
+tab changes what it's about is refused, and [says so](#open-forms). `?` shows the help and the keys.
 
 **Limits:**
 
@@ -156,6 +156,10 @@ except where it says otherwise. [Some gaps](#where-the-proofs-stop) apply to the
 - **Recording one kind of hand work never removes or waives another.** Every file that carried
   another correction still does, and it's waived just where it was. That older collections keep
   their hand work is only tested. (holding.stet, file_draft.stet, harms.stet)
+- **A file's form saves what was chosen, or nothing.** Its source, conversion, format and place are
+  the records that were chosen, and are still in the collection. No edit or new collection passes
+  another record off as one that has gone, so long as no two stamps are drawn alike. That the other
+  forms refuse such a record is only tested. (file_draft.stet, edition.stet)
 - **An original is saved with the levels in its form,** and editing one starts with none of them
   blank. (file_draft.stet)
 - **A copy that's changed into an original starts with what it really holds:** its format, its
@@ -206,8 +210,7 @@ file that already can't be remade and isn't struck, or of a replaced file that's
 - Saving and undo are only tested. That includes a full store, another tab's save and text that
   can't be read. Another tab's save is taken as it is.
 - It's proved that a file's form doesn't write over a change to that file which it didn't show. For
-  the other forms and the questions that's only tested. It isn't proved that the source, conversion
-  or place in an open form is still the one that was chosen.
+  the other forms and the questions that's only tested.
 - The claims about every handler, in app.stet and collection.stet, rest on Stet's experimental model
   of a page. All the claims trust those of Stet's own libraries.
 - A claim says nothing of a call that panics or never ends, and that the search ends isn't proved.
@@ -218,6 +221,19 @@ file that already can't be remade and isn't struck, or of a replaced file that's
 - With 5,000 files in three places, in works of up to 100 files, the Places screen opened in under a
   second. A change in the outline took 0.2 to 0.5 seconds. Removing just one file took about 0.3
   seconds more than removing its branch.
+
+## Open forms
+
+- If a file, conversion, format or place that's chosen in a form has since been removed, Save is
+  refused, whatever has been added meanwhile. The form says why, keeps what was typed, and saves
+  once that's chosen again. A form whose own record has gone can only be canceled.
+- Opening a collection or loading the sample removes every record, even if the new one has some
+  that look the same. *Start with no files* removes only the files.
+- A record that's renamed or otherwise changed is still the one that was chosen, and so is one that
+  Undo or Redo brings back.
+- To tell a record from a later one with its id, the browser keeps a random *stamp* for each. A
+  download has none. Nor does a save by an earlier release of the page, so that counts as a new
+  collection.
 
 ## Places
 

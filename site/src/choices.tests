@@ -3,13 +3,14 @@ import json
 import test_tabs { BrowserTab, css, open_tab }
 import ./rules/archive { Archive }
 import ./rules/conversion { Conversion }
+import ./rules/edition { Sort }
 import ./rules/fixtures { archive_of, keeps, made }
 import ./rules/holding { Holding }
 import ./rules/workshop { Format, Place }
 import ./sample
 import ./steps {
-  add_conversion, add_copy, add_place, descendants_too, go_to, inspected, mark, names, open,
-  open_page, select,
+  add_conversion, add_copy, add_place, choose, descendants_too, go_to, inspected, mark, names, open,
+  open_page, place_of, select,
 }
 
 with test_tabs
@@ -84,7 +85,58 @@ test "a change to something else doesn't stop it" {
   expect inspected(first, ".whereabouts") == ["Annex"]
 }
 
-type Sort = file | conversion | format | place
+test "the other tab's Undo takes a choice away, and its Redo brings that back, but a twin doesn't" {
+  set_time_limit(60s)
+  (first, second) = (open_page(), open_page())
+  add_copy(second, chart, "Staging", "Verified copy")
+  begin_copy(first, newest, "Chart backup", "Verified copy")
+  second.click("Undo")
+  first.click("Save")
+  expect is_refused(first)
+  second.click("Redo")
+  expect not is_refused(first)
+  second.click("Undo")
+  add_copy(second, chart, "Staging", "Verified copy")
+  first.click("Save")
+  expect is_refused(first) and names(second).size == 19
+  expect first.texts(css("dialog option:checked"))[0] == "A file that has been removed"
+}
+
+test "renaming a chosen file, or marking it damaged, doesn't make it another" {
+  set_time_limit(60s)
+  (first, second) = (open_page(), open_page())
+  begin_copy(first, chart, "Chart backup", "Verified copy")
+  mark(second, chart, "Damaged")
+  second.click("Edit this file")
+  second.type("Name", "Sound chart")
+  second.click("Save")
+  first.click("Save")
+  expect inspected(first, ".provenance button") == ["Sound chart"]
+}
+
+test "starting with no files keeps a chosen format, and loading the sample doesn't" {
+  set_time_limit(60s)
+  (first, second) = (open_page(), open_page())
+  for item in ["Start with no files", "Load the sample"] {
+    first.click("Add an original")
+    first.type("Name", "Parish map")
+    first.type("Format", "TIFF")
+    choose(second, item)
+    second.click("Replace")
+    first.click("Save")
+    expect is_refused(first) == (item == "Load the sample")
+    expect names(second).has("Parish map") == (item == "Start with no files")
+  }
+}
+
+test "a save by an earlier release, which has no stamps, counts as a new collection" {
+  tab = open_page()
+  tab.store(:local, "collection", with_spares())
+  begin_copy(tab, newest, "Chart backup", "Verified copy")
+  tab.store(:local, "collection", with_spares().replace("Spare", "Tide staging"))
+  tab.click("Save")
+  expect is_refused(tab)
+}
 
 // Every way in which a form can name a record. `field` is where it can be chosen again.
 table Mention       | sort: Sort  | name_field: Str     | field: Str? {
@@ -218,4 +270,16 @@ test "and it's saved if only other records have gone" {
   first.store(:local, "collection", saved(second))
   first.click("Save")
   expect first.count(css("dialog")) == 0 and saved(first).contains("Typed")
+}
+
+test "the plan forgets a place that has gone, even if it only hears once a twin has been added" {
+  set_time_limit(60s)
+  (first, second) = tabs_with_spares()
+  go_to(first, "Plan")
+  first.type("Place for new copies", "Spare")
+  remove_and_add_spare(second, :place)
+  first.store(:local, "collection", saved(second))
+  first.click("Record as done: Web images")
+  go_to(first, "Outline")
+  expect place_of(first, newest + 1) == "Place not recorded"
 }

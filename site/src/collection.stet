@@ -7,25 +7,26 @@ import ./rules/archive { Archive }
 import ./rules/assessment { Assessment, with_every_conversion }
 import ./rules/consent { gives_up_nothing, has_no_idle_waiver }
 import ./rules/conversion { Id }
+import ./rules/edition { Edition, read_edition }
 import ./rules/edits
 import ./rules/forecast { Exposure }
 import ./rules/holding { Condition, Holding, Requirements }
-import ./rules/opening { read_archive }
 import ./rules/plan { plan_for }
 import ./sample
 
-var history = History<Archive>.new(max_steps: 200)
+var history = History<Edition>.new(max_steps: 200)
 
 // Undoing after another tab's change would erase that change.
 live saved = storage.slot(
   "collection",
-  sample.collection(),
-  from_text: read_archive,
+  Edition.of(sample.collection(), 0),
+  from_text: read_edition,
   shows_notice: false,
   on.outside_change: @history.clear(),
 )
 
-pub live archive = @saved.value
+pub live edition = @saved.value
+pub live archive = @edition.archive()
 pub live workshop = @archive.workshop
 pub live assessment = Assessment.of(@archive)
 pub live survey = @assessment.survey
@@ -48,15 +49,19 @@ pub fn commit(edited: Archive?) -> ignorable Bool {
   commit_decision(edited)
 }
 
-// The same, for an act by which the officer may give something up. app.stet lists those.
-pub fn commit_decision(edited: Archive?) -> ignorable Bool {
+// The same, for an act by which the officer may give something up. app.stet lists those. None
+// of the old records is in a new collection, even if it has their ids.
+pub fn commit_decision(edited: Archive?, is_new_collection: Bool = false) -> ignorable Bool {
   proved require if edited is some(next) { next == @archive or has_no_idle_waiver(next) }
 
-  before = copy @archive
-  if edited == before { return true }
-  if edited is some(next) and save(before, next) {
-    @history.record(before)
-    return true
+  if edited == @archive { return true }
+  if edited is some(next) {
+    (before, stamp) = (copy @edition, Random.below(1_000_000_000_000_000))
+    after = if is_new_collection { Edition.of(next, stamp) } else { before.edited_to(next, stamp) }
+    if save(before, after) {
+      @history.record(before)
+      return true
+    }
   }
 
   toasts.show("That change no longer fits the collection, so it wasn’t made.", kind: :error)
@@ -92,17 +97,17 @@ pub fn change_requirements(id: Id, change: fn(edit Requirements)) {
 }
 
 pub fn step_back() {
-  var restored = copy @archive
-  if @history.undo(edit restored) { _ = save(copy @archive, restored) }
+  var restored = copy @edition
+  if @history.undo(edit restored) { _ = save(copy @edition, restored) }
 }
 
 pub fn step_forward() {
-  var restored = copy @archive
-  if @history.redo(edit restored) { _ = save(copy @archive, restored) }
+  var restored = copy @edition
+  if @history.redo(edit restored) { _ = save(copy @edition, restored) }
 }
 
 // Returns false if another tab has saved something that this one hasn't yet heard of.
-fn save(before: Archive, next: Archive) -> Bool {
+fn save(before: Edition, next: Edition) -> Bool {
   @saved.change(stored => {
     if stored != before { return false }
     stored = copy next

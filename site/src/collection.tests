@@ -1,4 +1,5 @@
 import test_tabs { BrowserTab, css, role, wait }
+import ./rules/opening { read_archive }
 import ./steps { choose, mark, names, open_page, status }
 
 with test_tabs

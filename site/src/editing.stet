@@ -33,10 +33,12 @@ pub fn close_file_form() { @file_form = none }
 
 pub fn add_original() { open_file_form(FileDraft { is_master: true }) }
 
-pub fn add_copy(source: Id) { open_file_form(FileDraft { source }) }
+pub fn add_copy(source: Id) {
+  open_file_form(FileDraft { source: collection.edition.choose(:file, source) })
+}
 
 pub fn edit_file(id: Id) {
-  open_file_form(FileDraft.of(collection.archive.find(id) else return))
+  open_file_form(FileDraft.of(collection.edition, collection.archive.find(id) else return))
 }
 
 // Dragging a file under another says that it was made from that one. If its conversion couldn't
@@ -55,7 +57,9 @@ pub fn move_file(move: Move) {
       )
     }
   } else {
-    moved = FileDraft.of(file).made_from(collection.survey, source)
+    chosen = source.map(id => collection.edition.choose(:file, id))
+    moved = FileDraft.of(collection.edition, file)
+      .made_from(collection.edition, collection.survey, chosen)
     open_file_form(FileDraft { ..moved, conversion: none })
   }
 }

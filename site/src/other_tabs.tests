@@ -2,6 +2,7 @@
 import json
 import test_tabs { BrowserTab, css }
 import ./rules/archive { Archive }
+import ./rules/edition { Edition }
 import ./rules/edits { with_conversion, with_file, with_format, with_place }
 import ./rules/fixtures { corrected, damaged, keeps, made }
 import ./rules/conversion { Conversion }
@@ -134,11 +135,11 @@ fn changes_under(waiting: Waiting) -> List<Archive> {
 test "whatever another tab changes is still there after Save, Remove or Replace" {
   set_time_limit(120s)
   waiting = each(Waiting.all)
-  tab = open_page()
+  (tab, start) = (open_page(), Edition.of(sample.collection(), 0))
   for theirs in changes_under(waiting) {
-    tab.store(:local, "collection", json.encode(sample.collection()))
+    tab.store(:local, "collection", json.encode(start))
     begin(tab, waiting)
-    tab.store(:local, "collection", json.encode(theirs))
+    tab.store(:local, "collection", json.encode(start.edited_to(theirs, 1)))
     tab.click(waiting.button)
     expect json.try_decode<Archive>(tab.stored(:local, "collection") else "") == theirs
     if tab.count(css("dialog")) > 0 { tab.press("escape") }

@@ -1,6 +1,7 @@
 // The names that the page gives to levels, formats, conversions and places.
 import ./rules/content { Correction, Part }
 import ./rules/conversion { Id }
+import ./rules/edition { Sort }
 import ./rules/holding { Holding }
 import ./rules/quality { Level, Quality }
 import ./rules/survey { Entry, Survey }
@@ -74,6 +75,8 @@ pub const no_place = "Place not recorded"
 pub fn place_name(workshop: Workshop, place: Id?) -> Str {
   workshop.places[place else return no_place].name
 }
+
+pub fn removed_name(sort: Sort) -> Text { "A {sort.name} that has been removed" }
 
 fn record_of(survey: Survey, id: Id) -> read Holding {
   survey.entries[survey.position_of(id) else panic("a file's line is in its survey")].holding

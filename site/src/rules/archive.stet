@@ -130,7 +130,7 @@ fn is_known(workshop: Workshop, format: Id?) -> Bool {
   workshop.formats.has(format else return true)
 }
 
-pub fn is_known_place(workshop: Workshop, place: Id?) -> Bool {
+fn is_known_place(workshop: Workshop, place: Id?) -> Bool {
   workshop.places.has(place else return true)
 }
 

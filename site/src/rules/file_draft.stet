@@ -1,38 +1,44 @@
 // A file as its form has it, which may be half filled in.
 import unicode
-import ./archive { Archive, is_known_place }
 import ./consent { asks_as_much }
 import ./content { Part }
 import ./conversion { Id }
+import ./edition { Choice, Edition }
 import ./edits { new_file_id, unplaced_descendants }
 import ./holding { Capture, HandWork, Holding, Making, Origin, by_part }
 import ./quality { Level, Levels, Quality, by_quality }
 import ./survey { Entry, Survey }
 
-// `opened_on` is the record as it was when the form opened, which a new file hasn't got. A file
-// with no `source` is an original, and has a format and levels of its own in place of a conversion.
+// A file that's being edited, with its record as it was when the form opened.
+pub data Opened { choice: Choice, record: Holding }
+
+// A new file has no `opened_on`. A file with no `source` is an original, and has a format and
+// levels of its own in place of a conversion.
 pub data FileDraft {
-  opened_on: Holding? = none,
+  opened_on: Opened? = none,
   name: Text = "",
-  source: Id? = none,
-  conversion: Id? = none,
-  format: Id? = none,
+  source: Choice? = none,
+  conversion: Choice? = none,
+  format: Choice? = none,
   levels: Levels = Levels { resolution: 5, color: 3, detail: 3, margins: 2, text: 0, contents: 0 },
   is_master: Bool = false,
   hand_work: HandWork = HandWork {},
   // What `hand_work` was before a copy was changed into an original, in case it's changed back.
   work_as_copy: HandWork = HandWork {},
-  place: Id? = none,
+  place: Choice? = none,
   // If the file's descendants are to get its place too, those that had none when that was asked.
-  also_placed: List<Id>? = none,
+  also_placed: List<Choice>? = none,
 }
 
 pub table Problem | message: Str {
   no_name         | "Give the file a name."
   no_format       | "Choose the original’s format."
   no_conversion   | "Choose the conversion that made it."
-  gone            | "This file has been removed since you began to edit it."
-  place_gone      | "That place has been removed since you chose it. Choose another."
+  gone            | "This has been removed since you began to edit it, or the whole collection replaced."
+  source_gone     | "The file that it’s made from has been removed, or the whole collection replaced. Choose again."
+  conversion_gone | "That conversion has been removed, or the whole collection replaced. Choose again."
+  format_gone     | "A format that you chose has been removed, or the whole collection replaced. Choose again."
+  place_gone      | "That place has been removed, or the whole collection replaced. Choose again."
   changed         | "Another tab has changed this since you began to edit it. Cancel, and edit it again."
   no_id           | "The highest id is in use, so no more of these can be added."
 }
@@ -46,7 +52,7 @@ fn as_offered(levels: Levels) -> Levels {
   by_quality(quality => max(levels.of(quality), lowest_offered(quality)))
 }
 
-pub fn FileDraft.of(file: Holding) -> FileDraft {
+pub fn FileDraft.of(edition: Edition, file: Holding) -> FileDraft {
   // No field is blank, and each shows the file's own level if that's offered.
   claim every quality: Quality {
     result.levels.of(quality) >= lowest_offered(quality)
@@ -57,31 +63,35 @@ pub fn FileDraft.of(file: Holding) -> FileDraft {
   }
 
   draft = FileDraft {
-    opened_on: file,
+    opened_on: Opened { choice: edition.choose(:file, file.id), record: file },
     name: file.name,
     is_master: file.is_master,
     hand_work: file.hand_work,
-    place: file.place,
+    place: file.place.map(id => edition.choose(:place, id)),
   }
 
   match file.origin {
     :captured(capture) => FileDraft {
       ..draft,
-      format: capture.format,
+      format: edition.choose(:format, capture.format),
       levels: as_offered(capture.levels),
     }
-    :made(making) => FileDraft { ..draft, source: making.source, conversion: making.conversion }
+    :made(making) => FileDraft {
+      ..draft,
+      source: edition.choose(:file, making.source),
+      conversion: edition.choose(:conversion, making.conversion),
+    }
   }
 }
 
 // Returns the form as it is once another source is chosen, or none.
-pub fn FileDraft.made_from(self, survey: Survey, source: Id?) -> FileDraft {
+pub fn FileDraft.made_from(self, edition: Edition, survey: Survey, source: Choice?) -> FileDraft {
   claim result.source == source and result.opened_on == @opened_on
 
   // A copy that's changed into an original is the same file, so it starts with what that holds.
   claim if source is none and @source is not none and @recorded_copy(survey) is some(file) {
     held = file.lineage.content
-    result.format == held.format
+    result.format == edition.choose(:format, held.format)
       and (every quality: Quality {
         result.levels.of(quality) == max(held.holds.of(quality), lowest_offered(quality))
       })
@@ -97,7 +107,7 @@ pub fn FileDraft.made_from(self, survey: Survey, source: Id?) -> FileDraft {
   if source is none and @source is not none {
     return FileDraft {
       ..moved,
-      format: file.lineage.content.format,
+      format: edition.choose(:format, file.lineage.content.format),
       levels: as_offered(file.lineage.content.holds),
       hand_work: with_inherited(survey, file, @hand_work),
       work_as_copy: @hand_work,
@@ -131,14 +141,26 @@ fn with_inherited(survey: Survey, file: Entry, own: HandWork) -> HandWork {
 
 // Returns the file that's being edited, if it's on record as a copy.
 fn FileDraft.recorded_copy(self, survey: Survey) -> read Entry? {
-  file = survey.entries[try survey.position_of(try @opened_on?.id)]
+  file = survey.entries[try survey.position_of(try @opened_on?.record.id)]
   if file.holding.origin is :made(_) { file } else { none }
 }
 
 // What the form doesn't show, such as the file's condition, stays as the archive has it.
-pub fn FileDraft.file_in(self, archive: Archive) -> Holding {
-  claim if succeeds { asks_as_much(archive, result) }
-  claim if succeeds { result.place == @place }
+pub fn FileDraft.file_in(self, edition: Edition) -> Holding {
+  claim if succeeds { asks_as_much(edition.archive(), result) }
+
+  // The file has just what was chosen, and all of that is still in the collection.
+  claim if succeeds {
+    not edition.has_lost(@place) and result.place == edition.find(@place)
+  }
+
+  claim if succeeds {
+    match result.origin {
+      :captured(capture) => @source is none and edition.find(@format) == capture.format
+      :made(making) =>
+        edition.find(@source) == making.source and edition.find(@conversion) == making.conversion
+    }
+  }
 
   // An original is recorded with just the levels in the form. Without an image, it has none of
   // those that an image would.
@@ -157,52 +179,63 @@ pub fn FileDraft.file_in(self, archive: Archive) -> Holding {
   }
 
   // The form only writes over what the officer has seen.
-  claim if succeeds and archive.find(result.id) is some(now) {
+  claim if succeeds and edition.archive().find(result.id) is some(now) {
     @opened_on is some(seen)
+      and edition.find(seen.choice) == result.id
       and now == Holding {
         ..result,
-        name: seen.name,
-        origin: seen.origin,
-        is_master: seen.is_master,
-        hand_work: seen.hand_work,
-        place: seen.place,
+        name: seen.record.name,
+        origin: seen.record.origin,
+        is_master: seen.record.is_master,
+        hand_work: seen.record.hand_work,
+        place: seen.record.place,
       }
   }
 
   name = unicode.trim(@name)
   if name.is_empty() { fail Problem.no_name }
-  origin = @origin()
-  if not is_known_place(archive.workshop, @place) { fail Problem.place_gone }
+  edited = @edited_in(edition)
+  origin = @origin_in(edition)
+  if edition.has_lost(@place) { fail Problem.place_gone }
   hand_work = by_part(part => @hand_work.on(part).map(note => Text(unicode.trim(note))))
-  before = if @opened_on is some(seen) {
-    now = copy archive.find(seen.id) else fail Problem.gone
-    if shown_of(now) != shown_of(seen) { fail Problem.changed }
-    if @also_placed is some(asked) and asked != unplaced_descendants(archive, seen.id) {
-      fail Problem.changed
-    }
+  before = edited
+    else Holding { id: new_file_id(edition.archive()) else fail Problem.no_id, name, origin }
+  Holding { ..before, name, origin, is_master: @is_master, hand_work, place: edition.find(@place) }
+}
 
-    now
-  } else {
-    Holding { id: new_file_id(archive) else fail Problem.no_id, name, origin }
-  }
+// Returns the record that's being edited as it is now, or none for a new file.
+fn FileDraft.edited_in(self, edition: Edition) -> Holding? {
+  seen = try @opened_on
+  id = edition.find(seen.choice) else fail Problem.gone
+  now = copy edition.archive().find(id) else panic("an edition has the file that it finds")
+  if shown_of(now) != shown_of(seen.record) { fail Problem.changed }
+  if @also_placed is some(asked) and asked != to_be_placed(edition, id) { fail Problem.changed }
+  now
+}
 
-  Holding { ..before, name, origin, is_master: @is_master, hand_work, place: @place }
+// Returns the descendants that would be given this file's place.
+pub fn to_be_placed(edition: Edition, file: Id) -> List<Choice> {
+  unplaced_descendants(edition.archive(), file).map(id => edition.choose(:file, id))
 }
 
 fn shown_of(file: Holding) -> (Text, Origin, Bool, HandWork, Id?) {
   (file.name, file.origin, file.is_master, file.hand_work, file.place)
 }
 
-pub fn FileDraft.problem_in(self, archive: Archive) -> Problem? {
-  _ = @file_in(archive) catch problem { return problem }
+pub fn FileDraft.problem_in(self, edition: Edition) -> Problem? {
+  _ = @file_in(edition) catch problem { return problem }
   none
 }
 
-fn FileDraft.origin(self) -> Origin {
-  if @source is some(source) {
-    return :made(Making { source, conversion: @conversion else fail Problem.no_conversion })
+fn FileDraft.origin_in(self, edition: Edition) -> Origin {
+  if @source is not none {
+    source = edition.find(@source) else fail Problem.source_gone
+    if @conversion is none { fail Problem.no_conversion }
+    conversion = edition.find(@conversion) else fail Problem.conversion_gone
+    return :made(Making { source, conversion })
   }
 
+  if @format is none { fail Problem.no_format }
   has_image = @levels.resolution > 0
   levels: Levels = by_quality(quality => if quality.is_of_image and not has_image {
     0
@@ -210,5 +243,5 @@ fn FileDraft.origin(self) -> Origin {
     @levels.of(quality)
   })
 
-  :captured(Capture { format: @format else fail Problem.no_format, levels })
+  :captured(Capture { format: edition.find(@format) else fail Problem.format_gone, levels })
 }

@@ -28,6 +28,7 @@ action open_file(file: File) {
   await replace_with(
     opened,
     "Open this collection of {opened.holdings.size.with_noun("file", "files")}?",
+    is_new_collection: true,
   )
 }
 
@@ -41,15 +42,15 @@ action start_empty() {
 action load_sample() {
   skip if running
 
-  await replace_with(sample.collection(), "Go back to the sample?")
+  await replace_with(sample.collection(), "Go back to the sample?", is_new_collection: true)
 }
 
-fn replace_with(next: Archive, question: Str) {
+fn replace_with(next: Archive, question: Str, is_new_collection: Bool = false) {
   proved require has_no_idle_waiver(next)
 
   detail = "It replaces the collection that’s here. Undo brings that back until you leave the page."
   if not await collection.confirm(question, detail, "Replace") { return }
-  if collection.commit_decision(copy next) {
+  if collection.commit_decision(copy next, is_new_collection: is_new_collection) {
     navigation.go_to(:outline)
     navigation.select(next.holdings.first()?.id)
   }

@@ -6,6 +6,7 @@ import widgets/toasts
 import ../collection
 import ../effect_words { effect_name, short_effect_name }
 import ../rules/conversion { Conversion, Id }
+import ../rules/edition { Choice }
 import ../rules/edits
 import ../rules/quality { Quality }
 import ../words { format_name, level_name, short_label }
@@ -55,7 +56,7 @@ fn remove(row: Row) {
 
 pub view ConversionsScreen() {
   var is_adding = false
-  var editing: Id? = none
+  var editing: Choice? = none
   live rows = collection.workshop.conversions.map(row_of)
   live columns = [
     column("name", "Conversion", width: 300, cell_class: "wrap"),
@@ -95,7 +96,7 @@ pub view ConversionsScreen() {
             />
             "actions" => <EditButtons
               name={row.name}
-              on.edit={@editing = row.id}
+              on.edit={@editing = collection.edition.choose(:conversion, row.id)}
               on.remove={remove(row)}
             />
             else => "{@table.cell_text(row, field)}"
@@ -104,7 +105,7 @@ pub view ConversionsScreen() {
       }
     </data_table.Table>
     if @is_adding or @editing is not none {
-      <ConversionForm id={@editing} on.close={(@is_adding, @editing) = (false, none)}/>
+      <ConversionForm edited={@editing} on.close={(@is_adding, @editing) = (false, none)}/>
     }
   </div>
 }

@@ -1,64 +1,61 @@
 // The parts of the file form.
 import ../collection
-import ../rules/archive { is_known_place }
 import ../rules/content { Part }
 import ../rules/conversion { Id }
+import ../rules/edition { Choice }
 import ../rules/edits
-import ../rules/file_draft { FileDraft, lowest_offered }
+import ../rules/file_draft { FileDraft, lowest_offered, to_be_placed }
 import ../rules/holding { HandWork }
 import ../rules/quality { Quality }
 import ../words { capitalized, level_name, part_name }
+import ./choice_field { ChoiceField, PlaceField }
 
 pub view SourceField(edit draft: FileDraft) {
-  fn choose(made_from: Id?) {
-    @draft = @draft.made_from(collection.survey, made_from)
-    if @draft.source is some(source)
-        and @draft.conversion is some(chosen)
+  fn choose(made_from: Choice?) {
+    @draft = @draft.made_from(collection.edition, collection.survey, made_from)
+    if collection.edition.find(@draft.source) is some(source)
+        and collection.edition.find(@draft.conversion) is some(chosen)
         and not collection.survey.can_make_from(source, chosen) {
       @draft.conversion = none
     }
   }
 
-  own_branch = if @draft.opened_on is some(own) {
-    edits.branch_of(collection.archive, own.id)
+  own_branch = if collection.edition.find(@draft.opened_on?.choice) is some(own) {
+    edits.branch_of(collection.archive, own)
   } else {
     Set<Id>()
   }
 
-  <label>
-    "Made from"
-    <select value={@draft.source} on.change={choose(value)}>
-      <option value="">"Nothing: it’s an original"</option>
-      for file in collection.survey.entries key file.holding.id {
-        if own_branch.has(file.holding.id) { continue }
-        <option value="{file.holding.id}">{words.full_name(collection.survey, file)}</option>
-      }
-    </select>
-  </label>
+  <ChoiceField
+    label="Made from"
+    sort={:file}
+    blank="Nothing: it’s an original"
+    chosen={@draft.source}
+    on.choose={choose(value)}
+  >
+    for file in collection.survey.entries key file.holding.id {
+      if own_branch.has(file.holding.id) { continue }
+      <option value="{file.holding.id}">{words.full_name(collection.survey, file)}</option>
+    }
+  </ChoiceField>
 }
 
-pub view ConversionField(source: Id, edit chosen: Id?) {
-  <label>
-    "By the conversion"
-    <select value={edit @chosen}>
-      <option value="">"Choose one…"</option>
-      for id, conversion in collection.workshop.conversions {
-        if collection.survey.can_make_from(source, id) or @chosen == id {
-          <option value="{id}">{conversion.name}</option>
-        }
+// While its source is missing, it offers every conversion.
+pub view ConversionField(source: Id?, edit chosen: Choice?) {
+  <ChoiceField
+    label="By the conversion"
+    sort={:conversion}
+    blank="Choose one…"
+    chosen={@chosen}
+    on.choose={@chosen = value}
+  >
+    for id, conversion in collection.workshop.conversions {
+      can_run = source.map(it => collection.survey.can_make_from(it, id)) else true
+      if can_run or collection.edition.find(@chosen) == id {
+        <option value="{id}">{conversion.name}</option>
       }
-    </select>
-  </label>
-}
-
-pub view FormatField(edit chosen: Id?) {
-  <label>
-    "Format"
-    <select value={edit @chosen}>
-      <option value="">"Choose one…"</option>
-      for id, format in collection.workshop.formats { <option value="{id}">{format.name}</option> }
-    </select>
-  </label>
+    }
+  </ChoiceField>
 }
 
 pub view CaptureFields(edit draft: FileDraft) {
@@ -78,28 +75,15 @@ pub view CaptureFields(edit draft: FileDraft) {
   </div>
 }
 
-pub view PlaceField(label: Str, chosen: Id?, on.choose: Id?) {
-  <label>
-    {label}
-    <select value={chosen} on.change={on.choose(value)}>
-      <option value="">"None recorded"</option>
-      for id, place in collection.workshop.places { <option value="{id}">{place.name}</option> }
-      if chosen is some(id) and not is_known_place(collection.workshop, id) {
-        <option value="{id}">"A place that has been removed"</option>
-      }
-    </select>
-  </label>
-}
-
 pub view PlaceFields(edit draft: FileDraft) {
-  fn choose(place: Id?) {
+  fn choose(place: Choice?) {
     @draft.place = place
     if place is none { @draft.also_placed = none }
   }
 
   <PlaceField label="Place" chosen={@draft.place} on.choose={choose(value)}/>
 
-  id = @draft.opened_on?.id else return
+  id = collection.edition.find(@draft.opened_on?.choice) else return
 
   if not collection.archive.holdings.any(it => it.source() == id) { return }
   <label>
@@ -108,11 +92,7 @@ pub view PlaceFields(edit draft: FileDraft) {
       disabled={@draft.place is none}
       checked={@draft.also_placed is not none}
       on.change={
-        @draft.also_placed = if checked {
-          edits.unplaced_descendants(collection.archive, id)
-        } else {
-          none
-        }
+        @draft.also_placed = if checked { to_be_placed(collection.edition, id) } else { none }
       }
     />
     "Also give it to descendants that have no place"

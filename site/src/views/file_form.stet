@@ -8,10 +8,9 @@ import ../rules/file_draft { FileDraft }
 import ../rules/quality { Quality }
 import ../rules/survey { Entry, Survey }
 import ../words
+import ./choice_field { FormatField }
 import ./conversion_form { ConversionForm }
-import ./file_fields {
-  CaptureFields, ConversionField, FormatField, HandWorkFields, PlaceFields, SourceField,
-}
+import ./file_fields { CaptureFields, ConversionField, HandWorkFields, PlaceFields, SourceField }
 import ./form_dialog { FormDialog }
 import ./format_form { FormatForm }
 import ./gauge { Gauge }
@@ -22,11 +21,12 @@ pub view FileForm(start: FileDraft) {
 
   // A missing conversion or format can be added without leaving this form.
   var is_adding_choice = false
-  live problem = @draft.problem_in(collection.archive)
+  live problem = @draft.problem_in(collection.edition)
+  live source = collection.edition.find(@draft.source)
 
   fn save() {
     @has_tried = true
-    file = @draft.file_in(collection.archive) catch _ { return }
+    file = @draft.file_in(collection.edition) catch _ { return }
     edited = if @draft.also_placed is none {
       edits.with_file(collection.archive, file)
     } else {
@@ -55,16 +55,16 @@ pub view FileForm(start: FileDraft) {
     <label>"Name" <input autofocus autocomplete="off" value={edit @draft.name}/></label>
     <div class="fields">
       <SourceField draft={edit @draft}/>
-      if @draft.source is some(source) {
+      if @draft.source is not none {
         <div class="choice">
-          <ConversionField source={source} chosen={edit @draft.conversion}/>
+          <ConversionField source={@source} chosen={edit @draft.conversion}/>
           <button type="button" class="link" on.click={@is_adding_choice = true}>
             "New conversion…"
           </button>
         </div>
       } else {
         <div class="choice">
-          <FormatField chosen={edit @draft.format}/>
+          <FormatField label="Format" blank="Choose one…" chosen={edit @draft.format}/>
           <button type="button" class="link" on.click={@is_adding_choice = true}>
             "New format…"
           </button>
@@ -80,20 +80,24 @@ pub view FileForm(start: FileDraft) {
     if @draft.source is not none and preview(@draft) is some(file) { <Preview file={file}/> }
   </FormDialog>
   if not @is_adding_choice { return }
-  if @draft.source is some(source) {
+  if @draft.source is not none {
     <ConversionForm
-      id={none}
-      reads={collection.survey.format_of(source)}
+      edited={none}
+      first_read={if @source is some(id) { collection.survey.format_of(id) } else { none }}
       on.saved={@draft.conversion = value}
       on.close={@is_adding_choice = false}
     />
   } else {
-    <FormatForm id={none} on.saved={@draft.format = value} on.close={@is_adding_choice = false}/>
+    <FormatForm
+      edited={none}
+      on.saved={@draft.format = value}
+      on.close={@is_adding_choice = false}
+    />
   }
 }
 
 fn preview(draft: FileDraft) -> Entry? {
-  file = FileDraft { ..draft, name: "Preview" }.file_in(collection.archive) catch _ { return none }
+  file = FileDraft { ..draft, name: "Preview" }.file_in(collection.edition) catch _ { return none }
   survey = Survey.of(try edits.with_file(collection.archive, file))
   survey.entries[try survey.position_of(file.id)]
 }

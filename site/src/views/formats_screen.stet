@@ -7,6 +7,7 @@ import ../collection
 import ../navigation
 import ../rules/assessment { Status }
 import ../rules/conversion { Id }
+import ../rules/edition { Choice }
 import ../rules/edits
 import ../rules/workshop { Format, Standing }
 import ./format_form { FormatForm }
@@ -37,7 +38,7 @@ fn remove(row: Row) {
 
 pub view FormatsScreen() {
   var is_adding = false
-  var renaming: Id? = none
+  var renaming: Choice? = none
   live rows = collection.workshop.formats.map(row_of)
   live columns = [
     column("name", "Format"),
@@ -70,7 +71,7 @@ pub view FormatsScreen() {
           "plan" => <InThePlan format={row.id}/>
           "actions" => <EditButtons
             name={row.name}
-            on.edit={@renaming = row.id}
+            on.edit={@renaming = collection.edition.choose(:format, row.id)}
             on.remove={remove(row)}
           />
           else => "{@table.cell_text(row, field)}"
@@ -78,7 +79,7 @@ pub view FormatsScreen() {
       }
     </data_table.Table>
     if @is_adding or @renaming is not none {
-      <FormatForm id={@renaming} on.close={(@is_adding, @renaming) = (false, none)}/>
+      <FormatForm edited={@renaming} on.close={(@is_adding, @renaming) = (false, none)}/>
     }
   </div>
 }

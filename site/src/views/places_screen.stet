@@ -6,6 +6,7 @@ import widgets/toasts
 import ../collection
 import ../navigation
 import ../rules/conversion { Id }
+import ../rules/edition { Choice }
 import ../rules/edits
 import ../rules/workshop { Place }
 import ./edit_buttons { EditButtons }
@@ -49,7 +50,7 @@ fn remove(row: Row) {
 
 pub view PlacesScreen() {
   var is_adding = false
-  var renaming: Id? = none
+  var renaming: Choice? = none
   live rows = collection.workshop.places.map(row_of)
   live shown = @rows.first_where(row => row.id == navigation.place) else @rows.first()
   live columns = [
@@ -87,7 +88,7 @@ pub view PlacesScreen() {
           </button>
           "actions" => <EditButtons
             name={row.name}
-            on.edit={@renaming = row.id}
+            on.edit={@renaming = collection.edition.choose(:place, row.id)}
             on.remove={remove(row)}
           />
           else => "{@table.cell_text(row, field)}"
@@ -99,7 +100,7 @@ pub view PlacesScreen() {
     </p>
     if @shown is some(row) { <PlaceForecast id={row.id} name={row.name}/> }
     if @is_adding or @renaming is not none {
-      <PlaceForm id={@renaming} on.close={(@is_adding, @renaming) = (false, none)}/>
+      <PlaceForm edited={@renaming} on.close={(@is_adding, @renaming) = (false, none)}/>
     }
   </div>
 }

@@ -5,13 +5,13 @@ import widgets/toasts
 import ../collection
 import ../explain
 import ../plan_words { cause, urgency_note }
-import ../rules/archive { is_known_place }
 import ../rules/conversion { Id }
+import ../rules/edition { Choice }
 import ../rules/remaking
 import ../rules/survey { Entry }
 import ../words { capitalized, file_name }
 import ./badges { FileLink }
-import ./file_fields { PlaceField }
+import ./choice_field { PlaceField }
 import ./route { Reasons, Steps, WholeRoute }
 
 fn download() {
@@ -51,11 +51,11 @@ pub view PlanScreen() {
 }
 
 view Jobs() {
-  var kept_in: Id? = none
+  var kept_in: Choice? = none
 
-  // Undo or another tab may remove the chosen place, and a new one could then be given its id.
+  // Undo or another tab may remove the chosen place.
   task forget_a_removed_place {
-    run while not is_known_place(collection.workshop, @kept_in)
+    run while collection.edition.has_lost(@kept_in)
 
     @kept_in = none
   }
@@ -73,7 +73,7 @@ view Jobs() {
     }
     <ol class="jobs" tabindex="-1">
       for place, job in collection.plan.jobs key collection.survey.entries[job.file].holding.id {
-        <JobCard place={place} kept_in={@kept_in}/>
+        <JobCard place={place} kept_in={collection.edition.find(@kept_in)}/>
       }
     </ol>
   </section>
