@@ -1,7 +1,9 @@
 // Undo has two limits, and the officer hears of them before relying on it.
+import json
 import test_tabs { BrowserTab, css, wait }
 import ./rules/opening { read_archive }
-import ./steps { add_copy, choose, mark, names, open_page }
+import ./sample
+import ./steps { add_copy, choose, go_to, mark, names, open, open_page }
 
 with test_tabs
 
@@ -37,4 +39,71 @@ test "a tab is told when another's change takes its Undo away, unless it had not
   mark(second, 8, "Damaged")
   expect notices(first) == 1 and first.is_disabled("Undo")
   expect notices(second) == 0
+}
+
+type Replacing = emptying | reloading | opening
+
+fn ask(tab: BrowserTab, replacing: Replacing) {
+  match replacing {
+    :emptying => choose(tab, "Start with no files")
+    :reloading => choose(tab, "Load the sample")
+    :opening => open(tab, json.encode(sample.collection()))
+  }
+}
+
+test "each question that replaces the collection has the limits, and stays open to download it" {
+  set_time_limit(60s)
+  replacing = each(Replacing.all)
+  tab = with_a_file_added()
+  ask(tab, replacing)
+  tab.click("Download it first")
+  expect tab.texts(css("dialog p")) == [limits] and names(tab).size == 19
+  tab.click("Replace")
+  expect not names(tab).has("Second copy")
+  open(tab, tab.downloads()[0].text())
+  tab.click("Replace")
+  expect names(tab).has("Second copy")
+}
+
+test "Undo brings a collection back after any fewer changes than the question says, and no more" {
+  set_time_limit(240s)
+  short_by = each(0, 1)
+  tab = with_a_file_added()
+  ask(tab, :emptying)
+  promised = tab.texts(css("dialog p")).join(" ").words().list().filter_map(it => it.to_int())
+  expect promised.size == 1
+  tab.click("Replace")
+  go_to(tab, "Conversions")
+  for _ in 0..promised[0] - short_by { tab.click("Verified copy is available") }
+  for _ in 0..promised[0] { tab.click("Undo") }
+  go_to(tab, "Outline")
+  expect tab.is_disabled("Undo") and names(tab).has("Second copy") == (short_by > 0)
+}
+
+type Theirs = change | undo | replacement | unheard
+
+// The notice has to outlast the time that's spent in the other tab.
+test "however another tab takes Undo away, one notice says so, and stays" {
+  set_time_limit(60s)
+  theirs = each(Theirs.all)
+  first = with_a_file_added()
+  second = open_page()
+  match theirs {
+    :change => mark(second, 8, "Damaged")
+    :undo => {
+      mark(second, 8, "Damaged")
+      second.click("Undo")
+    }
+    :replacement => {
+      ask(second, :emptying)
+      second.click("Replace")
+    }
+    :unheard => {
+      first.store(:local, "collection", json.encode(sample.collection()), is_heard: false)
+      first.click("Undo")
+    }
+  }
+
+  wait(10m)
+  expect first.is_disabled("Undo") and notices(first) == 1
 }
