@@ -27,12 +27,15 @@ It opens on an invented collection. The **⋯** menu downloads yours, or starts 
 - **Places.** Add the places where files are kept, and give a file one in its form. Choose a place
   to see or download what losing it would cost and what to copy elsewhere, or to mark it lost.
 
-Changes can be undone until you leave the page. If the browser can't save them, a warning stays up
-until it can, and the download still has them. A form or a question that's left open while another
+Changes can be undone until you leave the page, within the two limits below. If the browser can't
+save them, a warning stays up until it can, and the download still has them. A form or a question that's left open while another
 tab changes what it's about is refused, and [says so](#open-forms). `?` shows the help and the keys.
 
 **Limits:**
 
+- Undo goes back 200 changes at most. A change in another tab takes them all away, and a notice says
+  so if there were any. So a replaced collection can be lost for good. Each question that replaces
+  it gives both limits, and offers *Download it first*.
 - If the browser crashes or is killed, it can lose the last minute of saves.
 - An original's form saves the levels that it shows, whichever field was changed. In a collection
   that was edited by hand, an original's image may have no color, detail or margins. Its form shows
@@ -354,5 +357,6 @@ The page uses the starter's look, tree_view, data_table, panes, undo, uploads an
 dialog, toasts, tabs, menus, tooltips, shortcuts and combobox widgets. It leaves out sortable, since
 tree_view moves the files and the plan's order is worked out. The inspector's list of qualities is a
 `<dl>` and not a data_table, since it describes one file and has nothing to sort. A forecast's lists
-aren't tables either, since they hold sentences and keep the outline's order. The question that
-offers *Remove just this file* is an `AlertDialog`, since `dialog.confirm` has only two answers.
+aren't tables either, since they hold sentences and keep the outline's order. The questions
+that offer *Remove just this file* and *Download it first* are `AlertDialog`s, since
+`dialog.confirm` has only two answers.

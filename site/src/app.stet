@@ -7,7 +7,7 @@ import ./collection
 import ./commands
 import ./editing
 import ./navigation
-import ./views/collection_menu
+import ./views/collection_menu { ReplacementDialog }
 import ./views/conversions_screen { ConversionsScreen }
 import ./views/file_form { FileForm }
 import ./views/formats_screen { FormatsScreen }
@@ -45,6 +45,7 @@ claim never uses collection.change_requirements except [
 claim never uses dialog.confirm except [collection.confirm]
 claim before editing.remove_just(_) { collection.accepts_answer returned true }
 claim before editing.remove_branch(_) { collection.accepts_answer returned true }
+claim before collection_menu.replace_with(_) { collection.accepts_answer returned true }
 
 view Page() {
   var listener = shortcuts.Listener()
@@ -79,6 +80,7 @@ view Page() {
     </main>
     if editing.file_form is some(draft) { <FileForm start={draft}/> }
     if editing.removal_question is some(question) { <RemovalDialog question={question}/> }
+    <ReplacementDialog/>
     if commands.is_finding {
       <shortcuts.Palette
         commands={commands.files}

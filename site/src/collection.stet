@@ -14,15 +14,16 @@ import ./rules/holding { Condition, Holding, Requirements }
 import ./rules/plan { plan_for }
 import ./sample
 
-var history = History<Edition>.new(max_steps: 200)
+pub const undo_steps = 200
 
-// Undoing after another tab's change would erase that change.
+var history = History<Edition>.new(max_steps: undo_steps)
+
 live saved = storage.slot(
   "collection",
   Edition.of(sample.collection(), 0),
   from_text: read_edition,
   shows_notice: false,
-  on.outside_change: @history.clear(),
+  on.outside_change: forget_history(),
 )
 
 pub live edition = @saved.value
@@ -98,12 +99,30 @@ pub fn change_requirements(id: Id, change: fn(edit Requirements)) {
 
 pub fn step_back() {
   var restored = copy @edition
-  if @history.undo(edit restored) { _ = save(copy @edition, restored) }
+  if @history.undo(edit restored) and not save(copy @edition, restored) { say_undo_is_lost() }
 }
 
 pub fn step_forward() {
   var restored = copy @edition
   if @history.redo(edit restored) { _ = save(copy @edition, restored) }
+}
+
+// Undoing after another tab's change would erase that change.
+fn forget_history() {
+  if @history.can_undo() { say_undo_is_lost() }
+  @history.clear()
+}
+
+// The notice stays until it's dismissed, since the officer is looking at the other tab.
+action say_undo_is_lost() {
+  skip if running
+
+  _ = await toasts.show_with_button(
+    "Another tab has changed the collection, so your earlier changes here can no longer be undone.",
+    "OK",
+    kind: :warning,
+    duration: 0s,
+  )
 }
 
 // Returns false if another tab has saved something that this one hasn't yet heard of.

@@ -80,7 +80,7 @@ test "Undo brings a collection back after any fewer changes than the question sa
   expect tab.is_disabled("Undo") and names(tab).has("Second copy") == (short_by > 0)
 }
 
-type Theirs = change | undo | replacement | unheard
+type Theirs = change | undo | replacement | unheard | unheard_after_two
 
 // The notice has to outlast the time that's spent in the other tab.
 test "however another tab takes Undo away, one notice says so, and stays" {
@@ -98,7 +98,8 @@ test "however another tab takes Undo away, one notice says so, and stays" {
       ask(second, :emptying)
       second.click("Replace")
     }
-    :unheard => {
+    :unheard | :unheard_after_two => {
+      if theirs == :unheard_after_two { mark(first, 3, "Damaged") }
       first.store(:local, "collection", json.encode(sample.collection()), is_heard: false)
       first.click("Undo")
     }

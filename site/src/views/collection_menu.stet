@@ -3,6 +3,7 @@ import browser
 import icons { Icon }
 import json
 import uploads
+import widgets/dialog
 import widgets/menus
 import widgets/toasts
 import ../collection
@@ -11,6 +12,11 @@ import ../rules/archive { Archive }
 import ../rules/consent { has_no_idle_waiver }
 import ../rules/opening { read_archive }
 import ../sample
+
+type Question { title: Text, asked_about: Archive, next: Archive, is_new_collection: Bool }
+  claim has_no_idle_waiver(@next)
+
+var question: Question? = none
 
 fn download() {
   Files.download(File([json.pretty(json.encode(collection.archive))], "collection.json"))
@@ -25,35 +31,56 @@ action open_file(file: File) {
     return
   }
 
-  await replace_with(
-    opened,
-    "Open this collection of {opened.holdings.size.with_noun("file", "files")}?",
-    is_new_collection: true,
-  )
+  size = opened.holdings.size.with_noun("file", "files")
+  ask("Open this collection of {size}?", opened, is_new_collection: true)
 }
 
-action start_empty() {
-  skip if running
-
+fn start_empty() {
   empty = Archive.of(collection.workshop, []) else return
-  await replace_with(empty, "Start with no files, keeping the formats, conversions and places?")
+  ask("Start with no files, keeping the formats, conversions and places?", empty)
 }
 
-action load_sample() {
-  skip if running
-
-  await replace_with(sample.collection(), "Go back to the sample?", is_new_collection: true)
+fn load_sample() {
+  ask("Go back to the sample?", sample.collection(), is_new_collection: true)
 }
 
-fn replace_with(next: Archive, question: Str, is_new_collection: Bool = false) {
+fn ask(title: Str, next: Archive, is_new_collection: Bool = false) {
   proved require has_no_idle_waiver(next)
 
-  detail = "It replaces the collection that’s here. Undo brings that back until you leave the page."
-  if not await collection.confirm(question, detail, "Replace") { return }
-  if collection.commit_decision(copy next, is_new_collection: is_new_collection) {
+  @question = Question { title, asked_about: collection.archive, next, is_new_collection }
+}
+
+fn accept() {
+  asked = @question.take() else return
+  if collection.accepts_answer(asked.asked_about) { replace_with(asked) }
+}
+
+fn replace_with(asked: Question) {
+  if collection.commit_decision(copy asked.next, is_new_collection: asked.is_new_collection) {
     navigation.go_to(:outline)
-    navigation.select(next.holdings.first()?.id)
+    navigation.select(asked.next.holdings.first()?.id)
   }
+}
+
+// `dialog.confirm` has no room for a button that leaves the question open.
+pub view ReplacementDialog() {
+  asked = @question else return
+
+  <dialog.AlertDialog
+    aria-label={asked.title}
+    aria-describedby="replacement-detail"
+    on.close={@question = none}
+  >
+    <h2>{asked.title}</h2>
+    <p id="replacement-detail">
+      "It replaces the collection that’s here. Undo can bring that back, but not once you’ve made {collection.undo_steps} more changes, changed anything in another tab, or left the page."
+    </p>
+    <footer>
+      <button autofocus on.click={@question = none}>"Cancel"</button>
+      <button on.click={download()}>"Download it first"</button>
+      <button class="danger" on.click={accept()}>"Replace"</button>
+    </footer>
+  </dialog.AlertDialog>
 }
 
 pub view CollectionMenu() {

@@ -1,0 +1,1 @@
+p { margin-block: 0.5rem; color: var(--muted-foreground); }
