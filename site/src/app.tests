@@ -1,5 +1,5 @@
 import json
-import test_tabs { css }
+import test_tabs { BrowserTab, css }
 import ./effect_words
 import ./rules/archive { Archive }
 import ./rules/assessment { Assessment }
@@ -57,6 +57,63 @@ test "just one of 5,004 files is removed" {
   tab.click("Remove just this file")
   expect tab.texts(css(".summary > span"))
     == ["5,003 files", "556 false masters", "834 to remake", "278 that can’t be remade"]
+}
+
+fn jobs_in_download(tab: BrowserTab) -> Int {
+  tab.click("Download the plan")
+  plan = tab.downloads().last() else panic("it was just downloaded")
+  plan.text().lines().count(it => it.starts_with("   From "))
+}
+
+fn turn(tab: BrowserTab, list: Str, button: Str) {
+  tab.click(css("nav[aria-label=\"Pages of {list}\"] button", text: button))
+}
+
+test "a plan of 2,520 jobs is drawn a part at a time, and downloaded whole" {
+  set_time_limit(240s)
+  tab = open_page()
+  tab.store(:local, "collection", json.encode(many_works(280)))
+  go_to(tab, "Formats")
+  tab.click("TIFF is obsolete")
+  expect tab.texts(css("[data-format=\"1\"]")) == ["1680 to remake, 280 can’t be remade"]
+  go_to(tab, "Plan")
+  expect tab.count(css(".job")) == 50 and jobs_in_download(tab) == 2_520
+  tab.click(css(".job:first-child .heading > button"))
+  expect jobs_in_download(tab) == 2_519
+  turn(tab, "jobs", "51")
+  expect tab.texts(css(".job .place")).last() == "2519"
+}
+
+// Returns the texts that match on each page of a list, from the first page to the last.
+fn read_pages(tab: BrowserTab, list: Str, selector: Str) -> List<List<Text>> {
+  var pages: List<List<Text>> = [tab.texts(css(selector))]
+  next = css("nav[aria-label=\"Pages of {list}\"] button", text: "Next")
+  while tab.count(next) > 0 and not tab.is_disabled(next) {
+    tab.click(next)
+    pages.push(tab.texts(css(selector)))
+  }
+
+  pages
+}
+
+// Each card takes a search of the collection to draw, so a list of them all would freeze the page.
+test "however long the plan, few cards are drawn at once, and its pages have each entry once" {
+  set_time_limit(120s)
+  many = many_works(each(1, 17, 50, 51))
+  files = many.holdings.map(it => Holding { ..it, name: "File {it.id}" })
+  archive = Archive.of(many.workshop, files) else panic("names break no record")
+  plan = plan_for(Assessment.of(archive))
+  tab = open_page()
+  tab.store(:local, "collection", json.encode(archive))
+  go_to(tab, "Plan")
+  for (list, selector, listed) in [
+    ("jobs", ".job h4", plan.jobs.map(it => it.file)),
+    ("losses", ".losses h4", plan.beyond_reach),
+  ] {
+    pages = read_pages(tab, list, selector)
+    expect pages.all(it => 0 < it.size <= 50)
+    expect pages.flat_map(it => it) == listed.map(at => files[at].name)
+  }
 }
 
 // Adds what an image editor can do to any file, as one conversion for each setting.
