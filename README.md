@@ -10,6 +10,7 @@ It's written in Stet, whose pages are experimental, and it has only been tried i
     stet run --watch    # serves it at http://127.0.0.1:8080 (needs Node 22.15 or later)
     stet test           # runs the tests, some of them in Chromium
     stet prove          # proves the claims
+    stet build && slow/plan_times.py site/tmp/site 280 1000    # times a large plan
 
 ## Using it
 
@@ -20,7 +21,8 @@ It opens on an invented collection. The **⋯** menu downloads yours, or starts 
   again, to mark it damaged, or to set what a new copy must have. Remove a file with its whole
   branch, or [just that file](#removing-just-one-file).
 - **Plan.** This lists what to remake, in order, and why the rest can't be. *Record as done* puts
-  the new copy in the outline. *Settle for the nearest* lowers a lost file's requirements.
+  the new copy in the outline. *Settle for the nearest* lowers a lost file's requirements. The jobs
+  and the files that can't be remade are shown 50 to a page, and the download has them all.
 - **Conversions.** Record what each keeps, reduces, discards or adds, and switch off those that the
   library can no longer run.
 - **Formats.** Mark one obsolete or unreadable, and say where its files should move.
@@ -224,6 +226,13 @@ file that already can't be remade and isn't struck, or of a replaced file that's
 - With 5,000 files in three places, in works of up to 100 files, the Places screen opened in under a
   second. A change in the outline took 0.2 to 0.5 seconds. Removing just one file took about 0.3
   seconds more than removing its branch.
+- With the sample's files many times over, slow/plan_times.py gave these times. They grow with the
+  square of the number of files, and 18,000 nearly fill the browser's store.
+
+  | Files  | A change in the outline | Marking TIFF obsolete | Opening the plan | *Record as done* |
+  |--------|-------------------------|-----------------------|------------------|------------------|
+  | 5,040  | 0.3 s                   | 0.3 s                 | 0.2 s            | 0.4 s            |
+  | 18,000 | 2.7 s                   | 2.2 s                 | 0.4 s            | 2.5 s            |
 
 ## Open forms
 
@@ -353,10 +362,10 @@ file that already can't be remade and isn't struck, or of a replaced file that's
 
 ## Stet's parts
 
-The page uses the starter's look, tree_view, data_table, panes, undo, uploads and icons, and the
-dialog, toasts, tabs, menus, tooltips, shortcuts and combobox widgets. It leaves out sortable, since
-tree_view moves the files and the plan's order is worked out. The inspector's list of qualities is a
-`<dl>` and not a data_table, since it describes one file and has nothing to sort. A forecast's lists
-aren't tables either, since they hold sentences and keep the outline's order. The questions
-that offer *Remove just this file* and *Download it first* are `AlertDialog`s, since
+The page uses the starter's look, tree_view, data_table and its pagination, panes, undo, uploads and
+icons, and the dialog, toasts, tabs, menus, tooltips, shortcuts and combobox widgets. It leaves out
+sortable, since tree_view moves the files and the plan's order is worked out. The inspector's list
+of qualities is a `<dl>` and not a data_table, since it describes one file and has nothing to sort.
+A forecast's lists aren't tables either, since they hold sentences and keep the outline's order. The
+questions that offer *Remove just this file* and *Download it first* are `AlertDialog`s, since
 `dialog.confirm` has only two answers.

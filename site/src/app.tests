@@ -65,8 +65,8 @@ fn jobs_in_download(tab: BrowserTab) -> Int {
   plan.text().lines().count(it => it.starts_with("   From "))
 }
 
-fn turn(tab: BrowserTab, list: Str, button: Str) {
-  tab.click(css("nav[aria-label=\"Pages of {list}\"] button", text: button))
+fn pager_button(list: Str, label: Str) -> Text {
+  css("nav[aria-label=\"Pages of {list}\"] [aria-label=\"{label}\"]")
 }
 
 test "a plan of 2,520 jobs is drawn a part at a time, and downloaded whole" {
@@ -80,14 +80,14 @@ test "a plan of 2,520 jobs is drawn a part at a time, and downloaded whole" {
   expect tab.count(css(".job")) == 50 and jobs_in_download(tab) == 2_520
   tab.click(css(".job:first-child .heading > button"))
   expect jobs_in_download(tab) == 2_519
-  turn(tab, "jobs", "51")
+  tab.click(pager_button("jobs", "Page 51"))
   expect tab.texts(css(".job .place")).last() == "2519"
 }
 
 // Returns the texts that match on each page of a list, from the first page to the last.
 fn read_pages(tab: BrowserTab, list: Str, selector: Str) -> List<List<Text>> {
   var pages: List<List<Text>> = [tab.texts(css(selector))]
-  next = css("nav[aria-label=\"Pages of {list}\"] button", text: "Next")
+  next = pager_button(list, "Next page")
   while tab.count(next) > 0 and not tab.is_disabled(next) {
     tab.click(next)
     pages.push(tab.texts(css(selector)))
@@ -114,6 +114,19 @@ test "however long the plan, few cards are drawn at once, and its pages have eac
     expect pages.all(it => 0 < it.size <= 50)
     expect pages.flat_map(it => it) == listed.map(at => files[at].name)
   }
+}
+
+test "the plan turns back a page when the last job on its last page is done" {
+  set_time_limit(60s)
+  tab = open_page()
+  many = many_works(26)
+  files = many.holdings.filter(it => it.name != "Thumbnails" and it.id != 10)
+  tab.store(:local, "collection", json.encode(Archive.of(many.workshop, files)))
+  go_to(tab, "Plan")
+  tab.click(pager_button("jobs", "Page 2"))
+  expect tab.texts(css(".job .place")) == ["51"]
+  tab.click("Record as done: Web images")
+  expect tab.count(css(".job")) == 50 and tab.count(pager_button("jobs", "Page 1")) == 0
 }
 
 // Adds what an image editor can do to any file, as one conversion for each setting.

@@ -4,7 +4,7 @@ import extra/undo { History }
 import widgets/dialog
 import widgets/toasts
 import ./rules/archive { Archive }
-import ./rules/assessment { Assessment, with_every_conversion }
+import ./rules/assessment { Assessment }
 import ./rules/consent { gives_up_nothing, has_no_idle_waiver }
 import ./rules/conversion { Id }
 import ./rules/edition { Edition, read_edition }
@@ -32,7 +32,6 @@ pub live workshop = @archive.workshop
 pub live assessment = Assessment.of(@archive)
 pub live survey = @assessment.survey
 pub live plan = plan_for(@assessment)
-pub live hopes = with_every_conversion(@archive)
 pub live exposure = Exposure.of(@survey)
 
 pub live is_unreadable = @saved.is_unreadable

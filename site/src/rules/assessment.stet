@@ -1,5 +1,6 @@
 // A survey together with the verdict on each of its files.
 import ./archive { Archive }
+import ./conversion { Id }
 import ./needs { has_replacement, has_surviving_heir, heir_of, must_be_remade, survives }
 import ./survey { Survey, is_survey_of }
 import ./verdict {
@@ -101,9 +102,10 @@ table status_for(is_needed_now: Bool, has_route: Bool) -> Status {
   true  | false => :beyond_reach
 }
 
-// Assesses the archive as if every conversion were available, to show what reviving one would save.
-pub fn with_every_conversion(archive: Archive) -> Assessment {
-  var workshop = archive.workshop
+// Assesses these works as if every conversion were available, to show what reviving one would save.
+pub fn with_every_conversion(survey: Survey, works: Set<Id>) -> Assessment {
+  var workshop = survey.workshop
   for _, edit conversion in workshop.conversions { conversion.is_available = true }
-  Assessment.of(Archive.of(workshop, archive.holdings) else panic("availability breaks no record"))
+  files = survey.entries.filter(it => works.has(it.work)).map(it => it.holding)
+  Assessment.of(Archive.of(workshop, files) else panic("a work's records fit by themselves"))
 }

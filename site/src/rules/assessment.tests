@@ -4,6 +4,7 @@ import ./fixtures { archive_of, corrected, damaged, duplicate, made, original, r
 import ./holding { Condition, Holding }
 import ./needs { replacement_of }
 import ./quality { by_quality }
+import ./drawn
 
 test "a file's status depends on whether it's needed now, and whether it has a route" {
   files = [
@@ -101,4 +102,21 @@ test "an intact file is still needed until one of its heirs is intact, and is co
   spared = Assessment.of(archive_of(files + [replacing(made(4, 1, shrink), 2)]))
   expect spared.status(1) == :replaced
   expect replacement_of(spared.survey, spared.survey.entries[1])?.holding.id == 4
+}
+
+test "a work has the same hopes by itself as it has among the others" (seed: u32) {
+  survey = Survey.of(drawn.placed_collection(seed))
+  works = Set.of(survey.entries.map(it => it.work))
+  whole = with_every_conversion(survey, works)
+  for work in works {
+    alone = with_every_conversion(survey, Set.of([work]))
+    for at, file in alone.survey.entries {
+      among_all = whole.survey.position_of(file.holding.id) else panic("it's there")
+      expect hoped_steps(alone.verdicts[at]) == hoped_steps(whole.verdicts[among_all])
+    }
+  }
+}
+
+fn hoped_steps(verdict: Verdict) -> List<Id>? {
+  if verdict is :replaceable(route) { route.steps } else { none }
 }

@@ -209,6 +209,7 @@ fn heirs_of(survey: Survey, file: Entry) -> List<Size> {
   decreases highest_id - file.holding.id
   claim every heir: Size { result.has(heir) == is_heir(survey, heir, file) }
 
+  if not survey.succeeded.has(file.holding.id) { return [] }
   var heirs = List<Size>()
   for at, newer in survey.entries {
     // Only heirs are listed, and none that an earlier entry leads to is missed.

@@ -18,7 +18,16 @@ pub data Entry {
   exemplar: Size,
 }
 
-pub type Survey { pub readonly workshop: Workshop, pub readonly entries: List<Entry> }
+// `succeeded` has each file that another is recorded as replacing. Most aren't, and that saves
+// searching the survey for their heirs.
+pub type Survey {
+  pub readonly workshop: Workshop,
+  pub readonly entries: List<Entry>,
+  pub readonly succeeded: Set<Id>,
+}
+  claim every entry in @entries {
+    if entry.holding.replaces is some(id) { @succeeded.has(id) }
+  }
   // However long its line is, no file gets back what one of its ancestors was without.
   claim every entry in @entries { follows_its_line(@entries, entry) }
   // A replacement is newer than its file, so a line of replacements comes to an end.
@@ -86,7 +95,8 @@ pub fn Survey.of(archive: Archive) -> Survey {
 
   var entries = List<Entry>()
   for holding in archive.holdings { entries.push(entry_for(archive, entries, holding)) }
-  Survey { workshop: archive.workshop, entries }
+  succeeded = Set.of(entries.filter_map(it => it.holding.replaces))
+  Survey { workshop: archive.workshop, entries, succeeded }
 }
 
 fn entry_for(archive: Archive, earlier: [Entry], holding: Holding) -> Entry {

@@ -24,6 +24,17 @@ test "no plan counts on a conversion that's switched off" {
   expect jobs(tab).size == 2
     and tab.texts(css(".losses h4")) == ["Reading room edition", "Restored chart"]
   expect tab.texts(css(".hope")) == ["It could be remade with “Move DjVu to PDF” available again."]
+  go_to(tab, "Outline")
+  hopes = [10, 17, 14].map(id => {
+    select(tab, id)
+    inspected(tab, ".hope").join("")
+  })
+
+  expect hopes == [
+    "It could be remade with “Move DjVu to PDF” available again.",
+    "It could be remade with “Rasterize pages” available again.",
+    "",
+  ]
 }
 
 test "a corrected record of a conversion is carried down to every file after it" {

@@ -5,7 +5,6 @@ import extra/data_table { column }
 import widgets/toasts
 import ../collection
 import ../navigation
-import ../rules/assessment { Status }
 import ../rules/conversion { Id }
 import ../rules/edition { Choice }
 import ../rules/edits
@@ -123,13 +122,13 @@ view SuccessorField(row: Row) {
   </select>
 }
 
-fn count_with(format: Id, status: Status) -> Int {
-  collection.assessment.with_status(status)
-    .count(at => collection.survey.entries[at].lineage.content.format == format)
+fn is_in(format: Id, at: Size) -> Bool {
+  collection.survey.entries[at].lineage.content.format == format
 }
 
 view InThePlan(format: Id) {
-  (remade, lost) = (count_with(format, :to_remake), count_with(format, :beyond_reach))
+  remade = collection.plan.jobs.count(job => is_in(format, job.file))
+  lost = collection.plan.beyond_reach.count(at => is_in(format, at))
 
   if remade + lost == 0 { return }
   <button class="link" data-format={format} on.click={navigation.go_to(:plan)}>

@@ -4,7 +4,8 @@ import ../collection
 import ../editing
 import ../explain
 import ../navigation
-import ../rules/assessment { Status }
+import ../rules/assessment { Status, with_every_conversion }
+import ../rules/conversion { Id }
 import ../rules/forecast { depends_on_its_place }
 import ../rules/holding { Condition, Holding }
 import ../rules/needs { heir_of, replacement_of }
@@ -13,9 +14,18 @@ import ../words
 import ./badges { FileLink, FormatChip, PlaceChip, StatusBadge, Tags }
 import ./ledger { Ledger }
 import ./requirements { Requirements }
-import ./route { Reasons }
+import ./route { Hope, Reasons }
 import ./edit_buttons { EditButtons }
 import ./specimen { Comparison, Specimen }
+
+// These last from one selected file to the next, so a work is only assessed again if it has to be.
+live selected_work =
+  collection.survey.entries.first_where(it => it.holding.id == navigation.selected)?.work
+
+live hopes = with_every_conversion(
+  collection.survey,
+  if @selected_work is some(id) { Set.of([id]) } else { Set() },
+)
 
 pub view Inspector() {
   <aside class="inspector" aria-label="Selected file" key={navigation.selected}>
@@ -59,7 +69,7 @@ view Details(at: Size) {
     }
     <Specimen levels={file.lineage.content.holds} caption="As this file holds it"/>
   </Comparison>
-  <Outlook at={at} status={collection.assessment.status(at)}/>
+  <Outlook at={at} id={file.holding.id} status={collection.assessment.status(at)}/>
   <section>
     <h3>"What it really holds"</h3>
     <Ledger file={file}/>
@@ -134,9 +144,9 @@ table outlook_title(status: Status) -> Str {
   :replaced or :not_kept                          => "If it were wanted again"
 }
 
-view Outlook(at: Size, status: Status) {
+view Outlook(at: Size, id: Id, status: Status) {
   <section class="outlook">
     <h3>{outlook_title(status)}<StatusBadge status={status}/></h3>
-    <Reasons at={at}/>
+    <Reasons at={at}><Hope file={id} hopes={@hopes}/></Reasons>
   </section>
 }

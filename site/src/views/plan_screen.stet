@@ -5,6 +5,7 @@ import widgets/toasts
 import ../collection
 import ../explain
 import ../plan_words { cause, urgency_note }
+import ../rules/assessment { with_every_conversion }
 import ../rules/conversion { Id }
 import ../rules/edition { Choice }
 import ../rules/remaking
@@ -12,7 +13,8 @@ import ../rules/survey { Entry }
 import ../words { capitalized, file_name }
 import ./badges { FileLink }
 import ./choice_field { PlaceField }
-import ./route { Reasons, Steps, WholeRoute }
+import ./paged { Paged }
+import ./route { Hope, Reasons, Steps, WholeRoute }
 
 fn download() {
   Files.download(File([plan_words.as_text(collection.assessment, collection.plan)], "plan.txt"))
@@ -71,11 +73,16 @@ view Jobs() {
         <PlaceField label="Place for new copies" chosen={@kept_in} on.choose={@kept_in = value}/>
       </div>
     }
-    <ol class="jobs" tabindex="-1">
-      for place, job in collection.plan.jobs key collection.survey.entries[job.file].holding.id {
-        <JobCard place={place} kept_in={collection.edition.find(@kept_in)}/>
+    <Paged name="jobs" count={collection.plan.jobs.size}>
+      view part(from, to) {
+        <ol class="jobs" tabindex="-1" start={from + 1}>
+          for number, job in collection.plan.jobs[from..to]
+              key collection.survey.entries[job.file].holding.id {
+            <JobCard place={from + number} kept_in={collection.edition.find(@kept_in)}/>
+          }
+        </ol>
       }
-    </ol>
+    </Paged>
   </section>
 }
 
@@ -118,20 +125,30 @@ view BeyondReach() {
   if collection.plan.beyond_reach.is_empty() { return }
   <section>
     <h3>"Can’t be remade"</h3>
-    <ul class="losses" tabindex="-1">
-      for at in collection.plan.beyond_reach key collection.survey.entries[at].holding.id {
-        file = collection.survey.entries[at]
-        <li class="body">
-          <Heading file={file}>
-            if collection.assessment.verdicts[at] is :falls_short(_) {
-              <CardButton label="Settle for the nearest" file={file} on.press={settle(at)}/>
-            }
-          </Heading>
-          <Reasons at={at}/>
-        </li>
-      }
-    </ul>
+    <Paged name="losses" count={collection.plan.beyond_reach.size}>
+      view part(from, to) { <Losses files={collection.plan.beyond_reach[from..to]}/> }
+    </Paged>
   </section>
+}
+
+// `files` are positions in the survey.
+view Losses(files: [Size]) {
+  live works = Set.of(files.map(at => collection.survey.entries[at].work))
+  live hopes = with_every_conversion(collection.survey, @works)
+
+  <ul class="losses" tabindex="-1">
+    for at in files key collection.survey.entries[at].holding.id {
+      file = collection.survey.entries[at]
+      <li class="body">
+        <Heading file={file}>
+          if collection.assessment.verdicts[at] is :falls_short(_) {
+            <CardButton label="Settle for the nearest" file={file} on.press={settle(at)}/>
+          }
+        </Heading>
+        <Reasons at={at}><Hope file={file.holding.id} hopes={@hopes}/></Reasons>
+      </li>
+    }
+  </ul>
 }
 
 view Heading(file: Entry, children: view()) {

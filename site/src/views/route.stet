@@ -1,6 +1,7 @@
 // How a file would be made again, or why it couldn't be.
 import ../collection
 import ../explain
+import ../rules/assessment { Assessment }
 import ../rules/conversion { Id }
 import ../rules/verdict { Route }
 import ../words { conversion_name }
@@ -27,8 +28,8 @@ pub view WholeRoute(route: Route) {
   </Steps>
 }
 
-// `at` is a position in the survey.
-pub view Reasons(at: Size) {
+// `at` is a position in the survey. `children` are only drawn for a file that can't be made again.
+pub view Reasons(at: Size, children: view()) {
   file = collection.survey.entries.get(at) else return
 
   verdict = collection.assessment.verdicts[at]
@@ -47,13 +48,15 @@ pub view Reasons(at: Size) {
         <small>"The nearest route"</small>
         <WholeRoute route={nearest}/>
       }
-      <Hope at={at}/>
+      children()
     }
   </div>
 }
 
-view Hope(at: Size) {
-  :replaceable(route) = collection.hopes.verdicts[at] else return
+// `hopes` is the file's work as it would be with every conversion available.
+pub view Hope(file: Id, hopes: Assessment) {
+  at = hopes.survey.position_of(file) else return
+  :replaceable(route) = hopes.verdicts[at] else return
   missing = collection.workshop.conversions
     .filter((id, it) => route.steps.has(id) and not it.is_available)
     .values()
