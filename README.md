@@ -45,6 +45,17 @@ tab changes what it's about is refused, and [says so](#open-forms). `?` shows th
 - A forecast doesn't list a replaced file that's already damaged, even if its heir is struck and
   could only be remade as a copy that falls short of it. That comes of lowering the heir's
   requirements. The heir is under "Could be remade", and isn't rescued for the old file's sake.
+- A damaged file reads "Replaced", and has no job, even if its heir can't be remade and it could be.
+- A file stays on a rescue list after it's backed up elsewhere, if no available conversion remakes
+  it from that backup.
+- Removing just one file erases, with no warning, the record that its copies lost its hand work.
+- Removing a replacement that was itself replaced puts the first file back in the plan, unannounced.
+- A file that's remade twice gives two copies one name, and the downloaded plan doesn't say which of
+  them is a source.
+- A tab whose save failed isn't told that another has saved since. Opening its download then drops
+  the other tab's work.
+- A saved collection that can't be read is set aside in the browser's store at the next change, but
+  the page doesn't say so, or offer it for download.
 
 ## The rules, and what's proved
 
@@ -287,13 +298,9 @@ file that already can't be remade and isn't struck, or of a replaced file that's
   - Cropped pages can go, since its copies' own conversions take away all that it did. Those losses
     are then recorded at the copies.
   - Hand work that no copy carries goes with its file.
+- A refused removal stands, and the row stays. If the file itself is gone, mark it "Not kept".
 - A copy that moves up keeps its conversion, even if that doesn't read its new source's format. The
   inspector then says "Check this record".
-
-### Open questions
-
-- Should a file whose removal is refused be able to leave the outline anyway? Its conversion and
-  hand work would have to stay on record, unseen, in its copies' lines. Today its row stays.
 
 ## Hand work
 
