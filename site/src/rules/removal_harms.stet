@@ -90,9 +90,17 @@ proof fn a_file_stays_in_its_work(tidying: Tidying, from: Size, to: Size) {
     a_file_stays_in_its_work(tidying, source_from, source_to)
     a_copy_is_of_its_sources_work(tidying.after, now, to)
     a_copy_is_of_its_sources_work(tidying.before, was, from)
-    if tidying.before.position_of(tidying.removed) is some(gone) {
+
+    // The file kept its source, or was given the removed file's.
+    prove now.entries[to].work == was.entries[source_from].work
+    if tidying.before.holdings[from].source() != source
+        and tidying.before.position_of(tidying.removed) is some(gone) {
+      prove tidying.before.holdings[from].source() == tidying.removed
+        and tidying.before.holdings[gone].source() == source
       a_copy_is_of_its_sources_work(tidying.before, was, gone)
     }
+
+    prove was.entries[from].work == was.entries[source_from].work
   }
 }
 
