@@ -150,6 +150,13 @@ pub proof fn a_job_that_is_done_replaces_its_file(
       job.route.content.corrections.has(correction) or old_file.requirements.waived.has(correction)
     }
 
+    prove every it in job.route.content.corrections {
+      it.part != :image
+        or file.lineage.content.corrections.has(it)
+        or old_file.requirements.accepts_foreign_retouching
+    }
+
+    prove now.survey.entries[newer].work == now.survey.entries[to].work
     prove stands_in_for(now.survey.entries[newer], now.survey.entries[to])
     the_newest_replacement_is_an_heir(now.survey, newer, now.survey.entries[to])
   }

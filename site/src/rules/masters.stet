@@ -60,6 +60,7 @@ pub proof fn a_true_master_stays_true(assessment: Assessment, job: Job, rival: J
 
   claim if false_master_from(survey, rival) is none { false_master_from(survey, job) is none }
 
+  // The warning goes by the same facts as the choice of route does.
   prove every it in [job, rival] {
     (false_master_from(survey, it) is none) == is_true(survey, it.route)
   }
