@@ -30,8 +30,9 @@ It opens on an invented collection. The **⋯** menu downloads yours, or starts 
   to see or download what losing it would cost and what to copy elsewhere, or to mark it lost.
 
 Changes can be undone until you leave the page, within the two limits below. If the browser can't
-save them, a warning stays up until it can, and the download still has them. A form or a question that's left open while another
-tab changes what it's about is refused, and [says so](#open-forms). `?` shows the help and the keys.
+save them, a warning stays up until it can, and the download still has them. A form or a question
+that's left open while another tab changes what it's about is refused, and [says so](#open-forms).
+`?` shows the help and the keys.
 
 **Limits:**
 
@@ -117,10 +118,10 @@ except where it says otherwise. [Some gaps](#where-the-proofs-stop) apply to the
   backup's padding. That a nearest route prefers a backup too is only tested. (backups.stet,
   verdict.stet)
 - **A true master is never remade as a false one if an equally good route gives a true one,**
-  however long that route is. Two routes are equally good if their copies are as near to what the
-  file is saved as, with as many of its hand corrections and as much foreign retouching. The same
-  goes for a false master and for a nearest route, unless an exact backup is copied back.
-  (masters.stet, verdict.stet, lossless.stet)
+  however long that route is. Two routes that meet its requirements are equally good if their copies
+  are as near to what the file is saved as, with as many of its hand corrections and as much foreign
+  retouching. Unless an exact backup is copied back, the same goes for a false master, and among
+  nearest routes that fall equally short. (masters.stet, verdict.stet, lossless.stet)
 - **Hand corrections are never assumed to be repeatable.** No conversion makes one. A file is only
   replaceable from, or replaced by, a file that already carries all its corrections, apart from any
   that its waiver names. (harms.stet)
@@ -175,7 +176,8 @@ except where it says otherwise. [Some gaps](#where-the-proofs-stop) apply to the
 - **A file's form saves what was chosen, or nothing.** Its source, conversion, format and place are
   the records that were chosen, and are still in the collection. No edit or new collection passes
   another record off as one that has gone, so long as no two stamps are drawn alike. That the other
-  forms refuse such a record is only tested. (file_draft.stet, edition.stet)
+  forms refuse such a record is only tested, and so is which acts count as a new collection.
+  (file_draft.stet, edition.stet)
 - **An original is saved with the levels in its form,** and editing one starts with none of them
   blank. (file_draft.stet)
 - **A copy that's changed into an original starts with what it really holds:** its format, its
