@@ -1,7 +1,7 @@
 // What the plan's buttons achieve, once the collection has been saved and assessed again.
 import ./archive { Archive }
 import ./assessment { Assessment }
-import ./consent { is_recorded }
+import ./consent { is_as_strict, is_recorded }
 import ./content { Content }
 import ./descent {
   a_copy_holds_what_its_steps_make, a_kept_line_holds_the_same, is_made_by, keeps_every_line,
@@ -14,7 +14,6 @@ import ./needs {
   stands_in_for, survives,
 }
 import ./plan { Job, can_be_done }
-import ./quality { Quality }
 import ./remaking { is_newest, settling_for, takes_over, with_job_done }
 import ./survey { Entry, Survey, is_survey_of }
 import ./verdict { Route, works }
@@ -140,26 +139,26 @@ pub proof fn a_job_that_is_done_replaces_its_file(
     prove now.survey.entries[newer].lineage.content == job.route.content
     file = was.survey.entries[job.file]
     prove is_recorded(after, old_file)
-    prove needs_of(was.survey, file).are_met_by(job.route.content)
-    prove every quality: Quality {
-      job.route.content.holds.of(quality)
-        >= (old_file.requirements.levels.of(quality) else file.lineage.content.holds.of(quality))
-    }
-
-    prove every correction in file.lineage.content.corrections {
-      job.route.content.corrections.has(correction) or old_file.requirements.waived.has(correction)
-    }
-
-    prove every it in job.route.content.corrections {
-      it.part != :image
-        or file.lineage.content.corrections.has(it)
-        or old_file.requirements.accepts_foreign_retouching
-    }
-
-    prove now.survey.entries[newer].work == now.survey.entries[to].work
-    prove stands_in_for(now.survey.entries[newer], now.survey.entries[to])
+    a_good_copy_stands_in(was.survey, file, now.survey.entries[to], now.survey.entries[newer])
     the_newest_replacement_is_an_heir(now.survey, newer, now.survey.entries[to])
   }
+}
+
+// `entry` is the file once the copy has been recorded.
+proof fn a_good_copy_stands_in(was: Survey, file: Entry, entry: Entry, newer: Entry) {
+  require needs_of(was, file).are_met_by(newer.lineage.content)
+  require newer.holding.replaces == entry.holding.id and newer.work == entry.work
+  require entry.lineage.content == file.lineage.content
+
+  spec asked = file.holding.requirements
+  spec required = entry.holding.requirements
+
+  require is_as_strict(required, asked)
+  require every correction in file.lineage.content.corrections {
+    if asked.waived.has(correction) { required.waived.has(correction) }
+  }
+
+  claim stands_in_for(newer, entry)
 }
 
 proof fn the_newest_replacement_is_an_heir(survey: Survey, at: Size, file: Entry) {
