@@ -239,8 +239,9 @@ file that already can't be remade and isn't struck, or of a replaced file that's
 - With 5,000 files in three places, in works of up to 100 files, the Places screen opened in under a
   second. A change in the outline took 0.2 to 0.5 seconds. Removing just one file took about 0.3
   seconds more than removing its branch.
-- With the sample's files many times over, slow/plan_times.py gave these times. They grow with the
-  square of the number of files, and 18,000 nearly fill the browser's store.
+- With the sample's files many times over, slow/plan_times.py gave these times. They vary by up
+  to half from run to run, and grow with the square of the number of files. 18,000 nearly fill the
+  browser's store.
 
   | Files  | A change in the outline | Marking TIFF obsolete | Opening the plan | *Record as done* |
   |--------|-------------------------|-----------------------|------------------|------------------|
