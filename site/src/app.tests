@@ -10,7 +10,7 @@ import ./rules/plan { plan_for }
 import ./rules/quality { Quality }
 import ./rules/workshop { Workshop }
 import ./sample
-import ./steps { go_to, mark, open_page, select }
+import ./steps { go_to, mark, open, open_page, select }
 
 with test_tabs
 
@@ -127,6 +127,21 @@ test "the plan turns back a page when the last job on its last page is done" {
   expect tab.texts(css(".job .place")) == ["51"]
   tab.click("Record as done: Web images")
   expect tab.count(css(".job")) == 50 and tab.count(pager_button("jobs", "Page 1")) == 0
+}
+
+test "a job may wait for one on an earlier page, and recording a job stays on its page" {
+  set_time_limit(120s)
+  tab = open_page()
+  open(tab, json.encode(many_works(30)))
+  expect tab.texts(css("dialog h2")) == ["Open this collection of 540 files?"]
+  tab.click("Replace")
+  go_to(tab, "Plan")
+  tab.click(css("nav[aria-label=\"More jobs\"] [aria-label=\"Next page\"]"))
+  expect tab.texts(css(".job .place")) == List.filled_by(40, at => "{51 + at}")
+  expect tab.texts(css(".job:nth-child(11) :is(.place, h4, small.cause)"))
+    == ["61", "Thumbnails", "Waits for step 31"]
+  tab.click(css(".job:first-child .heading > button"))
+  expect tab.texts(css(".job .place")) == List.filled_by(39, at => "{51 + at}")
 }
 
 // Adds what an image editor can do to any file, as one conversion for each setting.

@@ -9,8 +9,8 @@ import ./rules/holding { Holding }
 import ./rules/workshop { Format, Place }
 import ./sample
 import ./steps {
-  add_conversion, add_copy, add_place, choose, descendants_too, go_to, inspected, mark, names, open,
-  open_page, place_of, select,
+  add_conversion, add_copy, add_format, add_place, choose, descendants_too, go_to, inspected, mark,
+  names, open, open_page, place_of, problem, select,
 }
 
 with test_tabs
@@ -282,4 +282,76 @@ test "the plan forgets a place that has gone, even if it only hears once a twin 
   first.click("Record as done: Web images")
   go_to(first, "Outline")
   expect place_of(first, newest + 1) == "Place not recorded"
+}
+
+test "renaming a format keeps what another tab has set since, but is refused if that renamed it" {
+  set_time_limit(60s)
+  (first, second) = (open_page(), open_page())
+  for tab in [first, second] { go_to(tab, "Formats") }
+  first.click("Edit JPEG")
+  expect first.texts(css("dialog h2")) == ["Rename the format"]
+  first.type("Format’s name", "JFIF")
+  second.click("JPEG is obsolete")
+  first.click("Save")
+  expect first.attribute("JFIF is obsolete", "aria-pressed") == "true"
+  expect first.texts(css("[aria-label=\"Successor of JFIF\"] option:checked")) == ["WebP"]
+
+  for tab in [first, second] { tab.click("Edit PDF") }
+  second.type("Format’s name", "PDF/A")
+  second.click("Save")
+  first.click("Save")
+  expect problem(first)
+    == "Another tab has changed this since you began to edit it. Cancel, and edit it again."
+}
+
+test "a form whose own record has gone says that before it asks for a name" {
+  set_time_limit(60s)
+  (first, second) = (open_page(), open_page())
+  add_place(first, "Annex")
+  first.click("Edit Annex")
+  first.type("Place’s name", "")
+  go_to(second, "Places")
+  second.click("Remove Annex")
+  first.click("Save")
+  expect problem(first)
+    == "This has been removed since you began to edit it, or the whole collection replaced."
+}
+
+test "a conversion's form asks for a name, and then for a format in place of one that has gone" {
+  set_time_limit(60s)
+  (first, second) = (open_page(), open_page())
+  add_format(second, "PNG")
+  go_to(first, "Conversions")
+  first.click("Add a conversion")
+  first.type("Reads", "PNG")
+  first.click(css("[role=option]", text: "PNG"))
+  second.click("Remove PNG")
+  expect first.has_text(css(".chip"), "A format that has been removed")
+  first.click("Save")
+  expect problem(first) == "Give it a name."
+  first.type("Conversion’s name", "Flatten")
+  first.click("Save")
+  expect problem(first)
+    == "A format that you chose has been removed, or the whole collection replaced. Choose again."
+  first.type("Reads", "TIFF")
+  first.click(css("[role=option]", text: "TIFF"))
+  first.click("Save")
+  expect first.texts(css(".conversion > *"))[28..] == ["Flatten", "TIFF → the same"]
+}
+
+test "loading the sample over an untouched one changes nothing, so an open form still saves" {
+  set_time_limit(60s)
+  (first, second) = (open_page(), open_page())
+  begin_copy(second, chart, "Chart backup", "Verified copy")
+  choose(first, "Load the sample")
+  expect first.texts(css("dialog h2")) == ["Go back to the sample?"]
+  first.click("Replace")
+  expect first.is_disabled("Undo") and names(first).size == 18
+  second.click("Save")
+  expect names(first).size == 19 and names(second).has("Chart backup")
+
+  choose(first, "Start with no files")
+  first.click("Download it first")
+  first.press("escape")
+  expect first.count(css("dialog")) == 0 and names(first).size == 19
 }

@@ -1,6 +1,8 @@
 // The plan avoids making a false master where it can, and warns where it can't.
 import test_tabs { BrowserTab, css }
-import ./steps { add_conversion, add_copy, go_to, in_file, jobs, mark, open_page, put_in, route }
+import ./steps {
+  add_conversion, add_copy, go_to, in_file, jobs, mark, open_page, put_in, route, status,
+}
 
 with test_tabs
 
@@ -148,4 +150,17 @@ test "a longer route to a true master wins, and without one the job warns" {
   expect warnings(tab) == [
     "Vault copy: The new copy would be a false master. Its line would have lost machine-read text.",
   ]
+}
+
+test "a master's nearest route avoids the flag too, and any other file's takes the richer source" {
+  set_time_limit(60s)
+  tab = with_searchable_scan()
+  mark(tab, vault_copy, "Damaged")
+  tab.type("Required contents list", "Publisher’s contents")
+  expect status(tab, vault_copy) == "Can’t be remade"
+  expect route(tab, vault_copy) == "Ashcombe Herbal, 1597 > Pack without loss"
+  tab.click("Edit this file")
+  tab.click("The library treats this as a master")
+  tab.click("Save")
+  expect route(tab, vault_copy) == "Searchable scan > Pack without loss"
 }

@@ -1,6 +1,6 @@
 // What the page says of a replaced file when its heir is damaged, unreadable or poorer.
 import test_tabs { BrowserTab, css }
-import ./steps { go_to, inspected, jobs, mark, open_page, select, status }
+import ./steps { go_to, inspected, jobs, mark, names, open_page, select, status }
 
 with test_tabs
 
@@ -102,4 +102,16 @@ test "a file is back in the plan when its heir holds less than it requires" {
 
   press_in_plan(tab, "Settle for the nearest: Vault copy")
   expect status(tab, vault_copy) == "Replaced" and planned(tab).is_empty()
+}
+
+test "a file that's remade twice stays replaced, and its two new copies have one name" {
+  set_time_limit(60s)
+  tab = open_page()
+  mark(tab, herbal, "Damaged")
+  press_in_plan(tab, "Record as done: Ashcombe Herbal, 1597")
+  mark(tab, remade, "Damaged")
+  press_in_plan(tab, "Record as done: Ashcombe Herbal, 1597 (remade)")
+  expect names(tab).count(it => it == "Ashcombe Herbal, 1597 (remade)") == 2
+  expect [herbal, remade, remade + 1].map(id => status(tab, id))
+    == ["Replaced", "Replaced", "Replaceable"]
 }

@@ -104,6 +104,16 @@ pub fn add_place(tab: BrowserTab, name: Str) {
   tab.click("Save")
 }
 
+pub fn add_format(tab: BrowserTab, name: Str) {
+  go_to(tab, "Formats")
+  tab.click("Add a format")
+  tab.type("Format’s name", name)
+  tab.click("Save")
+}
+
+// Returns what the open form gives as its reason for not saving.
+pub fn problem(tab: BrowserTab) -> Text { tab.texts(css("dialog .alert")).join("") }
+
 pub const no_place = "None recorded"
 pub const descendants_too = "Also give it to descendants that have no place"
 
