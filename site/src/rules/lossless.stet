@@ -3,9 +3,10 @@
 import ./content { Content, carries }
 import ./conversion { Conversion, Id }
 import ./lineage { Lineage, is_lossy }
-import ./padding { Saved, saved_as }
+import ./padding { saved_as }
 import ./quality { Levels, Quality, reaches }
 import ./search { run }
+import ./trial_copy { TrialCopy }
 import ./workshop { Workshop }
 
 pub spec fn loses_any(workshop: Workshop, start: Content, steps: [Id]) -> Bool {
@@ -18,7 +19,7 @@ pub spec fn loses_any(workshop: Workshop, start: Content, steps: [Id]) -> Bool {
 
 // The shorter ways come earlier. The search doesn't go on from a copy if it already has from one
 // that holds the same, and is padded no more.
-pub fn lossless_copies(workshop: Workshop, source: Lineage) -> List<Saved> {
+pub fn lossless_copies(workshop: Workshop, source: Lineage) -> List<TrialCopy> {
   proved require reaches(source.looks, source.content.holds)
   claim every it in result {
     not it.steps.is_empty() and is_lossless_copy(workshop, source, it)
@@ -26,9 +27,9 @@ pub fn lossless_copies(workshop: Workshop, source: Lineage) -> List<Saved> {
 
   claim every steps: List<Id> { is_covered(workshop, source, result, steps) }
 
-  start = Saved { steps: [], content: source.content, looks: source.looks }
+  start = TrialCopy { steps: [], content: source.content, looks: source.looks }
   var found = one_step_on(workshop, source, start)
-  var explored: List<Saved> = [copy start]
+  var explored: List<TrialCopy> = [copy start]
   var next = 0
   while next < found.size {
     invariant every it in found {
@@ -42,7 +43,7 @@ pub fn lossless_copies(workshop: Workshop, source: Lineage) -> List<Saved> {
     }
 
     made = copy found[next]
-    if not explored.any(it => stands_for(it, made.content, made.looks)) {
+    if not explored.any(it => it.content == made.content and it.is_no_more_padded_than(made)) {
       explored.push(made)
       found.append(one_step_on(workshop, source, made))
     }
@@ -57,7 +58,7 @@ pub fn lossless_copies(workshop: Workshop, source: Lineage) -> List<Saved> {
   found
 }
 
-fn one_step_on(workshop: Workshop, source: Lineage, from: Saved) -> List<Saved> {
+fn one_step_on(workshop: Workshop, source: Lineage, from: TrialCopy) -> List<TrialCopy> {
   proved require is_lossless_copy(workshop, source, from)
   claim every it in result {
     not it.steps.is_empty() and is_lossless_copy(workshop, source, it)
@@ -65,7 +66,7 @@ fn one_step_on(workshop: Workshop, source: Lineage, from: Saved) -> List<Saved> 
 
   claim goes_on_from(workshop, result, from)
 
-  var found = List<Saved>()
+  var found = List<TrialCopy>()
   for id, used in workshop.conversions {
     invariant every it in found {
       not it.steps.is_empty() and is_lossless_copy(workshop, source, it)
@@ -77,7 +78,7 @@ fn one_step_on(workshop: Workshop, source: Lineage, from: Saved) -> List<Saved> 
 
     if not keeps_all_of(used, from.content) { continue }
     content = workshop.convert(from.content, id) else continue
-    found.push(Saved { steps: from.steps + [id], content, looks: used.looks_after(from.looks) })
+    found.push(TrialCopy { steps: from.steps + [id], content, looks: used.looks_after(from.looks) })
   }
 
   found
@@ -90,16 +91,7 @@ fn keeps_all_of(used: Conversion, input: Content) -> Bool {
     and input.corrections.all(correction => carries(used, correction.part))
 }
 
-// It has this content, and is only padded where a copy that's saved as `looks` would be too. How
-// far doesn't matter, since the steps that take padding off take all of it.
-fn stands_for(made: Saved, content: Content, looks: Levels) -> Bool {
-  made.content == content
-    and Quality.all.all(
-      it => looks.of(it) > content.holds.of(it) or made.looks.of(it) == content.holds.of(it)
-    )
-}
-
-pub spec fn is_lossless_copy(workshop: Workshop, source: Lineage, made: Saved) -> Bool {
+pub spec fn is_lossless_copy(workshop: Workshop, source: Lineage, made: TrialCopy) -> Bool {
   run(workshop, source.content, made.steps) == made.content
     and not loses_any(workshop, source.content, made.steps)
     and saved_as(workshop, source.looks, made.steps) == made.looks
@@ -107,7 +99,7 @@ pub spec fn is_lossless_copy(workshop: Workshop, source: Lineage, made: Saved) -
 }
 
 // If these steps can be run and lose nothing, what they make is listed, or the same less padded.
-pub spec fn is_covered(workshop: Workshop, source: Lineage, found: [Saved], steps: [Id]) -> Bool {
+pub spec fn is_covered(workshop: Workshop, source: Lineage, found: [TrialCopy], steps: [Id]) -> Bool {
   if not steps.is_empty()
       and run(workshop, source.content, steps) is some(content)
       and not loses_any(workshop, source.content, steps) {
@@ -116,15 +108,24 @@ pub spec fn is_covered(workshop: Workshop, source: Lineage, found: [Saved], step
   }
 }
 
-spec fn lists(found: [Saved], made: Saved) -> Bool {
+// What the proof needs of a listed copy: it has this content, and is only padded where a copy
+// that's saved as `looks` would be too. The search itself goes by `is_no_more_padded_than`.
+spec fn stands_for(made: TrialCopy, content: Content, looks: Levels) -> Bool {
+  made.content == content
+    and Quality.all.all(
+      it => looks.of(it) > content.holds.of(it) or made.looks.of(it) == content.holds.of(it)
+    )
+}
+
+spec fn lists(found: [TrialCopy], made: TrialCopy) -> Bool {
   any it in found { stands_for(it, made.content, made.looks) }
 }
 
-spec fn goes_on_from(workshop: Workshop, found: [Saved], from: Saved) -> Bool {
+spec fn goes_on_from(workshop: Workshop, found: [TrialCopy], from: TrialCopy) -> Bool {
   every id, _ in workshop.conversions { has_step(workshop, found, from, id) }
 }
 
-spec fn has_step(workshop: Workshop, found: [Saved], from: Saved, id: Id) -> Bool {
+spec fn has_step(workshop: Workshop, found: [TrialCopy], from: TrialCopy, id: Id) -> Bool {
   if workshop.conversions.get(id) is some(used)
       and workshop.convert(from.content, id) is some(content)
       and not is_lossy(used, from.content) {
@@ -137,8 +138,8 @@ spec fn has_step(workshop: Workshop, found: [Saved], from: Saved, id: Id) -> Boo
 proof fn nothing_is_missed(
   workshop: Workshop,
   source: Lineage,
-  explored: [Saved],
-  found: [Saved],
+  explored: [TrialCopy],
+  found: [TrialCopy],
   steps: [Id],
 ) {
   require any it in explored { it.content == source.content and it.looks == source.looks }

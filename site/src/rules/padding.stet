@@ -3,11 +3,10 @@
 import ./content { Content }
 import ./conversion { Id }
 import ./lineage { Lineage }
-import ./quality { Levels, Quality }
+import ./quality { Levels }
 import ./search { Outcome, is_real, run }
+import ./trial_copy { TrialCopy }
 import ./workshop { Workshop }
-
-pub data Saved { steps: List<Id>, content: Content, looks: Levels }
 
 pub spec fn saved_as(workshop: Workshop, start: Levels, steps: [Id]) -> Levels {
   last = steps.last() else return start
@@ -37,7 +36,7 @@ pub fn unpadded_outcomes(
   }
 
   var unpadded = List<Outcome>()
-  var explored: List<Saved> = [Saved { steps: [], content: source.content, looks: source.looks }]
+  var explored: List<TrialCopy> = [TrialCopy { steps: [], content: source.content, looks: source.looks }]
   var next = 0
   while next < explored.size {
     from = copy explored[next]
@@ -51,9 +50,9 @@ pub fn unpadded_outcomes(
 
       content = workshop.convert(from.content, id) else continue
       if is_hopeless(content) { continue }
-      made = Saved { steps: from.steps + [id], content, looks: conversion.looks_after(from.looks) }
+      made = TrialCopy { steps: from.steps + [id], content, looks: conversion.looks_after(from.looks) }
       if made.looks == content.holds { unpadded.push(Outcome { steps: made.steps, content }) }
-      if from.does_as_well_as(made) or explored.any(it => it.does_as_well_as(made)) { continue }
+      if does_as_well_as(from, made) or explored.any(it => does_as_well_as(it, made)) { continue }
       explored.push(made)
     }
 
@@ -63,17 +62,6 @@ pub fn unpadded_outcomes(
   unpadded
 }
 
-// Whatever steps leave the other unpadded would leave this one so too, and as good. How far a
-// quality is padded doesn't matter, but one that a copy hasn't got at all can't be padded.
-fn Saved.does_as_well_as(self, other: Saved) -> Bool {
-  @content.is_as_good_as(other.content)
-    and Quality.all.all(quality => if other.looks.of(quality) == 0 {
-      @looks.of(quality) == 0
-    } else {
-      other.is_padded_in(quality) or not @is_padded_in(quality)
-    })
-}
-
-fn Saved.is_padded_in(self, quality: Quality) -> Bool {
-  @looks.of(quality) > @content.holds.of(quality)
+fn does_as_well_as(one: TrialCopy, other: TrialCopy) -> Bool {
+  one.content.is_as_good_as(other.content) and one.is_no_more_padded_than(other)
 }
