@@ -15,8 +15,8 @@ import ./needs {
 }
 import ./plan { Job, can_be_done }
 import ./remaking { is_newest, settling_for, takes_over, with_job_done }
+import ./route { Route, works }
 import ./survey { Entry, Survey, is_survey_of }
-import ./verdict { Route, works }
 import ./warning { a_copy_comes_of_its_steps, false_master_from }
 
 // The officer has given something up for good, so the file mustn't still be beyond reach. It may

@@ -3,9 +3,8 @@ import ./archive { Archive }
 import ./conversion { Id }
 import ./needs { has_replacement, has_surviving_heir, heir_of, must_be_remade, survives }
 import ./survey { Survey, is_survey_of }
-import ./verdict {
-  Verdict, avoids_the_flag, is_explained, is_right, prefers_restoring, verdicts_of,
-}
+import ./verdict { Verdict, verdicts_of }
+import ./verdict_spec { avoids_the_flag, is_explained, is_right, prefers_restoring }
 
 pub type Assessment { pub readonly survey: Survey, pub readonly verdicts: List<Verdict> }
   claim @verdicts.size == @survey.entries.size

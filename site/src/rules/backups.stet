@@ -6,8 +6,9 @@ import ./content { Correction }
 import ./conversion { Id }
 import ./needs { needs_of }
 import ./quality { Quality }
+import ./route { Route, restores, works }
 import ./survey { Survey, is_survey_of }
-import ./verdict { Route, outdoes, restores, works }
+import ./verdict_spec { outdoes }
 
 spec fn is_plain_step(survey: Survey, source: Size, step: Id) -> Bool {
   survey.entries.get(source) is some(input)

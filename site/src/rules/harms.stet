@@ -9,9 +9,9 @@ import ./edits { with_file }
 import ./holding { Holding }
 import ./needs { follows, has_replacement, is_enough_for, is_heir, must_be_remade, needs_of }
 import ./quality { Level, Quality, by_quality }
+import ./route { Route, works }
 import ./search { run }
 import ./survey { Entry, Survey, is_survey_of }
-import ./verdict { Route, works }
 import ./workshop { Workshop }
 
 // An officer who reads "replaceable" may let a file go. So there has to be an intact file of the

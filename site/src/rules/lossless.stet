@@ -99,7 +99,12 @@ pub spec fn is_lossless_copy(workshop: Workshop, source: Lineage, made: TrialCop
 }
 
 // If these steps can be run and lose nothing, what they make is listed, or the same less padded.
-pub spec fn is_covered(workshop: Workshop, source: Lineage, found: [TrialCopy], steps: [Id]) -> Bool {
+pub spec fn is_covered(
+  workshop: Workshop,
+  source: Lineage,
+  found: [TrialCopy],
+  steps: [Id],
+) -> Bool {
   if not steps.is_empty()
       and run(workshop, source.content, steps) is some(content)
       and not loses_any(workshop, source.content, steps) {

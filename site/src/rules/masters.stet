@@ -9,8 +9,9 @@ import ./lineage { Lineage, has_clean_record }
 import ./needs { needs_of }
 import ./plan { Job, can_be_done }
 import ./quality { Quality, shortfall }
+import ./route { makes_unflagged_master, restores }
 import ./survey { Entry, Survey, is_survey_of }
-import ./verdict { is_true, is_true_rival, restores, restoring_keeps_a_master_true }
+import ./verdict_spec { is_unflagged_rival, restoring_keeps_a_master_true }
 import ./warning { false_master_from }
 
 // An officer may let the earlier files go on the strength of a master that isn't flagged.
@@ -62,13 +63,13 @@ pub proof fn a_true_master_stays_true(assessment: Assessment, job: Job, rival: J
 
   // The warning goes by the same facts as the choice of route does.
   prove every it in [job, rival] {
-    (false_master_from(survey, it) is none) == is_true(survey, it.route)
+    (false_master_from(survey, it) is none) == makes_unflagged_master(survey, it.route)
   }
 
   if restores(survey, file, job.route) {
     restoring_keeps_a_master_true(survey, job.file, job.route)
-  } else if is_true(survey, rival.route) {
-    prove is_true_rival(survey, file, needs_of(survey, file), rival.route, job.route.content)
+  } else if makes_unflagged_master(survey, rival.route) {
+    prove is_unflagged_rival(survey, file, needs_of(survey, file), rival.route, job.route.content)
   }
 }
 

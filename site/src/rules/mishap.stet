@@ -8,9 +8,9 @@ import ./lifelines {
 import ./needs {
   follows, has_replacement, is_enough_for, is_heir, needs_of, stands_in_for, survives, would_do_for,
 }
+import ./route { Route, works }
 import ./search { Outcome, is_real }
 import ./survey { Entry, Survey }
-import ./verdict { Route, works }
 
 // `now` is the collection once the `struck` files are damaged. This goes by what each file reads.
 pub spec fn is_lost_for_good(was: Assessment, struck: [Bool], now: Assessment, at: Size) -> Bool {

@@ -36,7 +36,9 @@ pub fn unpadded_outcomes(
   }
 
   var unpadded = List<Outcome>()
-  var explored: List<TrialCopy> = [TrialCopy { steps: [], content: source.content, looks: source.looks }]
+  var explored: List<TrialCopy> = [
+    TrialCopy { steps: [], content: source.content, looks: source.looks },
+  ]
   var next = 0
   while next < explored.size {
     from = copy explored[next]
@@ -50,7 +52,12 @@ pub fn unpadded_outcomes(
 
       content = workshop.convert(from.content, id) else continue
       if is_hopeless(content) { continue }
-      made = TrialCopy { steps: from.steps + [id], content, looks: conversion.looks_after(from.looks) }
+      made = TrialCopy {
+        steps: from.steps + [id],
+        content,
+        looks: conversion.looks_after(from.looks),
+      }
+
       if made.looks == content.holds { unpadded.push(Outcome { steps: made.steps, content }) }
       if does_as_well_as(from, made) or explored.any(it => does_as_well_as(it, made)) { continue }
       explored.push(made)

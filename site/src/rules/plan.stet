@@ -2,8 +2,8 @@
 import ./assessment { Assessment }
 import ./conversion { Id }
 import ./needs { must_be_remade, needs_of }
+import ./route { Route, works }
 import ./survey { Survey }
-import ./verdict { Route, works }
 
 // The most pressing comes first. An obsolete format may not be readable for long.
 pub type Urgency = reads_obsolete | master | routine

@@ -7,8 +7,8 @@ import ./conversion { Id }
 import ./descent { the_survey_finds_what_is_borne }
 import ./needs { has_replacement, needs_of }
 import ./removal { misrecords_nothing, removes_just }
+import ./route { Route, works }
 import ./survey { Entry, Survey, is_survey_of }
-import ./verdict { Route, works }
 
 // A collection before and after just one file is removed.
 pub data Tidying { before: Archive, was: Assessment, removed: Id, after: Archive, now: Assessment }

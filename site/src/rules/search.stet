@@ -1,4 +1,5 @@
-// Finds the best that today's conversions can make from one file, however many it takes.
+// The main search. It finds the best that today's conversions can make from one file, however many
+// it takes.
 import ./content { Content }
 import ./conversion { Id }
 import ./workshop { Workshop }

@@ -1,4 +1,4 @@
-import ./content { Part }
+import ./content { Correction, Part }
 import ./fixtures {
   archive_of, corrected, damaged, duplicate, jpeg, keeps, made, original, png, read_text, shrink,
   small_workshop, thumbnail, tiff, to_png, upscale,

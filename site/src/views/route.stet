@@ -3,7 +3,7 @@ import ../collection
 import ../explain
 import ../rules/assessment { Assessment }
 import ../rules/conversion { Id }
-import ../rules/verdict { Route }
+import ../rules/route { Route }
 import ../words { conversion_name }
 import ./badges { FileLink, FormatChip }
 

@@ -6,8 +6,8 @@ import ./drawn
 import ./fixtures { keeps }
 import ./needs { Needs, may_be_source, needs_of }
 import ./quality { Quality }
+import ./route { Route }
 import ./survey { Entry, Survey }
-import ./verdict { Route }
 
 fn short_routes(survey: Survey, file: Entry) -> List<Route> {
   var found = List<Route>(), latest = List<Route>()
