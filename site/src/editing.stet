@@ -1,10 +1,11 @@
-// The forms and the question that are open, and the ways to open them.
+// The file's form and the question that are open, the ways to open them, and the removals.
 import extra/viewers/nesting { Move }
 import widgets/toasts
 import ./collection
 import ./explain
 import ./navigation
 import ./rules/archive { Archive }
+import ./rules/consent { gives_up_nothing }
 import ./rules/conversion { Id }
 import ./rules/edits
 import ./rules/file_draft { FileDraft }
@@ -110,5 +111,32 @@ fn remove_just(question: RemovalQuestion) {
   if collection.commit(rest) {
     navigation.select(file.source())
     toasts.show("Removed “{file.name}”, and moved {question.move}.")
+  }
+}
+
+pub fn remove_conversion(id: Id, name: Str) {
+  files = edits.files_made_by(collection.archive, id).with_noun("file", "files")
+  why = "made {files}, so its record has to stay. You can mark it unavailable."
+  remove_record("“{name}”", edits.without_conversion(collection.archive, id), why)
+}
+
+pub fn remove_format(id: Id, name: Str) {
+  why = "can’t be removed while a file or a conversion uses it."
+  remove_record(name, edits.without_format(collection.archive, id), why)
+}
+
+pub fn remove_place(id: Id, name: Str) {
+  why = "can’t be removed while a file is recorded there."
+  remove_record(name, edits.without_place(collection.archive, id), why)
+}
+
+// `rest` is the collection without the record, or none if that's still in use.
+fn remove_record(name: Str, rest: Archive?, why_it_stays: Str) {
+  proved require if rest is some(next) { gives_up_nothing(collection.archive, next) }
+
+  if rest is none {
+    toasts.show("{name} {why_it_stays}", kind: :warning)
+  } else if collection.commit(rest) {
+    toasts.show("Removed {name}.")
   }
 }

@@ -25,6 +25,9 @@ pub Edition is Json { is_saved = true }
 // What a form keeps in place of an id. Only `find` gives the id back.
 pub type Choice { sort: Sort, id: Id, stamp: Stamp }
 
+// What a form is editing, with the record as it was when the form opened.
+pub data Opened<T> { choice: Choice, record: T }
+
 // Nothing that was chosen before is found in a new collection.
 pub fn Edition.of(archive: Archive, stamp: Stamp) -> Edition {
   claim result.archive() == archive

@@ -3,19 +3,17 @@ import unicode
 import ./consent { asks_as_much }
 import ./content { Part }
 import ./conversion { Id }
-import ./edition { Choice, Edition }
+import ./edition { Choice, Edition, Opened }
 import ./edits { new_file_id, unplaced_descendants }
 import ./holding { Capture, HandWork, Holding, Making, Origin, by_part }
+import ./problem { Problem }
 import ./quality { Level, Levels, Quality, by_quality }
 import ./survey { Entry, Survey }
-
-// A file that's being edited, with its record as it was when the form opened.
-pub data Opened { choice: Choice, record: Holding }
 
 // A new file has no `opened_on`. A file with no `source` is an original, and has a format and
 // levels of its own in place of a conversion.
 pub data FileDraft {
-  opened_on: Opened? = none,
+  opened_on: Opened<Holding>? = none,
   name: Text = "",
   source: Choice? = none,
   conversion: Choice? = none,
@@ -28,19 +26,6 @@ pub data FileDraft {
   place: Choice? = none,
   // If the file's descendants are to get its place too, those that had none when that was asked.
   also_placed: List<Choice>? = none,
-}
-
-pub table Problem | message: Str {
-  no_name         | "Give the file a name."
-  no_format       | "Choose the original’s format."
-  no_conversion   | "Choose the conversion that made it."
-  gone            | "This has been removed since you began to edit it, or the whole collection replaced."
-  source_gone     | "The file that it’s made from has been removed, or the whole collection replaced. Choose again."
-  conversion_gone | "That conversion has been removed, or the whole collection replaced. Choose again."
-  format_gone     | "A format that you chose has been removed, or the whole collection replaced. Choose again."
-  place_gone      | "That place has been removed, or the whole collection replaced. Choose again."
-  changed         | "Another tab has changed this since you began to edit it. Cancel, and edit it again."
-  no_id           | "The highest id is in use, so no more of these can be added."
 }
 
 // An image has some color, detail and margins, so the form doesn't offer "none" for those.
@@ -193,7 +178,7 @@ pub fn FileDraft.file_in(self, edition: Edition) -> Holding {
   }
 
   name = unicode.trim(@name)
-  if name.is_empty() { fail Problem.no_name }
+  if name.is_empty() { fail Problem.no_file_name }
   edited = @edited_in(edition)
   origin = @origin_in(edition)
   if edition.has_lost(@place) { fail Problem.place_gone }

@@ -1,69 +1,30 @@
 // The form that records what a conversion keeps, reduces, discards or adds.
 import text_search
-import unicode
 import widgets/combobox { MultiSelect, Option }
 import ../collection
 import ../effect_words { effect_name, effects_for }
-import ../rules/conversion { Conversion, Effect, Id }
+import ../rules/conversion { Id }
 import ../rules/edition { Choice }
 import ../rules/edits
-import ../rules/file_draft { Problem }
-import ../rules/naming { form_problem }
 import ../rules/quality { Quality, by_quality }
+import ../rules/record_draft { ConversionDraft }
 import ../words { format_name, level_name, removed_name }
 import ./choice_field { FormatField }
-import ./form_dialog { FormDialog }
+import ./record_form { RecordForm }
 import ./specimen { Comparison, Specimen }
 
 const best = by_quality(quality => quality.top)
 
-fn starting_point(id: Id?, format: Id?) -> Conversion {
-  if id is some(known) { return collection.workshop.conversions[known] }
-  reads: List<Id> = if format is some(given) { [given] } else { [] }
-  Conversion { name: "", reads, effects: by_quality(_ => Effect.keep) }
-}
-
 fn choose_format(id: Id) -> Choice { collection.edition.choose(:format, id) }
 
-// With nothing `edited`, it adds a conversion, which starts out reading `first_read`, or else any
-// format.
-pub view ConversionForm(edited: Choice?, first_read: Id? = none, on.saved: Choice, on.close) {
-  live id = collection.edition.find(edited)
-  var opened_on = starting_point(@id, first_read)
+pub view ConversionForm(start: ConversionDraft, on.saved: Choice, on.close) {
+  var draft = start
+  live id = collection.edition.find(@draft.opened_on?.choice)
 
-  // The draft's own formats aren't used, since an id may come to mean another format.
-  var draft = @opened_on
-  var reads = @opened_on.reads.map(choose_format)
-  var writes = @opened_on.writes.map(choose_format)
-  var has_tried = false
-  live names = collection.workshop.conversions.map((other, it) => (other, it.name))
-  live has_changed = @id is some(known) and collection.workshop.conversions[known] != @opened_on
-  live has_lost_a_format =
-    collection.edition.has_lost(@writes) or @reads.any(it => collection.edition.has_lost(it))
-  live problem = form_problem(collection.edition, edited, @draft.name, @names, @has_changed)
-    else if @has_lost_a_format { Problem.format_gone.message } else { none }
-
-  fn save() {
-    @has_tried = true
-    if @problem is not none { return }
-    saved_id =
-      @id else edits.new_id(@names.map(it => it.0)) else panic("form_problem found a free id")
-    tidied = Conversion {
-      ..@draft,
-      name: unicode.trim(@draft.name),
-      reads: @reads.map(it => collection.edition.find(it) else panic("no format is lost")),
-      writes: collection.edition.find(@writes),
-    }
-
-    if not collection.commit(edits.with_conversion(collection.archive, saved_id, tidied)) { return }
-    on.saved(collection.edition.choose(:conversion, saved_id))
-    on.close()
-  }
-
-  <FormDialog
-    title={if edited is none { "Add a conversion" } else { "Edit the conversion" }}
-    problem={if @has_tried { @problem } else { none }}
-    on.save={save()}
+  <RecordForm
+    title={if @draft.opened_on is none { "Add a conversion" } else { "Edit the conversion" }}
+    draft={edit @draft}
+    on.saved={on.saved(value)}
     on.close={on.close()}
   >
     <div class="fields">
@@ -71,8 +32,8 @@ pub view ConversionForm(edited: Choice?, first_read: Id? = none, on.saved: Choic
         "Conversion’s name" <input autofocus autocomplete="off" value={edit @draft.name}/>
       </label>
       <LeastResolutionField draft={edit @draft}/>
-      <ReadsField reads={edit @reads}/>
-      <FormatField label="Writes" blank="The format that it read" chosen={edit @writes}/>
+      <ReadsField reads={edit @draft.reads}/>
+      <FormatField label="Writes" blank="The format that it read" chosen={edit @draft.writes}/>
     </div>
     <div class="effects">
       <div class="choices">
@@ -80,7 +41,7 @@ pub view ConversionForm(edited: Choice?, first_read: Id? = none, on.saved: Choic
       </div>
       <Comparison>
         <Specimen levels={best} caption="Before"/>
-        <Specimen levels={@draft.holds_after(best)} caption="After"/>
+        <Specimen levels={@draft.preview().holds_after(best)} caption="After"/>
       </Comparison>
     </div>
     if @id is some(known) and edits.files_made_by(collection.archive, known) > 0 {
@@ -88,7 +49,7 @@ pub view ConversionForm(edited: Choice?, first_read: Id? = none, on.saved: Choic
         "This is also the record of how {edits.files_made_by(collection.archive, known).with_noun("file was", "files were")} made. For a new version of the tool, add another conversion."
       </small>
     }
-  </FormDialog>
+  </RecordForm>
 }
 
 view ReadsField(edit reads: List<Choice>) {
@@ -115,7 +76,7 @@ view ReadsField(edit reads: List<Choice>) {
   </div>
 }
 
-view LeastResolutionField(edit draft: Conversion) {
+view LeastResolutionField(edit draft: ConversionDraft) {
   <label>
     "Only worth running on"
     <select value={edit @draft.least_resolution}>
@@ -127,8 +88,8 @@ view LeastResolutionField(edit draft: Conversion) {
   </label>
 }
 
-view EffectField(quality: Quality, edit draft: Conversion) {
-  effect = @draft.effect_on(quality)
+view EffectField(quality: Quality, edit draft: ConversionDraft) {
+  effect = @draft.preview().effect_on(quality)
   usual = effects_for(quality)
   choices = if usual.has(effect) { usual } else { usual + [effect] }
 

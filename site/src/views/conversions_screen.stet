@@ -2,13 +2,13 @@
 import fields
 import icons { Icon }
 import extra/data_table { column }
-import widgets/toasts
 import ../collection
+import ../editing
 import ../effect_words { effect_name, short_effect_name }
 import ../rules/conversion { Conversion, Id }
-import ../rules/edition { Choice }
 import ../rules/edits
 import ../rules/quality { Quality }
+import ../rules/record_draft { ConversionDraft }
 import ../words { format_name, level_name, short_label }
 import ./conversion_form { ConversionForm }
 import ./edit_buttons { EditButtons }
@@ -43,20 +43,8 @@ fn set_available(id: Id, is_available: Bool) {
   }))
 }
 
-fn remove(row: Row) {
-  if edits.without_conversion(collection.archive, row.id) is some(rest) {
-    if collection.commit(rest) { toasts.show("Removed “{row.name}”.") }
-  } else {
-    toasts.show(
-      "“{row.name}” made {row.files.with_noun("file", "files")}, so its record has to stay. You can mark it unavailable.",
-      kind: :warning,
-    )
-  }
-}
-
 pub view ConversionsScreen() {
-  var is_adding = false
-  var editing: Choice? = none
+  var form: ConversionDraft? = none
   live rows = collection.workshop.conversions.map(row_of)
   live columns = [
     column("name", "Conversion", width: 300, cell_class: "wrap"),
@@ -76,7 +64,7 @@ pub view ConversionsScreen() {
           "What each one does to a file. Switch one off when the library can no longer run it, and no plan will count on it."
         </p>
       </hgroup>
-      <button class="primary" on.click={@is_adding = true}>
+      <button class="primary" on.click={@form = ConversionDraft {}}>
         <Icon name={icons.plus}/>"Add a conversion"
       </button>
     </header>
@@ -96,17 +84,15 @@ pub view ConversionsScreen() {
             />
             "actions" => <EditButtons
               name={row.name}
-              on.edit={@editing = collection.edition.choose(:conversion, row.id)}
-              on.remove={remove(row)}
+              on.edit={@form = ConversionDraft.of(collection.edition, row.id)}
+              on.remove={editing.remove_conversion(row.id, row.name)}
             />
             else => "{@table.cell_text(row, field)}"
           }
         }
       }
     </data_table.Table>
-    if @is_adding or @editing is not none {
-      <ConversionForm edited={@editing} on.close={(@is_adding, @editing) = (false, none)}/>
-    }
+    if @form is some(draft) { <ConversionForm start={draft} on.close={@form = none}/> }
   </div>
 }
 

@@ -3,17 +3,19 @@ import ../collection
 import ../editing
 import ../explain
 import ../navigation
+import ../rules/conversion { Id }
 import ../rules/edits
 import ../rules/file_draft { FileDraft }
 import ../rules/quality { Quality }
+import ../rules/record_draft { ConversionDraft, NameDraft }
 import ../rules/survey { Entry, Survey }
 import ../words
 import ./choice_field { FormatField }
 import ./conversion_form { ConversionForm }
 import ./file_fields { CaptureFields, ConversionField, HandWorkFields, PlaceFields, SourceField }
 import ./form_dialog { FormDialog }
-import ./format_form { FormatForm }
 import ./gauge { Gauge }
+import ./name_form { NameForm }
 
 pub view FileForm(start: FileDraft) {
   var draft = start
@@ -82,18 +84,24 @@ pub view FileForm(start: FileDraft) {
   if not @is_adding_choice { return }
   if @draft.source is not none {
     <ConversionForm
-      edited={none}
-      first_read={if @source is some(id) { collection.survey.format_of(id) } else { none }}
+      start={conversion_for(@source)}
       on.saved={@draft.conversion = value}
       on.close={@is_adding_choice = false}
     />
   } else {
-    <FormatForm
-      edited={none}
+    <NameForm
+      start={NameDraft { named: :format }}
       on.saved={@draft.format = value}
       on.close={@is_adding_choice = false}
     />
   }
+}
+
+// A new conversion starts out reading the source's format, or any if the source has gone.
+fn conversion_for(source: Id?) -> ConversionDraft {
+  id = source else return ConversionDraft {}
+  format = collection.survey.format_of(id) else return ConversionDraft {}
+  ConversionDraft { reads: [collection.edition.choose(:format, format)] }
 }
 
 fn preview(draft: FileDraft) -> Entry? {

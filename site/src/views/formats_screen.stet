@@ -2,15 +2,15 @@
 import fields
 import icons { Icon }
 import extra/data_table { column }
-import widgets/toasts
 import ../collection
+import ../editing
 import ../navigation
 import ../rules/conversion { Id }
-import ../rules/edition { Choice }
 import ../rules/edits
+import ../rules/record_draft { NameDraft }
 import ../rules/workshop { Format, Standing }
-import ./format_form { FormatForm }
 import ./edit_buttons { EditButtons }
+import ./name_form { NameForm }
 
 data Row is fields.Fields { id: Id, name: Text, files: Int, standing: Standing, successor: Id? }
 
@@ -27,17 +27,8 @@ fn change(id: Id, make_change: fn(edit Format)) {
   collection.commit(edits.with_format(collection.archive, id, format))
 }
 
-fn remove(row: Row) {
-  if edits.without_format(collection.archive, row.id) is some(rest) {
-    if collection.commit(rest) { toasts.show("Removed {row.name}.") }
-  } else {
-    toasts.show("{row.name} can’t be removed while a file or a conversion uses it.", kind: :warning)
-  }
-}
-
 pub view FormatsScreen() {
-  var is_adding = false
-  var renaming: Choice? = none
+  var form: NameDraft? = none
   live rows = collection.workshop.formats.map(row_of)
   live columns = [
     column("name", "Format"),
@@ -57,7 +48,7 @@ pub view FormatsScreen() {
           "Files in an obsolete format have to be remade, but can still be converted. Files in an unreadable one are no use as sources either."
         </p>
       </hgroup>
-      <button class="primary" on.click={@is_adding = true}>
+      <button class="primary" on.click={@form = NameDraft { named: :format }}>
         <Icon name={icons.plus}/>"Add a format"
       </button>
     </header>
@@ -70,16 +61,14 @@ pub view FormatsScreen() {
           "plan" => <InThePlan format={row.id}/>
           "actions" => <EditButtons
             name={row.name}
-            on.edit={@renaming = collection.edition.choose(:format, row.id)}
-            on.remove={remove(row)}
+            on.edit={@form = NameDraft.of(collection.edition, :format, row.id, row.name)}
+            on.remove={editing.remove_format(row.id, row.name)}
           />
           else => "{@table.cell_text(row, field)}"
         }
       }
     </data_table.Table>
-    if @is_adding or @renaming is not none {
-      <FormatForm edited={@renaming} on.close={(@is_adding, @renaming) = (false, none)}/>
-    }
+    if @form is some(draft) { <NameForm start={draft} on.close={@form = none}/> }
   </div>
 }
 

@@ -2,16 +2,16 @@
 import fields
 import icons { Icon }
 import extra/data_table { column }
-import widgets/toasts
 import ../collection
+import ../editing
 import ../navigation
 import ../rules/conversion { Id }
-import ../rules/edition { Choice }
 import ../rules/edits
+import ../rules/record_draft { NameDraft }
 import ../rules/workshop { Place }
 import ./edit_buttons { EditButtons }
+import ./name_form { NameForm }
 import ./place_forecast { PlaceForecast }
-import ./place_form { PlaceForm }
 
 data Row is fields.Fields {
   id: Id,
@@ -40,17 +40,8 @@ fn row_of(id: Id, place: Place) -> Row {
   }
 }
 
-fn remove(row: Row) {
-  if edits.without_place(collection.archive, row.id) is some(rest) {
-    if collection.commit(rest) { toasts.show("Removed {row.name}.") }
-  } else {
-    toasts.show("{row.name} can’t be removed while a file is recorded there.", kind: :warning)
-  }
-}
-
 pub view PlacesScreen() {
-  var is_adding = false
-  var renaming: Choice? = none
+  var form: NameDraft? = none
   live rows = collection.workshop.places.map(row_of)
   live shown = @rows.first_where(row => row.id == navigation.place) else @rows.first()
   live columns = [
@@ -72,7 +63,7 @@ pub view PlacesScreen() {
           "A fire or a failed disk takes many files at once. Choose a place to see what losing it would cost."
         </p>
       </hgroup>
-      <button class="primary" on.click={@is_adding = true}>
+      <button class="primary" on.click={@form = NameDraft { named: :place }}>
         <Icon name={icons.plus}/>"Add a place"
       </button>
     </header>
@@ -88,8 +79,8 @@ pub view PlacesScreen() {
           </button>
           "actions" => <EditButtons
             name={row.name}
-            on.edit={@renaming = collection.edition.choose(:place, row.id)}
-            on.remove={remove(row)}
+            on.edit={@form = NameDraft.of(collection.edition, :place, row.id, row.name)}
+            on.remove={editing.remove_place(row.id, row.name)}
           />
           else => "{@table.cell_text(row, field)}"
         }
@@ -99,8 +90,6 @@ pub view PlacesScreen() {
       "{count_intact(none).with_noun("intact file has", "intact files have")} no place."
     </p>
     if @shown is some(row) { <PlaceForecast id={row.id} name={row.name}/> }
-    if @is_adding or @renaming is not none {
-      <PlaceForm edited={@renaming} on.close={(@is_adding, @renaming) = (false, none)}/>
-    }
+    if @form is some(draft) { <NameForm start={draft} on.close={@form = none}/> }
   </div>
 }
