@@ -6,11 +6,11 @@ import widgets/toasts
 import ./rules/archive { Archive }
 import ./rules/assessment { Assessment }
 import ./rules/consent { gives_up_nothing, has_no_idle_waiver }
-import ./rules/conversion { Id }
 import ./rules/edition { Edition, read_edition }
 import ./rules/edits
 import ./rules/forecast { Exposure }
 import ./rules/holding { Condition, Holding, Requirements }
+import ./rules/ids { Id }
 import ./rules/plan { plan_for }
 import ./sample
 

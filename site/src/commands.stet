@@ -2,7 +2,7 @@
 import widgets/shortcuts { Command }
 import ./collection
 import ./navigation
-import ./rules/conversion { Id }
+import ./rules/ids { Id }
 import ./words { full_name }
 
 pub type Action = find | undo | redo | help | show(Id)

@@ -6,10 +6,10 @@ import ./explain
 import ./navigation
 import ./rules/archive { Archive }
 import ./rules/consent { gives_up_nothing }
-import ./rules/conversion { Id }
 import ./rules/edits
 import ./rules/file_draft { FileDraft }
 import ./rules/holding { Holding }
+import ./rules/ids { Id }
 import ./rules/removal { without_just }
 import ./words { file_name }
 

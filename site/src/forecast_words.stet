@@ -3,8 +3,8 @@ import ./explain
 import ./plan_words { cause }
 import ./rules/archive { Archive }
 import ./rules/assessment { Assessment }
-import ./rules/conversion { Id }
 import ./rules/forecast { Exposure, Forecast, aftermath }
+import ./rules/ids { Id }
 import ./rules/needs { good_heirs_of }
 import ./rules/plan { Job, urgency_of }
 import ./rules/rescue { rescue_list }

@@ -1,5 +1,5 @@
 // Where the officer is on the page.
-import ./rules/conversion { Id }
+import ./rules/ids { Id }
 import ./sample
 
 pub table Screen | label: Str {

@@ -1,7 +1,8 @@
 // The collection that a first visit starts with. Its works and their histories are invented.
 import ./rules/archive { Archive }
-import ./rules/conversion { Conversion, Effect, Id }
+import ./rules/conversion { Conversion, Effect }
 import ./rules/holding { Capture, Condition, HandWork, Holding, Making }
+import ./rules/ids { Id }
 import ./rules/quality { ByQuality, Levels, by_quality }
 import ./rules/workshop { Format, Place, Workshop }
 

@@ -1,8 +1,8 @@
 // The names that the page gives to levels, formats, conversions and places.
 import ./rules/content { Correction, Part }
-import ./rules/conversion { Id }
 import ./rules/edition { Sort }
 import ./rules/holding { Holding }
+import ./rules/ids { Id }
 import ./rules/quality { Level, Quality }
 import ./rules/survey { Entry, Survey }
 import ./rules/workshop { Workshop }

@@ -1,7 +1,7 @@
 // What the plan's buttons achieve, once the collection has been saved and assessed again.
 import ./archive { Archive }
 import ./assessment { Assessment }
-import ./consent { is_as_strict, is_recorded }
+import ./consent { is_as_strict, keeps_record }
 import ./content { Content }
 import ./descent {
   a_copy_holds_what_its_steps_make, a_kept_line_holds_the_same, is_made_by, keeps_every_line,
@@ -138,7 +138,7 @@ pub proof fn a_job_that_is_done_replaces_its_file(
     the_survey_finds_what_is_borne(after, now.survey, to)
     prove now.survey.entries[newer].lineage.content == job.route.content
     file = was.survey.entries[job.file]
-    prove is_recorded(after, old_file)
+    prove keeps_record(after, old_file)
     a_good_copy_stands_in(was.survey, file, now.survey.entries[to], now.survey.entries[newer])
     the_newest_replacement_is_an_heir(now.survey, newer, now.survey.entries[to])
   }

@@ -2,11 +2,12 @@
 import json { Json }
 import ./consent { has_no_idle_waiver, is_same_record }
 import ./content { Correction }
-import ./conversion { Conversion, Id }
+import ./conversion { Conversion }
 import ./descent {
   a_kept_line_bears_the_same, bears, keeps_every_line, the_survey_finds_what_is_borne,
 }
 import ./holding { Holding, Requirements }
+import ./ids { Id }
 import ./quality { Quality }
 import ./survey { Survey }
 import ./workshop { Workshop }

@@ -1,6 +1,6 @@
 // A survey together with the verdict on each of its files.
 import ./archive { Archive }
-import ./conversion { Id }
+import ./ids { Id }
 import ./needs { has_replacement, has_surviving_heir, heir_of, must_be_remade, survives }
 import ./survey { Survey, is_survey_of }
 import ./verdict { Verdict, verdicts_of }

@@ -1,10 +1,10 @@
 import ./content { Correction }
-import ./conversion { Id }
+import ./drawn
 import ./fixtures { archive_of, corrected, damaged, duplicate, made, original, read_text, shrink }
 import ./holding { Condition, Holding }
+import ./ids { Id }
 import ./needs { replacement_of }
 import ./quality { by_quality }
-import ./drawn
 
 test "a file's status depends on whether it's needed now, and whether it has a route" {
   files = [

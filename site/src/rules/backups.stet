@@ -3,7 +3,7 @@
 import ./archive { Archive }
 import ./assessment { Assessment }
 import ./content { Correction }
-import ./conversion { Id }
+import ./ids { Id }
 import ./needs { needs_of }
 import ./quality { Quality }
 import ./route { Route, restores, works }

@@ -1,8 +1,8 @@
 // Only the officer may give something up. These say that of a collection before and after an edit.
 import ./archive { Archive }
-import ./conversion { Id }
 import ./descent { a_kept_line_bears_the_same, bears, keeps_every_line }
 import ./holding { Holding, Requirements }
+import ./ids { Id }
 
 // Every file asks as much of a new copy as it did, and a new file asks for all that it holds.
 pub spec fn gives_up_nothing(before: Archive, after: Archive) -> Bool {
@@ -38,7 +38,7 @@ pub spec fn is_same_record(now: Holding, was: Holding) -> Bool {
 }
 
 // The archive has this record, and all of its waiver that the file still has a use for.
-pub spec fn is_recorded(archive: Archive, file: Holding) -> Bool {
+pub spec fn keeps_record(archive: Archive, file: Holding) -> Bool {
   archive.position_of(file.id) is some(at)
     and is_same_record(archive.holdings[at], file)
     and every correction in file.requirements.waived {
@@ -48,7 +48,7 @@ pub spec fn is_recorded(archive: Archive, file: Holding) -> Bool {
 
 pub spec fn keeps_every_record(before: Archive, after: Archive) -> Bool {
   identical(after.workshop, before.workshop)
-    and every file in before.holdings { is_recorded(after, file) }
+    and every file in before.holdings { keeps_record(after, file) }
 }
 
 // Each record is where it was, and only its condition and its place may have changed.
@@ -81,9 +81,9 @@ proof fn records_stay_kept(first: Archive, second: Archive, third: Archive) {
   require keeps_every_record(first, second) and keeps_every_record(second, third)
   claim keeps_every_record(first, third)
 
-  prove every file in first.holdings { is_recorded(third, file) } by {
+  prove every file in first.holdings { keeps_record(third, file) } by {
     if second.position_of(file.id) is some(from) and third.position_of(file.id) is some(to) {
-      prove is_recorded(third, second.holdings[from])
+      prove keeps_record(third, second.holdings[from])
       prove every correction in file.requirements.waived {
         bears(third, to, correction) == bears(second, from, correction)
       } by {
@@ -110,7 +110,7 @@ pub proof fn one_more_file_changes_no_other(
   records_stay_kept(first, before, after)
   prove every file in after.holdings { file.id == id or asks_as_much(first, file) } by {
     if file.id != id and before.position_of(file.id) is some(at) {
-      prove is_recorded(after, before.holdings[at])
+      prove keeps_record(after, before.holdings[at])
       prove is_as_strict(file.requirements, before.holdings[at].requirements)
     }
   }

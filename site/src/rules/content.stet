@@ -1,6 +1,7 @@
 // What a file truly holds, which is all that decides what can be made from it.
 import json { Json }
-import ./conversion { Conversion, Id }
+import ./conversion { Conversion }
+import ./ids { Id }
 import ./quality { Levels, Quality, reaches }
 
 pub type Part = image | text | contents

@@ -1,10 +1,7 @@
 // A conversion, and what it does to each quality of the file that it's given.
 import json { Json }
+import ./ids { Id }
 import ./quality { ByQuality, Level, Levels, Quality, by_quality, machine_made }
-
-pub type Id = Int where 1 <= it <= 1_000_000_000
-
-pub const highest_id: Id = 1_000_000_000
 
 pub type Effect =
   | keep

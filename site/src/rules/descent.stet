@@ -1,10 +1,10 @@
 // What a file holds follows from its own line alone, so an edit elsewhere doesn't change it.
 import ./archive { Archive }
 import ./content { Correction, carries }
-import ./conversion { Id }
 import ./holding { HandWork }
-import ./search { run }
+import ./ids { Id }
 import ./lineage { has_clean_record, is_hand_work_on }
+import ./search { run }
 import ./survey { Survey, is_survey_of }
 
 // The file at this position has the correction, which was made on it or passed down to it.

@@ -3,9 +3,10 @@
 import random { Rng }
 import ./archive { Archive }
 import ./content { Part }
-import ./conversion { Conversion, Effect, Id }
-import ./fixtures { archive_of, corrected, keeps, made, original, small_workshop, jpeg, png, tiff }
+import ./conversion { Conversion, Effect }
+import ./fixtures { archive_of, corrected, jpeg, keeps, made, original, png, small_workshop, tiff }
 import ./holding { Condition, HandWork, Holding }
+import ./ids { Id }
 import ./quality { ByQuality }
 import ./workshop { Place, Standing }
 

@@ -6,7 +6,7 @@ import format { Flat }
 import json { Json }
 import ./archive { Archive }
 import ./consent { has_no_idle_waiver }
-import ./conversion { Id }
+import ./ids { Id }
 import ./opening { read_archive }
 
 pub type Sort = file | conversion | format | place
@@ -39,7 +39,7 @@ pub fn Edition.of(archive: Archive, stamp: Stamp) -> Edition {
 pub fn Edition.archive(self) -> read Archive { @records.value }
 
 pub fn Edition.choose(self, sort: Sort, id: Id) -> Choice {
-  claim @find(result) == if is_recorded(@archive(), sort, id) { some(id) } else { none }
+  claim @find(result) == if has_id(@archive(), sort, id) { some(id) } else { none }
 
   Choice { sort, id, stamp: @stamp_of(sort, id) }
 }
@@ -47,7 +47,7 @@ pub fn Edition.choose(self, sort: Sort, id: Id) -> Choice {
 // Returns none if nothing was chosen, or if it has been removed since.
 pub fn Edition.find(self, choice: Choice?) -> Id? {
   chosen = try choice
-  is_there = is_recorded(@archive(), chosen.sort, chosen.id)
+  is_there = has_id(@archive(), chosen.sort, chosen.id)
   if is_there and @stamp_of(chosen.sort, chosen.id) == chosen.stamp { chosen.id } else { none }
 }
 
@@ -61,7 +61,7 @@ pub fn Edition.edited_to(self, next: Archive, stamp: Stamp) -> Edition {
   claim every choice: Choice {
     choice.stamp == stamp
       or result.find(choice)
-        == if is_recorded(next, choice.sort, choice.id) { @find(choice) } else { none }
+        == if has_id(next, choice.sort, choice.id) { @find(choice) } else { none }
   }
 
   earlier = Set.of(records_in(@archive()))
@@ -93,7 +93,7 @@ fn Edition.stamp_of(self, sort: Sort, id: Id) -> Stamp {
   @stamps.added.get((sort, id)) else @stamps.opened
 }
 
-fn is_recorded(archive: Archive, sort: Sort, id: Id) -> Bool {
+fn has_id(archive: Archive, sort: Sort, id: Id) -> Bool {
   match sort {
     :file => archive.position_of(id) is not none
     :conversion => archive.workshop.conversions.has(id)
@@ -104,7 +104,7 @@ fn is_recorded(archive: Archive, sort: Sort, id: Id) -> Bool {
 
 fn records_in(archive: Archive) -> List<(Sort, Id)> {
   claim every sort: Sort {
-    every id: Id { result.has((sort, id)) == is_recorded(archive, sort, id) }
+    every id: Id { result.has((sort, id)) == has_id(archive, sort, id) }
   }
 
   archive.holdings.map(it => (Sort.file, it.id))

@@ -2,23 +2,13 @@
 import extra/viewers/nesting
 import ./archive { Archive }
 import ./consent {
-  asks_as_much, gives_up_nothing, gives_up_nothing_but_for, is_recorded, only_damages, only_places,
+  asks_as_much, gives_up_nothing, gives_up_nothing_but_for, keeps_record, only_damages, only_places,
   placing_twice_only_places,
 }
-import ./conversion { Conversion, Id, highest_id }
+import ./conversion { Conversion }
 import ./holding { Holding, Making }
+import ./ids { Id, new_id }
 import ./workshop { Format, Place }
-
-// Every new file, conversion, format and place gets its id here.
-pub fn new_id(taken: [Id]) -> Id? {
-  claim never panics
-  claim (result is none) == taken.has(highest_id)
-  claim if result is some(id) {
-    every other in taken { other < id }
-  }
-
-  Id.of((taken.max() else 0) + 1)
-}
 
 pub fn new_file_id(archive: Archive) -> Id? {
   claim if result is some(id) {
@@ -38,11 +28,11 @@ pub fn with_file(archive: Archive, file: Holding) -> Archive? {
   claim if result is some(edited) { gives_up_nothing_but_for(file.id, archive, edited) }
   claim if result is some(edited) {
     identical(edited.workshop, archive.workshop)
-      and is_recorded(edited, file)
+      and keeps_record(edited, file)
       and (every now in edited.holdings {
         now.id == file.id or archive.position_of(now.id) is not none
       })
-      and every other in archive.holdings { other.id == file.id or is_recorded(edited, other) }
+      and every other in archive.holdings { other.id == file.id or keeps_record(edited, other) }
   }
 
   claim if result is some(edited) and asks_as_much(archive, file) {

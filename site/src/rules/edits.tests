@@ -1,6 +1,7 @@
 import ./drawn
-import ./survey { Survey }
 import ./fixtures { archive_of, duplicate, made, original, shrink, thumbnail }
+import ./ids { Id }
+import ./survey { Survey }
 
 fn ids(archive: Archive?) -> List<Id>? { archive?.holdings.map(it => it.id) }
 

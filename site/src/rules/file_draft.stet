@@ -2,10 +2,10 @@
 import unicode
 import ./consent { asks_as_much }
 import ./content { Part }
-import ./conversion { Id }
 import ./edition { Choice, Edition, Opened }
 import ./edits { new_file_id, unplaced_descendants }
 import ./holding { Capture, HandWork, Holding, Making, Origin, by_part }
+import ./ids { Id }
 import ./problem { Problem }
 import ./quality { Level, Levels, Quality, by_quality }
 import ./survey { Entry, Survey }

@@ -1,8 +1,9 @@
 // A small workshop, and ways to write files, that the rules' tests share.
 import ./archive { Archive }
 import ./content { Part }
+import ./conversion { Conversion, Effect }
 import ./holding { Capture, Holding, Making }
-import ./conversion { Conversion, Effect, Id }
+import ./ids { Id }
 import ./quality { ByQuality, Levels, by_quality }
 import ./workshop { Format, Workshop }
 

@@ -1,8 +1,8 @@
 // What losing a place would cost. Files are named by their positions in the survey.
 import ./archive { Archive }
 import ./assessment { Assessment }
-import ./conversion { Id }
 import ./edits { outline_order, with_damage }
+import ./ids { Id }
 import ./lifelines {
   all_lifelines, are_all_struck, are_lifelines, lifelines_of, takes_every_lifeline,
   the_list_settles_it,

@@ -2,8 +2,8 @@
 import ./archive { Archive }
 import ./assessment { Assessment }
 import ./content { Content }
-import ./conversion { Id }
 import ./fixtures { archive_of }
+import ./ids { Id }
 import ./needs { good_heirs_of, may_be_source, needs_of }
 import ./quality { Quality }
 import ./search { outcomes_from }

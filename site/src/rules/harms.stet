@@ -3,10 +3,11 @@ import ./archive { Archive }
 import ./assessment { Assessment }
 import ./consent { gives_up_nothing, has_no_idle_waiver }
 import ./content { Content, Correction, Part }
-import ./conversion { Conversion, Effect, Id, highest_id }
+import ./conversion { Conversion, Effect }
 import ./descent { a_kept_line_bears_the_same, bears, the_survey_finds_what_is_borne }
 import ./edits { with_file }
 import ./holding { Holding }
+import ./ids { Id, highest_id }
 import ./needs { follows, has_replacement, is_enough_for, is_heir, must_be_remade, needs_of }
 import ./quality { Level, Quality, by_quality }
 import ./route { Route, works }

@@ -1,7 +1,7 @@
 // One file in the library, as the preservation officer records it.
 import json { Json }
 import ./content { Correction, Part }
-import ./conversion { Id }
+import ./ids { Id }
 import ./quality { ByQuality, Level, Levels, by_quality }
 
 pub data Capture is Json { format: Id, levels: Levels }

@@ -1,7 +1,7 @@
 // A file's lifelines are the intact files that stand between it and being lost for good. Damage
 // loses it just when it takes them all, so any mishap can be judged without another search. A file
 // that has none has nothing left to lose. Files are named by their positions in the survey.
-import ./conversion { Id }
+import ./ids { Id }
 import ./needs {
   good_heirs_of, has_replacement, is_enough_for, is_heir, is_usable, may_be_source, must_be_remade,
   needs_of, needs_of_heir, survives, would_do_for,

@@ -1,7 +1,8 @@
 // What a file has come to hold, and what its line has lost on the way.
 import ./content { Content, Correction, carries }
-import ./conversion { Conversion, Id }
+import ./conversion { Conversion }
 import ./holding { Capture, HandWork, Holding }
+import ./ids { Id }
 import ./quality { ByQuality, Level, Levels, Quality, by_quality, machine_made }
 
 // `at` is the first file that was without it.

@@ -1,7 +1,8 @@
 // Finds the copies that can be made from a file with no loss on the way. The other searches can
 // miss those, since they go on from the richer of two files, which has more to lose.
 import ./content { Content, carries }
-import ./conversion { Conversion, Id }
+import ./conversion { Conversion }
+import ./ids { Id }
 import ./lineage { Lineage, is_lossy }
 import ./padding { saved_as }
 import ./quality { Levels, Quality, reaches }

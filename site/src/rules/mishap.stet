@@ -1,7 +1,7 @@
 // What it is to be lost for good, and why a file's lifelines settle that for any damage.
 import ./assessment { Assessment }
 import ./content { Content }
-import ./conversion { Id, highest_id }
+import ./ids { Id, highest_id }
 import ./lifelines {
   can_make, can_make_for, has_source, is_good_heir, is_lifeline, keeps_alive, takes_every_lifeline,
 }

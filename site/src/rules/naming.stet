@@ -1,8 +1,8 @@
 // Formats, conversions and places are chosen by name, so each needs one of its own.
 import unicode
-import ./conversion { Id }
 import ./edition { Choice, Edition }
-import ./edits { new_id }
+import ./edits
+import ./ids { Id, new_id }
 import ./problem { Problem }
 
 // Returns the id under which the form for one of those is saved. `names` has those that are in use,

@@ -1,6 +1,6 @@
 // What a new copy of a file has to have, and which files it may be made from.
 import ./content { Content, Correction }
-import ./conversion { Id, highest_id }
+import ./ids { Id, highest_id }
 import ./quality { Levels, Quality, by_quality, reaches }
 import ./survey { Entry, Survey }
 

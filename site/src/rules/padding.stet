@@ -1,7 +1,7 @@
 // Looks for ways to a copy that isn't saved as more than it holds. The main search can miss those,
 // since it doesn't tell two copies apart by what they're saved as.
 import ./content { Content }
-import ./conversion { Id }
+import ./ids { Id }
 import ./lineage { Lineage }
 import ./quality { Levels }
 import ./search { Outcome, is_real, run }

@@ -3,10 +3,10 @@ import ./archive { Archive }
 import ./assessment { Assessment }
 import ./consent { a_kept_outline_keeps_every_line, keeps_the_outline, only_damages, only_places }
 import ./content { Content }
-import ./conversion { Id }
 import ./descent { a_kept_line_holds_the_same, the_survey_finds_what_is_borne }
 import ./edits { intact_in, with_place_lost }
 import ./forecast { Forecast, aftermath, is_forecast }
+import ./ids { Id }
 import ./lifelines { is_good_heir, takes_every_lifeline }
 import ./mishap {
   a_file_is_lost_with_its_last_lifeline, a_route_needs_a_source, a_route_needs_a_spared_source,

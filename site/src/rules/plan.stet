@@ -1,6 +1,6 @@
 // Puts the work of remaking files in order.
 import ./assessment { Assessment }
-import ./conversion { Id }
+import ./ids { Id }
 import ./needs { must_be_remade, needs_of }
 import ./route { Route, works }
 import ./survey { Survey }

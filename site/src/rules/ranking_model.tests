@@ -1,9 +1,9 @@
 // Compares the route that's chosen with every route of up to three steps, by README.md's
 // tie-breaks.
 import ./assessment { Assessment }
-import ./conversion { Id, highest_id }
 import ./drawn
 import ./fixtures { keeps }
+import ./ids { Id, highest_id }
 import ./needs { Needs, may_be_source, needs_of }
 import ./quality { Quality }
 import ./route { Route }

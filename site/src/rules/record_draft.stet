@@ -1,7 +1,8 @@
 // A conversion, a format or a place as its form has it, which may be half filled in.
 import unicode
-import ./conversion { Conversion, Effect, Id }
+import ./conversion { Conversion, Effect }
 import ./edition { Choice, Edition, Opened, Sort }
+import ./ids { Id }
 import ./naming { id_to_save }
 import ./problem { Problem }
 import ./quality { ByQuality, Level, by_quality }

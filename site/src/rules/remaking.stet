@@ -8,11 +8,11 @@ import ./content { Content, Correction }
 import ./descent { a_kept_line_has_the_same_steps, is_made_by, keeps_every_line }
 import ./edits { new_file_id, with_file }
 import ./holding { Holding, Making, Requirements }
+import ./ids { Id }
 import ./needs { needs_of }
 import ./plan { Job }
 import ./quality { Quality, by_quality }
 import ./survey { Entry, Survey }
-import ./conversion { Id }
 
 const remade_suffix = " (remade)"
 

@@ -1,10 +1,10 @@
 import ./assessment { Assessment }
-import ./conversion { Id }
 import ./drawn
 import ./fixtures {
   archive_of, corrected, damaged, made, original, shrink, small_workshop, thumbnail,
 }
 import ./holding { Condition }
+import ./ids { Id }
 import ./plan { plan_for }
 import ./workshop { Standing }
 

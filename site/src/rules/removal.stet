@@ -1,10 +1,11 @@
 // Takes one file out of the outline, and moves its copies up under its source.
 import ./archive { Archive }
 import ./consent { gives_up_nothing, is_same_record }
-import ./conversion { Id }
+import ./conversion
 import ./descent { bears }
 import ./edits { in_outline_order }
 import ./holding { Holding, Making }
+import ./ids { Id }
 import ./quality { Quality }
 import ./survey { Entry, Survey }
 

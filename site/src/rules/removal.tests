@@ -7,6 +7,7 @@ import ./fixtures {
   to_png, upscale,
 }
 import ./holding { Requirements }
+import ./ids { Id }
 import ./quality { ByQuality }
 
 const pad: Id = 7

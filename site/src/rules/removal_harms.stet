@@ -3,8 +3,8 @@ import ./archive { Archive }
 import ./assessment { Assessment }
 import ./consent { is_as_strict }
 import ./content { Content }
-import ./conversion { Id }
 import ./descent { the_survey_finds_what_is_borne }
+import ./ids { Id }
 import ./needs { has_replacement, needs_of }
 import ./removal { misrecords_nothing, removes_just }
 import ./route { Route, works }

@@ -1,6 +1,6 @@
 // A way to make a file again, and what can be said of one such way by itself.
 import ./content { Content }
-import ./conversion { Id }
+import ./ids { Id }
 import ./lineage { has_clean_record }
 import ./lossless { loses_any }
 import ./needs { is_usable }

@@ -1,7 +1,8 @@
 // The main search. It finds the best that today's conversions can make from one file, however many
 // it takes.
 import ./content { Content }
-import ./conversion { Id }
+import ./conversion
+import ./ids { Id }
 import ./workshop { Workshop }
 
 pub data Outcome { steps: List<Id>, content: Content }

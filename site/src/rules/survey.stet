@@ -1,8 +1,9 @@
 // Carries every loss down the outline.
 import ./archive { Archive, position_in }
 import ./content { Correction, Part }
-import ./conversion { Id }
+import ./conversion
 import ./holding { Holding }
+import ./ids { Id }
 import ./lineage { Lineage, has_clean_record, restores_nothing }
 import ./quality { Quality, reaches }
 import ./workshop { Workshop }

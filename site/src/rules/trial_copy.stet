@@ -1,6 +1,6 @@
 // A copy that a search is considering. Both searches for a master's route go by these.
 import ./content { Content }
-import ./conversion { Id }
+import ./ids { Id }
 import ./quality { Levels, Quality }
 
 // `content` is what the steps would make of their source, and `looks` is what that's saved as.

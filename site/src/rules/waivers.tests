@@ -4,10 +4,10 @@ import json
 import ./archive { Archive }
 import ./assessment { Assessment }
 import ./content { Correction, Part }
-import ./conversion { Id }
 import ./edits { new_file_id, with_conversion, with_file, without_branch }
 import ./fixtures { archive_of, corrected, damaged, duplicate, made, original, read_text, shrink }
 import ./holding { HandWork, Holding, by_part }
+import ./ids { Id }
 import ./needs { needs_of }
 import ./opening { read_archive }
 import ./plan { plan_for }

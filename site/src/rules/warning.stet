@@ -1,8 +1,8 @@
 // Foresees whether the copy that a job makes would be flagged as a false master.
 import ./archive { Archive }
-import ./conversion { Id }
 import ./descent { is_made_by }
 import ./holding { HandWork, Holding }
+import ./ids { Id }
 import ./lineage { Lineage, has_clean_record }
 import ./lossless { loses_any }
 import ./padding { saved_as }

@@ -1,7 +1,8 @@
 // The formats, conversions and storage places that the library has, and what can be used today.
 import json { Json }
 import ./content { Content }
-import ./conversion { Conversion, Id }
+import ./conversion { Conversion }
+import ./ids { Id }
 
 // Nothing new is written in an obsolete format, but its files can still be converted.
 pub table Standing | label: Str {

@@ -3,7 +3,7 @@ import icons { Icon }
 import ../collection
 import ../navigation
 import ../rules/assessment { Status }
-import ../rules/conversion { Id }
+import ../rules/ids { Id }
 import ../rules/survey { Entry }
 import ../words
 

@@ -1,7 +1,7 @@
 // A field that chooses a file, a conversion, a format or a place.
 import ../collection
-import ../rules/conversion { Id }
 import ../rules/edition { Choice, Sort }
+import ../rules/ids { Id }
 import ../words
 
 // No record has this id. A choice that has gone needs an option of its own, or the field would show

@@ -3,9 +3,9 @@ import text_search
 import widgets/combobox { MultiSelect, Option }
 import ../collection
 import ../effect_words { effect_name, effects_for }
-import ../rules/conversion { Id }
 import ../rules/edition { Choice }
 import ../rules/edits
+import ../rules/ids { Id }
 import ../rules/quality { Quality, by_quality }
 import ../rules/record_draft { ConversionDraft }
 import ../words { format_name, level_name, removed_name }

@@ -5,8 +5,9 @@ import extra/data_table { column }
 import ../collection
 import ../editing
 import ../effect_words { effect_name, short_effect_name }
-import ../rules/conversion { Conversion, Id }
+import ../rules/conversion { Conversion }
 import ../rules/edits
+import ../rules/ids { Id }
 import ../rules/quality { Quality }
 import ../rules/record_draft { ConversionDraft }
 import ../words { format_name, level_name, short_label }

@@ -1,11 +1,11 @@
 // The parts of the file form.
 import ../collection
 import ../rules/content { Part }
-import ../rules/conversion { Id }
 import ../rules/edition { Choice }
 import ../rules/edits
 import ../rules/file_draft { FileDraft, lowest_offered, to_be_placed }
 import ../rules/holding { HandWork }
+import ../rules/ids { Id }
 import ../rules/quality { Quality }
 import ../words { capitalized, level_name, part_name }
 import ./choice_field { ChoiceField, PlaceField }

@@ -3,9 +3,9 @@ import ../collection
 import ../editing
 import ../explain
 import ../navigation
-import ../rules/conversion { Id }
 import ../rules/edits
 import ../rules/file_draft { FileDraft }
+import ../rules/ids { Id }
 import ../rules/quality { Quality }
 import ../rules/record_draft { ConversionDraft, NameDraft }
 import ../rules/survey { Entry, Survey }

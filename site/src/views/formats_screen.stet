@@ -5,8 +5,8 @@ import extra/data_table { column }
 import ../collection
 import ../editing
 import ../navigation
-import ../rules/conversion { Id }
 import ../rules/edits
+import ../rules/ids { Id }
 import ../rules/record_draft { NameDraft }
 import ../rules/workshop { Format, Standing }
 import ./edit_buttons { EditButtons }

@@ -5,17 +5,17 @@ import ../editing
 import ../explain
 import ../navigation
 import ../rules/assessment { Status, with_every_conversion }
-import ../rules/conversion { Id }
 import ../rules/forecast { depends_on_its_place }
 import ../rules/holding { Condition, Holding }
+import ../rules/ids { Id }
 import ../rules/needs { heir_of, replacement_of }
 import ../rules/survey { Entry }
 import ../words
 import ./badges { FileLink, FormatChip, PlaceChip, StatusBadge, Tags }
+import ./edit_buttons { EditButtons }
 import ./ledger { Ledger }
 import ./requirements { Requirements }
 import ./route { Hope, Reasons }
-import ./edit_buttons { EditButtons }
 import ./specimen { Comparison, Specimen }
 
 // These last from one selected file to the next, so a work is only assessed again if it has to be.

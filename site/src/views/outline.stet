@@ -6,9 +6,9 @@ import extra/viewers/trees
 import ../collection
 import ../editing
 import ../navigation
-import ../rules/conversion { Id }
 import ../rules/edits { id_of, key_of, source_key_of }
 import ../rules/holding { Holding }
+import ../rules/ids { Id }
 import ../rules/quality { Quality }
 import ../words
 import ./badges { FormatChip, PlaceChip, StatusBadge, Tags }

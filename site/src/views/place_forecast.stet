@@ -5,8 +5,8 @@ import widgets/toasts
 import ../collection
 import ../forecast_words { Heading, Line, Section }
 import ../navigation
-import ../rules/conversion { Id }
 import ../rules/edits
+import ../rules/ids { Id }
 import ../words
 
 action mark_lost(id: Id, name: Text) {

@@ -6,8 +6,8 @@ import ../collection
 import ../explain
 import ../plan_words { cause, urgency_note }
 import ../rules/assessment { with_every_conversion }
-import ../rules/conversion { Id }
 import ../rules/edition { Choice }
+import ../rules/ids { Id }
 import ../rules/remaking
 import ../rules/survey { Entry }
 import ../words { capitalized, file_name }

@@ -2,7 +2,7 @@
 import ../collection
 import ../explain
 import ../rules/assessment { Assessment }
-import ../rules/conversion { Id }
+import ../rules/ids { Id }
 import ../rules/route { Route }
 import ../words { conversion_name }
 import ./badges { FileLink, FormatChip }
