@@ -81,7 +81,7 @@ test "a plan of 2,520 jobs is drawn a part at a time, and downloaded whole" {
   tab.click(css(".job:first-child .heading > button"))
   expect jobs_in_download(tab) == 2_519
   tab.click(pager_button("jobs", "Page 51"))
-  expect tab.texts(css(".job .place")).last() == "2519"
+  expect tab.texts(css(".job .step-number")).last() == "2519"
 }
 
 // Returns the texts that match on each page of a list, from the first page to the last.
@@ -124,7 +124,7 @@ test "the plan turns back a page when the last job on its last page is done" {
   tab.store(:local, "collection", json.encode(Archive.of(many.workshop, files)))
   go_to(tab, "Plan")
   tab.click(pager_button("jobs", "Page 2"))
-  expect tab.texts(css(".job .place")) == ["51"]
+  expect tab.texts(css(".job .step-number")) == ["51"]
   tab.click("Record as done: Web images")
   expect tab.count(css(".job")) == 50 and tab.count(pager_button("jobs", "Page 1")) == 0
 }
@@ -137,11 +137,11 @@ test "a job may wait for one on an earlier page, and recording a job stays on it
   tab.click("Replace")
   go_to(tab, "Plan")
   tab.click(css("nav[aria-label=\"More jobs\"] [aria-label=\"Next page\"]"))
-  expect tab.texts(css(".job .place")) == List.filled_by(40, at => "{51 + at}")
-  expect tab.texts(css(".job:nth-child(11) :is(.place, h4, small.cause)"))
+  expect tab.texts(css(".job .step-number")) == List.filled_by(40, at => "{51 + at}")
+  expect tab.texts(css(".job:nth-child(11) :is(.step-number, h4, small.cause)"))
     == ["61", "Thumbnails", "Waits for step 31"]
   tab.click(css(".job:first-child .heading > button"))
-  expect tab.texts(css(".job .place")) == List.filled_by(39, at => "{51 + at}")
+  expect tab.texts(css(".job .step-number")) == List.filled_by(39, at => "{51 + at}")
 }
 
 // Adds what an image editor can do to any file, as one conversion for each setting.

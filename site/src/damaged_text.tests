@@ -15,7 +15,7 @@ test "with some digits changed, the sample is refused, or can be planned for and
 ) {
   var bytes = json.encode(sample.collection()).into_bytes()
   digits = List.filled_by(bytes.size, at => at).filter(at => bytes[at].is_digit())
-  for (place, number) in slips { bytes[digits[Int(place) % digits.size]] = "{number}"[0] }
+  for (position, number) in slips { bytes[digits[Int(position) % digits.size]] = "{number}"[0] }
   opened = read_archive(bytes.utf8() else panic("only digits changed")) else {
     expect not slips.is_empty()
     return

@@ -21,9 +21,9 @@ fn warnings(tab: BrowserTab) -> List<Text> {
   tab.click("Download the plan")
   lines =
     (tab.downloads().last() else panic("it was just downloaded")).text().lines().map(it => Text(it))
-  places = List.filled_by(lines.size, at => at).filter(at => lines[at].contains("false master"))
-  expect places.map(at => Text(lines[at].trim())) == shown
-  for number, at in places { expect lines[at - 3].contains(". {warned[number]}") }
+  positions = List.filled_by(lines.size, at => at).filter(at => lines[at].contains("false master"))
+  expect positions.map(at => Text(lines[at].trim())) == shown
+  for number, at in positions { expect lines[at - 3].contains(". {warned[number]}") }
   List.filled_by(shown.size, at => "{warned[at]}: {shown[at]}")
 }
 

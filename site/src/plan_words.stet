@@ -27,7 +27,7 @@ pub fn cause(survey: Survey, file: Entry) -> Text {
 pub fn as_text(assessment: Assessment, plan: Plan) -> Text {
   survey = assessment.survey
   var lines: List<Text> = ["TO REMAKE, IN THIS ORDER"]
-  for place in 0..plan.jobs.size { lines.append(job_lines(survey, plan, place)) }
+  for position in 0..plan.jobs.size { lines.append(job_lines(survey, plan, position)) }
   if plan.jobs.is_empty() { lines.push("Nothing.") }
 
   lines.push("\nCAN’T BE REMADE")
@@ -43,18 +43,18 @@ pub fn as_text(assessment: Assessment, plan: Plan) -> Text {
   lines.join("\n") + "\n"
 }
 
-fn job_lines(survey: Survey, plan: Plan, place: Size) -> List<Text> {
-  job = plan.jobs[place]
+fn job_lines(survey: Survey, plan: Plan, position: Size) -> List<Text> {
+  job = plan.jobs[position]
   file = survey.entries[job.file]
-  start = if plan.waits_for(place) is some(earlier) {
+  start = if plan.waits_for(position) is some(earlier) {
     "the file from step {earlier + 1}"
   } else {
     survey.entries[job.route.source].holding.name
   }
 
-  steps = plan.own_steps(place).map(step => Text(conversion_name(survey.workshop, step)))
+  steps = plan.own_steps(position).map(step => Text(conversion_name(survey.workshop, step)))
   var lines: List<Text> = [
-    "{place + 1}. {full_name(survey, file)}: {cause(survey, file)}.",
+    "{position + 1}. {full_name(survey, file)}: {cause(survey, file)}.",
     "   From {start}: {steps.join(", then ")}.",
     "   {explain.comparison(survey, file, job.route.content)}",
   ]

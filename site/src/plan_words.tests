@@ -8,9 +8,9 @@ test "a job warns of a false master just when recording it would add one" (seed:
   for archive in [drawn.collection(seed), drawn.padded_collection(seed)] {
     assessment = Assessment.of(archive)
     plan = plan_for(assessment)
-    for place, job in plan.jobs {
+    for position, job in plan.jobs {
       done = with_job_done(archive, job) else panic("it fits")
-      expect job_lines(assessment.survey, plan, place).count(it => it.contains("false master"))
+      expect job_lines(assessment.survey, plan, position).count(it => it.contains("false master"))
         == false_masters(Survey.of(done)) - false_masters(assessment.survey)
     }
   }

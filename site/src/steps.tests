@@ -73,9 +73,9 @@ pub fn route(tab: BrowserTab, id: Int) -> Text {
 }
 
 pub fn go_to(tab: BrowserTab, screen: Str) {
-  place = ["Outline", "Plan", "Conversions", "Formats", "Places"].find(screen)
+  position = ["Outline", "Plan", "Conversions", "Formats", "Places"].find(screen)
     else panic("there's no such screen")
-  tab.click(css("[role=tab]:nth-of-type({place + 1})"))
+  tab.click(css("[role=tab]:nth-of-type({position + 1})"))
 }
 
 pub fn choose(tab: BrowserTab, item: Str) {

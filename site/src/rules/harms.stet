@@ -267,8 +267,8 @@ pub proof fn nothing_is_given_up_along_the_way(assessment: Assessment, at: Size)
     }
   }
 
-  prove every place, heir in survey.entries {
-    if is_heir(survey, place, file) and is_enough_for(survey, heir, file) {
+  prove every position, heir in survey.entries {
+    if is_heir(survey, position, file) and is_enough_for(survey, heir, file) {
       can_take_the_place_of(survey, heir, file)
         and (is_sound(survey, heir) or must_be_remade(survey, heir))
     }

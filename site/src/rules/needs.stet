@@ -98,8 +98,8 @@ fn is_good_replacement(survey: Survey, newer: Entry, file: Entry) -> Bool {
       .are_met_by(newer.lineage.content)
 }
 
-// A replacement's format is left out, since it gets its own place in the plan if that becomes
-// obsolete. The `excused` retouching is no obstacle.
+// A replacement's format is left out, since it joins the plan itself if that becomes obsolete.
+// The `excused` retouching is no obstacle.
 fn Needs.of_replacement(self, excused: [Correction]) -> Needs {
   Needs { ..self, format: none, permitted: @permitted.map(known => known + excused.list()) }
 }

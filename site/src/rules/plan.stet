@@ -15,8 +15,8 @@ pub data Plan { jobs: List<Job>, beyond_reach: List<Size> }
 
 pub fn plan_for(assessment: Assessment) -> Plan {
   claim is_complete(assessment, result, assessment.verdicts.size)
-  claim every place in 1..result.jobs.size {
-    Int(result.jobs[place - 1].urgency) <= Int(result.jobs[place].urgency)
+  claim every position in 1..result.jobs.size {
+    Int(result.jobs[position - 1].urgency) <= Int(result.jobs[position].urgency)
   }
 
   claim every job in result.jobs { is_as_assessed(assessment, job) }
@@ -43,7 +43,7 @@ spec fn may_go_before(survey: Survey, earlier: Job, later: Job) -> Bool {
   }
 }
 
-// The job takes its file's best route, and gives the true reason for its place.
+// The job takes its file's best route, and gives the true reason for its position.
 spec fn is_as_assessed(assessment: Assessment, job: Job) -> Bool {
   survey = assessment.survey
   assessment.verdicts.get(job.file) == some(:replaceable(job.route))
@@ -104,14 +104,14 @@ pub fn urgency_of(survey: Survey, file: Size, route: Route) -> Urgency {
 }
 
 // If an earlier job does the first part of this one's route, this one starts from the file that it
-// makes. Returns that job's place.
-pub fn Plan.waits_for(self, place: Size) -> Int? {
-  require place < @jobs.size
+// makes. Returns that job's position.
+pub fn Plan.waits_for(self, position: Size) -> Int? {
+  require position < @jobs.size
   claim if result is some(earlier) {
-    0 <= earlier < place and continues(@jobs[place].route, @jobs[earlier].route)
+    0 <= earlier < position and continues(@jobs[position].route, @jobs[earlier].route)
   }
 
-  @jobs[..place].find_last_where(earlier => continues(@jobs[place].route, earlier.route))
+  @jobs[..position].find_last_where(earlier => continues(@jobs[position].route, earlier.route))
 }
 
 fn continues(route: Route, earlier: Route) -> Bool {
@@ -127,16 +127,16 @@ fn continues(route: Route, earlier: Route) -> Bool {
 }
 
 // Returns the conversions that a job runs itself.
-pub fn Plan.own_steps(self, place: Size) -> List<Id> {
-  require place < @jobs.size
+pub fn Plan.own_steps(self, position: Size) -> List<Id> {
+  require position < @jobs.size
 
   // No step of the route is skipped, or run twice.
-  claim if @waits_for(place) is some(earlier) {
-    @jobs[earlier].route.steps + result == @jobs[place].route.steps
+  claim if @waits_for(position) is some(earlier) {
+    @jobs[earlier].route.steps + result == @jobs[position].route.steps
   } else {
-    result == @jobs[place].route.steps
+    result == @jobs[position].route.steps
   }
 
-  done = if @waits_for(place) is some(earlier) { @jobs[earlier].route.steps.size } else { 0 }
-  @jobs[place].route.steps[done..].list()
+  done = if @waits_for(position) is some(earlier) { @jobs[earlier].route.steps.size } else { 0 }
+  @jobs[position].route.steps[done..].list()
 }

@@ -20,7 +20,7 @@ test "masters come first, and a copy waits for the file that it's made from" {
   ]
   plan = plan_for(Assessment.of(archive_of(files)))
   expect plan.jobs.map(job => files[job.file].id) == [5, 2, 4, 3]
-  expect List.filled_by(4, place => plan.waits_for(place)) == [none, none, none, some(1)]
+  expect List.filled_by(4, position => plan.waits_for(position)) == [none, none, none, some(1)]
   expect plan.own_steps(3) == [thumbnail]
   expect plan.beyond_reach == [5]
 }

@@ -58,7 +58,7 @@ fn own_step(survey: Survey, file: Entry) -> Id? {
   if last.holding.origin is :made(making) { making.conversion } else { none }
 }
 
-// The better route has the smaller number at the first place where two of these differ.
+// The better route has the smaller number at the first position where two of these differ.
 fn faults(survey: Survey, file: Entry, needs: Needs, route: Route) -> List<Int> {
   (made, own) = (route.content, file.lineage.content.corrections)
   source = survey.entries[route.source].lineage

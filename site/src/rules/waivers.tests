@@ -14,8 +14,8 @@ import ./plan { plan_for }
 import ./remaking { settling_for, with_job_done }
 import ./survey { Survey }
 
-// A place is a position in the outline, and there are few, so that steps often meet.
-type Place = Int where 0 <= it <= 4
+// These are positions in the outline, and there are few, so that steps often meet.
+type Position = Int where 0 <= it <= 4
 type Tool = Id where it == duplicate or it == shrink or it == read_text
 
 type Change =
@@ -26,17 +26,17 @@ type Change =
   | set_hand_work(Part?)
   | toggle_hand_work(Part)
   | add_copy(Tool, Part?)
-  | move_under(Place, Tool)
+  | move_under(Position, Tool)
   | remove
   | let_duplicates_keep_text(Bool)
   | reopen
 
-type Steps = List<(Place, Change)> where it.size <= 24
+type Steps = List<(Position, Change)> where it.size <= 24
 
 // Each correction that each file carries, and whether the officer still requires it.
 type Model = Map<(Id, Correction), Bool>
 
-fn play(steps: [(Place, Change)]) {
+fn play(steps: [(Position, Change)]) {
   var archive = archive_of([
     original(1),
     damaged(corrected(made(2, 1, duplicate), :text)),
@@ -45,8 +45,8 @@ fn play(steps: [(Place, Change)]) {
   ])
 
   var model = following(Model(), archive)
-  for (place, change) in steps {
-    archive = after(archive, place % archive.holdings.size, change, edit model) else continue
+  for (position, change) in steps {
+    archive = after(archive, position % archive.holdings.size, change, edit model) else continue
     model = following(model, archive)
     survey = Survey.of(archive)
     for file in survey.entries {
@@ -102,8 +102,8 @@ fn after(archive: Archive, at: Int, change: Change, edit model: Model) -> Archiv
       ..made(next_id, file.id, tool),
       hand_work: work_on(part),
     }
-    :move_under(place, tool) =>
-      file.origin = made(file.id, archive.holdings[place % archive.holdings.size].id, tool).origin
+    :move_under(position, tool) => file.origin =
+      made(file.id, archive.holdings[position % archive.holdings.size].id, tool).origin
     :remove => return if at == 0 { none } else { without_branch(archive, file.id) }
     :let_duplicates_keep_text(keeps) => {
       var conversion = archive.workshop.conversions[duplicate]

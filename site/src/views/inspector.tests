@@ -51,9 +51,9 @@ test "a file that only lacks a conversion says which" {
 }
 
 // Returns the resolution, color, detail and margins that a specimen is drawn with.
-fn drawn(tab: BrowserTab, place: Str) -> List<Text?> {
+fn drawn(tab: BrowserTab, which: Str) -> List<Text?> {
   ["resolution", "color", "detail", "margins"].map(
-    name => tab.attribute(css(".specimen:{place}-of-type"), "data-{name}")
+    name => tab.attribute(css(".specimen:{which}-of-type"), "data-{name}")
   )
 }
 

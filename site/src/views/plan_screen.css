@@ -70,7 +70,7 @@ li { margin: 0; }
   border-left: 1.5px solid var(--rail);
 }
 
-.place {
+.step-number {
   height: 2rem;
   margin-top: 0.7rem;
   border-radius: 50%;

@@ -20,11 +20,10 @@ fn download() {
   Files.download(File([plan_words.as_text(collection.assessment, collection.plan)], "plan.txt"))
 }
 
-// `place` is the job's place in the plan, and `kept_in` is where its copy is stored.
-fn record_as_done(place: Size, kept_in: Id?) {
-  job = copy collection.plan.jobs.get(place) else return
+fn record_as_done(position: Size, place: Id?) {
+  job = copy collection.plan.jobs.get(position) else return
   name = copy collection.survey.entries[job.file].holding.name
-  if collection.commit_decision(remaking.with_job_done(collection.archive, job, place: kept_in)) {
+  if collection.commit_decision(remaking.with_job_done(collection.archive, job, place: place)) {
     toasts.show("A new copy of “{name}” is in the outline.", kind: :success)
   }
 }
@@ -53,13 +52,13 @@ pub view PlanScreen() {
 }
 
 view Jobs() {
-  var kept_in: Choice? = none
+  var place: Choice? = none
 
   // Undo or another tab may remove the chosen place.
   task forget_a_removed_place {
-    run while collection.edition.has_lost(@kept_in)
+    run while collection.edition.has_lost(@place)
 
-    @kept_in = none
+    @place = none
   }
 
   <section>
@@ -70,15 +69,15 @@ view Jobs() {
       </p>
     } else {
       <div class="destination">
-        <PlaceField label="Place for new copies" chosen={@kept_in} on.choose={@kept_in = value}/>
+        <PlaceField label="Place for new copies" chosen={@place} on.choose={@place = value}/>
       </div>
     }
     <Paged name="jobs" count={collection.plan.jobs.size}>
       view part(from, to) {
         <ol class="jobs" tabindex="-1" start={from + 1}>
-          for number, job in collection.plan.jobs[from..to]
+          for offset, job in collection.plan.jobs[from..to]
               key collection.survey.entries[job.file].holding.id {
-            <JobCard place={from + number} kept_in={collection.edition.find(@kept_in)}/>
+            <JobCard position={from + offset} place={collection.edition.find(@place)}/>
           }
         </ol>
       }
@@ -86,24 +85,28 @@ view Jobs() {
   </section>
 }
 
-view JobCard(place: Size, kept_in: Id?) {
-  job = collection.plan.jobs.get(place) else return
+view JobCard(position: Size, place: Id?) {
+  job = collection.plan.jobs.get(position) else return
   file = collection.survey.entries[job.file]
 
   <li class="job">
-    <span class="place">"{place + 1}"</span>
+    <span class="step-number">"{position + 1}"</span>
     <div class="body">
       <Heading file={file}>
-        if collection.plan.waits_for(place) is some(earlier) {
+        if collection.plan.waits_for(position) is some(earlier) {
           <small class="cause">"Waits for step {earlier + 1}"</small>
         } else {
-          <CardButton label="Record as done" file={file} on.press={record_as_done(place, kept_in)}/>
+          <CardButton
+            label="Record as done"
+            file={file}
+            on.press={record_as_done(position, place)}
+          />
         }
       </Heading>
-      if collection.plan.waits_for(place) is some(earlier) {
+      if collection.plan.waits_for(position) is some(earlier) {
         <Steps
           format={collection.plan.jobs[earlier].route.content.format}
-          steps={collection.plan.own_steps(place)}
+          steps={collection.plan.own_steps(position)}
         >
           "The file from step {earlier + 1}"
         </Steps>
