@@ -24,16 +24,18 @@ import ./views/workbench { Workbench }
 claim never uses Storage.set except [collection.save]
 
 claim never uses collection.save except [
-  collection.commit_decision,
+  collection.step_to,
   collection.step_back,
   collection.step_forward,
 ]
+
+claim never uses collection.step_to except [collection.commit_decision, collection.replace_whole]
+claim never uses collection.replace_whole except [collection_menu.replace_with]
 
 claim never uses collection.commit_decision except [
   collection.commit,
   collection.change_requirements,
   plan_screen.record_as_done,
-  collection_menu.replace_with,
 ]
 
 claim never uses collection.change_requirements except [

@@ -6,7 +6,7 @@ import widgets/toasts
 import ./rules/archive { Archive }
 import ./rules/assessment { Assessment }
 import ./rules/consent { gives_up_nothing, has_no_idle_waiver }
-import ./rules/edition { Edition, read_edition }
+import ./rules/edition { Edition, Stamp, read_edition, stamp_count }
 import ./rules/edits
 import ./rules/forecast { Exposure }
 import ./rules/holding { Condition, Holding, Requirements }
@@ -49,21 +49,32 @@ pub fn commit(edited: Archive?) -> ignorable Bool {
   commit_decision(edited)
 }
 
-// The same, for an act by which the officer may give something up. app.stet lists those. None
-// of the old records is in a new collection, even if it has their ids.
-pub fn commit_decision(edited: Archive?, is_new_collection: Bool = false) -> ignorable Bool {
+// The same, for an act by which the officer may give something up. app.stet lists those.
+pub fn commit_decision(edited: Archive?) -> ignorable Bool {
   proved require if edited is some(next) { next == @archive or has_no_idle_waiver(next) }
 
-  if edited == @archive { return true }
-  if edited is some(next) {
-    (before, stamp) = (copy @edition, Random.below(1_000_000_000_000_000))
-    after = if is_new_collection { Edition.of(next, stamp) } else { before.edited_to(next, stamp) }
-    if save(before, after) {
-      @history.record(before)
-      return true
-    }
-  }
+  next = edited else return refuse()
+  next == @archive or step_to(@edition.edited_to(next, draw_stamp()))
+}
 
+// Opens another collection, as one step that can be undone. None of the old records is in it, even
+// if it has their ids. But if it's just the same as the open one, nothing changes.
+pub fn replace_whole(next: Archive) -> Bool {
+  proved require has_no_idle_waiver(next)
+
+  next == @archive or step_to(Edition.of(next, draw_stamp()))
+}
+
+fn draw_stamp() -> Stamp { Random.below(stamp_count) }
+
+fn step_to(next: Edition) -> Bool {
+  before = copy @edition
+  if not save(before, next) { return refuse() }
+  @history.record(before)
+  true
+}
+
+fn refuse() -> Bool {
   toasts.show("That change no longer fits the collection, so it wasn’t made.", kind: :error)
   false
 }

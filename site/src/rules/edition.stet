@@ -15,6 +15,10 @@ pub Sort is Json
 // Each is drawn at random, since Undo would turn a counter back.
 pub type Stamp = Int
 
+// How many stamps there are to draw from. It's enough that two are all but never alike, and is
+// under 2^53, so that a stamp is exact as a JavaScript number.
+pub const stamp_count = 1_000_000_000_000_000
+
 // The records that came with the collection share `opened`, which saves room.
 data Stamps is Json { opened: Stamp, added: Map<(Sort, Id), Stamp> = Map() }
 

@@ -13,8 +13,11 @@ import ../rules/consent { has_no_idle_waiver }
 import ../rules/opening { read_archive }
 import ../sample
 
-type Question { title: Text, asked_about: Archive, next: Archive, is_new_collection: Bool }
-  claim has_no_idle_waiver(@next)
+// Starting with no files is an edit of the open collection, whose other records stay.
+type Replacement = no_files | another(Archive)
+
+type Question { title: Text, asked_about: Archive, replacement: Replacement }
+  claim if @replacement is :another(next) { has_no_idle_waiver(next) }
 
 var question: Question? = none
 
@@ -32,22 +35,19 @@ action open_file(file: File) {
   }
 
   size = opened.holdings.size.with_noun("file", "files")
-  ask("Open this collection of {size}?", opened, is_new_collection: true)
+  ask("Open this collection of {size}?", :another(opened))
 }
 
 fn start_empty() {
-  empty = Archive.of(collection.workshop, []) else return
-  ask("Start with no files, keeping the formats, conversions and places?", empty)
+  ask("Start with no files, keeping the formats, conversions and places?", :no_files)
 }
 
-fn load_sample() {
-  ask("Go back to the sample?", sample.collection(), is_new_collection: true)
-}
+fn load_sample() { ask("Go back to the sample?", :another(sample.collection())) }
 
-fn ask(title: Str, next: Archive, is_new_collection: Bool = false) {
-  proved require has_no_idle_waiver(next)
+fn ask(title: Str, replacement: Replacement) {
+  proved require if replacement is :another(next) { has_no_idle_waiver(next) }
 
-  @question = Question { title, asked_about: collection.archive, next, is_new_collection }
+  @question = Question { title, asked_about: collection.archive, replacement }
 }
 
 fn accept() {
@@ -56,10 +56,14 @@ fn accept() {
 }
 
 fn replace_with(asked: Question) {
-  if collection.commit_decision(copy asked.next, is_new_collection: asked.is_new_collection) {
-    navigation.go_to(:outline)
-    navigation.select(asked.next.holdings.first()?.id)
+  is_replaced = match asked.replacement {
+    :no_files => collection.commit(Archive.of(collection.workshop, []))
+    :another(next) => collection.replace_whole(next)
   }
+
+  if not is_replaced { return }
+  navigation.go_to(:outline)
+  navigation.select(collection.archive.holdings.first()?.id)
 }
 
 // `dialog.confirm` has no room for a button that leaves the question open.
