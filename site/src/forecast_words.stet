@@ -4,8 +4,8 @@ import ./plan_words { cause }
 import ./rules/archive { Archive }
 import ./rules/assessment { Assessment }
 import ./rules/forecast { Exposure, Forecast, aftermath }
+import ./rules/heirs { good_heirs_of }
 import ./rules/ids { Id }
-import ./rules/needs { good_heirs_of }
 import ./rules/plan { Job, urgency_of }
 import ./rules/rescue { rescue_list }
 import ./rules/survey { Entry, Survey }

@@ -8,11 +8,11 @@ import ./descent {
   the_survey_finds_what_is_borne,
 }
 import ./edits { with_file }
-import ./holding { Holding, Requirements }
-import ./needs {
-  has_replacement, has_surviving_heir, is_enough_for, is_heir, is_replaced, is_usable, needs_of,
-  stands_in_for, survives,
+import ./heirs {
+  has_good_heir, has_surviving_heir, is_enough_for, is_heir, is_replaced, stands_in_for,
 }
+import ./holding { Holding, Requirements }
+import ./needs { is_usable, needs_of, survives }
 import ./plan { Job, can_be_done }
 import ./remaking { is_newest, settling_for, takes_over, with_job_done }
 import ./route { Route, works }
@@ -63,8 +63,7 @@ pub proof fn settling_makes_a_file_remakeable(
       entry,
       now.survey.entries[source],
     )
-    prove has_replacement(now.survey, entry)
-      or works(now.survey, entry, Route { ..nearest, source })
+    prove has_good_heir(now.survey, entry) or works(now.survey, entry, Route { ..nearest, source })
   }
 }
 
@@ -94,7 +93,7 @@ proof fn a_source_stays_usable(
 ) {
   require identical(now.workshop, was.workshop) and is_usable(was, source, file)
   require is_unmoved(entry, file) and is_unmoved(same, source)
-  claim has_replacement(now, entry) or is_usable(now, same, entry)
+  claim has_good_heir(now, entry) or is_usable(now, same, entry)
 }
 
 spec fn is_unmoved(now: Entry, was: Entry) -> Bool {
@@ -169,7 +168,7 @@ proof fn the_newest_replacement_is_an_heir(survey: Survey, at: Size, file: Entry
   require stands_in_for(newer, file) and survives(survey, newer)
   require every other in survey.entries { other.holding.id <= newer.holding.id }
 
-  claim has_replacement(survey, file) and has_surviving_heir(survey, file)
+  claim has_good_heir(survey, file) and has_surviving_heir(survey, file)
 }
 
 // The officer hears of a false master before doing the work, and is never warned for nothing.

@@ -1,7 +1,8 @@
 // A survey together with the verdict on each of its files.
 import ./archive { Archive }
+import ./heirs { has_good_heir, has_surviving_heir, heir_of }
 import ./ids { Id }
-import ./needs { has_replacement, has_surviving_heir, heir_of, must_be_remade, survives }
+import ./needs { must_be_remade, survives }
 import ./survey { Survey, is_survey_of }
 import ./verdict { Verdict, verdicts_of }
 import ./verdict_spec { avoids_the_flag, is_explained, is_right, prefers_restoring }
@@ -34,7 +35,7 @@ pub table Status | label: Str {
 pub spec fn Assessment.reads(self, at: Size) -> Status {
   file = @survey.entries.get(at) else return :not_kept
   is_intact = file.holding.condition == :intact
-  if has_replacement(@survey, file) {
+  if has_good_heir(@survey, file) {
     return if is_intact and not has_surviving_heir(@survey, file) {
       :still_needed
     } else {
@@ -58,7 +59,7 @@ pub fn Assessment.status(self, at: Size) -> Status {
   claim if result is :irreplaceable | :beyond_reach { @verdicts[at] is not :replaceable(_) }
 
   spec entry = @survey.entries[at]
-  claim (result is :replaced | :still_needed) == has_replacement(@survey, entry)
+  claim (result is :replaced | :still_needed) == has_good_heir(@survey, entry)
   claim if result is :replaced | :still_needed {
     (result == :still_needed)
       == (entry.holding.condition == :intact and not has_surviving_heir(@survey, entry))

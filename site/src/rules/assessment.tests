@@ -1,9 +1,9 @@
 import ./content { Correction }
 import ./drawn
 import ./fixtures { archive_of, corrected, damaged, duplicate, made, original, read_text, shrink }
+import ./heirs { replacement_of }
 import ./holding { Condition, Holding }
 import ./ids { Id }
-import ./needs { replacement_of }
 import ./quality { by_quality }
 
 test "a file's status depends on whether it's needed now, and whether it has a route" {

@@ -2,12 +2,12 @@
 import ./archive { Archive }
 import ./assessment { Assessment }
 import ./edits { outline_order, with_damage }
+import ./heirs { has_good_heir, is_replaced }
 import ./ids { Id }
 import ./lifelines {
   all_lifelines, are_all_struck, are_lifelines, lifelines_of, takes_every_lifeline,
   the_list_settles_it,
 }
-import ./needs { has_replacement, is_replaced }
 import ./survey { Survey, is_survey_of }
 
 // `struck` has an answer for every file. The three lists are in the outline's order.
@@ -24,7 +24,7 @@ pub type Exposure {
   claim every at in @order { at < @survey.entries.size }
   claim every at in 0..@survey.entries.size { @order.has(at) }
   claim every at, listed in @lifelines { are_lifelines(@survey, listed, at) }
-  claim every at, file in @survey.entries { @has_heir[at] == has_replacement(@survey, file) }
+  claim every at, file in @survey.entries { @has_heir[at] == has_good_heir(@survey, file) }
 
 pub fn Exposure.of(survey: Survey) -> Exposure {
   claim identical(result.survey, survey)
@@ -44,8 +44,8 @@ pub spec fn is_forecast(survey: Survey, place: Id, forecast: Forecast) -> Bool {
       is_lost = takes_every_lifeline(survey, forecast.struck, at)
       is_recoverable = forecast.struck[at] and not is_lost
       forecast.lost.has(at) == is_lost
-        and forecast.remade.has(at) == (is_recoverable and not has_replacement(survey, file))
-        and forecast.replaced.has(at) == (is_recoverable and has_replacement(survey, file))
+        and forecast.remade.has(at) == (is_recoverable and not has_good_heir(survey, file))
+        and forecast.replaced.has(at) == (is_recoverable and has_good_heir(survey, file))
     }
 }
 

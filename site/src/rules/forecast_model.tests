@@ -3,8 +3,9 @@ import ./archive { Archive }
 import ./assessment { Assessment }
 import ./content { Content }
 import ./fixtures { archive_of }
+import ./heirs { good_heirs_of }
 import ./ids { Id }
-import ./needs { good_heirs_of, may_be_source, needs_of }
+import ./needs { may_be_source, needs_of }
 import ./quality { Quality }
 import ./search { outcomes_from }
 import ./survey { Entry, Survey }

@@ -6,9 +6,10 @@ import ./content { Content, Correction, Part }
 import ./conversion { Conversion, Effect }
 import ./descent { a_kept_line_bears_the_same, bears, the_survey_finds_what_is_borne }
 import ./edits { with_file }
+import ./heirs { follows, has_good_heir, is_enough_for, is_heir }
 import ./holding { Holding }
 import ./ids { Id, highest_id }
-import ./needs { follows, has_replacement, is_enough_for, is_heir, must_be_remade, needs_of }
+import ./needs { must_be_remade, needs_of }
 import ./quality { Level, Quality, by_quality }
 import ./route { Route, works }
 import ./search { run }
@@ -203,10 +204,10 @@ pub proof fn a_replaced_file_has_an_heir(assessment: Assessment, at: Size) {
 
 proof fn replacements_lead_to_an_heir(survey: Survey, file: Entry) {
   decreases highest_id - file.holding.id
-  claim if has_replacement(survey, file) { has_heir(survey, file.holding.id) }
+  claim if has_good_heir(survey, file) { has_heir(survey, file.holding.id) }
 
   prove every newer in survey.entries {
-    if newer.holding.replaces == file.holding.id and has_replacement(survey, newer) {
+    if newer.holding.replaces == file.holding.id and has_good_heir(survey, newer) {
       has_heir(survey, newer.holding.id)
     }
   } by {

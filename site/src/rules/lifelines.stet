@@ -1,11 +1,9 @@
 // A file's lifelines are the intact files that stand between it and being lost for good. Damage
 // loses it just when it takes them all, so any mishap can be judged without another search. A file
 // that has none has nothing left to lose. Files are named by their positions in the survey.
+import ./heirs { good_heirs_of, has_good_heir, is_enough_for, is_heir, needs_of_heir, would_do_for }
 import ./ids { Id }
-import ./needs {
-  good_heirs_of, has_replacement, is_enough_for, is_heir, is_usable, may_be_source, must_be_remade,
-  needs_of, needs_of_heir, survives, would_do_for,
-}
+import ./needs { is_usable, may_be_source, must_be_remade, needs_of, survives }
 import ./search { Outcome, are_all_outcomes, is_real, outcomes_from }
 import ./survey { Entry, Survey }
 
@@ -50,7 +48,7 @@ pub spec fn is_lifeline(survey: Survey, other: Size, at: Size) -> Bool {
   file = survey.entries.get(at) else return false
   is_intact = file.holding.condition == :intact
   is_current = survey.workshop.standing(file.lineage.content.format) == :current
-  if has_replacement(survey, file) {
+  if has_good_heir(survey, file) {
     is_intact
       and (other == at or any heir in 0..survey.entries.size {
         is_good_heir(survey, heir, file) and keeps_alive(survey, other, heir, file)
@@ -120,7 +118,7 @@ fn lifelines_given(survey: Survey, at: Size, outcomes: [List<Outcome>]) -> List<
   file = survey.entries[at]
   is_intact = file.holding.condition == :intact
   heirs = good_heirs_of(survey, file)
-  prove heirs.is_empty() == not has_replacement(survey, file)
+  prove heirs.is_empty() == not has_good_heir(survey, file)
   if not heirs.is_empty() {
     if not is_intact { return [] }
     var lifelines: List<Size> = [at]

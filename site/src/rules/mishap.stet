@@ -1,13 +1,12 @@
 // What it is to be lost for good, and why a file's lifelines settle that for any damage.
 import ./assessment { Assessment }
 import ./content { Content }
+import ./heirs { follows, has_good_heir, is_enough_for, is_heir, stands_in_for, would_do_for }
 import ./ids { Id, highest_id }
 import ./lifelines {
   can_make, can_make_for, has_source, is_good_heir, is_lifeline, keeps_alive, takes_every_lifeline,
 }
-import ./needs {
-  follows, has_replacement, is_enough_for, is_heir, needs_of, stands_in_for, survives, would_do_for,
-}
+import ./needs { needs_of, survives }
 import ./route { Route, works }
 import ./search { Outcome, is_real }
 import ./survey { Entry, Survey }
@@ -82,7 +81,7 @@ pub proof fn a_file_is_lost_with_its_last_lifeline(
   require at < was.verdicts.size
   claim is_lost_for_good(was, struck, now, at) == takes_every_lifeline(was.survey, struck, at)
 
-  if has_replacement(was.survey, was.survey.entries[at]) {
+  if has_good_heir(was.survey, was.survey.entries[at]) {
     a_replaced_file_goes_with_its_heirs(was, struck, now, at)
   } else {
     any_other_goes_with_its_sources(was, struck, now, at)
@@ -96,7 +95,7 @@ proof fn any_other_goes_with_its_sources(
   at: Size,
 ) {
   require is_after_damage(was.survey, struck, now.survey) and has_distinct_files(was.survey)
-  require at < was.verdicts.size and not has_replacement(was.survey, was.survey.entries[at])
+  require at < was.verdicts.size and not has_good_heir(was.survey, was.survey.entries[at])
   claim is_lost_for_good(was, struck, now, at) == takes_every_lifeline(was.survey, struck, at)
 
   heirs_stay_heirs(was.survey, now.survey, at)
@@ -112,7 +111,7 @@ proof fn a_replaced_file_goes_with_its_heirs(
   at: Size,
 ) {
   require is_after_damage(was.survey, struck, now.survey) and has_distinct_files(was.survey)
-  require at < was.verdicts.size and has_replacement(was.survey, was.survey.entries[at])
+  require at < was.verdicts.size and has_good_heir(was.survey, was.survey.entries[at])
   claim is_lost_for_good(was, struck, now, at) == takes_every_lifeline(was.survey, struck, at)
 
   heirs_stay_heirs(was.survey, now.survey, at)
@@ -145,7 +144,7 @@ proof fn an_heir_needs_a_spared_file(
   at: Size,
 ) {
   require is_after_damage(was.survey, struck, now.survey) and has_distinct_files(was.survey)
-  require heir < was.verdicts.size and not has_replacement(was.survey, was.survey.entries[heir])
+  require heir < was.verdicts.size and not has_good_heir(was.survey, was.survey.entries[heir])
   require was.survey.entries[heir].holding.condition != :not_kept and at < was.verdicts.size
   claim lives_on(now, heir, at) == any other in 0..struck.size {
     keeps_alive(was.survey, other, heir, was.survey.entries[at]) and not struck[other]
@@ -299,7 +298,7 @@ pub proof fn heirs_stay_heirs(was: Survey, now: Survey, at: Size) {
 pub spec fn has_same_heirs(was: Survey, now: Survey, at: Size) -> Bool {
   at < was.entries.size
     and at < now.entries.size
-    and has_replacement(now, now.entries[at]) == has_replacement(was, was.entries[at])
+    and has_good_heir(now, now.entries[at]) == has_good_heir(was, was.entries[at])
     and every heir: Size {
       is_heir(now, heir, now.entries[at]) == is_heir(was, heir, was.entries[at])
     }

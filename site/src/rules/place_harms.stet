@@ -6,6 +6,7 @@ import ./content { Content }
 import ./descent { a_kept_line_holds_the_same, the_survey_finds_what_is_borne }
 import ./edits { intact_in, with_place_lost }
 import ./forecast { Forecast, aftermath, is_forecast }
+import ./heirs { follows, has_surviving_heir, would_do_for }
 import ./ids { Id }
 import ./lifelines { is_good_heir, takes_every_lifeline }
 import ./mishap {
@@ -13,7 +14,7 @@ import ./mishap {
   has_distinct_files, has_same_files, heirs_stay_heirs, is_after_damage, is_lost_for_good,
   is_same_file, lives_on,
 }
-import ./needs { follows, has_surviving_heir, survives, would_do_for }
+import ./needs { survives }
 import ./quality { Quality }
 import ./rescue { is_only_hope, is_rescue }
 import ./search { run }

@@ -4,8 +4,9 @@ import ./assessment { Assessment }
 import ./consent { is_as_strict }
 import ./content { Content }
 import ./descent { the_survey_finds_what_is_borne }
+import ./heirs { has_good_heir }
 import ./ids { Id }
-import ./needs { has_replacement, needs_of }
+import ./needs { needs_of }
 import ./removal { misrecords_nothing, removes_just }
 import ./route { Route, works }
 import ./survey { Entry, Survey, is_survey_of }
@@ -30,7 +31,7 @@ spec fn Tidying.moves(self, from: Size, to: Size) -> Bool {
 // does become its own source again, so this leaves out files that were replaced.
 pub proof fn no_file_becomes_replaceable(tidying: Tidying, from: Size, to: Size) {
   require tidying.is_real() and tidying.moves(from, to)
-  require not has_replacement(tidying.was.survey, tidying.was.survey.entries[from])
+  require not has_good_heir(tidying.was.survey, tidying.was.survey.entries[from])
   claim if tidying.now.verdicts[to] is :replaceable(_) {
     tidying.was.verdicts[from] is :replaceable(_)
   }

@@ -6,9 +6,9 @@ import ../explain
 import ../navigation
 import ../rules/assessment { Status, with_every_conversion }
 import ../rules/forecast { depends_on_its_place }
+import ../rules/heirs { heir_of, replacement_of }
 import ../rules/holding { Condition, Holding }
 import ../rules/ids { Id }
-import ../rules/needs { heir_of, replacement_of }
 import ../rules/survey { Entry }
 import ../words
 import ./badges { FileLink, FormatChip, PlaceChip, StatusBadge, Tags }
