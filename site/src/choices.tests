@@ -1,7 +1,6 @@
 // A form saves what the officer chose, or nothing, though a removed record's id is given out again.
 import json
 import test_tabs { BrowserTab, css, open_tab }
-import ./rules/archive { Archive }
 import ./rules/conversion { Conversion }
 import ./rules/edition { Sort }
 import ./rules/fixtures { archive_of, keeps, made }

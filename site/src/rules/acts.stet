@@ -8,9 +8,7 @@ import ./descent {
   the_survey_finds_what_is_borne,
 }
 import ./edits { with_file }
-import ./heirs {
-  has_good_heir, has_surviving_heir, is_enough_for, is_heir, is_replaced, stands_in_for,
-}
+import ./heirs { has_good_heir, has_surviving_heir, is_replaced, stands_in_for }
 import ./holding { Holding, Requirements }
 import ./needs { is_usable, needs_of, survives }
 import ./plan { Job, can_be_done }

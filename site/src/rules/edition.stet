@@ -5,7 +5,6 @@ import crc
 import format { Flat }
 import json { Json }
 import ./archive { Archive }
-import ./consent { has_no_idle_waiver }
 import ./ids { Id }
 import ./opening { read_archive }
 

@@ -1,4 +1,6 @@
-// What must never happen to a library that trusts this page, said without the rules' own helpers.
+// What must never happen to a library that trusts this page. These are worded from the officer's
+// side, and spell out requirements for themselves, but some use the rules' own terms, such as `run`
+// and `needs_of`. heir_harms.stet, place_harms.stet and removal_harms.stet have more.
 import ./archive { Archive }
 import ./assessment { Assessment }
 import ./consent { gives_up_nothing, has_no_idle_waiver }
@@ -6,14 +8,13 @@ import ./content { Content, Correction, Part }
 import ./conversion { Conversion, Effect }
 import ./descent { a_kept_line_bears_the_same, bears, the_survey_finds_what_is_borne }
 import ./edits { with_file }
-import ./heirs { follows, has_good_heir, is_enough_for, is_heir }
 import ./holding { Holding }
-import ./ids { Id, highest_id }
-import ./needs { must_be_remade, needs_of }
+import ./ids { Id }
+import ./needs { needs_of }
 import ./quality { Level, Quality, by_quality }
 import ./route { Route, works }
 import ./search { run }
-import ./survey { Entry, Survey, is_survey_of }
+import ./survey { Survey, is_survey_of }
 import ./workshop { Workshop }
 
 // An officer who reads "replaceable" may let a file go. So there has to be an intact file of the
@@ -146,154 +147,6 @@ pub proof fn one_kind_of_work_leaves_the_rest(
   if after.position_of(before.holdings[at].id) is some(now) {
     a_kept_line_bears_the_same(before, after, at, now, other)
   }
-}
-
-// A file that's called replaced leaves the plan, so its hand work has to live on in the new copy.
-pub proof fn no_work_is_lost_to_a_replacement(assessment: Assessment, at: Size) {
-  require at < assessment.verdicts.size
-
-  spec file = assessment.survey.entries[at]
-  claim if assessment.status(at) is :replaced | :still_needed {
-    any newer in assessment.survey.entries {
-      newer.holding.replaces == file.holding.id
-        and every correction in file.lineage.content.corrections {
-          newer.lineage.content.corrections.has(correction)
-            or file.holding.requirements.waived.has(correction)
-        }
-    }
-  }
-}
-
-// Nor may it leave the plan for a copy of something else, or for a poorer one. The copy is newer,
-// so that two damaged files can't excuse each other.
-pub proof fn no_quality_is_lost_to_a_replacement(
-  archive: Archive,
-  assessment: Assessment,
-  at: Size,
-) {
-  require is_survey_of(archive, assessment.survey) and at < assessment.verdicts.size
-
-  spec file = assessment.survey.entries[at]
-  spec required = file.holding.requirements.levels
-  claim if file.holding.condition == :damaged
-      and assessment.status(at) is not :to_remake | :beyond_reach {
-    any newer in assessment.survey.entries {
-      newer.holding.replaces == file.holding.id
-        and newer.holding.id > file.holding.id
-        and newer.work == file.work
-        and every quality: Quality {
-          newer.lineage.content.holds.of(quality)
-            >= (required.of(quality) else file.lineage.content.holds.of(quality))
-        }
-    }
-  }
-}
-
-// An officer who reads "replaced" stops caring for a file. So however often it has been remade
-// since, the library still has a sound file in its place, or the plan is asking for one.
-pub proof fn a_replaced_file_has_an_heir(assessment: Assessment, at: Size) {
-  require at < assessment.verdicts.size
-
-  spec survey = assessment.survey
-  claim if assessment.status(at) is :replaced | :still_needed {
-    has_heir(survey, survey.entries[at].holding.id)
-  }
-
-  replacements_lead_to_an_heir(survey, survey.entries[at])
-}
-
-proof fn replacements_lead_to_an_heir(survey: Survey, file: Entry) {
-  decreases highest_id - file.holding.id
-  claim if has_good_heir(survey, file) { has_heir(survey, file.holding.id) }
-
-  prove every newer in survey.entries {
-    if newer.holding.replaces == file.holding.id and has_good_heir(survey, newer) {
-      has_heir(survey, newer.holding.id)
-    }
-  } by {
-    if newer.holding.replaces == file.holding.id { replacements_lead_to_an_heir(survey, newer) }
-  }
-}
-
-spec fn has_heir(survey: Survey, id: Id) -> Bool {
-  decreases highest_id - id
-
-  any newer in survey.entries {
-    newer.holding.replaces == id
-      and newer.holding.id > id
-      and (is_sound(survey, newer)
-        or must_be_remade(survey, newer)
-        or has_heir(survey, newer.holding.id))
-  }
-}
-
-spec fn is_sound(survey: Survey, file: Entry) -> Bool {
-  file.holding.condition == :intact
-    and survey.workshop.formats.get(file.lineage.content.format)?.standing == :current
-}
-
-// An officer who reads "replaced" may delete an intact file. So one that has taken its place is
-// intact and can be read, and has all that this one requires.
-pub proof fn an_intact_file_is_replaced_only_by_a_good_one(assessment: Assessment, at: Size) {
-  require at < assessment.verdicts.size
-
-  spec survey = assessment.survey
-  spec file = survey.entries[at]
-  claim if assessment.status(at) == :replaced and file.holding.condition == :intact {
-    any heir in survey.entries {
-      can_take_the_place_of(survey, heir, file)
-        and heir.holding.condition == :intact
-        and survey.workshop.formats.get(heir.lineage.content.format)?.standing
-          is some(:current | :obsolete)
-    }
-  }
-}
-
-// What the officer gave up on a later copy wasn't given up on this file. So it only stays out of
-// the plan for an heir that has all that it requires, and which is sound or is in the plan itself.
-pub proof fn nothing_is_given_up_along_the_way(assessment: Assessment, at: Size) {
-  require at < assessment.verdicts.size and assessment.status(at) returns _
-  require every entry in assessment.survey.entries {
-    must_be_remade(assessment.survey, entry) returns _
-  }
-
-  spec survey = assessment.survey
-  spec file = survey.entries[at]
-  claim if file.holding.condition != :not_kept
-      and not is_sound(survey, file)
-      and assessment.status(at) is not :to_remake | :beyond_reach {
-    any heir in survey.entries {
-      can_take_the_place_of(survey, heir, file)
-        and (is_sound(survey, heir) or must_be_remade(survey, heir))
-    }
-  }
-
-  prove every position, heir in survey.entries {
-    if is_heir(survey, position, file) and is_enough_for(survey, heir, file) {
-      can_take_the_place_of(survey, heir, file)
-        and (is_sound(survey, heir) or must_be_remade(survey, heir))
-    }
-  }
-}
-
-spec fn can_take_the_place_of(survey: Survey, heir: Entry, file: Entry) -> Bool {
-  (had, has) = (file.lineage.content, heir.lineage.content)
-  required = file.holding.requirements
-  heir.holding.id > file.holding.id
-    and follows(survey, heir.holding.id, file.holding.id)
-    and heir.work == file.work
-    and (every quality: Quality {
-      has.holds.of(quality) >= (required.levels.of(quality) else had.holds.of(quality))
-    })
-    and (every correction in had.corrections {
-      has.corrections.has(correction) or required.waived.has(correction)
-    })
-    and every correction in has.corrections {
-      correction.part != :image
-        or had.corrections.has(correction)
-        or required.accepts_foreign_retouching
-        or follows(survey, correction.file, file.holding.id)
-    }
 }
 
 // Retouching paints over what a scan recorded. So a file is only called replaceable, or replaced,

@@ -5,7 +5,7 @@ import ./consent {
   one_more_file_changes_no_other,
 }
 import ./content { Content, Correction }
-import ./descent { a_kept_line_has_the_same_steps, is_made_by, keeps_every_line }
+import ./descent { a_kept_line_has_the_same_steps, is_made_by }
 import ./edits { new_file_id, with_file }
 import ./holding { Holding, Making, Requirements }
 import ./ids { Id }

@@ -6,7 +6,7 @@ import ./fixtures {
   archive_of, corrected, duplicate, keeps, made, original, shrink, small_workshop, thumbnail,
   to_png, upscale,
 }
-import ./holding { Requirements }
+import ./holding
 import ./ids { Id }
 import ./quality { ByQuality }
 
