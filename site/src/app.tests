@@ -10,6 +10,7 @@ import ./rules/plan { plan_for }
 import ./rules/quality { Quality }
 import ./rules/workshop { Workshop }
 import ./sample
+import ./sample_ids { cropped_pages, e_book }
 import ./steps { go_to, mark, open, open_page, select }
 
 with test_tabs
@@ -34,7 +35,7 @@ test "a collection of 540 files is assessed in full" {
   set_time_limit(120s)
   tab = open_page()
   tab.store(:local, "collection", json.encode(many_works(30)))
-  mark(tab, 8, "Damaged")
+  mark(tab, e_book, "Damaged")
   expect tab.texts(css(".summary > span"))
     == ["540 files", "60 false masters", "91 to remake", "30 that can’t be remade"]
 }
@@ -52,7 +53,7 @@ test "just one of 5,004 files is removed" {
   set_time_limit(240s)
   tab = open_page()
   tab.store(:local, "collection", json.encode(many_works(278)))
-  select(tab, 3)
+  select(tab, cropped_pages)
   tab.click("Remove this file")
   tab.click("Remove just this file")
   expect tab.texts(css(".summary > span"))

@@ -1,19 +1,14 @@
 // A file is copied back from an exact backup, and a backup is remade as its file would be.
 import test_tabs { css }
+import ./sample_ids {
+  browsing_images, catalog_image, cropped_pages, e_book, exhibition_master, first_added,
+  preservation_master, reading_room_edition, second_added,
+}
 import ./steps {
   add_copy, back_up, go_to, inspected, jobs, mark, names, open_page, proofread, route, select,
 }
 
 with test_tabs
-
-const cropped_pages = 3
-const exhibition_master = 6
-const e_book = 8
-const reading_room_edition = 10
-const browsing_images = 11
-const preservation_master = 12
-const catalog_image = 15
-const first_added = 19
 
 test "a damaged file is copied back from its backup, with no working file" {
   set_time_limit(60s)
@@ -35,14 +30,14 @@ test "a damaged file is copied back from its backup, with no working file" {
   tab.click("Record as done: Catalog image")
   go_to(tab, "Outline")
   expect names(tab).filter(it => not before.has(it)) == ["Catalog image (remade)"]
-  select(tab, first_added + 1)
+  select(tab, second_added)
   expect inspected(tab, ".provenance") == ["JPEG made from Backup by “Verified copy”"]
 }
 
 test "an exact copy may be above, below or beside the file, past damaged ones" {
   set_time_limit(60s)
   tab = open_page()
-  (a, b) = (first_added, first_added + 1)
+  (a, b) = (first_added, second_added)
   add_copy(tab, browsing_images, "A", "Verified copy")
   add_copy(tab, browsing_images, "B", "Verified copy")
   add_copy(tab, b, "C", "Verified copy")
@@ -68,7 +63,7 @@ test "a backup is remade from its file, or else as that file would be" {
   expect route(tab, first_added) == "Ashcombe Herbal, 1597 > Crop and straighten"
 
   back_up(tab, reading_room_edition, "DjVu backup")
-  expect route(tab, first_added + 1) == "Reading room edition > Move DjVu to PDF"
+  expect route(tab, second_added) == "Reading room edition > Move DjVu to PDF"
 }
 
 test "a better copy still wins over a backup, and a false master's backup gives a false master" {

@@ -7,16 +7,13 @@ import ./rules/fixtures { archive_of, keeps, made }
 import ./rules/holding { Holding }
 import ./rules/workshop { Format, Place }
 import ./sample
+import ./sample_ids { chart, e_book, first_added, second_added, tide_tables }
 import ./steps {
   add_conversion, add_copy, add_format, add_place, choose, descendants_too, go_to, inspected, mark,
   names, open, open_page, place_of, problem, select,
 }
 
 with test_tabs
-
-const chart = 13
-const tide_tables = 16
-const newest = 19
 
 fn begin_copy(tab: BrowserTab, source: Int, name: Str, conversion: Str) {
   select(tab, source)
@@ -33,8 +30,8 @@ test "a copy isn't saved under a file that was added in place of its source" {
   set_time_limit(60s)
   (first, second) = (open_page(), open_page())
   add_copy(first, chart, "Staging", "Verified copy")
-  begin_copy(first, newest, "Chart backup", "Verified copy")
-  select(second, newest)
+  begin_copy(first, first_added, "Chart backup", "Verified copy")
+  select(second, first_added)
   second.click("Remove this file")
   second.click("Remove")
   add_copy(second, tide_tables, "Tide staging", "Verified copy")
@@ -77,7 +74,7 @@ test "a change to something else doesn't stop it" {
   set_time_limit(60s)
   (first, second) = with_a_copy_begun()
   go_to(second, "Outline")
-  mark(second, 8, "Damaged")
+  mark(second, e_book, "Damaged")
   first.click("Save")
   expect inspected(first, ".provenance button") == ["Chart of the Sound, 1788"]
   expect first.has_text(css(".inspector .provenance"), "Encode as WebP")
@@ -88,7 +85,7 @@ test "the other tab's Undo takes a choice away, and its Redo brings that back, b
   set_time_limit(60s)
   (first, second) = (open_page(), open_page())
   add_copy(second, chart, "Staging", "Verified copy")
-  begin_copy(first, newest, "Chart backup", "Verified copy")
+  begin_copy(first, first_added, "Chart backup", "Verified copy")
   second.click("Undo")
   first.click("Save")
   expect is_refused(first)
@@ -131,7 +128,7 @@ test "starting with no files keeps a chosen format, and loading the sample doesn
 test "a save by an earlier release, which has no stamps, counts as a new collection" {
   tab = open_page()
   tab.store(:local, "collection", with_spares())
-  begin_copy(tab, newest, "Chart backup", "Verified copy")
+  begin_copy(tab, first_added, "Chart backup", "Verified copy")
   tab.store(:local, "collection", with_spares().replace("Spare", "Tide staging"))
   tab.click("Save")
   expect is_refused(tab)
@@ -160,7 +157,7 @@ fn with_spares() -> Text {
   workshop.formats[9] = Format { name: "Spare" }
   workshop.places[4] = Place { name: "Spare" }
   files[chart - 1].name = "Chart"
-  files.insert(15, Holding { ..made(newest, chart, 1), name: "Spare" })
+  files.insert(15, Holding { ..made(first_added, chart, 1), name: "Spare" })
   json.encode(archive_of(files, workshop: workshop))
 }
 
@@ -179,7 +176,7 @@ fn begin(tab: BrowserTab, mention: Mention) {
       tab.click("Add a conversion")
     }
     :descendant | :edited_file => {
-      select(tab, if mention == :descendant { chart } else { newest })
+      select(tab, if mention == :descendant { chart } else { first_added })
       tab.click("Edit this file")
       if mention == :descendant { tab.click(descendants_too) }
     }
@@ -203,7 +200,7 @@ table screen_for(sort: Sort) -> Str {
 // The new spare has the old one's id, and is like it in every way.
 fn remove_and_add_spare(tab: BrowserTab, sort: Sort) {
   go_to(tab, screen_for(sort))
-  if sort == :file { select(tab, newest) }
+  if sort == :file { select(tab, first_added) }
   tab.click(if sort == :file { "Remove this file" } else { "Remove Spare" })
   match sort {
     :file => {
@@ -280,7 +277,7 @@ test "the plan forgets a place that has gone, even if it only hears once a twin 
   first.store(:local, "collection", saved(second))
   first.click("Record as done: Web images")
   go_to(first, "Outline")
-  expect place_of(first, newest + 1) == "Place not recorded"
+  expect place_of(first, second_added) == "Place not recorded"
 }
 
 test "renaming a format keeps what another tab has set since, but is refused if that renamed it" {

@@ -1,18 +1,19 @@
 import test_tabs { css }
+import ./sample_ids { e_book }
 import ./steps { go_to, inspected, mark, open_page, status }
 
 with test_tabs
 
 test "the keys undo and redo, but not from inside a form" {
   tab = open_page()
-  mark(tab, 8, "Damaged")
+  mark(tab, e_book, "Damaged")
   tab.press("ctrl+z")
-  expect status(tab, 8) == "Replaceable"
+  expect status(tab, e_book) == "Replaceable"
   tab.press("ctrl+shift+z")
   tab.click("Edit this file")
   tab.press_in("Cancel", "ctrl+z")
   tab.click("Cancel")
-  expect status(tab, 8) == "To remake"
+  expect status(tab, e_book) == "To remake"
 }
 
 test "a file is found by name from any screen" {

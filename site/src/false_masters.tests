@@ -1,17 +1,13 @@
 // The plan avoids making a false master where it can, and warns where it can't.
 import test_tabs { BrowserTab, css }
+import ./sample_ids {
+  exhibition_master, first_added, herbal, preservation_master, second_added, vault_copy,
+}
 import ./steps {
   add_conversion, add_copy, go_to, in_file, jobs, mark, open_page, put_in, route, status,
 }
 
 with test_tabs
-
-const herbal = 1
-const vault_copy = 2
-const exhibition_master = 6
-const preservation_master = 12
-const remade_photo = 20
-const searchable_scan = 19
 
 // Returns each warning on the screen, after its job's name, having seen that the download has just
 // the same ones under those jobs.
@@ -52,7 +48,7 @@ fn with_field_photo() -> BrowserTab {
 fn tags_once_recorded(tab: BrowserTab) -> List<Text> {
   tab.click("Record as done: Field photo")
   go_to(tab, "Outline")
-  tab.texts(in_file(remade_photo, ".tag"))
+  tab.texts(in_file(second_added, ".tag"))
 }
 
 test "a true master isn't upscaled when a plain conversion would do" {
@@ -119,13 +115,13 @@ test "a true master isn't remade from a richer source whose riches it would lose
   expect warnings(tab).is_empty()
   tab.click("Record as done: Vault copy")
   go_to(tab, "Outline")
-  expect tab.texts(in_file(searchable_scan + 1, ".tag")) == ["Master"]
+  expect tab.texts(in_file(second_added, ".tag")) == ["Master"]
 }
 
 test "nor is it in a forecast" {
   set_time_limit(60s)
   tab = with_searchable_scan()
-  put_in(tab, searchable_scan, "Main store")
+  put_in(tab, first_added, "Main store")
   go_to(tab, "Places")
   tab.click(css("tbody .link", text: "Tape vault"))
   expect tab.texts(css("[data-listed=\"{vault_copy}\"] p"))
@@ -144,7 +140,7 @@ test "a longer route to a true master wins, and without one the job warns" {
   expect jobs(tab).has("Vault copy: PDF scan > Unwrap to TIFF > Pack without loss")
   expect warnings(tab).is_empty()
   go_to(tab, "Outline")
-  mark(tab, searchable_scan + 1, "Not kept")
+  mark(tab, second_added, "Not kept")
   go_to(tab, "Plan")
   expect jobs(tab).has("Vault copy: Searchable scan > Pack without loss")
   expect warnings(tab) == [

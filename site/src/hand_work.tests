@@ -1,17 +1,12 @@
 // A file can have hand work on several of its parts, and each is a correction of its own.
-import test_tabs { BrowserTab, css }
+import test_tabs { BrowserTab }
+import ./sample_ids { catalog_image, e_book, first_added, proofread_text, reading_copy }
 import ./steps {
   add_copy, go_to, inspected, mark, open, open_page, proofread, reopen_from_download, retouched,
   route, select, status, toggle_hand_work,
 }
 
 with test_tabs
-
-const proofread_text = 7
-const e_book = 8
-const catalog_image = 15
-const reading_copy = 18
-const flattened = 19
 
 // The page saved this when a file had at most one kind. It's the sample, with E-book waived,
 // Catalog image waived and then retouched, and Reading copy's contents list corrected.
@@ -49,7 +44,7 @@ fn expect_both_kinds(tab: BrowserTab) {
   expect inspected(tab, ".obstacles p") == [
     "It needs the hand corrections made in the text of Reading copy, which no conversion can repeat.",
   ]
-  expect corrections(tab, flattened)
+  expect corrections(tab, first_added)
     == retouching + ["Lost the hand corrections made in the text of Reading copy at Flattened"]
 }
 
@@ -77,7 +72,7 @@ test "a copy that loses two kinds from one file lists both" {
   toggle_hand_work(tab, reading_copy, proofread)
   toggle_hand_work(tab, reading_copy, "The contents list was corrected")
   add_copy(tab, reading_copy, "Flattened", "Rasterize pages")
-  expect corrections(tab, flattened) == [
+  expect corrections(tab, first_added) == [
     "No corrections",
     "Lost the hand corrections made in the text of Reading copy at Flattened",
     "Lost the hand corrections made in the contents list of Reading copy at Flattened",

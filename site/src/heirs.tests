@@ -1,13 +1,9 @@
 // What the page says of a replaced file when its heir is damaged, unreadable or poorer.
 import test_tabs { BrowserTab, css }
+import ./sample_ids { cropped_pages, first_added, herbal, second_added, vault_copy }
 import ./steps { go_to, inspected, jobs, mark, names, open_page, select, status }
 
 with test_tabs
-
-const herbal = 1
-const vault_copy = 2
-const cropped_pages = 3
-const remade = 19
 
 fn set_standing(tab: BrowserTab, choice: Str) {
   go_to(tab, "Formats")
@@ -39,7 +35,7 @@ fn with_vault_copy_remade() -> BrowserTab {
 
 fn with_vault_copy_the_last() -> BrowserTab {
   tab = with_vault_copy_remade()
-  for id in [remade, herbal, cropped_pages] { mark(tab, id, "Damaged") }
+  for id in [first_added, herbal, cropped_pages] { mark(tab, id, "Damaged") }
   tab
 }
 
@@ -56,7 +52,7 @@ test "a replaced file is still needed while its heir is damaged" {
   ]
   expect planned(tab) == ["Vault copy (remade)"]
 
-  mark(tab, remade, "Intact")
+  mark(tab, first_added, "Intact")
   expect status(tab, vault_copy) == "Replaced" and is_faded(tab, vault_copy)
   select(tab, vault_copy)
 
@@ -64,7 +60,7 @@ test "a replaced file is still needed while its heir is damaged" {
   expect inspected(tab, "p.caution")
     == ["Losing Tape vault would lose this file for good. See the forecast"]
 
-  for id in [remade, vault_copy] { mark(tab, id, "Damaged") }
+  for id in [first_added, vault_copy] { mark(tab, id, "Damaged") }
   expect status(tab, vault_copy) == "Replaced" and planned(tab) == ["Vault copy (remade)"]
 }
 
@@ -75,7 +71,7 @@ test "and while its heir can't be read, but not if that's only obsolete" {
   expect status(tab, vault_copy) == "Replaced"
   set_standing(tab, "TIFF is unreadable")
   expect status(tab, vault_copy) == "Still needed"
-  mark(tab, remade, "Damaged")
+  mark(tab, first_added, "Damaged")
   select(tab, vault_copy)
   expect inspected(tab, "p.caution") == [
     "Keep this file. Its heir Vault copy (remade) is damaged and in TIFF, which is unreadable.",
@@ -92,7 +88,7 @@ test "a file is back in the plan when its heir holds less than it requires" {
   expect jobs(tab).has("Vault copy (remade): Exhibition master > Verified copy")
   expect tab.texts(css(".job:has(.false-master) h4")).has("Vault copy (remade)")
   press_in_plan(tab, "Record as done: Vault copy (remade)")
-  expect status(tab, remade) == "Replaced" and status(tab, vault_copy) == "Can’t be remade"
+  expect status(tab, first_added) == "Replaced" and status(tab, vault_copy) == "Can’t be remade"
 
   go_to(tab, "Plan")
   expect tab.texts(css(".losses > li")).any(
@@ -109,9 +105,9 @@ test "a file that's remade twice stays replaced, and its two new copies have one
   tab = open_page()
   mark(tab, herbal, "Damaged")
   press_in_plan(tab, "Record as done: Ashcombe Herbal, 1597")
-  mark(tab, remade, "Damaged")
+  mark(tab, first_added, "Damaged")
   press_in_plan(tab, "Record as done: Ashcombe Herbal, 1597 (remade)")
   expect names(tab).count(it => it == "Ashcombe Herbal, 1597 (remade)") == 2
-  expect [herbal, remade, remade + 1].map(id => status(tab, id))
+  expect [herbal, first_added, second_added].map(id => status(tab, id))
     == ["Replaced", "Replaced", "Replaceable"]
 }

@@ -2,15 +2,16 @@
 import json
 import test_tabs { BrowserTab, css }
 import ./rules/archive { Archive }
+import ./rules/conversion { Conversion }
 import ./rules/edition { Edition }
 import ./rules/edits { with_conversion, with_file, with_format, with_place }
 import ./rules/fixtures { corrected, damaged, keeps, made }
-import ./rules/conversion { Conversion }
 import ./rules/holding { Holding }
 import ./rules/workshop { Format, Place }
 import ./sample
+import ./sample_ids { cropped_pages, first_added, reading_copy, reading_room_edition }
 import ./steps {
-  add_copy, choose, go_to, names, open_page, retouched, select, toggle_hand_work, status,
+  add_copy, choose, go_to, names, open_page, retouched, select, status, toggle_hand_work,
 }
 
 with test_tabs
@@ -18,12 +19,12 @@ with test_tabs
 test "renaming a file doesn't erase hand work that another tab has recorded since" {
   set_time_limit(60s)
   (first, second) = (open_page(), open_page())
-  select(first, 3)
+  select(first, cropped_pages)
   first.click("Edit this file")
   first.type("Name", "Trimmed pages")
-  toggle_hand_work(second, 3, retouched)
+  toggle_hand_work(second, cropped_pages, retouched)
   first.click("Save")
-  expect status(second, 3) == "Irreplaceable"
+  expect status(second, cropped_pages) == "Irreplaceable"
   expect first.has_text(css("dialog .alert"), "Another tab has changed this")
   expect first.value("Name") == "Trimmed pages"
 }
@@ -37,16 +38,16 @@ test "renaming a conversion doesn't switch it on again after another tab has swi
   second.click("Move DjVu to PDF is available")
   first.click("Save")
   go_to(second, "Outline")
-  expect status(second, 10) == "Can’t be remade"
+  expect status(second, reading_room_edition) == "Can’t be remade"
   expect first.has_text(css("dialog .alert"), "Another tab has changed this")
 }
 
 test "removing a file doesn't take a copy that another tab added after the question was asked" {
   set_time_limit(60s)
   (first, second) = (open_page(), open_page())
-  select(first, 18)
+  select(first, reading_copy)
   first.click("Remove this file")
-  add_copy(second, 18, "Second copy", "Verified copy")
+  add_copy(second, reading_copy, "Second copy", "Verified copy")
   first.click("Remove")
   expect names(second).has("Second copy")
   expect first.has_text(css(".toasts"), "Another tab has changed the collection")
@@ -68,7 +69,7 @@ table Waiting     | button: Str {
 fn begin(tab: BrowserTab, waiting: Waiting) {
   match waiting {
     :file_form | :removal | :single_removal => {
-      select(tab, 3)
+      select(tab, cropped_pages)
       tab.click(if waiting == :file_form { "Edit this file" } else { "Remove this file" })
     }
     :conversion_form => {
@@ -124,7 +125,8 @@ fn changes_under(waiting: Waiting) -> List<Archive> {
     ].map(it => with_format(start, 1, it))
     :place_form => [with_place(start, 1, Place { name: "Theirs" })].list()
     :place_loss => [with_file(start, Holding { ..start.holdings[1], place: 1 })].list()
-    :removal | :single_removal | :emptying | :reloading => [with_file(start, made(19, 3, 1))].list()
+    :removal | :single_removal | :emptying | :reloading =>
+      [with_file(start, made(first_added, cropped_pages, 1))].list()
   }
 
   changed.map(it => it else panic("it fits"))

@@ -1,5 +1,9 @@
 // Recording where each file is kept.
 import test_tabs { BrowserTab, css }
+import ./sample_ids {
+  cropped_pages, e_book, exhibition_master, first_added, gazette, page_images, reading_copy,
+  second_added, third_added, vault_copy, web_images,
+}
 import ./steps {
   add_copy, add_place, descendants_too, go_to, inspected, jobs, mark, no_place, open, open_page,
   place_of, put_in, reopen_from_download, select, statuses,
@@ -21,19 +25,20 @@ test "each row shows its file's place, and so does the inspector" {
   expect files_in(tab, "Tape vault") == [2, 13, 16]
   expect files_in(tab, "Web server") == [4, 5, 6, 8, 10, 15, 18]
   expect inspected(tab, ".whereabouts") == ["Web server"]
-  select(tab, 9)
-  expect place_of(tab, 9) == unknown and inspected(tab, ".whereabouts") == [unknown]
+  select(tab, gazette)
+  expect place_of(tab, gazette) == unknown and inspected(tab, ".whereabouts") == [unknown]
 }
 
 test "a new file starts with no place, and the form sets one or takes it off" {
   set_time_limit(60s)
   tab = open_page()
-  add_copy(tab, 18, "Second copy", "Verified copy")
-  expect place_of(tab, 19) == unknown
-  put_in(tab, 17, "Tape vault")
-  expect [17, 18, 19].map(id => place_of(tab, id)) == ["Tape vault", "Web server", unknown]
-  put_in(tab, 17, no_place)
-  expect place_of(tab, 17) == unknown
+  add_copy(tab, reading_copy, "Second copy", "Verified copy")
+  expect place_of(tab, first_added) == unknown
+  put_in(tab, page_images, "Tape vault")
+  expect [page_images, reading_copy, first_added].map(id => place_of(tab, id))
+    == ["Tape vault", "Web server", unknown]
+  put_in(tab, page_images, no_place)
+  expect place_of(tab, page_images) == unknown
 }
 
 test "a place's new name shows in the rows, and outlasts a reload and a download" {
@@ -44,11 +49,11 @@ test "a place's new name shows in the rows, and outlasts a reload and a download
   tab.type("Place’s name", "Deep store")
   tab.click("Save")
   go_to(tab, "Outline")
-  expect place_of(tab, 2) == "Deep store"
+  expect place_of(tab, vault_copy) == "Deep store"
   tab.reload()
-  expect place_of(tab, 2) == "Deep store"
+  expect place_of(tab, vault_copy) == "Deep store"
   reopen_from_download(tab)
-  expect place_of(tab, 2) == "Deep store"
+  expect place_of(tab, vault_copy) == "Deep store"
 }
 
 test "an older download opens with no places, and a branch is placed as one change" {
@@ -68,8 +73,8 @@ test "an older download opens with no places, and a branch is placed as one chan
 
   add_place(tab, "Annex")
   add_place(tab, "Shelf")
-  put_in(tab, 8, "Shelf")
-  put_in(tab, 3, "Annex", with_descendants: true)
+  put_in(tab, e_book, "Shelf")
+  put_in(tab, cropped_pages, "Annex", with_descendants: true)
   expect files_in(tab, "Annex") == [3, 4, 5, 6, 7] and files_in(tab, "Shelf") == [8]
   tab.click("Undo")
   expect files_in(tab, "Annex").is_empty() and files_in(tab, "Shelf") == [8]
@@ -78,13 +83,14 @@ test "an older download opens with no places, and a branch is placed as one chan
 test "Record as done puts the new copy in the chosen place, and a working file in none" {
   set_time_limit(60s)
   tab = open_page()
-  mark(tab, 4, "Not kept")
+  mark(tab, web_images, "Not kept")
   go_to(tab, "Plan")
   tab.click("Record as done: Reading room edition")
   tab.type("Place for new copies", "Tape vault")
   tab.click("Record as done: Thumbnails")
   go_to(tab, "Outline")
-  expect [19, 20, 21].map(id => place_of(tab, id)) == [unknown, unknown, "Tape vault"]
+  expect [first_added, second_added, third_added].map(id => place_of(tab, id))
+    == [unknown, unknown, "Tape vault"]
 }
 
 test "the plan forgets a place that's removed, so the next to be added isn't taken for it" {
@@ -97,7 +103,7 @@ test "the plan forgets a place that's removed, so the next to be added isn't tak
   add_place(second, "Shelf")
   first.click("Record as done: Web images")
   go_to(first, "Outline")
-  expect place_of(first, 19) == unknown
+  expect place_of(first, first_added) == unknown
 }
 
 test "a file's form is refused if another tab has removed its place" {
@@ -111,17 +117,17 @@ test "a file's form is refused if another tab has removed its place" {
   expect first.has_text(css("dialog .alert"), "That place has been removed")
   first.type("Place", no_place)
   first.click("Save")
-  expect place_of(first, 6) == unknown
+  expect place_of(first, exhibition_master) == unknown
 }
 
 test "a descendant isn't placed if another tab added it after the box was ticked" {
   set_time_limit(60s)
   (first, second) = (open_page(), open_page())
-  select(first, 17)
+  select(first, page_images)
   first.click("Edit this file")
   first.click(descendants_too)
-  add_copy(second, 18, "Second copy", "Verified copy")
+  add_copy(second, reading_copy, "Second copy", "Verified copy")
   first.click("Save")
   expect first.has_text(css("dialog .alert"), "Another tab has changed this")
-  expect place_of(second, 19) == unknown
+  expect place_of(second, first_added) == unknown
 }

@@ -1,24 +1,16 @@
 // Removing just one file, and keeping its copies.
 import test_tabs { BrowserTab, css, wait }
 import ./rules/opening { read_archive }
+import ./sample_ids {
+  catalog_image, chart, cropped_pages, e_book, first_added, herbal, proofread_text, restored_chart,
+  second_added, third_added, tide_tables, vault_copy, web_images,
+}
 import ./steps {
   add_copy, choose, go_to, inspected, mark, names, open_page, place_of, put_in, route, select,
   status, statuses,
 }
 
 with test_tabs
-
-const herbal = 1
-const vault_copy = 2
-const cropped_pages = 3
-const web_images = 4
-const proofread_text = 7
-const e_book = 8
-const chart = 13
-const restored_chart = 14
-const catalog_image = 15
-const tide_tables = 16
-const first_added = 19
 
 const just_this_file = "Remove just this file"
 
@@ -44,7 +36,7 @@ fn downloaded(tab: BrowserTab) -> Text {
 
 test "a staging copy goes, and its copy moves up with its place and its own copy" {
   set_time_limit(60s)
-  (staging, web_chart, small_chart) = (first_added, first_added + 1, first_added + 2)
+  (staging, web_chart, small_chart) = (first_added, second_added, third_added)
   tab = open_page()
   add_copy(tab, chart, "Staging", "Verified copy")
   add_copy(tab, staging, "Web chart", "Shrink for the web")
@@ -128,7 +120,7 @@ test "one undo puts everything back, and one redo removes the file again" {
 
 test "a removed file is no longer a source" {
   set_time_limit(60s)
-  (staging, spare) = (first_added, first_added + 1)
+  (staging, spare) = (first_added, second_added)
   tab = open_page()
   add_copy(tab, catalog_image, "Staging", "Verified copy")
   add_copy(tab, staging, "Spare", "Verified copy")
@@ -148,7 +140,7 @@ test "a removed file is no longer a source" {
 
 test "a file stays replaced when the backup that it was remade from is removed" {
   set_time_limit(60s)
-  (backup, remade) = (first_added, first_added + 1)
+  (backup, remade) = (first_added, second_added)
   tab = open_page()
   add_copy(tab, catalog_image, "Backup", "Verified copy")
   mark(tab, catalog_image, "Damaged")

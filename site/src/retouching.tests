@@ -1,17 +1,12 @@
 // What the page says when a new copy would carry retouching that the file itself doesn't.
 import test_tabs { BrowserTab, css }
+import ./sample_ids { chart, cropped_pages, first_added, herbal, second_added, vault_copy }
 import ./steps {
-  add_copy, go_to, inspected, jobs, mark, open_page, retouched, route, select, toggle_hand_work,
-  status,
+  add_copy, go_to, inspected, jobs, mark, open_page, retouched, route, select, status,
+  toggle_hand_work,
 }
 
 with test_tabs
-
-const herbal = 1
-const vault_copy = 2
-const cropped_pages = 3
-const chart = 13
-const first_added = 19
 
 const accept = "Accept retouching that this file doesn’t have"
 
@@ -51,7 +46,7 @@ test "settling accepts the retouching, and the plan then says whose it is" {
   tab.click("Record as done: Chart of the Sound, 1788")
   go_to(tab, "Outline")
   expect status(tab, chart) == "Replaced"
-  select(tab, first_added + 1)
+  select(tab, second_added)
   expect inspected(tab, "h2") == ["Chart of the Sound, 1788 (remade)"]
     and not tab.is_checked(accept)
   select(tab, chart)
@@ -123,7 +118,7 @@ test "retouching in the source is no obstacle if the route discards the image" {
   tab = with_cleaned_chart()
   add_copy(tab, chart, "Place names", "Recognize text")
   mark(tab, chart, "Not kept")
-  expect status(tab, first_added + 1) == "Replaceable"
-  expect route(tab, first_added + 1) == "Cleaned chart > Recognize text"
+  expect status(tab, second_added) == "Replaceable"
+  expect route(tab, second_added) == "Cleaned chart > Recognize text"
   expect inspected(tab, ".reasons p") == ["The new copy would hold all that this one does."]
 }

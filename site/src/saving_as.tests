@@ -1,16 +1,12 @@
 // A conversion that "only saves as" a level writes just that level, whatever it's given.
-import test_tabs { BrowserTab, css }
+import test_tabs { BrowserTab }
+import ./sample_ids { chart, first_added, herbal, preservation_master }
 import ./steps {
   add_conversion, add_copy, go_to, in_file, inspected, mark, open_page, readings, route, select,
   status,
 }
 
 with test_tabs
-
-const herbal = 1
-const preservation_master = 12
-const chart = 13
-const new_copy = 19
 
 fn with_export() -> BrowserTab {
   tab = open_page()
@@ -35,8 +31,8 @@ test "a source that holds more is reduced, and that's a loss like any other" {
   tab.type("By the conversion", "Export as TIFF")
   tab.click("The library treats this as a master")
   tab.click("Save")
-  expect color_of(tab, new_copy) == ["24-bit color", "Down from 48-bit color at Chart export"]
-  expect tab.texts(in_file(new_copy, ".tag")) == ["False master"]
+  expect color_of(tab, first_added) == ["24-bit color", "Down from 48-bit color at Chart export"]
+  expect tab.texts(in_file(first_added, ".tag")) == ["False master"]
   expect status(tab, chart) == "Irreplaceable"
 }
 
@@ -44,7 +40,8 @@ test "a source that holds less is padded, and one that's saved as more is saved 
   set_time_limit(60s)
   tab = with_export()
   add_copy(tab, preservation_master, "Gazette export", "Export as TIFF")
-  expect color_of(tab, new_copy) == ["Grayscale", "Saved as 24-bit color, which restores nothing"]
+  expect color_of(tab, first_added)
+    == ["Grayscale", "Saved as 24-bit color, which restores nothing"]
 }
 
 test "upscaling still leaves a sharper source as it is" {
@@ -52,7 +49,7 @@ test "upscaling still leaves a sharper source as it is" {
   tab = open_page()
   add_conversion(tab, "Enlarge", [("Resolution", "Upscales to 300 ppi")])
   add_copy(tab, chart, "Chart enlarged", "Enlarge")
-  expect readings(tab, new_copy) == "600 ppi, 48-bit, Lossless, Full, None, None"
+  expect readings(tab, first_added) == "600 ppi, 48-bit, Lossless, Full, None, None"
 }
 
 test "no job counts on such a conversion for more than its level" {

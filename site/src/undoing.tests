@@ -3,6 +3,7 @@ import json
 import test_tabs { BrowserTab, css, wait }
 import ./rules/opening { read_archive }
 import ./sample
+import ./sample_ids { cropped_pages, e_book, reading_copy }
 import ./steps { add_copy, choose, go_to, mark, names, open, open_page }
 
 with test_tabs
@@ -14,7 +15,7 @@ const notice =
 
 fn with_a_file_added() -> BrowserTab {
   tab = open_page()
-  add_copy(tab, 18, "Second copy", "Verified copy")
+  add_copy(tab, reading_copy, "Second copy", "Verified copy")
   tab
 }
 
@@ -36,7 +37,7 @@ test "a tab is told when another's change takes its Undo away, unless it had not
   (first, second) = (with_a_file_added(), open_page())
   choose(first, "Load the sample")
   first.click("Replace")
-  mark(second, 8, "Damaged")
+  mark(second, e_book, "Damaged")
   expect notices(first) == 1 and first.is_disabled("Undo")
   expect notices(second) == 0
 }
@@ -89,9 +90,9 @@ test "however another tab takes Undo away, one notice says so, and stays" {
   first = with_a_file_added()
   second = open_page()
   match theirs {
-    :change => mark(second, 8, "Damaged")
+    :change => mark(second, e_book, "Damaged")
     :undo => {
-      mark(second, 8, "Damaged")
+      mark(second, e_book, "Damaged")
       second.click("Undo")
     }
     :replacement => {
@@ -99,7 +100,7 @@ test "however another tab takes Undo away, one notice says so, and stays" {
       second.click("Replace")
     }
     :unheard | :unheard_after_two => {
-      if theirs == :unheard_after_two { mark(first, 3, "Damaged") }
+      if theirs == :unheard_after_two { mark(first, cropped_pages, "Damaged") }
       first.store(:local, "collection", json.encode(sample.collection()), is_heard: false)
       first.click("Undo")
     }

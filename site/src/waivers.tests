@@ -1,17 +1,12 @@
 // What the page says of hand corrections that came after a waiver.
 import test_tabs { BrowserTab, css }
+import ./sample_ids { catalog_image, chart, first_added, proofread_text, restored_chart }
 import ./steps {
-  go_to, inspected, open, open_page, reopen_from_download, retouched, select, toggle_hand_work,
-  status,
+  go_to, inspected, open, open_page, reopen_from_download, retouched, select, status,
+  toggle_hand_work,
 }
 
 with test_tabs
-
-const proofread_text = 7
-const chart = 13
-const restored_chart = 14
-const catalog_image = 15
-const first_added = 19
 
 const corrections = "Its hand corrections"
 

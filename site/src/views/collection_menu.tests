@@ -1,21 +1,22 @@
 import json
 import test_tabs { BrowserTab, css }
 import ../sample
+import ../sample_ids { e_book }
 import ../steps { choose, go_to, mark, names, open, open_page, status }
 
 with test_tabs
 
 test "a downloaded collection opens again as it was" {
   tab = open_page()
-  mark(tab, 8, "Damaged")
+  mark(tab, e_book, "Damaged")
   choose(tab, "Download the collection")
   choose(tab, "Load the sample")
   tab.click("Replace")
-  expect status(tab, 8) == "Replaceable"
+  expect status(tab, e_book) == "Replaceable"
   open(tab, tab.downloads()[0].text())
   expect tab.has_text(css("dialog"), "18 files")
   tab.click("Replace")
-  expect status(tab, 8) == "To remake"
+  expect status(tab, e_book) == "To remake"
 }
 
 test "a file in which a copy descends from itself is refused" {

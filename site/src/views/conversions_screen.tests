@@ -1,4 +1,8 @@
 import test_tabs { css }
+import ../sample_ids {
+  exhibition_master, herbal, page_images, proofread_text, reading_room_edition, restored_chart,
+  vault_copy,
+}
 import ../steps { go_to, inspected, jobs, open_page, readings, select, status }
 
 with test_tabs
@@ -25,7 +29,7 @@ test "no plan counts on a conversion that's switched off" {
     and tab.texts(css(".losses h4")) == ["Reading room edition", "Restored chart"]
   expect tab.texts(css(".hope")) == ["It could be remade with “Move DjVu to PDF” available again."]
   go_to(tab, "Outline")
-  hopes = [10, 17, 14].map(id => {
+  hopes = [reading_room_edition, page_images, restored_chart].map(id => {
     select(tab, id)
     inspected(tab, ".hope").join("")
   })
@@ -47,9 +51,9 @@ test "a corrected record of a conversion is carried down to every file after it"
   tab.type("Resolution", "Reduces to 72 ppi")
   tab.click("Save")
   go_to(tab, "Outline")
-  expect readings(tab, 2) == "600 ppi, Gray, Lossless, Full, None, None"
-  expect status(tab, 1) == "Irreplaceable"
-  expect readings(tab, 6) == "72 ppi, 24-bit, Lossy, Page, None, None"
+  expect readings(tab, vault_copy) == "600 ppi, Gray, Lossless, Full, None, None"
+  expect status(tab, herbal) == "Irreplaceable"
+  expect readings(tab, exhibition_master) == "72 ppi, 24-bit, Lossy, Page, None, None"
 }
 
 test "a new conversion opens a route" {
@@ -65,7 +69,7 @@ test "a new conversion opens a route" {
   tab.click("Save")
   expect tab.texts(css(".conversion small")).last() == "EPUB → ALTO"
   go_to(tab, "Outline")
-  select(tab, 7)
+  select(tab, proofread_text)
   expect inspected(tab, ".steps li > span") == ["E-book", "EPUB", "Unbind an e-book", "ALTO"]
 }
 

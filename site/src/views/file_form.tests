@@ -1,4 +1,8 @@
 import test_tabs { BrowserTab, css }
+import ../sample_ids {
+  browsing_images, catalog_image, cropped_pages, e_book, exhibition_master, first_added, gazette,
+  herbal, proofread_text, restored_chart, tide_tables, web_images,
+}
 import ../steps {
   in_file, inspected, names, open_page, proofread, readings, retouched, select, status,
 }
@@ -14,7 +18,7 @@ test "an original is added with what was captured" {
   tab.type("Color", "Grayscale")
   tab.click("Save")
   expect names(tab).last() == "Parish map" and inspected(tab, "h2") == ["Parish map"]
-  expect readings(tab, 19) == "300 ppi, Gray, Lossless, Page, None, None"
+  expect readings(tab, first_added) == "300 ppi, Gray, Lossless, Page, None, None"
   expect inspected(tab, ".obstacles p") == ["No other file of this work is intact and readable."]
 }
 
@@ -26,7 +30,7 @@ test "an original with no image has no color either" {
   tab.type("Resolution", "No image")
   tab.type("Searchable text", "Publisher’s text")
   tab.click("Save")
-  expect readings(tab, 19) == "None, None, None, None, Original, None"
+  expect readings(tab, first_added) == "None, None, None, None, Original, None"
 }
 
 test "an original that's given an image is saved with the levels that its form shows" {
@@ -40,7 +44,7 @@ test "an original that's given an image is saved with the levels that its form s
   tab.type("Resolution", "600 ppi")
   expect ["Color", "Fine detail", "Margins"].map(it => tab.value(it)) == ["1", "1", "1"]
   tab.click("Save")
-  expect readings(tab, 19) == "600 ppi, B&W, Coarse, Cropped, None, None"
+  expect readings(tab, first_added) == "600 ppi, B&W, Coarse, Cropped, None, None"
 }
 
 test "a half-filled form says what's missing, and Escape leaves no trace" {
@@ -59,7 +63,7 @@ test "a half-filled form says what's missing, and Escape leaves no trace" {
 
 test "the form warns of a false master before it's saved" {
   tab = open_page()
-  select(tab, 3)
+  select(tab, cropped_pages)
   tab.click("Add a copy")
   tab.type("By the conversion", "Verified copy")
   expect tab.texts(css(".preview .reading")).join(", ")
@@ -73,17 +77,17 @@ test "the form warns of a false master before it's saved" {
 
 test "a faithful copy saves hand corrections from being irreplaceable" {
   tab = open_page()
-  select(tab, 7)
+  select(tab, proofread_text)
   tab.click("Add a copy")
   tab.type("Name", "Second copy")
   tab.type("By the conversion", "Verified copy")
   tab.double_click("Save")
-  expect names(tab).size == 19 and status(tab, 7) == "Replaceable"
+  expect names(tab).size == 19 and status(tab, proofread_text) == "Replaceable"
 }
 
 test "hand work is carried down, and an edit leaves a file's condition alone" {
   tab = open_page()
-  select(tab, 4)
+  select(tab, web_images)
   tab.click("Edit this file")
   tab.click("The image was retouched")
   tab.type("What was done to the image", "Foxing removed")
@@ -92,14 +96,14 @@ test "hand work is carried down, and an edit leaves a file's condition alone" {
 
   // The retouching now survives only in the upscaled copy, so the true master is no source.
   expect inspected(tab, ".steps .source button") == ["Exhibition master"]
-  select(tab, 6)
+  select(tab, exhibition_master)
   expect inspected(tab, ".corrections .holds") == ["Foxing removed"]
-    and status(tab, 6) == "Irreplaceable"
+    and status(tab, exhibition_master) == "Irreplaceable"
 }
 
 test "a file can't be made from its own copies, or by a conversion that can't read its source" {
   tab = open_page()
-  select(tab, 4)
+  select(tab, web_images)
   tab.click("Edit this file")
   offered = tab.texts(css("dialog option")).filter(it => it.contains("Ashcombe"))
   expect offered.map(it => Text(it.cut_text(" (").0))
@@ -111,7 +115,7 @@ test "a file can't be made from its own copies, or by a conversion that can't re
 
 test "removing a file asks first, takes its copies, and can be undone" {
   tab = open_page()
-  select(tab, 4)
+  select(tab, web_images)
   tab.click("Remove this file")
   expect tab.has_text(css("dialog"), "the 2 copies descended from it")
   tab.click("Cancel")
@@ -136,7 +140,7 @@ test "a file that another tab removes isn't brought back by a form left open" {
 
 test "a conversion can be recorded on the way to adding a copy" {
   tab = open_page()
-  select(tab, 1)
+  select(tab, herbal)
   tab.click("Add a copy")
   tab.type("Name", "Gray proof")
   tab.click("New conversion…")
@@ -148,7 +152,7 @@ test "a conversion can be recorded on the way to adding a copy" {
   tab.type("Color", "Discards it, leaving grayscale")
   tab.press_in("Conversion’s name", "enter")
   tab.press_in("Name", "enter")
-  expect readings(tab, 19) == "600 ppi, Gray, Lossless, Full, None, None"
+  expect readings(tab, first_added) == "600 ppi, Gray, Lossless, Full, None, None"
 }
 
 test "a format can be added on the way to adding an original" {
@@ -164,7 +168,7 @@ test "a format can be added on the way to adding an original" {
 
 test "saving a form that wasn't touched changes nothing" {
   tab = open_page()
-  for id in [7, 9, 14, 16] {
+  for id in [proofread_text, gazette, restored_chart, tide_tables] {
     select(tab, id)
     tab.click("Edit this file")
     tab.click("Save")
@@ -188,42 +192,42 @@ fn ticked(tab: BrowserTab) -> List<Bool> {
 
 test "a copy that's changed into an original starts with what it really holds" {
   tab = open_page()
-  make_original(tab, 6)
+  make_original(tab, exhibition_master)
   expect chosen(tab)
     == "TIFF, 150 ppi, 24-bit color, Light compression, The whole page, No text, No contents list, Web server"
   expect ticked(tab) == [false, false, false]
   tab.click("Save")
-  expect readings(tab, 6) == "150 ppi, 24-bit, Lossy, Page, None, None"
-  expect tab.texts(in_file(6, ".tag")) == ["Master"]
+  expect readings(tab, exhibition_master) == "150 ppi, 24-bit, Lossy, Page, None, None"
+  expect tab.texts(in_file(exhibition_master, ".tag")) == ["Master"]
 }
 
 test "and with the hand work that it inherited" {
   tab = open_page()
-  make_original(tab, 8)
+  make_original(tab, e_book)
   expect chosen(tab) == "EPUB, No image, Machine-read text, Detected contents, Web server"
   expect ticked(tab) == [false, true, false]
   tab.click("Save")
-  expect readings(tab, 8) == "None, None, None, None, Machine, Machine"
+  expect readings(tab, e_book) == "None, None, None, None, Machine, Machine"
   expect inspected(tab, ".corrections dd > *")
     == ["Black-letter type proofread by volunteers", "Made in E-book"]
 }
 
 test "the officer can then change any of that" {
   tab = open_page()
-  make_original(tab, 15)
+  make_original(tab, catalog_image)
   expect ticked(tab) == [true, false, false]
   tab.click(retouched)
   tab.type("Format", "TIFF")
   tab.type("Resolution", "300 ppi")
   tab.click("Save")
-  expect readings(tab, 15) == "300 ppi, 24-bit, Lossy, Page, None, None"
+  expect readings(tab, catalog_image) == "300 ppi, 24-bit, Lossy, Page, None, None"
   expect inspected(tab, ".provenance") == ["TIFF original"]
   expect inspected(tab, ".corrections dd") == ["No corrections"]
 }
 
 test "a copy that's moved out to the top starts the same way" {
   tab = open_page()
-  select(tab, 11)
+  select(tab, browsing_images)
   tab.press("alt+shift+left")
   expect chosen(tab)
     == "JPEG, 150 ppi, Grayscale, Light compression, The whole page, No text, No contents list, Main store"
@@ -231,7 +235,7 @@ test "a copy that's moved out to the top starts the same way" {
 
 test "going back to a source leaves inherited work with the file that it was done on" {
   tab = open_page()
-  select(tab, 15)
+  select(tab, catalog_image)
   tab.click("Edit this file")
   tab.click(retouched)
   tab.type("What was done to the image", "Sharpened")
@@ -244,7 +248,7 @@ test "going back to a source leaves inherited work with the file that it was don
     and ticked(tab) == [true, true, false]
   tab.click("Cancel")
 
-  make_original(tab, 8)
+  make_original(tab, e_book)
   tab.type("Made from", "Proofread text (Ashcombe Herbal, 1597)")
   tab.click("Save")
   expect tab.is_disabled("Undo") and tab.count(css("dialog")) == 0

@@ -1,4 +1,5 @@
 import test_tabs { css }
+import ../sample_ids { reading_room_edition }
 import ../steps { go_to, inspected, jobs, open_page, select, status }
 
 with test_tabs
@@ -31,7 +32,7 @@ test "a file in an unreadable format can't be moved out of it" {
   go_to(tab, "Formats")
   tab.click("DjVu is unreadable")
   go_to(tab, "Outline")
-  expect status(tab, 10) == "Can’t be remade"
+  expect status(tab, reading_room_edition) == "Can’t be remade"
 }
 
 test "a successor that nothing leads to is named as the obstacle" {
@@ -39,7 +40,7 @@ test "a successor that nothing leads to is named as the obstacle" {
   go_to(tab, "Formats")
   tab.type("Successor of DjVu", "EPUB")
   go_to(tab, "Outline")
-  select(tab, 10)
+  select(tab, reading_room_edition)
   expect inspected(tab, ".obstacles p")
     == ["No available conversions lead from a surviving file of this work to EPUB."]
 }

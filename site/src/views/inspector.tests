@@ -1,4 +1,9 @@
 import test_tabs { BrowserTab, css }
+import ../sample_ids {
+  browsing_images, cropped_pages, e_book, exhibition_master, first_added, herbal, page_images,
+  preservation_master, proofread_text, reading_copy, reading_room_edition, second_added, thumbnails,
+  web_images,
+}
 import ../steps { add_copy, go_to, inspected, mark, open_page, readings, route, select, status }
 
 with test_tabs
@@ -18,10 +23,10 @@ test "a false master is explained, and its better route is listed" {
 
 test "the ledger names the file at which each loss happened" {
   tab = open_page()
-  select(tab, 5)
+  select(tab, thumbnails)
   expect inspected(tab, "[data-quality=resolution] dd > *")
     == ["72 ppi", "Down from 600 ppi at Web images", "Down from 150 ppi at Thumbnails"]
-  select(tab, 18)
+  select(tab, reading_copy)
   expect inspected(tab, "[data-quality=text] dd > *") == [
     "Machine-read text",
     "Lost publisher’s text at Page images",
@@ -31,7 +36,7 @@ test "the ledger names the file at which each loss happened" {
 
 test "hand corrections are traced to their file, and make it irreplaceable" {
   tab = open_page()
-  select(tab, 8)
+  select(tab, e_book)
   expect inspected(tab, ".corrections dd > *")
     == ["Black-letter type proofread by volunteers", "Made in Proofread text"]
   tab.click(css(".provenance button"))
@@ -43,7 +48,7 @@ test "hand corrections are traced to their file, and make it irreplaceable" {
 
 test "a file that only lacks a conversion says which" {
   tab = open_page()
-  select(tab, 17)
+  select(tab, page_images)
   expect inspected(tab, ".reasons p") == [
     "No available conversions lead from a surviving file of this work to TIFF.",
     "It could be remade with “Rasterize pages” available again.",
@@ -59,54 +64,54 @@ fn drawn(tab: BrowserTab, which: Str) -> List<Text?> {
 
 test "the test page is drawn from what a file holds, beside its own work's original" {
   tab = open_page()
-  select(tab, 12)
+  select(tab, preservation_master)
   expect drawn(tab, "first") == ["4", "2", "3", "2"]
   expect drawn(tab, "last") == ["2", "2", "2", "2"]
   expect tab.count(css(".specimen .found")) == 0
-  select(tab, 10)
+  select(tab, reading_room_edition)
   expect tab.count(css(".specimen .found")) == 1
 }
 
 test "a requirement can be raised beyond reach, and put back" {
   tab = open_page()
-  select(tab, 12)
+  select(tab, preservation_master)
   tab.type("Required resolution", "400 ppi")
-  expect status(tab, 12) == "Irreplaceable"
+  expect status(tab, preservation_master) == "Irreplaceable"
   expect inspected(tab, ".obstacles p")
     == ["It needs 400 ppi, and the nearest route gives 150 ppi."]
-  select(tab, 11)
+  select(tab, browsing_images)
   expect tab.value("Required resolution") == ""
-  select(tab, 12)
+  select(tab, preservation_master)
   tab.type("Required resolution", "All that it holds")
-  expect status(tab, 12) == "Replaceable"
+  expect status(tab, preservation_master) == "Replaceable"
 }
 
 test "hand corrections count until the officer waives them" {
   tab = open_page()
-  select(tab, 7)
+  select(tab, proofread_text)
   tab.click("Its hand corrections")
-  expect status(tab, 7) == "Replaceable"
+  expect status(tab, proofread_text) == "Replaceable"
   expect inspected(tab, ".reasons p")
     == ["Its requirements let it give up the hand corrections made in Proofread text."]
 }
 
 test "each step of a route names the format that it makes" {
   tab = open_page()
-  mark(tab, 1, "Damaged")
-  mark(tab, 3, "Damaged")
+  mark(tab, herbal, "Damaged")
+  mark(tab, cropped_pages, "Damaged")
   go_to(tab, "Conversions")
   tab.click("Edit Shrink for the web")
   tab.press_in("Reads", "backspace")
   tab.click("Save")
   go_to(tab, "Outline")
-  mark(tab, 6, "Damaged")
-  select(tab, 4)
+  mark(tab, exhibition_master, "Damaged")
+  select(tab, web_images)
   expect inspected(tab, ".steps li > span")
     == ["Vault copy", "JPEG 2000", "Unpack to TIFF", "TIFF", "Shrink for the web", "JPEG"]
 }
 
 test "a contents list can't be detected in a file that holds nothing" {
-  (e_book, empty_shell, chapter_list) = (8, 19, 20)
+  (empty_shell, chapter_list) = (first_added, second_added)
   tab = open_page()
   tab.click("Add an original")
   tab.type("Name", "Empty shell")

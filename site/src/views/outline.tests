@@ -1,4 +1,8 @@
 import test_tabs { BrowserTab, css }
+import ../sample_ids {
+  catalog_image, exhibition_master, gazette, herbal, reading_copy, thumbnails, vault_copy,
+  web_images,
+}
 import ../steps { go_to, in_file, inspected, names, open_page, readings, select, status }
 
 with test_tabs
@@ -12,20 +16,20 @@ fn pips(tab: BrowserTab, id: Int) -> List<Int> {
 
 test "each row shows what its file really holds, and where the rest went" {
   tab = open_page()
-  expect readings(tab, 1) == "600 ppi, 48-bit, Lossless, Full, None, None"
-  expect pips(tab, 1) == [15, 0, 0, 0, 0]
-  expect readings(tab, 5) == "72 ppi, 24-bit, Coarse, Cropped, None, None"
-  expect pips(tab, 5) == [6, 0, 3, 6, 0]
-  expect readings(tab, 6) == "150 ppi, 24-bit, Lossy, Page, None, None"
-  expect pips(tab, 6) == [9, 0, 0, 1, 5]
-  expect readings(tab, 18) == "300 ppi, 24-bit, Lossy, Page, Machine, None"
-  expect pips(tab, 18) == [10, 1, 2, 4, 0]
+  expect readings(tab, herbal) == "600 ppi, 48-bit, Lossless, Full, None, None"
+  expect pips(tab, herbal) == [15, 0, 0, 0, 0]
+  expect readings(tab, thumbnails) == "72 ppi, 24-bit, Coarse, Cropped, None, None"
+  expect pips(tab, thumbnails) == [6, 0, 3, 6, 0]
+  expect readings(tab, exhibition_master) == "150 ppi, 24-bit, Lossy, Page, None, None"
+  expect pips(tab, exhibition_master) == [9, 0, 0, 1, 5]
+  expect readings(tab, reading_copy) == "300 ppi, 24-bit, Lossy, Page, Machine, None"
+  expect pips(tab, reading_copy) == [10, 1, 2, 4, 0]
 }
 
 test "the two upscaled masters are flagged, and the true ones aren't" {
   tab = open_page()
   expect tab.texts(css(".file:has(.caution) .name")) == ["Exhibition master", "Preservation master"]
-  expect tab.texts(in_file(2, ".tag")) == ["Master"]
+  expect tab.texts(in_file(vault_copy, ".tag")) == ["Master"]
 }
 
 test "each row says whether its file could be made again" {
@@ -46,31 +50,31 @@ test "copies are nested under their sources" {
 
 test "a file that's dragged under another inherits that one's losses" {
   tab = open_page()
-  tab.drag(in_file(6, ".name"), in_file(5, ".name"))
+  tab.drag(in_file(exhibition_master, ".name"), in_file(thumbnails, ".name"))
   expect tab.has_text(
     css(".toasts"),
     "“Exhibition master” is now recorded as made from “Thumbnails”.",
   )
-  expect readings(tab, 6) == "72 ppi, 24-bit, Coarse, Cropped, None, None"
+  expect readings(tab, exhibition_master) == "72 ppi, 24-bit, Coarse, Cropped, None, None"
   tab.click("Undo")
-  expect readings(tab, 6) == "150 ppi, 24-bit, Lossy, Page, None, None"
+  expect readings(tab, exhibition_master) == "150 ppi, 24-bit, Lossy, Page, None, None"
 }
 
 test "a move that its conversion couldn't have made asks how, and can be dropped" {
   tab = open_page()
-  tab.drag(in_file(6, ".name"), in_file(2, ".name"))
+  tab.drag(in_file(exhibition_master, ".name"), in_file(vault_copy, ".name"))
   expect tab.value("Made from") == "2" and tab.value("By the conversion") == ""
   tab.click("Cancel")
   expect tab.is_disabled("Undo")
-  tab.drag(in_file(6, ".name"), in_file(2, ".name"))
+  tab.drag(in_file(exhibition_master, ".name"), in_file(vault_copy, ".name"))
   tab.type("By the conversion", "Unpack to TIFF")
   tab.click("Save")
-  expect tab.texts(in_file(6, ".tag")) == ["Master"]
+  expect tab.texts(in_file(exhibition_master, ".tag")) == ["Master"]
 }
 
 test "the keys put copies in order, and that changes no source" {
   tab = open_page()
-  select(tab, 6)
+  select(tab, exhibition_master)
   tab.press("alt+shift+up")
   expect names(tab)[3..6] == ["Web images", "Exhibition master", "Thumbnails"]
   expect inspected(tab, ".provenance button") == ["Web images"]
@@ -78,18 +82,18 @@ test "the keys put copies in order, and that changes no source" {
 
 test "an edit that leaves a later copy's record in doubt says so" {
   tab = open_page()
-  select(tab, 4)
+  select(tab, web_images)
   tab.click("Edit this file")
   tab.type("By the conversion", "Pack without loss")
   tab.click("Save")
-  select(tab, 5)
+  select(tab, thumbnails)
   expect inspected(tab, "p.caution")
     == ["Check this record. Its conversion doesn’t read its source’s format."]
 }
 
 test "a closed branch stays closed, until a file in it is asked for" {
   tab = open_page()
-  select(tab, 9)
+  select(tab, gazette)
   tab.press("left")
   go_to(tab, "Plan")
   go_to(tab, "Outline")
@@ -102,11 +106,11 @@ test "a closed branch stays closed, until a file in it is asked for" {
 test "rows show which copies carry hand corrections, and which have lost them" {
   tab = open_page()
   expect tab.texts(css(".file:has(.inherited) .name")) == ["E-book", "Catalog image"]
-  select(tab, 15)
+  select(tab, catalog_image)
   tab.click("Edit this file")
   tab.type("By the conversion", "Recognize text")
   tab.click("Save")
-  expect tab.texts(in_file(15, ".tag")) == ["Corrections lost"]
+  expect tab.texts(in_file(catalog_image, ".tag")) == ["Corrections lost"]
   expect inspected(tab, ".corrections small")
     == ["Lost the hand corrections made in Restored chart at Catalog image"]
 }

@@ -1,4 +1,8 @@
 import test_tabs { BrowserTab, css }
+import ../sample_ids {
+  browsing_images, chart, cropped_pages, e_book, exhibition_master, first_added, herbal,
+  page_images, preservation_master, proofread_text, reading_copy, restored_chart, vault_copy,
+}
 import ../steps {
   add_place, back_up, go_to, in_file, inspected, mark, no_place, open_page, put_in, select, status,
   statuses,
@@ -6,9 +10,9 @@ import ../steps {
 
 with test_tabs
 
-const herbal = "Ashcombe Herbal, 1597"
-const chart = "Chart of the Sound, 1788"
-const tide_tables = "Tide Tables, 2004"
+const herbal_name = "Ashcombe Herbal, 1597"
+const chart_name = "Chart of the Sound, 1788"
+const tide_tables_name = "Tide Tables, 2004"
 
 fn show(tab: BrowserTab, place: Str) {
   go_to(tab, "Places")
@@ -26,26 +30,27 @@ test "Main store's forecast loses two files that each rely on the other" {
   show(tab, "Main store")
   expect listed(tab, :lost)
     == ["Proofread text", "Browsing images", "Preservation master", "Page images"]
-  expect listed(tab, :remade) == [herbal, "Cropped pages"] and listed(tab, :replaced).is_empty()
-  expect notes(tab, 1) == ["From Vault copy, in Tape vault: Unpack to TIFF."]
-  expect notes(tab, 3)
+  expect listed(tab, :remade) == [herbal_name, "Cropped pages"]
+    and listed(tab, :replaced).is_empty()
+  expect notes(tab, herbal) == ["From Vault copy, in Tape vault: Unpack to TIFF."]
+  expect notes(tab, cropped_pages)
     == ["From Vault copy, in Tape vault: Unpack to TIFF, then Crop and straighten."]
-  expect notes(tab, 7)
+  expect notes(tab, proofread_text)
     == ["It needs the hand corrections made in Proofread text, which no conversion can repeat."]
   expect listed(tab, :rescue) == ["Proofread text", "Browsing images", "Page images"]
 }
 
 test "the inspector warns if an intact file would be lost with its own place" {
   tab = open_page()
-  for id in [1, 14] {
+  for id in [herbal, restored_chart] {
     select(tab, id)
     expect inspected(tab, "p.caution").is_empty()
   }
 
-  select(tab, 11)
-  expect status(tab, 11) == "Replaceable"
+  select(tab, browsing_images)
+  expect status(tab, browsing_images) == "Replaceable"
   expect inspected(tab, "p.caution strong") == ["Losing Main store would lose this file for good."]
-  select(tab, 13)
+  select(tab, chart)
   tab.click("See the forecast")
   expect tab.texts(css(".forecast h3")) == ["If Tape vault were lost"]
 }
@@ -87,7 +92,7 @@ test "the download says the same" {
 fn expect_the_herbal_lost(tab: BrowserTab) {
   show(tab, "Main store")
   expect listed(tab, :lost) == [
-    herbal,
+    herbal_name,
     "Vault copy",
     "Cropped pages",
     "Proofread text",
@@ -96,14 +101,14 @@ fn expect_the_herbal_lost(tab: BrowserTab) {
     "Page images",
   ]
   expect listed(tab, :remade).is_empty() and listed(tab, :replaced).is_empty()
-  expect listed(tab, :rescue) == [herbal, "Proofread text", "Browsing images", "Page images"]
+  expect listed(tab, :rescue) == [herbal_name, "Proofread text", "Browsing images", "Page images"]
 }
 
 test "a second copy in the same place is no help" {
   set_time_limit(60s)
   tab = open_page()
   before = statuses(tab)
-  put_in(tab, 2, "Main store")
+  put_in(tab, vault_copy, "Main store")
   expect statuses(tab) == before
   expect_the_herbal_lost(tab)
   expect tab.count(css(".forecast .badge")) == 0
@@ -112,12 +117,13 @@ test "a second copy in the same place is no help" {
 test "a copy with no place is struck along with its work" {
   set_time_limit(60s)
   tab = open_page()
-  put_in(tab, 2, no_place)
+  put_in(tab, vault_copy, no_place)
   expect_the_herbal_lost(tab)
   expect tab.texts(css(".unplaced")) == ["1 intact file has no place."]
-  expect tab.texts(css(".title:has(.badge) > *")) == ["Vault copy", herbal, "Place not recorded"]
+  expect tab.texts(css(".title:has(.badge) > *"))
+    == ["Vault copy", herbal_name, "Place not recorded"]
   tab.click("Download the forecast")
-  expect tab.downloads()[0].text().contains("- Vault copy ({herbal}): Place not recorded\n")
+  expect tab.downloads()[0].text().contains("- Vault copy ({herbal_name}): Place not recorded\n")
   show(tab, "Tape vault")
   expect not tab.has_text(css(".forecast"), "Vault copy")
 }
@@ -129,7 +135,7 @@ fn damaged(tab: BrowserTab) -> List<Int> {
 test "marking a place lost asks first, spares files with no place, and is one change" {
   set_time_limit(60s)
   tab = open_page()
-  put_in(tab, 2, no_place)
+  put_in(tab, vault_copy, no_place)
   show(tab, "Main store")
   tab.click("Mark this place lost")
   tab.click("Cancel")
@@ -140,9 +146,12 @@ test "marking a place lost asks first, spares files with no place, and is one ch
     == ["If Main store were lost", "No intact file is kept there."]
 
   go_to(tab, "Outline")
-  expect damaged(tab) == [1, 3, 4, 5, 7, 11, 12, 14, 17] and status(tab, 2) == "Irreplaceable"
-  expect [1, 3].all(id => status(tab, id) == "To remake")
-  expect [7, 11, 12, 17].all(id => status(tab, id) == "Can’t be remade")
+  expect damaged(tab) == [1, 3, 4, 5, 7, 11, 12, 14, 17]
+    and status(tab, vault_copy) == "Irreplaceable"
+  expect [herbal, cropped_pages].all(id => status(tab, id) == "To remake")
+  expect [proofread_text, browsing_images, preservation_master, page_images].all(
+    id => status(tab, id) == "Can’t be remade"
+  )
   tab.click("Undo")
   expect damaged(tab) == [4, 5, 14]
 }
@@ -156,7 +165,11 @@ test "an intact file that already can't be remade is lost with its place" {
   expect listed(tab, :lost) == ["Reading room edition", "Catalog image"]
   expect listed(tab, :rescue) == listed(tab, :lost)
   expect listed(tab, :remade) == ["Exhibition master", "E-book", "Reading copy"]
-  for (id, source) in [(6, herbal), (8, "Proofread text"), (18, "Page images")] {
+  for (id, source) in [
+    (exhibition_master, herbal_name),
+    (e_book, "Proofread text"),
+    (reading_copy, "Page images"),
+  ] {
     expect notes(tab, id)[0].starts_with("From {source}, in Main store: ")
   }
 }
@@ -175,80 +188,92 @@ test "a replaced file is lost with its heir, and is rescued once it's still need
   set_time_limit(60s)
   tab = with_vault_copy_remade()
   show(tab, "Tape vault")
-  expect listed(tab, :lost) == [chart, tide_tables] and listed(tab, :rescue) == [chart, tide_tables]
+  expect listed(tab, :lost) == [chart_name, tide_tables_name]
+    and listed(tab, :rescue) == [chart_name, tide_tables_name]
   expect listed(tab, :remade) == ["Vault copy (remade)"]
     and listed(tab, :replaced) == ["Vault copy"]
-  expect notes(tab, 19) == ["From {herbal}, in Main store: Verified copy."]
+  expect notes(tab, first_added) == ["From {herbal_name}, in Main store: Verified copy."]
   expect tab.texts(css("tr:has([aria-current=true]) td"))[..6]
     == ["Tape vault", "4", "4", "2", "1", "1"]
 
-  five = [herbal, "Vault copy", "Vault copy (remade)", chart, tide_tables].map(it => Text(it))
+  five = [herbal_name, "Vault copy", "Vault copy (remade)", chart_name, tide_tables_name].map(
+    it => Text(it)
+  )
   go_to(tab, "Outline")
-  mark(tab, 1, "Damaged")
+  mark(tab, herbal, "Damaged")
   show(tab, "Tape vault")
   expect listed(tab, :lost) == five
-  expect listed(tab, :rescue) == ["Vault copy (remade)", chart, tide_tables]
-  expect notes(tab, 1)[0]
+  expect listed(tab, :rescue) == ["Vault copy (remade)", chart_name, tide_tables_name]
+  expect notes(tab, herbal)[0]
     == "It’s waiting to be remade, as it’s damaged, and would lose its sources."
-  expect notes(tab, 2) == [
+  expect notes(tab, vault_copy) == [
     "It’s been replaced, but its heir Vault copy (remade) would be of no use, and couldn’t be remade.",
   ]
 
   go_to(tab, "Outline")
-  mark(tab, 19, "Damaged")
-  expect status(tab, 2) == "Still needed"
+  mark(tab, first_added, "Damaged")
+  expect status(tab, vault_copy) == "Still needed"
   show(tab, "Tape vault")
-  expect listed(tab, :lost) == five and listed(tab, :rescue) == ["Vault copy", chart, tide_tables]
+  expect listed(tab, :lost) == five
+    and listed(tab, :rescue) == ["Vault copy", chart_name, tide_tables_name]
 }
 
 test "a replaced file is lost if its heir could only be remade as a poorer copy" {
   set_time_limit(60s)
   tab = with_vault_copy_remade()
   go_to(tab, "Outline")
-  mark(tab, 1, "Not kept")
-  select(tab, 19)
+  mark(tab, herbal, "Not kept")
+  select(tab, first_added)
   tab.type("Required color", "24-bit color")
   tab.type("Required margins", "The whole page")
   show(tab, "Tape vault")
-  expect listed(tab, :lost) == ["Vault copy", chart, tide_tables]
+  expect listed(tab, :lost) == ["Vault copy", chart_name, tide_tables_name]
   expect listed(tab, :remade) == ["Vault copy (remade)"] and listed(tab, :replaced).is_empty()
-  expect notes(tab, 19)[0].starts_with("From Cropped pages, in Main store: ")
-  expect listed(tab, :rescue) == ["Vault copy (remade)", chart, tide_tables]
+  expect notes(tab, first_added)[0].starts_with("From Cropped pages, in Main store: ")
+  expect listed(tab, :rescue) == ["Vault copy (remade)", chart_name, tide_tables_name]
   expect tab.texts(css("tr:has([aria-current=true]) td"))[3..6] == ["3", "1", "0"]
   reason = "It’s been replaced, but its heir Vault copy (remade) would be of no use, and a new copy of it would fall short of this file’s requirements."
-  expect notes(tab, 2) == [reason]
+  expect notes(tab, vault_copy) == [reason]
   tab.click("Download the forecast")
-  expect tab.downloads()[0].text().contains("LOST FOR GOOD\n- Vault copy ({herbal})\n  {reason}\n")
+  expect tab.downloads()[0]
+    .text()
+    .contains("LOST FOR GOOD\n- Vault copy ({herbal_name})\n  {reason}\n")
 
   go_to(tab, "Outline")
-  select(tab, 2)
-  expect status(tab, 2) == "Replaced"
+  select(tab, vault_copy)
+  expect status(tab, vault_copy) == "Replaced"
   expect inspected(tab, "p.caution strong") == ["Losing Tape vault would lose this file for good."]
 
   // The lowered requirements do no harm while a full copy could be made.
-  mark(tab, 1, "Intact")
-  select(tab, 2)
+  mark(tab, herbal, "Intact")
+  select(tab, vault_copy)
   expect inspected(tab, "p.caution").is_empty()
   show(tab, "Tape vault")
   expect listed(tab, :replaced) == ["Vault copy"]
-  expect listed(tab, :lost) == [chart, tide_tables] and listed(tab, :rescue) == [chart, tide_tables]
+  expect listed(tab, :lost) == [chart_name, tide_tables_name]
+    and listed(tab, :rescue) == [chart_name, tide_tables_name]
 }
 
 test "a route that would make a false master says so, on the page and in the download" {
   set_time_limit(60s)
   tab = open_page()
-  put_in(tab, 11, "Web server")
+  put_in(tab, browsing_images, "Web server")
   show(tab, "Main store")
-  expect notes(tab, 12)[0] == "From Browsing images, in Web server: Upscale to TIFF."
-  expect notes(tab, 12)[1].starts_with("The new copy would be a false master.")
+  expect notes(tab, preservation_master)[0]
+    == "From Browsing images, in Web server: Upscale to TIFF."
+  expect notes(tab, preservation_master)[1].starts_with("The new copy would be a false master.")
   tab.click("Download the forecast")
-  expect tab.downloads()[0].text().contains(notes(tab, 12).join("\n  "))
+  expect tab.downloads()[0].text().contains(notes(tab, preservation_master).join("\n  "))
 }
 
 test "once the rescue list is backed up, each of its files is copied back from its own backup" {
   set_time_limit(60s)
   tab = open_page()
-  rescued = [(7, "Text backup"), (11, "Browsing backup"), (17, "Pages backup")]
+  rescued = [
+    (proofread_text, "Text backup"),
+    (browsing_images, "Browsing backup"),
+    (page_images, "Pages backup"),
+  ]
   for (id, backup) in rescued { back_up(tab, id, backup) }
   show(tab, "Main store")
   expect listed(tab, :lost).is_empty()
@@ -258,8 +283,9 @@ test "once the rescue list is backed up, each of its files is copied back from i
     expect tab.downloads()[0].text().contains(notes(tab, id)[0])
   }
 
-  expect notes(tab, 12)[0] == "From Browsing backup, in Tape vault: Upscale to TIFF."
-  expect notes(tab, 12)[1].starts_with("The new copy would be a false master.")
+  expect notes(tab, preservation_master)[0]
+    == "From Browsing backup, in Tape vault: Upscale to TIFF."
+  expect notes(tab, preservation_master)[1].starts_with("The new copy would be a false master.")
 }
 
 test "an empty place says so, and the first is shown once it's removed" {

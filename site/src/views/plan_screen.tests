@@ -1,4 +1,5 @@
 import test_tabs { css }
+import ../sample_ids { first_added, herbal, reading_room_edition, web_images }
 import ../steps { go_to, inspected, jobs, mark, names, open_page, select, status }
 
 with test_tabs
@@ -26,7 +27,7 @@ test "the sample's plan, and the counts that lead to it" {
 
 test "a damaged master joins the plan early, and is no longer anyone's source" {
   tab = open_page()
-  mark(tab, 1, "Damaged")
+  mark(tab, herbal, "Damaged")
   go_to(tab, "Plan")
   expect jobs(tab)[1..] == [
     "Ashcombe Herbal, 1597: Vault copy > Unpack to TIFF",
@@ -72,8 +73,8 @@ test "a job that's done joins the outline, and frees the job that waited for it"
 
   go_to(tab, "Outline")
   expect names(tab)[8..10] == ["Web images (remade)", "Thumbnails (remade)"]
-  expect status(tab, 4) == "Replaced" and status(tab, 19) == "Replaceable"
-  select(tab, 4)
+  expect status(tab, web_images) == "Replaced" and status(tab, first_added) == "Replaceable"
+  select(tab, web_images)
   expect inspected(tab, ".provenance button") == ["Cropped pages", "Web images (remade)"]
 }
 
@@ -93,13 +94,13 @@ test "settling for less says what's given up, and the new copy has no hand corre
     .has("Its requirements let it give up the hand corrections made in Restored chart.")
   tab.click("Record as done: Restored chart")
   go_to(tab, "Outline")
-  select(tab, 19)
+  select(tab, first_added)
   expect inspected(tab, ".corrections dd") == ["No corrections"]
 }
 
 test "a job that comes early says why" {
   tab = open_page()
-  mark(tab, 1, "Damaged")
+  mark(tab, herbal, "Damaged")
   go_to(tab, "Plan")
   expect tab.texts(css(".outcome strong"))
     == ["Do this while its source can still be read.", "Masters come before other copies."]
@@ -110,9 +111,9 @@ test "a file is back in the plan once its replacement isn't kept" {
   go_to(tab, "Plan")
   tab.click("Record as done: Reading room edition")
   go_to(tab, "Outline")
-  expect status(tab, 10) == "Replaced"
-  mark(tab, 19, "Not kept")
-  expect status(tab, 10) == "To remake"
+  expect status(tab, reading_room_edition) == "Replaced"
+  mark(tab, first_added, "Not kept")
+  expect status(tab, reading_room_edition) == "To remake"
   go_to(tab, "Plan")
   expect jobs(tab)[0] == "Reading room edition: Reading room edition > Move DjVu to PDF"
 }

@@ -2,11 +2,10 @@ import test_tabs { BrowserTab }
 import ../rules/holding
 import ../rules/opening { read_archive }
 import ../sample
+import ../sample_ids { catalog_image, restored_chart }
 import ../steps { open_page, select }
 
 with test_tabs
-
-const catalog_image = 15
 
 // Expects that what's saved is the sample, but for this one file's requirements.
 fn expect_saved(tab: BrowserTab, requirements: holding.Requirements) {
@@ -29,7 +28,7 @@ test "each field changes its own requirement, and nothing else" {
   expect_saved(tab, required)
 
   tab.click("Its hand corrections")
-  required.waived = [Correction { file: 14, part: :image }]
+  required.waived = [Correction { file: restored_chart, part: :image }]
   expect_saved(tab, required)
 
   tab.click("Accept retouching that this file doesn’t have")

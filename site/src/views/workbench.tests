@@ -1,4 +1,5 @@
 import test_tabs { css }
+import ../sample_ids { exhibition_master, vault_copy }
 import ../steps { go_to, in_file, inspected, mark, open_page, status }
 
 with test_tabs
@@ -7,10 +8,10 @@ test "on a phone, a file opens over the outline" {
   tab = open_page()
   tab.resize(390, 800)
   expect inspected(tab, "h2").is_empty()
-  mark(tab, 2, "Damaged")
+  mark(tab, vault_copy, "Damaged")
   expect inspected(tab, "h2") == ["Vault copy"]
   tab.click("Back to the outline")
-  expect inspected(tab, "h2").is_empty() and status(tab, 2) == "To remake"
+  expect inspected(tab, "h2").is_empty() and status(tab, vault_copy) == "To remake"
 }
 
 test "names have room, and no screen spills sideways" {
@@ -18,7 +19,7 @@ test "names have room, and no screen spills sideways" {
   width = each(360, 800, 1024, 1280)
   tab = open_page()
   tab.resize(width, 1400)
-  expect tab.bounding_box(in_file(6, ".about")).width > 110.0
+  expect tab.bounding_box(in_file(exhibition_master, ".about")).width > 110.0
   for screen in ["Outline", "Plan", "Conversions", "Formats", "Places"] {
     go_to(tab, screen)
     expect not tab.overflows_horizontally(css("html"))
