@@ -1,6 +1,7 @@
 import json
 import test_tabs { BrowserTab, css }
 import ./effect_words
+import ./readings { download_by }
 import ./rules/archive { Archive }
 import ./rules/assessment { Assessment }
 import ./rules/conversion { Conversion }
@@ -11,7 +12,7 @@ import ./rules/quality { Quality }
 import ./rules/workshop { Workshop }
 import ./sample
 import ./sample_ids { cropped_pages, e_book }
-import ./steps { go_to, mark, open, open_page, select }
+import ./steps { ask_to_remove, go_to, mark, open, open_page, store }
 
 with test_tabs
 
@@ -34,7 +35,7 @@ fn many_works(rounds: Int) -> Archive {
 test "a collection of 540 files is assessed in full" {
   set_time_limit(120s)
   tab = open_page()
-  tab.store(:local, "collection", json.encode(many_works(30)))
+  store(tab, json.encode(many_works(30)))
   mark(tab, e_book, "Damaged")
   expect tab.texts(css(".summary > span"))
     == ["540 files", "60 false masters", "91 to remake", "30 that can’t be remade"]
@@ -43,7 +44,7 @@ test "a collection of 540 files is assessed in full" {
 test "5,004 files in three places get their forecasts" {
   set_time_limit(240s)
   tab = open_page()
-  tab.store(:local, "collection", json.encode(many_works(278)))
+  store(tab, json.encode(many_works(278)))
   go_to(tab, "Places")
   expect tab.texts(css(".forecast h4"))
     == ["Rescue list 834", "Lost for good 1,112", "Could be remade 556", "Already replaced 0"]
@@ -52,18 +53,15 @@ test "5,004 files in three places get their forecasts" {
 test "just one of 5,004 files is removed" {
   set_time_limit(240s)
   tab = open_page()
-  tab.store(:local, "collection", json.encode(many_works(278)))
-  select(tab, cropped_pages)
-  tab.click("Remove this file")
+  store(tab, json.encode(many_works(278)))
+  ask_to_remove(tab, cropped_pages)
   tab.click("Remove just this file")
   expect tab.texts(css(".summary > span"))
     == ["5,003 files", "556 false masters", "834 to remake", "278 that can’t be remade"]
 }
 
 fn jobs_in_download(tab: BrowserTab) -> Int {
-  tab.click("Download the plan")
-  plan = tab.downloads().last() else panic("it was just downloaded")
-  plan.text().lines().count(it => it.starts_with("   From "))
+  download_by(tab, "Download the plan").lines().count(it => it.starts_with("   From "))
 }
 
 fn pager_button(list: Str, label: Str) -> Text {
@@ -73,7 +71,7 @@ fn pager_button(list: Str, label: Str) -> Text {
 test "a plan of 2,520 jobs is drawn a part at a time, and downloaded whole" {
   set_time_limit(240s)
   tab = open_page()
-  tab.store(:local, "collection", json.encode(many_works(280)))
+  store(tab, json.encode(many_works(280)))
   go_to(tab, "Formats")
   tab.click("TIFF is obsolete")
   expect tab.texts(css("[data-format=\"1\"]")) == ["1680 to remake, 280 can’t be remade"]
@@ -105,7 +103,7 @@ test "however long the plan, few cards are drawn at once, and its pages have eac
   archive = Archive.of(many.workshop, files) else panic("names break no record")
   plan = plan_for(Assessment.of(archive))
   tab = open_page()
-  tab.store(:local, "collection", json.encode(archive))
+  store(tab, json.encode(archive))
   go_to(tab, "Plan")
   for (list, selector, listed) in [
     ("jobs", ".job h4", plan.jobs.map(it => it.file)),
@@ -122,7 +120,7 @@ test "the plan turns back a page when the last job on its last page is done" {
   tab = open_page()
   many = many_works(26)
   files = many.holdings.filter(it => it.name != "Thumbnails" and it.id != 10)
-  tab.store(:local, "collection", json.encode(Archive.of(many.workshop, files)))
+  store(tab, json.encode(Archive.of(many.workshop, files)))
   go_to(tab, "Plan")
   tab.click(pager_button("jobs", "Page 2"))
   expect tab.texts(css(".job .step-number")) == ["51"]

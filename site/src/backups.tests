@@ -1,12 +1,11 @@
 // A file is copied back from an exact backup, and a backup is remade as its file would be.
 import test_tabs { css }
+import ./readings { download_by, inspected, jobs, names, route }
 import ./sample_ids {
   browsing_images, catalog_image, cropped_pages, e_book, exhibition_master, first_added,
   preservation_master, reading_room_edition, second_added,
 }
-import ./steps {
-  add_copy, back_up, go_to, inspected, jobs, mark, names, open_page, proofread, route, select,
-}
+import ./steps { add_copy, back_up, go_to, mark, open_page, press_on, proofread, select }
 
 with test_tabs
 
@@ -20,12 +19,9 @@ test "a damaged file is copied back from its backup, with no working file" {
 
   go_to(tab, "Plan")
   expect jobs(tab).has("Catalog image: Backup > Verified copy")
-  tab.click("Download the plan")
-  expect tab.downloads()[0]
-    .text()
-    .contains(
-      "Catalog image (Chart of the Sound, 1788): it’s damaged.\n   From Backup: Verified copy.\n"
-    )
+  expect download_by(tab, "Download the plan").contains(
+    "Catalog image (Chart of the Sound, 1788): it’s damaged.\n   From Backup: Verified copy.\n"
+  )
 
   tab.click("Record as done: Catalog image")
   go_to(tab, "Outline")
@@ -45,9 +41,7 @@ test "an exact copy may be above, below or beside the file, past damaged ones" {
   for id in damaged { mark(tab, id, "Damaged") }
   for id in damaged { expect route(tab, id) == "C > Verified copy" }
 
-  go_to(tab, "Conversions")
-  tab.click("Verified copy is available")
-  go_to(tab, "Outline")
+  press_on(tab, "Conversions", "Verified copy is available")
   for id in damaged {
     expect route(tab, id) == "Preservation master > Shrink for the web"
   }

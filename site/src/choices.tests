@@ -1,6 +1,7 @@
 // A form saves what the officer chose, or nothing, though a removed record's id is given out again.
 import json
-import test_tabs { BrowserTab, css, open_tab }
+import test_tabs { BrowserTab, css }
+import ./readings { inspected, names, place_of, problem, saved }
 import ./rules/conversion { Conversion }
 import ./rules/edition { Sort }
 import ./rules/fixtures { archive_of, keeps, made }
@@ -9,30 +10,20 @@ import ./rules/workshop { Format, Place }
 import ./sample
 import ./sample_ids { chart, e_book, first_added, second_added, tide_tables }
 import ./steps {
-  add_conversion, add_copy, add_format, add_place, choose, descendants_too, go_to, inspected, mark,
-  names, open, open_page, place_of, problem, select,
+  add_conversion, add_copy, add_format, add_place, ask_to_remove, begin_copy, begin_edit, choose,
+  descendants_too, go_to, mark, open, open_page, select, store,
 }
 
 with test_tabs
 
-fn begin_copy(tab: BrowserTab, source: Int, name: Str, conversion: Str) {
-  select(tab, source)
-  tab.click("Add a copy")
-  tab.type("Name", name)
-  tab.type("By the conversion", conversion)
-}
-
-fn is_refused(tab: BrowserTab) -> Bool {
-  tab.texts(css("dialog .alert")).any(it => it.contains("has been removed"))
-}
+fn is_refused(tab: BrowserTab) -> Bool { problem(tab).contains("has been removed") }
 
 test "a copy isn't saved under a file that was added in place of its source" {
   set_time_limit(60s)
   (first, second) = (open_page(), open_page())
   add_copy(first, chart, "Staging", "Verified copy")
   begin_copy(first, first_added, "Chart backup", "Verified copy")
-  select(second, first_added)
-  second.click("Remove this file")
+  ask_to_remove(second, first_added)
   second.click("Remove")
   add_copy(second, tide_tables, "Tide staging", "Verified copy")
   first.click("Save")
@@ -127,9 +118,9 @@ test "starting with no files keeps a chosen format, and loading the sample doesn
 
 test "a save by an earlier release, which has no stamps, counts as a new collection" {
   tab = open_page()
-  tab.store(:local, "collection", with_spares())
+  store(tab, with_spares())
   begin_copy(tab, first_added, "Chart backup", "Verified copy")
-  tab.store(:local, "collection", with_spares().replace("Spare", "Tide staging"))
+  store(tab, with_spares().replace("Spare", "Tide staging"))
   tab.click("Save")
   expect is_refused(tab)
 }
@@ -176,8 +167,7 @@ fn begin(tab: BrowserTab, mention: Mention) {
       tab.click("Add a conversion")
     }
     :descendant | :edited_file => {
-      select(tab, if mention == :descendant { chart } else { first_added })
-      tab.click("Edit this file")
+      begin_edit(tab, if mention == :descendant { chart } else { first_added })
       if mention == :descendant { tab.click(descendants_too) }
     }
     :edited_conversion | :edited_format | :edited_place => {
@@ -209,22 +199,15 @@ fn remove_and_add_spare(tab: BrowserTab, sort: Sort) {
     }
     :conversion => add_conversion(tab, "Spare", [])
     :place => add_place(tab, "Spare")
-    :format => {
-      tab.click("Add a format")
-      tab.type("Format’s name", "Spare")
-      tab.click("Save")
-    }
+    :format => add_format(tab, "Spare")
   }
 }
-
-fn saved(tab: BrowserTab) -> Text { tab.stored(:local, "collection") else "" }
 
 // The second tab is in another browser, so that the first only hears how things ended up, as a tab
 // that was asleep would.
 fn tabs_with_spares() -> (BrowserTab, BrowserTab) {
-  (first, second) = (open_page(), open_tab("/", browser: "other"))
-  second.resize(1440, 1400)
-  for tab in [first, second] { tab.store(:local, "collection", with_spares()) }
+  (first, second) = (open_page(), open_page(browser: "other"))
+  for tab in [first, second] { store(tab, with_spares()) }
   (first, second)
 }
 
@@ -240,7 +223,7 @@ test "whatever a form names, Save is refused once that has gone, until it's chos
     remove_and_add_spare(second, mention.sort)
   }
 
-  first.store(:local, "collection", saved(second))
+  store(first, saved(second))
   first.click("Save")
   expect first.count(css("dialog .alert")) == 1 and saved(first) == saved(second)
   expect first.value(mention.name_field) == "Typed"
@@ -263,7 +246,7 @@ test "and it's saved if only other records have gone" {
   (first, second) = tabs_with_spares()
   begin(first, mention)
   remove_and_add_spare(second, if mention.sort == :place { :format } else { :place })
-  first.store(:local, "collection", saved(second))
+  store(first, saved(second))
   first.click("Save")
   expect first.count(css("dialog")) == 0 and saved(first).contains("Typed")
 }
@@ -274,7 +257,7 @@ test "the plan forgets a place that has gone, even if it only hears once a twin 
   go_to(first, "Plan")
   first.type("Place for new copies", "Spare")
   remove_and_add_spare(second, :place)
-  first.store(:local, "collection", saved(second))
+  store(first, saved(second))
   first.click("Record as done: Web images")
   go_to(first, "Outline")
   expect place_of(first, second_added) == "Place not recorded"

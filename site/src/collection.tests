@@ -1,7 +1,8 @@
 import test_tabs { BrowserTab, css, role, wait }
+import ./readings { download_collection, names, saved, status }
 import ./rules/opening { read_archive }
 import ./sample_ids { cropped_pages, e_book, herbal, vault_copy }
-import ./steps { choose, mark, names, open_page, status }
+import ./steps { mark, open_page, store }
 
 with test_tabs
 
@@ -36,8 +37,8 @@ test "two tabs keep each other's changes, and neither can undo the other's" {
 test "a save that this tab hasn't heard of isn't overwritten" {
   tab = open_page()
   mark(tab, e_book, "Damaged")
-  theirs = (tab.stored(:local, "collection") else "").replace("E-book", "Their e-book")
-  tab.store(:local, "collection", theirs, is_heard: false)
+  theirs = saved(tab).replace("E-book", "Their e-book")
+  store(tab, theirs, is_heard: false)
   mark(tab, cropped_pages, "Damaged")
   expect tab.has_text(css(".toast"), "wasn’t made")
   tab.reload()
@@ -47,10 +48,10 @@ test "a save that this tab hasn't heard of isn't overwritten" {
 test "Undo doesn't overwrite a save that this tab hasn't heard of" {
   tab = open_page()
   mark(tab, e_book, "Damaged")
-  theirs = (tab.stored(:local, "collection") else "").replace("E-book", "Their e-book")
-  tab.store(:local, "collection", theirs, is_heard: false)
+  theirs = saved(tab).replace("E-book", "Their e-book")
+  store(tab, theirs, is_heard: false)
   tab.click("Undo")
-  expect tab.stored(:local, "collection") == theirs
+  expect saved(tab) == theirs
   expect names(tab).has("Their e-book") and tab.is_disabled("Undo") and tab.is_disabled("Redo")
 }
 
@@ -88,8 +89,7 @@ test "a change that couldn't be saved is in the download, and the warning can't 
   tab = open_page()
   tab.set_storage_full(true)
   mark(tab, e_book, "Damaged")
-  choose(tab, "Download the collection")
-  expect read_archive(tab.downloads()[0].text())?.find(e_book)?.condition == :damaged
+  expect read_archive(download_collection(tab))?.find(e_book)?.condition == :damaged
   mark(tab, cropped_pages, "Damaged")
   wait(10m)
   expect warns_of_failed_save(tab) and tab.count("Dismiss") == 0
@@ -110,14 +110,14 @@ test "a tab whose save failed doesn't erase what another has saved since" {
 
 test "a saved collection that can't be read is reported" {
   tab = open_page()
-  tab.store(:local, "collection", "\{")
+  store(tab, "\{")
   tab.reload()
   expect tab.has_text(css(".alert"), "couldn’t be read") and names(tab).size == 18
 }
 
 test "a saved collection that can't be read is set aside by the next save, and not erased" {
   tab = open_page()
-  tab.store(:local, "collection", "\{")
+  store(tab, "\{")
   tab.reload()
   mark(tab, e_book, "Damaged")
   expect tab.stored(:local, "collection.unread") == "\{" and tab.count(css(".alert")) == 0

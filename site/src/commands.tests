@@ -1,6 +1,7 @@
 import test_tabs { css }
+import ./readings { inspected, status }
 import ./sample_ids { e_book }
-import ./steps { go_to, inspected, mark, open_page, status }
+import ./steps { go_to, mark, open_page }
 
 with test_tabs
 

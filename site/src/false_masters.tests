@@ -1,11 +1,10 @@
 // The plan avoids making a false master where it can, and warns where it can't.
 import test_tabs { BrowserTab, css }
+import ./readings { download_by, in_file, jobs, route, status }
 import ./sample_ids {
   exhibition_master, first_added, herbal, preservation_master, second_added, vault_copy,
 }
-import ./steps {
-  add_conversion, add_copy, go_to, in_file, jobs, mark, open_page, put_in, route, status,
-}
+import ./steps { add_conversion, add_copy, go_to, mark, open_page, put_in }
 
 with test_tabs
 
@@ -14,9 +13,7 @@ with test_tabs
 fn warnings(tab: BrowserTab) -> List<Text> {
   warned = tab.texts(css(".job:has(.false-master) h4"))
   shown = tab.texts(css(".job .false-master"))
-  tab.click("Download the plan")
-  lines =
-    (tab.downloads().last() else panic("it was just downloaded")).text().lines().map(it => Text(it))
+  lines = download_by(tab, "Download the plan").lines().map(it => Text(it))
   positions = List.filled_by(lines.size, at => at).filter(at => lines[at].contains("false master"))
   expect positions.map(at => Text(lines[at].trim())) == shown
   for number, at in positions { expect lines[at - 3].contains(". {warned[number]}") }

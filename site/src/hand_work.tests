@@ -1,9 +1,10 @@
 // A file can have hand work on several of its parts, and each is a correction of its own.
 import test_tabs { BrowserTab }
+import ./readings { inspected, route, status }
 import ./sample_ids { catalog_image, e_book, first_added, proofread_text, reading_copy }
 import ./steps {
-  add_copy, go_to, inspected, mark, open, open_page, proofread, reopen_from_download, retouched,
-  route, select, status, toggle_hand_work,
+  add_copy, begin_edit, mark, open, open_page, press_on, proofread, reopen_from_download, retouched,
+  select, store, toggle_hand_work,
 }
 
 with test_tabs
@@ -13,8 +14,7 @@ with test_tabs
 const one_kind_of_work: [u8] = embed "golden/one_kind_of_work.json"
 
 fn record(tab: BrowserTab, id: Int, hand_work: Str, part: Str, note: Str) {
-  select(tab, id)
-  tab.click("Edit this file")
+  begin_edit(tab, id)
   tab.click(hand_work)
   tab.type("What was done to the {part}", note)
   tab.click("Save")
@@ -51,9 +51,7 @@ fn expect_both_kinds(tab: BrowserTab) {
 test "each kind is passed on by itself, and outlasts a reload and a download" {
   set_time_limit(60s)
   tab = open_page()
-  go_to(tab, "Conversions")
-  tab.click("Rasterize pages is available")
-  go_to(tab, "Outline")
+  press_on(tab, "Conversions", "Rasterize pages is available")
   record(tab, reading_copy, retouched, "image", "Stains removed")
   add_copy(tab, reading_copy, "Flattened", "Rasterize pages")
   expect status(tab, reading_copy) == "Replaceable"
@@ -109,7 +107,7 @@ fn expect_old_work(tab: BrowserTab) {
 test "an older saved collection has its hand work and waivers, and keeps them when it's saved" {
   set_time_limit(60s)
   tab = open_page()
-  tab.store(:local, "collection", one_kind_of_work.utf8_lossy())
+  store(tab, one_kind_of_work.utf8_lossy())
   tab.reload()
   expect_old_work(tab)
   mark(tab, reading_copy, "Damaged")

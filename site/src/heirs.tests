@@ -1,21 +1,10 @@
 // What the page says of a replaced file when its heir is damaged, unreadable or poorer.
 import test_tabs { BrowserTab, css }
+import ./readings { inspected, jobs, names, status }
 import ./sample_ids { cropped_pages, first_added, herbal, second_added, vault_copy }
-import ./steps { go_to, inspected, jobs, mark, names, open_page, select, status }
+import ./steps { go_to, mark, open_page, press_on, select, with_vault_copy_remade }
 
 with test_tabs
-
-fn set_standing(tab: BrowserTab, choice: Str) {
-  go_to(tab, "Formats")
-  tab.click(choice)
-  go_to(tab, "Outline")
-}
-
-fn press_in_plan(tab: BrowserTab, button: Str) {
-  go_to(tab, "Plan")
-  tab.click(button)
-  go_to(tab, "Outline")
-}
 
 // Returns the files in the plan whose names begin as Vault copy's does.
 fn planned(tab: BrowserTab) -> List<Text> {
@@ -23,14 +12,6 @@ fn planned(tab: BrowserTab) -> List<Text> {
   listed = tab.texts(css(".lists h4")).filter(it => it.starts_with("Vault copy"))
   go_to(tab, "Outline")
   listed
-}
-
-fn with_vault_copy_remade() -> BrowserTab {
-  tab = open_page()
-  set_standing(tab, "JPEG 2000 is obsolete")
-  press_in_plan(tab, "Record as done: Vault copy")
-  expect status(tab, vault_copy) == "Replaced"
-  tab
 }
 
 fn with_vault_copy_the_last() -> BrowserTab {
@@ -67,9 +48,9 @@ test "a replaced file is still needed while its heir is damaged" {
 test "and while its heir can't be read, but not if that's only obsolete" {
   set_time_limit(60s)
   tab = with_vault_copy_remade()
-  set_standing(tab, "TIFF is obsolete")
+  press_on(tab, "Formats", "TIFF is obsolete")
   expect status(tab, vault_copy) == "Replaced"
-  set_standing(tab, "TIFF is unreadable")
+  press_on(tab, "Formats", "TIFF is unreadable")
   expect status(tab, vault_copy) == "Still needed"
   mark(tab, first_added, "Damaged")
   select(tab, vault_copy)
@@ -82,12 +63,12 @@ test "and while its heir can't be read, but not if that's only obsolete" {
 test "a file is back in the plan when its heir holds less than it requires" {
   set_time_limit(60s)
   tab = with_vault_copy_the_last()
-  set_standing(tab, "JPEG 2000 is unreadable")
+  press_on(tab, "Formats", "JPEG 2000 is unreadable")
   go_to(tab, "Plan")
   tab.click("Settle for the nearest: Vault copy (remade)")
   expect jobs(tab).has("Vault copy (remade): Exhibition master > Verified copy")
   expect tab.texts(css(".job:has(.false-master) h4")).has("Vault copy (remade)")
-  press_in_plan(tab, "Record as done: Vault copy (remade)")
+  press_on(tab, "Plan", "Record as done: Vault copy (remade)")
   expect status(tab, first_added) == "Replaced" and status(tab, vault_copy) == "Can’t be remade"
 
   go_to(tab, "Plan")
@@ -96,7 +77,7 @@ test "a file is back in the plan when its heir holds less than it requires" {
       and it.contains("It needs 600 ppi, and the nearest route gives 150 ppi.")
   )
 
-  press_in_plan(tab, "Settle for the nearest: Vault copy")
+  press_on(tab, "Plan", "Settle for the nearest: Vault copy")
   expect status(tab, vault_copy) == "Replaced" and planned(tab).is_empty()
 }
 
@@ -104,9 +85,9 @@ test "a file that's remade twice stays replaced, and its two new copies have one
   set_time_limit(60s)
   tab = open_page()
   mark(tab, herbal, "Damaged")
-  press_in_plan(tab, "Record as done: Ashcombe Herbal, 1597")
+  press_on(tab, "Plan", "Record as done: Ashcombe Herbal, 1597")
   mark(tab, first_added, "Damaged")
-  press_in_plan(tab, "Record as done: Ashcombe Herbal, 1597 (remade)")
+  press_on(tab, "Plan", "Record as done: Ashcombe Herbal, 1597 (remade)")
   expect names(tab).count(it => it == "Ashcombe Herbal, 1597 (remade)") == 2
   expect [herbal, first_added, second_added].map(id => status(tab, id))
     == ["Replaced", "Replaced", "Replaceable"]

@@ -1,6 +1,7 @@
 // A form or a question can stay open while another tab changes what it's about.
 import json
 import test_tabs { BrowserTab, css }
+import ./readings { names, saved, status }
 import ./rules/archive { Archive }
 import ./rules/conversion { Conversion }
 import ./rules/edition { Edition }
@@ -11,7 +12,8 @@ import ./rules/workshop { Format, Place }
 import ./sample
 import ./sample_ids { cropped_pages, first_added, reading_copy, reading_room_edition }
 import ./steps {
-  add_copy, choose, go_to, names, open_page, retouched, select, status, toggle_hand_work,
+  add_copy, ask_to_remove, begin_edit, choose, go_to, open_page, retouched, select, store,
+  toggle_hand_work,
 }
 
 with test_tabs
@@ -19,8 +21,7 @@ with test_tabs
 test "renaming a file doesn't erase hand work that another tab has recorded since" {
   set_time_limit(60s)
   (first, second) = (open_page(), open_page())
-  select(first, cropped_pages)
-  first.click("Edit this file")
+  begin_edit(first, cropped_pages)
   first.type("Name", "Trimmed pages")
   toggle_hand_work(second, cropped_pages, retouched)
   first.click("Save")
@@ -45,8 +46,7 @@ test "renaming a conversion doesn't switch it on again after another tab has swi
 test "removing a file doesn't take a copy that another tab added after the question was asked" {
   set_time_limit(60s)
   (first, second) = (open_page(), open_page())
-  select(first, reading_copy)
-  first.click("Remove this file")
+  ask_to_remove(first, reading_copy)
   add_copy(second, reading_copy, "Second copy", "Verified copy")
   first.click("Remove")
   expect names(second).has("Second copy")
@@ -139,11 +139,11 @@ test "whatever another tab changes is still there after Save, Remove or Replace"
   waiting = each(Waiting.all)
   (tab, start) = (open_page(), Edition.of(sample.collection(), 0))
   for theirs in changes_under(waiting) {
-    tab.store(:local, "collection", json.encode(start))
+    store(tab, json.encode(start))
     begin(tab, waiting)
-    tab.store(:local, "collection", json.encode(start.edited_to(theirs, 1)))
+    store(tab, json.encode(start.edited_to(theirs, 1)))
     tab.click(waiting.button)
-    expect json.try_decode<Archive>(tab.stored(:local, "collection") else "") == theirs
+    expect json.try_decode<Archive>(saved(tab)) == theirs
     if tab.count(css("dialog")) > 0 { tab.press("escape") }
   }
 }

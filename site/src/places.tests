@@ -1,12 +1,13 @@
 // Recording where each file is kept.
 import test_tabs { BrowserTab, css }
+import ./readings { inspected, jobs, place_of, statuses }
 import ./sample_ids {
   cropped_pages, e_book, exhibition_master, first_added, gazette, page_images, reading_copy,
   second_added, third_added, vault_copy, web_images,
 }
 import ./steps {
-  add_copy, add_place, descendants_too, go_to, inspected, jobs, mark, no_place, open, open_page,
-  place_of, put_in, reopen_from_download, select, statuses,
+  add_copy, add_place, begin_edit, descendants_too, go_to, mark, no_place, open, open_page, put_in,
+  reopen_from_download, select,
 }
 
 with test_tabs
@@ -123,8 +124,7 @@ test "a file's form is refused if another tab has removed its place" {
 test "a descendant isn't placed if another tab added it after the box was ticked" {
   set_time_limit(60s)
   (first, second) = (open_page(), open_page())
-  select(first, page_images)
-  first.click("Edit this file")
+  begin_edit(first, page_images)
   first.click(descendants_too)
   add_copy(second, reading_copy, "Second copy", "Verified copy")
   first.click("Save")

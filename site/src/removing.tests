@@ -1,37 +1,27 @@
 // Removing just one file, and keeping its copies.
 import test_tabs { BrowserTab, css, wait }
+import ./readings {
+  download_collection, inspected, names, place_of, route, saved, status, statuses,
+}
 import ./rules/opening { read_archive }
 import ./sample_ids {
   catalog_image, chart, cropped_pages, e_book, first_added, herbal, proofread_text, restored_chart,
   second_added, third_added, tide_tables, vault_copy, web_images,
 }
-import ./steps {
-  add_copy, choose, go_to, inspected, mark, names, open_page, place_of, put_in, route, select,
-  status, statuses,
-}
+import ./steps { add_copy, ask_to_remove, go_to, mark, open_page, press_on, put_in, select }
 
 with test_tabs
 
 const just_this_file = "Remove just this file"
 
-fn ask(tab: BrowserTab, id: Int) {
-  select(tab, id)
-  tab.click("Remove this file")
-}
-
 fn remove_just(tab: BrowserTab, id: Int) {
-  ask(tab, id)
+  ask_to_remove(tab, id)
   tab.click(just_this_file)
 }
 
 fn copies_of(tab: BrowserTab, id: Int) -> List<Text> {
-  saved = read_archive(tab.stored(:local, "collection") else "") else panic("it's been saved")
-  saved.holdings.filter(it => it.source() == id).map(it => it.name)
-}
-
-fn downloaded(tab: BrowserTab) -> Text {
-  choose(tab, "Download the collection")
-  (tab.downloads().last() else panic("it's been downloaded")).text()
+  archive = read_archive(saved(tab)) else panic("it's been saved")
+  archive.holdings.filter(it => it.source() == id).map(it => it.name)
 }
 
 test "a staging copy goes, and its copy moves up with its place and its own copy" {
@@ -43,7 +33,7 @@ test "a staging copy goes, and its copy moves up with its place and its own copy
   put_in(tab, web_chart, "Web server")
   add_copy(tab, web_chart, "Small chart", "Make thumbnails")
   mark(tab, staging, "Not kept")
-  ask(tab, staging)
+  ask_to_remove(tab, staging)
   expect tab.texts(css("dialog p")) == [
     "This also removes the 2 copies descended from it. If only this file is gone, mark it “Not kept” instead.",
     "Or remove just this file, which moves its 1 direct copy up under “Chart of the Sound, 1788”.",
@@ -106,16 +96,16 @@ test "the other files keep their records and their statuses" {
 test "one undo puts everything back, and one redo removes the file again" {
   set_time_limit(60s)
   tab = with_less_required()
-  before = downloaded(tab)
+  before = download_collection(tab)
   remove_just(tab, cropped_pages)
-  after = downloaded(tab)
+  after = download_collection(tab)
   tab.click("Undo")
-  expect downloaded(tab) == before and before != after
+  expect download_collection(tab) == before and before != after
   tab.click("Redo")
-  ask(tab, web_images)
+  ask_to_remove(tab, web_images)
   tab.press("ctrl+z")
   tab.click("Cancel")
-  expect downloaded(tab) == after
+  expect download_collection(tab) == after
 }
 
 test "a removed file is no longer a source" {
@@ -144,9 +134,7 @@ test "a file stays replaced when the backup that it was remade from is removed" 
   tab = open_page()
   add_copy(tab, catalog_image, "Backup", "Verified copy")
   mark(tab, catalog_image, "Damaged")
-  go_to(tab, "Plan")
-  tab.click("Record as done: Catalog image")
-  go_to(tab, "Outline")
+  press_on(tab, "Plan", "Record as done: Catalog image")
   remove_just(tab, backup)
   expect copies_of(tab, catalog_image) == ["Catalog image (remade)"]
   expect status(tab, remade) == "Irreplaceable" and status(tab, catalog_image) == "Replaced"
@@ -155,17 +143,17 @@ test "a file stays replaced when the backup that it was remade from is removed" 
 test "only a copy with copies is offered the choice, and its other answers do as they did" {
   set_time_limit(60s)
   tab = open_page()
-  before = downloaded(tab)
+  before = download_collection(tab)
   for id in [herbal, e_book, cropped_pages] {
-    ask(tab, id)
+    ask_to_remove(tab, id)
     expect tab.is_visible(just_this_file) == (id == cropped_pages) and tab.is_focused("Cancel")
     tab.click("Cancel")
   }
 
-  ask(tab, cropped_pages)
+  ask_to_remove(tab, cropped_pages)
   tab.press("escape")
-  expect downloaded(tab) == before and tab.is_disabled("Undo")
-  ask(tab, cropped_pages)
+  expect download_collection(tab) == before and tab.is_disabled("Undo")
+  ask_to_remove(tab, cropped_pages)
   tab.click("Remove")
   expect tab.has_text(css(".summary"), "12 files")
 }
@@ -174,7 +162,7 @@ test "a file stays if its copies would seem to be what they aren't, and the page
   set_time_limit(60s)
   tab = open_page()
   add_copy(tab, vault_copy, "Spare", "Verified copy")
-  before = downloaded(tab)
+  before = download_collection(tab)
   for (id, name, why) in [
     (
       web_images,
@@ -198,7 +186,7 @@ test "a file stays if its copies would seem to be what they aren't, and the page
   }
 
   wait(20s)
-  expect downloaded(tab) == before and status(tab, catalog_image) == "Irreplaceable"
+  expect download_collection(tab) == before and status(tab, catalog_image) == "Irreplaceable"
   tab.click("Undo")
   expect names(tab).size == 18
 }
@@ -206,8 +194,8 @@ test "a file stays if its copies would seem to be what they aren't, and the page
 test "a question is refused if another tab has removed the files that it names" {
   set_time_limit(60s)
   (first, second) = (open_page(), open_page())
-  ask(first, cropped_pages)
-  ask(second, herbal)
+  ask_to_remove(first, cropped_pages)
+  ask_to_remove(second, herbal)
   second.click("Remove")
   first.click(just_this_file)
   expect first.has_text(css(".toasts"), "Another tab has changed the collection")

@@ -1,10 +1,8 @@
 // What the page says when a new copy would carry retouching that the file itself doesn't.
 import test_tabs { BrowserTab, css }
+import ./readings { download_by, inspected, jobs, route, status }
 import ./sample_ids { chart, cropped_pages, first_added, herbal, second_added, vault_copy }
-import ./steps {
-  add_copy, go_to, inspected, jobs, mark, open_page, retouched, route, select, status,
-  toggle_hand_work,
-}
+import ./steps { add_copy, go_to, mark, open_page, press_on, retouched, select, toggle_hand_work }
 
 with test_tabs
 
@@ -29,19 +27,16 @@ test "settling accepts the retouching, and the plan then says whose it is" {
   mark(tab, chart, "Damaged")
   go_to(tab, "Plan")
   expect tab.texts(css(".losses h4")) == ["Chart of the Sound, 1788", "Restored chart"]
-  tab.click("Download the plan")
-  expect tab.downloads()[0]
-    .text()
-    .contains(
-      "1788: it’s damaged.\n  The nearest route would bring in the retouching done in Cleaned chart.\n"
-    )
+  expect download_by(tab, "Download the plan").contains(
+    "1788: it’s damaged.\n  The nearest route would bring in the retouching done in Cleaned chart.\n"
+  )
 
   tab.click("Settle for the nearest: Chart of the Sound, 1788")
   expect jobs(tab)[1] == "Chart of the Sound, 1788: Cleaned chart > Verified copy"
   warning = "The new copy would carry the retouching done in Cleaned chart."
   expect tab.texts(css(".outcome"))[1] == "{warning} Masters come before other copies."
-  tab.click("Download the plan")
-  expect tab.downloads()[1].text().contains("From Cleaned chart: Verified copy.\n   {warning}\n")
+  expect download_by(tab, "Download the plan")
+    .contains("From Cleaned chart: Verified copy.\n   {warning}\n")
 
   tab.click("Record as done: Chart of the Sound, 1788")
   go_to(tab, "Outline")
@@ -83,9 +78,7 @@ test "waiving a file's own corrections doesn't accept another's retouching" {
 test "a replacement stops counting once it's known to inherit retouching" {
   tab = open_page()
   mark(tab, herbal, "Damaged")
-  go_to(tab, "Plan")
-  tab.click("Record as done: Ashcombe Herbal, 1597")
-  go_to(tab, "Outline")
+  press_on(tab, "Plan", "Record as done: Ashcombe Herbal, 1597")
   expect status(tab, herbal) == "Replaced"
   toggle_hand_work(tab, vault_copy, retouched)
   expect status(tab, herbal) == "Can’t be remade"

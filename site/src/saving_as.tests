@@ -1,10 +1,8 @@
 // A conversion that "only saves as" a level writes just that level, whatever it's given.
 import test_tabs { BrowserTab }
+import ./readings { in_file, inspected, readings, route, status }
 import ./sample_ids { chart, first_added, herbal, preservation_master }
-import ./steps {
-  add_conversion, add_copy, go_to, in_file, inspected, mark, open_page, readings, route, select,
-  status,
-}
+import ./steps { add_conversion, add_copy, begin_copy, mark, open_page, press_on, select }
 
 with test_tabs
 
@@ -25,10 +23,7 @@ fn color_of(tab: BrowserTab, id: Int) -> List<Text> {
 test "a source that holds more is reduced, and that's a loss like any other" {
   set_time_limit(60s)
   tab = with_export()
-  select(tab, chart)
-  tab.click("Add a copy")
-  tab.type("Name", "Chart export")
-  tab.type("By the conversion", "Export as TIFF")
+  begin_copy(tab, chart, "Chart export", "Export as TIFF")
   tab.click("The library treats this as a master")
   tab.click("Save")
   expect color_of(tab, first_added) == ["24-bit color", "Down from 48-bit color at Chart export"]
@@ -55,9 +50,7 @@ test "upscaling still leaves a sharper source as it is" {
 test "no job counts on such a conversion for more than its level" {
   set_time_limit(60s)
   tab = with_export()
-  go_to(tab, "Conversions")
-  tab.click("Unpack to TIFF is available")
-  go_to(tab, "Outline")
+  press_on(tab, "Conversions", "Unpack to TIFF is available")
   mark(tab, herbal, "Damaged")
   expect status(tab, herbal) == "Can’t be remade"
   expect inspected(tab, ".obstacles p")

@@ -1,10 +1,11 @@
 // Undo has two limits, and the officer hears of them before relying on it.
 import json
 import test_tabs { BrowserTab, css, wait }
+import ./readings { download_by, names }
 import ./rules/opening { read_archive }
 import ./sample
 import ./sample_ids { cropped_pages, e_book, reading_copy }
-import ./steps { add_copy, choose, go_to, mark, names, open, open_page }
+import ./steps { add_copy, choose, go_to, mark, open, open_page, store }
 
 with test_tabs
 
@@ -26,8 +27,7 @@ test "the question gives Undo's limits, and the collection can be downloaded fir
   tab = with_a_file_added()
   choose(tab, "Load the sample")
   expect tab.texts(css("dialog p")) == [limits]
-  tab.click("Download it first")
-  expect read_archive(tab.downloads()[0].text())?.holdings.size == 19
+  expect read_archive(download_by(tab, "Download it first"))?.holdings.size == 19
   tab.click("Replace")
   expect names(tab).size == 18
 }
@@ -57,11 +57,11 @@ test "each question that replaces the collection has the limits, and stays open 
   replacing = each(Replacing.all)
   tab = with_a_file_added()
   ask(tab, replacing)
-  tab.click("Download it first")
+  downloaded = download_by(tab, "Download it first")
   expect tab.texts(css("dialog p")) == [limits] and names(tab).size == 19
   tab.click("Replace")
   expect not names(tab).has("Second copy")
-  open(tab, tab.downloads()[0].text())
+  open(tab, downloaded)
   tab.click("Replace")
   expect names(tab).has("Second copy")
 }
@@ -101,7 +101,7 @@ test "however another tab takes Undo away, one notice says so, and stays" {
     }
     :unheard | :unheard_after_two => {
       if theirs == :unheard_after_two { mark(first, cropped_pages, "Damaged") }
-      first.store(:local, "collection", json.encode(sample.collection()), is_heard: false)
+      store(first, json.encode(sample.collection()), is_heard: false)
       first.click("Undo")
     }
   }

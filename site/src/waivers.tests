@@ -1,9 +1,9 @@
 // What the page says of hand corrections that came after a waiver.
 import test_tabs { BrowserTab, css }
+import ./readings { inspected, status }
 import ./sample_ids { catalog_image, chart, first_added, proofread_text, restored_chart }
 import ./steps {
-  go_to, inspected, open, open_page, reopen_from_download, retouched, select, status,
-  toggle_hand_work,
+  go_to, open, open_page, reopen_from_download, retouched, select, store, toggle_hand_work,
 }
 
 with test_tabs
@@ -94,7 +94,7 @@ fn expect_old_waivers(tab: BrowserTab) {
 
 test "a waiver in an old saved collection covers just what its file carries then" {
   tab = open_page()
-  tab.store(:local, "collection", flag_waivers.utf8_lossy())
+  store(tab, flag_waivers.utf8_lossy())
   tab.reload()
   expect_old_waivers(tab)
 }

@@ -1,6 +1,7 @@
 // Naming and removing conversions, formats and places, which their three screens have in common.
 import test_tabs { css }
-import ./steps { add_format, add_place, go_to, open_page, problem }
+import ./readings { problem, saved }
+import ./steps { add_format, add_place, go_to, open_page }
 
 with test_tabs
 
@@ -17,7 +18,7 @@ test "a name is trimmed, and only has to differ from the others of its sort" {
   tab.click("Save")
   add_place(tab, "TIFF")
   expect tab.texts(css("tbody .link")) == ["Main store", "TAPE VAULT", "Web server", "TIFF"]
-  expect (tab.stored(:local, "collection") else "").contains(`"TAPE VAULT"`)
+  expect saved(tab).contains(`"TAPE VAULT"`)
 
   go_to(tab, "Conversions")
   tab.click("Add a conversion")

@@ -1,19 +1,20 @@
 import json
 import test_tabs { BrowserTab, css }
+import ../readings { download_collection, names, status }
 import ../sample
 import ../sample_ids { e_book }
-import ../steps { choose, go_to, mark, names, open, open_page, status }
+import ../steps { choose, go_to, mark, open, open_page }
 
 with test_tabs
 
 test "a downloaded collection opens again as it was" {
   tab = open_page()
   mark(tab, e_book, "Damaged")
-  choose(tab, "Download the collection")
+  downloaded = download_collection(tab)
   choose(tab, "Load the sample")
   tab.click("Replace")
   expect status(tab, e_book) == "Replaceable"
-  open(tab, tab.downloads()[0].text())
+  open(tab, downloaded)
   expect tab.has_text(css("dialog"), "18 files")
   tab.click("Replace")
   expect status(tab, e_book) == "To remake"
@@ -21,8 +22,7 @@ test "a downloaded collection opens again as it was" {
 
 test "a file in which a copy descends from itself is refused" {
   tab = open_page()
-  choose(tab, "Download the collection")
-  open(tab, tab.downloads()[0].text().replace(`"source": 3`, `"source": 5`))
+  open(tab, download_collection(tab).replace(`"source": 3`, `"source": 5`))
   expect tab.has_text(css(".toasts"), "nothing has changed") and tab.is_disabled("Undo")
 }
 

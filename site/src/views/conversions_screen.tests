@@ -1,9 +1,10 @@
 import test_tabs { css }
+import ../readings { inspected, jobs, readings, status }
 import ../sample_ids {
   exhibition_master, herbal, page_images, proofread_text, reading_room_edition, restored_chart,
   vault_copy,
 }
-import ../steps { go_to, inspected, jobs, open_page, readings, select, status }
+import ../steps { go_to, open_page, select }
 
 with test_tabs
 

@@ -1,11 +1,10 @@
 import test_tabs { BrowserTab, css }
+import ../readings { in_file, inspected, names, readings, status }
 import ../sample_ids {
   browsing_images, catalog_image, cropped_pages, e_book, exhibition_master, first_added, gazette,
   herbal, proofread_text, restored_chart, tide_tables, web_images,
 }
-import ../steps {
-  in_file, inspected, names, open_page, proofread, readings, retouched, select, status,
-}
+import ../steps { ask_to_remove, begin_copy, begin_edit, open_page, proofread, retouched, select }
 
 with test_tabs
 
@@ -77,18 +76,14 @@ test "the form warns of a false master before it's saved" {
 
 test "a faithful copy saves hand corrections from being irreplaceable" {
   tab = open_page()
-  select(tab, proofread_text)
-  tab.click("Add a copy")
-  tab.type("Name", "Second copy")
-  tab.type("By the conversion", "Verified copy")
+  begin_copy(tab, proofread_text, "Second copy", "Verified copy")
   tab.double_click("Save")
   expect names(tab).size == 19 and status(tab, proofread_text) == "Replaceable"
 }
 
 test "hand work is carried down, and an edit leaves a file's condition alone" {
   tab = open_page()
-  select(tab, web_images)
-  tab.click("Edit this file")
+  begin_edit(tab, web_images)
   tab.click("The image was retouched")
   tab.type("What was done to the image", "Foxing removed")
   tab.click("Save")
@@ -103,8 +98,7 @@ test "hand work is carried down, and an edit leaves a file's condition alone" {
 
 test "a file can't be made from its own copies, or by a conversion that can't read its source" {
   tab = open_page()
-  select(tab, web_images)
-  tab.click("Edit this file")
+  begin_edit(tab, web_images)
   offered = tab.texts(css("dialog option")).filter(it => it.contains("Ashcombe"))
   expect offered.map(it => Text(it.cut_text(" (").0))
     == ["Ashcombe Herbal, 1597", "Vault copy", "Cropped pages", "Proofread text", "E-book"]
@@ -115,8 +109,7 @@ test "a file can't be made from its own copies, or by a conversion that can't re
 
 test "removing a file asks first, takes its copies, and can be undone" {
   tab = open_page()
-  select(tab, web_images)
-  tab.click("Remove this file")
+  ask_to_remove(tab, web_images)
   expect tab.has_text(css("dialog"), "the 2 copies descended from it")
   tab.click("Cancel")
   expect names(tab).size == 18
@@ -169,8 +162,7 @@ test "a format can be added on the way to adding an original" {
 test "saving a form that wasn't touched changes nothing" {
   tab = open_page()
   for id in [proofread_text, gazette, restored_chart, tide_tables] {
-    select(tab, id)
-    tab.click("Edit this file")
+    begin_edit(tab, id)
     tab.click("Save")
     expect tab.is_disabled("Undo")
   }
@@ -179,8 +171,7 @@ test "saving a form that wasn't touched changes nothing" {
 const nothing = "Nothing: it’s an original"
 
 fn make_original(tab: BrowserTab, id: Int) {
-  select(tab, id)
-  tab.click("Edit this file")
+  begin_edit(tab, id)
   tab.type("Made from", nothing)
 }
 
@@ -235,8 +226,7 @@ test "a copy that's moved out to the top starts the same way" {
 
 test "going back to a source leaves inherited work with the file that it was done on" {
   tab = open_page()
-  select(tab, catalog_image)
-  tab.click("Edit this file")
+  begin_edit(tab, catalog_image)
   tab.click(retouched)
   tab.type("What was done to the image", "Sharpened")
   tab.type("Made from", nothing)

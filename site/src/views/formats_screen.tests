@@ -1,6 +1,7 @@
 import test_tabs { css }
+import ../readings { inspected, jobs, status }
 import ../sample_ids { reading_room_edition }
-import ../steps { go_to, inspected, jobs, open_page, select, status }
+import ../steps { go_to, open_page, press_on, select }
 
 with test_tabs
 
@@ -29,9 +30,7 @@ test "marking a format obsolete plans a move to its successor, from the best sou
 
 test "a file in an unreadable format can't be moved out of it" {
   tab = open_page()
-  go_to(tab, "Formats")
-  tab.click("DjVu is unreadable")
-  go_to(tab, "Outline")
+  press_on(tab, "Formats", "DjVu is unreadable")
   expect status(tab, reading_room_edition) == "Can’t be remade"
 }
 

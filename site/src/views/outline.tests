@@ -1,9 +1,10 @@
 import test_tabs { BrowserTab, css }
+import ../readings { in_file, inspected, names, readings, status }
 import ../sample_ids {
   catalog_image, exhibition_master, gazette, herbal, reading_copy, thumbnails, vault_copy,
   web_images,
 }
-import ../steps { go_to, in_file, inspected, names, open_page, readings, select, status }
+import ../steps { begin_edit, go_to, open_page, select }
 
 with test_tabs
 
@@ -82,8 +83,7 @@ test "the keys put copies in order, and that changes no source" {
 
 test "an edit that leaves a later copy's record in doubt says so" {
   tab = open_page()
-  select(tab, web_images)
-  tab.click("Edit this file")
+  begin_edit(tab, web_images)
   tab.type("By the conversion", "Pack without loss")
   tab.click("Save")
   select(tab, thumbnails)
@@ -106,8 +106,7 @@ test "a closed branch stays closed, until a file in it is asked for" {
 test "rows show which copies carry hand corrections, and which have lost them" {
   tab = open_page()
   expect tab.texts(css(".file:has(.inherited) .name")) == ["E-book", "Catalog image"]
-  select(tab, catalog_image)
-  tab.click("Edit this file")
+  begin_edit(tab, catalog_image)
   tab.type("By the conversion", "Recognize text")
   tab.click("Save")
   expect tab.texts(in_file(catalog_image, ".tag")) == ["Corrections lost"]

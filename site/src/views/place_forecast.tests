@@ -1,11 +1,12 @@
 import test_tabs { BrowserTab, css }
+import ../readings { download_by, in_file, inspected, status, statuses }
 import ../sample_ids {
   browsing_images, chart, cropped_pages, e_book, exhibition_master, first_added, herbal,
   page_images, preservation_master, proofread_text, reading_copy, restored_chart, vault_copy,
 }
 import ../steps {
-  add_place, back_up, go_to, in_file, inspected, mark, no_place, open_page, put_in, select, status,
-  statuses,
+  add_place, back_up, go_to, mark, no_place, open_page, put_in, select, show_forecast,
+  with_vault_copy_remade,
 }
 
 with test_tabs
@@ -13,11 +14,6 @@ with test_tabs
 const herbal_name = "Ashcombe Herbal, 1597"
 const chart_name = "Chart of the Sound, 1788"
 const tide_tables_name = "Tide Tables, 2004"
-
-fn show(tab: BrowserTab, place: Str) {
-  go_to(tab, "Places")
-  tab.click(css("tbody .link", text: place))
-}
 
 fn listed(tab: BrowserTab, heading: Heading) -> List<Text> {
   tab.texts(css("[data-list={heading.name}] .title button"))
@@ -27,7 +23,7 @@ fn notes(tab: BrowserTab, id: Int) -> List<Text> { tab.texts(css("[data-listed=\
 
 test "Main store's forecast loses two files that each rely on the other" {
   tab = open_page()
-  show(tab, "Main store")
+  show_forecast(tab, "Main store")
   expect listed(tab, :lost)
     == ["Proofread text", "Browsing images", "Preservation master", "Page images"]
   expect listed(tab, :remade) == [herbal_name, "Cropped pages"]
@@ -57,9 +53,8 @@ test "the inspector warns if an intact file would be lost with its own place" {
 
 test "the download says the same" {
   tab = open_page()
-  show(tab, "Main store")
-  tab.click("Download the forecast")
-  expect tab.downloads()[0].text() == """
+  show_forecast(tab, "Main store")
+  expect download_by(tab, "Download the forecast") == """
     If Main store were lost
 
     RESCUE LIST
@@ -90,7 +85,7 @@ test "the download says the same" {
 }
 
 fn expect_the_herbal_lost(tab: BrowserTab) {
-  show(tab, "Main store")
+  show_forecast(tab, "Main store")
   expect listed(tab, :lost) == [
     herbal_name,
     "Vault copy",
@@ -122,9 +117,9 @@ test "a copy with no place is struck along with its work" {
   expect tab.texts(css(".unplaced")) == ["1 intact file has no place."]
   expect tab.texts(css(".title:has(.badge) > *"))
     == ["Vault copy", herbal_name, "Place not recorded"]
-  tab.click("Download the forecast")
-  expect tab.downloads()[0].text().contains("- Vault copy ({herbal_name}): Place not recorded\n")
-  show(tab, "Tape vault")
+  expect download_by(tab, "Download the forecast")
+    .contains("- Vault copy ({herbal_name}): Place not recorded\n")
+  show_forecast(tab, "Tape vault")
   expect not tab.has_text(css(".forecast"), "Vault copy")
 }
 
@@ -136,7 +131,7 @@ test "marking a place lost asks first, spares files with no place, and is one ch
   set_time_limit(60s)
   tab = open_page()
   put_in(tab, vault_copy, no_place)
-  show(tab, "Main store")
+  show_forecast(tab, "Main store")
   tab.click("Mark this place lost")
   tab.click("Cancel")
   tab.click("Mark this place lost")
@@ -161,7 +156,7 @@ test "an intact file that already can't be remade is lost with its place" {
   tab = open_page()
   go_to(tab, "Conversions")
   tab.click("Move DjVu to PDF is available")
-  show(tab, "Web server")
+  show_forecast(tab, "Web server")
   expect listed(tab, :lost) == ["Reading room edition", "Catalog image"]
   expect listed(tab, :rescue) == listed(tab, :lost)
   expect listed(tab, :remade) == ["Exhibition master", "E-book", "Reading copy"]
@@ -174,20 +169,10 @@ test "an intact file that already can't be remade is lost with its place" {
   }
 }
 
-fn with_vault_copy_remade() -> BrowserTab {
-  tab = open_page()
-  go_to(tab, "Formats")
-  tab.click("JPEG 2000 is obsolete")
-  go_to(tab, "Plan")
-  tab.type("Place for new copies", "Tape vault")
-  tab.click("Record as done: Vault copy")
-  tab
-}
-
 test "a replaced file is lost with its heir, and is rescued once it's still needed" {
   set_time_limit(60s)
-  tab = with_vault_copy_remade()
-  show(tab, "Tape vault")
+  tab = with_vault_copy_remade(place: "Tape vault")
+  show_forecast(tab, "Tape vault")
   expect listed(tab, :lost) == [chart_name, tide_tables_name]
     and listed(tab, :rescue) == [chart_name, tide_tables_name]
   expect listed(tab, :remade) == ["Vault copy (remade)"]
@@ -201,7 +186,7 @@ test "a replaced file is lost with its heir, and is rescued once it's still need
   )
   go_to(tab, "Outline")
   mark(tab, herbal, "Damaged")
-  show(tab, "Tape vault")
+  show_forecast(tab, "Tape vault")
   expect listed(tab, :lost) == five
   expect listed(tab, :rescue) == ["Vault copy (remade)", chart_name, tide_tables_name]
   expect notes(tab, herbal)[0]
@@ -213,20 +198,19 @@ test "a replaced file is lost with its heir, and is rescued once it's still need
   go_to(tab, "Outline")
   mark(tab, first_added, "Damaged")
   expect status(tab, vault_copy) == "Still needed"
-  show(tab, "Tape vault")
+  show_forecast(tab, "Tape vault")
   expect listed(tab, :lost) == five
     and listed(tab, :rescue) == ["Vault copy", chart_name, tide_tables_name]
 }
 
 test "a replaced file is lost if its heir could only be remade as a poorer copy" {
   set_time_limit(60s)
-  tab = with_vault_copy_remade()
-  go_to(tab, "Outline")
+  tab = with_vault_copy_remade(place: "Tape vault")
   mark(tab, herbal, "Not kept")
   select(tab, first_added)
   tab.type("Required color", "24-bit color")
   tab.type("Required margins", "The whole page")
-  show(tab, "Tape vault")
+  show_forecast(tab, "Tape vault")
   expect listed(tab, :lost) == ["Vault copy", chart_name, tide_tables_name]
   expect listed(tab, :remade) == ["Vault copy (remade)"] and listed(tab, :replaced).is_empty()
   expect notes(tab, first_added)[0].starts_with("From Cropped pages, in Main store: ")
@@ -234,9 +218,7 @@ test "a replaced file is lost if its heir could only be remade as a poorer copy"
   expect tab.texts(css("tr:has([aria-current=true]) td"))[3..6] == ["3", "1", "0"]
   reason = "It’s been replaced, but its heir Vault copy (remade) would be of no use, and a new copy of it would fall short of this file’s requirements."
   expect notes(tab, vault_copy) == [reason]
-  tab.click("Download the forecast")
-  expect tab.downloads()[0]
-    .text()
+  expect download_by(tab, "Download the forecast")
     .contains("LOST FOR GOOD\n- Vault copy ({herbal_name})\n  {reason}\n")
 
   go_to(tab, "Outline")
@@ -248,7 +230,7 @@ test "a replaced file is lost if its heir could only be remade as a poorer copy"
   mark(tab, herbal, "Intact")
   select(tab, vault_copy)
   expect inspected(tab, "p.caution").is_empty()
-  show(tab, "Tape vault")
+  show_forecast(tab, "Tape vault")
   expect listed(tab, :replaced) == ["Vault copy"]
   expect listed(tab, :lost) == [chart_name, tide_tables_name]
     and listed(tab, :rescue) == [chart_name, tide_tables_name]
@@ -258,12 +240,12 @@ test "a route that would make a false master says so, on the page and in the dow
   set_time_limit(60s)
   tab = open_page()
   put_in(tab, browsing_images, "Web server")
-  show(tab, "Main store")
+  show_forecast(tab, "Main store")
   expect notes(tab, preservation_master)[0]
     == "From Browsing images, in Web server: Upscale to TIFF."
   expect notes(tab, preservation_master)[1].starts_with("The new copy would be a false master.")
-  tab.click("Download the forecast")
-  expect tab.downloads()[0].text().contains(notes(tab, preservation_master).join("\n  "))
+  expect download_by(tab, "Download the forecast")
+    .contains(notes(tab, preservation_master).join("\n  "))
 }
 
 test "once the rescue list is backed up, each of its files is copied back from its own backup" {
@@ -275,12 +257,12 @@ test "once the rescue list is backed up, each of its files is copied back from i
     (page_images, "Pages backup"),
   ]
   for (id, backup) in rescued { back_up(tab, id, backup) }
-  show(tab, "Main store")
+  show_forecast(tab, "Main store")
   expect listed(tab, :lost).is_empty()
-  tab.click("Download the forecast")
+  downloaded = download_by(tab, "Download the forecast")
   for (id, backup) in rescued {
     expect notes(tab, id) == ["From {backup}, in Tape vault: Verified copy."]
-    expect tab.downloads()[0].text().contains(notes(tab, id)[0])
+    expect downloaded.contains(notes(tab, id)[0])
   }
 
   expect notes(tab, preservation_master)[0]
@@ -291,7 +273,7 @@ test "once the rescue list is backed up, each of its files is copied back from i
 test "an empty place says so, and the first is shown once it's removed" {
   tab = open_page()
   add_place(tab, "Annex")
-  show(tab, "Annex")
+  show_forecast(tab, "Annex")
   expect tab.texts(css(".forecast p")) == ["No intact file is kept there."]
   expect tab.is_disabled("Mark this place lost")
   tab.click("Remove Annex")
@@ -301,7 +283,7 @@ test "an empty place says so, and the first is shown once it's removed" {
 test "on a phone, every screen's tab fits, and a chosen forecast comes into view" {
   tab = open_page()
   tab.resize(360, 640)
-  show(tab, "Main store")
+  show_forecast(tab, "Main store")
   expect not tab.overflows_horizontally(css("[role=tablist]"))
   expect 0.0 < tab.bounding_box(css(".forecast h3")).y < 600.0
 }

@@ -1,6 +1,7 @@
 import test_tabs { css }
+import ../readings { download_by, inspected, jobs, names, status }
 import ../sample_ids { first_added, herbal, reading_room_edition, web_images }
-import ../steps { go_to, inspected, jobs, mark, names, open_page, select, status }
+import ../steps { go_to, mark, open_page, press_on, select }
 
 with test_tabs
 
@@ -41,8 +42,7 @@ test "a damaged master joins the plan early, and is no longer anyone's source" {
 test "the downloaded plan says what the page does" {
   tab = open_page()
   go_to(tab, "Plan")
-  tab.click("Download the plan")
-  expect tab.downloads()[0].text() == """
+  expect download_by(tab, "Download the plan") == """
     TO REMAKE, IN THIS ORDER
     1. Reading room edition (Harbour Gazette, 1851): DjVu is obsolete.
        From Reading room edition: Move DjVu to PDF.
@@ -108,9 +108,7 @@ test "a job that comes early says why" {
 
 test "a file is back in the plan once its replacement isn't kept" {
   tab = open_page()
-  go_to(tab, "Plan")
-  tab.click("Record as done: Reading room edition")
-  go_to(tab, "Outline")
+  press_on(tab, "Plan", "Record as done: Reading room edition")
   expect status(tab, reading_room_edition) == "Replaced"
   mark(tab, first_added, "Not kept")
   expect status(tab, reading_room_edition) == "To remake"

@@ -1,4 +1,5 @@
 import test_tabs { BrowserTab }
+import ../readings { saved }
 import ../rules/holding
 import ../rules/opening { read_archive }
 import ../sample
@@ -11,7 +12,7 @@ with test_tabs
 fn expect_saved(tab: BrowserTab, requirements: holding.Requirements) {
   var expected = copy sample.collection().holdings
   expected[catalog_image - 1].requirements = requirements
-  expect read_archive(tab.stored(:local, "collection") else "")?.holdings == expected
+  expect read_archive(saved(tab))?.holdings == expected
 }
 
 test "each field changes its own requirement, and nothing else" {

@@ -1,6 +1,7 @@
 import test_tabs { css }
+import ../readings { in_file, inspected, status }
 import ../sample_ids { exhibition_master, vault_copy }
-import ../steps { go_to, in_file, inspected, mark, open_page, status }
+import ../steps { go_to, mark, open_page }
 
 with test_tabs
 
