@@ -1,8 +1,8 @@
 import test_tabs { BrowserTab, css, role, wait }
-import ./readings { download_collection, names, saved, status }
 import ./rules/opening { read_archive }
-import ./sample_ids { cropped_pages, e_book, herbal, vault_copy }
-import ./steps { mark, open_page, store }
+import ./test_kit/readings { download_collection, names, saved, status }
+import ./test_kit/sample_ids { cropped_pages, e_book, herbal, vault_copy }
+import ./test_kit/steps { mark, open_page, store }
 
 with test_tabs
 

@@ -1,7 +1,7 @@
 import test_tabs { css }
-import ./readings { inspected, status }
-import ./sample_ids { e_book }
-import ./steps { go_to, mark, open_page }
+import ./test_kit/readings { inspected, status }
+import ./test_kit/sample_ids { e_book }
+import ./test_kit/steps { go_to, mark, open_page }
 
 with test_tabs
 

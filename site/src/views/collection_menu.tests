@@ -1,9 +1,9 @@
 import json
 import test_tabs { BrowserTab, css }
-import ../readings { download_collection, names, status }
 import ../sample
-import ../sample_ids { e_book }
-import ../steps { choose, go_to, mark, open, open_page }
+import ../test_kit/readings { download_collection, names, status }
+import ../test_kit/sample_ids { e_book }
+import ../test_kit/steps { choose, go_to, mark, open, open_page }
 
 with test_tabs
 

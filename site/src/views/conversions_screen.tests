@@ -1,10 +1,7 @@
 import test_tabs { css }
-import ../readings { inspected, jobs, readings, status }
-import ../sample_ids {
-  exhibition_master, herbal, page_images, proofread_text, reading_room_edition, restored_chart,
-  vault_copy,
-}
-import ../steps { go_to, open_page, select }
+import ../test_kit/readings { inspected, jobs, readings, status }
+import ../test_kit/sample_ids { exhibition_master, herbal, page_images, proofread_text, reading_room_edition, restored_chart, vault_copy }
+import ../test_kit/steps { go_to, open_page, select }
 
 with test_tabs
 

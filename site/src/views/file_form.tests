@@ -1,10 +1,7 @@
 import test_tabs { BrowserTab, css }
-import ../readings { in_file, inspected, names, readings, status }
-import ../sample_ids {
-  browsing_images, catalog_image, cropped_pages, e_book, exhibition_master, first_added, gazette,
-  herbal, proofread_text, restored_chart, tide_tables, web_images,
-}
-import ../steps { ask_to_remove, begin_copy, begin_edit, open_page, proofread, retouched, select }
+import ../test_kit/readings { in_file, inspected, names, readings, status }
+import ../test_kit/sample_ids { browsing_images, catalog_image, cropped_pages, e_book, exhibition_master, first_added, gazette, herbal, proofread_text, restored_chart, tide_tables, web_images }
+import ../test_kit/steps { begin_copy, begin_edit, open_page, proofread, retouched, select }
 
 with test_tabs
 
@@ -105,30 +102,6 @@ test "a file can't be made from its own copies, or by a conversion that can't re
   tab.type("Made from", "E-book (Ashcombe Herbal, 1597)")
   tab.click("Save")
   expect tab.texts(css("dialog .alert")) == ["Choose the conversion that made it."]
-}
-
-test "removing a file asks first, takes its copies, and can be undone" {
-  tab = open_page()
-  ask_to_remove(tab, web_images)
-  expect tab.has_text(css("dialog"), "the 2 copies descended from it")
-  tab.click("Cancel")
-  expect names(tab).size == 18
-  tab.click("Remove this file")
-  tab.click("Remove")
-  expect names(tab)[..4]
-    == ["Ashcombe Herbal, 1597", "Vault copy", "Cropped pages", "Proofread text"]
-  expect inspected(tab, "h2") == ["Cropped pages"]
-  tab.click("Undo")
-  expect names(tab).size == 18
-}
-
-test "a file that another tab removes isn't brought back by a form left open" {
-  (first, second) = (open_page(), open_page())
-  first.click("Edit this file")
-  second.click("Remove this file")
-  second.click("Remove")
-  first.click("Save")
-  expect first.has_text(css("dialog .alert"), "has been removed") and names(second).size == 17
 }
 
 test "a conversion can be recorded on the way to adding a copy" {

@@ -1,7 +1,7 @@
 import test_tabs { css }
-import ../readings { inspected, jobs, status }
-import ../sample_ids { reading_room_edition }
-import ../steps { go_to, open_page, press_on, select }
+import ../test_kit/readings { inspected, jobs, status }
+import ../test_kit/sample_ids { reading_room_edition }
+import ../test_kit/steps { go_to, open_page, press_on, select }
 
 with test_tabs
 

@@ -1,10 +1,7 @@
 import test_tabs { BrowserTab, css }
-import ../readings { in_file, inspected, names, readings, status }
-import ../sample_ids {
-  catalog_image, exhibition_master, gazette, herbal, reading_copy, thumbnails, vault_copy,
-  web_images,
-}
-import ../steps { begin_edit, go_to, open_page, select }
+import ../test_kit/readings { in_file, inspected, names, readings, status }
+import ../test_kit/sample_ids { catalog_image, exhibition_master, gazette, herbal, reading_copy, thumbnails, vault_copy, web_images }
+import ../test_kit/steps { begin_edit, go_to, open_page, select }
 
 with test_tabs
 

@@ -1,13 +1,7 @@
 import test_tabs { BrowserTab, css }
-import ../readings { download_by, in_file, inspected, status, statuses }
-import ../sample_ids {
-  browsing_images, chart, cropped_pages, e_book, exhibition_master, first_added, herbal,
-  page_images, preservation_master, proofread_text, reading_copy, restored_chart, vault_copy,
-}
-import ../steps {
-  add_place, back_up, go_to, mark, no_place, open_page, put_in, select, show_forecast,
-  with_vault_copy_remade,
-}
+import ../test_kit/readings { download_by, in_file, inspected, status, statuses }
+import ../test_kit/sample_ids { browsing_images, chart, cropped_pages, e_book, exhibition_master, first_added, herbal, page_images, preservation_master, proofread_text, reading_copy, restored_chart, vault_copy }
+import ../test_kit/steps { add_place, back_up, go_to, mark, no_place, open_page, put_in, select, show_forecast, with_vault_copy_remade }
 
 with test_tabs
 

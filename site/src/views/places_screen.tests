@@ -1,5 +1,5 @@
 import test_tabs { BrowserTab, css }
-import ../steps { add_place, choose, go_to, open_page }
+import ../test_kit/steps { add_place, choose, go_to, open_page }
 
 with test_tabs
 

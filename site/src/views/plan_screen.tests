@@ -1,7 +1,7 @@
 import test_tabs { css }
-import ../readings { download_by, inspected, jobs, names, status }
-import ../sample_ids { first_added, herbal, reading_room_edition, web_images }
-import ../steps { go_to, mark, open_page, press_on, select }
+import ../test_kit/readings { download_by, inspected, jobs, names, status }
+import ../test_kit/sample_ids { first_added, herbal, reading_room_edition, web_images }
+import ../test_kit/steps { go_to, mark, open_page, press_on, select }
 
 with test_tabs
 

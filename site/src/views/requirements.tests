@@ -1,10 +1,10 @@
 import test_tabs { BrowserTab }
-import ../readings { saved }
 import ../rules/holding
 import ../rules/opening { read_archive }
 import ../sample
-import ../sample_ids { catalog_image, restored_chart }
-import ../steps { open_page, select }
+import ../test_kit/readings { saved }
+import ../test_kit/sample_ids { catalog_image, restored_chart }
+import ../test_kit/steps { open_page, select }
 
 with test_tabs
 

@@ -1,7 +1,7 @@
 import test_tabs { css }
-import ../readings { in_file, inspected, status }
-import ../sample_ids { exhibition_master, vault_copy }
-import ../steps { go_to, mark, open_page }
+import ../test_kit/readings { in_file, inspected, status }
+import ../test_kit/sample_ids { exhibition_master, vault_copy }
+import ../test_kit/steps { go_to, mark, open_page }
 
 with test_tabs
 

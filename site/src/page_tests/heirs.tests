@@ -1,8 +1,8 @@
 // What the page says of a replaced file when its heir is damaged, unreadable or poorer.
 import test_tabs { BrowserTab, css }
-import ./readings { inspected, jobs, names, status }
-import ./sample_ids { cropped_pages, first_added, herbal, second_added, vault_copy }
-import ./steps { go_to, mark, open_page, press_on, select, with_vault_copy_remade }
+import ../test_kit/readings { inspected, jobs, names, status }
+import ../test_kit/sample_ids { cropped_pages, first_added, herbal, second_added, vault_copy }
+import ../test_kit/steps { go_to, mark, open_page, press_on, select, with_vault_copy_remade }
 
 with test_tabs
 

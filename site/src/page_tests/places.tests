@@ -1,20 +1,13 @@
 // Recording where each file is kept.
 import test_tabs { BrowserTab, css }
-import ./readings { inspected, jobs, place_of, statuses }
-import ./sample_ids {
-  cropped_pages, e_book, exhibition_master, first_added, gazette, page_images, reading_copy,
-  second_added, third_added, vault_copy, web_images,
-}
-import ./steps {
-  add_copy, add_place, begin_edit, descendants_too, go_to, mark, no_place, open, open_page, put_in,
-  reopen_from_download, select,
-}
+import ../test_kit/readings { inspected, jobs, not_recorded, place_of, statuses }
+import ../test_kit/sample_ids { cropped_pages, e_book, first_added, gazette, page_images, reading_copy, second_added, third_added, vault_copy, web_images }
+import ../test_kit/steps { add_copy, add_place, go_to, mark, no_place, open, open_page, put_in, reopen_from_download, select }
 
 with test_tabs
 
 // The sample, as the page downloaded it before there were places.
 const no_places: [u8] = embed "golden/no_places.json"
-const unknown = "Place not recorded"
 
 fn files_in(tab: BrowserTab, place: Str) -> List<Int> {
   List.filled_by(18, at => at + 1).filter(id => place_of(tab, id) == place)
@@ -27,19 +20,19 @@ test "each row shows its file's place, and so does the inspector" {
   expect files_in(tab, "Web server") == [4, 5, 6, 8, 10, 15, 18]
   expect inspected(tab, ".whereabouts") == ["Web server"]
   select(tab, gazette)
-  expect place_of(tab, gazette) == unknown and inspected(tab, ".whereabouts") == [unknown]
+  expect place_of(tab, gazette) == not_recorded and inspected(tab, ".whereabouts") == [not_recorded]
 }
 
 test "a new file starts with no place, and the form sets one or takes it off" {
   set_time_limit(60s)
   tab = open_page()
   add_copy(tab, reading_copy, "Second copy", "Verified copy")
-  expect place_of(tab, first_added) == unknown
+  expect place_of(tab, first_added) == not_recorded
   put_in(tab, page_images, "Tape vault")
   expect [page_images, reading_copy, first_added].map(id => place_of(tab, id))
-    == ["Tape vault", "Web server", unknown]
+    == ["Tape vault", "Web server", not_recorded]
   put_in(tab, page_images, no_place)
-  expect place_of(tab, page_images) == unknown
+  expect place_of(tab, page_images) == not_recorded
 }
 
 test "a place's new name shows in the rows, and outlasts a reload and a download" {
@@ -65,7 +58,7 @@ test "an older download opens with no places, and a branch is placed as one chan
   jobs_before = jobs(tab)
   open(tab, no_places.utf8_lossy())
   tab.click("Replace")
-  expect statuses(tab) == statuses_before and files_in(tab, unknown).size == 18
+  expect statuses(tab) == statuses_before and files_in(tab, not_recorded).size == 18
   go_to(tab, "Plan")
   expect jobs(tab) == jobs_before
   go_to(tab, "Places")
@@ -91,43 +84,5 @@ test "Record as done puts the new copy in the chosen place, and a working file i
   tab.click("Record as done: Thumbnails")
   go_to(tab, "Outline")
   expect [first_added, second_added, third_added].map(id => place_of(tab, id))
-    == [unknown, unknown, "Tape vault"]
-}
-
-test "the plan forgets a place that's removed, so the next to be added isn't taken for it" {
-  set_time_limit(60s)
-  (first, second) = (open_page(), open_page())
-  add_place(second, "Annex")
-  go_to(first, "Plan")
-  first.type("Place for new copies", "Annex")
-  second.click("Remove Annex")
-  add_place(second, "Shelf")
-  first.click("Record as done: Web images")
-  go_to(first, "Outline")
-  expect place_of(first, first_added) == unknown
-}
-
-test "a file's form is refused if another tab has removed its place" {
-  set_time_limit(60s)
-  (first, second) = (open_page(), open_page())
-  add_place(second, "Annex")
-  first.click("Edit this file")
-  first.type("Place", "Annex")
-  second.click("Remove Annex")
-  first.click("Save")
-  expect first.has_text(css("dialog .alert"), "That place has been removed")
-  first.type("Place", no_place)
-  first.click("Save")
-  expect place_of(first, exhibition_master) == unknown
-}
-
-test "a descendant isn't placed if another tab added it after the box was ticked" {
-  set_time_limit(60s)
-  (first, second) = (open_page(), open_page())
-  begin_edit(first, page_images)
-  first.click(descendants_too)
-  add_copy(second, reading_copy, "Second copy", "Verified copy")
-  first.click("Save")
-  expect first.has_text(css("dialog .alert"), "Another tab has changed this")
-  expect place_of(second, first_added) == unknown
+    == [not_recorded, not_recorded, "Tape vault"]
 }

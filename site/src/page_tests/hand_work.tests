@@ -1,11 +1,8 @@
 // A file can have hand work on several of its parts, and each is a correction of its own.
 import test_tabs { BrowserTab }
-import ./readings { inspected, route, status }
-import ./sample_ids { catalog_image, e_book, first_added, proofread_text, reading_copy }
-import ./steps {
-  add_copy, begin_edit, mark, open, open_page, press_on, proofread, reopen_from_download, retouched,
-  select, store, toggle_hand_work,
-}
+import ../test_kit/readings { inspected, route, status }
+import ../test_kit/sample_ids { catalog_image, e_book, first_added, proofread_text, reading_copy }
+import ../test_kit/steps { add_copy, begin_edit, mark, open, open_page, press_on, proofread, reopen_from_download, retouched, select, store, toggle_hand_work }
 
 with test_tabs
 

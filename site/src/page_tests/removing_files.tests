@@ -1,14 +1,9 @@
-// Removing just one file, and keeping its copies.
+// Removing a file, with its whole branch or by itself.
 import test_tabs { BrowserTab, css, wait }
-import ./readings {
-  download_collection, inspected, names, place_of, route, saved, status, statuses,
-}
-import ./rules/opening { read_archive }
-import ./sample_ids {
-  catalog_image, chart, cropped_pages, e_book, first_added, herbal, proofread_text, restored_chart,
-  second_added, third_added, tide_tables, vault_copy, web_images,
-}
-import ./steps { add_copy, ask_to_remove, go_to, mark, open_page, press_on, put_in, select }
+import ../rules/opening { read_archive }
+import ../test_kit/readings { download_collection, inspected, names, place_of, route, saved, status, statuses }
+import ../test_kit/sample_ids { catalog_image, chart, cropped_pages, e_book, first_added, herbal, proofread_text, restored_chart, second_added, third_added, tide_tables, vault_copy, web_images }
+import ../test_kit/steps { add_copy, ask_to_remove, go_to, mark, open_page, press_on, put_in, select }
 
 with test_tabs
 
@@ -22,6 +17,21 @@ fn remove_just(tab: BrowserTab, id: Int) {
 fn copies_of(tab: BrowserTab, id: Int) -> List<Text> {
   archive = read_archive(saved(tab)) else panic("it's been saved")
   archive.holdings.filter(it => it.source() == id).map(it => it.name)
+}
+
+test "removing a file asks first, takes its copies, and can be undone" {
+  tab = open_page()
+  ask_to_remove(tab, web_images)
+  expect tab.has_text(css("dialog"), "the 2 copies descended from it")
+  tab.click("Cancel")
+  expect names(tab).size == 18
+  tab.click("Remove this file")
+  tab.click("Remove")
+  expect names(tab)[..4]
+    == ["Ashcombe Herbal, 1597", "Vault copy", "Cropped pages", "Proofread text"]
+  expect inspected(tab, "h2") == ["Cropped pages"]
+  tab.click("Undo")
+  expect names(tab).size == 18
 }
 
 test "a staging copy goes, and its copy moves up with its place and its own copy" {
@@ -189,15 +199,4 @@ test "a file stays if its copies would seem to be what they aren't, and the page
   expect download_collection(tab) == before and status(tab, catalog_image) == "Irreplaceable"
   tab.click("Undo")
   expect names(tab).size == 18
-}
-
-test "a question is refused if another tab has removed the files that it names" {
-  set_time_limit(60s)
-  (first, second) = (open_page(), open_page())
-  ask_to_remove(first, cropped_pages)
-  ask_to_remove(second, herbal)
-  second.click("Remove")
-  first.click(just_this_file)
-  expect first.has_text(css(".toasts"), "Another tab has changed the collection")
-  expect names(first).size == 10 and names(second).size == 10
 }

@@ -1,11 +1,11 @@
 // Undo has two limits, and the officer hears of them before relying on it.
 import json
 import test_tabs { BrowserTab, css, wait }
-import ./readings { download_by, names }
-import ./rules/opening { read_archive }
-import ./sample
-import ./sample_ids { cropped_pages, e_book, reading_copy }
-import ./steps { add_copy, choose, go_to, mark, open, open_page, store }
+import ../rules/opening { read_archive }
+import ../sample
+import ../test_kit/readings { download_by, names }
+import ../test_kit/sample_ids { cropped_pages, e_book, reading_copy }
+import ../test_kit/steps { add_copy, choose, go_to, mark, open, open_page, store }
 
 with test_tabs
 

@@ -32,6 +32,9 @@ pub fn jobs(tab: BrowserTab) -> List<Text> {
 // Returns what the open form gives as its reason for not saving.
 pub fn problem(tab: BrowserTab) -> Text { tab.texts(css("dialog .alert")).join("") }
 
+// What `place_of` reads for a file that has no place.
+pub const not_recorded = "Place not recorded"
+
 pub fn place_of(tab: BrowserTab, id: Int) -> Text { tab.texts(in_file(id, ".kept-in")).join("") }
 
 pub fn statuses(tab: BrowserTab) -> List<Text> { tab.texts(css(".file .verdict")) }

@@ -1,11 +1,10 @@
 // A collection's text may have been edited by hand, or written by another program.
 import json
-import ./plan_words
-import ./rules/assessment { Assessment }
-import ./rules/opening { read_archive }
-import ./rules/plan { plan_for }
-import ./rules/remaking { with_job_done }
-import ./sample
+import ../plan_words
+import ../sample
+import ./assessment { Assessment }
+import ./plan { plan_for }
+import ./remaking { with_job_done }
 
 type Number = Int where 0 <= it <= 9
 type Slips = List<(u16, Number)> where it.size <= 3

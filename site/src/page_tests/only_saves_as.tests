@@ -1,8 +1,8 @@
 // A conversion that "only saves as" a level writes just that level, whatever it's given.
 import test_tabs { BrowserTab }
-import ./readings { in_file, inspected, readings, route, status }
-import ./sample_ids { chart, first_added, herbal, preservation_master }
-import ./steps { add_conversion, add_copy, begin_copy, mark, open_page, press_on, select }
+import ../test_kit/readings { in_file, inspected, readings, route, status }
+import ../test_kit/sample_ids { chart, first_added, herbal, preservation_master }
+import ../test_kit/steps { add_conversion, add_copy, begin_copy, mark, open_page, press_on, select }
 
 with test_tabs
 

@@ -1,7 +1,7 @@
 // Naming and removing conversions, formats and places, which their three screens have in common.
 import test_tabs { css }
-import ./readings { problem, saved }
-import ./steps { add_format, add_place, go_to, open_page }
+import ../test_kit/readings { problem, saved }
+import ../test_kit/steps { add_format, add_place, go_to, open_page }
 
 with test_tabs
 

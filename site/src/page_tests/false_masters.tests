@@ -1,10 +1,8 @@
 // The plan avoids making a false master where it can, and warns where it can't.
 import test_tabs { BrowserTab, css }
-import ./readings { download_by, in_file, jobs, route, status }
-import ./sample_ids {
-  exhibition_master, first_added, herbal, preservation_master, second_added, vault_copy,
-}
-import ./steps { add_conversion, add_copy, go_to, mark, open_page, put_in }
+import ../test_kit/readings { download_by, in_file, jobs, route, status }
+import ../test_kit/sample_ids { exhibition_master, first_added, herbal, preservation_master, second_added, vault_copy }
+import ../test_kit/steps { add_conversion, add_copy, go_to, mark, open_page, put_in }
 
 with test_tabs
 

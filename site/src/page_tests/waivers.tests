@@ -1,10 +1,8 @@
 // What the page says of hand corrections that came after a waiver.
 import test_tabs { BrowserTab, css }
-import ./readings { inspected, status }
-import ./sample_ids { catalog_image, chart, first_added, proofread_text, restored_chart }
-import ./steps {
-  go_to, open, open_page, reopen_from_download, retouched, select, store, toggle_hand_work,
-}
+import ../test_kit/readings { inspected, status }
+import ../test_kit/sample_ids { catalog_image, chart, first_added, proofread_text, restored_chart }
+import ../test_kit/steps { go_to, open, open_page, reopen_from_download, retouched, select, store, toggle_hand_work }
 
 with test_tabs
 
