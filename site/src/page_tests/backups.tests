@@ -1,7 +1,10 @@
 // A file is copied back from an exact backup, and a backup is remade as its file would be.
 import test_tabs { css }
 import ../test_kit/readings { download_by, inspected, jobs, names, route }
-import ../test_kit/sample_ids { browsing_images, catalog_image, cropped_pages, e_book, exhibition_master, first_added, preservation_master, reading_room_edition, second_added }
+import ../test_kit/sample_ids {
+  browsing_images, catalog_image, cropped_pages, e_book, exhibition_master, first_added,
+  preservation_master, reading_room_edition, second_added,
+}
 import ../test_kit/steps { add_copy, back_up, go_to, mark, open_page, press_on, proofread, select }
 
 with test_tabs

@@ -1,7 +1,9 @@
 // The plan avoids making a false master where it can, and warns where it can't.
 import test_tabs { BrowserTab, css }
 import ../test_kit/readings { download_by, in_file, jobs, route, status }
-import ../test_kit/sample_ids { exhibition_master, first_added, herbal, preservation_master, second_added, vault_copy }
+import ../test_kit/sample_ids {
+  exhibition_master, first_added, herbal, preservation_master, second_added, vault_copy,
+}
 import ../test_kit/steps { add_conversion, add_copy, go_to, mark, open_page, put_in }
 
 with test_tabs
@@ -113,7 +115,7 @@ test "a true master isn't remade from a richer source whose riches it would lose
   expect tab.texts(in_file(second_added, ".tag")) == ["Master"]
 }
 
-test "nor is it in a forecast" {
+test "a forecast doesn't remake a true master from a richer source whose riches it would lose" {
   set_time_limit(60s)
   tab = with_searchable_scan()
   put_in(tab, first_added, "Main store")

@@ -1,8 +1,12 @@
 // What the page says when a new copy would carry retouching that the file itself doesn't.
 import test_tabs { BrowserTab, css }
 import ../test_kit/readings { download_by, inspected, jobs, route, status }
-import ../test_kit/sample_ids { chart, cropped_pages, first_added, herbal, second_added, vault_copy }
-import ../test_kit/steps { add_copy, go_to, mark, open_page, press_on, retouched, select, toggle_hand_work }
+import ../test_kit/sample_ids {
+  chart, cropped_pages, first_added, herbal, second_added, vault_copy,
+}
+import ../test_kit/steps {
+  add_copy, go_to, mark, open_page, press_on, retouched, select, toggle_hand_work,
+}
 
 with test_tabs
 

@@ -2,7 +2,10 @@
 import test_tabs { BrowserTab }
 import ../test_kit/readings { inspected, route, status }
 import ../test_kit/sample_ids { catalog_image, e_book, first_added, proofread_text, reading_copy }
-import ../test_kit/steps { add_copy, begin_edit, mark, open, open_page, press_on, proofread, reopen_from_download, retouched, select, store, toggle_hand_work }
+import ../test_kit/steps {
+  add_copy, begin_edit, mark, open, open_page, press_on, proofread, reopen_from_download, retouched,
+  select, store, toggle_hand_work,
+}
 
 with test_tabs
 
@@ -45,7 +48,7 @@ fn expect_both_kinds(tab: BrowserTab) {
     == retouching + ["Lost the hand corrections made in the text of Reading copy at Flattened"]
 }
 
-test "each kind is passed on by itself, and outlasts a reload and a download" {
+test "each kind of hand work is passed on by itself, and outlasts a reload and a download" {
   set_time_limit(60s)
   tab = open_page()
   press_on(tab, "Conversions", "Rasterize pages is available")
@@ -62,7 +65,7 @@ test "each kind is passed on by itself, and outlasts a reload and a download" {
   expect_both_kinds(tab)
 }
 
-test "a copy that loses two kinds from one file lists both" {
+test "a copy that loses two kinds of hand work from one file lists both" {
   tab = open_page()
   toggle_hand_work(tab, reading_copy, proofread)
   toggle_hand_work(tab, reading_copy, "The contents list was corrected")
@@ -74,7 +77,7 @@ test "a copy that loses two kinds from one file lists both" {
   ]
 }
 
-test "a second kind is required while the first stays waived" {
+test "a second kind of hand work is required while the first stays waived" {
   tab = open_page()
   toggle_hand_work(tab, reading_copy, retouched)
   tab.click("Its hand corrections")
@@ -112,7 +115,7 @@ test "an older saved collection has its hand work and waivers, and keeps them wh
   expect_old_work(tab)
 }
 
-test "so has an older download" {
+test "an older download opens with its hand work and waivers" {
   tab = open_page()
   open(tab, one_kind_of_work.utf8_lossy())
   tab.click("Replace")

@@ -45,7 +45,7 @@ test "a replaced file is still needed while its heir is damaged" {
   expect status(tab, vault_copy) == "Replaced" and planned(tab) == ["Vault copy (remade)"]
 }
 
-test "and while its heir can't be read, but not if that's only obsolete" {
+test "a replaced file is still needed while its heir is unreadable, but not if that's only obsolete" {
   set_time_limit(60s)
   tab = with_vault_copy_remade()
   press_on(tab, "Formats", "TIFF is obsolete")

@@ -20,7 +20,7 @@ fn color_of(tab: BrowserTab, id: Int) -> List<Text> {
   inspected(tab, "[data-quality=color] dd > *")
 }
 
-test "a source that holds more is reduced, and that's a loss like any other" {
+test "“Only saves as” reduces a source that holds more, and that's a loss like any other" {
   set_time_limit(60s)
   tab = with_export()
   begin_copy(tab, chart, "Chart export", "Export as TIFF")
@@ -31,7 +31,7 @@ test "a source that holds more is reduced, and that's a loss like any other" {
   expect status(tab, chart) == "Irreplaceable"
 }
 
-test "a source that holds less is padded, and one that's saved as more is saved as less" {
+test "“Only saves as” pads a source that holds less, and lowers what a padded one is saved as" {
   set_time_limit(60s)
   tab = with_export()
   add_copy(tab, preservation_master, "Gazette export", "Export as TIFF")
@@ -47,7 +47,7 @@ test "upscaling still leaves a sharper source as it is" {
   expect readings(tab, first_added) == "600 ppi, 48-bit, Lossless, Full, None, None"
 }
 
-test "no job counts on such a conversion for more than its level" {
+test "no job counts on an “Only saves as” conversion for more than its level" {
   set_time_limit(60s)
   tab = with_export()
   press_on(tab, "Conversions", "Unpack to TIFF is available")

@@ -50,7 +50,7 @@ fn with_a_copy_begun() -> (BrowserTab, BrowserTab) {
   (first, second)
 }
 
-test "nor by a conversion that was added in place of its own" {
+test "a copy isn't saved by a conversion that was added in place of its own" {
   set_time_limit(60s)
   (first, second) = with_a_copy_begun()
   go_to(second, "Conversions")
@@ -60,7 +60,7 @@ test "nor by a conversion that was added in place of its own" {
   expect is_refused(first) and names(second).size == 18
 }
 
-test "nor in a place that was added in place of its own" {
+test "a copy isn't saved in a place that was added in place of its own" {
   set_time_limit(60s)
   (first, second) = with_a_copy_begun()
   second.click("Remove Annex")
@@ -127,7 +127,7 @@ test "a form whose own record has gone says that before it asks for a name" {
     == "This has been removed since you began to edit it, or the whole collection replaced."
 }
 
-test "a change to something else doesn't stop it" {
+test "another tab's change to something else doesn't stop a copy from being saved" {
   set_time_limit(60s)
   (first, second) = with_a_copy_begun()
   go_to(second, "Outline")
@@ -138,7 +138,7 @@ test "a change to something else doesn't stop it" {
   expect inspected(first, ".whereabouts") == ["Annex"]
 }
 
-test "the other tab's Undo takes a choice away, and its Redo brings that back, but a twin doesn't" {
+test "another tab's Undo takes a form's choice away, and its Redo brings it back, but a twin doesn't" {
   set_time_limit(60s)
   (first, second) = (open_page(), open_page())
   add_copy(second, chart, "Staging", "Verified copy")
@@ -323,7 +323,7 @@ test "whatever a form names, Save is refused once that has gone, until it's chos
   expect first.count(css("dialog")) == 0 and saved(first).contains("Typed")
 }
 
-test "and it's saved if only other records have gone" {
+test "whatever a form names, it's saved if only other records have gone" {
   set_time_limit(120s)
   mention = each(Mention.all)
   (first, second) = tabs_with_spares()

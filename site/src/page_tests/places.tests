@@ -1,8 +1,13 @@
 // Recording where each file is kept.
 import test_tabs { BrowserTab, css }
 import ../test_kit/readings { inspected, jobs, not_recorded, place_of, statuses }
-import ../test_kit/sample_ids { cropped_pages, e_book, first_added, gazette, page_images, reading_copy, second_added, third_added, vault_copy, web_images }
-import ../test_kit/steps { add_copy, add_place, go_to, mark, no_place, open, open_page, put_in, reopen_from_download, select }
+import ../test_kit/sample_ids {
+  cropped_pages, e_book, first_added, gazette, page_images, reading_copy, second_added, third_added,
+  vault_copy, web_images,
+}
+import ../test_kit/steps {
+  add_copy, add_place, go_to, mark, no_place, open, open_page, put_in, reopen_from_download, select,
+}
 
 with test_tabs
 

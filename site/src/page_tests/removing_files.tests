@@ -1,9 +1,16 @@
 // Removing a file, with its whole branch or by itself.
 import test_tabs { BrowserTab, css, wait }
 import ../rules/opening { read_archive }
-import ../test_kit/readings { download_collection, inspected, names, place_of, route, saved, status, statuses }
-import ../test_kit/sample_ids { catalog_image, chart, cropped_pages, e_book, first_added, herbal, proofread_text, restored_chart, second_added, third_added, tide_tables, vault_copy, web_images }
-import ../test_kit/steps { add_copy, ask_to_remove, go_to, mark, open_page, press_on, put_in, select }
+import ../test_kit/readings {
+  download_collection, inspected, names, place_of, route, saved, status, statuses,
+}
+import ../test_kit/sample_ids {
+  catalog_image, chart, cropped_pages, e_book, first_added, herbal, proofread_text, restored_chart,
+  second_added, third_added, tide_tables, vault_copy, web_images,
+}
+import ../test_kit/steps {
+  add_copy, ask_to_remove, go_to, mark, open_page, press_on, put_in, select,
+}
 
 with test_tabs
 
@@ -62,7 +69,7 @@ test "a staging copy goes, and its copy moves up with its place and its own copy
   expect status(tab, web_chart) == "Replaceable" and status(tab, small_chart) == "Replaceable"
 }
 
-test "the copies take the file's position in their own order, and keep it after a reload" {
+test "a removed file's copies take its position in their own order, and keep it after a reload" {
   set_time_limit(60s)
   tab = open_page()
   for name in ["A", "B"] { add_copy(tab, tide_tables, name, "Verified copy") }
@@ -82,7 +89,7 @@ fn with_less_required() -> BrowserTab {
   tab
 }
 
-test "the other files keep their records and their statuses" {
+test "removing just one file leaves the others' records and statuses as they were" {
   set_time_limit(60s)
   tab = with_less_required()
   var expected = statuses(tab)
@@ -103,7 +110,7 @@ test "the other files keep their records and their statuses" {
   expect inspected(tab, ".corrections .holds") == ["Black-letter type proofread by volunteers"]
 }
 
-test "one undo puts everything back, and one redo removes the file again" {
+test "removing just one file is one step to undo, and one to redo" {
   set_time_limit(60s)
   tab = with_less_required()
   before = download_collection(tab)
@@ -150,7 +157,7 @@ test "a file stays replaced when the backup that it was remade from is removed" 
   expect status(tab, remade) == "Irreplaceable" and status(tab, catalog_image) == "Replaced"
 }
 
-test "only a copy with copies is offered the choice, and its other answers do as they did" {
+test "only a copy with copies can be removed by itself, and its question can cancel or take them all" {
   set_time_limit(60s)
   tab = open_page()
   before = download_collection(tab)

@@ -22,7 +22,7 @@ fn with_a_file_added() -> BrowserTab {
 
 fn notices(tab: BrowserTab) -> Int { tab.texts(css(".toast")).count(it => it.contains(notice)) }
 
-test "the question gives Undo's limits, and the collection can be downloaded first" {
+test "loading the sample gives Undo's limits, and the collection can be downloaded first" {
   set_time_limit(60s)
   tab = with_a_file_added()
   choose(tab, "Load the sample")

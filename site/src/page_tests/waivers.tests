@@ -2,7 +2,9 @@
 import test_tabs { BrowserTab, css }
 import ../test_kit/readings { inspected, status }
 import ../test_kit/sample_ids { catalog_image, chart, first_added, proofread_text, restored_chart }
-import ../test_kit/steps { go_to, open, open_page, reopen_from_download, retouched, select, store, toggle_hand_work }
+import ../test_kit/steps {
+  go_to, open, open_page, reopen_from_download, retouched, select, store, toggle_hand_work,
+}
 
 with test_tabs
 
@@ -97,7 +99,7 @@ test "a waiver in an old saved collection covers just what its file carries then
   expect_old_waivers(tab)
 }
 
-test "so does one in an old download" {
+test "a waiver in an old download covers just what its file carries then" {
   tab = open_page()
   open(tab, flag_waivers.utf8_lossy())
   tab.click("Replace")

@@ -13,7 +13,9 @@ test "each forecast is what damaging its struck files would bring" (seed: u32) {
   expect_true_forecasts(drawn.placed_collection(seed))
 }
 
-test "and so it is where heirs require less than the files that they replace" (seed: u32) {
+test "each forecast is right where heirs require less than the files that they replace" (
+  seed: u32,
+) {
   expect_true_forecasts(drawn.lowered_collection(seed))
 }
 
@@ -73,7 +75,7 @@ test "a new copy of an heir needs the old file's levels, but not its format" {
   expect not is_lost_with_its_heir([made(3, 1, duplicate)], heir)
 }
 
-test "it may only carry foreign retouching that was done on a replacement along the way" {
+test "a new copy of an heir may only carry foreign retouching from a replacement along the way" {
   retouched = corrected(made(3, 2, duplicate), :image)
   var heir = Holding { ..made(5, 2, duplicate), replaces: 2 }
   heir.requirements.accepts_foreign_retouching = true

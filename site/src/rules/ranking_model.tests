@@ -1,5 +1,5 @@
-// Compares the route that's chosen with every route of up to three steps, by README.md's
-// tie-breaks.
+// Compares the route that's chosen with every route of up to three steps, by README.md's order
+// of routes. This is a slow model, so it shares no code with ranking.stet.
 import ./assessment { Assessment }
 import ./drawn
 import ./fixtures { keeps }
@@ -96,18 +96,22 @@ test "no short route is better than the one that's listed" (seed: u32) {
   expect_best_routes(Assessment.of(drawn.collection(seed)))
 }
 
-test "nor is one where there are many masters, and many ways to pad them" (seed: u32) {
+test "no short route is better where there are many masters, and many ways to pad them" (
+  seed: u32,
+) {
   expect_best_routes(Assessment.of(drawn.padded_collection(seed)))
 }
 
-test "nor is one where there are many backups" (seed: u32) {
+test "no short route is better where there are many backups" (seed: u32) {
   set_time_limit(120s)
   for archive in [drawn.collection(seed), drawn.padded_collection(seed)] {
     expect_best_routes(Assessment.of(drawn.backed_up(archive, seed)))
   }
 }
 
-test "nor is one where many masters are true, and many steps add or discard text" (seed: u32) {
+test "no short route is better where many masters are true, and steps add or discard text" (
+  seed: u32,
+) {
   set_time_limit(120s)
   archive = drawn.true_masters(seed)
   for drawn_one in [archive, drawn.backed_up(archive, seed)] {

@@ -42,7 +42,7 @@ fn refusal(files: List<Holding>, id: Id) -> (Id, Mistake)? {
   none
 }
 
-test "the copies take the file's position, even if the records aren't in the outline's order" {
+test "a removed file's copies take its position, even if the records aren't in the outline's order" {
   files = [(2, 1), (3, 1), (4, 1), (5, 3), (6, 3), (7, 5)].map(it => made(it.0, it.1, duplicate))
   rest = without_just(archive_of([original(1)] + files), 3) else panic("it fits")
   expect rest.holdings.map(it => (it.id, it.source() else 0))
@@ -113,7 +113,7 @@ fn reason(files: List<Holding>, id: Id) -> Text {
   ""
 }
 
-test "the reason says what would be wrong" {
+test "a refused removal's reason says what would be wrong" {
   expect reason(line(shrink, pad) + [made(4, 3, duplicate)], 3)
     .ends_with("“File 4” would seem to be saved as 150 ppi, though it’s saved as 600 ppi.")
   expect reason(line(add_text, drop_text) + [made(4, 3, add_text)], 3)

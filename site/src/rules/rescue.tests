@@ -6,7 +6,9 @@ test "the rescue list is what's left when each file is taken off in turn" (seed:
   expect_the_same_lists(drawn.placed_collection(seed))
 }
 
-test "and so it is where heirs require less than the files that they replace" (seed: u32) {
+test "the rescue list is right where heirs require less than the files that they replace" (
+  seed: u32,
+) {
   expect_the_same_lists(drawn.lowered_collection(seed))
 }
 

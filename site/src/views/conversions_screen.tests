@@ -1,6 +1,9 @@
 import test_tabs { css }
 import ../test_kit/readings { inspected, jobs, readings, status }
-import ../test_kit/sample_ids { exhibition_master, herbal, page_images, proofread_text, reading_room_edition, restored_chart, vault_copy }
+import ../test_kit/sample_ids {
+  exhibition_master, herbal, page_images, proofread_text, reading_room_edition, restored_chart,
+  vault_copy,
+}
 import ../test_kit/steps { go_to, open_page, select }
 
 with test_tabs
@@ -91,7 +94,7 @@ test "a conversion can't be removed once it has made a file" {
   expect tab.count(css(".conversion")) == 13
 }
 
-test "the form's test page follows each choice" {
+test "the test page in a conversion's form follows each choice" {
   tab = open_page()
   go_to(tab, "Conversions")
   tab.click("Edit Upscale to TIFF")

@@ -1,6 +1,9 @@
 import test_tabs { BrowserTab, css }
 import ../test_kit/readings { in_file, inspected, names, readings, status }
-import ../test_kit/sample_ids { browsing_images, catalog_image, cropped_pages, e_book, exhibition_master, first_added, gazette, herbal, proofread_text, restored_chart, tide_tables, web_images }
+import ../test_kit/sample_ids {
+  browsing_images, catalog_image, cropped_pages, e_book, exhibition_master, first_added, gazette,
+  herbal, proofread_text, restored_chart, tide_tables, web_images,
+}
 import ../test_kit/steps { begin_copy, begin_edit, open_page, proofread, retouched, select }
 
 with test_tabs
@@ -165,7 +168,7 @@ test "a copy that's changed into an original starts with what it really holds" {
   expect tab.texts(in_file(exhibition_master, ".tag")) == ["Master"]
 }
 
-test "and with the hand work that it inherited" {
+test "a copy that's changed into an original starts with the hand work that it inherited" {
   tab = open_page()
   make_original(tab, e_book)
   expect chosen(tab) == "EPUB, No image, Machine-read text, Detected contents, Web server"
@@ -176,7 +179,7 @@ test "and with the hand work that it inherited" {
     == ["Black-letter type proofread by volunteers", "Made in E-book"]
 }
 
-test "the officer can then change any of that" {
+test "a copy that's changed into an original can be given another format, levels and hand work" {
   tab = open_page()
   make_original(tab, catalog_image)
   expect ticked(tab) == [true, false, false]
@@ -189,7 +192,7 @@ test "the officer can then change any of that" {
   expect inspected(tab, ".corrections dd") == ["No corrections"]
 }
 
-test "a copy that's moved out to the top starts the same way" {
+test "a copy that's moved out to the top starts as an original with what it really holds" {
   tab = open_page()
   select(tab, browsing_images)
   tab.press("alt+shift+left")

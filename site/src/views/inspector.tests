@@ -1,6 +1,10 @@
 import test_tabs { BrowserTab, css }
 import ../test_kit/readings { inspected, readings, route, status }
-import ../test_kit/sample_ids { browsing_images, cropped_pages, e_book, exhibition_master, first_added, herbal, page_images, preservation_master, proofread_text, reading_copy, reading_room_edition, second_added, thumbnails, web_images }
+import ../test_kit/sample_ids {
+  browsing_images, cropped_pages, e_book, exhibition_master, first_added, herbal, page_images,
+  preservation_master, proofread_text, reading_copy, reading_room_edition, second_added, thumbnails,
+  web_images,
+}
 import ../test_kit/steps { add_copy, go_to, mark, open_page, select }
 
 with test_tabs

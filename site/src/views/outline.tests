@@ -1,6 +1,9 @@
 import test_tabs { BrowserTab, css }
 import ../test_kit/readings { in_file, inspected, names, readings, status }
-import ../test_kit/sample_ids { catalog_image, exhibition_master, gazette, herbal, reading_copy, thumbnails, vault_copy, web_images }
+import ../test_kit/sample_ids {
+  catalog_image, exhibition_master, gazette, herbal, reading_copy, thumbnails, vault_copy,
+  web_images,
+}
 import ../test_kit/steps { begin_edit, go_to, open_page, select }
 
 with test_tabs

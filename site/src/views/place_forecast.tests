@@ -1,7 +1,13 @@
 import test_tabs { BrowserTab, css }
 import ../test_kit/readings { download_by, in_file, inspected, status, statuses }
-import ../test_kit/sample_ids { browsing_images, chart, cropped_pages, e_book, exhibition_master, first_added, herbal, page_images, preservation_master, proofread_text, reading_copy, restored_chart, vault_copy }
-import ../test_kit/steps { add_place, back_up, go_to, mark, no_place, open_page, put_in, select, show_forecast, with_vault_copy_remade }
+import ../test_kit/sample_ids {
+  browsing_images, chart, cropped_pages, e_book, exhibition_master, first_added, herbal,
+  page_images, preservation_master, proofread_text, reading_copy, restored_chart, vault_copy,
+}
+import ../test_kit/steps {
+  add_place, back_up, go_to, mark, no_place, open_page, put_in, select, show_forecast,
+  with_vault_copy_remade,
+}
 
 with test_tabs
 
@@ -45,7 +51,7 @@ test "the inspector warns if an intact file would be lost with its own place" {
   expect tab.texts(css(".forecast h3")) == ["If Tape vault were lost"]
 }
 
-test "the download says the same" {
+test "the downloaded forecast has the page's lists and reasons" {
   tab = open_page()
   show_forecast(tab, "Main store")
   expect download_by(tab, "Download the forecast") == """
