@@ -33,6 +33,7 @@ pub fn lossless_copies(workshop: Workshop, source: Lineage) -> List<TrialCopy> {
   var explored: List<TrialCopy> = [copy start]
   var next = 0
   while next < found.size {
+    // Nothing is listed that loses anything.
     invariant every it in found {
       not it.steps.is_empty() and is_lossless_copy(workshop, source, it)
     }

@@ -1,7 +1,6 @@
 // Takes one file out of the outline, and moves its copies up under its source.
 import ./archive { Archive }
 import ./consent { gives_up_nothing, is_same_record }
-import ./conversion
 import ./descent { bears }
 import ./edits { in_outline_order }
 import ./holding { Holding, Making }

@@ -1,7 +1,6 @@
 // The main search. It finds the best that today's conversions can make from one file, however many
 // it takes.
 import ./content { Content }
-import ./conversion
 import ./ids { Id }
 import ./workshop { Workshop }
 

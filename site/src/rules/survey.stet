@@ -1,7 +1,6 @@
 // Carries every loss down the outline.
 import ./archive { Archive, position_in }
 import ./content { Correction, Part }
-import ./conversion
 import ./holding { Holding }
 import ./ids { Id }
 import ./lineage { Lineage, has_clean_record, restores_nothing }
